@@ -1,0 +1,38 @@
+// Tariff codes. They're text and never numbers, so that they keep their leading zeros.
+
+// A heading, such as 0101 or 01.01, is the shortest code.
+const min_digits = 4
+
+pub type Code {
+  pub readonly printed: Text,
+  pub readonly digits: List<u8>,  // Two codes are the same if these are, however they're printed.
+}
+
+// Reads a code such as "0101.21.00" or "0101 21 00".
+pub fn Code.read(text: Str) -> Code? {
+  claim if result is some(code) {
+    code.printed == text and code.digits == text.bytes.filter(byte => byte.is_digit())
+  }
+
+  digits = text.bytes.filter(byte => byte.is_digit())
+  if digits.size < min_digits or not text.words().all(is_digit_group) { return none }
+  Code { printed: text, digits }
+}
+
+// Whether a word could be a code or a part of one.
+pub fn is_digit_group(word: Str) -> Bool {
+  word.split('.').all(part => not part.is_empty() and part.bytes.all(byte => byte.is_digit()))
+}
+
+pub fn Code.chapter(self) -> [u8] { @digits.first_items(2) }
+
+// Whether `other` is numbered as a subdivision of this code. Some schedules pad every code with
+// pairs of zeros, which subdivide nothing.
+pub fn Code.covers(self, other: Code) -> Bool {
+  var stem = @digits[..]
+  while stem.size > min_digits and stem.ends_with("00") { stem = stem[..stem.size - 2] }
+
+  // A one-dash subheading, such as 0101.20, covers 0101.21 to 0101.29.
+  if stem.size > min_digits and stem.ends_with("0") { stem = stem[..stem.size - 1] }
+  other.digits.starts_with(stem)
+}
