@@ -1,0 +1,122 @@
+// Printed lines, as words at known columns.
+import unicode
+import ./code { Code, is_digit_group }
+
+// Some text, and the columns that it takes up.
+pub data Span { start: Int, end: Int, text: Text }
+
+pub data Line { number: Int, words: List<Span> }
+
+const tab_width = 8
+const min_leader_dots = 3
+
+// A longer run of dashes, with nothing beside it, is a ruled line and not a depth.
+const min_rule_width = 8
+
+// Borders and dot leaders count as space, and a ruled line has no words.
+pub fn Line.read(number: Int, text: Str) -> Line {
+  var words = List<Span>(), column = 0
+  for char in blank_out_leaders(text).chars {
+    width = if char == '\t' { tab_width - column % tab_width } else { unicode.char_width(char) }
+    if not is_spacing(char) {
+      if words.last()?.end != column { words.push(Span { start: column, end: column, text: "" }) }
+      edit word = words[words.size - 1]
+      word.text.push_char(char)
+      word.end += width
+    }
+
+    column += width
+  }
+
+  words.retain(word => word.text != ".")  // These are left by a leader such as ". . . ."
+  Line { number, words: if is_rule(words) { [] } else { words } }
+}
+
+fn is_spacing(char: Char) -> Bool {
+  char.is_space() or char.is_unsafe_to_print() or char is '|' | '│' | '┃' | '║' | '\u{feff}'
+}
+
+fn blank_out_leaders(text: Str) -> Text {
+  var blanked = "", rest = text
+  while not rest.is_empty() {
+    (before, from_dots) = unicode.split_prefix_where(rest, char => char != '.')
+    (dots, after) = unicode.split_prefix_where(from_dots, char => char == '.')
+    blanked.add(before)
+    blanked.add((if dots.size >= min_leader_dots { " " } else { "." }).repeat(dots.size))
+    rest = after
+  }
+
+  blanked
+}
+
+fn is_rule(words: [Span]) -> Bool {
+  words.sum(word => word.end - word.start) >= min_rule_width
+    and words.all(
+      word => word.text.chars.all(char => is_dash(char) or char is '=' | '_' | '+' | '─'..='╿')
+    )
+}
+
+pub fn is_dash(char: Char) -> Bool { char is '-' | '‐'..='―' | '−' }
+
+pub fn text_of(words: [Span]) -> Text { words.map(word => word.text).join(" ") }
+
+// Joins the words that are only one space apart.
+pub fn cells_of(words: [Span]) -> List<Span> {
+  var cells = List<Span>()
+  for word in words {
+    if edit cells.last() is some(cell) and word.start - cell.end < 2 {
+      cell.text.add(" {word.text}")
+      cell.end = word.end
+    } else {
+      cells.push(word)
+    }
+  }
+
+  cells
+}
+
+pub fn Line.is_blank(self) -> Bool { @words.is_empty() }
+pub fn Line.text(self) -> Text { text_of(@words) }
+
+// How many of the first words are groups of digits.
+pub fn Line.digit_groups(self) -> Size {
+  @words.find_where(word => not is_digit_group(word.text)) else @words.size
+}
+
+// Reads the code that some words make. A heading may be printed before its only subheading, as in
+// "02.05  0205.00", and then the code is the subheading.
+pub fn code_of(words: [Span]) -> Code? {
+  if cells_of(words) is [first, second]
+      and Code.read(first.text) is some(heading)
+      and Code.read(second.text) is some(subheading)
+      and heading.covers(subheading) {
+    return subheading
+  }
+
+  Code.read(text_of(words))
+}
+
+// The code that the line starts with, judged without knowing the columns. So it takes neither
+// "2027 Edition" nor "03.01 or 03.02", as the text around a table may have those.
+pub fn Line.apparent_code(self) -> Code? {
+  groups = @digit_groups()
+  code = try code_of(@words[..groups])
+  next = try @words.get(groups)
+  if starts_with_dash(next.text) or next.start - @words[groups - 1].end > 1 { return code }
+  if code.printed.size > 4 and starts_with_capital(next.text) { code } else { none }
+}
+
+// Whether the line looks like the first of an entry, judged without knowing the columns.
+pub fn Line.appears_to_open_entry(self) -> Bool {
+  @apparent_code() is not none or @words.first() is some(word) and starts_with_dash(word.text)
+}
+
+pub fn starts_with_dash(text: Str) -> Bool { text.chars.first() is some(char) and is_dash(char) }
+
+pub fn starts_with_capital(text: Str) -> Bool {
+  text.chars.first() is some(char) and unicode.is_upper(char)
+}
+
+pub fn starts_in_lower_case(text: Str) -> Bool {
+  text.chars.first() is some(char) and unicode.is_lower(char)
+}

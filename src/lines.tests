@@ -1,0 +1,26 @@
+fn cells(text: Str) -> List<(Int, Text)> {
+  cells_of(Line.read(1, text).words).map(cell => (cell.start, cell.text))
+}
+
+test "cells are two spaces apart, at the columns where they're seen" {
+  expect cells("0101 21  – Pâté de foie  5 €")
+    == [(0, "0101 21"), (9, "– Pâté de foie"), (25, "5 €")]
+  expect cells("0101\t馬\tFree") == [(0, "0101"), (8, "馬"), (16, "Free")]
+  expect cells("\u{feff}a\u{a0}\u{a0}b") == [(0, "a"), (3, "b")]
+}
+
+test "borders and leaders are space" {
+  expect cells(each("Asses......1.5%", "Asses . .  1.5%", "Asses    | 1.5% |"))
+    == [(0, "Asses"), (11, "1.5%")]
+  expect Line.read(1, each("", "----  ------", "+====+====+", "├────┼────┤")).is_blank()
+  expect not Line.read(1, "- - -").is_blank()
+}
+
+test "a line's apparent code" {
+  expect Line.read(1, each("0205.00 Meat", "02.05  0205.00  Meat", "0205.00 - meat"))
+      .apparent_code()
+    == Code.read("0205.00")
+  expect Line.read(1, each("2027 Edition", "03.01 or 03.02", "0101", "12  Meat", ""))
+      .apparent_code()
+    is none
+}
