@@ -14,9 +14,11 @@ pub fn Code.read(text: Str) -> Code? {
     code.printed == text and code.digits == text.bytes.filter(byte => byte.is_digit())
   }
 
-  digits = text.bytes.filter(byte => byte.is_digit())
-  if digits.size < min_digits or not text.words().all(is_digit_group) { return none }
-  Code { printed: text, digits }
+  // A shorter first group is something else, such as a row number.
+  (first_group, _) = text.cut(' ')
+  if first_group.replace(".", "").size < min_digits { return none }
+  if not text.words().all(is_digit_group) { return none }
+  Code { printed: text, digits: text.bytes.filter(byte => byte.is_digit()) }
 }
 
 // Whether a word could be a code or a part of one.

@@ -9,6 +9,7 @@ test "a code keeps its zeros, however it's printed" {
 
 test "other text isn't a code" {
   expect Code.read(each("", "12", "1.5", "O101", "0101.", "0101..21", "ex 0101", "2500,")) is none
+  expect Code.read("12 0101.21") is none
 }
 
 test "a code covers its subdivisions" {

@@ -1,0 +1,105 @@
+// The labels above a table, which name its columns and say roughly where they are.
+import unicode
+import ./lines { Line, Span, cells_of, is_dash, starts_with_capital }
+
+// `others` are the columns to the right of the description, in order.
+pub data Header { code_end: Int, description: Span, others: List<Span> }
+
+const code_labels: List<Text> = [
+  "code", "heading", "subheading", "item", "no", "number", "hs", "cn", "tariff",
+]
+
+const description_labels: List<Text> = [
+  "description", "article", "articles", "goods", "commodity", "product", "products",
+]
+
+const labels_of_no_rate: List<Text> = [
+  "unit", "units", "quantity", "uom", "note", "notes", "remarks",
+]
+
+fn mentions(label: Str, words: [Text]) -> Bool {
+  unicode
+    .split_where(unicode.lower(label), char => not unicode.is_letter(char))
+    .any(word => words.any(wanted => wanted == word))
+}
+
+// A wrapped line such as "heading 0101    of the article" has these words too, but not as labels.
+fn is_label(cell: Span, words: [Text]) -> Bool {
+  (starts_with_capital(cell.text) or not cell.text.has(' '))
+    and not cell.text.bytes.any(byte => byte.is_digit())
+    and mentions(cell.text, words)
+}
+
+pub fn names_a_rate(label: Str) -> Bool {
+  mentions(label, ["rate", "duty"]) or not mentions(label, labels_of_no_rate)
+}
+
+// Reads the line that has the description's label. `below` are the lines that the labels wrap onto.
+pub fn Header.read(line: Line, below: [Line] = []) -> Header? {
+  cells = cells_of(line.words)
+  if not is_label(try cells.first(), code_labels) { return none }
+  at = 1 + try cells[1..].find_where(
+    cell => is_label(cell, description_labels) and not mentions(cell.text, ["code"])
+  )
+
+  // This works upward, so that a label which spans several columns goes before each of theirs.
+  var others = List<Span>()
+  for labels in reverse [line] + below {
+    for label in cells_of(labels.words) {
+      if label.start >= cells[at].end { add_label(edit others, label) }
+    }
+  }
+
+  others.sort_by(label => label.start)
+  Header { code_end: cells[at - 1].end, description: cells[at], others }
+}
+
+fn add_label(edit columns: List<Span>, label: Span) {
+  if not columns.any(column => overlap(column, label)) { return columns.push(label) }
+  for edit column in columns {
+    if overlap(column, label) { column.text = "{label.text} {column.text}" }
+  }
+}
+
+fn overlap(a: Span, b: Span) -> Bool { a.start < b.end and b.start < a.end }
+
+// A coded line's own cells lie over the columns just as labels do.
+fn sample(line: Line) -> Header? {
+  _ = try line.apparent_code()
+  groups = line.digit_groups()
+  dashes = try line.words[groups..].find_where(word => not word.text.chars.all(is_dash))
+  cells = cells_of(line.words[groups + dashes..])
+  Header { code_end: line.words[groups - 1].end, description: cells[0], others: cells[1..] }
+}
+
+// Makes up the header of a schedule that has none, with as many rates as most of its lines have.
+pub fn Header.guess(lines: [Line]) -> Header? {
+  samples = lines.filter_map(sample)
+  var lines_by_count = Map<Int, Int>()
+  for each in samples {
+    if not each.others.is_empty() { lines_by_count.increment(each.others.size) }
+  }
+
+  count = lines_by_count.entry_list().max_by(entry => entry.value)?.key else 0
+  var header = try widest(samples, count)
+  for at, edit label in header.others {
+    label.text = if count == 1 { "Rate" } else { "Rate {at + 1}" }
+  }
+
+  header
+}
+
+// The same columns, where these lines seem to have them. A page that doesn't repeat the header may
+// have been shifted.
+pub fn Header.moved_to(self, lines: [Line]) -> Header? {
+  var moved = try widest(lines.filter_map(sample), @others.size)
+  for at, edit label in moved.others { label.text = @others[at].text }
+  moved
+}
+
+// The widest sample is the least likely to be a description with a stray gap in it.
+fn widest(samples: [Header], count: Int) -> Header? {
+  samples
+    .filter(each => each.others.size == count)
+    .max_by(each => each.others.first()?.start else 0)
+}
