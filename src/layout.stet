@@ -1,0 +1,167 @@
+// Where a page's columns are, and what each line has in them.
+import unicode
+import ./code { Code }
+import ./header { Header, names_a_rate }
+import ./lines { Line, Span, cells_of, code_of, is_dash, starts_with_dash, text_of }
+
+// Text that's taken from a PDF may be this many columns out of line.
+const slack = 2
+
+// Justified text has narrower gaps than this. A wider one may be the edge of another column.
+const wide_gap = 5
+
+// What a line has to the left of the description.
+pub type Margin =
+  | empty
+  | code(Code)
+  | unreadable_code(Text)
+  | prose  // The line ignores the columns, as a note does.
+
+// `is_crowded` says that the text may not have been divided between the columns as was meant.
+pub data Cell { text: Text, is_crowded: Bool }
+
+pub data Row {
+  line: Line,
+  margin: Margin,
+  depth: Size,
+  description: Cell,  // without its dashes
+  is_indented: Bool,
+  rates: List<Cell>,
+}
+
+data Column { name: Text, left_edge: Int }
+
+pub type Layout { description_start: Int, columns: List<Column> }
+
+// A label may be centered or ranged right, so the edges come from the text below it.
+pub fn Layout.new(header: Header, lines: [Line]) -> Layout {
+  starts = lines.filter_map(description_start_of).filter(start => start >= header.code_end)
+  description_start = min(starts.min() else header.description.start, header.description.start)
+  var layout = Layout { description_start, columns: [] }
+  cells =
+    lines.filter(line => layout.margin(line).0 is not :prose).flat_map(line => cells_of(line.words))
+  for at, label in header.others {
+    // The description is much wider than its label, and its own indents mustn't pass for an edge.
+    leftmost = if at == 0 {
+      (header.description.end + label.start) / 2
+    } else {
+      header.others[at - 1].end
+    }
+
+    layout.columns.push(Column {
+      name: label.text,
+      left_edge: find_edge(cells, leftmost, label.start),
+    })
+  }
+
+  layout
+}
+
+fn description_start_of(line: Line) -> Int? {
+  if line.appears_to_open_entry() { line.words[line.digit_groups()].start } else { none }
+}
+
+// The best edge cuts the fewest cells. After that, it's where cells line up with the label, or
+// else with each other.
+fn find_edge(cells: [Span], leftmost: Int, label_start: Int) -> Int {
+  var candidates = Set.of([label_start])
+  for cell in cells {
+    if leftmost <= cell.start < label_start { candidates.add(cell.start) }
+  }
+
+  candidates.keys().min_by(edge => {
+    aligned = cells.count(cell => cell.start == edge)
+    (cells.count(cell => is_cut(cell, edge)), edge != label_start or aligned == 0, -aligned, -edge)
+  }) else panic("the label's start is a candidate")
+}
+
+fn is_cut(cell: Span, edge: Int) -> Bool { cell.start < edge < cell.end }
+
+pub fn Layout.rate_names(self) -> List<Text> {
+  @columns.map(column => column.name).filter(name => names_a_rate(name))
+}
+
+// Returns the margin, and how many words it has.
+fn Layout.margin(self, line: Line) -> (Margin, Size) {
+  words = line.words
+  count = words.find_where(word => word.start >= @description_start - slack) else words.size
+  if count == 0 { return (:empty, 0) }
+
+  // A long code may push its dashes to the right.
+  groups = line.digit_groups()
+  is_pushed = groups > count and words.get(groups) is some(next) and starts_with_dash(next.text)
+  code_words = if is_pushed { groups } else { count }
+  if code_of(words[..code_words]) is some(code) { return (:code(code), code_words) }
+
+  text = text_of(words[..count])
+  is_beside_description = words.get(count) is some(next)
+    and (starts_with_dash(next.text)
+      or next.start - words[count - 1].end > 1 and next.start <= @description_start + slack)
+  if is_beside_description and text.bytes.any(byte => byte.is_digit()) {
+    (:unreadable_code(text), count)
+  } else {
+    (:prose, count)
+  }
+}
+
+pub fn Layout.read(self, line: Line) -> Row {
+  (margin, margin_words) = @margin(line)
+  rest = line.words[margin_words..]
+  cells = cells_of(rest)
+
+  // Each word goes to the column that it starts in. The description's is the first.
+  var words = List.filled(@columns.size + 1, List<Span>())
+  for word in rest {
+    words[@columns.count(column => column.left_edge <= word.start)].push(word)
+  }
+
+  var is_crowded = words.map(in_column => has_wide_gap(in_column))
+  for at, column in @columns {
+    if cells.any(cell => is_cut(cell, column.left_edge)) {
+      is_crowded[at] = true
+      is_crowded[at + 1] = true
+    }
+  }
+
+  var rates = List<Cell>()
+  for at, column in @columns {
+    if names_a_rate(column.name) {
+      rates.push(Cell { text: text_of(words[at + 1]), is_crowded: is_crowded[at + 1] })
+    }
+  }
+
+  (depth, description) = split_dashes(text_of(words[0]), margin)
+  Row {
+    line,
+    margin,
+    depth,
+    description: Cell { text: description, is_crowded: is_crowded[0] },
+    is_indented: words[0].first() is some(first) and first.start > @description_start + slack,
+    rates,
+  }
+}
+
+fn has_wide_gap(words: [Span]) -> Bool {
+  first = words.find_where(word => not word.text.chars.all(is_dash)) else return false
+  cells = cells_of(words[first..])
+  any at in 1..cells.size { cells[at].start - cells[at - 1].end >= wide_gap }
+}
+
+fn split_dashes(text: Str, margin: Margin) -> (Size, Text) {
+  (dashes, rest) = unicode.split_prefix_where(text, char => is_dash(char) or char == ' ')
+
+  // A wrapped line may start with a number such as -18.
+  is_minus_sign = dashes.char_count() == 1 and rest.get(0) is some(byte) and byte.is_digit()
+  if is_minus_sign and margin is :empty { return (0, text) }
+  (dashes.replace(" ", "").char_count(), rest)
+}
+
+// How many of the lines sit badly in these columns.
+pub fn Layout.misfits(self, lines: [Line]) -> Int {
+  lines.count(line => {
+    row = @read(line)
+    row.description.is_crowded
+      or row.rates.any(cell => cell.is_crowded)
+      or line.apparent_code() is not none and row.margin is not :code(_)
+  })
+}
