@@ -1,0 +1,61 @@
+// Whether some text is a whole duty rate, or only the start or the end of one.
+import unicode
+import ./code { is_digit_group }
+import ./lines { starts_in_lower_case }
+
+// These can neither start a rate nor end one.
+const connectors: List<Text> = [
+  "+", "&", "and", "or", "plus", "per", "min", "max", "minimum", "maximum", "but", "not", "than",
+  "of", "on", "the", "to", "for", "from", "in", "with", "is", "whichever", "ad", "until",
+]
+
+// These start a rate even in lower case.
+const opening_words: List<Text> = [
+  "free", "nil", "zero", "none", "exempt", "prohibited", "suspended", "see", "n/a",
+]
+
+const units: List<Text> = [
+  "kg", "kgm", "g", "t", "tonne", "l", "hl", "litre", "liter", "m", "net", "each",
+]
+
+const currencies: List<Text> = [
+  "eur", "usd", "gbp", "chf", "cad", "aud", "jpy", "inr", "rs", "€", "$", "£", "¥", "¢",
+]
+
+fn is_one_of(word: Str, list: [Text]) -> Bool {
+  list.has(unicode.lower(word.trim_chars(ascii_set(".,"))))
+}
+
+fn is_number(word: Str) -> Bool { is_digit_group(word.replace(",", ".")) }
+
+// Whether the text can only be the rest of a rate that began earlier.
+pub fn continues_a_rate(text: Str) -> Bool {
+  words = text.words().list()
+  first = words.first() else return false
+  (stem, per_unit) = first.cut('/')
+  if is_one_of(first, opening_words) { return false }
+  if is_one_of(stem, currencies) {
+    return per_unit is not none or not (words.get(1) is some(amount) and starts_with_digit(amount))
+  }
+
+  first.bytes[0] is '+' | '/' | '%' | '(' | ')'
+    or starts_in_lower_case(first)
+    or is_one_of(first, connectors)
+    or is_one_of(stem, units)
+    or text.cut('(').0.has(')')
+}
+
+// Whether the text can only be a rate that has more to come.
+pub fn is_unfinished(text: Str) -> Bool {
+  words = text.words().list()
+  last = words.last() else return false
+  before_last = words.get(words.size - 2) else ""
+  last.bytes[last.size - 1] is '+' | '/' | ',' | ';'
+    or last.ends_with("/100")
+    or text.count("(") > text.count(")")
+    or is_one_of(last, connectors)
+    or is_one_of(last, currencies) and not is_number(before_last)
+    or is_number(last) and (before_last.ends_with("/") or is_one_of(before_last, ["+", "per"]))
+}
+
+fn starts_with_digit(text: Str) -> Bool { text.get(0) is some(byte) and byte.is_digit() }
