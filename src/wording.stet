@@ -18,3 +18,22 @@ pub fn role(description: Str) -> Role {
 fn is_footnote_mark(char: Char) -> Bool {
   char is '0'..='9' | '⁰'..='⁹' | '¹' | '²' | '³' | '(' | ')' | '[' | ']' | '*' | '†' | '/' | ' '
 }
+
+// Adds the next line of a wrapped description. A hyphen at the break is kept, since nothing tells
+// "pure-bred" from "ani-mals".
+pub fn add_wrapped(edit description: Text, line: Str) {
+  if line.is_empty() { return }
+  if description.ends_with("\u{ad}") {
+    _ = description.pop()
+  } else if not description.is_empty() and not is_split_word(description, line) {
+    description.add(" ")
+  }
+
+  description.add(line)
+}
+
+fn is_split_word(before: Str, after: Str) -> Bool {
+  before.ends_with("-")
+    and not before.ends_with(" -")
+    and after.cut(' ').0 is not ("and" | "or")  // as in "heat- or sound-insulating"
+}

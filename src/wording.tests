@@ -4,3 +4,17 @@ test "what's called Other" {
   expect role(each("Other, frozen", "Other live animals", "Other, < 5%")) == :qualified_other
   expect role(each("", "Horses", "Otherwise prepared", "Other than raw", "Of other wood")) == :named
 }
+
+test "wrapped lines are joined" {
+  (first, second, joined) = each(
+    ("Live", "horses", "Live horses"),
+    ("Pure-", "bred", "Pure-bred"),
+    ("Ani\u{ad}", "mals", "Animals"),
+    ("Heat-", "or sound-proof", "Heat- or sound-proof"),
+    ("", "Asses", "Asses"),
+    ("Asses", "", "Asses"),
+  )
+  var description: Text = first
+  add_wrapped(edit description, second)
+  expect description == joined
+}

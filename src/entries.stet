@@ -1,0 +1,200 @@
+// Gathers rows into entries. An entry has every row from its first to the next entry's first, on
+// whichever pages they are.
+import ./code { Code }
+import ./flags { Flag }
+import ./layout { Row }
+import ./lines { starts_with_capital }
+import ./rates { Printed, Rate }
+import ./wording
+
+// The rows of one page, or of a part of one that has its own header.
+pub data Table { rate_names: List<Text>, rows: List<Row> }
+
+pub data Duty { column: Text, rate: Rate }
+
+pub data Entry {
+  line: Int,
+  code: Code? = none,
+  depth: Size = 0,
+  text: Text = "",
+  duties: List<Duty> = [],
+  flags: List<Flag> = [],  // These are about its meaning, so they pass to the codes that share it.
+  rate_flags: List<Flag> = [],
+}
+
+// An entry whose rates aren't settled yet.
+type Draft { entry: Entry, rate_names: List<Text> = [], columns: List<Printed> = [] }
+
+type Reader {
+  // The first draft is no entry. It collects what's above them all, which may start a rate.
+  drafts: List<Draft> = [Draft { entry: Entry { line: 0 } }],
+  follows_blank: Bool = false,
+  is_in_aside: Bool = false,
+
+  // What was left out may be the next entry's heading, so that entry gets these flags too.
+  flags_for_next: List<Flag> = [],
+}
+
+pub fn read_entries(tables: [Table]) -> List<Entry> {
+  var reader = Reader {}
+  for table in tables {
+    reader.follows_blank = false
+    reader.is_in_aside = false
+    for row in table.rows { reader.add(row, table.rate_names) }
+  }
+
+  settle_rates(reader.drafts)
+}
+
+fn Reader.current(self) -> edit Draft { @drafts[@drafts.size - 1] }
+fn Reader.has_entry(self) -> Bool { @drafts.size > 1 }
+
+fn Reader.add(edit self, row: Row, rate_names: [Text]) {
+  if row.line.is_blank() {
+    @follows_blank = true
+    @is_in_aside = false
+    return
+  }
+
+  if @opens_entry(row) {
+    @open(row)
+    @current().add(row, rate_names)
+  } else if @is_aside(row) {
+    @leave_out(row)
+  } else {
+    @current().add(row, rate_names)
+  }
+
+  @follows_blank = false
+}
+
+fn Reader.opens_entry(self, row: Row) -> Bool {
+  match row.margin {
+    :code(_) | :unreadable_code(_) => true
+    :prose => false
+    :empty => row.depth > 0 or @is_plain_heading(row) or could_be_heading(row) and @follows_blank
+  }
+}
+
+fn could_be_heading(row: Row) -> Bool {
+  starts_with_capital(row.description.text) and not row.is_indented
+}
+
+// A heading with no code and no dashes looks like wrapped text, unless nothing could be wrapping.
+// An entry that has its rate has nothing under it, so it wouldn't end in a colon.
+fn Reader.is_plain_heading(self, row: Row) -> Bool {
+  could_be_heading(row)
+    and (not @has_entry() or row.description.text.ends_with(":") and @current().has_rate_text())
+}
+
+fn Reader.is_aside(self, row: Row) -> Bool {
+  row.margin is :prose
+    or @is_in_aside
+    or @follows_blank and starts_with_capital(row.description.text)
+}
+
+fn Reader.open(edit self, row: Row) {
+  line = row.line.number
+  var entry = Entry { line, depth: row.depth, flags: replace(edit @flags_for_next, []) }
+  match row.margin {
+    :code(code) => entry.code = code
+    :unreadable_code(text) => entry.flags.push(Flag { line, concern: :unreadable_code(text) })
+    :empty | :prose => if row.depth == 0 and not @is_plain_heading(row) {
+      flag = Flag { line, concern: :taken_as_heading(row.description.text) }
+      @current().entry.flags.push(flag)
+      entry.flags.push(flag)
+    }
+  }
+
+  @drafts.push(Draft { entry })
+  @is_in_aside = false
+}
+
+fn Reader.leave_out(edit self, row: Row) {
+  if @has_entry() and not @is_in_aside {
+    flag = Flag { line: row.line.number, concern: :left_out(row.line.text()) }
+    @current().entry.flags.push(flag)
+    @flags_for_next.push(flag)
+    for edit column in @current().columns { column.is_disturbed = true }
+  }
+
+  @is_in_aside = true
+}
+
+fn Draft.has_rate_text(self) -> Bool { @columns.any(column => not column.pieces.is_empty()) }
+
+fn Draft.add(edit self, row: Row, rate_names: [Text]) {
+  wording.add_wrapped(edit @entry.text, row.description.text)
+  if row.description.is_crowded {
+    @entry.flags.push(Flag { line: row.line.number, concern: :crowded })
+  }
+
+  @add_rates(row, rate_names)
+}
+
+fn Draft.add_rates(edit self, row: Row, rate_names: [Text]) {
+  // If the columns change in the middle of an entry, there's no telling which goes on in which.
+  have_columns_changed = not @columns.is_empty() and @columns.size != row.rates.size
+  for at, cell in row.rates {
+    if at == @columns.size {
+      @columns.push(Printed {})
+      @rate_names.push(rate_names[at])
+    }
+
+    edit column = @columns[at]
+    if cell.text.is_empty() {
+      column.has_empty_line = true
+      continue
+    }
+
+    if column.pieces.is_empty() {
+      column.starts_below_description = row.description.text.is_empty() and row.margin is :empty
+    }
+
+    if cell.is_crowded or have_columns_changed { column.is_disturbed = true }
+    column.pieces.push(cell.text)
+  }
+}
+
+// Whether the entry is one that goods aren't declared under, and which so has no rate.
+fn is_heading(drafts: [Draft], at: Size) -> Bool {
+  entry = drafts[at].entry
+  entry.code is none or drafts.get(at + 1) is some(next) and next.entry.depth > entry.depth
+}
+
+fn settle_rates(drafts: [Draft]) -> List<Entry> {
+  var entries = drafts.map(draft => draft.entry)
+  column_count = drafts.map(draft => draft.columns.size).max() else 0
+  for column in 0..column_count {
+    printed = List.filled_by(drafts.size, at => {
+      Printed {
+        ..(drafts[at].columns.get(column) else Printed {}),
+        is_beside_heading: is_heading(drafts, at),
+      }
+    })
+
+    for at, rate in rates.settle(printed) {
+      name = drafts[at].rate_names.get(column) else continue
+      edit entry = entries[at]
+      if rate is :uncertain(text, doubt) {
+        entry.rate_flags.push(Flag { line: entry.line, concern: :uncertain_rate(text, doubt) })
+      }
+
+      if rate is not :absent { entry.duties.push(Duty { column: name, rate }) }
+    }
+  }
+
+  for at, edit entry in entries {
+    if entry.text.is_empty() {
+      entry.flags.push(Flag { line: entry.line, concern: :no_description })
+    }
+
+    if entry.duties.is_empty()
+        and not drafts[at].columns.is_empty()
+        and not is_heading(drafts, at) {
+      entry.rate_flags.push(Flag { line: entry.line, concern: :no_rate })
+    }
+  }
+
+  entries.split_off(1)
+}

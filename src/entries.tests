@@ -1,0 +1,75 @@
+import ./flags { Concern }
+import ./helpers { header, summaries }
+import ./pages { read_tables }
+
+fn concerns(text: Str) -> List<List<Concern>> {
+  read_entries(read_tables(text))
+    .map(entry => (entry.flags + entry.rate_flags).map(flag => flag.concern))
+}
+
+test "descriptions and rates wrap independently, and across a shifted page" {
+  text = header + """
+    0101     Live horses, asses
+             and mules:
+             - Horses:
+    0101.21  - - Pure-bred breeding      5% +
+    \u{c}                     animals                   3 EUR
+                                                   per head
+         0101.29  - - For                          Free
+                      slaughter
+    """
+  expect summaries(text) == [
+    "0101|0|Live horses, asses and mules:|",
+    "|1|Horses:|",
+    "0101.21|2|Pure-bred breeding animals|5% + 3 EUR per head",
+    "0101.29|2|For slaughter|Free",
+  ]
+  expect concerns(text).all(each => each.is_empty())
+}
+
+test "a rate that starts above the first entry isn't taken as whole" {
+  expect summaries(
+    header + """
+                                           5% +
+      0101     Live horses                 3 EUR
+      """
+  ) == ["0101|0|Live horses|?"]
+}
+
+test "a heading may have neither a code nor a dash" {
+  text = """
+             Live animals:
+    0101.21  - Horses                    5%
+             Meat:
+    0201.10  - Beef                      6%
+
+             Fish
+    0301.11  - Carp                      7%
+    """
+  expect summaries(text).filter(entry => entry.starts_with("|"))
+    == ["|0|Live animals:|", "|0|Meat:|", "|0|Fish|"]
+  expect concerns(text)
+    == [[], [], [], [:taken_as_heading("Fish")], [:taken_as_heading("Fish")], []]
+}
+
+test "an unreadable code keeps its rate from its neighbors" {
+  text = header + """
+    0101.21  - Horses
+    O1O1.30  - Asses                     5%
+    """
+  expect summaries(text) == ["0101.21|1|Horses|", "|1|Asses|?"]
+  expect concerns(text)
+    == [[:no_rate], [:unreadable_code("O1O1.30"), :uncertain_rate("5%", :on_a_heading)]]
+}
+
+test "a note in the table is left out, and flagged on both sides" {
+  text = header + """
+    0101.21  - Horses                    5%
+    Note: this is suspended
+             until June
+    0101.30  - Asses                     6%
+    """
+  note = Concern.left_out("Note: this is suspended")
+  expect summaries(text) == ["0101.21|1|Horses|?", "0101.30|1|Asses|6%"]
+  expect concerns(text) == [[note, :uncertain_rate("5%", :disturbed)], [note]]
+}

@@ -1,0 +1,13 @@
+// For the tests of several modules.
+import ./entries { read_entries }
+import ./pages { read_tables }
+
+pub const header = "Code     Description                 Rate\n"
+
+// Each entry as "code|depth|text|rate", with a ? for a rate that's withheld.
+pub fn summaries(text: Str) -> List<Text> {
+  read_entries(read_tables(text)).map(entry => {
+    rates = entry.duties.map(duty => if duty.rate is :sure(rate) { rate } else { "?" })
+    "{entry.code?.printed else ""}|{entry.depth}|{entry.text}|{rates.join("|")}"
+  })
+}
