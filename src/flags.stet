@@ -9,6 +9,14 @@ pub type Concern =
   | crowded
   | taken_as_heading(Text)
   | no_description
+  | duplicate(code: Text, other_line: Int)
+  | skipped_level
+  | nothing_under
+  | numbered_outside(heading: Text)
+  | numbered_inside(heading: Text)
+  | nothing_to_exclude
+  | second_other(line: Int)
+  | later_alternative(line: Int)
   | no_rate
   | uncertain_rate(printed: Text, Doubt)
 
@@ -19,7 +27,20 @@ pub fn Flag.message(self) -> Text {
     :crowded => "the description may be mixed up with another column"
     :taken_as_heading(text) => "\"{text}\" is taken as a heading, but may be wrapped text"
     :no_description => "the entry has no description"
+    :duplicate(code, line) => "{code} is also on line {line}, and only the first is listed"
+    :skipped_level => "the dashes skip a level, so a heading may be missing"
+    :nothing_under => "this heading has nothing under it, so it may be wrapped text or cut short"
+    :numbered_outside(heading) => "the dashes put this code under {heading}, but its number doesn't"
+    :numbered_inside(heading) => "its number puts this code under {heading}, but the dashes don't"
+    :nothing_to_exclude => "this Other has no named alternative before it"
+    :second_other(line) => "there's another Other under the same heading, on line {line}"
+    :later_alternative(line) => "this Other doesn't exclude the later alternative on line {line}"
     :no_rate => "no rate is printed beside this code"
     :uncertain_rate(printed, doubt) => "the rate \"{printed}\" {doubt.explanation}"
   }
+}
+
+// Whether an entry may have been lost or misplaced here, which any later Other should exclude.
+pub fn Flag.may_hide_an_alternative(self) -> Bool {
+  @concern is (:left_out(_) | :skipped_level | :numbered_outside(_))
 }

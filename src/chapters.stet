@@ -1,0 +1,143 @@
+// Divides entries into chapters, and flags where a chapter's hierarchy looks misread.
+import ./entries { Entry }
+import ./flags { Concern, Flag }
+import ./outline { Node, Outline }
+import ./wording
+
+// A chapter is the parent of its headings, so one called Other excludes nothing outside it.
+pub type Chapter { pub readonly entries: List<Entry>, pub readonly outline: Outline }
+
+pub fn read_chapters(take entries: List<Entry>) -> List<Chapter> {
+  flag_duplicates(edit entries)
+
+  var groups = List<List<Entry>>(), current: [u8]? = none
+  for at, entry in entries {
+    if at == 0 or entry.depth == 0 {
+      // An unnumbered heading is in the chapter of the first code under it.
+      number = entries[at..].first_where(later => later.code is not none)?.code?.chapter()
+      if at == 0 or number != current { groups.push([]) }
+      current = number
+    }
+
+    groups[groups.size - 1].push(entry)
+  }
+
+  groups.map(group => Chapter(group))
+}
+
+fn flag_duplicates(edit entries: List<Entry>) {
+  var first_positions = Map<List<u8>, Size>()
+  for at in 0..entries.size {
+    code = entries[at].code else continue
+    first = first_positions.get_or_insert(code.digits, at)
+    if first == at { continue }
+
+    entries[first].flags.push(Flag {
+      line: entries[first].line,
+      concern: :duplicate(code.printed, entries[at].line),
+    })
+
+    entries[at].flags.push(Flag {
+      line: entries[at].line,
+      concern: :duplicate(code.printed, entries[first].line),
+    })
+  }
+}
+
+fn Chapter.new(take entries: List<Entry>) -> Chapter {
+  outline =
+    Outline(entries.map(entry => Node { depth: entry.depth, role: wording.role(entry.text) }))
+  var chapter = Chapter { entries, outline }, positions = Map<List<u8>, Size>()
+  for at in 0..chapter.entries.size {
+    concerns = chapter.depth_concerns(at)
+      + chapter.number_concerns(at, positions)
+      + chapter.other_concerns(at)
+    edit entry = chapter.entries[at]
+    for concern in concerns { entry.flags.push(Flag { line: entry.line, concern }) }
+    if entry.code is some(code) { positions[code.digits] = at }
+
+    for concern in concerns {
+      sharer = chapter.also_concerned(at, concern) else continue
+      flag = Flag { line: chapter.entries[at].line, concern }
+      chapter.entries[sharer].flags.push(flag)
+    }
+  }
+
+  chapter
+}
+
+// The other entry, if any, that a concern about this one puts in doubt.
+fn Chapter.also_concerned(self, at: Size, concern: Concern) -> Size? {
+  match concern {
+    // If this is really a wrapped line, it's missing from the entry above.
+    :nothing_under if @entries[at].code is none and at > 0 => at - 1
+    :second_other(_) => @next_sibling(at)
+    else => none
+  }
+}
+
+fn Chapter.depth_concerns(self, at: Size) -> List<Concern> {
+  entry = @entries[at]
+  var concerns = List<Concern>()
+  expected_depth = if @outline.parents[at] is some(parent) { @entries[parent].depth + 1 } else { 0 }
+  if entry.depth > expected_depth { concerns.push(:skipped_level) }
+
+  has_children = @entries.get(at + 1) is some(next) and next.depth > entry.depth
+  if not has_children and (entry.code is none or entry.text.ends_with(":")) {
+    concerns.push(:nothing_under)
+  }
+
+  concerns
+}
+
+// The codes are a second witness to the hierarchy. `earlier` says where each code above is.
+fn Chapter.number_concerns(self, at: Size, earlier: Map<List<u8>, Size>) -> List<Concern> {
+  code = @entries[at].code else return []
+  var ancestors = List<Size>(), next = @outline.parents[at]
+  while next is some(parent) {
+    ancestors.push(parent)
+    next = @outline.parents[parent]
+  }
+
+  var concerns = List<Concern>()
+  if ancestors.filter_map(ancestor => @entries[ancestor].code).first() is some(heading)
+      and not heading.covers(code) {
+    concerns.push(:numbered_outside(heading.printed))
+  }
+
+  for size in 1..code.digits.size {
+    position = earlier.get(code.digits[..size]) else continue
+    heading = @entries[position].code else panic("it's known by its code")
+    if not ancestors.has(position) { concerns.push(:numbered_inside(heading.printed)) }
+  }
+
+  concerns
+}
+
+fn Chapter.other_concerns(self, at: Size) -> List<Concern> {
+  node = @outline.nodes[at]
+  if not node.role.is_other { return [] }
+
+  var concerns = List<Concern>()
+  if @outline.excluded_by(at).is_empty() { concerns.push(:nothing_to_exclude) }
+
+  // "Other cuts" is often followed by something else, such as "Offal", but a bare Other comes last.
+  if node.role is :other and @next_sibling(at) is some(sibling) {
+    line = @entries[sibling].line
+    concerns.push(
+      if @outline.nodes[sibling].role.is_named {
+        :later_alternative(line)
+      } else {
+        :second_other(line)
+      }
+    )
+  }
+
+  concerns
+}
+
+fn Chapter.next_sibling(self, at: Size) -> Size? {
+  depth = @entries[at].depth
+  next = at + 1 + try @entries[at + 1..].find_where(later => later.depth <= depth)
+  if @outline.parents[next] == @outline.parents[at] { next } else { none }
+}

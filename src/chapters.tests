@@ -1,0 +1,71 @@
+import ./entries { read_entries }
+import ./pages { read_tables }
+
+fn chapters(text: Str) -> List<Chapter> { read_chapters(read_entries(read_tables(text))) }
+
+fn concerns(text: Str) -> List<List<Concern>> {
+  chapters(text)
+    .flat_map(chapter => chapter.entries)
+    .map(entry => entry.flags.map(flag => flag.concern))
+}
+
+test "headings are grouped by their first two digits" {
+  expect chapters("""
+    0101     Horses
+    0102     Cattle
+
+             Meat:
+    0201.10  - Beef
+    0202     Other
+    """)
+      .map(chapter => chapter.entries.size)
+    == [2, 3]
+}
+
+test "dashes that disagree with the codes are flagged" {
+  expect concerns("""
+    0101     Horses:
+    0101.21  - - Pure-bred
+    0102.10  - Cattle
+    0101.30  Asses
+    """)
+    == [[], [:skipped_level], [:numbered_outside("0101")], [:numbered_inside("0101")]]
+}
+
+test "a dash at the start of a wrapped line is flagged on the entry that it may belong to" {
+  expect concerns("""
+    0101     Horses:
+    0101.21  - Pure-bred
+             - not racing - ponies
+    0101.30  - Asses:
+    """)
+    == [[], [:nothing_under], [:nothing_under], [:nothing_under]]
+}
+
+test "an Other that isn't the one last alternative is flagged" {
+  expect concerns("""
+    0101     Horses:
+    0101.10  - Other
+    0101.20  - Asses
+    0101.30  - Other ponies
+    0101.40  - Other
+    0101.50  - Other
+    """)
+    == [
+      [],
+      [:nothing_to_exclude, :later_alternative(3)],
+      [],
+      [],
+      [:second_other(6)],
+      [:second_other(6)],
+    ]
+}
+
+test "a code that's printed twice is flagged in both places" {
+  expect concerns("""
+    01.01    Horses
+    0201     Beef
+    0101     Asses
+    """)
+    == [[:duplicate("0101", 3)], [], [:duplicate("0101", 1)]]
+}
