@@ -37,3 +37,13 @@ fn is_split_word(before: Str, after: Str) -> Bool {
     and not before.ends_with(" -")
     and after.cut(' ').0 is not ("and" | "or")  // as in "heat- or sound-insulating"
 }
+
+// Drops the colon or full stop that ends a printed entry, but not the dot of "n.e.s." or "etc."
+pub fn without_closing_mark(description: Str) -> Str {
+  bare = description.trim_end_chars(ascii_set(": "))
+  sentence = bare.strip_suffix(".") else return bare
+  last_word = sentence.words().last() else return bare
+  is_abbreviation = last_word is ("etc" | "spp")
+    or last_word.has('.') and not last_word.bytes[last_word.size - 1].is_digit()
+  if is_abbreviation { bare } else { sentence }
+}

@@ -18,3 +18,9 @@ test "wrapped lines are joined" {
   add_wrapped(edit description, second)
   expect description == joined
 }
+
+test "a closing mark is dropped" {
+  expect without_closing_mark(each("Horses", "Horses:", "Horses :", "Horses.")) == "Horses"
+  expect without_closing_mark("Of heading 01.01.") == "Of heading 01.01"
+  expect without_closing_mark("Goods n.e.s.:") == "Goods n.e.s."
+}
