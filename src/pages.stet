@@ -1,57 +1,43 @@
-// Divides a schedule's text into tables, each with its own columns.
+// Turns a schedule's text into tables, each with its own columns.
+import ./blocks { Block, split_blocks }
 import ./entries { Table }
 import ./header { Header }
+import ./labels
 import ./layout { Layout }
 import ./lines { Line }
 
-// The lines from the top of a page, or from a header, to the next of either.
-type Block { header: Line?, lines: List<Line> = [] }
-
 pub fn read_tables(text: Str) -> List<Table> {
-  blocks = split_blocks(text)
+  var blocks = split_blocks(text)
+  labels.take_labels(edit blocks)
+
   var tables = List<Table>()
   var latest = first_header(blocks) else return []
   for block in blocks {
-    if block.header is some(line) {
-      latest = Header.read(line) else panic("a block's header reads as one")
-    }
+    if block.read_header() is some(header) { latest = header }
 
+    // The space at the top of a page doesn't part an entry from its end.
+    lines = block.lines[block.first_printed() else continue..]
     layout = if block.header is none {
-      layout_without_header(latest, block.lines)
+      layout_without_header(latest, lines)
     } else {
-      Layout(latest, block.lines)
+      Layout(latest, lines)
     }
 
-    tables.push(Table {
-      rate_names: layout.rate_names(),
-      rows: block.lines.map(line => layout.read(line)),
-    })
+    var rows = lines.map(line => layout.read(line))
+    for edit row in rows {
+      if block.strays.has(row.line.number) { row.margin = :prose }
+    }
+
+    tables.push(Table { rate_names: layout.rate_names(), rows })
   }
 
   tables
 }
 
-fn split_blocks(text: Str) -> List<Block> {
-  var blocks: List<Block> = [Block { header: none }]
-  for index, printed in text.lines() {
-    for form_feeds, part in printed.split('\u{c}').list() {
-      if form_feeds > 0 { blocks.push(Block { header: none }) }
-      line = Line.read(index + 1, part)
-      if Header.read(line) is none {
-        blocks[blocks.size - 1].lines.push(line)
-      } else {
-        blocks.push(Block { header: line })
-      }
-    }
-  }
-
-  blocks
-}
-
 fn first_header(blocks: [Block]) -> Header? {
-  line = blocks.filter_map(block => block.header).first()
-    else return Header.guess(blocks.flat_map(block => block.lines))
-  Header.read(line)
+  block = blocks.first_where(each => each.header is not none)
+    else return Header.guess(blocks.flat_map(each => each.lines))
+  block.read_header()
 }
 
 fn layout_without_header(latest: Header, lines: [Line]) -> Layout {

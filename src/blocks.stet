@@ -1,0 +1,39 @@
+// Divides a schedule's text at its page breaks and headers.
+import ./header { Header }
+import ./lines { Line }
+
+// The lines from the top of a page, or from a header, to the next of either.
+pub data Block {
+  header: Line? = none,
+  labels: List<Line> = [],  // the lines that the header wraps onto
+  lines: List<Line> = [],
+  strays: Set<Int> = Set(),  // the numbers of lines that may or may not be part of the table
+}
+
+pub fn split_blocks(text: Str) -> List<Block> {
+  var blocks: List<Block> = [Block {}]
+  for index, printed in text.lines() {
+    for form_feeds, part in printed.split('\u{c}').list() {
+      if form_feeds > 0 { blocks.push(Block {}) }
+      line = Line.read(index + 1, part)
+      if Header.read(line) is none {
+        blocks[blocks.size - 1].lines.push(line)
+      } else {
+        blocks.push(Block { header: line })
+      }
+    }
+  }
+
+  blocks
+}
+
+pub fn Block.read_header(self) -> Header? { Header.read(try @header, @labels) }
+pub fn Block.first_printed(self) -> Size? { @lines.find_where(line => not line.is_blank()) }
+pub fn Block.last_printed(self) -> Size? { @lines.find_last_where(line => not line.is_blank()) }
+pub fn Block.has_space_above(self, at: Size) -> Bool { at == 0 or @lines[at - 1].is_blank() }
+
+pub fn Block.has_space_below(self, at: Size) -> Bool {
+  at + 1 == @lines.size or @lines[at + 1].is_blank()
+}
+
+pub fn Block.erase(edit self, at: Size) { @lines[at].words.clear() }

@@ -1,0 +1,30 @@
+import ./helpers { summaries }
+import ./pages { read_tables }
+
+const wrapped_header = """
+  Code     Description      Conventional rate   Supplementary
+                            of duty (%)         unit
+   1            2               3                 4
+
+  """
+
+test "a header's own wrapped lines aren't joined to the entry above" {
+  text = wrapped_header
+    + "0101     Live horses and  12.8 +              p/st\n"
+    + each("\u{c}", "")
+    + wrapped_header
+    + "         asses            3 EUR/kg"
+  expect summaries(text) == ["0101|0|Live horses and asses|12.8 + 3 EUR/kg"]
+  expect read_tables(text).all(table => table.rate_names == ["Conventional rate of duty (%)"])
+}
+
+test "text under a new header may be either, so it's left out" {
+  expect summaries("""
+    Code     Description      Rate
+    0101     Live horses      5%
+    Code     Description      General rate
+                              of duty
+    0201     Beef             6%
+    """)
+    == ["0101|0|Live horses|?", "0201|0|Beef|6%"]
+}
