@@ -7,6 +7,7 @@ pub data Block {
   header: Line? = none,
   labels: List<Line> = [],  // the lines that the header wraps onto
   lines: List<Line> = [],
+  opens_chapter: Bool = false,
   strays: Set<Int> = Set(),  // the numbers of lines that may or may not be part of the table
 }
 

@@ -13,7 +13,7 @@ pub fn take_labels(edit blocks: List<Block>) {
     positions = possible_labels(block)
 
     // Labels are learned where no entry can be wrapping.
-    if known_headers.is_empty() {
+    if known_headers.is_empty() or block.opens_chapter {
       known_headers.add(header)
       known.extend(positions.map(at => block.lines[at].text()))
     }

@@ -1,0 +1,189 @@
+// Erases what's printed around a table: titles, notes, running heads and page numbers. Only what's
+// recognized is erased. Anything else stays, to be flagged if it fits no entry.
+import unicode
+import ./blocks { Block }
+import ./lines { Line, is_dash, starts_in_lower_case, starts_with_capital }
+import ./rate_grammar { continues_a_rate }
+
+// A longer number may be a heading that a description mentions.
+const max_page_digits = 3
+
+pub fn erase_furniture(edit blocks: List<Block>) {
+  erase_running_titles(edit blocks)
+  erase_page_numbers(edit blocks)
+  erase_running_feet(edit blocks)
+  erase_chapter_openings(edit blocks)
+  erase_above_headers(edit blocks)
+  for edit block in blocks { mark_unknown_head(edit block) }
+}
+
+// What stays the same in a running head or foot, from page to page. It's none for a line that's
+// more likely a part of an entry.
+fn running_text(line: Line) -> Text? {
+  text = line.text()
+  if line.appears_to_open_entry() or starts_in_lower_case(text) or continues_a_rate(text) {
+    return none
+  }
+
+  if text.ends_with(":") or text.has('%') or text.has('/') and text.bytes[0].is_digit() {
+    return none
+  }
+
+  if chapter_title(line) is not none { return none }  // Its number matters.
+
+  letters = unicode.split_where(text, char => not unicode.is_letter(char)).join("")
+  if letters.is_empty() { none } else { letters }
+}
+
+// The titles above the first table may come again on any page.
+fn erase_running_titles(edit blocks: List<Block>) {
+  var titles = Set<Text>(), is_front_matter = true
+  for edit block in blocks {
+    if block.header is not none { is_front_matter = false }
+    for at in 0..block.lines.size {
+      line = block.lines[at]
+      if line.apparent_code() is not none { is_front_matter = false }
+      if is_page_label(line) {
+        block.erase(at)
+      } else if is_front_matter {
+        if running_text(line) is some(title) { titles.add(title) }
+      } else if block.has_space_above(at)
+          and running_text(line) is some(text)
+          and titles.has(text) {
+        block.erase(at)
+      }
+    }
+  }
+}
+
+// Such as "Customs Tariff   Page 3 of 9", or "Continued on next page".
+fn is_page_label(line: Line) -> Bool {
+  words = line.words
+  is_numbered = any at in 1..words.size {
+    words[at - 1].text is ("Page" | "PAGE") and words[at].text.bytes[0].is_digit()
+  }
+
+  if is_numbered { return not line.appears_to_open_entry() }
+
+  text = line.text().lower_ascii()
+  text.trim_chars(ascii_set("().")) is ("continued on next page" | "continued overleaf")
+}
+
+// Reads "3" or "- 3 -".
+fn page_number(line: Line) -> Int? {
+  [word] = line.words.filter(each => not each.text.chars.all(is_dash)) else return none
+  digits = unicode.trim_where(word.text, is_dash)
+  is_balanced = line.text().chars.filter(is_dash).size is (0 | 2)
+    and line.text().ends_with(digits) == line.text().starts_with(digits)
+  if digits.size <= max_page_digits and is_balanced { digits.parse_digits(10) } else { none }
+}
+
+// A number by itself may also be a wrapped part of an entry, so it has to stand clear of the table.
+fn erase_page_numbers(edit blocks: List<Block>) {
+  var clear = Set<Int>()
+  for block in blocks {
+    for at, line in block.lines {
+      if page_number(line) is some(number) and stands_clear(block, at) { clear.add(number) }
+    }
+  }
+
+  for edit block in blocks {
+    last = block.last_printed()
+    for at in 0..block.lines.size {
+      number = page_number(block.lines[at]) else continue
+      is_at_foot = at == last and at > 0
+      if stands_clear(block, at)
+          and (is_at_foot or clear.has(number - 1) or clear.has(number + 1)) {
+        block.erase(at)
+      } else if is_at_foot or stands_clear(block, at) {
+        block.strays.add(block.lines[at].number)
+      }
+    }
+  }
+}
+
+fn stands_clear(block: Block, at: Size) -> Bool {
+  block.has_space_above(at) and block.has_space_below(at) and (at > 0 or block.header is none)
+}
+
+fn erase_running_feet(edit blocks: List<Block>) {
+  var times_printed = Map<Text, Int>()
+  for block in blocks {
+    if foot_of(block) is some((_, text)) { times_printed.increment(text) }
+  }
+
+  for edit block in blocks {
+    (at, text) = foot_of(block) else continue
+    if times_printed.get(text) != 1 { block.erase(at) }
+  }
+}
+
+fn foot_of(block: Block) -> (Size, Text)? {
+  at = try block.last_printed()
+  if at == block.first_printed() or not block.has_space_above(at) { return none }
+  (at, try running_text(block.lines[at]))
+}
+
+// The digits that start the codes of the chapter which this line is the title of.
+fn chapter_title(line: Line) -> List<u8>? {
+  [word, number, ..] = line.words[..] else return none
+  if word.text is not ("Chapter" | "CHAPTER") { return none }
+  (try number.text.trim_end_chars(ascii_set(".:")).parse_digits(10)).zero_pad(2).into_bytes()
+}
+
+// Erases a chapter's title and notes, up to its header or its first code. A wrapped line may read
+// "Chapter 3" too, so a title has to name the chapter of the next code.
+fn erase_chapter_openings(edit blocks: List<Block>) {
+  chapters = blocks
+    .flat_map(block => block.lines.filter_map(line => line.apparent_code()))
+    .map(code => copy code.chapter())
+  var codes_passed = 0, is_in_opening = false
+  for edit block in blocks {
+    if block.header is not none { block.opens_chapter = replace(edit is_in_opening, false) }
+    for at in 0..block.lines.size {
+      if block.lines[at].apparent_code() is not none {
+        codes_passed += 1
+        is_in_opening = false
+      } else if is_in_opening {
+        block.erase(at)
+      } else if block.has_space_above(at)
+          and chapter_title(block.lines[at]) is some(chapter)
+          and chapters.get(codes_passed) == chapter {
+        block.erase(at)
+        is_in_opening = chapters.get(codes_passed - 1) != chapter  // Otherwise it's a running head.
+      }
+    }
+  }
+}
+
+// What a page has above its header is titles, unless the table before goes on there.
+fn erase_above_headers(edit blocks: List<Block>) {
+  first_header = blocks.find_where(block => block.header is not none) else return
+  for index in 0..blocks.size - 1 {
+    is_front_matter = index < first_header
+    is_above_header = blocks[index].header is none and blocks[index + 1].header is not none
+    edit block = blocks[index]
+    if is_front_matter and block.lines.all(line => line.apparent_code() is none) {
+      block.lines.clear()
+    } else if is_above_header and not block.lines.any(line => line.appears_to_open_entry()) {
+      first = block.first_printed() else continue
+      may_be_wrapped =
+        running_text(block.lines[first]) is none and page_number(block.lines[first]) is none
+      block.strays.add(block.lines[first].number)
+      block.lines.truncate(if may_be_wrapped { first + 1 } else { 0 })
+    }
+  }
+}
+
+// A line by itself at the top of a page may be a running head, or the end of a description.
+fn mark_unknown_head(edit block: Block) {
+  at = block.first_printed() else return
+  line = block.lines[at]
+  is_title_like = starts_with_capital(line.text()) and running_text(line) is not none
+  if block.header is none
+      and is_title_like
+      and at + 1 < block.lines.size
+      and block.has_space_below(at) {
+    block.strays.add(line.number)
+  }
+}

@@ -1,0 +1,99 @@
+import ./helpers { header, summaries }
+import ./schedule { Schedule }
+
+const first_page = """
+  0101     Live horses and             5% +
+
+  """
+const second_page = """
+           asses                       3 EUR/kg
+  0102     Cattle                      Free
+
+  """
+
+const both_entries: List<Text> = [
+  "0101|0|Live horses and asses|5% + 3 EUR/kg",
+  "0102|0|Cattle|Free",
+]
+
+fn flagged_lines(text: Str) -> List<Int> { Schedule.read(text).flags.map(flag => flag.line) }
+
+test "an entry goes on across whatever is printed between two pages" {
+  head = each("", "                 CUSTOMS TARIFF 2027\n\n", "Chapter 1\n")
+  foot = each(
+    "",
+    "\n                                        7\n",
+    "\n                 - 7 -\n",
+    "Tariff                           Page 7 of 9\n",
+    "\n                 Printed by the Ministry\n",
+  )
+  text = head
+    + header
+    + first_page
+    + foot
+    + "\u{c}"
+    + head
+    + each(header, "")
+    + second_page
+    + foot.replace("7", "8")
+  expect summaries(text) == both_entries
+  expect flagged_lines(text) == []
+}
+
+test "pages may have no form feeds" {
+  head = "                 CUSTOMS TARIFF\n" + header
+  text = head + first_page + "\n                   1\n\n" + head + second_page
+  expect summaries(text) == both_entries
+  expect flagged_lines(text) == []
+}
+
+test "footnotes are dropped" {
+  text = header
+    + first_page
+    + "\n(1) Subject to a license, which is given\n    by the Ministry.\n\u{c}"
+    + second_page
+  expect summaries(text) == both_entries
+  expect flagged_lines(text) == []
+}
+
+test "a chapter's title and notes are dropped, but not a wrapped line that names a chapter" {
+  text = header
+    + """
+      0101     Horses, but not those of    5%
+
+      """
+    + "\u{c}"
+    + header
+    + """
+               Chapter 95
+
+                       CHAPTER 2
+                         MEAT
+      Notes. This chapter doesn't cover:
+               - fats of heading
+               15.01 or 15.02
+      Code     Description                 General
+                                           rate
+      0201     Beef                        6%
+      """
+  expect summaries(text) == ["0101|0|Horses, but not those of Chapter 95|5%", "0201|0|Beef|6%"]
+  expect flagged_lines(text) == []
+}
+
+test "what may be either furniture or wrapped text is flagged" {
+  doubtful = each(
+    "                                     7\n\u{c}",
+    "\u{c}             Live Animals\n\n",
+    "\u{c}         and mules\n" + header,
+  )
+  text = header
+    + "0101     Live horses                 5%\n"
+    + doubtful
+    + "0102     Cattle                      Free\n"
+  expect summaries(text) == ["0101|0|Live horses|?", "0102|0|Cattle|Free"]
+  expect flagged_lines(text).has(3)
+}
+
+test "a code that's out of its column isn't dropped as a footnote" {
+  expect flagged_lines(header + "0101     Horses                      5%\n\n0102 Cattle 6%").has(4)
+}
