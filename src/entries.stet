@@ -31,6 +31,9 @@ type Reader {
   follows_blank: Bool = false,
   is_in_aside: Bool = false,
 
+  // The position of the first draft on this page, which may only repeat a heading.
+  first_on_page: Size = 1,
+
   // What was left out may be the next entry's heading, so that entry gets these flags too.
   flags_for_next: List<Flag> = [],
 }
@@ -40,7 +43,11 @@ pub fn read_entries(tables: [Table]) -> List<Entry> {
   for table in tables {
     reader.follows_blank = false
     reader.is_in_aside = false
-    for row in table.rows { reader.add(row, table.rate_names) }
+    reader.first_on_page = reader.drafts.size
+    for row in table.rows {
+      reader.add(row, table.rate_names)
+      reader.drop_repeated_heading()
+    }
   }
 
   settle_rates(reader.drafts)
@@ -119,6 +126,72 @@ fn Reader.leave_out(edit self, row: Row) {
   }
 
   @is_in_aside = true
+}
+
+// A page may begin by repeating the entries that it's in the middle of. Those aren't new entries,
+// and what follows them may still be the end of the last one.
+fn Reader.drop_repeated_heading(edit self) {
+  if not @has_entry() { return }
+  at = @drafts.size - 1
+  unmarked = wording.without_continued_mark(@drafts[at].entry.text)
+  is_marked = unmarked is not none
+  if unmarked is some(text) { @drafts[at].entry.text = text }
+  if at < @first_on_page { return }
+  if not is_marked and (at != @first_on_page or @drafts[at].has_rate_text()) { return }
+
+  original = @find_original(at, is_marked) else {
+    if is_marked {
+      edit entry = @drafts[at].entry
+      entry.flags.push(Flag { line: entry.line, concern: :continues_nothing })
+    }
+
+    return
+  }
+
+  repeat = @drafts.remove(at)
+  @flags_for_next.extend(repeat.entry.flags)
+  @current().take_rest_from(repeat, is_same_entry: original == at - 1)
+}
+
+// The entry, among those that are still open, that the draft at this position repeats.
+fn Reader.find_original(self, at: Size, is_marked: Bool) -> Size? {
+  var depth = Int.max_value()
+  for earlier in reverse 1..at {
+    entry = @drafts[earlier].entry
+    if entry.depth >= depth { continue }
+
+    if repeats(@drafts[at].entry, entry, is_marked) { return earlier }
+    if entry.depth == 0 { break }
+    depth = entry.depth
+  }
+
+  none
+}
+
+fn repeats(later: Entry, earlier: Entry, is_marked: Bool) -> Bool {
+  has_same_words =
+    later.depth == earlier.depth and wording.key(later.text) == wording.key(earlier.text)
+  if later.code is some(code) {
+    return earlier.code?.digits == code.digits and (is_marked or has_same_words)
+  }
+
+  // Without its colon, this may be just the first line of a longer heading.
+  has_same_words and (is_marked or earlier.code is none and later.text.ends_with(":"))
+}
+
+// Adds what was printed on the lines of a repeat. Beside a heading's, it may be anyone's.
+fn Draft.take_rest_from(edit self, repeat: Draft, is_same_entry: Bool) {
+  is_new_text = not wording.key(@entry.text).starts_with(wording.key(repeat.entry.text))
+  if is_same_entry and is_new_text {
+    @entry.flags.push(Flag { line: repeat.entry.line, concern: :left_out(repeat.entry.text) })
+  }
+
+  for at, printed in repeat.columns {
+    if printed.pieces.is_empty() { continue }
+    edit column = @columns.get(at) else continue
+    column.pieces.extend(printed.pieces)
+    if printed.is_disturbed or not is_same_entry { column.is_disturbed = true }
+  }
 }
 
 fn Draft.has_rate_text(self) -> Bool { @columns.any(column => not column.pieces.is_empty()) }

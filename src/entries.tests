@@ -73,3 +73,50 @@ test "a note in the table is left out, and flagged on both sides" {
   expect summaries(text) == ["0101.21|1|Horses|?", "0101.30|1|Asses|6%"]
   expect concerns(text) == [[note, :uncertain_rate("5%", :disturbed)], [note]]
 }
+
+const before_break = """
+  0101     Live horses, asses and
+           mules:
+           - Horses:
+  0101.21  - - Pure-bred               5% +
+
+  """
+
+test "headings that a page repeats aren't new entries" {
+  repeats = each(
+    "0101     (continued)\n",
+    "0101     Live horses (con.):\n         - Horses (con.):\n",
+    "0101     Live horses, asses and\n         mules: (cont'd)\n",
+    "0101     Live horses, asses and\n         mules:\n         - Horses:\n",
+    "0101.21  - - Pure-bred (continued)\n",
+    "         (continued)\n",
+  )
+  text = header + before_break + "\u{c}" + header + repeats + """
+                 animals                 3 EUR
+    0101.29  - - Other                   Free
+    """
+  expect summaries(text) == [
+    "0101|0|Live horses, asses and mules:|",
+    "|1|Horses:|",
+    "0101.21|2|Pure-bred animals|5% + 3 EUR",
+    "0101.29|2|Other|Free",
+  ]
+  expect concerns(text).all(each => each.is_empty())
+}
+
+test "a rate goes on beside a repeat of its own code, but not of a heading" {
+  (code, rate) = each(("0101.21", "5% + 3 EUR"), ("0101   ", "?"))
+  text = header + before_break + "\u{c}" + header + "{code}  (continued)                 3 EUR"
+  expect summaries(text).last() == "0101.21|2|Pure-bred|{rate}"
+}
+
+test "an excerpt that starts with a continued heading is flagged" {
+  text = "0101     Horses (continued):\n0101.90  - Other"
+  expect summaries(text)[0] == "0101|0|Horses:|"
+  expect concerns(text)[0] == [:continues_nothing]
+}
+
+test "a new heading may begin with the words of the last" {
+  text = header + before_break + "\u{c}         - Horses\n           in foal:"
+  expect summaries(text).last() == "|1|Horses in foal:|"
+}

@@ -8,6 +8,7 @@ pub type Concern =
   | left_out(Text)
   | crowded
   | taken_as_heading(Text)
+  | continues_nothing
   | no_description
   | duplicate(code: Text, other_line: Int)
   | skipped_level
@@ -26,6 +27,7 @@ pub fn Flag.message(self) -> Text {
     :left_out(text) => "the text that starts \"{text}\" fits no entry, and was left out"
     :crowded => "the description may be mixed up with another column"
     :taken_as_heading(text) => "\"{text}\" is taken as a heading, but may be wrapped text"
+    :continues_nothing => "this continues an entry that isn't above it, so some may be missing"
     :no_description => "the entry has no description"
     :duplicate(code, line) => "{code} is also on line {line}, and only the first is listed"
     :skipped_level => "the dashes skip a level, so a heading may be missing"

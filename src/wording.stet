@@ -47,3 +47,28 @@ pub fn without_closing_mark(description: Str) -> Str {
     or last_word.has('.') and not last_word.bytes[last_word.size - 1].is_digit()
   if is_abbreviation { bare } else { sentence }
 }
+
+const continued_marks: List<Text> = [
+  "continued", "cont.", "cont", "con.", "contd.", "contd", "cont'd", "cont’d",
+]
+
+// The description without its "(continued)", or none if it has no such mark.
+pub fn without_continued_mark(description: Str) -> Text? {
+  (before, rest) = description.cut_last('(')
+  (mark, after) = (try rest).cut(')')
+  if not continued_marks.has(mark.lower_ascii()) { return none }
+  "{before.trim()}{try after}".trim()
+}
+
+// What's left of a description when case, spacing, hyphens and the closing mark are set aside.
+// Those change when a schedule is set again. A minus sign or a decimal point isn't set aside.
+pub fn key(description: Str) -> Text {
+  var kept = "", follows_letter = false
+  for char in unicode.name_key(without_closing_mark(description)).chars {
+    if char is ('-' | '‐' | '‑') and follows_letter or char is '\u{ad}' { continue }
+    if char != ' ' { kept.push_char(char) }
+    follows_letter = unicode.is_letter(char)
+  }
+
+  kept
+}

@@ -24,3 +24,15 @@ test "a closing mark is dropped" {
   expect without_closing_mark("Of heading 01.01.") == "Of heading 01.01"
   expect without_closing_mark("Goods n.e.s.:") == "Goods n.e.s."
 }
+
+test "a continued mark is found" {
+  expect without_continued_mark(each("Horses (continued):", "Horses (Con.):", "Horses: (cont'd)"))
+    == "Horses:"
+  expect without_continued_mark(each("Horses", "Horses (live)", "Horses (cont")) is none
+}
+
+test "a key ignores typesetting, and nothing else" {
+  expect key("Pure-bred ani-mals:") == key("PURE-BRED  animals")
+  (a, b) = each(("1.5 kg", "15 kg"), ("at -18 °C", "at 18 °C"), ("1-5", "15"), ("Pâté", "Pate"))
+  expect key(a) != key(b)
+}
