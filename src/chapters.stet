@@ -71,7 +71,7 @@ fn Chapter.also_concerned(self, at: Size, concern: Concern) -> Size? {
   match concern {
     // If this is really a wrapped line, it's missing from the entry above.
     :nothing_under if @entries[at].code is none and at > 0 => at - 1
-    :second_other(_) => @next_sibling(at)
+    :second_other(_) | :twin_heading(_) => @next_sibling(at)
     else => none
   }
 }
@@ -85,6 +85,12 @@ fn Chapter.depth_concerns(self, at: Size) -> List<Concern> {
   has_children = @entries.get(at + 1) is some(next) and next.depth > entry.depth
   if not has_children and (entry.code is none or entry.text.ends_with(":")) {
     concerns.push(:nothing_under)
+  }
+
+  if @next_sibling(at) is some(sibling)
+      and @entries[sibling].code is none
+      and wording.key(@entries[sibling].text) == wording.key(entry.text) {
+    concerns.push(:twin_heading(@entries[sibling].line))
   }
 
   concerns

@@ -69,3 +69,14 @@ test "a code that's printed twice is flagged in both places" {
     """)
     == [[:duplicate("0101", 3)], [], [:duplicate("0101", 1)]]
 }
+
+test "a heading that's printed twice in a row is flagged" {
+  expect concerns("""
+    0101     Animals
+             - Horses
+    0101.21  - - Pure-bred
+             - Horses
+    0101.22  - - Racing
+    """)
+    == [[], [:twin_heading(4)], [], [:twin_heading(4)], []]
+}

@@ -34,6 +34,9 @@ type Reader {
   // The position of the first draft on this page, which may only repeat a heading.
   first_on_page: Size = 1,
 
+  // This is raised if the next entry has one dash, as the first under a heading would.
+  possible_heading: Flag? = none,
+
   // What was left out may be the next entry's heading, so that entry gets these flags too.
   flags_for_next: List<Flag> = [],
 }
@@ -69,6 +72,13 @@ fn Reader.add(edit self, row: Row, rate_names: [Text]) {
   } else if @is_aside(row) {
     @leave_out(row)
   } else {
+    if could_be_heading(row) and @current().entry.depth > 0 {
+      @possible_heading = Flag {
+        line: row.line.number,
+        concern: :taken_as_wrapped(row.description.text),
+      }
+    }
+
     @current().add(row, rate_names)
   }
 
@@ -103,18 +113,22 @@ fn Reader.is_aside(self, row: Row) -> Bool {
 fn Reader.open(edit self, row: Row) {
   line = row.line.number
   var entry = Entry { line, depth: row.depth, flags: replace(edit @flags_for_next, []) }
+  if @possible_heading.take() is some(flag) and row.depth == 1 { @flag_both(edit entry, flag) }
   match row.margin {
     :code(code) => entry.code = code
     :unreadable_code(text) => entry.flags.push(Flag { line, concern: :unreadable_code(text) })
     :empty | :prose => if row.depth == 0 and not @is_plain_heading(row) {
-      flag = Flag { line, concern: :taken_as_heading(row.description.text) }
-      @current().entry.flags.push(flag)
-      entry.flags.push(flag)
+      @flag_both(edit entry, Flag { line, concern: :taken_as_heading(row.description.text) })
     }
   }
 
   @drafts.push(Draft { entry })
   @is_in_aside = false
+}
+
+fn Reader.flag_both(edit self, edit next: Entry, flag: Flag) {
+  @current().entry.flags.push(flag)
+  next.flags.push(flag)
 }
 
 fn Reader.leave_out(edit self, row: Row) {

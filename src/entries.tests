@@ -120,3 +120,13 @@ test "a new heading may begin with the words of the last" {
   text = header + before_break + "\u{c}         - Horses\n           in foal:"
   expect summaries(text).last() == "|1|Horses in foal:|"
 }
+
+test "wrapped text that may be a heading is flagged" {
+  flag = Concern.taken_as_wrapped("Meat")
+  expect concerns("""
+    0101.21  - Horses   5%
+             Meat
+    0201.10  - Beef     6%
+    """)
+    == [[flag], [flag]]
+}

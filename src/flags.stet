@@ -8,11 +8,13 @@ pub type Concern =
   | left_out(Text)
   | crowded
   | taken_as_heading(Text)
+  | taken_as_wrapped(Text)
   | continues_nothing
   | no_description
   | duplicate(code: Text, other_line: Int)
   | skipped_level
   | nothing_under
+  | twin_heading(line: Int)
   | numbered_outside(heading: Text)
   | numbered_inside(heading: Text)
   | nothing_to_exclude
@@ -27,11 +29,13 @@ pub fn Flag.message(self) -> Text {
     :left_out(text) => "the text that starts \"{text}\" fits no entry, and was left out"
     :crowded => "the description may be mixed up with another column"
     :taken_as_heading(text) => "\"{text}\" is taken as a heading, but may be wrapped text"
+    :taken_as_wrapped(text) => "\"{text}\" is taken as wrapped text, but may be a heading"
     :continues_nothing => "this continues an entry that isn't above it, so some may be missing"
     :no_description => "the entry has no description"
     :duplicate(code, line) => "{code} is also on line {line}, and only the first is listed"
     :skipped_level => "the dashes skip a level, so a heading may be missing"
     :nothing_under => "this heading has nothing under it, so it may be wrapped text or cut short"
+    :twin_heading(line) => "the heading on line {line} has the same words, and may only repeat this"
     :numbered_outside(heading) => "the dashes put this code under {heading}, but its number doesn't"
     :numbered_inside(heading) => "its number puts this code under {heading}, but the dashes don't"
     :nothing_to_exclude => "this Other has no named alternative before it"
