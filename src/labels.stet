@@ -3,7 +3,7 @@
 import ./blocks { Block }
 import ./header { Header }
 import ./lines { Line, cells_of, starts_with_capital }
-import ./rate_grammar { is_unfinished }
+import ./rate_grammar { starts_with_amount }
 
 pub fn take_labels(edit blocks: List<Block>) {
   var known = Set<Text>(), known_headers = Set<Text>()
@@ -60,9 +60,7 @@ fn is_table_text(line: Line, header: Header) -> Bool {
   is_heading = cells is [only]
     and header.code_end <= only.start < header.description.end
     and starts_with_capital(only.text)
-  has_amount = cells.any(
-    cell => cell.text.bytes[0].is_digit() and (cell.text.has('%') or is_unfinished(cell.text))
-  )
+  has_amount = cells.any(cell => starts_with_amount(cell.text))
   line.appears_to_open_entry()
     or line.digit_groups() > 0 and cells[0].start < header.code_end
     or is_heading

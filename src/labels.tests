@@ -28,3 +28,13 @@ test "text under a new header may be either, so it's left out" {
     """)
     == ["0101|0|Live horses|?", "0201|0|Beef|6%"]
 }
+
+test "a rate that starts above the first entry isn't a label, but a year is" {
+  (above, rate) = each(("18.4 MIN", "?"), ("EUR 5 +", "?"), ("2027", "24"))
+  expect summaries("""
+    Code     Description      Rate
+                              {above}
+    0101     Live horses      24
+    """)
+    == ["0101|0|Live horses|{rate}"]
+}

@@ -58,4 +58,11 @@ pub fn is_unfinished(text: Str) -> Bool {
     or is_number(last) and (before_last.ends_with("/") or is_one_of(before_last, ["+", "per"]))
 }
 
+// Whether the text starts as a rate with a figure does, and not as a label or a year does.
+pub fn starts_with_amount(text: Str) -> Bool {
+  if text.size == 4 and text.bytes.all(byte => byte.is_digit()) { return false }
+  (currency, figure) = unicode.split_prefix_where(text, char => not char.is_digit())
+  not figure.is_empty() and (currency.is_empty() or is_one_of(currency.trim(), currencies))
+}
+
 fn starts_with_digit(text: Str) -> Bool { text.get(0) is some(byte) and byte.is_digit() }

@@ -1,0 +1,172 @@
+// Prints made-up schedules as a typesetter would, and checks that they read back as they were
+// meant. What's expected comes from the tree that was printed, and from none of the program's code.
+import ./schedule { Schedule }
+
+table Wording | text: Str                                  | is_other: Bool             | is_named: Bool {
+  horses      | "Horses"                                   | false                      | true
+  long        | "Pure-bred breeding animals, not those of heading 0102 or 0103" | false | true
+  frozen      | "Kept at -18 °C, weighing 2500 kg or more" | false                      | true
+  other       | "Other"                                    | true                       | false
+  other_cuts  | "Other cuts with bone in"                  | true                       | true
+}
+
+table Duty | text: Str {
+  free     | "Free"
+  percent  | "6.5%"
+  compound | "12.8% + 176.8 EUR/100 kg net"
+  higher   | "10% or $2.50/kg, whichever is higher"
+  bounded  | "18.4 MIN 22 EUR/100 kg MAX 24 EUR/100 kg"
+}
+
+// Where a rate starts. With the last three, it may be printed beside a neighbor.
+table Placement | stays_in_its_entry: Bool {
+  first_line    | true
+  last_line     | true   // of the description
+  queued        | false  // on the first line that an earlier rate has left free
+  centered      | false  // on the code's line
+  raised        | false  // so that it ends on the code's line
+}
+
+type Depth = Int where 0 <= it <= 4
+type Narrow = Int where 0 <= it <= 15
+data Item { depth: Depth, wording: Wording, is_numbered: Bool, duty: Duty }
+
+data Style {
+  placement: Placement,
+  extra_description_width: Narrow,
+  extra_rate_width: Narrow,
+  extra_page_length: Narrow,
+  repeats_header: Bool,
+  shifts_pages: Bool,
+}
+
+data Branch { depth: Int, parent: Int?, wording: Wording, code: Text?, duty: Duty? }
+data Printed { code: Text = "", description: Text = "", rate: Text = "" }
+
+fn grow(items: [Item]) -> List<Branch> {
+  var tree = List<Branch>(), open = List<Int>(), heading = 100
+  for at, item in items.first_items(60) {
+    depth = min(item.depth, open.size)
+    open.truncate(depth)
+    if depth == 0 { heading += 1 }
+    is_leaf = at + 1 == min(items.size, 60) or items[at + 1].depth <= depth
+    code = heading.zero_pad(4) + if depth == 0 { "" } else { ".{at.zero_pad(2)}" }
+    tree.push(Branch {
+      depth,
+      parent: open.last(),
+      wording: item.wording,
+      code: if is_leaf or depth == 0 or item.is_numbered { code } else { none },
+      duty: if is_leaf { item.duty } else { none },
+    })
+
+    open.push(at)
+  }
+
+  tree
+}
+
+fn expected_steps(tree: [Branch], at: Int) -> List<List<Text>> {
+  branch = tree[at]
+  var step: List<Text> = [branch.wording.text]
+  for earlier in tree[..at] {
+    if branch.wording.is_other and earlier.wording.is_named and earlier.parent == branch.parent {
+      step.push(earlier.wording.text)
+    }
+  }
+
+  var steps = if branch.parent is some(parent) {
+    expected_steps(tree, parent)
+  } else {
+    List<List<Text>>()
+  }
+
+  steps.push(step)
+  steps
+}
+
+fn wrap(text: Str, width: Int) -> List<Text> {
+  var lines = List<Text>()
+  for word in text.words() {
+    if edit lines.last() is some(line) and line.char_count() + 1 + word.char_count() <= width {
+      line.add(" {word}")
+    } else {
+      lines.push(word)
+    }
+  }
+
+  lines
+}
+
+fn set_rows(tree: [Branch], style: Style) -> List<Printed> {
+  var rows = List<Printed>(), next_row = 0, next_rate_row = 0
+  for branch in tree {
+    description = wrap(branch.wording.text, 15 + style.extra_description_width)
+    rate = wrap(branch.duty?.text else "", 9 + style.extra_rate_width)
+    rows_above = match style.placement {
+      :first_line | :queued => 0
+      :last_line => 1 - description.size
+      :centered => rate.size / 2
+      :raised => max(rate.size - 1, 0)
+    }
+
+    var first = next_row
+    if style.placement is not :queued { first = max(first, next_rate_row + max(rows_above, 0)) }
+    rate_row = max(first - rows_above, next_rate_row)
+    rows.grow_to(max(first + description.size, rate_row + rate.size), Printed {})
+    rows[first].code = branch.code else ""
+    for at, line in description {
+      rows[first + at].description = (if at == 0 { "- " } else { "  " }).repeat(branch.depth) + line
+    }
+
+    for at, line in rate { rows[rate_row + at].rate = line }
+    next_row = first + description.size
+    if not rate.is_empty() { next_rate_row = rate_row + rate.size }
+  }
+
+  rows
+}
+
+fn set_pages(rows: [Printed], style: Style) -> Text {
+  var text = ""
+  for page, on_page in rows.chunks(2 + style.extra_page_length).list() {
+    has_header = page == 0 or style.repeats_header
+    margin = " ".repeat(if style.shifts_pages and style.repeats_header { page % 3 * 7 } else { 0 })
+    header = Printed { code: "Code", description: "Description", rate: "Rate of duty" }
+    for row in if has_header { [header] + on_page } else { on_page } {
+      gap = " ".repeat(26 + style.extra_description_width - row.description.char_count())
+      text.add("{margin}{row.code.pad_end(10)}{row.description}{gap}{row.rate}\n")
+    }
+
+    text.add("\n{" ".repeat(50)}{page + 1}\n\u{c}")
+  }
+
+  text
+}
+
+fn check_reads_back(items: [Item], style: Style) {
+  tree = grow(items)
+  schedule = Schedule.read(set_pages(set_rows(tree, style), style))
+  meanings = schedule.meanings.values()
+  expect meanings.map(meaning => meaning.code.printed) == tree.filter_map(branch => branch.code)
+
+  var next = 0
+  for at, branch in tree {
+    if branch.code is none { continue }
+    meaning = meanings[next]
+    next += 1
+    steps = meaning.steps.map(step => [step.text] + step.excludes.map(each => each.text))
+    expect steps == expected_steps(tree, at)
+
+    // A rate is either exactly right, or withheld with a flag.
+    if meaning.duties is [duty] and duty.rate is :sure(rate) {
+      expect branch.duty?.text == rate
+    } else if branch.duty is not none {
+      expect not style.placement.stays_in_its_entry
+      expect meaning.flags.any(flag => flag.concern is (:no_rate | :uncertain_rate(_, _)))
+    }
+  }
+}
+
+test "a schedule reads back, however it's wrapped and paged" (items: List<Item>, style: Style) {
+  check_reads_back(items, style)
+}
