@@ -3,7 +3,7 @@ import unicode
 import ./lines { Line, Span, cells_of, is_dash, starts_with_capital }
 
 // `others` are the columns to the right of the description, in order.
-pub data Header { code_end: Int, description: Span, others: List<Span> }
+pub data Header { code_start: Int, code_end: Int, description: Span, others: List<Span> }
 
 const code_labels: List<Text> = [
   "code", "heading", "subheading", "item", "no", "number", "hs", "cn", "tariff",
@@ -51,7 +51,7 @@ pub fn Header.read(line: Line, below: [Line] = []) -> Header? {
   }
 
   others.sort_by(label => label.start)
-  Header { code_end: cells[at - 1].end, description: cells[at], others }
+  Header { code_start: cells[0].start, code_end: cells[at - 1].end, description: cells[at], others }
 }
 
 fn add_label(edit columns: List<Span>, label: Span) {
@@ -69,7 +69,12 @@ fn sample(line: Line) -> Header? {
   groups = line.digit_groups()
   dashes = try line.words[groups..].find_where(word => not word.text.chars.all(is_dash))
   cells = cells_of(line.words[groups + dashes..])
-  Header { code_end: line.words[groups - 1].end, description: cells[0], others: cells[1..] }
+  Header {
+    code_start: line.words[0].start,
+    code_end: line.words[groups - 1].end,
+    description: cells[0],
+    others: cells[1..],
+  }
 }
 
 // Makes up the header of a schedule that has none, with as many rates as most of its lines have.
@@ -89,8 +94,21 @@ pub fn Header.guess(lines: [Line]) -> Header? {
   header
 }
 
+pub fn Header.shifted(self, by: Int) -> Header {
+  Header {
+    code_start: @code_start + by,
+    code_end: @code_end + by,
+    description: shift(@description, by),
+    others: @others.map(label => shift(label, by)),
+  }
+}
+
+fn shift(label: Span, by: Int) -> Span {
+  Span { ..label, start: label.start + by, end: label.end + by }
+}
+
 // The same columns, where these lines seem to have them. A page that doesn't repeat the header may
-// have been shifted.
+// have other widths.
 pub fn Header.moved_to(self, lines: [Line]) -> Header? {
   var moved = try widest(lines.filter_map(sample), @others.size)
   for at, edit label in moved.others { label.text = @others[at].text }

@@ -2,7 +2,9 @@
 import unicode
 import ./code { Code }
 import ./header { Header, names_a_rate }
-import ./lines { Line, Span, cells_of, code_of, is_dash, starts_with_dash, text_of }
+import ./lines {
+  Line, Span, cells_of, code_of, is_dash, starts_with_dash, starts_with_minus, text_of,
+}
 
 // Text that's taken from a PDF may be this many columns out of line.
 const slack = 2
@@ -31,13 +33,24 @@ pub data Row {
 
 data Column { name: Text, left_edge: Int }
 
-pub type Layout { description_start: Int, columns: List<Column> }
+pub type Layout {
+  header: Header,
+  description_start: Int,
+  columns: List<Column>,
+  text_starts: Set<Int>,
+}
 
 // A label may be centered or ranged right, so the edges come from the text below it.
 pub fn Layout.new(header: Header, lines: [Line]) -> Layout {
   starts = lines.filter_map(description_start_of).filter(start => start >= header.code_end)
   description_start = min(starts.min() else header.description.start, header.description.start)
-  var layout = Layout { description_start, columns: [] }
+  var layout = Layout {
+    header,
+    description_start,
+    columns: [],
+    text_starts: text_starts(header, lines),
+  }
+
   cells =
     lines.filter(line => layout.margin(line).0 is not :prose).flat_map(line => cells_of(line.words))
   for at, label in header.others {
@@ -148,20 +161,57 @@ fn has_wide_gap(words: [Span]) -> Bool {
 }
 
 fn split_dashes(text: Str, margin: Margin) -> (Size, Text) {
-  (dashes, rest) = unicode.split_prefix_where(text, char => is_dash(char) or char == ' ')
+  if margin is :empty and starts_with_minus(text) { return (0, text) }
 
-  // A wrapped line may start with a number such as -18.
-  is_minus_sign = dashes.char_count() == 1 and rest.get(0) is some(byte) and byte.is_digit()
-  if is_minus_sign and margin is :empty { return (0, text) }
+  (dashes, rest) = unicode.split_prefix_where(text, char => is_dash(char) or char == ' ')
   (dashes.replace(" ", "").char_count(), rest)
 }
 
-// How many of the lines sit badly in these columns.
-pub fn Layout.misfits(self, lines: [Line]) -> Int {
-  lines.count(line => {
-    row = @read(line)
-    row.description.is_crowded
-      or row.rates.any(cell => cell.is_crowded)
-      or line.apparent_code() is not none and row.margin is not :code(_)
-  })
+// The columns of a page that doesn't repeat this layout's header, and may be shifted or set to
+// other widths. It's none if no entry starts there, as then nothing shows where they are.
+pub fn Layout.carried_to(self, lines: [Line]) -> Layout? {
+  start = try lines.filter(line => @is_first_of_entry(line)).filter_map(description_start_of).min()
+
+  // The first of those that fit best is taken.
+  shift = start - @description_start
+  var headers: List<Header> = [@header.shifted(shift), @header]
+  if @header.moved_to(lines) is some(moved) {
+    headers.insert(if shift == 0 { 2 } else { 0 }, moved)
+  }
+
+  headers.map(header => Layout(header, lines)).min_by(layout => lines.count(line => {
+    layout.is_misfit(line)
+      or @is_first_of_entry(line)
+        and line.digit_groups() > 0
+        and layout.margin(line).0 is not :code(_)
+  }))
+}
+
+// A number that ends a description, with a rate far to its right, isn't a code.
+fn Layout.is_first_of_entry(self, line: Line) -> Bool {
+  description_start_of(line) is some(start)
+    and start - line.words[0].start <= @description_start - @header.code_start + wide_gap
+}
+
+fn Layout.is_misfit(self, line: Line) -> Bool {
+  row = @read(line)
+  row.margin is :prose or row.description.is_crowded or row.rates.any(cell => cell.is_crowded)
+}
+
+// Whether each of a line's cells starts just where some text did on this layout's own page.
+pub fn Layout.lines_up(self, line: Line) -> Bool {
+  cells_of(line.words).all(cell => @text_starts.has(cell.start))
+}
+
+fn text_starts(header: Header, lines: [Line]) -> Set<Int> {
+  var starts = Set.of(([header.description] + header.others).map(label => label.start))
+  for line in lines {
+    starts.extend(cells_of(line.words).map(cell => cell.start))
+    if line.words[line.digit_groups()..].first_where(word => not word.text.chars.all(is_dash))
+        is some(word) {
+      starts.add(word.start)
+    }
+  }
+
+  starts
 }

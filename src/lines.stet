@@ -108,7 +108,15 @@ pub fn Line.apparent_code(self) -> Code? {
 
 // Whether the line looks like the first of an entry, judged without knowing the columns.
 pub fn Line.appears_to_open_entry(self) -> Bool {
-  @apparent_code() is not none or @words.first() is some(word) and starts_with_dash(word.text)
+  @apparent_code() is not none
+    or @words.first() is some(word)
+      and starts_with_dash(word.text)
+      and not starts_with_minus(word.text)
+}
+
+// Whether the text starts with a number such as -18, as a wrapped line may.
+pub fn starts_with_minus(text: Str) -> Bool {
+  text.first_chars(2).char_list() is [sign, digit] and is_dash(sign) and digit.is_digit()
 }
 
 pub fn starts_with_dash(text: Str) -> Bool { text.chars.first() is some(char) and is_dash(char) }

@@ -6,7 +6,6 @@ import ./furniture
 import ./header { Header }
 import ./labels
 import ./layout { Layout, Row }
-import ./lines { Line }
 
 pub fn read_tables(text: Str) -> List<Table> {
   var blocks = split_blocks(text)
@@ -14,16 +13,16 @@ pub fn read_tables(text: Str) -> List<Table> {
   labels.take_labels(edit blocks)
 
   var tables = List<Table>()
-  var latest = first_header(blocks) else return []
-  for block in blocks {
-    if block.read_header() is some(header) { latest = header }
-
+  var layout = first_layout(blocks) else return []
+  for edit block in blocks {
     // The space at the top of a page doesn't part an entry from its end.
-    lines = block.lines[block.first_printed() else continue..]
-    layout = if block.header is none {
-      layout_without_header(latest, lines)
+    lines = block.lines[block.first_printed() else block.lines.size..]
+    if block.read_header() is some(header) {
+      layout = Layout(header, lines)
+    } else if layout.carried_to(lines) is some(carried) {
+      layout = carried
     } else {
-      Layout(latest, lines)
+      block.strays.extend(lines.filter(line => not layout.lines_up(line)).map(line => line.number))
     }
 
     var rows = lines.map(line => layout.read(line))
@@ -38,16 +37,12 @@ pub fn read_tables(text: Str) -> List<Table> {
   tables
 }
 
-fn first_header(blocks: [Block]) -> Header? {
-  block = blocks.first_where(each => each.header is not none)
-    else return Header.guess(blocks.flat_map(each => each.lines))
-  block.read_header()
-}
+fn first_layout(blocks: [Block]) -> Layout? {
+  if blocks.first_where(each => each.header is not none) is some(block) {
+    return Layout(try block.read_header(), block.lines)
+  }
 
-fn layout_without_header(latest: Header, lines: [Line]) -> Layout {
-  unmoved = Layout(latest, lines)
-  moved = Layout(latest.moved_to(lines) else return unmoved, lines)
-  if moved.misfits(lines) < unmoved.misfits(lines) { moved } else { unmoved }
+  Layout(try Header.guess(blocks.flat_map(block => block.lines)), [])
 }
 
 // Drops the paragraphs at the foot of a page that ignore its columns.

@@ -127,10 +127,14 @@ fn set_rows(tree: [Branch], style: Style) -> List<Printed> {
 }
 
 fn set_pages(rows: [Printed], style: Style) -> Text {
-  var text = ""
+  var text = "", margin = ""
   for page, on_page in rows.chunks(2 + style.extra_page_length).list() {
     has_header = page == 0 or style.repeats_header
-    margin = " ".repeat(if style.shifts_pages and style.repeats_header { page % 3 * 7 } else { 0 })
+
+    // A page with neither a header nor an entry doesn't show its columns. See pages.tests.
+    shows_columns =
+      has_header or on_page.any(row => row.code != "" or row.description.starts_with("- "))
+    if style.shifts_pages and shows_columns { margin = " ".repeat(page % 3 * 7) }
     header = Printed { code: "Code", description: "Description", rate: "Rate of duty" }
     for row in if has_header { [header] + on_page } else { on_page } {
       gap = " ".repeat(26 + style.extra_description_width - row.description.char_count())

@@ -1,0 +1,17 @@
+import ./helpers { header, summaries }
+import ./schedule { Schedule }
+
+test "a page of wrapped text alone is flagged unless it lines up with the page before" {
+  first_page = header + "0101     Live horses                 5%\n\u{c}"
+  rest = "         and asses                   + 3 EUR"
+  expect summaries(first_page + rest) == ["0101|0|Live horses and asses|5% + 3 EUR"]
+
+  shifted = first_page + each("       " + rest, "                    + 3 EUR")
+  expect summaries(shifted) == ["0101|0|Live horses|?"]
+  expect Schedule.read(shifted).flags.any(flag => flag.concern is :left_out(_))
+}
+
+test "a page with no header may have other widths" {
+  expect summaries(header + "0101     Live horses                 5%\n\u{c}0102  Cattle  6%")
+    == ["0101|0|Live horses|5%", "0102|0|Cattle|6%"]
+}
