@@ -2,13 +2,15 @@
 import cli
 import io
 import system
+import ./editions
 import ./flags { Flag }
 import ./report
 import ./schedule { Schedule }
 
 // Spells out what each code in a printed tariff schedule means.
 type Command =
-  | describe(schedule: cli.FileOrDash)  // give every code its full description
+  | describe(schedule: cli.FileOrDash)                       // give every code its full description
+  | compare(earlier: cli.FileOrDash, later: cli.FileOrDash)  // list the codes whose meaning changed
 
 Command is cli.Cli
 
@@ -58,9 +60,20 @@ fn describe(file: cli.FileOrDash) -> Outcome {
   if schedule.flags.is_empty() { :certain } else { :flagged }
 }
 
+// Every flag is listed, since a misread line may hide a change as well as make one up.
+fn compare(earlier_file: cli.FileOrDash, later_file: cli.FileOrDash) -> Outcome {
+  (earlier, later) = (read_schedule(earlier_file), read_schedule(later_file))
+  changes = editions.compare(earlier, later).entry_list().sorted_by(entry => entry.key[..])
+  print(changes.map(entry => report.describe_change(entry.value)).join("\n"))
+  print_flags(earlier_file, earlier.flags)
+  print_flags(later_file, later.flags)
+  if earlier.flags.is_empty() and later.flags.is_empty() { :certain } else { :flagged }
+}
+
 fn run(command: Command) -> Outcome {
   match command {
     :describe(file) => describe(file)
+    :compare(earlier, later) => compare(earlier, later)
   }
 }
 

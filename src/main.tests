@@ -57,6 +57,40 @@ test "a flag is shown under its code and listed, and the exit code is 1" with sc
   })
 }
 
+test "compare says how each meaning changed" with scenarios {
+  later = horses
+    .replace("0101.21.00  - - Pure-bred", "0101.22.00  - - Racing   ")
+    .replace("- Other            6%", "- Asses            6%")
+  expected = """
+    0101.21.00  removed
+      was: Live horses > Horses > Pure-bred
+
+    0101.22.00  added
+      now: Live horses > Horses > Racing
+
+    0101.29.00  MEANING CHANGED, though its own words didn't
+      Live horses > Horses > Other
+      now excludes: Racing (0101.22.00)
+      no longer excludes: Pure-bred (0101.21.00)
+
+    0101.90.00  reworded
+      was: Live horses > Other [excluding: Horses]
+      now: Live horses > Asses
+
+    """
+  with_tool(() => {
+    expect run_command("compare horses -", input: later) == CommandResult { stdout: expected }
+    expect run_command("compare horses horses") == CommandResult {}
+  })
+}
+
+test "compare lists a flag even where it sees no change" with scenarios {
+  with_tool(() => {
+    expect run_command("compare horses -", input: horses.replace("6%", ""))
+      == CommandResult { exit_code: 1, stderr: "-:7: no rate is printed beside this code\n" }
+  })
+}
+
 fn refused(message: Str) -> CommandResult {
   CommandResult { exit_code: 2, stderr: "other-means: {message}\n" }
 }

@@ -1,4 +1,5 @@
 // Words the results for a person to read.
+import ./editions { Change, excluded_only_by, have_same_path }
 import ./entries { Duty }
 import ./flags { Flag }
 import ./schedule { Alternative, Meaning }
@@ -14,6 +15,43 @@ pub fn describe(meaning: Meaning) -> Text {
   for duty in meaning.duties { text.add("  {duty.column}: {rate_of(duty)}\n") }
   for flag in meaning.flags { text.add("  CHECK {note_of(flag)}\n") }
   text
+}
+
+// The complete description on one line.
+fn one_line(meaning: Meaning) -> Text {
+  meaning.steps
+    .map(step => {
+      if step.excludes.is_empty() { return step.text }
+      "{step.text} [excluding: {step.excludes.map(alternative => alternative.text).join(" | ")}]"
+    })
+    .join(" > ")
+}
+
+pub fn describe_change(change: Change) -> Text {
+  match change {
+    :redefined(was, now) =>
+      "{now.code.printed}  MEANING CHANGED, though its own words didn't\n" + difference(was, now)
+    :reworded(was, now) => "{now.code.printed}  reworded\n" + difference(was, now)
+    :added(now) => "{now.code.printed}  added\n  now: {one_line(now)}\n" + checks("new", now)
+    :removed(was) => "{was.code.printed}  removed\n  was: {one_line(was)}\n" + checks("old", was)
+  }
+}
+
+fn difference(was: Meaning, now: Meaning) -> Text {
+  var text = ""
+  if have_same_path(was, now) {
+    text.add("  {now.steps.map(step => step.text).join(" > ")}\n")
+    for gained in excluded_only_by(now, was) { text.add("  now excludes: {name_of(gained)}\n") }
+    for lost in excluded_only_by(was, now) { text.add("  no longer excludes: {name_of(lost)}\n") }
+  } else {
+    text.add("  was: {one_line(was)}\n  now: {one_line(now)}\n")
+  }
+
+  text + checks("old", was) + checks("new", now)
+}
+
+fn checks(edition: Str, meaning: Meaning) -> Text {
+  meaning.flags.map(flag => "  CHECK {edition} {note_of(flag)}\n").join("")
 }
 
 fn name_of(alternative: Alternative) -> Text {
