@@ -28,6 +28,12 @@ pub fn is_digit_group(word: Str) -> Bool {
 
 pub fn Code.chapter(self) -> [u8] { @digits.first_items(2) }
 
+// Whether this is the code that someone typed, or a longer one, with any dots and spaces.
+pub fn Code.starts_with(self, typed: Str) -> Bool {
+  start = typed.replace(".", "").replace(" ", "")
+  not start.is_empty() and @digits.starts_with(start)
+}
+
 // Whether `other` is numbered as a subdivision of this code. Some schedules pad every code with
 // pairs of zeros, which subdivide nothing.
 pub fn Code.covers(self, other: Code) -> Bool {

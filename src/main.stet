@@ -5,14 +5,20 @@ import system
 import ./editions
 import ./flags { Flag }
 import ./report
-import ./schedule { Schedule }
+import ./schedule { Schedule, in_line_order }
 
 // Spells out what each code in a printed tariff schedule means.
 type Command =
-  | describe(schedule: cli.FileOrDash)                       // give every code its full description
+  | describe(schedule: cli.FileOrDash, DescribeOptions)      // give every code its full description
   | compare(earlier: cli.FileOrDash, later: cli.FileOrDash)  // list the codes whose meaning changed
 
+data DescribeOptions {
+  codes: List<Text>,  // only this code and those that start with its digits
+  csv: Bool,          // write a row for each code, for a spreadsheet
+}
+
 Command is cli.Cli
+DescribeOptions is cli.Cli { codes as "-c --code CODE" }
 
 table Outcome | exit_code: u8 {
   certain     | 0
@@ -53,11 +59,29 @@ fn print_flags(file: cli.FileOrDash, flags: [Flag]) {
   }
 }
 
-fn describe(file: cli.FileOrDash) -> Outcome {
+fn describe(file: cli.FileOrDash, options: DescribeOptions) -> Outcome {
   schedule = read_schedule(file)
-  print(schedule.meanings.map((_, meaning) => report.describe(meaning)).join("\n"))
-  print_flags(file, schedule.flags)
-  if schedule.flags.is_empty() { :certain } else { :flagged }
+  for wanted in options.codes {
+    if not schedule.meanings.any((_, meaning) => meaning.code.starts_with(wanted)) {
+      fail refusal(file, "no code starts with \"{wanted}\"")
+    }
+  }
+
+  is_whole = options.codes.is_empty()
+  meanings = schedule.meanings.values()
+    .filter(meaning => is_whole or options.codes.any(wanted => meaning.code.starts_with(wanted)))
+  print(
+    if options.csv { report.to_csv(meanings) } else { meanings.map(report.describe).join("\n") }
+  )
+
+  flags = if is_whole {
+    schedule.flags
+  } else {
+    in_line_order(meanings.flat_map(meaning => meaning.flags))
+  }
+
+  print_flags(file, flags)
+  if flags.is_empty() { :certain } else { :flagged }
 }
 
 // Every flag is listed, since a misread line may hide a change as well as make one up.
@@ -72,7 +96,7 @@ fn compare(earlier_file: cli.FileOrDash, later_file: cli.FileOrDash) -> Outcome 
 
 fn run(command: Command) -> Outcome {
   match command {
-    :describe(file) => describe(file)
+    :describe(file, options) => describe(file, options)
     :compare(earlier, later) => compare(earlier, later)
   }
 }

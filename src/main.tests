@@ -57,6 +57,20 @@ test "a flag is shown under its code and listed, and the exit code is 1" with sc
   })
 }
 
+test "chosen codes are written as CSV, and only their flags count" with scenarios {
+  expected = """
+    \u{feff}Code,Line,Description,Rate,Check
+    "'0101.21.00","4","Live horses > Horses > Pure-bred","Free",""
+    "'0101.29.00","5","Live horses > Horses > Other [excluding: Pure-bred]","5% + 3 EUR per head",""
+
+    """
+  with_tool(() => {
+    expect run_command("describe - --csv -c 01012 -c 0101.29", input: horses.replace("6%", ""))
+      == CommandResult { stdout: expected }
+    expect run_command("describe horses -c 101") == refused(`horses: no code starts with "101"`)
+  })
+}
+
 test "compare says how each meaning changed" with scenarios {
   later = horses
     .replace("0101.21.00  - - Pure-bred", "0101.22.00  - - Racing   ")

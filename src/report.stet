@@ -1,4 +1,5 @@
 // Words the results for a person to read.
+import csv
 import ./editions { Change, excluded_only_by, have_same_path }
 import ./entries { Duty }
 import ./flags { Flag }
@@ -25,6 +26,22 @@ fn one_line(meaning: Meaning) -> Text {
       "{step.text} [excluding: {step.excludes.map(alternative => alternative.text).join(" | ")}]"
     })
     .join(" > ")
+}
+
+// One row for each code, and a column for each rate.
+pub fn to_csv(meanings: [Meaning]) -> Text {
+  columns = Set.of(meanings.flat_map(meaning => meaning.duties.map(duty => duty.column))).keys()
+  var writer = csv.Writer.for_people(',', [:codes, :general, :words], line_ending: :lf)
+  writer.write_row(["Code", "Line", "Description"] + columns + ["Check"])
+  for meaning in meanings {
+    rates = columns.map(
+      column => meaning.duties.filter(duty => duty.column == column).map(rate_of).join(" | ")
+    )
+    notes = meaning.flags.map(note_of).join(" | ")
+    writer.write_row([meaning.code.printed, "{meaning.line}", one_line(meaning)] + rates + [notes])
+  }
+
+  "\u{feff}" + writer.take_text()  // The mark tells Excel that this is UTF-8.
 }
 
 pub fn describe_change(change: Change) -> Text {
