@@ -22,21 +22,21 @@ test "describe spells out every code" with scenarios {
 
     0101.21.00
       Live horses
-        Horses
-          Pure-bred
+      > Horses
+      > Pure-bred
       Rate: Free
 
     0101.29.00
       Live horses
-        Horses
-          Other, excluding:
-              * Pure-bred (0101.21.00)
+      > Horses
+      > Other
+          not: Pure-bred (0101.21.00)
       Rate: 5% + 3 EUR per head
 
     0101.90.00
       Live horses
-        Other, excluding:
-            * Horses
+      > Other
+          not: Horses
       Rate: 6%
 
     """

@@ -8,9 +8,8 @@ import ./schedule { Alternative, Meaning }
 pub fn describe(meaning: Meaning) -> Text {
   var text = "{meaning.code.printed}\n"
   for level, step in meaning.steps {
-    indent = "  ".repeat(level + 1)
-    text.add("{indent}{step.text}{if step.excludes.is_empty() { "" } else { ", excluding:" }}\n")
-    for alternative in step.excludes { text.add("{indent}    * {name_of(alternative)}\n") }
+    text.add("  {if level == 0 { "" } else { "> " }}{step.text}\n")
+    for alternative in step.excludes { text.add("      not: {name_of(alternative)}\n") }
   }
 
   for duty in meaning.duties { text.add("  {duty.column}: {rate_of(duty)}\n") }

@@ -20,7 +20,7 @@ expect_text() {
 
 printf '0101     Horses:\n0101.21  - Pure-bred  Free\n0101.29  - Other      5%%\n' > in
 expect_exit 0 "$PROGRAM" describe in
-expect_text out '* Pure-bred (0101.21)'
+expect_text out 'not: Pure-bred (0101.21)'
 
 expect_exit 2 "$PROGRAM" describe missing
 expect_text err 'no such file or folder'
