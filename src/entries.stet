@@ -3,7 +3,7 @@
 import ./code { Code }
 import ./flags { Flag }
 import ./layout { Row }
-import ./lines { starts_with_capital }
+import ./lines { starts_in_lower_case, starts_with_capital }
 import ./rates { Printed, Rate }
 import ./wording
 
@@ -104,10 +104,12 @@ fn Reader.is_plain_heading(self, row: Row) -> Bool {
     and (not @has_entry() or row.description.text.ends_with(":") and @current().has_rate_text())
 }
 
+// After a blank line, only text in lower case is plainly the rest of a description.
 fn Reader.is_aside(self, row: Row) -> Bool {
+  text = row.description.text
   row.margin is :prose
     or @is_in_aside
-    or @follows_blank and starts_with_capital(row.description.text)
+    or @follows_blank and not text.is_empty() and not starts_in_lower_case(text)
 }
 
 fn Reader.open(edit self, row: Row) {

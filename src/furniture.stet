@@ -5,9 +5,6 @@ import ./blocks { Block }
 import ./lines { Line, is_dash, starts_in_lower_case, starts_with_capital }
 import ./rate_grammar { continues_a_rate }
 
-// A longer number may be a heading that a description mentions.
-const max_page_digits = 3
-
 pub fn erase_furniture(edit blocks: List<Block>) {
   erase_running_titles(edit blocks)
   erase_page_numbers(edit blocks)
@@ -75,7 +72,7 @@ fn page_number(line: Line) -> Int? {
   digits = unicode.trim_where(word.text, is_dash)
   is_balanced = line.text().chars.filter(is_dash).size is (0 | 2)
     and line.text().ends_with(digits) == line.text().starts_with(digits)
-  if digits.size <= max_page_digits and is_balanced { digits.parse_digits(10) } else { none }
+  if is_balanced and not digits.starts_with("0") { digits.parse_digits(10) } else { none }
 }
 
 // A number by itself may also be a wrapped part of an entry, so it has to stand clear of the table.

@@ -24,6 +24,7 @@ test "an entry goes on across whatever is printed between two pages" {
     "",
     "\n                                        7\n",
     "\n                 - 7 -\n",
+    "\n                 1007\n",
     "Tariff                           Page 7 of 9\n",
     "\n                 Printed by the Ministry\n",
   )
@@ -83,6 +84,7 @@ test "a chapter's title and notes are dropped, but not a wrapped line that names
 test "what may be either furniture or wrapped text is flagged" {
   doubtful = each(
     "                                     7\n\u{c}",
+    "\n             7/24\n\u{c}",
     "\u{c}             Live Animals\n\n",
     "\u{c}         and mules\n" + header,
   )
@@ -91,7 +93,7 @@ test "what may be either furniture or wrapped text is flagged" {
     + doubtful
     + "0102     Cattle                      Free\n"
   expect summaries(text) == ["0101|0|Live horses|?", "0102|0|Cattle|Free"]
-  expect flagged_lines(text).has(3)
+  expect flagged_lines(text).has(if doubtful.starts_with("\n") { 4 } else { 3 })
 }
 
 test "a code that's out of its column isn't dropped as a footnote" {

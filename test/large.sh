@@ -1,0 +1,51 @@
+#!/bin/sh
+# Runs both commands on a schedule of 97 chapters and about 50,000 codes, which is over twice a
+# large national one.
+set -eu
+
+# The later edition has one more alternative under each chapter's first heading.
+print_edition() {
+  awk -v is_later="$1" '
+    function row(code, description, rate) {
+      if (rows++ % 53 == 0) {
+        if (rows > 1) printf "\n%40d\n\f", ++page
+        printf "%-13s%-45s%s\n", "Code", "Description", "Rate of duty"
+      }
+      printf "%-13s%-45s%s\n", code, description, rate
+    }
+    BEGIN {
+      for (chapter = 1; chapter <= 97; chapter++) for (number = 1; number <= 16; number++) {
+        heading = sprintf("%02d%02d", chapter, number)
+        row(heading, "Goods of heading " heading ":", "")
+        for (group = 1; group <= 4; group++) {
+          row("", group < 4 ? "- Group " group ":" : "- Other:", "")
+          for (kind = 1; kind <= 7; kind++) {
+            row(heading "." group kind, "- - Kind " kind ", whether or not", "12.8% + 176.8")
+            row("", "    prepared", "EUR/100 kg")
+          }
+          if (is_later && number == 1 && group == 1) row(heading ".18", "- - New", "Free")
+          row(heading "." group 9, "- - Other", "Free")
+        }
+      }
+    }'
+}
+
+expect_count() {
+  count=$(grep -c -- "$2" out)
+  [ "$count" = "$1" ] || { echo "expected $1 lines with '$2', but got $count"; exit 1; }
+}
+
+print_edition 0 > earlier
+print_edition 1 > later
+
+"$PROGRAM" describe earlier > out
+expect_count 51216 '^[0-9]'
+expect_count 43456 '^  Rate of duty: 12.8% + 176.8 EUR/100 kg$'
+
+"$PROGRAM" describe --csv earlier > out
+expect_count 51216 "^\"*'*[0-9]"
+expect_count 4752 "^\"*'0"
+
+"$PROGRAM" compare earlier later > out
+expect_count 194 '^[0-9]'
+expect_count 97 '^[0-9]*\.19  MEANING CHANGED'
