@@ -134,7 +134,9 @@ fn Reader.flag_both(edit self, edit next: Entry, flag: Flag) {
 }
 
 fn Reader.leave_out(edit self, row: Row) {
-  if @has_entry() and not @is_in_aside {
+  // Titles above the first entry need no flag, but a code that's left out always does.
+  may_be_entry = row.line.appears_to_open_entry() or row.line.starts_with_code()
+  if may_be_entry or @has_entry() and not @is_in_aside {
     flag = Flag { line: row.line.number, concern: :left_out(row.line.text()) }
     @current().entry.flags.push(flag)
     @flags_for_next.push(flag)

@@ -130,3 +130,8 @@ test "wrapped text that may be a heading is flagged" {
     """)
     == [[flag], [flag]]
 }
+
+test "a first entry that's out of its columns isn't lost as a title" {
+  expect concerns("Tariff\n0101 Live horses:\n0101.21 - Pure-bred   Free")
+    == [[:left_out("0101 Live horses:")]]
+}

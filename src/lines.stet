@@ -83,6 +83,10 @@ pub fn Line.digit_groups(self) -> Size {
   @words.find_where(word => not is_digit_group(word.text)) else @words.size
 }
 
+pub fn Line.starts_with_code(self) -> Bool {
+  @words.first() is some(word) and Code.read(word.text) is not none
+}
+
 // Reads the code that some words make. A heading may be printed before its only subheading, as in
 // "02.05  0205.00", and then the code is the subheading.
 pub fn code_of(words: [Span]) -> Code? {

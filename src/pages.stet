@@ -1,6 +1,5 @@
 // Turns a schedule's text into tables, each with its own columns.
 import ./blocks { Block, split_blocks }
-import ./code { Code }
 import ./entries { Table }
 import ./furniture
 import ./header { Header }
@@ -50,8 +49,5 @@ fn drop_footnotes(edit rows: List<Row>) {
   last =
     rows.find_last_where(row => not row.line.is_blank() and row.margin is not :prose) else return
   gap = rows[last..].find_where(row => row.line.is_blank()) else return
-  may_have_entry = rows[last + gap..].any(
-    row => row.line.words.first() is some(word) and Code.read(word.text) is not none
-  )
-  if not may_have_entry { rows.truncate(last + gap) }
+  if not rows[last + gap..].any(row => row.line.starts_with_code()) { rows.truncate(last + gap) }
 }
