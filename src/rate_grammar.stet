@@ -33,7 +33,7 @@ pub fn continues_a_rate(text: Str) -> Bool {
   words = text.words().list()
   first = words.first() else return false
   (stem, per_unit) = first.cut('/')
-  if is_one_of(first, opening_words) { return false }
+  if is_one_of(first, opening_words) or first == "The" { return false }
   if is_one_of(stem, currencies) {
     return per_unit is not none or not (words.get(1) is some(amount) and starts_with_digit(amount))
   }

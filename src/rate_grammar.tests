@@ -16,6 +16,7 @@ const whole_rates: List<Text> = [
   "Free (A+, AU, BH)",
   "4.4¢/kg on drained weight",
   "15% ad valorem",
+  "The greater of 5% or $2/kg",
 ]
 
 test "a whole rate is seen to be whole, and a break anywhere in it is seen to be a break" {
