@@ -99,3 +99,8 @@ test "what may be either furniture or wrapped text is flagged" {
 test "a code that's out of its column isn't dropped as a footnote" {
   expect flagged_lines(header + "0101     Horses                      5%\n\n0102 Cattle 6%").has(4)
 }
+
+test "a chapter's opening ends at a heading that's one space from its code" {
+  expect summaries("0101 Horses   5%\n\nChapter 2\n\n0201 Beef     6%\n0202 Veal     7%")
+    == ["0101|0|Horses|5%", "0201|0|Beef|6%", "0202|0|Veal|7%"]
+}

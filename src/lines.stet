@@ -107,7 +107,12 @@ pub fn Line.apparent_code(self) -> Code? {
   code = try code_of(@words[..groups])
   next = try @words.get(groups)
   if starts_with_dash(next.text) or next.start - @words[groups - 1].end > 1 { return code }
-  if code.printed.size > 4 and starts_with_capital(next.text) { code } else { none }
+  if starts_with_capital(next.text) and not is_year(code.printed) { code } else { none }
+}
+
+// Chapters 19 and 20 have only a few headings each, so most years aren't codes.
+fn is_year(text: Str) -> Bool {
+  text.size == 4 and text.parse_digits(10) is some(1906..=2000 | 2010..=2099)
 }
 
 // Whether the line looks like the first of an entry, judged without knowing the columns.
