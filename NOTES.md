@@ -17,3 +17,21 @@
 5. Where the print can be read in two ways, I'm told, beside each code that depends on it.
 6. Comparing editions shows every code whose headings or exclusions changed, and none that was only
    wrapped or paged differently.
+
+## Other rules
+- A heading with no dashes has its chapter, the first two digits of its code, as its parent.
+- Headings that have codes are listed too, and need no rate. A rate beside one that has entries
+  under it is uncertain.
+- Codes with the same digits are the same code. Of two, the first is listed and both are flagged.
+- A code starts with a group of at least four digits. An entry with anything else there, such as
+  "ex 0101" or a statistical suffix alone, is taken as unnumbered and flagged.
+- A rate starts beside a line of its own description. Text is never moved to another entry, even
+  when it's clear where it belongs.
+- Columns of units, quantities, notes or remarks are left out. Any other right of the description
+  is a rate.
+- Titles, chapter notes, footnotes, page numbers and headings that a page repeats are dropped with
+  no flag. What a note excludes isn't part of a description. Footnote marks stay in the text.
+- A hyphen at the end of a line is kept, so "ani-" and "mals" read "ani-mals".
+- Comparing ignores rates, case, spacing, hyphens after a letter, closing punctuation, and the order
+  and codes of the excluded alternatives. It lists changes in order of code.
+- With `--code`, only the flags that bear on the chosen codes are listed or affect the exit code.
