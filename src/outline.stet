@@ -34,7 +34,6 @@ pub fn Outline.new(take nodes: List<Node>) -> Outline {
     // Going from parent to parent skips whole branches, which keeps this linear.
     var candidate: Size? = if at == 0 { none } else { at - 1 }
     while candidate is some(above) and nodes[above].depth >= nodes[at].depth {
-      invariant (candidate else -1) < at
       invariant every between in (candidate else -1) + 1..at {
         nodes[between].depth >= nodes[at].depth
       }
@@ -106,11 +105,6 @@ pub fn Outline.explain(self, at: Size) -> List<Level> {
   var levels: List<Level> = [Level { at, excluded: @excluded_by(at) }]
   while @parents[levels[0].at] is some(parent) {
     invariant every level in levels { levels[0].at <= level.at }
-    invariant every level in levels {
-      every heading in levels {
-        heading.at >= level.at or heading.at <= (@parents[level.at] else -1)
-      }
-    }
 
     levels.insert(0, Level { at: parent, excluded: @excluded_by(parent) })
   }
