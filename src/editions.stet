@@ -48,6 +48,9 @@ pub fn compare(earlier: Schedule, later: Schedule) -> Map<List<u8>, Change> {
 
   var changes = Map<List<u8>, Change>()
   for digits, now in later.meanings {
+    // A code isn't reported before its turn, so one that's unchanged never is.
+    invariant every done, _ in changes { not _rest.has(done) }
+
     if earlier.meanings.get(digits) is some(was) {
       if change_between(was, now) is some(change) { changes[digits] = change }
     } else {
