@@ -1,12 +1,7 @@
 # Notes
 
 ## Open questions
-- **Does Other exclude a named alternative that's printed after it?** The spec says "the earlier
-  alternatives", so it doesn't. That Other is flagged.
-- **Is "Other cuts with bone in" an entry called Other?** It's taken as one, and also as a named
-  alternative that a later Other excludes. "Other than …" is just a name.
-- **What does the input look like?** The spec has no sample. It's taken to be UTF-8 text that keeps
-  the printed columns, and not a PDF or a scan.
+None.
 
 ## Rules that must always hold
 1. A code's description has every heading above it, numbered or not, and no other.
@@ -19,6 +14,10 @@
    wrapped or paged differently.
 
 ## Other rules
+- Other doesn't exclude a named alternative that's printed after it. That Other is flagged.
+- "Other cuts with bone in" is an entry called Other, and also a named alternative that a later
+  Other excludes. "Other than …" is just a name.
+- The input is UTF-8 text that keeps the printed columns, and not a PDF or a scan.
 - A heading with no dashes has its chapter, the first two digits of its code, as its parent.
 - Headings that have codes are listed too, and need no rate. A rate beside one that has entries
   under it is uncertain.
