@@ -1,0 +1,108 @@
+// Whole schedules that users have had misread, and what should be printed for each.
+import ./editions
+import ./report
+import ./schedule { Schedule }
+
+const wide_header = "Code         Description                              Rate of duty\n"
+
+fn described(text: Str) -> Text {
+  schedule = Schedule.read(text)
+  expect schedule.flags == []
+  schedule.meanings.values().map(report.describe).join("\n")
+}
+
+test "a dated running head isn't a code, on either of two facing pages" {
+  text = "31.10.2026    EN    Official Journal    L 282/31\n\n"
+    + wide_header
+    + "0101         Live horses:\n"
+    + "0101 21 00   - Racers                                 Free\n"
+    + "\u{c}L 282/32    EN    Official Journal    31.10.2026\n\n"
+    + wide_header
+    + "0101 22 00   - Ponies                                 2%\n"
+    + "\u{c}31.10.2026    EN    Official Journal    L 282/33\n\n"
+    + wide_header
+    + "0101 29 00   - Other                                  5%\n"
+  expect described(text) == """
+    0101
+      Live horses
+
+    0101 21 00
+      Live horses
+      > Racers
+      Rate of duty: Free
+
+    0101 22 00
+      Live horses
+      > Ponies
+      Rate of duty: 2%
+
+    0101 29 00
+      Live horses
+      > Other
+          not: Racers (0101 21 00)
+          not: Ponies (0101 22 00)
+      Rate of duty: 5%
+
+    """
+}
+
+test "a code that's shaped like a date may start a page" {
+  text = "1.1.2027    Customs Tariff\n\n" + wide_header + """
+    10.06        Rice:
+                 - Husked rice:
+    \u{c}10.06.2010   - - For feed                             12%
+    10.06.2090   - - Other                                Free
+    """
+  expect described(text) == """
+    10.06
+      Rice
+
+    10.06.2010
+      Rice
+      > Husked rice
+      > For feed
+      Rate of duty: 12%
+
+    10.06.2090
+      Rice
+      > Husked rice
+      > Other
+          not: For feed (10.06.2010)
+      Rate of duty: Free
+
+    """
+}
+
+test "editions don't differ by their running heads" {
+  earlier = Schedule.read(
+    "31.10.2026    EN    Official Journal    L 282/31\n\n"
+      + wide_header
+      + "0101         Live horses:\n"
+      + "0101 21 00   - Racers                                 Free\n"
+      + "\u{c}L 282/32    EN    Official Journal    31.10.2026\n\n"
+      + wide_header
+      + "0101 29 00   - Other                                  5%\n"
+  )
+  later = Schedule.read(
+    "30.10.2027    EN    Official Journal    L 282/41\n\n"
+      + wide_header
+      + "0101         Live horses:\n"
+      + "\u{c}L 282/42    EN    Official Journal    30.10.2027\n\n"
+      + wide_header
+      + "0101 21 00   - Racers                                 Free\n"
+      + "0101 22 00   - Ponies                                 2%\n"
+      + "\u{c}30.10.2027    EN    Official Journal    L 282/43\n\n"
+      + wide_header
+      + "0101 29 00   - Other                                  5%\n"
+  )
+  expect earlier.flags == [] and later.flags == []
+  expect editions.compare(earlier, later).values().map(report.describe_change).join("\n") == """
+    0101 22 00  added
+      now: Live horses > Ponies
+
+    0101 29 00  MEANING CHANGED, though its own words didn't
+      Live horses > Other
+      now excludes: Ponies (0101 22 00)
+
+    """
+}
