@@ -40,17 +40,47 @@ data Style {
   shifts_pages: Bool,
 }
 
+// Its cells are given in the order of the first page.
+table RunningHead | cells: Str {
+  no_head         | ""
+  journal         | "DATE|EN|Official Journal|L 282/PAGE"
+  tariff          | "DATE|Customs Tariff|PAGE"
+  date_and_number | "DATE|PAGE"
+  like_a_header   | "DATE|Animal products|Customs Tariff"
+}
+
+table PageBreak | text: Str                       | has_form_feed: Bool {
+  numbered      | "\n{" ".repeat(50)}PAGE\n\u{c}" | true
+  form_feed     | "\u{c}"                         | true
+  blank_line    | "\n"                            | false
+  unmarked      | ""                              | false
+}
+
+// What's printed around the table, none of which may change what's read.
+data Trim {
+  page_break: PageBreak = :numbered,
+  has_codes_like_dates: Bool = false,
+  running_head: RunningHead = :no_head,
+  first_page_number: u16 = 1,
+  has_space_under_head: Bool = false,
+}
+
 data Branch { depth: Int, parent: Int?, wording: Wording, code: Text?, duty: Duty? }
 data Printed { code: Text = "", description: Text = "", rate: Text = "" }
 
-fn grow(items: [Item]) -> List<Branch> {
+fn grow(items: [Item], trim: Trim) -> List<Branch> {
   var tree = List<Branch>(), open = List<Int>(), heading = 100
   for at, item in items.first_items(60) {
     depth = min(item.depth, open.size)
     open.truncate(depth)
     if depth == 0 { heading += 1 }
     is_leaf = at + 1 == min(items.size, 60) or items[at + 1].depth <= depth
-    code = heading.zero_pad(4) + if depth == 0 { "" } else { ".{at.zero_pad(2)}" }
+    code = if trim.has_codes_like_dates {
+      "01.{(heading - 100).zero_pad(2)}" + if depth == 0 { "" } else { ".20{at.zero_pad(2)}" }
+    } else {
+      heading.zero_pad(4) + if depth == 0 { "" } else { ".{at.zero_pad(2)}" }
+    }
+
     tree.push(Branch {
       depth,
       parent: open.last(),
@@ -126,30 +156,44 @@ fn set_rows(tree: [Branch], style: Style) -> List<Printed> {
   rows
 }
 
-fn set_pages(rows: [Printed], style: Style) -> Text {
+// Facing pages have their cells in opposite orders.
+fn set_running_head(page: Int, trim: Trim) -> Text {
+  if trim.running_head is :no_head { return "" }
+  var cells = trim.running_head.cells.split('|').list()
+  if page % 2 == 1 { cells.reverse() }
+  head = cells.join("    ")
+    .replace("DATE", "{page % 28 + 1}.10.2026")
+    .replace("PAGE", "{Int(trim.first_page_number) + page}")
+  head + if trim.has_space_under_head { "\n\n" } else { "\n" }
+}
+
+fn set_pages(rows: [Printed], style: Style, trim: Trim) -> Text {
   var text = "", margin = ""
+  code_width = if trim.has_codes_like_dates { 13 } else { 10 }
   for page, on_page in rows.chunks(2 + style.extra_page_length).list() {
-    has_header = page == 0 or style.repeats_header
+    has_header = page == 0 or style.repeats_header or not trim.page_break.has_form_feed
 
     // A page with neither a header nor an entry doesn't show its columns. See pages.tests.
     shows_columns =
       has_header or on_page.any(row => row.code != "" or row.description.starts_with("- "))
     if style.shifts_pages and shows_columns { margin = " ".repeat(page % 3 * 7) }
+    text.add(set_running_head(page, trim))
     header = Printed { code: "Code", description: "Description", rate: "Rate of duty" }
     for row in if has_header { [header] + on_page } else { on_page } {
       gap = " ".repeat(26 + style.extra_description_width - row.description.char_count())
-      text.add("{margin}{row.code.pad_end(10)}{row.description}{gap}{row.rate}\n")
+      text.add("{margin}{row.code.pad_end(code_width)}{row.description}{gap}{row.rate}\n")
     }
 
-    text.add("\n{" ".repeat(50)}{page + 1}\n\u{c}")
+    text.add(trim.page_break.text.replace("PAGE", "{page + 1}"))
   }
 
   text
 }
 
-fn check_reads_back(items: [Item], style: Style) {
-  tree = grow(items)
-  schedule = Schedule.read(set_pages(set_rows(tree, style), style))
+// Returns how many flags there were.
+fn check_reads_back(items: [Item], style: Style, trim: Trim) -> Int {
+  tree = grow(items, trim)
+  schedule = Schedule.read(set_pages(set_rows(tree, style), style, trim))
   meanings = schedule.meanings.values()
   expect meanings.map(meaning => meaning.code.printed) == tree.filter_map(branch => branch.code)
 
@@ -169,8 +213,15 @@ fn check_reads_back(items: [Item], style: Style) {
       expect meaning.flags.any(flag => flag.concern is (:no_rate | :uncertain_rate(_, _)))
     }
   }
+
+  schedule.flags.size
 }
 
 test "a schedule reads back, however it's wrapped and paged" (items: List<Item>, style: Style) {
-  check_reads_back(items, style)
+  _ = check_reads_back(items, style, Trim {})
+}
+
+test "what's around the table changes nothing" (items: List<Item>, style: Style, trim: Trim) {
+  bare = Trim { page_break: trim.page_break, has_codes_like_dates: trim.has_codes_like_dates }
+  expect check_reads_back(items, style, trim) == check_reads_back(items, style, bare)
 }
