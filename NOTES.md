@@ -1,7 +1,8 @@
 # Notes
 
 ## Open questions
-None.
+- **Is "10.06.2010  Rice  12%" a running head, when it starts a page?** By the ticket's words it is,
+  but rule 3 says that every code is listed. So it stays a code if it has a rate or ends in a colon.
 
 ## Rules that must always hold
 1. A code's description has every heading above it, numbered or not, and no other.
@@ -12,6 +13,9 @@ None.
 5. Where the print can be read in two ways, I'm told, beside each code that depends on it.
 6. Comparing editions shows every code whose headings or exclusions changed, and none that was only
    wrapped or paged differently.
+7. Running heads, headers and the titles below never change a code's description, exclusions or
+   rates, and never become a code.
+8. No code, and no part of a description or a rate, is dropped as one of those without a flag.
 
 ## Other rules
 - Other doesn't exclude a named alternative that's printed after it. That Other is flagged.
@@ -30,6 +34,11 @@ None.
   is a rate.
 - Titles, chapter notes, footnotes, page numbers and headings that a page repeats are dropped with
   no flag. What a note excludes isn't part of a description. Footnote marks stay in the text.
+- The first printed line of a page is a running head if it starts with a date, as 31.10.2026, that
+  no dash follows. It's dropped with no flag on every page, whatever its numbers and the order of its
+  words. Anywhere else, with dashes after it, or if it's no real day, month and year, that's a code.
+- An indented date that starts a page with no header, alone or before words in lower case, may be
+  wrapped text. It's left out with a flag, unless another page shows it to be a running head.
 - A hyphen at the end of a line is kept, so "ani-" and "mals" read "ani-mals".
 - Comparing ignores rates, case, spacing, hyphens after a letter, closing punctuation, and the order
   and codes of the excluded alternatives. It lists changes in order of code.

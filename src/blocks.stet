@@ -1,6 +1,6 @@
 // Divides a schedule's text at its page breaks and headers.
 import ./header { Header }
-import ./lines { Line }
+import ./lines { Line, cells_of }
 
 // The lines from the top of a page, or from a header, to the next of either.
 pub data Block {
@@ -35,6 +35,29 @@ pub fn Block.has_space_above(self, at: Size) -> Bool { at == 0 or @lines[at - 1]
 
 pub fn Block.has_space_below(self, at: Size) -> Bool {
   at + 1 == @lines.size or @lines[at + 1].is_blank()
+}
+
+pub fn Block.last_code(self) -> Size? {
+  @lines.find_last_where(line => line.apparent_code() is not none)
+}
+
+// Whether a line stands as wrapped text does: straight under an entry, with each of its cells
+// starting where some of that entry's text does.
+pub fn Block.lines_up_with_entry(self, at: Size) -> Bool {
+  if @has_space_above(at) { return false }
+  var starts = Set<Int>()
+  for line in reverse @lines[..at] {
+    if line.is_blank() { break }
+    starts.extend(cells_of(line.after_dashes()).map(cell => cell.start))
+    if line.appears_to_open_entry() {
+      starts.add(line.words[line.digit_groups()].start)
+      break
+    }
+
+    starts.extend(cells_of(line.words).map(cell => cell.start))
+  }
+
+  cells_of(@lines[at].words).all(cell => starts.has(cell.start))
 }
 
 pub fn Block.erase(edit self, at: Size) { @lines[at].words.clear() }

@@ -1,5 +1,4 @@
-import ./helpers { header, summaries }
-import ./schedule { Schedule }
+import ./helpers { flagged_lines, header, summaries }
 
 const first_page = """
   0101     Live horses and             5% +
@@ -15,8 +14,6 @@ const both_entries: List<Text> = [
   "0101|0|Live horses and asses|5% + 3 EUR/kg",
   "0102|0|Cattle|Free",
 ]
-
-fn flagged_lines(text: Str) -> List<Int> { Schedule.read(text).flags.map(flag => flag.line) }
 
 test "an entry goes on across whatever is printed between two pages" {
   head = each("", "                 CUSTOMS TARIFF 2027\n\n", "Chapter 1\n")

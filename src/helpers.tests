@@ -1,6 +1,7 @@
 // For the tests of several modules.
 import ./entries { read_entries }
 import ./pages { read_tables }
+import ./schedule { Schedule }
 
 pub const header = "Code     Description                 Rate\n"
 
@@ -11,3 +12,5 @@ pub fn summaries(text: Str) -> List<Text> {
     "{entry.code?.printed else ""}|{entry.depth}|{entry.text}|{rates.join("|")}"
   })
 }
+
+pub fn flagged_lines(text: Str) -> List<Int> { Schedule.read(text).flags.map(flag => flag.line) }

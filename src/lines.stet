@@ -83,6 +83,12 @@ pub fn Line.digit_groups(self) -> Size {
   @words.find_where(word => not is_digit_group(word.text)) else @words.size
 }
 
+// The words after any code and dashes.
+pub fn Line.after_dashes(self) -> [Span] {
+  rest = @words[@digit_groups()..]
+  rest[rest.find_where(word => not word.text.chars.all(is_dash)) else rest.size..]
+}
+
 pub fn Line.starts_with_code(self) -> Bool {
   @words.first() is some(word) and Code.read(word.text) is not none
 }
@@ -127,6 +133,8 @@ pub fn Line.appears_to_open_entry(self) -> Bool {
 pub fn starts_with_minus(text: Str) -> Bool {
   text.first_chars(2).char_list() is [sign, digit] and is_dash(sign) and digit.is_digit()
 }
+
+pub fn has_digit(text: Str) -> Bool { text.bytes.any(byte => byte.is_digit()) }
 
 pub fn starts_with_dash(text: Str) -> Bool { text.chars.first() is some(char) and is_dash(char) }
 

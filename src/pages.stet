@@ -5,9 +5,11 @@ import ./furniture
 import ./header { Header }
 import ./labels
 import ./layout { Layout, Row }
+import ./running_heads { erase_running_heads }
 
 pub fn read_tables(text: Str) -> List<Table> {
   var blocks = split_blocks(text)
+  erase_running_heads(edit blocks)
   furniture.erase_furniture(edit blocks)
   labels.take_labels(edit blocks)
 

@@ -1,7 +1,7 @@
 // Whether some text is a whole duty rate, or only the start or the end of one.
 import unicode
 import ./code { is_digit_group }
-import ./lines { starts_in_lower_case }
+import ./lines { has_digit, starts_in_lower_case }
 
 // These can neither start a rate nor end one.
 const connectors: List<Text> = [
@@ -63,6 +63,15 @@ pub fn starts_with_amount(text: Str) -> Bool {
   if text.size == 4 and text.bytes.all(byte => byte.is_digit()) { return false }
   (currency, figure) = unicode.split_prefix_where(text, char => not char.is_digit())
   not figure.is_empty() and (currency.is_empty() or is_one_of(currency.trim(), currencies))
+}
+
+// Whether the text is a rate, and can't be a title or the number of a page.
+pub fn is_plainly_a_rate(text: Str) -> Bool {
+  has_currency = unicode
+    .split_where(text, char => char.is_digit() or char is ' ' | '/')
+    .any(word => is_one_of(word, currencies))
+  is_decimal = is_number(text) and text.count(".") + text.count(",") == 1
+  is_one_of(text, opening_words) or text.has('%') or has_currency and has_digit(text) or is_decimal
 }
 
 fn starts_with_digit(text: Str) -> Bool { text.get(0) is some(byte) and byte.is_digit() }

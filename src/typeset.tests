@@ -209,7 +209,10 @@ fn check_reads_back(items: [Item], style: Style, trim: Trim) -> Int {
     if meaning.duties is [duty] and duty.rate is :sure(rate) {
       expect branch.duty?.text == rate
     } else if branch.duty is not none {
-      expect not style.placement.stays_in_its_entry
+      // A rate's figure by itself, at the foot of a page that has no number, may be that number.
+      has_lone_figure = trim.page_break is not :numbered
+        and meaning.flags.any(flag => flag.concern is :left_out(text) and text.to_int() is not none)
+      expect not style.placement.stays_in_its_entry or has_lone_figure
       expect meaning.flags.any(flag => flag.concern is (:no_rate | :uncertain_rate(_, _)))
     }
   }

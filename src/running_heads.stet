@@ -1,0 +1,109 @@
+// Erases the running heads that have a date. They go before anything else is read, since a date
+// looks just like a code.
+import unicode
+import ./blocks { Block }
+import ./lines { Line, cells_of, has_digit, starts_with_capital, starts_with_dash }
+import ./rate_grammar { is_plainly_a_rate }
+
+// What the heads that start with their date have been seen to say.
+type Heads { wordings: Set<List<Text>> = Set(), dates: Set<Text> = Set() }
+
+pub fn erase_running_heads(edit blocks: List<Block>) {
+  heads = erase_dated_heads(edit blocks)
+  if heads.wordings.is_empty() { return }
+
+  // A head such as "Customs Tariff  Animal products  1.1.2027" passes for a header.
+  for edit block in blocks {
+    if block.header is some(line) and has_date(line) and heads.match_words(line) {
+      block.header = none
+    }
+  }
+
+  for index in 0..blocks.size {
+    has_header_next = blocks.get(index + 1)?.header is not none
+    heads.erase_repeats(edit blocks[index], has_header_next)
+  }
+}
+
+fn erase_dated_heads(edit blocks: List<Block>) -> Heads {
+  var heads = Heads {}
+  for index in 0..blocks.size {
+    has_header_next = blocks.get(index + 1)?.header is not none
+    edit block = blocks[index]
+    at = block.first_printed() else continue
+    line = block.lines[at]
+    if block.header is not none or not is_date(line.words[0].text) or is_row(line) { continue }
+
+    if index > 0 and not has_header_next and may_be_wrapped(line) {
+      block.strays.add(line.number)
+    } else {
+      heads.wordings.add(wording_of(line))
+      heads.dates.add(line.words[0].text)
+      block.erase(at)
+    }
+  }
+
+  heads
+}
+
+// A head is sought at the top of each page, which may have no form feed. If it has no header
+// either, the head has to be clear of the table and have a date that's known.
+fn Heads.erase_repeats(self, edit block: Block, has_header_next: Bool) {
+  top = if block.header is none { block.first_printed() } else { none }
+  last_code = block.last_code() else 0
+  for at in 0..block.lines.size {
+    line = block.lines[at]
+    if not @match_words(line) { continue }
+
+    is_in_place = at == top and has_digit(line.text())
+      or has_header_next and at >= last_code and not block.lines_up_with_entry(at)
+      or block.has_space_above(at)
+        and not may_be_wrapped(line)
+        and line.words.any(word => @dates.has(word.text))
+    if is_in_place { block.erase(at) }
+  }
+}
+
+fn Heads.match_words(self, line: Line) -> Bool {
+  wording = wording_of(line)
+  if not @wordings.has(wording) or is_row(line) { return false }
+  has_date(line)
+    or not (wording.is_empty() or line.appears_to_open_entry() or line.starts_with_code())
+}
+
+// The same for two lines that differ only in their numbers and in the order of their words.
+fn wording_of(line: Line) -> List<Text> { letter_words(line).sorted() }
+
+fn letter_words(line: Line) -> List<Text> {
+  unicode
+    .split_where(line.text(), char => not unicode.is_letter(char))
+    .filter(word => not word.is_empty())
+    .map(word => Text(word))
+}
+
+// Whether a line has what only a row of the table does, even if its code is shaped like a date.
+fn is_row(line: Line) -> Bool {
+  groups = line.digit_groups()
+  groups > 0 and line.words.get(groups) is some(next) and starts_with_dash(next.text)
+    or line.text().ends_with(":")
+    or cells_of(line.words[groups..]).any(cell => is_plainly_a_rate(cell.text))
+}
+
+// A description may wrap just before a date. It's then indented, and goes on in lower case.
+fn may_be_wrapped(line: Line) -> Bool {
+  line.words.first()?.start != 0
+    and not (letter_words(line).first() is some(word) and starts_with_capital(word))
+}
+
+fn has_date(line: Line) -> Bool { line.words.any(word => is_date(word.text)) }
+
+// Such as 31.10.2026 or 1.1.2027.
+fn is_date(word: Str) -> Bool {
+  [day, month, year] = word.trim_end_chars(ascii_set(",:")).split('.').list() else return false
+  day.size <= 2
+    and day.parse_digits(10) is some(1..=31)
+    and month.size <= 2
+    and month.parse_digits(10) is some(1..=12)
+    and year.size == 4
+    and year.parse_digits(10) is some(1000..=9999)
+}

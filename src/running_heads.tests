@@ -1,0 +1,54 @@
+import ./helpers { flagged_lines, summaries }
+
+const header = "Code         Description                 Rate\n"
+const rice = header + "10.05        Rice sown before            5%\n"
+
+test is_date {
+  "31.10.2026"    => true
+  "1.1.2027,"     => true
+  "31.10.26"      => false
+  "32.10.2026"    => false
+  "10.13.2026"    => false
+  "02.05.0000"    => false
+  "10.06.2010.00" => false
+}
+
+test "a head is known on a page that comes before the one that starts with its date" {
+  first = each("1032   Gazette   1.1.2027", "- 2 -   Gazette   1.1.2027", "Gazette   2")
+  text = "{first}\n{rice}\u{c}1.1.2027   Gazette   3\n10.06        Oats                        6%"
+  expect summaries(text) == ["10.05|0|Rice sown before|5%", "10.06|0|Oats|6%"]
+  expect flagged_lines(text) == []
+}
+
+test "a head is dropped from a page that has neither a form feed nor a header" {
+  text = "1.1.2027  Gazette  1\n{rice}\n2  Gazette  1.1.2027\n10.06        Oats                        6%"
+  expect summaries(text) == ["10.05|0|Rice sown before|5%", "10.06|0|Oats|6%"]
+  expect flagged_lines(text) == []
+}
+
+test "a code stays a code, even if it's shaped like a date or has a head's words" {
+  (above, row) = each(
+    ("", "10.06.2010   Oats"),
+    ("\n", "10.06.2010   Oats"),
+    ("\u{c}" + header, "10.06.2010   Oats"),
+    ("\u{c}", "10.06.2010   - Oats"),
+    ("\u{c}", "10.06.2010   Oats:"),
+    ("\u{c}", "10.06.2010   Oats                        Free"),
+    ("\u{c}", "10.06.2010   Oats                        11.5"),
+    ("\u{c}", "10.06.2010   Oats                        $2/kg"),
+    ("\u{c}", "10.06.0000   Oats"),
+    ("\u{c}", "10.06        Oats"),
+  )
+  entries = summaries("1.1.2027  Oats\n" + rice + above + row)
+  expect entries.size == 2 and entries[1].starts_with(row.cut(' ').0)
+}
+
+test "wrapped text isn't taken for a head that has the same words" {
+  (head, wrapped) = each(("1.1.2027", "1.1.2027"), ("1.1.2027  Spring", "Spring"))
+  text = "{head}\n{rice}             {wrapped}\n" + each("", header)
+  expect summaries(text) == ["10.05|0|Rice sown before {wrapped}|5%"]
+}
+
+test "a date that may be wrapped text is flagged" {
+  expect flagged_lines(rice + "\u{c}             31.12.2026" + each("", " or later")).has(3)
+}
