@@ -15,3 +15,12 @@ test "a page with no header may have other widths" {
   expect summaries(header + "0101     Live horses                 5%\n\u{c}0102  Cattle  6%")
     == ["0101|0|Live horses|5%", "0102|0|Cattle|6%"]
 }
+
+test "a number that ends a description at the top of a page isn't a code, in a narrow table" {
+  text = """
+    Code         Description         Rate
+    0101 21 00   - Not of heading
+    \u{c}               0103              5%
+    """
+  expect summaries(text) == ["0101 21 00|1|Not of heading 0103|5%"]
+}
