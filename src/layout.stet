@@ -1,6 +1,6 @@
 // Where a page's columns are, and what each line has in them.
 import unicode
-import ./code { Code }
+import ./code { Code, is_digit_group }
 import ./header { Header, names_a_rate }
 import ./lines {
   Line, Span, cells_of, code_of, is_dash, starts_with_dash, starts_with_minus, text_of,
@@ -191,6 +191,16 @@ pub fn Layout.carried_to(self, lines: [Line]) -> Layout? {
 fn Layout.is_first_of_entry(self, line: Line) -> Bool {
   description_start_of(line) is some(start)
     and start - line.words[0].start <= @description_start - @header.code_start + wide_gap
+    and not @is_number_beside_rate(line)
+}
+
+// However near the rate is, it may start just where the rates did on this layout's own page.
+fn Layout.is_number_beside_rate(self, line: Line) -> Bool {
+  [number, rate, ..] = cells_of(line.words)[..] else return false
+  first_column = @columns.first() else return false
+  number.text.words().all(is_digit_group)
+    and @description_start <= number.start < first_column.left_edge <= rate.start
+    and @text_starts.has(rate.start)
 }
 
 fn Layout.is_misfit(self, line: Line) -> Bool {
