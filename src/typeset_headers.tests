@@ -1,0 +1,118 @@
+// Prints made-up headers as a typesetter would, and checks that each rate is read under its own
+// column's whole name. What's expected comes from the columns that were printed.
+import ./schedule { Schedule }
+
+// A label wraps at each |.
+table Label    | text: Str                   | is_rate: Bool {
+  general      | "General|rate"              | true
+  preferential | "Preferential|rate of|duty" | true
+  acronym      | "MFN|Tariff"                | true
+  third        | "3rd country|duty"          | true
+  per_unit     | "Duty per|unit"             | true
+  special      | "Special"                   | true
+  unit         | "Unit of|measure"           | false
+  quantity     | "Quantity|declared"         | false
+}
+
+type Alignment = left | centered | right
+
+// What comes between a page's last row and the next page's header.
+table Break  | text: Str {
+  unmarked   | ""
+  blank_line | "\n"
+  form_feed  | "\u{c}"
+}
+
+// What stands straight above the first header.
+table Title | text: Str {
+  untitled  | ""
+  capitals  | "CUSTOMS TARIFF"
+  subject   | "LIVE ANIMALS"
+  edition   | "2027 Edition"
+}
+
+// The two lines of a rate. Its end is the last thing on its page.
+table WrappedRate | start: Str | end: Str {
+  one_line        | "5%"       | ""
+  compound        | "5% +"     | "3 EUR/kg"
+  by_name         | "As in"    | "Annex II"
+  per_head        | "2 EUR"    | "per head"
+}
+
+type Few = Int where 0 <= it <= 2
+type Indent = Int where 0 <= it <= 90
+
+// `below` is how many of a label's lines are under the one that says Description, if it has enough.
+data Column { label: Label, below: Few, rate: WrappedRate }
+
+data Page {
+  first: Column,
+  others: List<Column>,
+  alignment: Alignment,
+  is_code_label_tall: Bool,
+  is_description_wrapped: Bool,
+  title: Title,
+  title_indent: Indent,
+  page_break: Break,
+}
+
+const column_width = 14
+
+fn set_row(code: Str, description: Str, cells: [Text]) -> Text {
+  row = code.pad_end(13) + description.pad_end(26) + cells.map(cell => cell.pad_end(17)).join("")
+  if row.is_blank() { "" } else { row + "\n" }
+}
+
+fn align(text: Str, alignment: Alignment) -> Text {
+  match alignment {
+    :left => text
+    :centered => " ".repeat((column_width - text.size) / 2) + text
+    :right => text.pad_start(column_width)
+  }
+}
+
+fn set_header(columns: [Column], page: Page) -> Text {
+  var text = ""
+  for level in -2..=2 {
+    cells = columns.map(column => {
+      lines = column.label.text.split('|').list()
+      above = max(lines.size - 1 - column.below, 0)
+      align(lines.get(above + level) else "", page.alignment)
+    })
+
+    is_code_top = level == -1 and page.is_code_label_tall
+    code = if level == 0 { "Code" } else if is_code_top { "Tariff" } else { "" }
+    text.add(set_row(code, if level == 0 { "Description" } else { "" }, cells))
+  }
+
+  text
+}
+
+test "each rate has its own column's whole name, on every page" (page: Page) {
+  columns = [page.first] + page.others.first_items(3)
+  header = set_header(columns, page)
+  starts = columns.map(column => Text(if column.label.is_rate { column.rate.start } else { "kg" }))
+  ends = columns.map(column => Text(if column.label.is_rate { column.rate.end } else { "" }))
+  wrapped = if page.is_description_wrapped { "ponies" } else { "" }
+  pages = ["0101.21", "0101.22"].map(code => {
+    header
+      + (if code == "0101.21" { set_row("0101", "Live horses:", []) } else { "" })
+      + set_row(code, "- Shetland", starts)
+      + set_row("", "  {wrapped}", ends)
+  })
+
+  title = if page.title is :untitled { "" } else { " ".repeat(page.title_indent) + page.title.text }
+  schedule = Schedule.read(title + "\n" + pages.join(page.page_break.text))
+  expect schedule.flags == [] and schedule.meanings.size == 3
+
+  expected = columns.filter(column => column.label.is_rate).map(column => {
+    Text("{column.label.text.replace("|", " ")}: {column.rate.start} {column.rate.end}".trim())
+  })
+
+  for meaning in schedule.meanings.values()[1..] {
+    expect meaning.steps[1].text == "Shetland {wrapped}".trim()
+    expect meaning.duties.map(duty => {
+      "{duty.column}: {if duty.rate is :sure(rate) { rate } else { "?" }}"
+    }) == expected
+  }
+}
