@@ -16,6 +16,7 @@
 7. Running heads, headers and the titles below never change a code's description, exclusions or
    rates, and never become a code.
 8. No code, and no part of a description or a rate, is dropped as one of those without a flag.
+9. Each rate is shown under its own column's whole name.
 
 ## Other rules
 - Other doesn't exclude a named alternative that's printed after it. That Other is flagged.
@@ -30,8 +31,11 @@
   "ex 0101" or a statistical suffix alone, is taken as unnumbered and flagged.
 - A rate starts beside a line of its own description. Text is never moved to another entry, even
   when it's clear where it belongs.
+- A column's name is its whole label from top to bottom, with the lines straight above the one that
+  says Description. A title isn't a label. Where a header comes again, those lines are part of no
+  entry, and wrapped text above them still belongs to its own.
 - Columns of units, quantities, notes or remarks are left out. Any other right of the description
-  is a rate.
+  is a rate. The whole name decides.
 - Titles, chapter notes, footnotes, page numbers and headings that a page repeats are dropped with
   no flag. What a note excludes isn't part of a description. Footnote marks stay in the text.
 - The first printed line of a page is a running head if it starts with a date, as 31.10.2026, that

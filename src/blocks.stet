@@ -5,7 +5,8 @@ import ./lines { Line, cells_of }
 // The lines from the top of a page, or from a header, to the next of either.
 pub data Block {
   header: Line? = none,
-  labels: List<Line> = [],  // the lines that the header wraps onto
+  upper_labels: List<Line> = [],  // the lines of the header that are above that one
+  labels: List<Line> = [],        // the lines that the header wraps onto
   lines: List<Line> = [],
   opens_chapter: Bool = false,
   strays: Set<Int> = Set(),  // the numbers of lines that may or may not be part of the table
@@ -28,7 +29,7 @@ pub fn split_blocks(text: Str) -> List<Block> {
   blocks
 }
 
-pub fn Block.read_header(self) -> Header? { Header.read(try @header, @labels) }
+pub fn Block.read_header(self) -> Header? { Header.read(try @header, @labels, @upper_labels) }
 pub fn Block.first_printed(self) -> Size? { @lines.find_where(line => not line.is_blank()) }
 pub fn Block.last_printed(self) -> Size? { @lines.find_last_where(line => not line.is_blank()) }
 pub fn Block.has_space_above(self, at: Size) -> Bool { at == 0 or @lines[at - 1].is_blank() }

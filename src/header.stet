@@ -17,7 +17,7 @@ const labels_of_no_rate: List<Text> = [
   "unit", "units", "quantity", "uom", "note", "notes", "remarks",
 ]
 
-fn mentions(label: Str, words: [Text]) -> Bool {
+pub fn mentions(label: Str, words: [Text]) -> Bool {
   unicode
     .split_where(unicode.lower(label), char => not unicode.is_letter(char))
     .any(word => words.any(wanted => wanted == word))
@@ -30,12 +30,17 @@ fn is_label(cell: Span, words: [Text]) -> Bool {
     and mentions(cell.text, words)
 }
 
+// Whether the text is one word from the label of a code or a description.
+pub fn is_left_label_word(text: Str) -> Bool {
+  not text.has(' ') and (mentions(text, code_labels) or mentions(text, description_labels))
+}
+
 pub fn names_a_rate(label: Str) -> Bool {
   mentions(label, ["rate", "duty"]) or not mentions(label, labels_of_no_rate)
 }
 
-// Reads the line that has the description's label. `below` are the lines that the labels wrap onto.
-pub fn Header.read(line: Line, below: [Line] = []) -> Header? {
+// Reads the line that has the description's label. The labels may go on `below` it and `above` it.
+pub fn Header.read(line: Line, below: [Line] = [], above: [Line] = []) -> Header? {
   cells = cells_of(line.words)
   if not is_label(try cells.first(), code_labels) { return none }
   at = 1 + try cells[1..].find_where(
@@ -43,25 +48,35 @@ pub fn Header.read(line: Line, below: [Line] = []) -> Header? {
   )
 
   // This works upward, so that a label which spans several columns goes before each of theirs.
-  var others = List<Span>()
-  for labels in reverse [line] + below {
+  var columns = List<Column>()
+  for labels in reverse above + [line] + below {
     for label in cells_of(labels.words) {
-      if label.start >= cells[at].end { add_label(edit others, label) }
+      if label.start >= cells[at].end { add_label(edit columns, label) }
     }
   }
 
-  others.sort_by(label => label.start)
+  others = columns.map(column => column.label).sorted_by(label => label.start)
   Header { code_start: cells[0].start, code_end: cells[at - 1].end, description: cells[at], others }
 }
 
-fn add_label(edit columns: List<Span>, label: Span) {
-  if not columns.any(column => overlap(column, label)) { return columns.push(label) }
+// `label` stands where its last line does, and `reach` covers the lines that are this column's
+// alone.
+type Column { label: Span, reach: Span }
+
+fn add_label(edit columns: List<Column>, label: Span) {
+  count = columns.count(column => overlap(column.reach, label))
+  if count == 0 { return columns.push(Column { label, reach: label }) }
   for edit column in columns {
-    if overlap(column, label) { column.text = "{label.text} {column.text}" }
+    if not overlap(column.reach, label) { continue }
+    column.label.text = "{label.text} {column.label.text}"
+    if count == 1 {
+      column.reach.start = min(column.reach.start, label.start)
+      column.reach.end = max(column.reach.end, label.end)
+    }
   }
 }
 
-fn overlap(a: Span, b: Span) -> Bool { a.start < b.end and b.start < a.end }
+pub fn overlap(a: Span, b: Span) -> Bool { a.start < b.end and b.start < a.end }
 
 // A coded line's own cells lie over the columns just as labels do.
 fn sample(line: Line) -> Header? {

@@ -3,11 +3,8 @@ import unicode
 import ./code { Code, is_digit_group }
 import ./header { Header, names_a_rate }
 import ./lines {
-  Line, Span, cells_of, code_of, is_dash, starts_with_dash, starts_with_minus, text_of,
+  Line, Span, cells_of, code_of, is_dash, slack, starts_with_dash, starts_with_minus, text_of,
 }
-
-// Text that's taken from a PDF may be this many columns out of line.
-const slack = 2
 
 // Justified text has narrower gaps than this. A wider one may be the edge of another column.
 const wide_gap = 5

@@ -7,6 +7,9 @@ pub data Span { start: Int, end: Int, text: Text }
 
 pub data Line { number: Int, words: List<Span> }
 
+// Text that's taken from a PDF may be this many columns out of line.
+pub const slack = 2
+
 const tab_width = 8
 const min_leader_dots = 3
 
@@ -140,6 +143,10 @@ pub fn starts_with_dash(text: Str) -> Bool { text.chars.first() is some(char) an
 
 pub fn starts_with_capital(text: Str) -> Bool {
   text.chars.first() is some(char) and unicode.is_upper(char)
+}
+
+pub fn is_in_capitals(text: Str) -> Bool {
+  text.chars.any(unicode.is_upper) and not text.chars.any(unicode.is_lower)
 }
 
 pub fn starts_in_lower_case(text: Str) -> Bool {

@@ -6,10 +6,12 @@ import ./header { Header }
 import ./labels
 import ./layout { Layout, Row }
 import ./running_heads { erase_running_heads }
+import ./upper_labels { take_upper_labels }
 
 pub fn read_tables(text: Str) -> List<Table> {
   var blocks = split_blocks(text)
   erase_running_heads(edit blocks)
+  take_upper_labels(edit blocks)
   furniture.erase_furniture(edit blocks)
   labels.take_labels(edit blocks)
 

@@ -1,0 +1,178 @@
+// Finds the lines of a header that are above the one that says Description. They stand just where a
+// title would, or the end of the entry before.
+import unicode
+import ./blocks { Block }
+import ./header { Header, is_left_label_word, mentions, overlap }
+import ./lines { Line, Span, cells_of, is_in_capitals, slack, starts_in_lower_case }
+import ./rate_grammar { continues_a_rate, is_plainly_a_rate }
+
+const duty_words: List<Text> = ["rate", "rates", "duty", "duties"]
+
+const column_words: List<Text> = duty_words
+  + ["unit", "units", "general", "special", "preferential", "conventional", "autonomous", "mfn"]
+
+const title_words: List<Text> = [
+  "schedule", "section", "chapter", "annex", "part", "page", "edition", "nomenclature",
+]
+
+// The text of some upper labels' lines, from the bottom up.
+type Top = List<Text>
+
+pub fn take_upper_labels(edit blocks: List<Block>) {
+  var tops_by_header = Map<Text, List<Top>>(), has_entry_above = false
+  for index in 1..blocks.size {
+    if blocks[index - 1].last_code() is not none { has_entry_above = true }
+    header = blocks[index].header else continue
+    edit known = tops_by_header.get_or_insert(header.text(), [])
+    var stack = Stack(header, blocks[index].lines)
+    count = stack.count_labels(blocks[index - 1], known, has_entry_above)
+
+    edit above = blocks[index - 1].lines
+    labels = above.split_off(above.size - count)
+    known.push_unique(labels.reversed().map(line => line.text()))
+    blocks[index].upper_labels = labels.map(line => stack.with_spans_widened(line))
+  }
+}
+
+// A header, with as many of the lines above it as have been taken for labels.
+type Stack {
+  header: Header,
+  levels: List<List<Span>>,  // each line's cells to the right of the description, from the bottom
+  unlabeled: List<Span>,     // the table's text that's under none of the header's own line
+}
+
+fn Stack.new(line: Line, table: [Line]) -> Stack {
+  header = Header.read(line) else panic("a block's header reads as one")
+  unlabeled = table
+    .flat_map(row => cells_of(row.words))
+    .filter(cell => cell.start >= header.description.end)
+    .filter(cell => not header.others.any(label => overlap(label, cell)))
+  Stack { header, levels: [header.others], unlabeled }
+}
+
+// How many of the last lines of `above` are labels. A header that comes again has those that it had
+// before. Any others have to be surer, the more there's a chance that they end an entry.
+fn Stack.count_labels(edit self, above: Block, known: [Top], has_entry_above: Bool) -> Size {
+  var possible = 0, sure = 0
+  for at, line in above.lines.reversed() {
+    cells = cells_of(line.words)
+    if line.appears_to_open_entry() or not @is_line_of_labels(cells) { break }
+    if has_entry_above and cells.any(cell => is_plainly_a_rate(cell.text)) { break }
+
+    if not (has_entry_above and cells.any(cell => continues_a_rate(cell.text))) {
+      if cells.any(cell => @is_worded_as_label(cell)) { sure = at + 1 }
+      possible = at + 1
+    }
+
+    @levels.push(cells.filter(cell => @is_over_columns(cell)))
+  }
+
+  is_clear = not has_entry_above or not ends_in_entry(above)
+  match known.filter_map(top => lines_repeated(top, above.lines)).max() {
+    some(repeated) => if is_clear { max(repeated, sure) } else { repeated }
+    none => if is_clear { possible } else { sure }
+  }
+}
+
+// How many lines of `top` these lines end with. It's none if they don't repeat it at all.
+fn lines_repeated(top: Top, lines: [Line]) -> Size? {
+  var count = 0
+  while count < top.size and lines.get(lines.size - 1 - count)?.text() == top[count] { count += 1 }
+  if count > 0 or top.is_empty() { count } else { none }
+}
+
+// Whether no space parts a block's last line from an entry.
+fn ends_in_entry(block: Block) -> Bool {
+  edge = block.lines.last_where(line => line.is_blank() or line.appears_to_open_entry())
+  if edge is some(line) { not line.is_blank() } else { block.header is not none }
+}
+
+// A title may happen to line up with one column, but hardly with two.
+fn Stack.is_line_of_labels(self, cells: [Span]) -> Bool {
+  over_columns = cells.filter(cell => @is_over_columns(cell))
+  if over_columns.count(cell => @is_aligned(cell, slack) or @has_own_column(cell)) >= 2 {
+    return true
+  }
+
+  (not over_columns.is_empty() or cells.any(cell => is_left_label_word(cell.text)))
+    and cells.all(cell => if @is_over_columns(cell) {
+      @is_label(cell)
+    } else {
+      @is_left_label(cell)
+    })
+}
+
+fn Stack.is_over_columns(self, cell: Span) -> Bool { cell.start >= @header.description.end }
+
+// Whether a cell is the top of the code's label, or of the description's.
+fn Stack.is_left_label(self, cell: Span) -> Bool {
+  not mentions(cell.text, title_words)
+    and (cell.end < @header.description.start
+      or are_aligned(cell, @header.description, slack) and not @is_worded_as_title(cell))
+}
+
+fn Stack.is_label(self, cell: Span) -> Bool {
+  if @is_worded_as_title(cell) { return @completes_a_label(cell) and @is_aligned(cell, 1) }
+  if @has_own_column(cell) or @completes_a_label(cell) { return true }
+  if not mentions(cell.text, column_words) { return @is_aligned(cell, 1) }
+  @is_aligned(cell, slack) or @header.others.count(label => overlap(label, @widened(cell))) >= 2
+}
+
+fn Stack.is_worded_as_label(self, cell: Span) -> Bool {
+  if cell.end < @header.description.start { return is_left_label_word(cell.text) }
+  @is_over_columns(cell) and (mentions(cell.text, column_words) or @completes_a_label(cell))
+}
+
+fn Stack.is_worded_as_title(self, cell: Span) -> Bool {
+  stands_out = cell.text.has(' ')
+    and is_in_capitals(cell.text)
+    and not is_in_capitals(@header.description.text)
+  mentions(cell.text, title_words)
+    or not cell.text.chars.any(unicode.is_letter)
+    or (stands_out or mentions(cell.text, ["tariff"])) and not mentions(cell.text, column_words)
+}
+
+// Whether the label under a cell starts in lower case, and so must have begun above.
+fn Stack.completes_a_label(self, cell: Span) -> Bool {
+  level = @levels.last_where(labels => labels.any(label => overlap(label, cell))) else return false
+  not starts_in_lower_case(@header.description.text)
+    and level.all(label => not overlap(label, cell) or starts_in_lower_case(label.text))
+}
+
+// Whether a cell lines up with the label under it, or with the several that it spans.
+fn Stack.is_aligned(self, cell: Span, tolerance: Int) -> Bool {
+  @levels.any(level => {
+    under = level.filter(label => overlap(label, cell))
+    under.first() is some(first)
+      and are_aligned(cell, Span { ..first, end: under[under.size - 1].end }, tolerance)
+  })
+}
+
+// On the left, on the right or in the middle.
+fn are_aligned(a: Span, b: Span, tolerance: Int) -> Bool {
+  (left, right) = (a.start - b.start, a.end - b.end)
+  min(left.abs(), right.abs()) <= tolerance or (left + right).abs() <= 2 * tolerance
+}
+
+// Whether a cell is over a column that has no label on the header's own line.
+fn Stack.has_own_column(self, cell: Span) -> Bool {
+  not @header.others.any(label => overlap(label, cell))
+    and @unlabeled.any(text => overlap(text, cell))
+}
+
+// A label such as "Duty", in the gap between two columns, spans them both.
+fn Stack.widened(self, cell: Span) -> Span {
+  is_in_gap = not @header.others.any(label => overlap(label, cell)) and not @has_own_column(cell)
+  if is_in_gap
+      and mentions(cell.text, duty_words)
+      and @header.others.last_where(label => label.end <= cell.start) is some(left)
+      and @header.others.first_where(label => label.start >= cell.end) is some(right) {
+    return Span { ..cell, start: left.start, end: right.end }
+  }
+
+  cell
+}
+
+fn Stack.with_spans_widened(self, line: Line) -> Line {
+  Line { ..line, words: cells_of(line.words).map(cell => @widened(cell)) }
+}

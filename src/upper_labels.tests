@@ -1,0 +1,91 @@
+import ./helpers { flagged_lines, summaries }
+import ./pages { read_tables }
+
+fn last_names(text: Str) -> List<Text> {
+  (read_tables(text).last() else panic("there's a table")).rate_names
+}
+
+const two_rates = """
+  Code     Description      General           Special
+  0101     Live horses      5%                Free
+
+  """
+
+test "a label may span two columns, even from the gap between them" {
+  (indent, label) = each((30, "Rates of import duty"), (37, "Duty"))
+  expect last_names(" ".repeat(indent) + label + "\n" + two_rates)
+    == ["{label} General", "{label} Special"]
+}
+
+test "a label may span the upper lines of two others" {
+  expect last_names("""
+                                     Duty on imports
+                              Conventional   Autonomous
+    Code     Description      rate           rate
+    0101     Live horses      5%             7%
+    """)
+    == ["Duty on imports Conventional rate", "Duty on imports Autonomous rate"]
+}
+
+test "a column may have its whole label above the line that says Description" {
+  text = """
+                              Unit    Bound
+    Code     Description                      Rate
+    0101     Live horses      head    7%      5%
+    """
+  expect last_names(text) == ["Bound", "Rate"]
+  expect summaries(text) == ["0101|0|Live horses|7%|5%"]
+}
+
+test "a title isn't a label, and nor is anything above a blank line" {
+  above = each(
+    "The tariff of the Republic of Ruritania, as amended",
+    "                          Schedule 1",
+    "                          Customs Tariff",
+    "                                                 12",
+    "                                    Ruritania",
+    "         CUSTOMS TARIFF                     2027",
+    "Chapter 1                                   Animals",
+    "                          Import            Import\n",
+  )
+  expect last_names(above + "\n" + two_rates) == ["General", "Special"]
+}
+
+test "a later table may have other upper labels" {
+  first = """
+                              General
+    Code     Description      rate
+    0101     Live horses      5% +
+                              3 EUR
+
+    """
+  text = first + each("", "\n", "\u{c}") + """
+                              Preferential
+    Code     Description      rate
+    0201     Beef             6%
+    """
+  expect last_names(text) == ["Preferential rate"]
+  expect summaries(text) == ["0101|0|Live horses|5% + 3 EUR", "0201|0|Beef|6%"]
+  expect flagged_lines(text) == []
+}
+
+test "the end of a rate isn't a label, even if it has a label's words" {
+  (end, header) = each(
+    ("General rate", "Code     Description      Rate"),
+    ("general rate", "Code     Description      Duty"),
+    ("Bound tariff", "Code     Description      Duty"),
+  )
+  expect summaries("""
+    Code     Description      Rate
+    0101     Live horses      Half of the
+                              {end}
+    {header}
+    """)
+    == ["0101|0|Live horses|Half of the {end}"]
+}
+
+test "the code's label may be the only one that starts higher" {
+  text = "Tariff\n" + two_rates + "Tariff\n" + two_rates.replace("0101", "0102")
+  expect summaries(text) == ["0101|0|Live horses|5%|Free", "0102|0|Live horses|5%|Free"]
+  expect flagged_lines(text) == []
+}
