@@ -157,3 +157,70 @@ test "the top of a repeated header isn't part of the entry that wraps above it" 
 
     """
 }
+
+test "a title that comes again straight under a row isn't part of it" {
+  top = "                CUSTOMS TARIFF\n\n" + wide_header
+  text = top
+    + "0101         Live horses:\n"
+    + "0101 21 00   - Racers                                 Free\n"
+    + top
+    + "0101 29 00   - Other                                  5%\n"
+  expect described(text) == """
+    0101
+      Live horses
+
+    0101 21 00
+      Live horses
+      > Racers
+      Rate of duty: Free
+
+    0101 29 00
+      Live horses
+      > Other
+          not: Racers (0101 21 00)
+      Rate of duty: 5%
+
+    """
+}
+
+test "a sub-chapter's title isn't part of any entry" {
+  text = wide_header + """
+                          I. CHEMICAL ELEMENTS
+    2805         Alkali metals; mercury:
+    2805 40 00   - Mercury                                3%
+    2805 90 00   - Other                                  5%
+                          II. INORGANIC ACIDS
+    2807 00 00   Sulphuric acid; oleum                    4%
+
+                          VI.- MISCELLANEOUS
+                          INORGANIC PRODUCTS
+
+    2853 00 00   Other inorganic compounds                2.7%
+    """
+  expect described(text) == """
+    2805
+      Alkali metals; mercury
+
+    2805 40 00
+      Alkali metals; mercury
+      > Mercury
+      Rate of duty: 3%
+
+    2805 90 00
+      Alkali metals; mercury
+      > Other
+          not: Mercury (2805 40 00)
+      Rate of duty: 5%
+
+    2807 00 00
+      Sulphuric acid; oleum
+      Rate of duty: 4%
+
+    2853 00 00
+      Other inorganic compounds
+          not: Alkali metals; mercury (2805)
+          not: Sulphuric acid; oleum (2807 00 00)
+      Rate of duty: 2.7%
+
+    """
+}
