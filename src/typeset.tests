@@ -56,6 +56,24 @@ table PageBreak | text: Str                       | has_form_feed: Bool {
   unmarked      | ""                              | false
 }
 
+// It's printed above every header. A | starts a new line.
+table Title | text: Str {
+  untitled  | ""
+  capitals  | "CUSTOMS TARIFF"
+  with_year | "Customs Tariff 2027"
+  two_lines | "Schedule of Duties|of the Republic:"
+}
+
+// It's printed before every heading.
+table SubChapter | text: Str {
+  undivided      | ""
+  with_stop      | "II. INORGANIC ACIDS"
+  with_dash      | "XIV.- SALTS|AND PEROXYSALTS|OF HEADING 28.01"
+  set_apart      | "IX.|ORES"
+}
+
+type Indent = Int where 0 <= it <= 60
+
 // What's printed around the table, none of which may change what's read.
 data Trim {
   page_break: PageBreak = :numbered,
@@ -63,10 +81,20 @@ data Trim {
   running_head: RunningHead = :no_head,
   first_page_number: u16 = 1,
   has_space_under_head: Bool = false,
+  title: Title = :untitled,
+  sub_chapter: SubChapter = :undivided,
+  title_indent: Indent = 0,
+  has_space_around_titles: Bool = false,
 }
 
 data Branch { depth: Int, parent: Int?, wording: Wording, code: Text?, duty: Duty? }
-data Printed { code: Text = "", description: Text = "", rate: Text = "" }
+
+data Printed {
+  code: Text = "",
+  description: Text = "",
+  rate: Text = "",
+  starts_sub_chapter: Bool = false,
+}
 
 fn grow(items: [Item], trim: Trim) -> List<Branch> {
   var tree = List<Branch>(), open = List<Int>(), heading = 100
@@ -144,6 +172,7 @@ fn set_rows(tree: [Branch], style: Style) -> List<Printed> {
     rate_row = max(first - rows_above, next_rate_row)
     rows.grow_to(max(first + description.size, rate_row + rate.size), Printed {})
     rows[first].code = branch.code else ""
+    rows[first].starts_sub_chapter = branch.depth == 0
     for at, line in description {
       rows[first + at].description = (if at == 0 { "- " } else { "  " }).repeat(branch.depth) + line
     }
@@ -167,6 +196,13 @@ fn set_running_head(page: Int, trim: Trim) -> Text {
   head + if trim.has_space_under_head { "\n\n" } else { "\n" }
 }
 
+fn set_title(title: Str, trim: Trim) -> Text {
+  if title.is_empty() { return "" }
+  space = if trim.has_space_around_titles { "\n" } else { "" }
+  lines = title.split('|').map(line => " ".repeat(trim.title_indent) + line + "\n")
+  space + lines.join("") + space
+}
+
 fn set_pages(rows: [Printed], style: Style, trim: Trim) -> Text {
   var text = "", margin = ""
   code_width = if trim.has_codes_like_dates { 13 } else { 10 }
@@ -178,8 +214,10 @@ fn set_pages(rows: [Printed], style: Style, trim: Trim) -> Text {
       has_header or on_page.any(row => row.code != "" or row.description.starts_with("- "))
     if style.shifts_pages and shows_columns { margin = " ".repeat(page % 3 * 7) }
     text.add(set_running_head(page, trim))
+    if has_header { text.add(set_title(trim.title.text, trim)) }
     header = Printed { code: "Code", description: "Description", rate: "Rate of duty" }
     for row in if has_header { [header] + on_page } else { on_page } {
+      if row.starts_sub_chapter { text.add(set_title(trim.sub_chapter.text, trim)) }
       gap = " ".repeat(26 + style.extra_description_width - row.description.char_count())
       text.add("{margin}{row.code.pad_end(code_width)}{row.description}{gap}{row.rate}\n")
     }
