@@ -2,10 +2,12 @@
 // recognized is erased. Anything else stays, to be flagged if it fits no entry.
 import unicode
 import ./blocks { Block }
-import ./lines { Line, is_dash, starts_in_lower_case, starts_with_capital }
+import ./lines { Line, cells_of, is_dash, starts_in_lower_case, starts_with_capital }
 import ./rate_grammar { continues_a_rate }
+import ./sub_chapters { erase_sub_chapter_titles }
 
 pub fn erase_furniture(edit blocks: List<Block>) {
+  for edit block in blocks { erase_sub_chapter_titles(edit block) }
   erase_running_titles(edit blocks)
   erase_page_numbers(edit blocks)
   erase_running_feet(edit blocks)
@@ -34,23 +36,75 @@ fn running_text(line: Line) -> Text? {
 
 // The titles above the first table may come again on any page.
 fn erase_running_titles(edit blocks: List<Block>) {
-  var titles = Set<Text>(), is_front_matter = true
-  for edit block in blocks {
-    if block.header is not none { is_front_matter = false }
-    for at in 0..block.lines.size {
-      line = block.lines[at]
-      if line.apparent_code() is not none { is_front_matter = false }
+  var titles = Titles {}, is_front_matter = true
+  for index in 0..blocks.size {
+    if blocks[index].header is not none { is_front_matter = false }
+    next_header = blocks.get(index + 1)?.header
+    last_code = blocks[index].last_code() else 0
+    for at in 0..blocks[index].lines.size {
+      line = blocks[index].lines[at]
+      if line.is_blank() { continue }
+      if is_front_matter and line.apparent_code() is not none { is_front_matter = false }
+      header_below = if at >= last_code { next_header } else { none }
       if is_page_label(line) {
-        block.erase(at)
+        blocks[index].erase(at)
       } else if is_front_matter {
-        if running_text(line) is some(title) { titles.add(title) }
-      } else if block.has_space_above(at)
-          and running_text(line) is some(text)
-          and titles.has(text) {
-        block.erase(at)
+        titles.add(line, header_below)
+      } else if titles.come_again(blocks[..index + 1], at, header_below) {
+        blocks[index].erase(at)
       }
     }
   }
+}
+
+// Where each line above the first table starts, on its page and from the left of its header.
+type Titles { places: Map<Text, (Int, Int?)> = Map() }
+
+fn title_key(line: Line) -> Text { running_text(line) else line.text() }
+
+fn place_of(line: Line, header: Line?) -> (Int, Int?) {
+  start = line.words[0].start
+  (start, header.map(below => start - below.words[0].start))
+}
+
+fn Titles.add(edit self, line: Line, header_below: Line?) {
+  if not line.appears_to_open_entry() { @places[title_key(line)] = place_of(line, header_below) }
+}
+
+// Whether a line of the last of these blocks repeats a title. Wrapped text may have a title's
+// words, but it lines up with its entry, and isn't where the title was.
+fn Titles.come_again(self, blocks: [Block], at: Size, header_below: Line?) -> Bool {
+  block = blocks[blocks.size - 1]
+  line = block.lines[at]
+  if header_below is none and not block.has_space_above(at) { return false }
+
+  was = @places.get(title_key(line)) else return false
+  now = place_of(line, header_below)
+  is_in_place = now.0 == was.0 or now.1 is not none and now.1 == was.1
+  may_resume = at == 0 and (block.header is not none or header_below is none)
+  if may_resume and not is_in_place and resumes_entry(blocks) { return false }
+  if header_below is none { return running_text(line) is not none }
+
+  // A chapter's title may have notes under it, which go with it.
+  if chapter_title(line) is not none and block.has_space_above(at) { return false }
+
+  is_title_like = running_text(line) is not none or starts_with_capital(line.text())
+  if block.lines_up_with_entry(at) {
+    is_in_place and is_title_like
+  } else {
+    is_in_place or is_title_like
+  }
+}
+
+// Whether the first line of the last block starts just where text of the entry before it does.
+fn resumes_entry(blocks: [Block]) -> Bool {
+  top = blocks[blocks.size - 1].lines[0]
+  for block in reverse blocks[..blocks.size - 1] {
+    first = block.lines.last_where(line => line.appears_to_open_entry()) else continue
+    return cells_of(first.after_dashes()).any(cell => cell.start == top.words[0].start)
+  }
+
+  false
 }
 
 // Such as "Customs Tariff   Page 3 of 9", or "Continued on next page".

@@ -101,3 +101,36 @@ test "a chapter's opening ends at a heading that's one space from its code" {
   expect summaries("0101 Horses   5%\n\nChapter 2\n\n0201 Beef     6%\n0202 Veal     7%")
     == ["0101|0|Horses|5%", "0201|0|Beef|6%", "0202|0|Veal|7%"]
 }
+
+test "a title may come again somewhere else, or shifted with its page" {
+  (indent, shift) = each((0, 0), (25, 0), (16, 7))
+  margin = " ".repeat(shift)
+  text = "         Customs Tariff\n"
+    + header
+    + "{margin}\u{c}{margin}{header}{margin}0101     Horses                      5%\n"
+    + " ".repeat(indent)
+    + "Customs Tariff\n{margin}{header}"
+  expect summaries(text) == ["0101|0|Horses|5%"]
+  expect flagged_lines(text) == []
+}
+
+test "wrapped text that has a title's words stays in its entry" {
+  (rate, line, entry) = each(
+    ("5%", "         Schedule 1\n", "Horses of Schedule 1|5%"),
+    ("As in", "                                     Schedule 3\n", "Horses of|As in Schedule 3"),
+  )
+  text = "                  Schedule 1\n\n"
+    + header
+    + "0101     Horses of                   {rate}\n"
+    + each(line + header, header + line)
+    + "0102     Cattle                      Free\n"
+  expect summaries(text) == ["0101|0|{entry}", "0102|0|Cattle|Free"]
+}
+
+test "wrapped text isn't taken for the end of a note above the first table" {
+  text = "Note. This covers\n         asses\n\n"
+    + header
+    + "0101     Horses and                  5%\n         asses\n"
+    + header
+  expect summaries(text) == ["0101|0|Horses and asses|5%"]
+}

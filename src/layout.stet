@@ -4,10 +4,8 @@ import ./code { Code, is_digit_group }
 import ./header { Header, names_a_rate }
 import ./lines {
   Line, Span, cells_of, code_of, is_dash, slack, starts_with_dash, starts_with_minus, text_of,
+  wide_gap,
 }
-
-// Justified text has narrower gaps than this. A wider one may be the edge of another column.
-const wide_gap = 5
 
 // What a line has to the left of the description.
 pub type Margin =

@@ -10,6 +10,9 @@ pub data Line { number: Int, words: List<Span> }
 // Text that's taken from a PDF may be this many columns out of line.
 pub const slack = 2
 
+// Justified text has narrower gaps than this. A wider one may be the edge of another column.
+pub const wide_gap = 5
+
 const tab_width = 8
 const min_leader_dots = 3
 

@@ -242,6 +242,7 @@ fn check_reads_back(items: [Item], style: Style, trim: Trim) -> Int {
     next += 1
     steps = meaning.steps.map(step => [step.text] + step.excludes.map(each => each.text))
     expect steps == expected_steps(tree, at)
+    expect meaning.duties.all(duty => duty.column == "Rate of duty")
 
     // A rate is either exactly right, or withheld with a flag.
     if meaning.duties is [duty] and duty.rate is :sure(rate) {

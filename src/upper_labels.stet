@@ -5,6 +5,7 @@ import ./blocks { Block }
 import ./header { Header, is_left_label_word, mentions, overlap }
 import ./lines { Line, Span, cells_of, is_in_capitals, slack, starts_in_lower_case }
 import ./rate_grammar { continues_a_rate, is_plainly_a_rate }
+import ./sub_chapters
 
 const duty_words: List<Text> = ["rate", "rates", "duty", "duties"]
 
@@ -19,13 +20,14 @@ const title_words: List<Text> = [
 type Top = List<Text>
 
 pub fn take_upper_labels(edit blocks: List<Block>) {
-  var tops_by_header = Map<Text, List<Top>>(), has_entry_above = false
+  var tops_by_header = Map<Text, List<Top>>(), has_table_above = false
   for index in 1..blocks.size {
-    if blocks[index - 1].last_code() is not none { has_entry_above = true }
+    before = blocks[index - 1]
+    if before.header is not none or before.last_code() is not none { has_table_above = true }
     header = blocks[index].header else continue
     edit known = tops_by_header.get_or_insert(header.text(), [])
     var stack = Stack(header, blocks[index].lines)
-    count = stack.count_labels(blocks[index - 1], known, has_entry_above)
+    count = stack.count_labels(before, known, has_table_above)
 
     edit above = blocks[index - 1].lines
     labels = above.split_off(above.size - count)
@@ -38,28 +40,36 @@ pub fn take_upper_labels(edit blocks: List<Block>) {
 type Stack {
   header: Header,
   levels: List<List<Span>>,  // each line's cells to the right of the description, from the bottom
-  unlabeled: List<Span>,     // the table's text that's under none of the header's own line
+  unlabeled: List<Span>,  // the cells that rows have to spare, under none of the header's own line
 }
 
 fn Stack.new(line: Line, table: [Line]) -> Stack {
   header = Header.read(line) else panic("a block's header reads as one")
   unlabeled = table
-    .flat_map(row => cells_of(row.words))
-    .filter(cell => cell.start >= header.description.end)
+    .filter(row => row.apparent_code() is not none)
+    .map(row => cells_of(row.after_dashes()))
+    .filter(cells => cells.size > 1 + header.others.size)
+    .flat_map(cells => copy cells[1..])
     .filter(cell => not header.others.any(label => overlap(label, cell)))
   Stack { header, levels: [header.others], unlabeled }
 }
 
 // How many of the last lines of `above` are labels. A header that comes again has those that it had
 // before. Any others have to be surer, the more there's a chance that they end an entry.
-fn Stack.count_labels(edit self, above: Block, known: [Top], has_entry_above: Bool) -> Size {
+fn Stack.count_labels(edit self, above: Block, known: [Top], has_table_above: Bool) -> Size {
   var possible = 0, sure = 0
   for at, line in above.lines.reversed() {
     cells = cells_of(line.words)
-    if line.appears_to_open_entry() or not @is_line_of_labels(cells) { break }
-    if has_entry_above and cells.any(cell => is_plainly_a_rate(cell.text)) { break }
+    if line.appears_to_open_entry() or sub_chapters.numeral_of(line) is not none { break }
+    if not @is_line_of_labels(cells) { break }
+    if has_table_above and cells.any(cell => is_plainly_a_rate(cell.text)) { break }
 
-    if not (has_entry_above and cells.any(cell => continues_a_rate(cell.text))) {
+    // Such a line may be the middle of a label, but at the top it's the end of a title or a rate.
+    began_above = cells.any(cell => {
+      @starts_midway(cell) or has_table_above and continues_a_rate(cell.text)
+    })
+
+    if not began_above {
       if cells.any(cell => @is_worded_as_label(cell)) { sure = at + 1 }
       possible = at + 1
     }
@@ -67,7 +77,7 @@ fn Stack.count_labels(edit self, above: Block, known: [Top], has_entry_above: Bo
     @levels.push(cells.filter(cell => @is_over_columns(cell)))
   }
 
-  is_clear = not has_entry_above or not ends_in_entry(above)
+  is_clear = not has_table_above or not ends_in_entry(above)
   match known.filter_map(top => lines_repeated(top, above.lines)).max() {
     some(repeated) => if is_clear { max(repeated, sure) } else { repeated }
     none => if is_clear { possible } else { sure }
@@ -112,7 +122,13 @@ fn Stack.is_left_label(self, cell: Span) -> Bool {
 }
 
 fn Stack.is_label(self, cell: Span) -> Bool {
-  if @is_worded_as_title(cell) { return @completes_a_label(cell) and @is_aligned(cell, 1) }
+  if @is_worded_as_title(cell) {
+    // It may still be the start of a name such as "Schedule 1 rate".
+    return @header.others.any(label => overlap(label, cell) and @starts_midway(label))
+      and @completes_a_label(cell)
+      and @is_aligned(cell, 1)
+  }
+
   if @has_own_column(cell) or @completes_a_label(cell) { return true }
   if not mentions(cell.text, column_words) { return @is_aligned(cell, 1) }
   @is_aligned(cell, slack) or @header.others.count(label => overlap(label, @widened(cell))) >= 2
@@ -135,8 +151,11 @@ fn Stack.is_worded_as_title(self, cell: Span) -> Bool {
 // Whether the label under a cell starts in lower case, and so must have begun above.
 fn Stack.completes_a_label(self, cell: Span) -> Bool {
   level = @levels.last_where(labels => labels.any(label => overlap(label, cell))) else return false
-  not starts_in_lower_case(@header.description.text)
-    and level.all(label => not overlap(label, cell) or starts_in_lower_case(label.text))
+  level.all(label => not overlap(label, cell) or @starts_midway(label))
+}
+
+fn Stack.starts_midway(self, cell: Span) -> Bool {
+  starts_in_lower_case(cell.text) and not starts_in_lower_case(@header.description.text)
 }
 
 // Whether a cell lines up with the label under it, or with the several that it spans.
@@ -156,8 +175,9 @@ fn are_aligned(a: Span, b: Span, tolerance: Int) -> Bool {
 
 // Whether a cell is over a column that has no label on the header's own line.
 fn Stack.has_own_column(self, cell: Span) -> Bool {
-  not @header.others.any(label => overlap(label, cell))
-    and @unlabeled.any(text => overlap(text, cell))
+  not @header.others.any(label => overlap(label, cell)) and @unlabeled.any(text => {
+    overlap(text, cell) and (are_aligned(text, cell, slack) or mentions(cell.text, column_words))
+  })
 }
 
 // A label such as "Duty", in the gap between two columns, spans them both.

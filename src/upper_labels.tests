@@ -44,6 +44,7 @@ test "a title isn't a label, and nor is anything above a blank line" {
     "                          Customs Tariff",
     "                                                 12",
     "                                    Ruritania",
+    "                          Tariff\n                          of Ruritania",
     "         CUSTOMS TARIFF                     2027",
     "Chapter 1                                   Animals",
     "                          Import            Import\n",
@@ -88,4 +89,22 @@ test "the code's label may be the only one that starts higher" {
   text = "Tariff\n" + two_rates + "Tariff\n" + two_rates.replace("0101", "0102")
   expect summaries(text) == ["0101|0|Live horses|5%|Free", "0102|0|Live horses|5%|Free"]
   expect flagged_lines(text) == []
+}
+
+test "a title doesn't make a column of the text that happens to be under it" {
+  text = """
+                         Ruritania
+    Code     Description                Rate
+                         I. ANIMALS
+    0101     Live horses and asses      5%
+    0102     Cattle      6%
+    """
+  expect last_names(text) == ["Rate"]
+}
+
+test "a rate that starts on the page before the first entry isn't a label" {
+  header = "Code     Description      Rate\n"
+  rate = "                          18.4 MIN\n                          22\n"
+  text = header + rate + "                          EUR/100\n{header}0101     Live horses      kg"
+  expect last_names(text) == ["Rate"]
 }

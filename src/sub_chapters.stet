@@ -1,0 +1,93 @@
+// Erases the titles of sub-chapters, such as "II. INORGANIC ACIDS", from anywhere in a table.
+import unicode
+import ./blocks { Block }
+import ./lines { Line, Span, cells_of, has_digit, is_in_capitals, starts_with_dash, wide_gap }
+import ./rate_grammar { is_plainly_a_rate }
+
+pub fn erase_sub_chapter_titles(edit block: Block) {
+  for at in 0..block.lines.size {
+    line = block.lines[at]
+    numeral = numeral_of(line) else continue
+    cells = cells_of(line.words)
+    has_words =
+      has_words_after(numeral, cells[0]) or cells.get(1) is some(next) and not is_figure(next)
+    size = title_size(block.lines[at..])
+
+    // A description may end with a numeral, as in "of Annex II."
+    if not has_words and size == 1 and (at == 0 or not block.has_space_above(at)) { continue }
+
+    // "C. MULES" is more likely the third of a list, or wrapped, than the hundredth sub-chapter.
+    may_be_letter = numeral is ("L" | "C" | "D" | "M") and block.lines_up_with_entry(at)
+    first_of_words = if has_words and not has_words_after(numeral, cells[0]) { 1 } else { 0 }
+    if may_be_letter or has_text_beside(cells[first_of_words..], cells[first_of_words].end) {
+      block.strays.add(line.number)
+    } else {
+      for part in at..at + size { block.erase(part) }
+    }
+  }
+}
+
+// The Roman numeral that starts a line in capitals. An abbreviation such as "C.I.F." isn't one.
+pub fn numeral_of(line: Line) -> Text? {
+  (numeral, some(rest)) = (try line.words.first()).text.cut('.') else return none
+  is_set_off = rest.is_empty()
+    or starts_with_dash(rest)
+    or unicode.split_prefix_where(rest, unicode.is_letter).0.size >= 3
+  if is_set_off and is_roman(numeral) and is_in_capitals(line.text()) { numeral } else { none }
+}
+
+const roman_digits: List<List<Text>> = [
+  ["MMM", "MM", "M"],
+  ["CM", "DCCC", "DCC", "DC", "D", "CD", "CCC", "CC", "C"],
+  ["XC", "LXXX", "LXX", "LX", "L", "XL", "XXX", "XX", "X"],
+  ["IX", "VIII", "VII", "VI", "V", "IV", "III", "II", "I"],
+]
+
+fn is_roman(word: Str) -> Bool {
+  var rest = word
+  for place in roman_digits {
+    if place.first_where(digit => rest.starts_with(digit)) is some(digit) {
+      rest = rest[digit.size..]
+    }
+  }
+
+  rest.is_empty() and not word.is_empty()
+}
+
+fn has_words_after(numeral: Str, cell: Span) -> Bool {
+  cell.text[numeral.size..].chars.any(unicode.is_letter)
+}
+
+// How many lines the title has that starts with the first of these.
+fn title_size(lines: [Line]) -> Size {
+  var end = lines[0].words[lines[0].words.size - 1].end
+  for at in 1..lines.size {
+    line = lines[at]
+    cells = cells_of(line.words)
+    if not is_in_capitals(line.text())
+        or starts_with_dash(line.text())
+        or line.starts_with_code()
+        or cells.size > 1 and has_digit(cells[0].text)  // This may be a code that can't be read.
+        or numeral_of(line) is not none
+        or has_text_beside(cells, end) {
+      return at
+    }
+
+    end = max(end, cells[cells.size - 1].end)
+  }
+
+  lines.size
+}
+
+// Whether any cell stands apart from a title that reaches as far as `title_end`, as a rate would.
+fn has_text_beside(cells: [Span], title_end: Int) -> Bool {
+  var end = title_end
+  for cell in cells {
+    if cell.start - end >= wide_gap or cell.start > end and is_figure(cell) { return true }
+    end = max(end, cell.end)
+  }
+
+  false
+}
+
+fn is_figure(cell: Span) -> Bool { has_digit(cell.text) or is_plainly_a_rate(cell.text) }
