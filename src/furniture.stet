@@ -68,7 +68,9 @@ fn place_of(line: Line, header: Line?) -> (Int, Int?) {
 }
 
 fn Titles.add(edit self, line: Line, header_below: Line?) {
-  if not line.appears_to_open_entry() { @places[title_key(line)] = place_of(line, header_below) }
+  is_between_dashes = line.text().chars.last() is some(char) and is_dash(char)
+  if line.appears_to_open_entry() and not is_between_dashes { return }
+  @places[title_key(line)] = place_of(line, header_below)
 }
 
 // Whether a line of the last of these blocks repeats a title. Wrapped text may have a title's
@@ -88,7 +90,8 @@ fn Titles.come_again(self, blocks: [Block], at: Size, header_below: Line?) -> Bo
   // A chapter's title may have notes under it, which go with it.
   if chapter_title(line) is not none and block.has_space_above(at) { return false }
 
-  is_title_like = running_text(line) is not none or starts_with_capital(line.text())
+  is_title_like = line.text().chars.first_where(unicode.is_letter) is some(letter)
+    and not unicode.is_lower(letter)
   if block.lines_up_with_entry(at) {
     is_in_place and is_title_like
   } else {

@@ -127,6 +127,11 @@ test "wrapped text that has a title's words stays in its entry" {
   expect summaries(text) == ["0101|0|{entry}", "0102|0|Cattle|Free"]
 }
 
+test "a title may stand between dashes, just where an entry's would be" {
+  top = "         - CUSTOMS TARIFF -\n" + header
+  expect summaries(top + first_page + top + second_page) == both_entries
+}
+
 test "wrapped text isn't taken for the end of a note above the first table" {
   text = "Note. This covers\n         asses\n\n"
     + header

@@ -9,8 +9,8 @@ pub fn erase_sub_chapter_titles(edit block: Block) {
     line = block.lines[at]
     numeral = numeral_of(line) else continue
     cells = cells_of(line.words)
-    has_words =
-      has_words_after(numeral, cells[0]) or cells.get(1) is some(next) and not is_figure(next)
+    is_numeral_apart = not cells[0].text[numeral.size..].chars.any(unicode.is_letter)
+    has_words = not is_numeral_apart or cells.get(1) is some(next) and not is_figure(next)
     size = title_size(block.lines[at..])
 
     // A description may end with a numeral, as in "of Annex II."
@@ -18,8 +18,8 @@ pub fn erase_sub_chapter_titles(edit block: Block) {
 
     // "C. MULES" is more likely the third of a list, or wrapped, than the hundredth sub-chapter.
     may_be_letter = numeral is ("L" | "C" | "D" | "M") and block.lines_up_with_entry(at)
-    first_of_words = if has_words and not has_words_after(numeral, cells[0]) { 1 } else { 0 }
-    if may_be_letter or has_text_beside(cells[first_of_words..], cells[first_of_words].end) {
+    words_end = cells[if is_numeral_apart and has_words { 1 } else { 0 }].end
+    if may_be_letter or has_text_beside(cells, words_end) {
       block.strays.add(line.number)
     } else {
       for part in at..at + size { block.erase(part) }
@@ -52,10 +52,6 @@ fn is_roman(word: Str) -> Bool {
   }
 
   rest.is_empty() and not word.is_empty()
-}
-
-fn has_words_after(numeral: Str, cell: Span) -> Bool {
-  cell.text[numeral.size..].chars.any(unicode.is_letter)
 }
 
 // How many lines the title has that starts with the first of these.

@@ -61,6 +61,7 @@ table Title | text: Str {
   untitled  | ""
   capitals  | "CUSTOMS TARIFF"
   with_year | "Customs Tariff 2027"
+  dashed    | "- CUSTOMS TARIFF -"
   two_lines | "Schedule of Duties|of the Republic:"
 }
 

@@ -130,7 +130,7 @@ fn Stack.is_label(self, cell: Span) -> Bool {
   }
 
   if @has_own_column(cell) or @completes_a_label(cell) { return true }
-  if not mentions(cell.text, column_words) { return @is_aligned(cell, 1) }
+  if not mentions(cell.text, column_words) { return @is_aligned(cell, 0) }
   @is_aligned(cell, slack) or @header.others.count(label => overlap(label, @widened(cell))) >= 2
 }
 
@@ -170,7 +170,7 @@ fn Stack.is_aligned(self, cell: Span, tolerance: Int) -> Bool {
 // On the left, on the right or in the middle.
 fn are_aligned(a: Span, b: Span, tolerance: Int) -> Bool {
   (left, right) = (a.start - b.start, a.end - b.end)
-  min(left.abs(), right.abs()) <= tolerance or (left + right).abs() <= 2 * tolerance
+  min(left.abs(), right.abs()) <= tolerance or (left + right).abs() <= 2 * tolerance + 1
 }
 
 // Whether a cell is over a column that has no label on the header's own line.

@@ -44,6 +44,7 @@ test "a title isn't a label, and nor is anything above a blank line" {
     "                          Customs Tariff",
     "                                                 12",
     "                                    Ruritania",
+    "                         Live Animals",
     "                          Tariff\n                          of Ruritania",
     "         CUSTOMS TARIFF                     2027",
     "Chapter 1                                   Animals",
