@@ -139,3 +139,8 @@ test "wrapped text isn't taken for the end of a note above the first table" {
     + header
   expect summaries(text) == ["0101|0|Horses and asses|5%"]
 }
+
+test "the largest number there is may stand where a page's number would" {
+  text = header + first_page + "\n             9223372036854775807\n\n" + second_page
+  expect flagged_lines(text).has(4)
+}
