@@ -147,7 +147,9 @@ fn erase_page_numbers(edit blocks: List<Block>) {
       number = page_number(block.lines[at]) else continue
       is_at_foot = at == last and at > 0
       if stands_clear(block, at)
-          and (is_at_foot or clear.has(number - 1) or clear.has(number + 1)) {
+          and (is_at_foot
+            or clear.has(number - 1)
+            or number.checked_add(1) is some(next) and clear.has(next)) {
         block.erase(at)
       } else if is_at_foot or stands_clear(block, at) {
         block.strays.add(block.lines[at].number)
