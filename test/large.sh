@@ -3,12 +3,18 @@
 # large national one.
 set -eu
 
-# The later edition has one more alternative under each chapter's first heading.
+# The later edition has one more alternative under each chapter's first heading. Its pages
+# have a running head and a title, and its headings are in sub-chapters.
 print_edition() {
   awk -v is_later="$1" '
     function row(code, description, rate) {
       if (rows++ % 53 == 0) {
         if (rows > 1) printf "\n%40d\n\f", ++page
+        if (is_later) {
+          if (page % 2) printf "L 282/%d    Official Journal    31.10.2026\n", page + 1
+          else printf "31.10.2026    Official Journal    L 282/%d\n", page + 1
+          printf "%34s\n%65s\n", "CUSTOMS TARIFF", "General"
+        }
         printf "%-13s%-45s%s\n", "Code", "Description", "Rate of duty"
       }
       printf "%-13s%-45s%s\n", code, description, rate
@@ -16,6 +22,7 @@ print_edition() {
     BEGIN {
       for (chapter = 1; chapter <= 97; chapter++) for (number = 1; number <= 16; number++) {
         heading = sprintf("%02d%02d", chapter, number)
+        if (is_later && rows) printf "%34s\n", "IV. MORE GOODS"
         row(heading, "Goods of heading " heading ":", "")
         for (group = 1; group <= 4; group++) {
           row("", group < 4 ? "- Group " group ":" : "- Other:", "")
@@ -45,6 +52,9 @@ expect_count 43456 '^  Rate of duty: 12.8% + 176.8 EUR/100 kg$'
 "$PROGRAM" describe --csv earlier > out
 expect_count 51216 "^\"*'*[0-9]"
 expect_count 4752 "^\"*'0"
+
+"$PROGRAM" describe later > out
+expect_count 43456 '^  General Rate of duty: 12.8% + 176.8 EUR/100 kg$'
 
 "$PROGRAM" compare earlier later > out
 expect_count 194 '^[0-9]'
