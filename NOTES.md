@@ -39,8 +39,9 @@
 - Titles, chapter notes, footnotes, page numbers and headings that a page repeats are dropped with
   no flag. What a note excludes isn't part of a description. Footnote marks stay in the text.
 - The first printed line of a page is a running head if it starts with a date, as 31.10.2026, that
-  no dash follows. It's dropped with no flag on every page, whatever its numbers and the order of its
-  words. Anywhere else, with dashes after it, or if it's no real day, month and year, that's a code.
+  no dash follows. It's dropped with no flag on every page, whatever its numbers and the order of
+  its words. Anywhere else, with dashes after it, or if it's no real day, month and year, that's a
+  code.
 - An indented date that starts a page with no header, alone or before words in lower case, may be
   wrapped text. It's left out with a flag, unless another page shows it to be a running head.
 - A title from above the first table is dropped with no flag wherever it comes again above a header.
@@ -48,9 +49,9 @@
 - A line in capitals with no code, which starts with a Roman numeral and a full stop, is a
   sub-chapter's title. So are the lines in capitals straight under it, with no code or leading dash.
   It's dropped with no flag, and headings keep their chapter as their parent.
-- Such a line is left out with a flag if a rate may be beside it, or if it starts "L.", "C.", "D." or
-  "M." and lines up with the entry above. "C.I.F." is no numeral, and one that has no words beside or
-  under it, and no blank line above it, is the end of a description, as in "of Annex II."
+- Such a line is left out with a flag if a rate may be beside it, or if it starts "L.", "C.", "D."
+  or "M." and lines up with the entry above. "C.I.F." is no numeral, and one that has no words
+  beside or under it, and no blank line above it, is the end of a description, as in "of Annex II."
 - A hyphen at the end of a line is kept, so "ani-" and "mals" read "ani-mals".
 - Comparing ignores rates, case, spacing, hyphens after a letter, closing punctuation, and the order
   and codes of the excluded alternatives. It lists changes in order of code.
