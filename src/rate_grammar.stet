@@ -65,13 +65,17 @@ pub fn starts_with_amount(text: Str) -> Bool {
   not figure.is_empty() and (currency.is_empty() or is_one_of(currency.trim(), currencies))
 }
 
-// Whether the text is a rate, and can't be a title or the number of a page.
+pub fn is_decimal(text: Str) -> Bool { is_number(text) and text.count(".") + text.count(",") == 1 }
+
+// Whether the text is a rate, and can't be a title or a whole number of any other kind.
 pub fn is_plainly_a_rate(text: Str) -> Bool {
   has_currency = unicode
     .split_where(text, char => char.is_digit() or char is ' ' | '/')
     .any(word => is_one_of(word, currencies))
-  is_decimal = is_number(text) and text.count(".") + text.count(",") == 1
-  is_one_of(text, opening_words) or text.has('%') or has_currency and has_digit(text) or is_decimal
+  is_one_of(text, opening_words)
+    or text.has('%')
+    or has_currency and has_digit(text)
+    or is_decimal(text)
 }
 
 fn starts_with_digit(text: Str) -> Bool { text.get(0) is some(byte) and byte.is_digit() }

@@ -3,10 +3,13 @@
 import unicode
 import ./blocks { Block }
 import ./lines { Line, cells_of, has_digit, starts_with_capital, starts_with_dash }
-import ./rate_grammar { is_plainly_a_rate }
+import ./rate_grammar { is_decimal, is_plainly_a_rate }
+
+// The same for two lines that differ only in their numbers and in the order of their words.
+type Wording { words: List<Text>, has_decimal: Bool }
 
 // What the heads that start with their date have been seen to say.
-type Heads { wordings: Set<List<Text>> = Set(), dates: Set<Text> = Set() }
+type Heads { wordings: Set<Wording> = Set(), dates: Set<Text> = Set() }
 
 pub fn erase_running_heads(edit blocks: List<Block>) {
   heads = erase_dated_heads(edit blocks)
@@ -33,6 +36,9 @@ fn erase_dated_heads(edit blocks: List<Block>) -> Heads {
     at = block.first_printed() else continue
     line = block.lines[at]
     if block.header is not none or not is_date(line.words[0].text) or is_row(line) { continue }
+
+    // A figure such as 28.1 is a page's number above a header, but in a table it may be a rate.
+    if has_decimal(line) and not (has_header_next and block.last_code() == at) { continue }
 
     if index > 0 and not has_header_next and may_be_wrapped(line) {
       block.strays.add(line.number)
@@ -68,11 +74,14 @@ fn Heads.match_words(self, line: Line) -> Bool {
   wording = wording_of(line)
   if not @wordings.has(wording) or is_row(line) { return false }
   has_date(line)
-    or not (wording.is_empty() or line.appears_to_open_entry() or line.starts_with_code())
+    or not (wording.words.is_empty() or line.appears_to_open_entry() or line.starts_with_code())
 }
 
-// The same for two lines that differ only in their numbers and in the order of their words.
-fn wording_of(line: Line) -> List<Text> { letter_words(line).sorted() }
+fn wording_of(line: Line) -> Wording {
+  Wording { words: letter_words(line).sorted(), has_decimal: has_decimal(line) }
+}
+
+fn has_decimal(line: Line) -> Bool { cells_of(line.words).any(cell => is_decimal(cell.text)) }
 
 fn letter_words(line: Line) -> List<Text> {
   unicode
@@ -86,7 +95,8 @@ fn is_row(line: Line) -> Bool {
   groups = line.digit_groups()
   groups > 0 and line.words.get(groups) is some(next) and starts_with_dash(next.text)
     or line.text().ends_with(":")
-    or cells_of(line.words[groups..]).any(cell => is_plainly_a_rate(cell.text))
+    or cells_of(line.words[groups..])
+      .any(cell => is_plainly_a_rate(cell.text) and not is_decimal(cell.text))
 }
 
 // A description may wrap just before a date. It's then indented, and goes on in lower case.

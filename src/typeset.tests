@@ -45,6 +45,7 @@ table RunningHead | cells: Str {
   no_head         | ""
   journal         | "DATE|EN|Official Journal|L 282/PAGE"
   tariff          | "DATE|Customs Tariff|PAGE"
+  by_chapter      | "DATE|Customs Tariff|28.PAGE"
   date_and_number | "DATE|PAGE"
   like_a_header   | "DATE|Animal products|Customs Tariff"
 }
