@@ -55,4 +55,7 @@
 - A hyphen at the end of a line is kept, so "ani-" and "mals" read "ani-mals".
 - Comparing ignores rates, case, spacing, hyphens after a letter, closing punctuation, and the order
   and codes of the excluded alternatives. It lists changes in order of code.
+- Words that are left out, or wrapped text that may be a heading, are flagged beside every later
+  code as far as the next entry with no dashes, and beside each later Other that might exclude them.
+- A code with no description is also flagged beside the entry above, which it may be the end of.
 - With `--code`, only the flags that bear on the chosen codes are listed or affect the exit code.

@@ -53,6 +53,7 @@ pub fn read_entries(tables: [Table]) -> List<Entry> {
     }
   }
 
+  flag_missing_descriptions(edit reader.drafts)
   settle_rates(reader.drafts)
 }
 
@@ -72,7 +73,7 @@ fn Reader.add(edit self, row: Row, rate_names: [Text]) {
   } else if @is_aside(row) {
     @leave_out(row)
   } else {
-    if could_be_heading(row) and @current().entry.depth > 0 {
+    if @may_be_taken_for_wrapped(row) {
       @possible_heading = Flag {
         line: row.line.number,
         concern: :taken_as_wrapped(row.description.text),
@@ -102,6 +103,13 @@ fn could_be_heading(row: Row) -> Bool {
 fn Reader.is_plain_heading(self, row: Row) -> Bool {
   could_be_heading(row)
     and (not @has_entry() or row.description.text.ends_with(":") and @current().has_rate_text())
+}
+
+// Whether a row that's joined to the entry above may be a heading after all.
+fn Reader.may_be_taken_for_wrapped(self, row: Row) -> Bool {
+  text = row.description.text
+  could_be_heading(row) and @current().entry.depth > 0
+    or starts_with_capital(text) and text.ends_with(":") and @current().has_rate_text()
 }
 
 // After a blank line, only text in lower case is plainly the rest of a description.
@@ -247,6 +255,16 @@ fn Draft.add_rates(edit self, row: Row, rate_names: [Text]) {
   }
 }
 
+// A code with no words may be a number that ends the description above it.
+fn flag_missing_descriptions(edit drafts: List<Draft>) {
+  for at in 1..drafts.size {
+    if not drafts[at].entry.text.is_empty() { continue }
+    flag = Flag { line: drafts[at].entry.line, concern: :no_description }
+    drafts[at].entry.flags.push(flag)
+    if drafts[at].entry.code is not none { drafts[at - 1].entry.flags.push(flag) }
+  }
+}
+
 // Whether the entry is one that goods aren't declared under, and which so has no rate.
 fn is_heading(drafts: [Draft], at: Size) -> Bool {
   entry = drafts[at].entry
@@ -276,10 +294,6 @@ fn settle_rates(drafts: [Draft]) -> List<Entry> {
   }
 
   for at, edit entry in entries {
-    if entry.text.is_empty() {
-      entry.flags.push(Flag { line: entry.line, concern: :no_description })
-    }
-
     if entry.duties.is_empty()
         and not drafts[at].columns.is_empty()
         and not is_heading(drafts, at) {

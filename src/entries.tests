@@ -135,3 +135,18 @@ test "a first entry that's out of its columns isn't lost as a title" {
   expect concerns("Tariff\n0101 Live horses:\n0101.21 - Pure-bred   Free")
     == [[:left_out("0101 Live horses:")]]
 }
+
+test "an indented line that ends in a colon may be a heading, if a rate is above it" {
+  flag = Concern.taken_as_wrapped("Meat:")
+  expect concerns("""
+    0101     Horses     5%
+                 Meat:
+    0201.10  - Beef     6%
+    """)
+    .all(each => each.has(flag))
+}
+
+test "a code with no words is flagged on the entry that it may end" {
+  expect concerns("0202     Offal of heading\n0206\n0207     Poultry")
+    == [[:no_description], [:no_description], []]
+}

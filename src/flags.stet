@@ -1,4 +1,5 @@
 // The places where a person should check the print.
+import unicode
 import ./rates { Doubt }
 
 pub data Flag { line: Int, concern: Concern }
@@ -48,5 +49,14 @@ pub fn Flag.message(self) -> Text {
 
 // Whether an entry may have been lost or misplaced here, which any later Other should exclude.
 pub fn Flag.may_hide_an_alternative(self) -> Bool {
-  @concern is (:left_out(_) | :skipped_level | :numbered_outside(_))
+  @concern is (:left_out(_) | :taken_as_wrapped(_) | :skipped_level | :numbered_outside(_))
+}
+
+// Whether a heading may have been lost here, which any later entry with dashes could stand under.
+pub fn Flag.may_hide_a_heading(self) -> Bool {
+  match @concern {
+    :left_out(text) => text.chars.any(unicode.is_letter)
+    :taken_as_wrapped(_) => true
+    else => false
+  }
 }

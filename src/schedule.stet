@@ -74,10 +74,16 @@ fn step_of(chapter: Chapter, level: Level) -> Step {
 
 fn flags_of(chapter: Chapter, level: Level) -> List<Flag> {
   var flags = ([level.at] + level.excluded).flat_map(at => chapter.entries[at].flags)
-  if chapter.outline.nodes[level.at].role.is_other {
-    first = if chapter.outline.parents[level.at] is some(parent) { parent + 1 } else { 0 }
-    for earlier in chapter.entries[first..level.at] {
-      flags.extend(earlier.flags.filter(flag => flag.may_hide_an_alternative()))
+  node = chapter.outline.nodes[level.at]
+  if not node.role.is_other and node.depth == 0 { return flags }
+
+  first = if chapter.outline.parents[level.at] is some(parent) { parent + 1 } else { 0 }
+  for earlier in chapter.entries[first..level.at] {
+    for flag in earlier.flags {
+      if node.role.is_other and flag.may_hide_an_alternative()
+          or node.depth > 0 and flag.may_hide_a_heading() {
+        flags.push(flag)
+      }
     }
   }
 

@@ -47,3 +47,26 @@ test "a flag reaches the codes that rest on its entry, and no others" {
   expect flagged.map(each => each.code.printed)
     == ["0101.21.00", "0101.29", "0101.29.10", "0101.29.90", "0101.90.00", "0106"]
 }
+
+test "a line that may be a heading is flagged as far as the next heading with no dashes" {
+  doubtful = each("- Asses:", "         Asses")
+  text = """
+    Code     Description   Rate
+    0101     Animals:
+    0101.10  - Racers      4%
+    0101.20  - Ponies      5%
+    {doubtful}
+    0101.30  - For work    6%
+    0101.40  - For meat    7%
+    0102     Cattle:
+    0102.10  - Cows        8%
+    0106     Other         9%
+    """
+  flagged = Schedule.read(text).meanings.values().filter(each => not each.flags.is_empty())
+  expect flagged.map(each => each.code.printed) == ["0101.20", "0101.30", "0101.40", "0106"]
+}
+
+test "a figure that's left out can't be a heading" {
+  text = "0101     Animals:\n0101.10  - Racers  4%\n7\n0101.20  - Ponies  5%\n0101.30  - Asses   6%"
+  expect meaning(text, "010120").flags != [] and meaning(text, "010130").flags == []
+}

@@ -1,0 +1,125 @@
+// Damages a sample schedule, and checks that nothing goes wrong without a flag.
+import ./flags { Flag }
+import ./schedule { Meaning, Schedule }
+
+const code_width = 13
+const header = "Code         Description                     Rate"
+
+const chapters: List<Text> = [
+  """
+    0101         Live horses, asses, mules
+                 and hinnies:
+                 - Horses:
+    0101.21      - - Pure-bred, as listed on     Free
+                     the pages of a stud book
+    0101.22      - - Ponies of the               5% +
+                     Shetland breed              3 EUR/kg
+    0101.29      - - Other                       6%
+                 - Asses:
+    0101.31      - - For work                    7%
+    0101.32      - - For slaughter               8%
+    0101.90      - Other                         9%
+    0102         Cattle, except those of         10%
+                 Chapter 95
+    """,
+  """
+                 Meat of bovine animals:
+    0201.10      - Carcasses                     11%
+    0201.20      - Cuts with bone in             12.5
+    0202         Offal of heading                Free
+                 0206
+    """,
+]
+
+const rows: List<Text> = chapters.flat_map(chapter => chapter.lines().map(row => Text(row)))
+
+// What's done to a row.
+type Misprint = intact | misread_digit | marked_ex | code_above | into_margin | nudged
+
+// What's printed before a row.
+table Gap     | text: Str {
+  nothing     | ""
+  blank_line  | "\n"
+  form_feed   | "\u{c}"
+  header      | "{header}\n"
+  new_page    | "\u{c}{header}\n"
+  titled_page | "\n                 7\n\u{c}          CUSTOMS TARIFF\n\n{header}\n"
+  footnote    | "\n(1) Subject to a license.\n\u{c}"
+}
+
+// What's printed before a chapter.
+table Opening | text: Str {
+  header      | "{header}\n"
+  bare        | ""
+  title       | "\n          CHAPTER NUMBER\n          GOODS\n\n"
+  notes       | "\n          CHAPTER NUMBER\n\nNote. This doesn't cover:\n(a) toys.\n\n{header}\n"
+}
+
+type Position = Int where 0 <= it < rows.size
+data Damage { at: Position, misprint: Misprint = :intact, gap: Gap = :nothing }
+data Sample { openings: [Opening; 2] = [:header, :header], damages: List<Damage> = [] }
+
+fn misprinted(row: Str, misprint: Misprint) -> List<Text> {
+  code = row.first_bytes(code_width).trim()
+  rest = row.last_bytes(max(row.size - code_width, 0))
+  match misprint {
+    :misread_digit if not code.is_empty() => ["O" + row[1..]]
+    :marked_ex if not code.is_empty() => ["ex {code}".pad_end(code_width) + rest]
+    :code_above if not code.is_empty() => [code, " ".repeat(code_width) + rest]
+    :into_margin => [row.trim()]
+    :nudged => ["    " + row]
+    else => [row]
+  }
+}
+
+fn print(sample: Sample) -> Text {
+  var text = "          CUSTOMS TARIFF\n\n", at = 0
+  for index, chapter in chapters {
+    text.add(sample.openings[index].text.replace("NUMBER", "{index + 1}"))
+    for row in chapter.lines() {
+      damage = sample.damages.first_where(each => each.at == at) else Damage { at }
+      text.add(damage.gap.text)
+      for line in misprinted(row, damage.misprint) { text.add(line + "\n") }
+      at += 1
+    }
+  }
+
+  text
+}
+
+fn wording_of(meaning: Meaning) -> List<List<Text>> {
+  meaning.steps.map(step => [step.text] + step.excludes.map(alternative => alternative.text))
+}
+
+fn is_about_a_rate(flag: Flag) -> Bool { flag.concern is (:no_rate | :uncertain_rate(_, _)) }
+
+// The codes that read differently from how they were meant, with no flag to say so.
+fn silently_changed(sample: Sample) -> List<Text> {
+  meant = Schedule.read(print(Sample {}))
+  expect meant.flags == [] and meant.meanings.size == 11
+
+  schedule = Schedule.read(print(sample))
+  meant.meanings.values()
+    .filter(was => {
+      now = schedule.meanings.get(was.code.digits) else return schedule.flags.is_empty()
+      wording_of(now) != wording_of(was) and now.flags.all(is_about_a_rate)
+        or now.duties != was.duties and now.flags.is_empty()
+    })
+    .map(was => was.code.printed)
+}
+
+test "each code that a misprint changes is flagged, whatever comes before its row" {
+  damage = Damage { at: each(0..rows.size), misprint: each(Misprint.all), gap: each(Gap.all) }
+
+  // These words are then a paragraph in the margin at the foot of a page, just as a footnote is.
+  is_footnote = rows[damage.at].trim() == "Chapter 95"
+    and damage.misprint is :into_margin
+    and damage.gap is :blank_line
+  expect silently_changed(Sample { damages: [damage] }) == if is_footnote { ["0102"] } else { [] }
+}
+
+test "each code that a misprint changes is flagged, however the chapters open" {
+  damage = Damage { at: each(0..rows.size), misprint: each(Misprint.all) }
+  opening = each(Opening.all)
+  expect silently_changed(Sample { openings: [opening, opening], damages: [damage] }) == []
+}
