@@ -29,6 +29,9 @@
 - Codes with the same digits are the same code. Of two, the first is listed and both are flagged.
 - A code starts with a group of at least four digits. An entry with anything else there, such as
   "ex 0101" or a statistical suffix alone, is taken as unnumbered and flagged.
+- A line that starts with such a code, after "ex" or with a letter like O or l for a digit, is never
+  dropped with titles, notes or labels. Nor is a code that's alone on its line, unless it may be a
+  year or a page's number.
 - A rate starts beside a line of its own description. Text is never moved to another entry, even
   when it's clear where it belongs.
 - A column's name is its whole label from top to bottom, with the lines straight above the one that

@@ -60,6 +60,9 @@ pub fn read_entries(tables: [Table]) -> List<Entry> {
 fn Reader.current(self) -> edit Draft { @drafts[@drafts.size - 1] }
 fn Reader.has_entry(self) -> Bool { @drafts.size > 1 }
 
+// The table has begun, even with no entry yet, once a line that may be one has been left out.
+fn Reader.has_begun(self) -> Bool { @has_entry() or not @flags_for_next.is_empty() }
+
 fn Reader.add(edit self, row: Row, rate_names: [Text]) {
   if row.line.is_blank() {
     @follows_blank = true
@@ -117,6 +120,7 @@ fn Reader.is_aside(self, row: Row) -> Bool {
   text = row.description.text
   row.margin is :prose
     or @is_in_aside
+    or @has_begun() and not @has_entry() and not text.is_empty()
     or @follows_blank and not text.is_empty() and not starts_in_lower_case(text)
 }
 
@@ -143,8 +147,8 @@ fn Reader.flag_both(edit self, edit next: Entry, flag: Flag) {
 
 fn Reader.leave_out(edit self, row: Row) {
   // Titles above the first entry need no flag, but a code that's left out always does.
-  may_be_entry = row.line.appears_to_open_entry() or row.line.starts_with_code()
-  if may_be_entry or @has_entry() and not @is_in_aside {
+  may_be_entry = row.line.may_open_entry() or row.line.starts_with_code()
+  if may_be_entry or @has_begun() and not @is_in_aside {
     flag = Flag { line: row.line.number, concern: :left_out(row.line.text()) }
     @current().entry.flags.push(flag)
     @flags_for_next.push(flag)

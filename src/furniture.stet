@@ -20,9 +20,7 @@ pub fn erase_furniture(edit blocks: List<Block>) {
 // more likely a part of an entry.
 fn running_text(line: Line) -> Text? {
   text = line.text()
-  if line.appears_to_open_entry() or starts_in_lower_case(text) or continues_a_rate(text) {
-    return none
-  }
+  if line.may_open_entry() or starts_in_lower_case(text) or continues_a_rate(text) { return none }
 
   if text.ends_with(":") or text.has('%') or text.has('/') and text.bytes[0].is_digit() {
     return none
@@ -44,7 +42,7 @@ fn erase_running_titles(edit blocks: List<Block>) {
     for at in 0..blocks[index].lines.size {
       line = blocks[index].lines[at]
       if line.is_blank() { continue }
-      if is_front_matter and line.apparent_code() is not none { is_front_matter = false }
+      if is_front_matter and line.may_have_code() { is_front_matter = false }
       header_below = if at >= last_code { next_header } else { none }
       if is_page_label(line) {
         blocks[index].erase(at)
@@ -200,6 +198,8 @@ fn erase_chapter_openings(edit blocks: List<Block>) {
       if block.lines[at].apparent_code() is not none {
         codes_passed += 1
         is_in_opening = false
+      } else if block.lines[at].may_have_code() {
+        is_in_opening = false
       } else if is_in_opening {
         block.erase(at)
       } else if block.has_space_above(at)
@@ -219,9 +219,9 @@ fn erase_above_headers(edit blocks: List<Block>) {
     is_front_matter = index < first_header
     is_above_header = blocks[index].header is none and blocks[index + 1].header is not none
     edit block = blocks[index]
-    if is_front_matter and block.lines.all(line => line.apparent_code() is none) {
+    if is_front_matter and not block.lines.any(line => line.may_have_code()) {
       block.lines.clear()
-    } else if is_above_header and not block.lines.any(line => line.appears_to_open_entry()) {
+    } else if is_above_header and not block.lines.any(line => line.may_open_entry()) {
       first = block.first_printed() else continue
       may_be_wrapped =
         running_text(block.lines[first]) is none and page_number(block.lines[first]) is none

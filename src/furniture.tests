@@ -144,3 +144,14 @@ test "the largest number there is may stand where a page's number would" {
   text = header + first_page + "\n             9223372036854775807\n\n" + second_page
   expect flagged_lines(text).has(4)
 }
+
+test "a row whose code can't be read isn't dropped with a chapter's notes, a title or a footnote" {
+  row = "O102     Cattle                      6%\n"
+  horses = "0101     Horses                      5%\n"
+  (text, line) = each(
+    ("Chapter 1\n" + row + horses, 2),
+    (row + header + horses, 1),
+    (header + horses + "\nO102 Cattle 6%", 4),
+  )
+  expect flagged_lines(text).has(line)
+}

@@ -61,7 +61,7 @@ fn is_table_text(line: Line, header: Header) -> Bool {
     and header.code_end <= only.start < header.description.end
     and starts_with_capital(only.text)
   has_amount = cells.any(cell => starts_with_amount(cell.text))
-  line.appears_to_open_entry()
+  line.may_open_entry()
     or line.digit_groups() > 0 and cells[0].start < header.code_end
     or is_heading
     or has_amount

@@ -135,6 +135,30 @@ pub fn Line.appears_to_open_entry(self) -> Bool {
       and not starts_with_minus(word.text)
 }
 
+// Whether the line may be the first of an entry, even if its code can't be read or stands alone.
+// Such a line mustn't be dropped with whatever is around it.
+pub fn Line.may_open_entry(self) -> Bool { @appears_to_open_entry() or @may_have_code() }
+
+pub fn Line.may_have_code(self) -> Bool {
+  if @apparent_code() is not none { return true }
+
+  words = if @words.first()?.text == "ex" { @words[1..] } else { @words[..] }
+  if not has_digit(words.first()?.text else "") { return false }
+
+  var mended = Line { number: @number, words }
+  for edit word in mended.words {
+    if not has_digit(word.text) { break }
+    word.text =
+      word.text.chars.map(char => if is_like_a_digit(char) { "0" } else { "{char}" }).join("")
+  }
+
+  mended.apparent_code() is not none
+    or code_of(mended.words) is some(code) and not is_year(code.printed)
+}
+
+// A scanner takes these letters for digits.
+fn is_like_a_digit(char: Char) -> Bool { char is 'O' | 'o' | 'I' | 'l' | 'S' | 'B' | 'Z' }
+
 // Whether the text starts with a number such as -18, as a wrapped line may.
 pub fn starts_with_minus(text: Str) -> Bool {
   text.first_chars(2).char_list() is [sign, digit] and is_dash(sign) and digit.is_digit()

@@ -24,3 +24,10 @@ test "a line's apparent code" {
       .apparent_code()
     is none
 }
+
+test "a line may have a code that can't be read" {
+  expect Line.read(1, each("O1O1.2l  Horses", "ex 0101 21 - horses", "0101", "O102 Cattle 6%"))
+    .may_have_code()
+  expect not Line.read(1, each("OILS  Free", "0301.", "2027", "15.01 or 15.02", "ex", "(10)  Toys"))
+    .may_have_code()
+}

@@ -1,5 +1,7 @@
 // Damages a sample schedule, and checks that nothing goes wrong without a flag.
+import ./entries { Entry, read_entries }
 import ./flags { Flag }
+import ./pages { read_tables }
 import ./schedule { Meaning, Schedule }
 
 const code_width = 13
@@ -72,19 +74,26 @@ fn misprinted(row: Str, misprint: Misprint) -> List<Text> {
   }
 }
 
-fn print(sample: Sample) -> Text {
-  var text = "          CUSTOMS TARIFF\n\n", at = 0
+// `rows` has each line of the table itself, by its number.
+data Print { text: Text, rows: Map<Int, Text> }
+
+fn print(sample: Sample) -> Print {
+  var text = "          CUSTOMS TARIFF\n\n", printed = Map<Int, Text>(), at = 0
   for index, chapter in chapters {
     text.add(sample.openings[index].text.replace("NUMBER", "{index + 1}"))
     for row in chapter.lines() {
       damage = sample.damages.first_where(each => each.at == at) else Damage { at }
       text.add(damage.gap.text)
-      for line in misprinted(row, damage.misprint) { text.add(line + "\n") }
+      for line in misprinted(row, damage.misprint) {
+        printed[text.count("\n") + 1] = line
+        text.add(line + "\n")
+      }
+
       at += 1
     }
   }
 
-  text
+  Print { text, rows: printed }
 }
 
 fn wording_of(meaning: Meaning) -> List<List<Text>> {
@@ -95,10 +104,10 @@ fn is_about_a_rate(flag: Flag) -> Bool { flag.concern is (:no_rate | :uncertain_
 
 // The codes that read differently from how they were meant, with no flag to say so.
 fn silently_changed(sample: Sample) -> List<Text> {
-  meant = Schedule.read(print(Sample {}))
+  meant = Schedule.read(print(Sample {}).text)
   expect meant.flags == [] and meant.meanings.size == 11
 
-  schedule = Schedule.read(print(sample))
+  schedule = Schedule.read(print(sample).text)
   meant.meanings.values()
     .filter(was => {
       now = schedule.meanings.get(was.code.digits) else return schedule.flags.is_empty()
@@ -122,4 +131,45 @@ test "each code that a misprint changes is flagged, however the chapters open" {
   damage = Damage { at: each(0..rows.size), misprint: each(Misprint.all) }
   opening = each(Opening.all)
   expect silently_changed(Sample { openings: [opening, opening], damages: [damage] }) == []
+}
+
+fn words_kept(entry: Entry) -> List<Text> {
+  var kept = "{entry.code?.printed else ""} {entry.text}"
+  for duty in entry.duties {
+    if duty.rate is (:sure(rate) | :uncertain(rate, _)) { kept.add(" {rate}") }
+  }
+
+  for flag in entry.flags {
+    if flag.concern is :unreadable_code(code) { kept.add(" {code}") }
+  }
+
+  kept.words().map(word => Text(word))
+}
+
+// The rows that have a word which is neither in their entry nor left out with a flag. That flag
+// quotes the first line of a paragraph, and stands for all of it.
+fn lost_rows(sample: Sample) -> List<Text> {
+  Print { text, rows: printed } = print(sample)
+  entries = read_entries(read_tables(text))
+  left_out = Schedule.read(text).flags.filter(flag => flag.concern is :left_out(_))
+  printed.filter_map((number, row) => {
+    entry = entries.last_where(each => each.line <= number)
+    kept = if entry is some(found) { words_kept(found) } else { List<Text>() }
+    is_flagged = left_out.any(flag => {
+      (entry?.line else 0) < flag.line <= number
+        and every line in flag.line..number { printed.has(line) }
+    })
+
+    if is_flagged or row.words().all(word => word == "-" or kept.has(word)) { return none }
+    Text(row)
+  })
+}
+
+test "no row is lost for having a code that can't be read" {
+  at = each(0..rows.size - 1)
+  if rows[at].starts_with(" ") { return }
+
+  misprint = each(Misprint.misread_digit, :marked_ex, :code_above)
+  damages = [Damage { at, misprint, gap: each(Gap.all) }, Damage { at: at + 1, gap: each(Gap.all) }]
+  expect lost_rows(Sample { damages }) == []
 }

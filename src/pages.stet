@@ -53,5 +53,7 @@ fn drop_footnotes(edit rows: List<Row>) {
   last =
     rows.find_last_where(row => not row.line.is_blank() and row.margin is not :prose) else return
   gap = rows[last..].find_where(row => row.line.is_blank()) else return
-  if not rows[last + gap..].any(row => row.line.starts_with_code()) { rows.truncate(last + gap) }
+  if not rows[last + gap..].any(row => row.line.starts_with_code() or row.line.may_have_code()) {
+    rows.truncate(last + gap)
+  }
 }
