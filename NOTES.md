@@ -49,6 +49,8 @@
   wrapped text. It's left out with a flag, unless another page shows it to be a running head.
 - A title from above the first table is dropped with no flag wherever it comes again above a header.
   A line with its words is wrapped text if it lines up with its entry and isn't where the title was.
+- Text between the top of a page and its header is left out with a flag if it has a rate, reads as
+  wrapped text or lines up with the entry before. From the first paragraph that doesn't, it's titles.
 - A line in capitals with no code, which starts with a Roman numeral and a full stop, is a
   sub-chapter's title. So are the lines in capitals straight under it, with no code or leading dash.
   It's dropped with no flag, and headings keep their chapter as their parent.

@@ -2,8 +2,8 @@
 // recognized is erased. Anything else stays, to be flagged if it fits no entry.
 import unicode
 import ./blocks { Block }
-import ./lines { Line, cells_of, is_dash, starts_in_lower_case, starts_with_capital }
-import ./rate_grammar { continues_a_rate }
+import ./lines { Line, cells_of, is_dash, slack, starts_in_lower_case, starts_with_capital }
+import ./rate_grammar { continues_a_rate, has_rate_cell }
 import ./sub_chapters { erase_sub_chapter_titles }
 
 pub fn erase_furniture(edit blocks: List<Block>) {
@@ -218,17 +218,42 @@ fn erase_above_headers(edit blocks: List<Block>) {
   for index in 0..blocks.size - 1 {
     is_front_matter = index < first_header
     is_above_header = blocks[index].header is none and blocks[index + 1].header is not none
-    edit block = blocks[index]
-    if is_front_matter and not block.lines.any(line => line.may_have_code()) {
-      block.lines.clear()
-    } else if is_above_header and not block.lines.any(line => line.may_open_entry()) {
-      first = block.first_printed() else continue
-      may_be_wrapped =
-        running_text(block.lines[first]) is none and page_number(block.lines[first]) is none
-      block.strays.add(block.lines[first].number)
-      block.lines.truncate(if may_be_wrapped { first + 1 } else { 0 })
+    lines = blocks[index].lines
+    if is_front_matter and not lines.any(line => line.may_have_code()) {
+      blocks[index].lines.clear()
+    } else if is_above_header and not lines.any(line => line.may_open_entry()) {
+      titles = first_title(blocks[..index], blocks[index]) else lines.size
+      edit block = blocks[index]
+      block.lines.truncate(titles)
+      block.strays.extend(block.lines.map(line => line.number))
     }
   }
+}
+
+// Where the first paragraph starts that can't be the end of an entry from the blocks before.
+fn first_title(before: [Block], block: Block) -> Size? {
+  for at, line in block.lines {
+    if line.is_blank() or not block.has_space_above(at) { continue }
+    is_title_like = running_text(line) is not none or page_number(line) is not none
+    if is_title_like and not has_rate_cell(line) and not may_resume_entry(before, line) {
+      return at
+    }
+  }
+
+  none
+}
+
+// Whether a line starts under the dashes, the first word or a rate of these blocks' last entry.
+fn may_resume_entry(blocks: [Block], line: Line) -> Bool {
+  start = line.words[0].start
+  for block in reverse blocks {
+    first = block.lines.last_where(each => each.appears_to_open_entry()) else continue
+    cells = cells_of(first.after_dashes())
+    return cells.any(cell => cell.start == start)
+      or first.words[first.digit_groups()].start <= start <= (cells.first()?.start else 0) + slack
+  }
+
+  false
 }
 
 // A line by itself at the top of a page may be a running head, or the end of a description.

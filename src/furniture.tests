@@ -155,3 +155,14 @@ test "a row whose code can't be read isn't dropped with a chapter's notes, a tit
   )
   expect flagged_lines(text).has(line)
 }
+
+test "what a page has above its header is flagged if it may end an entry, and dropped if not" {
+  (top, flagged) = each(
+    ("         Shetland breed\n", "2 3"),
+    ("   Shetland breed                    Free\n", "2 3"),
+    ("         of the\n\n         Shetland breed\n", "2 3 5"),
+    ("                  SECTION II\n\n         Vegetables\n", ""),
+  )
+  text = header + "0101     Ponies                      5%\n\u{c}" + top + header
+  expect flagged_lines(text).map(line => "{line}").join(" ") == flagged
+}

@@ -1,7 +1,7 @@
 // Whether some text is a whole duty rate, or only the start or the end of one.
 import unicode
 import ./code { is_digit_group }
-import ./lines { has_digit, starts_in_lower_case }
+import ./lines { Line, cells_of, has_digit, starts_in_lower_case }
 
 // These can neither start a rate nor end one.
 const connectors: List<Text> = [
@@ -76,6 +76,11 @@ pub fn is_plainly_a_rate(text: Str) -> Bool {
     or text.has('%')
     or has_currency and has_digit(text)
     or is_decimal(text)
+}
+
+// A decimal doesn't count, since a page may be numbered like 28.1.
+pub fn has_rate_cell(line: Line) -> Bool {
+  cells_of(line.words).any(cell => is_plainly_a_rate(cell.text) and not is_decimal(cell.text))
 }
 
 fn starts_with_digit(text: Str) -> Bool { text.get(0) is some(byte) and byte.is_digit() }
