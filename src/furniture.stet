@@ -8,6 +8,7 @@ import ./sub_chapters { erase_sub_chapter_titles }
 
 pub fn erase_furniture(edit blocks: List<Block>) {
   for edit block in blocks { erase_sub_chapter_titles(edit block) }
+  erase_page_labels(edit blocks)
   erase_running_titles(edit blocks)
   erase_page_numbers(edit blocks)
   erase_running_feet(edit blocks)
@@ -44,9 +45,7 @@ fn erase_running_titles(edit blocks: List<Block>) {
       if line.is_blank() { continue }
       if is_front_matter and line.may_have_code() { is_front_matter = false }
       header_below = if at >= last_code { next_header } else { none }
-      if is_page_label(line) {
-        blocks[index].erase(at)
-      } else if is_front_matter {
+      if is_front_matter {
         titles.add(line, header_below)
       } else if titles.come_again(blocks[..index + 1], at, header_below) {
         blocks[index].erase(at)
@@ -108,14 +107,50 @@ fn resumes_entry(blocks: [Block]) -> Bool {
   false
 }
 
-// Such as "Customs Tariff   Page 3 of 9", or "Continued on next page".
-fn is_page_label(line: Line) -> Bool {
-  words = line.words
-  is_numbered = any at in 1..words.size {
-    words[at - 1].text is ("Page" | "PAGE") and words[at].text.bytes[0].is_digit()
+// Wrapped text may read as a page's label, but hardly at the edges of two pages.
+fn erase_page_labels(edit blocks: List<Block>) {
+  var times_at_edge = Map<Text, Int>()
+  for block in blocks {
+    for at in Set.of([block.first_printed(), block.last_printed()].filter_map(edge => edge)) {
+      if is_page_label(block.lines[at]) { times_at_edge.increment(title_key(block.lines[at])) }
+    }
   }
 
-  if is_numbered { return not line.appears_to_open_entry() }
+  for index in 0..blocks.size {
+    for at in 0..blocks[index].lines.size {
+      line = blocks[index].lines[at]
+      if not is_page_label(line) { continue }
+
+      is_running = times_at_edge.get(title_key(line)) is some(2..) and not has_rate_cell(line)
+      if not is_running and may_be_wrapped(blocks[..index + 1], at) {
+        blocks[index].strays.add(line.number)
+      } else {
+        blocks[index].erase(at)
+      }
+    }
+  }
+}
+
+// Whether a line of the last of these blocks has a rate, or stands as the rest of an entry would.
+fn may_be_wrapped(blocks: [Block], at: Size) -> Bool {
+  block = blocks[blocks.size - 1]
+  has_rate_cell(block.lines[at])
+    or block.lines_up_with_entry(at)
+    or at == 0 and may_resume_entry(blocks[..blocks.size - 1], block.lines[at])
+}
+
+// Such as "Customs Tariff   Page 3 of 9" or "Continued on next page", but not "Page 3 of the list".
+fn is_page_label(line: Line) -> Bool {
+  is_numbered = cells_of(line.words).any(cell => {
+    words = cell.text.words().list()
+    any at in 1..words.size {
+      words[at - 1] is ("Page" | "PAGE")
+        and words[at].bytes[0].is_digit()
+        and not words[at + 1..].any(word => word != "of" and starts_in_lower_case(word))
+    }
+  })
+
+  if is_numbered { return not line.may_open_entry() }
 
   text = line.text().lower_ascii()
   text.trim_chars(ascii_set("().")) is ("continued on next page" | "continued overleaf")

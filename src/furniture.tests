@@ -166,3 +166,15 @@ test "what a page has above its header is flagged if it may end an entry, and dr
   text = header + "0101     Ponies                      5%\n\u{c}" + top + header
   expect flagged_lines(text).map(line => "{line}").join(" ") == flagged
 }
+
+test "wrapped text that may be a page's label is flagged" {
+  wrapped = each("         in Page 12\n", "\u{c}         Page 12\n", "    Page 12        + 3 EUR\n")
+  expect flagged_lines(header + "0101     Horses listed               5%\n" + wrapped).has(3)
+}
+
+test "a label that's on every page is dropped, even where it lines up with an entry" {
+  label = "                                     Page 1\n"
+  text = header + first_page + label + "\u{c}" + header + second_page + label.replace("1", "2")
+  expect summaries(text) == both_entries
+  expect flagged_lines(text) == []
+}

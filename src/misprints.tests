@@ -7,13 +7,14 @@ import ./schedule { Meaning, Schedule }
 const code_width = 13
 const header = "Code         Description                     Rate"
 
+// Some of its wrapped lines are worded like what's printed around a table.
 const chapters: List<Text> = [
   """
     0101         Live horses, asses, mules
                  and hinnies:
                  - Horses:
     0101.21      - - Pure-bred, as listed on     Free
-                     the pages of a stud book
+                     Page 12 of the stud book
     0101.22      - - Ponies of the               5% +
                      Shetland breed              3 EUR/kg
     0101.29      - - Other                       6%
