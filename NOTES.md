@@ -37,6 +37,8 @@
 - A column's name is its whole label from top to bottom, with the lines straight above the one that
   says Description. A title isn't a label. Where a header comes again, those lines are part of no
   entry, and wrapped text above them still belongs to its own.
+- If the table starts before its first header, a line under that header is a label only if another
+  header has it too. Otherwise it may be wrapped text, and is left out with a flag.
 - Columns of units, quantities, notes or remarks are left out. Any other right of the description
   is a rate. The whole name decides.
 - Titles, chapter notes, footnotes, page numbers and headings that a page repeats are dropped with

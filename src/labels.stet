@@ -7,15 +7,25 @@ import ./rate_grammar { starts_with_amount }
 
 pub fn take_labels(edit blocks: List<Block>) {
   var known = Set<Text>(), known_headers = Set<Text>()
+  var times_printed = Map<Text, Int>(), has_table_above = false
   for edit block in blocks {
+    if block.header is not none { erase_column_numbers(edit block) }
+    for at in possible_labels(block) { times_printed.increment(block.lines[at].text()) }
+  }
+
+  for edit block in blocks {
+    may_be_wrapped = has_table_above and not block.opens_chapter
+    if block.lines.any(line => line.may_have_code()) { has_table_above = true }
     header = block.header?.text() else continue
-    erase_column_numbers(edit block)
     positions = possible_labels(block)
 
-    // Labels are learned where no entry can be wrapping.
+    // Labels are learned where no entry can be wrapping. If the table starts before its first
+    // header, they have to come again.
     if known_headers.is_empty() or block.opens_chapter {
-      known_headers.add(header)
-      known.extend(positions.map(at => block.lines[at].text()))
+      texts = positions.map(at => block.lines[at].text())
+      labels = texts.filter(text => not may_be_wrapped or times_printed.get(text) != 1)
+      if labels.size == texts.size { known_headers.add(header) }
+      known.extend(labels)
     }
 
     for at in positions {

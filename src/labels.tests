@@ -1,4 +1,4 @@
-import ./helpers { summaries }
+import ./helpers { flagged_lines, summaries }
 import ./pages { read_tables }
 
 const wrapped_header = """
@@ -37,4 +37,11 @@ test "a rate that starts above the first entry isn't a label, but a year is" {
     0101     Live horses      24
     """)
     == ["0101|0|Live horses|{rate}"]
+}
+
+test "if the table starts before its first header, only what comes again is a label" {
+  start = "0101     Live horses and  5%\n" + wrapped_header + "         asses\n"
+  text = start + "0102     Cattle           6%\n" + wrapped_header + "0103     Swine            7%"
+  expect flagged_lines(text).has(5)
+  expect read_tables(text).all(table => table.rate_names == ["Conventional rate of duty (%)"])
 }
