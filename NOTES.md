@@ -43,6 +43,8 @@
   is a rate. The whole name decides.
 - Titles, chapter notes, footnotes, page numbers and headings that a page repeats are dropped with
   no flag. What a note excludes isn't part of a description. Footnote marks stay in the text.
+- A chapter's notes end at its header or its first code. If that code has dashes, they end at the
+  unnumbered heading that's just above it, in line with its first dash.
 - A line such as "Page 3 of 9" is left out with a flag if it has a rate, or if it lines up with the
   entry above and no two pages have it at an edge. "Page 3 of the list" is ordinary text.
 - The first printed line of a page is a running head if it starts with a date, as 31.10.2026, that

@@ -2,7 +2,10 @@
 // recognized is erased. Anything else stays, to be flagged if it fits no entry.
 import unicode
 import ./blocks { Block }
-import ./lines { Line, cells_of, is_dash, slack, starts_in_lower_case, starts_with_capital }
+import ./lines {
+  Line, cells_of, has_digit, is_dash, is_in_capitals, slack, starts_in_lower_case,
+  starts_with_capital, starts_with_dash,
+}
 import ./rate_grammar { continues_a_rate, has_rate_cell }
 import ./sub_chapters { erase_sub_chapter_titles }
 
@@ -220,12 +223,13 @@ fn chapter_title(line: Line) -> List<u8>? {
   (try number.text.trim_end_chars(ascii_set(".:")).parse_digits(10)).zero_pad(2).into_bytes()
 }
 
-// Erases a chapter's title and notes, up to its header or its first code. A wrapped line may read
+// Erases a chapter's title and notes, up to its header or its first entry. A wrapped line may read
 // "Chapter 3" too, so a title has to name the chapter of the next code.
 fn erase_chapter_openings(edit blocks: List<Block>) {
   chapters = blocks
     .flat_map(block => block.lines.filter_map(line => line.apparent_code()))
     .map(code => copy code.chapter())
+  headings = headings_above_codes(blocks)
   var codes_passed = 0, is_in_opening = false
   for edit block in blocks {
     if block.header is not none { block.opens_chapter = replace(edit is_in_opening, false) }
@@ -233,10 +237,10 @@ fn erase_chapter_openings(edit blocks: List<Block>) {
       if block.lines[at].apparent_code() is not none {
         codes_passed += 1
         is_in_opening = false
-      } else if block.lines[at].may_have_code() {
-        is_in_opening = false
       } else if is_in_opening {
-        block.erase(at)
+        line = block.lines[at]
+        is_in_opening = not line.may_have_code() and not headings.has(line.number)
+        if is_in_opening { block.erase(at) }
       } else if block.has_space_above(at)
           and chapter_title(block.lines[at]) is some(chapter)
           and chapters.get(codes_passed) == chapter {
@@ -245,6 +249,39 @@ fn erase_chapter_openings(edit blocks: List<Block>) {
       }
     }
   }
+}
+
+// A code with dashes has a heading, which may be unnumbered. These are the numbers of the lines
+// that could start one: just above the code, and in line with its first dash.
+fn headings_above_codes(blocks: [Block]) -> Set<Int> {
+  var headings = Set<Int>(), dash_start: Int? = none
+  for block in reverse blocks {
+    var is_parted = true
+    for line in reverse block.lines {
+      if line.is_blank() {
+        is_parted = true
+        continue
+      }
+
+      (text, start) = (line.text(), line.words[0].start)
+      if line.may_have_code() {
+        after_code = line.words.first_where(word => word.text != "ex" and not has_digit(word.text))
+        if after_code is some(word) {
+          dash_start = if starts_with_dash(word.text) { word.start } else { none }
+        }
+      } else if dash_start is some(edge) {
+        if start < edge - slack or not text.ends_with(":") and (is_parted or is_in_capitals(text)) {
+          dash_start = none
+        } else if start <= edge + slack and (starts_with_capital(text) or starts_with_dash(text)) {
+          headings.add(line.number)
+        }
+      }
+
+      is_parted = false
+    }
+  }
+
+  headings
 }
 
 // What a page has above its header is titles, unless the table before goes on there.

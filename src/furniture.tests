@@ -178,3 +178,18 @@ test "a label that's on every page is dropped, even where it lines up with an en
   expect summaries(text) == both_entries
   expect flagged_lines(text) == []
 }
+
+test "a chapter's opening ends at the unnumbered heading of its first code" {
+  text = """
+    0101     Horses                      5%
+
+                   CHAPTER 2
+             MEAT
+             Meat of
+             bovine animals:
+             - Beef:
+    0201.10  - - Boned                   6%
+    """
+  expect summaries(text)
+    == ["0101|0|Horses|5%", "|0|Meat of bovine animals:|", "|1|Beef:|", "0201.10|2|Boned|6%"]
+}
