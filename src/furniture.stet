@@ -68,8 +68,7 @@ fn place_of(line: Line, header: Line?) -> (Int, Int?) {
 }
 
 fn Titles.add(edit self, line: Line, header_below: Line?) {
-  is_between_dashes = line.text().chars.last() is some(char) and is_dash(char)
-  if line.appears_to_open_entry() and not is_between_dashes { return }
+  if line.appears_to_open_entry() and not line.ends_in_dash() { return }
   @places[title_key(line)] = place_of(line, header_below)
 }
 

@@ -193,3 +193,11 @@ test "a chapter's opening ends at the unnumbered heading of its first code" {
   expect summaries(text)
     == ["0101|0|Horses|5%", "|0|Meat of bovine animals:|", "|1|Beef:|", "0201.10|2|Boned|6%"]
 }
+
+test "what's in the margin at the foot of a page is a footnote, unless it starts as table text does" {
+  text = header + "0101     Horses                      5%\n\n"
+  expect flagged_lines(text + each("- Asses:", "and asses", "Shetland  + 3 EUR")).has(4)
+  expect flagged_lines(
+    text + each("a/ See:\n- the list", "(1) Autonomous rate:  5%", "Source: Customs", "- EN -")
+  ) == []
+}

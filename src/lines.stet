@@ -83,6 +83,7 @@ pub fn cells_of(words: [Span]) -> List<Span> {
 
 pub fn Line.is_blank(self) -> Bool { @words.is_empty() }
 pub fn Line.text(self) -> Text { text_of(@words) }
+pub fn Line.ends_in_dash(self) -> Bool { @text().chars.last() is some(char) and is_dash(char) }
 
 // How many of the first words are groups of digits.
 pub fn Line.digit_groups(self) -> Size {

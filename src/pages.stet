@@ -1,10 +1,13 @@
 // Turns a schedule's text into tables, each with its own columns.
+import unicode
 import ./blocks { Block, split_blocks }
 import ./entries { Table }
 import ./furniture
 import ./header { Header }
 import ./labels
 import ./layout { Layout, Row }
+import ./lines { Line, starts_in_lower_case }
+import ./rate_grammar { has_rate_cell }
 import ./running_heads { erase_running_heads }
 import ./upper_labels { take_upper_labels }
 
@@ -29,7 +32,7 @@ pub fn read_tables(text: Str) -> List<Table> {
     }
 
     var rows = lines.map(line => layout.read(line))
-    drop_footnotes(edit rows)
+    drop_footnotes(edit rows, block.strays)
     for edit row in rows {
       if block.strays.has(row.line.number) { row.margin = :prose }
     }
@@ -49,11 +52,28 @@ fn first_layout(blocks: [Block]) -> Layout? {
 }
 
 // Drops the paragraphs at the foot of a page that ignore its columns.
-fn drop_footnotes(edit rows: List<Row>) {
+fn drop_footnotes(edit rows: List<Row>, strays: Set<Int>) {
   last =
     rows.find_last_where(row => not row.line.is_blank() and row.margin is not :prose) else return
   gap = rows[last..].find_where(row => row.line.is_blank()) else return
-  if not rows[last + gap..].any(row => row.line.starts_with_code() or row.line.may_have_code()) {
-    rows.truncate(last + gap)
+  if are_footnotes(rows[last + gap..], strays) { rows.truncate(last + gap) }
+}
+
+// A footnote may have dashes or rates in it, but it doesn't start as a part of an entry does.
+fn are_footnotes(rows: [Row], strays: Set<Int>) -> Bool {
+  every at, row in rows {
+    line = row.line
+    starts_paragraph = at > 0 and rows[at - 1].line.is_blank() and not line.is_blank()
+    not line.starts_with_code()
+      and not line.may_have_code()
+      and not (starts_paragraph and may_be_table_text(line, strays))
   }
+}
+
+fn may_be_table_text(line: Line, strays: Set<Int>) -> Bool {
+  first = line.words[0].text
+  is_word = first.size > 1 and first.chars.all(unicode.is_letter)  // and not a mark, such as "a/"
+  strays.has(line.number)
+    or line.appears_to_open_entry() and not line.ends_in_dash()
+    or is_word and (starts_in_lower_case(first) or has_rate_cell(line))
 }
