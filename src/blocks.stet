@@ -38,6 +38,8 @@ pub fn Block.has_space_below(self, at: Size) -> Bool {
   at + 1 == @lines.size or @lines[at + 1].is_blank()
 }
 
+pub fn Block.has_code(self) -> Bool { @lines.any(line => line.may_have_code()) }
+
 pub fn Block.last_code(self) -> Size? {
   @lines.find_last_where(line => line.apparent_code() is not none)
 }

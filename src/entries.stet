@@ -120,7 +120,7 @@ fn Reader.is_aside(self, row: Row) -> Bool {
   text = row.description.text
   row.margin is :prose
     or @is_in_aside
-    or @has_begun() and not @has_entry() and not text.is_empty()
+    or not @has_entry() and not text.is_empty() and (@has_begun() or row.line.may_have_code())
     or @follows_blank and not text.is_empty() and not starts_in_lower_case(text)
 }
 

@@ -150,3 +150,7 @@ test "a code with no words is flagged on the entry that it may end" {
   expect concerns("0202     Offal of heading\n0206\n0207     Poultry")
     == [[:no_description], [:no_description], []]
 }
+
+test "a code by itself isn't lost above the first entry, where the columns are misjudged" {
+  expect concerns(header + "\u{c}0101\n         Live horses\n- Ponies")[0].has(:left_out("0101"))
+}

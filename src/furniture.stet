@@ -3,8 +3,8 @@
 import unicode
 import ./blocks { Block }
 import ./lines {
-  Line, cells_of, has_digit, is_dash, is_in_capitals, slack, starts_in_lower_case,
-  starts_with_capital, starts_with_dash,
+  Line, cells_of, is_dash, is_in_capitals, slack, starts_in_lower_case, starts_with_capital,
+  starts_with_dash,
 }
 import ./rate_grammar { continues_a_rate, has_rate_cell }
 import ./sub_chapters { erase_sub_chapter_titles }
@@ -264,8 +264,7 @@ fn headings_above_codes(blocks: [Block]) -> Set<Int> {
 
       (text, start) = (line.text(), line.words[0].start)
       if line.may_have_code() {
-        after_code = line.words.first_where(word => word.text != "ex" and not has_digit(word.text))
-        if after_code is some(word) {
+        if line.after_code().first() is some(word) {
           dash_start = if starts_with_dash(word.text) { word.start } else { none }
         }
       } else if dash_start is some(edge) {
@@ -286,11 +285,11 @@ fn headings_above_codes(blocks: [Block]) -> Set<Int> {
 // What a page has above its header is titles, unless the table before goes on there.
 fn erase_above_headers(edit blocks: List<Block>) {
   first_header = blocks.find_where(block => block.header is not none) else return
+  first_code = blocks.find_where(block => block.has_code())
   for index in 0..blocks.size - 1 {
-    is_front_matter = index < first_header
     is_above_header = blocks[index].header is none and blocks[index + 1].header is not none
     lines = blocks[index].lines
-    if is_front_matter and not lines.any(line => line.may_have_code()) {
+    if index < min(first_header, first_code else blocks.size) {
       blocks[index].lines.clear()
     } else if is_above_header and not lines.any(line => line.may_open_entry()) {
       titles = first_title(blocks[..index], blocks[index]) else lines.size
@@ -318,10 +317,13 @@ fn first_title(before: [Block], block: Block) -> Size? {
 fn may_resume_entry(blocks: [Block], line: Line) -> Bool {
   start = line.words[0].start
   for block in reverse blocks {
-    first = block.lines.last_where(each => each.appears_to_open_entry()) else continue
-    cells = cells_of(first.after_dashes())
-    return cells.any(cell => cell.start == start)
-      or first.words[first.digit_groups()].start <= start <= (cells.first()?.start else 0) + slack
+    first = block.lines.last_where(
+      each => each.may_open_entry() and not each.after_code().is_empty()
+    ) else continue
+    words = first.after_code()
+    text = words.first_where(word => not word.text.chars.all(is_dash)) else words[0]
+    return words[0].start <= start <= text.start + slack
+      or cells_of(words).any(cell => cell.start == start)
   }
 
   false

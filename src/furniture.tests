@@ -201,3 +201,13 @@ test "what's in the margin at the foot of a page is a footnote, unless it starts
     text + each("a/ See:\n- the list", "(1) Autonomous rate:  5%", "Source: Customs", "- EN -")
   ) == []
 }
+
+test "a page of wrapped text isn't dropped for coming before the first header" {
+  text = "0101     Horses and                  5%\n\u{c}         asses\n\u{c}" + header
+  expect summaries(text) == ["0101|0|Horses and asses|5%"]
+}
+
+test "text above a header may end an entry whose code can't be read" {
+  text = header + "0101     Horses:\nO101.10  - - - Ponies of the\n\u{c}               Shetlands\n"
+  expect flagged_lines(text + header).has(4)
+}

@@ -15,7 +15,7 @@ pub fn take_labels(edit blocks: List<Block>) {
 
   for edit block in blocks {
     may_be_wrapped = has_table_above and not block.opens_chapter
-    if block.lines.any(line => line.may_have_code()) { has_table_above = true }
+    if block.has_code() { has_table_above = true }
     header = block.header?.text() else continue
     positions = possible_labels(block)
 

@@ -157,6 +157,14 @@ pub fn Line.may_have_code(self) -> Bool {
     or code_of(mended.words) is some(code) and not is_year(code.printed)
 }
 
+// The words after any code, even one that can't be read.
+pub fn Line.after_code(self) -> [Span] {
+  if not @may_have_code() { return @words[..] }
+  @words[
+    @words.find_where(word => word.text != "ex" and not has_digit(word.text)) else @words.size..
+  ]
+}
+
 // A scanner takes these letters for digits.
 fn is_like_a_digit(char: Char) -> Bool { char is 'O' | 'o' | 'I' | 'l' | 'S' | 'B' | 'Z' }
 

@@ -75,18 +75,46 @@ fn misprinted(row: Str, misprint: Misprint) -> List<Text> {
   }
 }
 
+fn Sample.damage(self, at: Position) -> Damage {
+  @damages.first_where(each => each.at == at) else Damage { at }
+}
+
+// Words that start with a capital, and have no code, dash or rate, are known for a part of the
+// table only by where they stand. Out of place, they may pass for a title or a note.
+fn Sample.may_pass_for_a_note(self, at: Position) -> Bool {
+  words = rows[at].trim()
+  if words[0] is not 'A'..='Z' or words.contains("  ") { return false }
+  if @damage(at).misprint is (:into_margin | :nudged) { return true }
+
+  // If the rows around them move to the right, they're left in the margin, where footnotes are.
+  if @damage(at).gap is :blank_line and @damages.any(each => each.misprint is :nudged) {
+    return true
+  }
+
+  // A heading under a chapter's title is known by the code straight under it.
+  words.ends_with(":")
+    and @openings[1] is :title
+    and (@damage(at + 1).misprint is not :intact or @damage(at + 1).gap is :footnote)
+}
+
+data Row { text: Text, may_pass_for_a_note: Bool }
+
 // `rows` has each line of the table itself, by its number.
-data Print { text: Text, rows: Map<Int, Text> }
+data Print { text: Text, rows: Map<Int, Row> }
 
 fn print(sample: Sample) -> Print {
-  var text = "          CUSTOMS TARIFF\n\n", printed = Map<Int, Text>(), at = 0
+  var text = "          CUSTOMS TARIFF\n\n", printed = Map<Int, Row>(), at = 0
   for index, chapter in chapters {
     text.add(sample.openings[index].text.replace("NUMBER", "{index + 1}"))
     for row in chapter.lines() {
-      damage = sample.damages.first_where(each => each.at == at) else Damage { at }
+      damage = sample.damage(at)
       text.add(damage.gap.text)
       for line in misprinted(row, damage.misprint) {
-        printed[text.count("\n") + 1] = line
+        printed[text.count("\n") + 1] = Row {
+          text: line,
+          may_pass_for_a_note: sample.may_pass_for_a_note(at),
+        }
+
         text.add(line + "\n")
       }
 
@@ -151,8 +179,11 @@ fn words_kept(entry: Entry) -> List<Text> {
 // quotes the first line of a paragraph, and stands for all of it.
 fn lost_rows(sample: Sample) -> List<Text> {
   Print { text, rows: printed } = print(sample)
+  schedule = Schedule.read(text)
+  if schedule.meanings.is_empty() { return [] }  // The command refuses such a file.
+
   entries = read_entries(read_tables(text))
-  left_out = Schedule.read(text).flags.filter(flag => flag.concern is :left_out(_))
+  left_out = schedule.flags.filter(flag => flag.concern is :left_out(_))
   printed.filter_map((number, row) => {
     entry = entries.last_where(each => each.line <= number)
     kept = if entry is some(found) { words_kept(found) } else { List<Text>() }
@@ -161,8 +192,8 @@ fn lost_rows(sample: Sample) -> List<Text> {
         and every line in flag.line..number { printed.has(line) }
     })
 
-    if is_flagged or row.words().all(word => word == "-" or kept.has(word)) { return none }
-    Text(row)
+    is_kept = row.text.words().all(word => word == "-" or kept.has(word))
+    if is_kept or is_flagged or row.may_pass_for_a_note { none } else { row.text }
   })
 }
 
@@ -173,4 +204,8 @@ test "no row is lost for having a code that can't be read" {
   misprint = each(Misprint.misread_digit, :marked_ex, :code_above)
   damages = [Damage { at, misprint, gap: each(Gap.all) }, Damage { at: at + 1, gap: each(Gap.all) }]
   expect lost_rows(Sample { damages }) == []
+}
+
+test "each word of the table is kept or flagged, however much is misprinted" (sample: Sample) {
+  expect lost_rows(sample) == []
 }

@@ -23,7 +23,7 @@ pub fn take_upper_labels(edit blocks: List<Block>) {
   var tops_by_header = Map<Text, List<Top>>(), has_table_above = false
   for index in 1..blocks.size {
     before = blocks[index - 1]
-    if before.header is not none or before.last_code() is not none { has_table_above = true }
+    if before.header is not none or before.has_code() { has_table_above = true }
     header = blocks[index].header else continue
     edit known = tops_by_header.get_or_insert(header.text(), [])
     var stack = Stack(header, blocks[index].lines)
@@ -60,7 +60,7 @@ fn Stack.count_labels(edit self, above: Block, known: [Top], has_table_above: Bo
   var possible = 0, sure = 0
   for at, line in above.lines.reversed() {
     cells = cells_of(line.words)
-    if line.appears_to_open_entry() or sub_chapters.numeral_of(line) is not none { break }
+    if line.may_open_entry() or sub_chapters.numeral_of(line) is not none { break }
     if not @is_line_of_labels(cells) { break }
     if has_table_above and cells.any(cell => is_plainly_a_rate(cell.text)) { break }
 
@@ -93,7 +93,7 @@ fn lines_repeated(top: Top, lines: [Line]) -> Size? {
 
 // Whether no space parts a block's last line from an entry.
 fn ends_in_entry(block: Block) -> Bool {
-  edge = block.lines.last_where(line => line.is_blank() or line.appears_to_open_entry())
+  edge = block.lines.last_where(line => line.is_blank() or line.may_open_entry())
   if edge is some(line) { not line.is_blank() } else { block.header is not none }
 }
 

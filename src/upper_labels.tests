@@ -109,3 +109,9 @@ test "a rate that starts on the page before the first entry isn't a label" {
   text = header + rate + "                          EUR/100\n{header}0101     Live horses      kg"
   expect last_names(text) == ["Rate"]
 }
+
+test "a row whose code can't be read isn't a label" {
+  text = "O100     Live asses       Free              Free\n" + two_rates
+  expect last_names(text) == ["General", "Special"]
+  expect flagged_lines(text).has(1)
+}
