@@ -33,7 +33,7 @@
   dropped with titles, notes or labels. Nor is a code that's alone on its line, unless it may be a
   year or a page's number.
 - A rate starts beside a line of its own description. Text is never moved to another entry, even
-  when it's clear where it belongs.
+  when it's clear where it belongs. It's uncertain if its entry began under other columns' names.
 - A column's name is its whole label from top to bottom, with the lines straight above the one that
   says Description. A title isn't a label. Where a header comes again, those lines are part of no
   entry, and wrapped text above them still belongs to its own.

@@ -53,6 +53,11 @@ pub fn read_entries(tables: [Table]) -> List<Entry> {
     }
   }
 
+  // No entry is left to take these, and a repeat's are nowhere else.
+  for flag in replace(edit reader.flags_for_next, []) {
+    reader.current().entry.flags.push_unique(flag)
+  }
+
   flag_missing_descriptions(edit reader.drafts)
   settle_rates(reader.drafts)
 }
@@ -216,12 +221,27 @@ fn Draft.take_rest_from(edit self, repeat: Draft, is_same_entry: Bool) {
     @entry.flags.push(Flag { line: repeat.entry.line, concern: :left_out(repeat.entry.text) })
   }
 
+  have_columns_changed = @open_columns(repeat.rate_names)
   for at, printed in repeat.columns {
     if printed.pieces.is_empty() { continue }
-    edit column = @columns.get(at) else continue
+    edit column = @columns[at]
     column.pieces.extend(printed.pieces)
-    if printed.is_disturbed or not is_same_entry { column.is_disturbed = true }
+    if printed.is_disturbed or have_columns_changed or not is_same_entry {
+      column.is_disturbed = true
+    }
   }
+}
+
+// Makes room for a rate in each of these columns. Returns whether the entry began under others, as
+// then there's no telling which rate goes on in which.
+fn Draft.open_columns(edit self, rate_names: [Text]) -> Bool {
+  have_changed = not @columns.is_empty() and @rate_names != rate_names
+  for at in @columns.size..rate_names.size {
+    @columns.push(Printed {})
+    @rate_names.push(rate_names[at])
+  }
+
+  have_changed
 }
 
 fn Draft.has_rate_text(self) -> Bool { @columns.any(column => not column.pieces.is_empty()) }
@@ -236,14 +256,8 @@ fn Draft.add(edit self, row: Row, rate_names: [Text]) {
 }
 
 fn Draft.add_rates(edit self, row: Row, rate_names: [Text]) {
-  // If the columns change in the middle of an entry, there's no telling which goes on in which.
-  have_columns_changed = not @columns.is_empty() and @columns.size != row.rates.size
+  have_columns_changed = @open_columns(rate_names)
   for at, cell in row.rates {
-    if at == @columns.size {
-      @columns.push(Printed {})
-      @rate_names.push(rate_names[at])
-    }
-
     edit column = @columns[at]
     if cell.text.is_empty() {
       column.has_empty_line = true

@@ -154,3 +154,32 @@ test "a code with no words is flagged on the entry that it may end" {
 test "a code by itself isn't lost above the first entry, where the columns are misjudged" {
   expect concerns(header + "\u{c}0101\n         Live horses\n- Ponies")[0].has(:left_out("0101"))
 }
+
+test "a rate is withheld if its entry goes on under other columns" {
+  later_header = each(
+    "Code     Description                 Special\n",
+    "Code     Description                 Rate      Special\n",
+  )
+  text = header
+    + before_break
+    + "\u{c}"
+    + later_header
+    + each(
+      "           animals                   3 EUR",
+      "0101.21  (continued)                 3 EUR",
+    )
+  expect summaries(text).last()?.ends_with("|?") == true
+}
+
+test "a rate beside a repeat isn't lost for being in a column that its entry didn't have" {
+  text = header + before_break + """
+    \u{c}Code     Description                 Rate      Special
+    0101.21  (continued)                           Free
+    """
+  expect concerns(text)[2].has(:uncertain_rate("Free", :disturbed))
+}
+
+test "a repeat's flags aren't lost for having no entry after it" {
+  text = header + before_break + "\u{c}" + header + "O1O1.2l  - - Pure-bred (con.)"
+  expect concerns(text).any(each => each.has(:unreadable_code("O1O1.2l")))
+}

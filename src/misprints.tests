@@ -47,6 +47,7 @@ table Gap     | text: Str {
   header      | "{header}\n"
   new_page    | "\u{c}{header}\n"
   titled_page | "\n                 7\n\u{c}          CUSTOMS TARIFF\n\n{header}\n"
+  continued   | "\u{c}{header}\n             (continued)\n"
   footnote    | "\n(1) Subject to a license.\n\u{c}"
 }
 
@@ -189,7 +190,7 @@ fn lost_rows(sample: Sample) -> List<Text> {
     kept = if entry is some(found) { words_kept(found) } else { List<Text>() }
     is_flagged = left_out.any(flag => {
       (entry?.line else 0) < flag.line <= number
-        and every line in flag.line..number { printed.has(line) }
+        and every line in flag.line + 1..=number { printed.has(line) }
     })
 
     is_kept = row.text.words().all(word => word == "-" or kept.has(word))
