@@ -138,6 +138,8 @@ fn silently_changed(sample: Sample) -> List<Text> {
   expect meant.flags == [] and meant.meanings.size == 11
 
   schedule = Schedule.read(print(sample).text)
+  if schedule.meanings.is_empty() { return [] }  // The command refuses such a file.
+
   meant.meanings.values()
     .filter(was => {
       now = schedule.meanings.get(was.code.digits) else return schedule.flags.is_empty()
@@ -209,4 +211,20 @@ test "no row is lost for having a code that can't be read" {
 
 test "each word of the table is kept or flagged, however much is misprinted" (sample: Sample) {
   expect lost_rows(sample) == []
+}
+
+test "each code that changes is flagged, however much is misprinted" (sample: Sample) {
+  if any at in 0..rows.size { sample.may_pass_for_a_note(at) } { return }
+  expect silently_changed(sample) == []
+}
+
+test "no code gets a neighbor's rate, however much is misprinted" (sample: Sample) {
+  meant = Schedule.read(print(Sample {}).text)
+  for digits, now in Schedule.read(print(sample).text).meanings {
+    was = meant.meanings.get(digits) else continue
+    for duty in now.duties {
+      :sure(rate) = duty.rate else continue
+      expect was.duties.any(own => own.rate is :sure(whole) and whole.contains(rate))
+    }
+  }
 }
