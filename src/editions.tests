@@ -1,3 +1,5 @@
+import ./helpers { summary_of }
+
 const first_edition = """
   0101        Live horses and asses:
               - Horses:
@@ -10,13 +12,7 @@ const first_edition = """
   """
 
 fn changes_to(second_edition: Str) -> List<Text> {
-  compare(Schedule.read(first_edition), Schedule.read(second_edition))
-    .map((_, change) => match change {
-      :redefined(_, now) => "redefined {now.code.printed}"
-      :reworded(_, now) => "reworded {now.code.printed}"
-      :added(now) => "added {now.code.printed}"
-      :removed(was) => "removed {was.code.printed}"
-    })
+  compare(Schedule.read(first_edition), Schedule.read(second_edition)).values().map(summary_of)
 }
 
 const under_other: List<Text> = [

@@ -1,4 +1,5 @@
 // For the tests of several modules.
+import ./editions { Change }
 import ./entries { read_entries }
 import ./pages { read_tables }
 import ./schedule { Schedule }
@@ -14,3 +15,12 @@ pub fn summaries(text: Str) -> List<Text> {
 }
 
 pub fn flagged_lines(text: Str) -> List<Int> { Schedule.read(text).flags.map(flag => flag.line) }
+
+pub fn summary_of(change: Change) -> Text {
+  match change {
+    :redefined(_, now) => "redefined {now.code.printed}"
+    :reworded(_, now) => "reworded {now.code.printed}"
+    :added(now) => "added {now.code.printed}"
+    :removed(was) => "removed {was.code.printed}"
+  }
+}

@@ -1,5 +1,7 @@
 // Prints made-up schedules as a typesetter would, and checks that they read back as they were
 // meant. What's expected comes from the tree that was printed, and from none of the program's code.
+import ./editions
+import ./helpers { summary_of }
 import ./schedule { Schedule }
 
 table Wording | text: Str                                  | is_other: Bool             | is_named: Bool {
@@ -268,4 +270,59 @@ test "a schedule reads back, however it's wrapped and paged" (items: List<Item>,
 test "what's around the table changes nothing" (items: List<Item>, style: Style, trim: Trim) {
   bare = Trim { page_break: trim.page_break, has_codes_like_dates: trim.has_codes_like_dates }
   expect check_reads_back(items, style, trim) == check_reads_back(items, style, bare)
+}
+
+// Each code's words, with the set of what each level excludes.
+fn expected_senses(tree: [Branch]) -> Map<Text, List<(Text, Set<Text>)>> {
+  var senses = Map<Text, List<(Text, Set<Text>)>>()
+  for at, branch in tree {
+    code = branch.code else continue
+    senses[code] = expected_steps(tree, at).map(step => (step[0], Set.of(step[1..])))
+  }
+
+  senses
+}
+
+fn expected_changes(earlier: [Branch], later: [Branch]) -> Set<Text> {
+  (before, after) = (expected_senses(earlier), expected_senses(later))
+  var changes = Set<Text>()
+  for code, now in after {
+    match before.get(code) {
+      none => changes.add("added {code}")
+      some(was) => if was != now {
+        changes.add(
+          if was.last()?.0 == now.last()?.0 { "redefined {code}" } else { "reworded {code}" }
+        )
+      }
+    }
+  }
+
+  for code, _ in before {
+    if not after.has(code) { changes.add("removed {code}") }
+  }
+
+  changes
+}
+
+data Edit { at: u8, item: Item }
+data Setting { style: Style, trim: Trim }
+
+fn read_edition(tree: [Branch], setting: Setting) -> Schedule {
+  Schedule.read(set_pages(set_rows(tree, setting.style), setting.style, setting.trim))
+}
+
+test "editions differ by their edits, and not by how they're set" (
+  items: List<Item>,
+  edits: List<Edit>,
+  first: Setting,
+  second: Setting,
+) {
+  var edited = copy items
+  for change in edits.first_items(2) {
+    if not edited.is_empty() { edited[change.at % edited.size] = change.item }
+  }
+
+  (earlier, later) = (grow(items, Trim {}), grow(edited, Trim {}))
+  changes = editions.compare(read_edition(earlier, first), read_edition(later, second))
+  expect Set.of(changes.values().map(summary_of)) == expected_changes(earlier, later)
 }

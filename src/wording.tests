@@ -36,3 +36,51 @@ test "a key ignores typesetting, and nothing else" {
   (a, b) = each(("1.5 kg", "15 kg"), ("at -18 °C", "at 18 °C"), ("1-5", "15"), ("Pâté", "Pate"))
   expect key(a) != key(b)
 }
+
+// Some of these differ only by an accent, a decimal point or a minus sign.
+table Word | text: Str {
+  horses   | "horses"
+  bred     | "pure-bred"
+  pate     | "pâté"
+  plain    | "pate"
+  not_of   | "not"
+  weight   | "1.5kg"
+  heavier  | "15kg"
+  frozen   | "(-18°C)"
+  warm     | "(18°C)"
+}
+
+type Break = unbroken | before_word | at_hyphen | at_soft_hyphen
+data SetWord { word: Word, line_break: Break, is_in_capitals: Bool }
+
+// What's read when the words are printed in this way.
+fn read_back(words: [SetWord], closing_mark: Str) -> Text {
+  var printed = ""
+  for set in words {
+    text = if set.is_in_capitals { unicode.upper(set.word.text) } else { Text(set.word.text) }
+    start = text.first_chars(3)
+    can_split = start.chars.all(unicode.is_letter) and start.size < text.size
+    printed.add(match set.line_break {
+      :before_word => "\n{text}"
+      :at_hyphen if can_split => " {start}-\n{text[start.size..]}"
+      :at_soft_hyphen if can_split => " {start}\u{ad}\n{text[start.size..]}"
+      else => " {text}"
+    })
+  }
+
+  var description = ""
+  for line in (printed + closing_mark).lines() { add_wrapped(edit description, line.trim()) }
+  description
+}
+
+test "a key is the same however the words are set" (words: List<SetWord>) {
+  plain = words.map(set => set.word.text).join(" ")
+  expect key(read_back(words, each("", ":", " :"))) == key(plain)
+}
+
+test "a key changes with any word" (words: List<SetWord>, at: u8, other: Word) {
+  if words.is_empty() { return }
+  var changed = copy words
+  changed[at % words.size].word = other
+  expect (key(read_back(changed, "")) == key(read_back(words, ""))) == (changed == words)
+}
