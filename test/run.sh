@@ -27,3 +27,10 @@ expect_text err 'no such file or folder'
 
 expect_exit 0 "$PROGRAM" --help
 expect_text out usage
+
+expect_exit 2 "$PROGRAM" describe --no-such-option in
+
+if [ -w /dev/full ]; then
+  expect_exit 3 sh -c '"$PROGRAM" describe in > /dev/full'
+  expect_text err 'the output is incomplete'
+fi
