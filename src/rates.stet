@@ -40,6 +40,8 @@ fn Printed.stray_text(self) -> Doubt? {
 
 // How many rates start after the first piece.
 fn Printed.later_starts(self) -> Int {
+  claim result >= 0
+
   var starts = 0
   for at in 1..@pieces.size {
     if not continues_a_rate(@pieces[at]) and not is_unfinished(@pieces[..at].join(" ")) {
@@ -87,9 +89,23 @@ pub fn settle(column: [Printed]) -> List<Rate> {
     }
   }
 
+  // A rate is given only if it's one rate, beside its own description and clear of other text.
+  claim every at in 0..column.size {
+    if result[at] is :sure(_) { is_in_place(column[at]) }
+  }
+
+  // Such a rate is given, unless its neighbors or a long rate further up put it in doubt.
+  claim every at in 0..column.size {
+    if is_in_place(column[at]) and has_clear_neighbors(column, at) and has_caught_up(column, at) {
+      result[at] is :sure(_)
+    }
+  }
+
   nothing = Printed {}
   var rates = List<Rate>(), overdue = 0
   for at, own in column {
+    invariant if has_caught_up(column, at) { overdue == 0 }
+
     above = column.get(at - 1) else nothing
     rates.push(settle_one(above, own, column.get(at + 1) else nothing, overdue))
     overdue = overdue_after(above, own, overdue)
@@ -103,6 +119,35 @@ spec fn is_text_of(rate: Rate, printed: Printed) -> Bool {
     :absent => printed.pieces.is_empty()
     :sure(text) | :uncertain(text, _) => text == printed.text()
   }
+}
+
+// Whether this reads as one rate, which starts beside the description of an entry that can have
+// one.
+spec fn is_in_place(printed: Printed) -> Bool {
+  not printed.pieces.is_empty()
+    and not printed.is_beside_heading
+    and not printed.starts_below_description
+    and not printed.is_disturbed
+    and printed.later_starts() == 0
+}
+
+// What's beside the entry at a position. There's nothing above the first or below the last.
+spec fn beside_entry(column: [Printed], at: Int) -> Printed { column.get(at) else Printed {} }
+
+spec fn has_clear_neighbors(column: [Printed], at: Int) -> Bool {
+  (above, own) = (beside_entry(column, at - 1), beside_entry(column, at))
+  not runs_on(above, own)
+    and not runs_on(own, beside_entry(column, at + 1))
+    and (above.pieces.is_empty() or is_in_place(above))
+}
+
+// Whether no rate has run into the next entry since the column last had a line to spare.
+spec fn has_caught_up(column: [Printed], at: Int) -> Bool {
+  if at <= 0 { return true }
+  above = beside_entry(column, at - 1)
+  above.has_empty_line
+    or above.pieces.is_empty()
+    or not runs_on(beside_entry(column, at - 2), above) and has_caught_up(column, at - 1)
 }
 
 fn settle_one(above: Printed, own: Printed, below: Printed, overdue: Int) -> Rate {
