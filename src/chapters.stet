@@ -6,6 +6,11 @@ import ./wording
 
 // A chapter is the parent of its headings, so one called Other excludes nothing outside it.
 pub type Chapter { pub readonly entries: List<Entry>, pub readonly outline: Outline }
+  // The outline is of these very entries.
+  claim @outline.nodes.size == @entries.size
+  claim every at, entry in @entries {
+    @outline.nodes[at].depth == entry.depth and @outline.nodes[at].role == wording.role(entry.text)
+  }
 
 pub fn read_chapters(take entries: List<Entry>) -> List<Chapter> {
   flag_duplicates(edit entries)

@@ -55,9 +55,22 @@ spec fn Outline.excludes(self, other: Int, alternative: Int) -> Bool {
     and @parents[alternative] == @parents[other]
 }
 
+// The entries that one excludes by that rule, each once and in printed order.
+pub spec fn Outline.alternatives(self, other: Int) -> [Int] {
+  range_list(0, other).filter(alternative => @excludes(other, alternative))
+}
+
+// An entry's parent's parent and so on, outermost first, and then the entry itself.
+pub spec fn Outline.chain(self, at: Int) -> [Int] {
+  decreases max(at, 0)
+
+  if @parents.get(at) is some(some(parent)) and parent < at { @chain(parent) + [at] } else { [at] }
+}
+
 // What one entry excludes by itself, apart from what it inherits.
 pub fn Outline.excluded_by(self, at: Size) -> List<Size> {
   require at < @nodes.size
+  claim result == @alternatives(at)
   claim every alternative in result { @excludes(at, alternative) }
   claim every alternative in 0..at {
     if @excludes(at, alternative) { result.has(alternative) }
@@ -81,12 +94,14 @@ pub fn Outline.explain(self, at: Size) -> List<Level> {
   require at < @nodes.size
 
   // The levels are the whole chain of parents.
+  claim result.map(level => level.at) == @chain(at)
   claim result.size > 0 and result[result.size - 1].at == at
   claim every level in result { level.at <= at }
   claim @parents[result[0].at] is none
   claim every i in 1..result.size { @parents[result[i].at] == result[i - 1].at }
 
   // Each excludes exactly what the rule says.
+  claim every level in result { level.excluded == @alternatives(level.at) }
   claim every level in result {
     every alternative in level.excluded { @excludes(level.at, alternative) }
   }
@@ -105,6 +120,7 @@ pub fn Outline.explain(self, at: Size) -> List<Level> {
   var levels: List<Level> = [Level { at, excluded: @excluded_by(at) }]
   while @parents[levels[0].at] is some(parent) {
     invariant every level in levels { levels[0].at <= level.at }
+    invariant @chain(at) == @chain(levels[0].at) + levels[1..].map(level => level.at)
 
     levels.insert(0, Level { at: parent, excluded: @excluded_by(parent) })
   }

@@ -49,7 +49,32 @@ fn Schedule.of(printed: [Meaning], take flags: List<Flag>) -> Schedule {
   Schedule { meanings, flags }
 }
 
+// Whether there's a step for each entry of the chain, and for no other.
+spec fn has_steps_of(meaning: Meaning, chapter: Chapter, at: Int) -> Bool {
+  chain = chapter.outline.chain(at)
+  meaning.steps.size == chain.size
+    and every i in 0..chain.size { is_step_of(meaning.steps[i], chapter, chain[i]) }
+}
+
+// Whether a step has an entry's words, and the words and code of each entry that it excludes.
+spec fn is_step_of(step: Step, chapter: Chapter, at: Int) -> Bool {
+  alternatives = chapter.outline.alternatives(at)
+  chapter.entries.get(at) is some(entry)
+    and step.text == without_closing_mark(entry.text)
+    and step.excludes.size == alternatives.size
+    and every i in 0..alternatives.size {
+      chapter.entries.get(alternatives[i]) is some(alternative)
+        and step.excludes[i].text == without_closing_mark(alternative.text)
+        and step.excludes[i].code == alternative.code
+    }
+}
+
 fn meaning_of(chapter: Chapter, at: Size, code: Code) -> Meaning {
+  require at < chapter.entries.size
+  claim result.code == code and result.line == chapter.entries[at].line
+  claim result.duties == chapter.entries[at].duties
+  claim has_steps_of(result, chapter, at)
+
   entry = chapter.entries[at]
   levels = chapter.outline.explain(at)
   Meaning {
@@ -62,6 +87,10 @@ fn meaning_of(chapter: Chapter, at: Size, code: Code) -> Meaning {
 }
 
 fn step_of(chapter: Chapter, level: Level) -> Step {
+  claim if level.excluded == chapter.outline.alternatives(level.at) {
+    is_step_of(result, chapter, level.at)
+  }
+
   excludes = level.excluded.map(at => {
     Alternative {
       text: without_closing_mark(chapter.entries[at].text),
