@@ -1,7 +1,7 @@
 // A whole schedule, as what each of its codes means.
 import ./chapters { Chapter, read_chapters }
 import ./code { Code }
-import ./entries { Duty, read_entries }
+import ./entries { Duty, Entry, read_entries }
 import ./flags { Flag }
 import ./outline { Level }
 import ./pages { read_tables }
@@ -69,20 +69,55 @@ spec fn is_step_of(step: Step, chapter: Chapter, at: Int) -> Bool {
     }
 }
 
+// Whether a meaning has the flags of all that it rests on.
+spec fn has_flags_of(meaning: Meaning, chapter: Chapter, at: Int) -> Bool {
+  chapter.entries.get(at) is some(entry)
+    and every flag in entry.rate_flags { meaning.flags.has(flag) }
+    and every level in chapter.outline.chain(at) {
+      has_flags_for_step(meaning.flags, chapter, level)
+    }
+}
+
+spec fn has_flags_for_step(flags: [Flag], chapter: Chapter, at: Int) -> Bool {
+  every from, entry in chapter.entries {
+    every flag in entry.flags {
+      if bears_on(flag, chapter, from, at) { flags.has(flag) }
+    }
+  }
+}
+
+// Whether a flag on the entry at `from` puts the step for the entry at `at` in doubt.
+spec fn bears_on(flag: Flag, chapter: Chapter, from: Int, at: Int) -> Bool {
+  node = chapter.outline.nodes.get(at) else return false
+  is_under_its_parent = (chapter.outline.parents[at] else -1) < from < at
+  from == at
+    or chapter.outline.alternatives(at).has(from)
+    or is_under_its_parent and node.role.is_other and flag.may_hide_an_alternative()
+    or is_under_its_parent and node.depth > 0 and flag.may_hide_a_heading()
+}
+
 fn meaning_of(chapter: Chapter, at: Size, code: Code) -> Meaning {
   require at < chapter.entries.size
   claim result.code == code and result.line == chapter.entries[at].line
   claim result.duties == chapter.entries[at].duties
   claim has_steps_of(result, chapter, at)
+  claim has_flags_of(result, chapter, at)
 
   entry = chapter.entries[at]
   levels = chapter.outline.explain(at)
+  var flags = List<Flag>()
+  for done, level in levels {
+    invariant every i in 0..done { has_flags_for_step(flags, chapter, levels[i].at) }
+
+    flags.extend(flags_of(chapter, level))
+  }
+
   Meaning {
     code,
     line: entry.line,
     steps: levels.map(level => step_of(chapter, level)),
     duties: entry.duties,
-    flags: in_line_order(levels.flat_map(level => flags_of(chapter, level)) + entry.rate_flags),
+    flags: in_line_order(flags + entry.rate_flags),
   }
 }
 
@@ -102,23 +137,37 @@ fn step_of(chapter: Chapter, level: Level) -> Step {
 }
 
 fn flags_of(chapter: Chapter, level: Level) -> List<Flag> {
-  var flags = ([level.at] + level.excluded).flat_map(at => chapter.entries[at].flags)
+  proved require level.excluded == chapter.outline.alternatives(level.at)
+  claim has_flags_for_step(result, chapter, level.at)
+
+  flags = ([level.at] + level.excluded).flat_map(at => chapter.entries[at].flags)
+  prove every at in [level.at] + level.excluded {
+    every flag in chapter.entries[at].flags { flags.has(flag) }
+  }
+
   node = chapter.outline.nodes[level.at]
   if not node.role.is_other and node.depth == 0 { return flags }
 
   first = if chapter.outline.parents[level.at] is some(parent) { parent + 1 } else { 0 }
-  for earlier in chapter.entries[first..level.at] {
-    for flag in earlier.flags {
-      if node.role.is_other and flag.may_hide_an_alternative()
-          or node.depth > 0 and flag.may_hide_a_heading() {
-        flags.push(flag)
-      }
-    }
+  flags + flags_among(chapter.entries, first, level.at).filter(flag => {
+    node.role.is_other and flag.may_hide_an_alternative()
+      or node.depth > 0 and flag.may_hide_a_heading()
+  })
+}
+
+fn flags_among(entries: [Entry], first: Size, end: Size) -> List<Flag> {
+  claim every at in first..end {
+    every flag in entries[at].flags { result.has(flag) }
   }
 
+  var flags = List<Flag>()
+  for at in first..end { flags.extend(entries[at].flags) }
   flags
 }
 
 pub fn in_line_order(flags: [Flag]) -> List<Flag> {
+  claim every flag in flags { result.has(flag) }
+  claim every flag in result { flags.has(flag) }
+
   Set.of(flags).keys().sorted_by(flag => flag.line)
 }
