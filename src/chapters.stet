@@ -5,32 +5,90 @@ import ./outline { Node, Outline }
 import ./wording
 
 // A chapter is the parent of its headings, so one called Other excludes nothing outside it.
-pub type Chapter { pub readonly entries: List<Entry>, pub readonly outline: Outline }
+pub type Chapter {
+  pub readonly start: Size,  // how many of the schedule's entries come before it
+  pub readonly entries: List<Entry>,
+  pub readonly outline: Outline,
+}
   // The outline is of these very entries.
   claim @outline.nodes.size == @entries.size
   claim every at, entry in @entries {
     @outline.nodes[at].depth == entry.depth and @outline.nodes[at].role == wording.role(entry.text)
   }
 
+// Whether an entry is just as it was read, apart from any flags that it has gained.
+pub spec fn is_kept(now: Entry, was: Entry) -> Bool {
+  now.line == was.line
+    and now.code == was.code
+    and now.depth == was.depth
+    and now.text == was.text
+    and now.duties == was.duties
+    and now.rate_flags == was.rate_flags
+    and every flag in was.flags { now.flags.has(flag) }
+}
+
+// How many entries these chapters have.
+pub spec fn end_of(chapters: [Chapter]) -> Int {
+  if chapters.last() is some(last) { last.start + last.entries.size } else { 0 }
+}
+
+// Whether the chapters have all of the entries and no others, in order.
+pub spec fn are_chapters_of(chapters: [Chapter], entries: [Entry]) -> Bool {
+  end_of(chapters) == entries.size and every index, chapter in chapters {
+    chapter.start == end_of(chapters[..index]) and is_part_of(chapter, entries)
+  }
+}
+
+// No entry is parted from its heading, since a later chapter starts at an entry with no dashes.
+pub spec fn is_part_of(chapter: Chapter, entries: [Entry]) -> Bool {
+  chapter.start + chapter.entries.size <= entries.size
+    and (chapter.start == 0 or entries.get(chapter.start)?.depth == 0)
+    and every at, entry in chapter.entries { is_kept(entry, entries[chapter.start + at]) }
+}
+
 pub fn read_chapters(take entries: List<Entry>) -> List<Chapter> {
+  claim are_chapters_of(result, old entries)
+
   flag_duplicates(edit entries)
 
-  var groups = List<List<Entry>>(), current: [u8]? = none
-  for at, entry in entries {
-    if at == 0 or entry.depth == 0 {
-      // An unnumbered heading is in the chapter of the first code under it.
-      number = entries[at..].first_where(later => later.code is not none)?.code?.chapter()
-      if at == 0 or number != current { groups.push([]) }
-      current = number
+  var chapters = List<Chapter>(), start = 0
+  while start < entries.size {
+    invariant start == end_of(chapters) and start <= entries.size
+    invariant start == 0 or start == entries.size or entries[start].depth == 0
+    invariant every index, chapter in chapters {
+      chapter.start == end_of(chapters[..index]) and is_part_of(chapter, old entries)
     }
 
-    groups[groups.size - 1].push(entry)
+    end = chapter_end(entries, start)
+    chapters.push(Chapter(start, copy entries[start..end]))
+    start = end
   }
 
-  groups.map(group => Chapter(group))
+  chapters
+}
+
+fn chapter_end(entries: [Entry], start: Size) -> Size {
+  require start < entries.size
+  claim start < result <= entries.size
+  claim result == entries.size or entries[result].depth == 0
+
+  number = chapter_number(entries[start..])
+  for at in start + 1..entries.size {
+    if entries[at].depth == 0 and chapter_number(entries[at..]) != number { return at }
+  }
+
+  entries.size
+}
+
+// An unnumbered heading is in the chapter of the first code under it.
+fn chapter_number(entries: [Entry]) -> [u8]? {
+  entries.first_where(entry => entry.code is not none)?.code?.chapter()
 }
 
 fn flag_duplicates(edit entries: List<Entry>) {
+  claim entries.size == (old entries).size
+  claim every at, entry in entries { is_kept(entry, (old entries)[at]) }
+
   var first_positions = Map<List<u8>, Size>()
   for at in 0..entries.size {
     code = entries[at].code else continue
@@ -49,10 +107,13 @@ fn flag_duplicates(edit entries: List<Entry>) {
   }
 }
 
-fn Chapter.new(take entries: List<Entry>) -> Chapter {
+fn Chapter.new(start: Size, take entries: List<Entry>) -> Chapter {
+  claim result.start == start and result.entries.size == (old entries).size
+  claim every at, entry in result.entries { is_kept(entry, (old entries)[at]) }
+
   outline =
     Outline(entries.map(entry => Node { depth: entry.depth, role: wording.role(entry.text) }))
-  var chapter = Chapter { entries, outline }, positions = Map<List<u8>, Size>()
+  var chapter = Chapter { start, entries, outline }, positions = Map<List<u8>, Size>()
   for at in 0..chapter.entries.size {
     concerns = chapter.depth_concerns(at)
       + chapter.number_concerns(at, positions)
