@@ -1,5 +1,5 @@
 // A whole schedule, as what each of its codes means.
-import ./chapters { Chapter, read_chapters }
+import ./chapters { Chapter, end_of, is_kept, read_chapters }
 import ./code { Code }
 import ./entries { Duty, Entry, read_entries }
 import ./flags { Flag }
@@ -26,27 +26,105 @@ pub type Schedule {
   claim every digits, meaning in @meanings { meaning.code.digits == digits }
 
 pub fn Schedule.read(text: Str) -> Schedule {
-  var meanings = List<Meaning>(), flags = List<Flag>()
-  for chapter in read_chapters(read_entries(read_tables(text))) {
+  claim if read_entries(read_tables(text)) returns entries { result.is_of(entries) }
+  claim if read_entries(read_tables(text)) returns entries {
+    if read_chapters(entries) returns chapters {
+      every _, meaning in result.meanings { is_explained(meaning, entries, chapters) }
+    }
+  }
+
+  Schedule.of(read_entries(read_tables(text)))
+}
+
+// Whether this lists the codes of these entries and no others, and has all of their flags.
+spec fn Schedule.is_of(self, entries: [Entry]) -> Bool {
+  every at in 0..entries.size { is_listed(@meanings, entries, at) }
+    and every digits, _ in @meanings {
+      any entry in entries { has_digits(entry, digits) }
+    }
+    and every entry in entries { has_all(@flags, entry) }
+}
+
+spec fn has_digits(entry: Entry, digits: [u8]) -> Bool {
+  entry.code is some(code) and code.digits == digits
+}
+
+spec fn has_all(flags: [Flag], entry: Entry) -> Bool {
+  every flag in entry.flags { flags.has(flag) }
+    and every flag in entry.rate_flags { flags.has(flag) }
+}
+
+spec fn is_first(entries: [Entry], at: Int, digits: [u8]) -> Bool {
+  0 <= at < entries.size
+    and has_digits(entries[at], digits)
+    and every earlier in 0..at { not has_digits(entries[earlier], digits) }
+}
+
+// A code has the line and the rates of the first entry that it's printed on.
+spec fn is_listed(meanings: Map<List<u8>, Meaning>, entries: [Entry], at: Int) -> Bool {
+  entry = entries.get(at) else return false
+  code = entry.code else return true
+  meanings.get(code.digits) is some(meaning)
+    and if is_first(entries, at, code.digits) {
+      meaning.code == code and meaning.line == entry.line and meaning.duties == entry.duties
+    }
+}
+
+// Whether a meaning has the steps and the flags of its code's first entry, in that entry's chapter.
+spec fn is_explained(meaning: Meaning, entries: [Entry], chapters: [Chapter]) -> Bool {
+  any chapter in chapters {
+    any at in 0..chapter.entries.size {
+      is_first(entries, chapter.start + at, meaning.code.digits)
+        and has_steps_of(meaning, chapter, at)
+        and has_flags_of(meaning, chapter, at)
+    }
+  }
+}
+
+fn Schedule.of(take entries: List<Entry>) -> Schedule {
+  claim result.is_of(old entries)
+  claim if read_chapters(old entries) returns chapters {
+    every _, meaning in result.meanings { is_explained(meaning, old entries, chapters) }
+  }
+
+  spec read = entries
+  chapters = read_chapters(entries)
+  var meanings = Map<List<u8>, Meaning>(), flags = List<Flag>()
+  for index, chapter in chapters {
+    invariant every at in 0..end_of(chapters[..index]) {
+      is_listed(meanings, read, at) and has_all(flags, read[at])
+    }
+
+    invariant every digits, meaning in meanings {
+      meaning.code.digits == digits
+        and any at in 0..end_of(chapters[..index]) { has_digits(read[at], digits) }
+    }
+
+    invariant every _, meaning in meanings { is_explained(meaning, read, chapters) }
+
     for at, entry in chapter.entries {
-      if entry.code is some(code) { meanings.push(meaning_of(chapter, at, code)) }
+      invariant every done in 0..chapter.start + at {
+        is_listed(meanings, read, done) and has_all(flags, read[done])
+      }
+
+      invariant every digits, meaning in meanings {
+        meaning.code.digits == digits
+          and any done in 0..chapter.start + at { has_digits(read[done], digits) }
+      }
+
+      invariant every _, meaning in meanings { is_explained(meaning, read, chapters) }
+
+      prove is_kept(entry, read[chapter.start + at])
+      if entry.code is some(code) and not meanings.has(code.digits) {
+        prove is_first(read, chapter.start + at, code.digits)
+        meanings[code.digits] = meaning_of(chapter, at, code)
+      }
+
       flags.extend(entry.flags + entry.rate_flags)
     }
   }
 
-  Schedule.of(meanings, in_line_order(flags))
-}
-
-// Keeps the first meaning that each code has.
-fn Schedule.of(printed: [Meaning], take flags: List<Flag>) -> Schedule {
-  claim every meaning in printed { result.meanings.has(meaning.code.digits) }
-
-  var meanings = Map<List<u8>, Meaning>()
-  for meaning in printed {
-    if not meanings.has(meaning.code.digits) { meanings[meaning.code.digits] = meaning }
-  }
-
-  Schedule { meanings, flags }
+  Schedule { meanings, flags: in_line_order(flags) }
 }
 
 // Whether there's a step for each entry of the chain, and for no other.
