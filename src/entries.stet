@@ -4,7 +4,7 @@ import ./code { Code }
 import ./flags { Flag }
 import ./layout { Row }
 import ./lines { starts_in_lower_case, starts_with_capital }
-import ./rates { Printed, Rate }
+import ./rates { Printed, Rate, is_text_of }
 import ./wording
 
 // The rows of one page, or of a part of one that has its own header.
@@ -24,6 +24,7 @@ pub data Entry {
 
 // An entry whose rates aren't settled yet.
 type Draft { entry: Entry, rate_names: List<Text> = [], columns: List<Printed> = [] }
+  claim @rate_names.size == @columns.size
 
 type Reader {
   // The first draft is no entry. It collects what's above them all, which may start a rate.
@@ -289,35 +290,90 @@ fn is_heading(drafts: [Draft], at: Size) -> Bool {
   entry.code is none or drafts.get(at + 1) is some(next) and next.entry.depth > entry.depth
 }
 
+// Returns an entry for each draft but the first.
 fn settle_rates(drafts: [Draft]) -> List<Entry> {
-  var entries = drafts.map(draft => draft.entry)
+  require not drafts.is_empty()
+  claim result.size == drafts.size - 1
+  claim every at, entry in result { is_settled(entry, drafts, at + 1) }
+
   column_count = drafts.map(draft => draft.columns.size).max() else 0
-  for column in 0..column_count {
-    printed = List.filled_by(drafts.size, at => {
-      Printed {
-        ..(drafts[at].columns.get(column) else Printed {}),
-        is_beside_heading: is_heading(drafts, at),
-      }
-    })
-
-    for at, rate in rates.settle(printed) {
-      name = drafts[at].rate_names.get(column) else continue
-      edit entry = entries[at]
-      if rate is :uncertain(text, doubt) {
-        entry.rate_flags.push(Flag { line: entry.line, concern: :uncertain_rate(text, doubt) })
-      }
-
-      if rate is not :absent { entry.duties.push(Duty { column: name, rate }) }
-    }
+  columns = List.filled_by(column_count, column => rates.settle(column_of(drafts, column)))
+  var entries = List<Entry>()
+  for at in 1..drafts.size {
+    own = List.filled_by(drafts[at].columns.size, column => columns[column][at])
+    entries.push(with_rates(drafts, at, own))
   }
 
-  for at, edit entry in entries {
-    if entry.duties.is_empty()
-        and not drafts[at].columns.is_empty()
-        and not is_heading(drafts, at) {
-      entry.rate_flags.push(Flag { line: entry.line, concern: :no_rate })
-    }
+  entries
+}
+
+fn column_of(drafts: [Draft], column: Size) -> List<Printed> {
+  claim result.size == drafts.size
+  claim every at, draft in drafts {
+    printed = draft.columns.get(column) else Printed {}
+    result[at] == Printed { ..printed, is_beside_heading: is_heading(drafts, at) }
   }
 
-  entries.split_off(1)
+  List.filled_by(drafts.size, at => {
+    Printed {
+      ..(drafts[at].columns.get(column) else Printed {}),
+      is_beside_heading: is_heading(drafts, at),
+    }
+  })
+}
+
+// Whether an entry is its draft, with a duty for each column that has text beside it and no other.
+// One that's uncertain has a flag which quotes it.
+spec fn is_settled(entry: Entry, drafts: [Draft], at: Int) -> Bool {
+  draft = drafts.get(at) else return false
+  Entry { ..entry, duties: [], rate_flags: [] }
+      == Entry { ..draft.entry, duties: [], rate_flags: [] }
+    and every duty in entry.duties {
+      any column in 0..draft.columns.size { is_duty_of(duty, drafts, at, column) }
+    }
+    and every column, printed in draft.columns {
+      printed.pieces.is_empty() or any duty in entry.duties { is_duty_of(duty, drafts, at, column) }
+    }
+    and every duty in entry.duties {
+      if duty.rate is :uncertain(text, doubt) {
+        entry.rate_flags.has(Flag { line: entry.line, concern: :uncertain_rate(text, doubt) })
+      }
+    }
+}
+
+// Whether a duty has a column's name, and just what `settle` made of the draft's own text there.
+spec fn is_duty_of(duty: Duty, drafts: [Draft], at: Int, column: Int) -> Bool {
+  drafts.get(at) is some(draft)
+    and draft.columns.get(column) is some(printed)
+    and draft.rate_names.get(column) == duty.column
+    and is_text_of(duty.rate, printed)
+    and rates.settle(column_of(drafts, column)).get(at) == duty.rate
+}
+
+// `own` has the draft's rate in each of its columns.
+fn with_rates(drafts: [Draft], at: Size, own: [Rate]) -> Entry {
+  proved require at < drafts.size and own.size == drafts[at].columns.size
+  proved require every column, rate in own {
+    is_text_of(rate, drafts[at].columns[column])
+      and rates.settle(column_of(drafts, column)).get(at) == rate
+  }
+
+  claim is_settled(result, drafts, at)
+
+  draft = drafts[at]
+  line = draft.entry.line
+  var duties = List<Duty>(), rate_flags = List<Flag>()
+  for column, rate in own {
+    if rate is :uncertain(text, doubt) {
+      rate_flags.push(Flag { line, concern: :uncertain_rate(text, doubt) })
+    }
+
+    if rate is not :absent { duties.push(Duty { column: draft.rate_names[column], rate }) }
+  }
+
+  if duties.is_empty() and not own.is_empty() and not is_heading(drafts, at) {
+    rate_flags.push(Flag { line, concern: :no_rate })
+  }
+
+  Entry { ..draft.entry, duties, rate_flags }
 }

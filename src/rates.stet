@@ -114,7 +114,7 @@ pub fn settle(column: [Printed]) -> List<Rate> {
   rates
 }
 
-spec fn is_text_of(rate: Rate, printed: Printed) -> Bool {
+pub spec fn is_text_of(rate: Rate, printed: Printed) -> Bool {
   match rate {
     :absent => printed.pieces.is_empty()
     :sure(text) | :uncertain(text, _) => text == printed.text()
