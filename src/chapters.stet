@@ -85,12 +85,40 @@ fn chapter_number(entries: [Entry]) -> [u8]? {
   entries.first_where(entry => entry.code is not none)?.code?.chapter()
 }
 
+// Whether both of any two entries that have the same code are flagged for it.
+spec fn are_duplicates_flagged(entries: [Entry], end: Int) -> Bool {
+  every later in 0..min(end, entries.size) {
+    every earlier in 0..later {
+      if entries[later].code is some(code) and entries[earlier].code?.digits == code.digits {
+        is_flagged_as_duplicate(entries[earlier]) and is_flagged_as_duplicate(entries[later])
+      }
+    }
+  }
+}
+
+spec fn is_flagged_as_duplicate(entry: Entry) -> Bool {
+  any flag in entry.flags { flag.concern is :duplicate(_, _) }
+}
+
 fn flag_duplicates(edit entries: List<Entry>) {
   claim entries.size == (old entries).size
   claim every at, entry in entries { is_kept(entry, (old entries)[at]) }
+  claim are_duplicates_flagged(entries, entries.size)
 
   var first_positions = Map<List<u8>, Size>()
   for at in 0..entries.size {
+    invariant are_duplicates_flagged(entries, at)
+    invariant every digits, first in first_positions {
+      first < at and entries[first].code?.digits == digits
+    }
+
+    invariant every done in 0..at {
+      if entries[done].code is some(code) {
+        first_positions.get(code.digits) is some(first)
+          and (first == done or is_flagged_as_duplicate(entries[done]))
+      }
+    }
+
     code = entries[at].code else continue
     first = first_positions.get_or_insert(code.digits, at)
     if first == at { continue }
