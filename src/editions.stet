@@ -74,7 +74,6 @@ fn change_between(was: Meaning, now: Meaning) -> Change? {
 
   (before, after) = (sense(was), sense(now))
   prove if before == after { means_the_same(was, now) } by {
-    prove was.steps.size == now.steps.size
     prove every level in 0..was.steps.size {
       says_the_same(was.steps[level], now.steps[level])
     } by {
@@ -94,14 +93,7 @@ fn change_between(was: Meaning, now: Meaning) -> Change? {
   }
 
   prove if means_the_same(was, now) { before == after } by {
-    prove before.path == after.path
-    prove every (level, words) in before.exclusions { after.exclusions.has((level, words)) } by {
-      prove says_the_same(was.steps[level], now.steps[level])
-    }
-
-    prove every (level, words) in after.exclusions { before.exclusions.has((level, words)) } by {
-      prove says_the_same(was.steps[level], now.steps[level])
-    }
+    prove every (level, words) in after.exclusions { before.exclusions.has((level, words)) }
   }
 
   if before == after { return none }

@@ -100,8 +100,6 @@ fn Schedule.of(take entries: List<Entry>) -> Schedule {
         and any at in 0..end_of(chapters[..index]) { has_digits(read[at], digits) }
     }
 
-    invariant every _, meaning in meanings { is_explained(meaning, read, chapters) }
-
     for at, entry in chapter.entries {
       invariant every done in 0..chapter.start + at {
         is_listed(meanings, read, done) and has_all(flags, read[done])
@@ -111,8 +109,6 @@ fn Schedule.of(take entries: List<Entry>) -> Schedule {
         meaning.code.digits == digits
           and any done in 0..chapter.start + at { has_digits(read[done], digits) }
       }
-
-      invariant every _, meaning in meanings { is_explained(meaning, read, chapters) }
 
       prove is_kept(entry, read[chapter.start + at])
       if entry.code is some(code) and not meanings.has(code.digits) {
