@@ -44,7 +44,8 @@
 - Titles, chapter notes, footnotes, page numbers and headings that a page repeats are dropped with
   no flag. What a note excludes isn't part of a description. Footnote marks stay in the text.
 - A footnote is a paragraph that ignores the columns, after a blank line at the foot of a page. It's
-  flagged if it starts with a dash, a word in lower case, or a word that has a rate beside it.
+  flagged if it starts with a dash, a word in lower case, or a word that has a rate beside it. A
+  label such as "page 3" is dropped there too.
 - A chapter's notes end at its header or its first code. If that code has dashes, they end at the
   unnumbered heading that's just above it, in line with its first dash.
 - A line such as "Page 3 of 9" is left out with a flag if it has a rate, or if it lines up with the

@@ -211,3 +211,16 @@ test "text above a header may end an entry whose code can't be read" {
   text = header + "0101     Horses:\nO101.10  - - - Ponies of the\n\u{c}               Shetlands\n"
   expect flagged_lines(text + header).has(4)
 }
+
+test "a page's label in lower case is dropped from the margin" {
+  text = header + first_page + "\n" + each("page 1", "page 1 of 2") + "\n\u{c}" + second_page
+  expect summaries(text) == both_entries
+  expect flagged_lines(text) == []
+}
+
+test "a footnote is dropped from a page that has only wrapped text" {
+  text =
+    header + first_page + "\u{c}" + second_page.replace("0102  ", "\n (1) Suspended.\n\u{c}0102  ")
+  expect summaries(text) == both_entries
+  expect flagged_lines(text) == []
+}

@@ -6,7 +6,7 @@ import ./furniture
 import ./header { Header }
 import ./labels
 import ./layout { Layout, Row }
-import ./lines { Line, starts_in_lower_case }
+import ./lines { Line, has_digit, starts_in_lower_case }
 import ./rate_grammar { has_rate_cell }
 import ./running_heads { erase_running_heads }
 import ./upper_labels { take_upper_labels }
@@ -20,21 +20,23 @@ pub fn read_tables(text: Str) -> List<Table> {
 
   var tables = List<Table>()
   var layout = first_layout(blocks) else return []
-  for edit block in blocks {
+  for block in blocks {
     // The space at the top of a page doesn't part an entry from its end.
     lines = block.lines[block.first_printed() else block.lines.size..]
+    var unaligned = Set<Int>()
     if block.read_header() is some(header) {
       layout = Layout(header, lines)
     } else if layout.carried_to(lines) is some(carried) {
       layout = carried
     } else {
-      block.strays.extend(lines.filter(line => not layout.lines_up(line)).map(line => line.number))
+      unaligned.extend(lines.filter(line => not layout.lines_up(line)).map(line => line.number))
     }
 
     var rows = lines.map(line => layout.read(line))
     drop_footnotes(edit rows, block.strays)
     for edit row in rows {
-      if block.strays.has(row.line.number) { row.margin = :prose }
+      number = row.line.number
+      if block.strays.has(number) or unaligned.has(number) { row.margin = :prose }
     }
 
     tables.push(Table { rate_names: layout.rate_names(), rows })
@@ -73,7 +75,9 @@ fn are_footnotes(rows: [Row], strays: Set<Int>) -> Bool {
 fn may_be_table_text(line: Line, strays: Set<Int>) -> Bool {
   first = line.words[0].text
   is_word = first.size > 1 and first.chars.all(unicode.is_letter)  // and not a mark, such as "a/"
+  is_page_label =
+    first == "page" and line.words.all(word => word.text is ("page" | "of") or has_digit(word.text))
   strays.has(line.number)
     or line.appears_to_open_entry() and not line.ends_in_dash()
-    or is_word and (starts_in_lower_case(first) or has_rate_cell(line))
+    or is_word and (starts_in_lower_case(first) and not is_page_label or has_rate_cell(line))
 }
