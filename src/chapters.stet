@@ -48,6 +48,7 @@ pub spec fn is_part_of(chapter: Chapter, entries: [Entry]) -> Bool {
 
 pub fn read_chapters(take entries: List<Entry>) -> List<Chapter> {
   claim are_chapters_of(result, old entries)
+  claim every chapter in result { has_duplicates_flagged(chapter, old entries) }
 
   flag_duplicates(edit entries)
 
@@ -83,6 +84,19 @@ fn chapter_end(entries: [Entry], start: Size) -> Size {
 // An unnumbered heading is in the chapter of the first code under it.
 fn chapter_number(entries: [Entry]) -> [u8]? {
   entries.first_where(entry => entry.code is not none)?.code?.chapter()
+}
+
+// Whether each of a chapter's entries is flagged if its code is anywhere else in the schedule.
+spec fn has_duplicates_flagged(chapter: Chapter, entries: [Entry]) -> Bool {
+  every at, entry in chapter.entries {
+    every position, other in entries {
+      if position != chapter.start + at
+          and entry.code is some(code)
+          and other.code?.digits == code.digits {
+        is_flagged_as_duplicate(entry)
+      }
+    }
+  }
 }
 
 // Whether both of any two entries that have the same code are flagged for it.
