@@ -3,6 +3,9 @@
 ## Open questions
 - **Is "10.06.2010  Rice  12%" a running head, when it starts a page?** By the ticket's words it is,
   but rule 3 says that every code is listed. So it stays a code if it has a rate or ends in a colon.
+- **Should a footnote with no mark be flagged?** Words such as "Chapter 95", in the margin after a
+  blank line at the foot of a page, may be a note or wrapped text that slipped. Rule 8 says to flag
+  them, but then every "Source: …" would withhold a rate. So they're dropped as a footnote.
 
 ## Rules that must always hold
 1. A code's description has every heading above it, numbered or not, and no other.
@@ -59,7 +62,8 @@
 - A title from above the first table is dropped with no flag wherever it comes again above a header.
   A line with its words is wrapped text if it lines up with its entry and isn't where the title was.
 - Text between the top of a page and its header is left out with a flag if it has a rate, reads as
-  wrapped text or lines up with the entry before. From the first paragraph that doesn't, it's titles.
+  wrapped text or lines up with the entry before. From the first paragraph that doesn't, it's
+  titles.
 - A line in capitals with no code, which starts with a Roman numeral and a full stop, is a
   sub-chapter's title. So are the lines in capitals straight under it, with no code or leading dash.
   It's dropped with no flag, and headings keep their chapter as their parent.
