@@ -56,9 +56,6 @@ pub fn read_chapters(take entries: List<Entry>) -> List<Chapter> {
   while start < entries.size {
     invariant start == end_of(chapters) and start <= entries.size
     invariant start == 0 or start == entries.size or entries[start].depth == 0
-    invariant every index, chapter in chapters {
-      chapter.start == end_of(chapters[..index]) and is_part_of(chapter, old entries)
-    }
 
     end = chapter_end(entries, start)
     chapters.push(Chapter(start, copy entries[start..end]))

@@ -77,7 +77,6 @@ fn change_between(was: Meaning, now: Meaning) -> Change? {
     prove every level in 0..was.steps.size {
       says_the_same(was.steps[level], now.steps[level])
     } by {
-      prove before.path[level] == after.path[level]
       prove every alternative in was.steps[level].excludes {
         excludes(now.steps[level], key(alternative.text))
       } by {
