@@ -70,3 +70,22 @@ test "a figure that's left out can't be a heading" {
   text = "0101     Animals:\n0101.10  - Racers  4%\n7\n0101.20  - Ponies  5%\n0101.30  - Asses   6%"
   expect meaning(text, "010120").flags != [] and meaning(text, "010130").flags == []
 }
+
+test "a bare Other is no named alternative, whatever mark follows it" {
+  other = each("Other:", "Other.", "Other:-", "Other-", "Other: (1)", "Other (a)")
+  text = """
+    0101        Animals:
+    0101.10     - Racers
+    0101.20     - {other}
+    0101.20.10  - - Young
+    0101.30     - Asses
+    0101.90     - Other
+    """
+  expect steps(text, "010190") == ["Animals", "Other not Racers not Asses"]
+  expect meaning(text, "01012010").flags == [Flag { line: 3, concern: :later_alternative(5) }]
+}
+
+test "Other than is just a name, even before a colon" {
+  text = "0101     Animals:\n0101.10  - Racers\n         - Other than:\n0101.21  - - Asses"
+  expect steps(text, "010121") == ["Animals", "Other than", "Asses"]
+}
