@@ -29,12 +29,19 @@ table Placement | stays_in_its_entry: Bool {
   raised        | false  // so that it ends on the code's line
 }
 
+table Closing | of_heading: Str | of_others: Str {
+  open        | ""              | ""
+  colon       | ":"             | ""
+  full_stop   | ":"             | "."
+}
+
 type Depth = Int where 0 <= it <= 4
 type Narrow = Int where 0 <= it <= 15
 data Item { depth: Depth, wording: Wording, is_numbered: Bool, duty: Duty }
 
 data Style {
   placement: Placement,
+  closing: Closing,
   extra_description_width: Narrow,
   extra_rate_width: Narrow,
   extra_page_length: Narrow,
@@ -162,7 +169,8 @@ fn wrap(text: Str, width: Int) -> List<Text> {
 fn set_rows(tree: [Branch], style: Style) -> List<Printed> {
   var rows = List<Printed>(), next_row = 0, next_rate_row = 0
   for branch in tree {
-    description = wrap(branch.wording.text, 15 + style.extra_description_width)
+    mark = if branch.duty is none { style.closing.of_heading } else { style.closing.of_others }
+    description = wrap("{branch.wording.text}{mark}", 15 + style.extra_description_width)
     rate = wrap(branch.duty?.text else "", 9 + style.extra_rate_width)
     rows_above = match style.placement {
       :first_line | :queued => 0
