@@ -166,10 +166,20 @@ fn wrap(text: Str, width: Int) -> List<Text> {
   lines
 }
 
+// With a colon, the twin of the heading before is just what a page's repeat of it looks like.
+fn closing_mark(before: [Branch], branch: Branch, closing: Closing) -> Text {
+  if branch.duty is not none { return closing.of_others }
+  is_twin = before.last_where(each => each.parent == branch.parent) is some(sibling)
+    and sibling.code is none
+    and branch.code is none
+    and sibling.wording == branch.wording
+  if is_twin { "" } else { closing.of_heading }
+}
+
 fn set_rows(tree: [Branch], style: Style) -> List<Printed> {
   var rows = List<Printed>(), next_row = 0, next_rate_row = 0
-  for branch in tree {
-    mark = if branch.duty is none { style.closing.of_heading } else { style.closing.of_others }
+  for position, branch in tree {
+    mark = closing_mark(tree[..position], branch, style.closing)
     description = wrap("{branch.wording.text}{mark}", 15 + style.extra_description_width)
     rate = wrap(branch.duty?.text else "", 9 + style.extra_rate_width)
     rows_above = match style.placement {

@@ -1,5 +1,6 @@
 // What the words of a description say, apart from how they were printed.
 import unicode
+import ./lines { is_dash }
 
 pub table Role    | is_other: Bool | is_named: Bool {
   named           | false          | true   // Horses
@@ -8,15 +9,32 @@ pub table Role    | is_other: Bool | is_named: Bool {
 }
 
 pub fn role(description: Str) -> Role {
-  lower = unicode.lower(description)
+  lower = unicode.lower(unpunctuated(description))
   (first_word, rest) = unicode.split_prefix_where(lower, unicode.is_letter)
   if first_word is not ("other" | "others") or rest.starts_with("-") { return :named }
   if rest.trim_chars(ascii_set(" ,")).words().first() == "than" { return :named }
-  if rest.chars.all(is_footnote_mark) { :other } else { :qualified_other }
+  if has_only_marks(rest) { :other } else { :qualified_other }
 }
 
-fn is_footnote_mark(char: Char) -> Bool {
-  char is '0'..='9' | '⁰'..='⁹' | '¹' | '²' | '³' | '(' | ')' | '[' | ']' | '*' | '†' | '/' | ' '
+// Drops all of the punctuation at the end, even an abbreviation's dot.
+fn unpunctuated(description: Str) -> Str {
+  unicode.split_suffix_where(
+    description,
+    char => char is (' ' | ':' | '.' | ';' | ',') or is_dash(char),
+  ).0
+}
+
+// Such as ": (1)" or " (a)", which say nothing of the goods.
+fn has_only_marks(text: Str) -> Bool {
+  text.split('(').all(part => {
+    after_letter = if part.get(1) == ')' { part[1..] } else { part }
+    after_letter.chars.all(is_mark)
+  })
+}
+
+fn is_mark(char: Char) -> Bool {
+  char is ('0'..='9' | '⁰'..='⁹' | '¹' | '²' | '³' | '*' | '†' | '‡')
+    or char is (')' | '[' | ']' | '/' | ':' | ' ')
 }
 
 // Adds the next line of a wrapped description. A hyphen at the break is kept, since nothing tells
