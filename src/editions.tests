@@ -50,3 +50,16 @@ test "setting the same schedule another way changes nothing" {
     """)
     == []
 }
+
+test "leaders and closing punctuation are no change" {
+  (was, now) = each(
+    ("Ponies………", "Ponies……………"),
+    ("Ponies ..", "Ponies ......"),
+    ("Ponies·····", "Ponies"),
+    ("Ponies n.e.s.", "Ponies n.e.s......"),
+    ("PONIES ETC.", "Ponies etc."),
+    ("Ponies;", "Ponies"),
+  )
+  earlier = Schedule.read(first_edition.replace("For racing", was))
+  expect compare(earlier, Schedule.read(first_edition.replace("For racing", now))).is_empty()
+}
