@@ -35,6 +35,14 @@ table Closing | of_heading: Str | of_others: Str {
   full_stop   | ":"             | "."
 }
 
+// What fills the space between the last line of a description and its rate.
+table Leader  | text: Str {
+  no_leader   | " "
+  dots        | "."
+  ellipses    | "…"
+  middle_dots | "·"
+}
+
 type Depth = Int where 0 <= it <= 4
 type Narrow = Int where 0 <= it <= 15
 data Item { depth: Depth, wording: Wording, is_numbered: Bool, duty: Duty }
@@ -42,6 +50,7 @@ data Item { depth: Depth, wording: Wording, is_numbered: Bool, duty: Duty }
 data Style {
   placement: Placement,
   closing: Closing,
+  leader: Leader,
   extra_description_width: Narrow,
   extra_rate_width: Narrow,
   extra_page_length: Narrow,
@@ -105,6 +114,7 @@ data Printed {
   description: Text = "",
   rate: Text = "",
   starts_sub_chapter: Bool = false,
+  has_leader: Bool = false,
 }
 
 fn grow(items: [Item], trim: Trim) -> List<Branch> {
@@ -199,6 +209,7 @@ fn set_rows(tree: [Branch], style: Style) -> List<Printed> {
       rows[first + at].description = (if at == 0 { "- " } else { "  " }).repeat(branch.depth) + line
     }
 
+    rows[first + description.size - 1].has_leader = not rate.is_empty()
     for at, line in rate { rows[rate_row + at].rate = line }
     next_row = first + description.size
     if not rate.is_empty() { next_rate_row = rate_row + rate.size }
@@ -240,7 +251,8 @@ fn set_pages(rows: [Printed], style: Style, trim: Trim) -> Text {
     header = Printed { code: "Code", description: "Description", rate: "Rate of duty" }
     for row in if has_header { [header] + on_page } else { on_page } {
       if row.starts_sub_chapter { text.add(set_title(trim.sub_chapter.text, trim)) }
-      gap = " ".repeat(26 + style.extra_description_width - row.description.char_count())
+      filler = if row.has_leader { style.leader.text } else { " " }
+      gap = filler.repeat(26 + style.extra_description_width - row.description.char_count())
       text.add("{margin}{row.code.pad_end(code_width)}{row.description}{gap}{row.rate}\n")
     }
 

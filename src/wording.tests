@@ -38,16 +38,17 @@ test "a key ignores typesetting, and nothing else" {
 }
 
 // Some of these differ only by an accent, a decimal point or a minus sign.
-table Word | text: Str {
-  horses   | "horses"
-  bred     | "pure-bred"
-  pate     | "pâté"
-  plain    | "pate"
-  not_of   | "not"
-  weight   | "1.5kg"
-  heavier  | "15kg"
-  frozen   | "(-18°C)"
-  warm     | "(18°C)"
+table Word  | text: Str {
+  horses    | "horses"
+  bred      | "pure-bred"
+  pate      | "pâté"
+  plain     | "pate"
+  not_of    | "not"
+  weight    | "1.5kg"
+  heavier   | "15kg"
+  frozen    | "(-18°C)"
+  warm      | "(18°C)"
+  and_so_on | "etc."
 }
 
 type Break = unbroken | before_word | at_hyphen | at_soft_hyphen
@@ -75,7 +76,7 @@ fn read_back(words: [SetWord], closing_mark: Str) -> Text {
 
 test "a key is the same however the words are set" (words: List<SetWord>) {
   plain = words.map(set => set.word.text).join(" ")
-  expect key(read_back(words, each("", ":", " :"))) == key(plain)
+  expect key(read_back(words, each("", ":", " :", ".", ";", ":—"))) == key(plain)
 }
 
 test "a key changes with any word" (words: List<SetWord>, at: u8, other: Word) {
