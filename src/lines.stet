@@ -14,7 +14,6 @@ pub const slack = 2
 pub const wide_gap = 5
 
 const tab_width = 8
-const min_leader_dots = 3
 
 // A longer run of dashes, with nothing beside it, is a ruled line and not a depth.
 const min_rule_width = 8
@@ -45,15 +44,17 @@ fn is_spacing(char: Char) -> Bool {
 fn blank_out_leaders(text: Str) -> Text {
   var blanked = "", rest = text
   while not rest.is_empty() {
-    (before, from_dots) = unicode.split_prefix_where(rest, char => char != '.')
-    (dots, after) = unicode.split_prefix_where(from_dots, char => char == '.')
+    (before, from_dots) = unicode.split_prefix_where(rest, char => not is_dot(char))
+    (dots, after) = unicode.split_prefix_where(from_dots, is_dot)
     blanked.add(before)
-    blanked.add((if dots.size >= min_leader_dots { " " } else { "." }).repeat(dots.size))
+    if dots is ("." | "·") { blanked.add(dots) } else { blanked.add(" ".repeat(dots.char_count())) }
     rest = after
   }
 
   blanked
 }
+
+fn is_dot(char: Char) -> Bool { char is '.' | '·' | '…' }
 
 fn is_rule(words: [Span]) -> Bool {
   words.sum(word => word.end - word.start) >= min_rule_width

@@ -78,11 +78,11 @@ pub fn without_continued_mark(description: Str) -> Text? {
   "{before.trim()}{try after}".trim()
 }
 
-// What's left of a description when case, spacing, hyphens and the closing mark are set aside.
+// What's left of a description when case, spacing, hyphens and closing punctuation are set aside.
 // Those change when a schedule is set again. A minus sign or a decimal point isn't set aside.
 pub fn key(description: Str) -> Text {
   var kept = "", follows_letter = false
-  for char in unicode.name_key(without_closing_mark(description)).chars {
+  for char in unicode.name_key(unpunctuated(description)).chars {
     if char is ('-' | '‐' | '‑') and follows_letter or char is '\u{ad}' { continue }
     if char != ' ' { kept.push_char(char) }
     follows_letter = unicode.is_letter(char)
