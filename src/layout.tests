@@ -62,3 +62,30 @@ test "what's in the margin" {
     """)
     == ["O101.21?|1|Horses|5%", "0101 30 00 00 10|1|Ass|5%", "prose", "|1|Mules:|"]
 }
+
+test "rates that are ranged right stay in their columns, though they miss their labels" {
+  expect rows("""
+    Code     Description   General       Special
+    0101.21  - Horses               5%          2%
+    0101.22  - Asses              Free
+    """)
+    == ["0101.21|1|Horses|5%|2%", "0101.22|1|Asses|Free|"]
+}
+
+test "a rate between two labels, with none in either column, may be in either" {
+  expect rows("""
+    Code     Description   General       Special
+    0101.21  - Horses               5%
+    """)
+    == ["0101.21|1|Horses|!|5%!"]
+}
+
+test "the last word of a justified line isn't taken for a unit" {
+  expect rows("""
+    Code     Description              Unit   Rate
+    0101     Horses   that  are  not
+             for racing:
+    0101.21  - Ponies                    kg    5%
+    """)
+    == ["0101|0|Horses that are not|", "|0|for racing:|", "0101.21|1|Ponies|5%"]
+}
