@@ -1,0 +1,100 @@
+// Prints made-up tables whose labels and text are aligned in different ways, and checks that no
+// text changes column without a flag. What's expected comes from the cells that were printed.
+import ./schedule { Schedule }
+
+type Alignment = left | centered | right
+
+table Duty | text: Str {
+  blank    | ""
+  figure   | "7"
+  percent  | "6.5%"
+  free     | "Free"
+  compound | "5% + 3 EUR/kg"
+}
+
+// A justified line may end in a word that stands by itself.
+table Wording | first_line: Str            | second_line: Str {
+  short       | "Ponies"                   | ""
+  wrapped     | "Horses that are kept"     | "for racing"
+  justified   | "Asses   that   are   not" | "for work"
+}
+
+type Width = Int where 15 <= it <= 26
+type Count = Int where 1 <= it <= 3
+type Units = no_units | before_rates | after_rates
+data Item { wording: Wording, duties: [Duty; 3], has_unit: Bool }
+
+data Page {
+  items: List<Item>,
+  rate_count: Count,
+  units: Units,
+  width: Width,
+  are_labels_centered: Bool,
+  text_alignment: Alignment,
+}
+
+const rate_names: List<Text> = ["General", "Special", "MFN"]
+
+fn set_row(code: Str, description: Str, cells: [Text], width: Int, alignment: Alignment) -> Text {
+  columns = cells.map(cell => match alignment {
+    :left => cell.pad_end(width)
+    :centered => (" ".repeat((width - cell.size) / 2) + cell).pad_end(width)
+    :right => cell.pad_start(width)
+  })
+
+  "{code.pad_end(9)}{description.pad_end(28)}{columns.join("  ")}\n"
+}
+
+fn with_unit(rates: [Text], unit: Str, units: Units) -> List<Text> {
+  var cells = copy rates
+  match units {
+    :no_units => {}
+    :before_rates => cells.insert(0, unit)
+    :after_rates => cells.push(unit)
+  }
+
+  cells
+}
+
+fn set_page(page: Page, items: [Item]) -> Text {
+  labels = with_unit(rate_names[..page.rate_count], "Unit", page.units)
+  label_alignment: Alignment = if page.are_labels_centered { :centered } else { :left }
+  var text =
+    set_row("Code", "Description", labels, page.width, label_alignment) + "0101     Live:\n"
+  for at, item in items {
+    rates = item.duties[..page.rate_count].map(duty => Text(duty.text))
+    cells = with_unit(rates, if item.has_unit { "kg" } else { "" }, page.units)
+    description = "- {item.wording.first_line}"
+    text.add(set_row("0101.{at + 1}1", description, cells, page.width, page.text_alignment))
+    if item.wording is not :short { text.add("           {item.wording.second_line}\n") }
+  }
+
+  text
+}
+
+test "each word is in its own column or flagged, however the columns are aligned" (page: Page) {
+  items = page.items.first_items(4)
+  schedule = Schedule.read(set_page(page, items))
+  expect schedule.meanings.size == items.size + 1
+  for at, meaning in schedule.meanings.values()[1..] {
+    item = items[at]
+    words = "{item.wording.first_line} {item.wording.second_line}".words().list().join(" ")
+    expect meaning.steps[1].text == words or meaning.flags.any(flag => flag.concern is :crowded)
+    for column, name in rate_names[..page.rate_count] {
+      printed = item.duties[column].text
+      match meaning.duties.first_where(duty => duty.column == name)?.rate {
+        some(:sure(rate)) => expect rate == printed
+        else => expect printed.is_empty() or not meaning.flags.is_empty()
+      }
+    }
+  }
+
+  // Where every cell is filled, there's only one way to read the columns.
+  is_plain = items.all(item => {
+    item.wording is not :justified
+      and item.has_unit
+      and not item.duties[..page.rate_count].has(:blank)
+  })
+
+  if is_plain and not items.is_empty() { expect schedule.flags == [] }
+}
