@@ -260,6 +260,7 @@ fn Draft.add_rates(edit self, row: Row, rate_names: [Text]) {
   have_columns_changed = @open_columns(rate_names)
   for at, cell in row.rates {
     edit column = @columns[at]
+    if cell.is_crowded { column.is_disturbed = true }
     if cell.text.is_empty() {
       column.has_empty_line = true
       continue
@@ -269,7 +270,7 @@ fn Draft.add_rates(edit self, row: Row, rate_names: [Text]) {
       column.starts_below_description = row.description.text.is_empty() and row.margin is :empty
     }
 
-    if cell.is_crowded or have_columns_changed { column.is_disturbed = true }
+    if have_columns_changed { column.is_disturbed = true }
     column.pieces.push(cell.text)
   }
 }

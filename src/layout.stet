@@ -1,6 +1,7 @@
 // Where a page's columns are, and what each line has in them.
 import unicode
 import ./code { Code, is_digit_group }
+import ./edges { Edge, find_edges }
 import ./header { Header, names_a_rate }
 import ./lines {
   Line, Span, cells_of, code_of, is_dash, slack, starts_with_dash, starts_with_minus, text_of,
@@ -26,7 +27,7 @@ pub data Row {
   rates: List<Cell>,
 }
 
-data Column { name: Text, left_edge: Int }
+data Column { name: Text, edge: Edge }
 
 pub type Layout {
   header: Header,
@@ -46,20 +47,9 @@ pub fn Layout.new(header: Header, lines: [Line]) -> Layout {
     text_starts: text_starts(header, lines),
   }
 
-  cells =
-    lines.filter(line => layout.margin(line).0 is not :prose).flat_map(line => cells_of(line.words))
-  for at, label in header.others {
-    // The description is much wider than its label, and its own indents mustn't pass for an edge.
-    leftmost = if at == 0 {
-      (header.description.end + label.start) / 2
-    } else {
-      header.others[at - 1].end
-    }
-
-    layout.columns.push(Column {
-      name: label.text,
-      left_edge: find_edge(cells, leftmost, label.start),
-    })
+  rows = lines.filter(line => layout.margin(line).0 is not :prose).map(line => cells_of(line.words))
+  for at, edge in find_edges(header, rows) {
+    layout.columns.push(Column { name: header.others[at].text, edge })
   }
 
   layout
@@ -68,22 +58,6 @@ pub fn Layout.new(header: Header, lines: [Line]) -> Layout {
 fn description_start_of(line: Line) -> Int? {
   if line.appears_to_open_entry() { line.words[line.digit_groups()].start } else { none }
 }
-
-// The best edge cuts the fewest cells. After that, it's where cells line up with the label, or
-// else with each other.
-fn find_edge(cells: [Span], leftmost: Int, label_start: Int) -> Int {
-  var candidates = Set.of([label_start])
-  for cell in cells {
-    if leftmost <= cell.start < label_start { candidates.add(cell.start) }
-  }
-
-  candidates.keys().min_by(edge => {
-    aligned = cells.count(cell => cell.start == edge)
-    (cells.count(cell => is_cut(cell, edge)), edge != label_start or aligned == 0, -aligned, -edge)
-  }) else panic("the label's start is a candidate")
-}
-
-fn is_cut(cell: Span, edge: Int) -> Bool { cell.start < edge < cell.end }
 
 pub fn Layout.rate_names(self) -> List<Text> {
   @columns.map(column => column.name).filter(name => names_a_rate(name))
@@ -120,14 +94,19 @@ pub fn Layout.read(self, line: Line) -> Row {
   // Each word goes to the column that it starts in. The description's is the first.
   var words = List.filled(@columns.size + 1, List<Span>())
   for word in rest {
-    words[@columns.count(column => column.left_edge <= word.start)].push(word)
+    words[@columns.count(column => column.edge.at <= word.start)].push(word)
   }
 
   var is_crowded = words.map(in_column => has_wide_gap(in_column))
   for at, column in @columns {
-    if cells.any(cell => is_cut(cell, column.left_edge)) {
-      is_crowded[at] = true
-      is_crowded[at + 1] = true
+    if not cells.any(cell => column.edge.leaves_in_doubt(cell)) { continue }
+    is_crowded[at] = true
+    is_crowded[at + 1] = true
+
+    // What may be a rate isn't left out as a unit.
+    if at > 0 and names_a_rate(column.name) != names_a_rate(@columns[at - 1].name) {
+      rate_at = if names_a_rate(column.name) { at + 1 } else { at }
+      if words[rate_at].is_empty() { words.swap(at, at + 1) }
     }
   }
 
@@ -194,7 +173,7 @@ fn Layout.is_number_beside_rate(self, line: Line) -> Bool {
   [number, rate, ..] = cells_of(line.words)[..] else return false
   first_column = @columns.first() else return false
   number.text.words().all(is_digit_group)
-    and @description_start <= number.start < first_column.left_edge <= rate.start
+    and @description_start <= number.start < first_column.edge.at <= rate.start
     and @text_starts.has(rate.start)
 }
 

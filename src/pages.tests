@@ -24,3 +24,12 @@ test "a number that ends a description at the top of a page isn't a code, in a n
     """
   expect summaries(text) == ["0101 21 00|1|Not of heading 0103|5%"]
 }
+
+test "a rate is withheld if what may be its end has gone to the next column" {
+  labels = "Code     Description   General            Special\n"
+  text = labels
+    + "0101     Horses          5% + 3 EUR/kg\n\u{c}"
+    + labels
+    + "                                   net\n"
+  expect summaries(text) == ["0101|0|Horses|?|?"]
+}
