@@ -33,3 +33,18 @@ test "a rate is withheld if what may be its end has gone to the next column" {
     + "                                   net\n"
   expect summaries(text) == ["0101|0|Horses|?|?"]
 }
+
+test "a code keeps all of its digits, whatever is in the margin below it" {
+  text = """
+    Code         Description             Rate
+    0106 00 00   Live animals (1)        2%
+
+    """
+  foot = each("\n(1) Only for:\n    — breeding\n", "\n      - EN -\n")
+  expect summaries(text + foot) == ["0106 00 00|0|Live animals (1)|2%"]
+}
+
+test "a code that's too long for its column keeps all of its digits" {
+  text = header + "0106 00 00 10 Live animals           2%"
+  expect summaries(text) == ["0106 00 00 10|0|Live animals|2%"]
+}
