@@ -48,3 +48,17 @@ test "a code that's too long for its column keeps all of its digits" {
   text = header + "0106 00 00 10 Live animals           2%"
   expect summaries(text) == ["0106 00 00 10|0|Live animals|2%"]
 }
+
+test "a code of any length is read whole, at any depth and above any footnote" {
+  code = ["0106", "11", "00", "10", "20"][..each(1..=5)].join(" ")
+  depth = each(0..=1)
+  width = each(9, 12, 15)
+  text = "Code".pad_end(width)
+    + "Description\n"
+    + "{code} ".pad_end(width)
+    + "- ".repeat(depth)
+    + "Animals\n\n(1) Only for:\n"
+    + " ".repeat(each(0..width - 2))
+    + each("racing", "— racing")
+  expect summaries(text)[0] == "{code}|{depth}|Animals|"
+}
