@@ -4,8 +4,8 @@ import ./code { Code, is_digit_group }
 import ./edges { Edge, find_edges }
 import ./header { Header, names_a_rate }
 import ./lines {
-  Line, Span, cells_of, code_of, is_dash, slack, starts_with_dash, starts_with_minus, text_of,
-  wide_gap,
+  Line, Span, cells_of, code_of, is_dash, slack, starts_with_capital, starts_with_dash,
+  starts_with_minus, text_of, wide_gap,
 }
 
 // What a line has to the left of the description.
@@ -38,11 +38,9 @@ pub type Layout {
 
 // A label may be centered or ranged right, so the edges come from the text below it.
 pub fn Layout.new(header: Header, lines: [Line]) -> Layout {
-  starts = lines.filter_map(description_start_of).filter(start => start >= header.code_end)
-  description_start = min(starts.min() else header.description.start, header.description.start)
   var layout = Layout {
     header,
-    description_start,
+    description_start: find_description_start(header, lines),
     columns: [],
     text_starts: text_starts(header, lines),
   }
@@ -53,6 +51,20 @@ pub fn Layout.new(header: Header, lines: [Line]) -> Layout {
   }
 
   layout
+}
+
+// A dash with no code, which is under the codes, belongs to a note and not to an entry.
+fn find_description_start(header: Header, lines: [Line]) -> Int {
+  codes_end = lines
+      .filter(line => line.apparent_code() is not none and line.words[0].start < header.code_end)
+      .map(line => line.words[line.digit_groups() - 1].end)
+      .max()
+    else header.code_end
+  starts = lines
+    .filter(line => line.digit_groups() > 0 or line.words.all(word => word.start >= codes_end))
+    .filter_map(description_start_of)
+    .filter(start => start >= header.code_end)
+  min(starts.min() else header.description.start, header.description.start)
 }
 
 fn description_start_of(line: Line) -> Int? {
@@ -69,9 +81,12 @@ fn Layout.margin(self, line: Line) -> (Margin, Size) {
   count = words.find_where(word => word.start >= @description_start - slack) else words.size
   if count == 0 { return (:empty, 0) }
 
-  // A long code may push its dashes to the right.
+  // A long code may push its description to the right.
   groups = line.digit_groups()
-  is_pushed = groups > count and words.get(groups) is some(next) and starts_with_dash(next.text)
+  is_pushed = groups > count
+    and words.get(groups) is some(next)
+    and (starts_with_dash(next.text)
+      or starts_with_capital(next.text) and cells_of(words[count - 1..groups]).size == 1)
   code_words = if is_pushed { groups } else { count }
   if code_of(words[..code_words]) is some(code) { return (:code(code), code_words) }
 
