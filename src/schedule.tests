@@ -89,3 +89,26 @@ test "Other than is just a name, even before a colon" {
   text = "0101     Animals:\n0101.10  - Racers\n         - Other than:\n0101.21  - - Asses"
   expect steps(text, "010121") == ["Animals", "Other than", "Asses"]
 }
+
+test "codes are flagged if their heading may be a wrapped line that starts with a dash" {
+  text = """
+    0101     Animals:
+             - Horses:
+    0101.21  - - Kept at a temperature of
+                 – 18 °C or below
+    0101.29  - - Other
+    """
+  expect meaning(text, "010121").flags != [] and meaning(text, "010129").flags != []
+}
+
+test "codes are flagged if their heading may have been taken for a wrapped minus sign" {
+  text = """
+    0101     Animals
+             -Horses
+    0101.21  --Racers
+             -2-year-old asses
+    0101.31  --For work
+    0101.32  --For meat
+    """
+  expect meaning(text, "010131").flags != [] and meaning(text, "010132").flags != []
+}
