@@ -132,12 +132,16 @@ fn wording_of(meaning: Meaning) -> List<List<Text>> {
 
 fn is_about_a_rate(flag: Flag) -> Bool { flag.concern is (:no_rate | :uncertain_rate(_, _)) }
 
-// The codes that read differently from how they were meant, with no flag to say so.
 fn silently_changed(sample: Sample) -> List<Text> {
-  meant = Schedule.read(print(Sample {}).text)
+  changed_with_no_flag(print(Sample {}).text, print(sample).text)
+}
+
+// The codes that read differently from how they were meant, with no flag to say so.
+fn changed_with_no_flag(as_meant: Str, as_printed: Str) -> List<Text> {
+  meant = Schedule.read(as_meant)
   expect meant.flags == [] and meant.meanings.size == 11
 
-  schedule = Schedule.read(print(sample).text)
+  schedule = Schedule.read(as_printed)
   if schedule.meanings.is_empty() { return [] }  // The command refuses such a file.
 
   meant.meanings.values()
@@ -163,6 +167,25 @@ test "each code that a misprint changes is flagged, however the chapters open" {
   damage = Damage { at: each(0..rows.size), misprint: each(Misprint.all) }
   opening = each(Opening.all)
   expect silently_changed(Sample { openings: [opening, opening], damages: [damage] }) == []
+}
+
+test "each code that a wrapped dash changes is flagged, whichever entry it's in" {
+  row = each(rows.filter(text => text.contains("- ")))
+  text_start = code_width + 2 * row.count("- ")
+  (start, words) = each(
+    (text_start, "18 °C or below"),
+    (text_start, "Shetlands"),
+    (code_width, "18 °C or below"),
+    (code_width, "not racing"),
+  )
+  text = print(Sample {}).text.replace(row, "{row}\n{" ".repeat(start)}~ {words}")
+  expect changed_with_no_flag(text, text.replace("~", each("-", "–", "−"))) == []
+}
+
+test "each code is flagged whose heading starts as a number below zero does" {
+  heading = each("- Horses:", "- Asses:")
+  text = print(Sample {}).text.replace(heading, each("- 2-year-olds:", "- 2-year-olds"))
+  expect changed_with_no_flag(text, text.replace("- 2", "-2")) == []
 }
 
 fn words_kept(entry: Entry) -> List<Text> {
