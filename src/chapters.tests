@@ -33,13 +33,14 @@ test "dashes that disagree with the codes are flagged" {
 }
 
 test "a dash at the start of a wrapped line is flagged on the entry that it may belong to" {
+  doubts: List<Concern> = [:taken_as_heading("not racing - ponies"), :nothing_under]
   expect concerns("""
     0101     Horses:
     0101.21  - Pure-bred
              - not racing - ponies
     0101.30  - Asses:
     """)
-    == [[], [:nothing_under], [:nothing_under], [:nothing_under]]
+    == [[], doubts, doubts, [:nothing_under]]
 }
 
 test "an Other that isn't the one last alternative is flagged" {

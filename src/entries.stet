@@ -2,8 +2,8 @@
 // whichever pages they are.
 import ./code { Code }
 import ./flags { Flag }
-import ./layout { Row }
-import ./lines { starts_in_lower_case, starts_with_capital }
+import ./layout { Indent, Row }
+import ./lines { slack, starts_in_lower_case, starts_with_capital, starts_with_minus }
 import ./rates { Printed, Rate, is_text_of }
 import ./wording
 
@@ -23,7 +23,12 @@ pub data Entry {
 }
 
 // An entry whose rates aren't settled yet.
-type Draft { entry: Entry, rate_names: List<Text> = [], columns: List<Printed> = [] }
+type Draft {
+  entry: Entry,
+  indent: Indent = Indent {},
+  rate_names: List<Text> = [],
+  columns: List<Printed> = [],
+}
   claim @rate_names.size == @columns.size
 
 type Reader {
@@ -35,8 +40,9 @@ type Reader {
   // The position of the first draft on this page, which may only repeat a heading.
   first_on_page: Size = 1,
 
-  // This is raised if the next entry has one dash, as the first under a heading would.
-  possible_heading: Flag? = none,
+  // Wrapped lines that may be headings, by the depth that the first entry under each would have.
+  // One is flagged if the next entry has that depth.
+  possible_headings: Map<Size, Flag> = Map(),
 
   // What was left out may be the next entry's heading, so that entry gets these flags too.
   flags_for_next: List<Flag> = [],
@@ -82,8 +88,8 @@ fn Reader.add(edit self, row: Row, rate_names: [Text]) {
   } else if @is_aside(row) {
     @leave_out(row)
   } else {
-    if @may_be_taken_for_wrapped(row) {
-      @possible_heading = Flag {
+    if @depth_as_heading(row) is some(depth) {
+      @possible_headings[depth + 1] = Flag {
         line: row.line.number,
         concern: :taken_as_wrapped(row.description.text),
       }
@@ -104,7 +110,7 @@ fn Reader.opens_entry(self, row: Row) -> Bool {
 }
 
 fn could_be_heading(row: Row) -> Bool {
-  starts_with_capital(row.description.text) and not row.is_indented
+  starts_with_capital(row.description.text) and row.indent.dashes <= slack
 }
 
 // A heading with no code and no dashes looks like wrapped text, unless nothing could be wrapping.
@@ -114,11 +120,26 @@ fn Reader.is_plain_heading(self, row: Row) -> Bool {
     and (not @has_entry() or row.description.text.ends_with(":") and @current().has_rate_text())
 }
 
-// Whether a row that's joined to the entry above may be a heading after all.
-fn Reader.may_be_taken_for_wrapped(self, row: Row) -> Bool {
+// If a row that's joined to the entry above may be a heading after all, this is its depth.
+fn Reader.depth_as_heading(self, row: Row) -> Size? {
   text = row.description.text
-  could_be_heading(row) and @current().entry.depth > 0
+  if starts_with_minus(text) and row.indent.dashes < slack { return 1 }
+  may_be_heading = could_be_heading(row) and @current().entry.depth > 0
     or starts_with_capital(text) and text.ends_with(":") and @current().has_rate_text()
+  if may_be_heading { 0 } else { none }
+}
+
+// Whether a row with no code, which opens an entry, may be the rest of the one above after all.
+fn Reader.may_be_wrapped(self, row: Row) -> Bool {
+  if row.depth == 0 { return not @is_plain_heading(row) }
+
+  // One that's deeper than the entry above is flagged later, if it has nothing under it.
+  (above, text) = (@current(), row.description.text)
+  if row.depth > above.entry.depth { return false }
+
+  is_under_words = row.indent.dashes >= max(above.indent.words, above.indent.dashes + slack)
+  starts_midway = starts_with_capital(above.entry.text) and not starts_with_capital(text)
+  is_under_words or starts_midway and not (text.ends_with(":") and above.has_rate_text())
 }
 
 // After a blank line, only text in lower case is plainly the rest of a description.
@@ -133,16 +154,17 @@ fn Reader.is_aside(self, row: Row) -> Bool {
 fn Reader.open(edit self, row: Row) {
   line = row.line.number
   var entry = Entry { line, depth: row.depth, flags: replace(edit @flags_for_next, []) }
-  if @possible_heading.take() is some(flag) and row.depth == 1 { @flag_both(edit entry, flag) }
+  possible_headings = replace(edit @possible_headings, Map())
+  if possible_headings.get(row.depth) is some(flag) { @flag_both(edit entry, flag) }
   match row.margin {
     :code(code) => entry.code = code
     :unreadable_code(text) => entry.flags.push(Flag { line, concern: :unreadable_code(text) })
-    :empty | :prose => if row.depth == 0 and not @is_plain_heading(row) {
+    :empty | :prose => if @may_be_wrapped(row) {
       @flag_both(edit entry, Flag { line, concern: :taken_as_heading(row.description.text) })
     }
   }
 
-  @drafts.push(Draft { entry })
+  @drafts.push(Draft { entry, indent: row.indent })
   @is_in_aside = false
 }
 

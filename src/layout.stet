@@ -18,12 +18,15 @@ pub type Margin =
 // `is_crowded` says that the text may not have been divided between the columns as was meant.
 pub data Cell { text: Text, is_crowded: Bool }
 
+// How far a line's dashes and its words are from the left edge of the descriptions.
+pub data Indent { dashes: Int = 0, words: Int = 0 }
+
 pub data Row {
   line: Line,
   margin: Margin,
   depth: Size,
   description: Cell,  // without its dashes
-  is_indented: Bool,
+  indent: Indent,
   rates: List<Cell>,
 }
 
@@ -138,9 +141,15 @@ pub fn Layout.read(self, line: Line) -> Row {
     margin,
     depth,
     description: Cell { text: description, is_crowded: is_crowded[0] },
-    is_indented: words[0].first() is some(first) and first.start > @description_start + slack,
+    indent: @indent_of(words[0]),
     rates,
   }
+}
+
+fn Layout.indent_of(self, description: [Span]) -> Indent {
+  first = description.first() else return Indent {}
+  word = description.first_where(each => not each.text.chars.all(is_dash)) else first
+  Indent { dashes: first.start - @description_start, words: word.start - @description_start }
 }
 
 fn has_wide_gap(words: [Span]) -> Bool {

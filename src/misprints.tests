@@ -184,8 +184,9 @@ test "each code that a wrapped dash changes is flagged, whichever entry it's in"
 
 test "each code is flagged whose heading starts as a number below zero does" {
   heading = each("- Horses:", "- Asses:")
-  text = print(Sample {}).text.replace(heading, each("- 2-year-olds:", "- 2-year-olds"))
-  expect changed_with_no_flag(text, text.replace("- 2", "-2")) == []
+  text = print(Sample {}).text
+  reworded = text.replace(heading, each("-2-year-olds:", "-2-year-olds"))
+  expect changed_with_no_flag(text, reworded) == []
 }
 
 fn words_kept(entry: Entry) -> List<Text> {
