@@ -183,3 +183,9 @@ test "a repeat's flags aren't lost for having no entry after it" {
   text = header + before_break + "\u{c}" + header + "O1O1.2l  - - Pure-bred (con.)"
   expect concerns(text).any(each => each.has(:unreadable_code("O1O1.2l")))
 }
+
+test "a title that's joined to the entry above it is flagged" {
+  title = each("", "\u{c}" + header) + "                     LIVE ANIMALS\n"
+  text = header + "0101     Horses                      5%\n" + title + "0102     Cattle"
+  expect concerns(text)[0] != []
+}
