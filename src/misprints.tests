@@ -48,6 +48,7 @@ table Gap     | text: Str {
   new_page    | "\u{c}{header}\n"
   titled_page | "\n                 7\n\u{c}          CUSTOMS TARIFF\n\n{header}\n"
   continued   | "\u{c}{header}\n             (continued)\n"
+  title       | "{" ".repeat(30)}LIVE ANIMALS\n"
   footnote    | "\n(1) Subject to a license.\n\u{c}"
 }
 
