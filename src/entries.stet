@@ -3,7 +3,7 @@
 import ./code { Code }
 import ./flags { Flag }
 import ./layout { Indent, Row }
-import ./lines { slack, starts_in_lower_case, starts_with_capital, starts_with_minus }
+import ./lines { slack, starts_in_lower_case, starts_with_capital, starts_with_minus, wide_gap }
 import ./rates { Printed, Rate, is_text_of }
 import ./wording
 
@@ -95,6 +95,7 @@ fn Reader.add(edit self, row: Row, rate_names: [Text]) {
       }
     }
 
+    if @has_entry() { @current().flag_if_title(row) }
     @current().add(row, rate_names)
   }
 
@@ -268,6 +269,14 @@ fn Draft.open_columns(edit self, rate_names: [Text]) -> Bool {
 }
 
 fn Draft.has_rate_text(self) -> Bool { @columns.any(column => not column.pieces.is_empty()) }
+
+// Wrapped text starts near the entry's first word, but a title is centered.
+fn Draft.flag_if_title(edit self, row: Row) {
+  text = row.description.text
+  if starts_with_capital(text) and row.indent.words - @indent.words >= wide_gap {
+    @entry.flags.push(Flag { line: row.line.number, concern: :may_be_title(text) })
+  }
+}
 
 fn Draft.add(edit self, row: Row, rate_names: [Text]) {
   wording.add_wrapped(edit @entry.text, row.description.text)

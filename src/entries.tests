@@ -187,5 +187,5 @@ test "a repeat's flags aren't lost for having no entry after it" {
 test "a title that's joined to the entry above it is flagged" {
   title = each("", "\u{c}" + header) + "                     LIVE ANIMALS\n"
   text = header + "0101     Horses                      5%\n" + title + "0102     Cattle"
-  expect concerns(text)[0] != []
+  expect concerns(text)[0] == [:may_be_title("LIVE ANIMALS")]
 }

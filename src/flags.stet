@@ -10,6 +10,7 @@ pub type Concern =
   | crowded
   | taken_as_heading(Text)
   | taken_as_wrapped(Text)
+  | may_be_title(Text)
   | continues_nothing
   | no_description
   | duplicate(code: Text, other_line: Int)
@@ -31,6 +32,7 @@ pub fn Flag.message(self) -> Text {
     :crowded => "the description may be mixed up with another column"
     :taken_as_heading(text) => "\"{text}\" is taken as a heading, but may be wrapped text"
     :taken_as_wrapped(text) => "\"{text}\" is taken as wrapped text, but may be a heading"
+    :may_be_title(text) => "\"{text}\" is taken as wrapped text, but may be a title"
     :continues_nothing => "this continues an entry that isn't above it, so some may be missing"
     :no_description => "the entry has no description"
     :duplicate(code, line) => "{code} is also on line {line}, and only the first is listed"

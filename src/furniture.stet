@@ -268,7 +268,8 @@ fn headings_above_codes(blocks: [Block]) -> Set<Int> {
           dash_start = if starts_with_dash(word.text) { word.start } else { none }
         }
       } else if dash_start is some(edge) {
-        if start < edge - slack or not text.ends_with(":") and (is_parted or is_in_capitals(text)) {
+        is_title = is_in_capitals(text) and start <= edge + slack
+        if start < edge - slack or not text.ends_with(":") and (is_parted or is_title) {
           dash_start = none
         } else if start <= edge + slack and (starts_with_capital(text) or starts_with_dash(text)) {
           headings.add(line.number)

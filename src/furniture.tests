@@ -224,3 +224,15 @@ test "a footnote is dropped from a page that has only wrapped text" {
   expect summaries(text) == both_entries
   expect flagged_lines(text) == []
 }
+
+test "a chapter's first heading is kept if a centered title is between it and its code" {
+  text = """
+    0101     Horses                      5%
+
+                   CHAPTER 2
+             Meat:
+                        BOVINE
+    0201.10  - Beef                      6%
+    """
+  expect summaries(text)[1] == "|0|Meat: BOVINE|" and flagged_lines(text) == [5]
+}

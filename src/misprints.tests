@@ -211,13 +211,14 @@ fn lost_rows(sample: Sample) -> List<Text> {
   if schedule.meanings.is_empty() { return [] }  // The command refuses such a file.
 
   entries = read_entries(read_tables(text))
+  is_title = text.lines().map(line => "{line}\n" == Gap.title.text)
   left_out = schedule.flags.filter(flag => flag.concern is :left_out(_))
   printed.filter_map((number, row) => {
     entry = entries.last_where(each => each.line <= number)
     kept = if entry is some(found) { words_kept(found) } else { List<Text>() }
     is_flagged = left_out.any(flag => {
       (entry?.line else 0) < flag.line <= number
-        and every line in flag.line + 1..=number { printed.has(line) }
+        and every line in flag.line + 1..=number { printed.has(line) or is_title[line - 1] }
     })
 
     is_kept = row.text.words().all(word => word == "-" or kept.has(word))
