@@ -189,3 +189,11 @@ test "a title that's joined to the entry above it is flagged" {
   text = header + "0101     Horses                      5%\n" + title + "0102     Cattle"
   expect concerns(text)[0] == [:may_be_title("LIVE ANIMALS")]
 }
+
+test "a repeated heading may be marked without parentheses" {
+  text = header + before_break + "\u{c}" + header + """
+             - Horses—Continued:
+                 animals                 3 EUR
+    """
+  expect summaries(text)[1..] == ["|1|Horses:|", "0101.21|2|Pure-bred animals|5% + 3 EUR"]
+}
