@@ -197,3 +197,18 @@ test "a repeated heading may be marked without parentheses" {
     """
   expect summaries(text)[1..] == ["|1|Horses:|", "0101.21|2|Pure-bred animals|5% + 3 EUR"]
 }
+
+test "a repeat changes nothing, however its mark is worded and set off" {
+  word = each("continued", "Continued", "CONTINUED", "con.", "Cont’d.", "contd", "concluded")
+  mark = each(" (@)", " [@]", "—@", " - @", ", @", " @", ": @").replace("@", word) + each("", ":")
+  repeat = each("0101     Live horses, asses and\n         mules", "         - Horses")
+  rest = "             animals                 3 EUR\n0101.29  - - Other                   Free"
+  text = header + before_break + "\u{c}" + header + "{repeat}{mark}\n" + rest
+  expect summaries(text) == summaries(header + before_break + rest)
+  expect concerns(text).all(each => each.is_empty())
+}
+
+test "a description keeps such a word if it repeats nothing" {
+  text = header + "0101     Steel, cont.\n         cast, for continued\n         use"
+  expect summaries(text) == ["0101|0|Steel, cont. cast, for continued use|"]
+}
