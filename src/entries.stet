@@ -192,13 +192,13 @@ fn Reader.leave_out(edit self, row: Row) {
 fn Reader.drop_repeated_heading(edit self) {
   if not @has_entry() { return }
   at = @drafts.size - 1
-  unmarked = wording.without_continued_mark(@drafts[at].entry.text)
+  unmarked = @without_mark(at)
   is_marked = unmarked is not none
   if unmarked is some(text) { @drafts[at].entry.text = text }
   if at < @first_on_page { return }
   if not is_marked and (at != @first_on_page or @drafts[at].has_rate_text()) { return }
 
-  original = @find_original(at, is_marked) else {
+  original = @find_original(at, @drafts[at].entry, is_marked) else {
     if is_marked {
       edit entry = @drafts[at].entry
       entry.flags.push(Flag { line: entry.line, concern: :continues_nothing })
@@ -212,14 +212,24 @@ fn Reader.drop_repeated_heading(edit self) {
   @current().take_rest_from(repeat, is_same_entry: original == at - 1)
 }
 
-// The entry, among those that are still open, that the draft at this position repeats.
-fn Reader.find_original(self, at: Size, is_marked: Bool) -> Size? {
+// A draft's text without its "(continued)". With no parentheses, that word is a mark only if the
+// rest repeats an entry.
+fn Reader.without_mark(self, at: Size) -> Text? {
+  entry = @drafts[at].entry
+  if wording.without_continued_mark(entry.text) is some(text) { return text }
+  if at < @first_on_page { return none }
+  bare = Entry { ..entry, text: try wording.before_continued_word(entry.text) }
+  if @find_original(at, bare, true) is none { none } else { bare.text }
+}
+
+// The entry, among those that are still open, that a draft at this position repeats.
+fn Reader.find_original(self, at: Size, later: Entry, is_marked: Bool) -> Size? {
   var depth = Int.max_value()
   for earlier in reverse 1..at {
     entry = @drafts[earlier].entry
     if entry.depth >= depth { continue }
 
-    if repeats(@drafts[at].entry, entry, is_marked) { return earlier }
+    if repeats(later, entry, is_marked) { return earlier }
     if entry.depth == 0 { break }
     depth = entry.depth
   }

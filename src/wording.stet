@@ -66,16 +66,27 @@ pub fn without_closing_mark(description: Str) -> Str {
   if is_abbreviation { bare } else { sentence }
 }
 
-const continued_marks: List<Text> = [
-  "continued", "cont.", "cont", "con.", "contd.", "contd", "cont'd", "cont’d",
-]
+fn says_continued(word: Str) -> Bool {
+  word.lower_ascii().trim_suffix(".") is ("continued" | "cont" | "con" | "contd" | "cont'd"
+    | "cont’d" | "concluded")
+}
 
 // The description without its "(continued)", or none if it has no such mark.
 pub fn without_continued_mark(description: Str) -> Text? {
   (before, rest) = description.cut_last('(')
   (mark, after) = (try rest).cut(')')
-  if not continued_marks.has(mark.lower_ascii()) { return none }
+  if not says_continued(mark) { return none }
   "{before.trim()}{try after}".trim()
+}
+
+// The words before a last one such as "Continued", however that's set off. It may be no mark at
+// all, as in "for continued".
+pub fn before_continued_word(description: Str) -> Str? {
+  (before, word) = unicode.split_suffix_where(
+    description.trim_end_chars(ascii_set(" :.]")),
+    char => unicode.is_letter(char) or char is ('\'' | '’'),
+  )
+  if says_continued(word) { unpunctuated(before.trim_suffix("[")) } else { none }
 }
 
 // What's left of a description when case, spacing, hyphens and closing punctuation are set aside.
