@@ -42,3 +42,9 @@ test "the end of an earlier rate, beside a heading, doesn't spoil the first rate
 test "a disturbed rate is withheld" {
   expect settle([Printed { pieces: ["5%"], is_disturbed: true }]) == [:uncertain("5%", :disturbed)]
 }
+
+test "the end of a rate isn't given to the next entry, where it can't be a rate by itself" {
+  (first, second) = each(("35 €/1", "000 p/st"), ("25% or 200", "Yen/kg"), ("10% or US$", "3/kg"))
+  expect settle([beside([first]), beside([second])])
+    == [:uncertain(first, :runs_below), :uncertain(second, :began_above)]
+}
