@@ -19,13 +19,29 @@ const whole_rates: List<Text> = [
   "The greater of 5% or $2/kg",
 ]
 
-test "a whole rate is seen to be whole, and a break anywhere in it is seen to be a break" {
-  for rate in whole_rates {
-    expect not continues_a_rate(rate) and not is_unfinished(rate)
+fn check_every_break(rate: Str) {
+  expect not continues_a_rate(rate) and not is_unfinished(rate)
 
-    words = rate.words().list()
-    for at in 1..words.size {
-      expect is_unfinished(words[..at].join(" ")) or continues_a_rate(words[at..].join(" "))
-    }
+  words = rate.words().list()
+  for at in 1..words.size {
+    expect is_unfinished(words[..at].join(" ")) or continues_a_rate(words[at..].join(" "))
   }
+}
+
+test "a whole rate is seen to be whole, and a break anywhere in it is seen to be a break" {
+  for rate in whole_rates { check_every_break(rate) }
+}
+
+test "so is a compound rate, whatever its joining words, currency and unit" {
+  joint = each("+", "or", "less", "minus", "at least", "but not exceeding", "but not over", "MIN")
+  amount = each("3 EUR", "200 Yen", "3 KES", "US$ 3", "NZ$3", "KES 50", "Rs. 25")
+  unit = each("/kg", "/100 kg", "/1 000 p/st", " per kg", " per 1 000 items")
+  if joint == "+" and amount == "KES 50" { return }  // "5% + KES" reads as "5% + VAT" does.
+  check_every_break("5% {joint} {amount}{unit}")
+}
+
+test "a whole rate may end in a word or a bare figure" {
+  rate =
+    each("9 + EA", "5% + VAT", "5% or 3¢, whichever is less", "0.5 € MAX 4.6", "14¢/1000", "N/A")
+  check_every_break(rate)
 }
