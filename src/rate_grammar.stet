@@ -9,6 +9,11 @@ const connectors: List<Text> = [
   "of", "on", "the", "to", "for", "from", "in", "with", "is", "whichever", "ad", "until",
 ]
 
+// An amount comes after these.
+const joining_words: List<Text> = [
+  "or", "plus", "less", "minus", "min", "max", "least", "exceeding", "over", "than",
+]
+
 // These start a rate even in lower case.
 const opening_words: List<Text> = [
   "free", "nil", "zero", "none", "exempt", "prohibited", "suspended", "see", "n/a",
@@ -42,6 +47,10 @@ pub fn continues_a_rate(text: Str) -> Bool {
     or starts_in_lower_case(first)
     or is_one_of(first, connectors)
     or is_one_of(stem, units)
+    or per_unit is not none
+      and stem.chars.all(unicode.is_letter)
+      and not is_one_of(stem, opening_words)
+    or first.starts_with("000")  // as in "€/1 000 p/st"
     or text.cut('(').0.has(')')
 }
 
@@ -50,11 +59,18 @@ pub fn is_unfinished(text: Str) -> Bool {
   words = text.words().list()
   last = words.last() else return false
   before_last = words.get(words.size - 2) else ""
+  is_currency = is_one_of(last, currencies) or last.ends_with("$") and not has_digit(last)
+  is_currency_code = last.size == 3 and last.bytes.all(byte => byte is 'A'..='Z') and last != "NIL"
+
+  // "5% or KES" and "5% or 200" lack half of an amount, but "2 € MAX 4.6" ends in a percentage.
+  is_half_an_amount = is_currency_code or is_number(last) and text.has('%')
   last.bytes[last.size - 1] is '+' | '/' | ',' | ';'
     or last.ends_with("/100")
     or text.count("(") > text.count(")")
     or is_one_of(last, connectors)
-    or is_one_of(last, currencies) and not is_number(before_last)
+    or is_one_of(last, joining_words) and before_last is not ("is" | "the" | "or" | "and")
+    or is_currency and not is_number(before_last)
+    or is_half_an_amount and is_one_of(before_last, joining_words)
     or is_number(last) and (before_last.ends_with("/") or is_one_of(before_last, ["+", "per"]))
 }
 

@@ -41,7 +41,15 @@ test "so is a compound rate, whatever its joining words, currency and unit" {
 }
 
 test "a whole rate may end in a word or a bare figure" {
-  rate =
-    each("9 + EA", "5% + VAT", "5% or 3¢, whichever is less", "0.5 € MAX 4.6", "14¢/1000", "N/A")
+  rate = each(
+    "9 + EA",
+    "5% or NIL",
+    "5% on 3 kg or less",
+    "5% + VAT",
+    "5% or 3¢, whichever is less",
+    "0.5 € MAX 4.6",
+    "14¢/1000",
+    "N/A",
+  )
   check_every_break(rate)
 }
