@@ -62,3 +62,13 @@ test "a code of any length is read whole, at any depth and above any footnote" {
     + each("racing", "— racing")
   expect summaries(text)[0] == "{code}|{depth}|Animals|"
 }
+
+test "a wrapped line isn't a header for having a label's words" {
+  text = header + """
+    0101     Horses, not in another      $1 per
+             heading                     article
+    0102     Cattle                      2%
+    """
+  expect summaries(text)
+    == ["0101|0|Horses, not in another heading|$1 per article", "0102|0|Cattle|2%"]
+}
