@@ -33,3 +33,10 @@ test "a missing header is guessed from the rows" {
   expect columns(Header.guess(printed("0101  Live horses"))) == []
   expect Header.guess(printed("Live horses")) is none
 }
+
+test "a header names its description, or gives it a capital" {
+  (code, description) = (each(code_labels), each(description_labels))
+  is_header = Header.read(Line.read(1, "{code}   {description}")) is not none
+  expect is_header == (description == "description")
+  expect Header.read(Line.read(1, "{code}   {description.upper_ascii()}")) is not none
+}
