@@ -30,6 +30,12 @@ fn is_label(cell: Span, words: [Text]) -> Bool {
     and mentions(cell.text, words)
 }
 
+// In lower case, "article" or "goods" is more likely the end of a description or a rate.
+fn is_description_label(cell: Span) -> Bool {
+  is_label(cell, if starts_with_capital(cell.text) { description_labels } else { ["description"] })
+    and not mentions(cell.text, ["code"])
+}
+
 // Whether the text is one word from the label of a code or a description.
 pub fn is_left_label_word(text: Str) -> Bool {
   not text.has(' ') and (mentions(text, code_labels) or mentions(text, description_labels))
@@ -43,9 +49,7 @@ pub fn names_a_rate(label: Str) -> Bool {
 pub fn Header.read(line: Line, below: [Line] = [], above: [Line] = []) -> Header? {
   cells = cells_of(line.words)
   if not is_label(try cells.first(), code_labels) { return none }
-  at = 1 + try cells[1..].find_where(
-    cell => is_label(cell, description_labels) and not mentions(cell.text, ["code"])
-  )
+  at = 1 + try cells[1..].find_where(is_description_label)
 
   // This works upward, so that a label which spans several columns goes before each of theirs.
   var columns = List<Column>()
