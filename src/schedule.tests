@@ -112,3 +112,18 @@ test "codes are flagged if their heading may have been taken for a wrapped minus
     """
   expect meaning(text, "010131").flags != [] and meaning(text, "010132").flags != []
 }
+
+test "codes aren't put under another chapter's heading with no flag, when theirs is lost" {
+  text = """
+    Code     Description   Rate
+             Animals:
+    0101.21  - Racers      4%
+
+                CHAPTER 2
+
+             Meat
+
+    0201.10  - Beef        5%
+    """
+  expect steps(text, "020110") == ["Meat", "Beef"] or meaning(text, "020110").flags != []
+}
