@@ -1,3 +1,4 @@
+import ./code { Code }
 import ./entries { read_entries }
 import ./pages { read_tables }
 
@@ -80,4 +81,23 @@ test "a heading that's printed twice in a row is flagged" {
     0101.22  - - Racing
     """)
     == [[], [:twin_heading(4)], [], [:twin_heading(4)], []]
+}
+
+data Printed { depth: u8, is_numbered: Bool, is_in_next_chapter: Bool }
+
+test "a code is flagged if it shares a parent with another chapter's" (printed: List<Printed>) {
+  var entries = List<Entry>(), number = 1
+  for at, row in printed.first_items(40) {
+    if row.is_in_next_chapter { number += 1 }
+    code = if row.is_numbered { Code.read("{number.zero_pad(2)}{at.zero_pad(2)}") } else { none }
+    entries.push(Entry { line: at, code, depth: row.depth % 3, text: "Kind {at}" })
+  }
+
+  for chapter in read_chapters(entries) {
+    numbered = chapter.entries.filter(entry => entry.code is not none)
+    for entry in numbered {
+      expect entry.code?.chapter() == numbered[0].code?.chapter()
+        or entry.flags.any(flag => flag.concern is :numbered_outside(_))
+    }
+  }
 }
