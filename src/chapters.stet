@@ -214,6 +214,8 @@ fn Chapter.number_concerns(self, at: Size, earlier: Map<List<u8>, Size>) -> List
   if ancestors.filter_map(ancestor => @entries[ancestor].code).first() is some(heading)
       and not heading.covers(code) {
     concerns.push(:numbered_outside(heading.printed))
+  } else if chapter_number(@entries) is some(number) and number != code.chapter() {
+    concerns.push(:numbered_outside("chapter {number.utf8_lossy()}"))
   }
 
   for size in 1..code.digits.size {
