@@ -52,3 +52,9 @@ test "wrapped text isn't taken for a head that has the same words" {
 test "a date that may be wrapped text is flagged" {
   expect flagged_lines(rice + "\u{c}             31.12.2026" + each("", " or later")).has(3)
 }
+
+test "a running head that starts with a year isn't a code" {
+  top = "2027    Customs Tariff\n\n" + header
+  text = top + "0101     Horses:\n\u{c}" + top + "0101.21  - Racers                    5%\n"
+  expect summaries(text) == ["0101|0|Horses:|", "0101.21|1|Racers|5%"]
+}
