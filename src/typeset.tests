@@ -76,12 +76,13 @@ table PageBreak | text: Str                       | has_form_feed: Bool {
 }
 
 // It's printed above every header. A | starts a new line.
-table Title | text: Str {
-  untitled  | ""
-  capitals  | "CUSTOMS TARIFF"
-  with_year | "Customs Tariff 2027"
-  dashed    | "- CUSTOMS TARIFF -"
-  two_lines | "Schedule of Duties|of the Republic:"
+table Title  | text: Str {
+  untitled   | ""
+  capitals   | "CUSTOMS TARIFF"
+  with_year  | "Customs Tariff 2027"
+  year_first | "2027    Customs Tariff"
+  dashed     | "- CUSTOMS TARIFF -"
+  two_lines  | "Schedule of Duties|of the Republic:"
 }
 
 // It's printed before every heading.
