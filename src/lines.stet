@@ -1,6 +1,7 @@
 // Printed lines, as words at known columns.
 import unicode
 import ./code { Code, is_digit_group }
+import ./rate_grammar { has_rate_cell }
 
 // Some text, and the columns that it takes up.
 pub data Span { start: Int, end: Int, text: Text }
@@ -120,8 +121,16 @@ pub fn Line.apparent_code(self) -> Code? {
   groups = @digit_groups()
   code = try code_of(@words[..groups])
   next = try @words.get(groups)
-  if starts_with_dash(next.text) or next.start - @words[groups - 1].end > 1 { return code }
-  if starts_with_capital(next.text) and not is_year(code.printed) { code } else { none }
+  if starts_with_dash(next.text) { return code }
+
+  is_apart = next.start - @words[groups - 1].end > 1
+  is_code = if is_year(code.printed) {
+    is_apart and (@text().ends_with(":") or has_rate_cell(self))
+  } else {
+    is_apart or starts_with_capital(next.text)
+  }
+
+  if is_code { code } else { none }
 }
 
 // Chapters 19 and 20 have only a few headings each, so most years aren't codes.

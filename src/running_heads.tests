@@ -58,3 +58,12 @@ test "a running head that starts with a year isn't a code" {
   text = top + "0101     Horses:\n\u{c}" + top + "0101.21  - Racers                    5%\n"
   expect summaries(text) == ["0101|0|Horses:|", "0101.21|1|Racers|5%"]
 }
+
+test "a row stays a code, even if it's numbered like a year" {
+  row = each(
+    "2010         Olives                      5%",
+    "2010         Olives:",
+    "2010         Olives",
+  )
+  expect summaries(rice + row + "\n" + header)[1].starts_with("2010|0|Olives")
+}
