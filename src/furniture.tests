@@ -236,3 +236,14 @@ test "a chapter's first heading is kept if a centered title is between it and it
     """
   expect summaries(text)[1] == "|0|Meat: BOVINE|" and flagged_lines(text) == [5]
 }
+
+test "the end of an entry isn't dropped for coming between a title and a header" {
+  text = header + """
+    0101     Horses, except those        5%
+    \u{c}                      LIVE ANIMALS
+
+             for circuses                + 3 EUR
+
+    """
+  expect flagged_lines(text + header).has(5)
+}
