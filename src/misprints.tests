@@ -254,3 +254,11 @@ test "no code gets a neighbor's rate, however much is misprinted" (sample: Sampl
     }
   }
 }
+
+test "a row isn't lost between an unknown title and a header" {
+  row = each(rows)
+  title = "\u{c}" + Gap.title.text + each("", "\n")
+  text = print(Sample {}).text
+  moved = text.replace("{row}\n", "{title}{row}\n{each(Gap.header, :new_page).text}")
+  expect changed_with_no_flag(text, moved) == []
+}
