@@ -294,8 +294,10 @@ fn erase_above_headers(edit blocks: List<Block>) {
       blocks[index].lines.clear()
     } else if is_above_header and not lines.any(line => line.may_open_entry()) {
       titles = first_title(blocks[..index], blocks[index]) else lines.size
+      resumed = resumed_after_titles(blocks[..index], lines[titles..])
       edit block = blocks[index]
       block.lines.truncate(titles)
+      if resumed is some(line) { block.lines.push(line) }
       block.strays.extend(block.lines.map(line => line.number))
     }
   }
@@ -305,13 +307,25 @@ fn erase_above_headers(edit blocks: List<Block>) {
 fn first_title(before: [Block], block: Block) -> Size? {
   for at, line in block.lines {
     if line.is_blank() or not block.has_space_above(at) { continue }
-    is_title_like = running_text(line) is not none or page_number(line) is not none
-    if is_title_like and not has_rate_cell(line) and not may_resume_entry(before, line) {
-      return at
-    }
+    if reads_as_title(line) and not may_resume_entry(before, line) { return at }
   }
 
   none
+}
+
+// The line where an entry from the blocks before may go on, with only titles above it.
+fn resumed_after_titles(before: [Block], lines: [Line]) -> Line? {
+  for line in lines {
+    if line.is_blank() or reads_as_title(line) and is_in_capitals(line.text()) { continue }
+    if may_resume_entry(before, line) { return line }
+    if not reads_as_title(line) { break }
+  }
+
+  none
+}
+
+fn reads_as_title(line: Line) -> Bool {
+  (running_text(line) is not none or page_number(line) is not none) and not has_rate_cell(line)
 }
 
 // Whether a line starts under the dashes, the first word or a rate of these blocks' last entry.

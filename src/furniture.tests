@@ -161,7 +161,9 @@ test "what a page has above its header is flagged if it may end an entry, and dr
     ("         Shetland breed\n", "2 3"),
     ("   Shetland breed                    Free\n", "2 3"),
     ("         of the\n\n         Shetland breed\n", "2 3 5"),
-    ("                  SECTION II\n\n         Vegetables\n", ""),
+    ("                  SECTION II\n\n         Vegetables\n", "2 5"),
+    ("                  SECTION II\n\n                  Vegetables\n", ""),
+    ("                  SECTION II\n\n         VEGETABLES\n", ""),
   )
   text = header + "0101     Ponies                      5%\n\u{c}" + top + header
   expect flagged_lines(text).map(line => "{line}").join(" ") == flagged
@@ -245,5 +247,6 @@ test "the end of an entry isn't dropped for coming between a title and a header"
              for circuses                + 3 EUR
 
     """
-  expect flagged_lines(text + header).has(5)
+  expect flagged_lines(text.replace("for circuses", each("for circuses", " ".repeat(12))) + header)
+    .has(5)
 }
