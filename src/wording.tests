@@ -9,6 +9,7 @@ test "wrapped lines are joined" {
   (first, second, joined) = each(
     ("Live", "horses", "Live horses"),
     ("Pure-", "bred", "Pure-bred"),
+    ("Pure\u{2010}", "bred", "Pure\u{2010}bred"),
     ("Ani\u{ad}", "mals", "Animals"),
     ("Heat-", "or sound-proof", "Heat- or sound-proof"),
     ("", "Asses", "Asses"),
