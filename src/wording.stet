@@ -51,10 +51,13 @@ pub fn add_wrapped(edit description: Text, line: Str) {
 }
 
 fn is_split_word(before: Str, after: Str) -> Bool {
-  before.ends_with("-")
-    and not before.ends_with(" -")
+  before.chars.last() is some(last)
+    and is_hyphen(last)
+    and not before.ends_with(" {last}")
     and after.cut(' ').0 is not ("and" | "or")  // as in "heat- or sound-insulating"
 }
+
+fn is_hyphen(char: Char) -> Bool { char is '-' | '‐' | '‑' }
 
 // Drops the colon or full stop that ends a printed entry, but not the dot of "n.e.s." or "etc."
 pub fn without_closing_mark(description: Str) -> Str {
@@ -94,7 +97,7 @@ pub fn before_continued_word(description: Str) -> Str? {
 pub fn key(description: Str) -> Text {
   var kept = "", follows_letter = false
   for char in unicode.name_key(unpunctuated(description)).chars {
-    if char is ('-' | '‐' | '‑') and follows_letter or char is '\u{ad}' { continue }
+    if is_hyphen(char) and follows_letter or char is '\u{ad}' { continue }
     if char != ' ' { kept.push_char(char) }
     follows_letter = unicode.is_letter(char)
   }
