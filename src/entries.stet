@@ -218,8 +218,8 @@ fn Reader.without_mark(self, at: Size) -> Text? {
   entry = @drafts[at].entry
   if wording.without_continued_mark(entry.text) is some(text) { return text }
   if at < @first_on_page { return none }
-  bare = Entry { ..entry, text: try wording.before_continued_word(entry.text) }
-  if @find_original(at, bare, true) is none { none } else { bare.text }
+  text = try wording.before_continued_word(entry.text)
+  if @find_original(at, Entry { ..entry, text }, true) is none { none } else { text }
 }
 
 // The entry, among those that are still open, that a draft at this position repeats.

@@ -51,9 +51,9 @@ pub fn add_wrapped(edit description: Text, line: Str) {
 }
 
 fn is_split_word(before: Str, after: Str) -> Bool {
-  before.chars.last() is some(last)
-    and is_hyphen(last)
-    and not before.ends_with(" {last}")
+  (stem, hyphens) = unicode.split_suffix_where(before, is_hyphen)
+  not hyphens.is_empty()
+    and not stem.ends_with(" ")
     and after.cut(' ').0 is not ("and" | "or")  // as in "heat- or sound-insulating"
 }
 
