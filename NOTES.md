@@ -6,6 +6,14 @@
 - **Should a footnote with no mark be flagged?** Words such as "Chapter 95", in the margin after a
   blank line at the foot of a page, may be a note or wrapped text that slipped. Rule 8 says to flag
   them, but then every "Source: …" would withhold a rate. So they're dropped as a footnote.
+- **Should a footnote's number count as a change?** "Toys (1)" and "Toys (2)" are reported as
+  reworded, since the note may be another one. But where notes are numbered by the page, paging
+  alone causes that, against rule 6. The alternative is to compare without footnote marks.
+- **Is a line under the first header a label, if it isn't printed again?** In an excerpt that starts
+  in the middle of an entry, "per head" may be the end of a rate. It's taken into the column's name,
+  since a first header may be fuller than the rest. The alternative is to leave it out with a flag.
+- **Should a table with no header be flagged, if it seems to have several rates?** Its columns are
+  guessed, and with blank cells "Rate 1" may not be the same column in every row. It isn't flagged.
 
 ## Rules that must always hold
 1. A code's description has every heading above it, numbered or not, and no other.
@@ -22,11 +30,13 @@
 9. Each rate is shown under its own column's whole name.
 
 ## Other rules
-- Other doesn't exclude a named alternative that's printed after it. That Other is flagged.
+- Other doesn't exclude a named alternative that's printed after it. A bare Other is then flagged.
 - "Other cuts with bone in" is an entry called Other, and also a named alternative that a later
-  Other excludes. "Other than …" is just a name.
+  Other excludes. "Other than …" is just a name. Closing punctuation and footnote marks, as in
+  "Other:" or "Other (a)", make no difference.
 - The input is UTF-8 text that keeps the printed columns, and not a PDF or a scan.
 - A heading with no dashes has its chapter, the first two digits of its code, as its parent.
+  A code with dashes is flagged if they put it in another chapter.
 - Headings that have codes are listed too, and need no rate. A rate beside one that has entries
   under it is uncertain.
 - Codes with the same digits are the same code. Of two, the first is listed and both are flagged.
@@ -34,12 +44,21 @@
   "ex 0101" or a statistical suffix alone, is taken as unnumbered and flagged.
 - A line that starts with such a code, after "ex" or with a letter like O or l for a digit, is never
   dropped with titles, notes or labels. Nor is a code that's alone on its line, unless it may be a
-  year or a page's number.
+  year or a page's number. A line that starts with a year may be a title, unless it has dashes, a
+  closing colon or a rate.
 - A rate starts beside a line of its own description. Text is never moved to another entry, even
   when it's clear where it belongs. It's uncertain if its entry began under other columns' names.
 - A column's name is its whole label from top to bottom, with the lines straight above the one that
   says Description. A title isn't a label. Where a header comes again, those lines are part of no
   entry, and wrapped text above them still belongs to its own.
+- Text that lies between two labels, and fits either column, is flagged.
+- A line with dashes and no code is a heading. It's flagged as perhaps wrapped text if it stands
+  under the words of an entry that's at least as deep, or lacks the capital that that entry has.
+- A line such as "-2-year-olds" is wrapped text. It's flagged if it could head the next entry.
+- Wrapped text that starts with a capital, five or more columns right of its entry's first word, is
+  flagged as a possible title.
+- A repeated heading may be marked "continued", "con." or "concluded", with or without parentheses.
+- Two or more dots, or an ellipsis, are a leader and count as space.
 - If the table starts before its first header, a line under that header is a label only if another
   header has it too. Otherwise it may be wrapped text, and is left out with a flag.
 - Columns of units, quantities, notes or remarks are left out. Any other right of the description
@@ -63,7 +82,7 @@
   A line with its words is wrapped text if it lines up with its entry and isn't where the title was.
 - Text between the top of a page and its header is left out with a flag if it has a rate, reads as
   wrapped text or lines up with the entry before. From the first paragraph that doesn't, it's
-  titles.
+  titles, but a line among them that lines up with that entry is flagged unless it's in capitals.
 - A line in capitals with no code, which starts with a Roman numeral and a full stop, is a
   sub-chapter's title. So are the lines in capitals straight under it, with no code or leading dash.
   It's dropped with no flag, and headings keep their chapter as their parent.
