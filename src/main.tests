@@ -105,6 +105,84 @@ test "compare lists a flag even where it sees no change" with scenarios {
   })
 }
 
+fn check_compare(earlier: Str, later: Str, expected: CommandResult) {
+  with_tool(() => {
+    write_file("old", earlier)
+    write_file("new", later)
+    expect run_command("compare old new") == expected
+  })
+}
+
+test "a renumbered footnote mark is no change, and is shown as printed" with scenarios {
+  earlier = """
+    Code         Description                                      Rate of duty
+    6101         Overcoats (9):
+    6101 20      - Of cotton (2):
+    6101 20 10   - - Anoraks (2) (3)                              12%
+    6101 20 90   - - Other (4)                                    12%
+    6101 90 00   - Other                                          12%
+    """
+  later = """
+    Code         Description                                      Rate of duty
+    6101         Overcoats (10):
+    6101 20      - Of cotton (1):
+    6101 20 10   - - Anoraks (1)(2)                               12%
+    6101 20 90   - - Other (1)                                    12%
+    6101 30 00   - Of wool                                        12%
+    6101 90 00   - Other                                          12%
+    """
+  expected = """
+    6101 30 00  added
+      now: Overcoats (10) > Of wool
+
+    6101 90 00  MEANING CHANGED, though its own words didn't
+      Overcoats (10) > Other
+      now excludes: Of wool (6101 30 00)
+
+    """
+  check_compare(earlier, later, CommandResult { stdout: expected })
+}
+
+test "a gained mark is a change, and so is any other bracket's number" with scenarios {
+  earlier = """
+    Code         Description                                      Rate of duty
+    8708         Parts:
+    8708 10 00   - For the uses in Article 5(2)                   3%
+    8708 20 00   - As defined in Note 4 (1)                       3%
+    8708 30 00   - Brakes                                         3%
+    8708 40 00   - Gear boxes (a)                                 3%
+    8708 50 00   - Axles (1)                                      3%
+    """
+  later = """
+    Code         Description                                      Rate of duty
+    8708         Parts:
+    8708 10 00   - For the uses in Article 5(3)                   3%
+    8708 20 00   - As defined in Note 4 (2)                       3%
+    8708 30 00   - Brakes (1)                                     3%
+    8708 40 00   - Gear boxes (b)                                 3%
+    8708 50 00   - Axles (2)                                      3%
+    """
+  expected = """
+    8708 10 00  reworded
+      was: Parts > For the uses in Article 5(2)
+      now: Parts > For the uses in Article 5(3)
+
+    8708 20 00  reworded
+      was: Parts > As defined in Note 4 (1)
+      now: Parts > As defined in Note 4 (2)
+
+    8708 30 00  reworded
+      was: Parts > Brakes
+      now: Parts > Brakes (1)
+
+    8708 40 00  reworded
+      was: Parts > Gear boxes (a)
+      now: Parts > Gear boxes (b)
+
+    """
+  check_compare(earlier, later, CommandResult { stdout: expected })
+}
+
 fn refused(message: Str) -> CommandResult {
   CommandResult { exit_code: 2, stderr: "other-means: {message}\n" }
 }
