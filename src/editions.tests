@@ -1,4 +1,4 @@
-import ./helpers { summary_of }
+import ./helpers { flagged_lines, header, summary_of }
 
 const first_edition = """
   0101        Live horses and asses:
@@ -62,4 +62,101 @@ test "leaders and closing punctuation are no change" {
   )
   earlier = Schedule.read(first_edition.replace("For racing", was))
   expect compare(earlier, Schedule.read(first_edition.replace("For racing", now))).is_empty()
+}
+
+// Whether numbers in brackets after these words are footnote marks.
+table Stem | text: Str           | takes_marks: Bool {
+  cotton   | "Of cotton"         | true
+  weight   | "Of 80 kg"          | true
+  lettered | "Ponies (a)"        | true
+  cited    | "In Note 4 (1) too" | true
+  article  | "In Article 5"      | false
+  model    | "Of type A4b"       | false
+}
+
+type NoteNumber = Int where 0 <= it <= 99
+data Bracket { number: NoteNumber, has_space_before: Bool }
+type Brackets = List<Bracket> where it.size <= 3
+
+fn set_brackets(brackets: [Bracket]) -> Text {
+  brackets.map(each => "{if each.has_space_before { " " } else { "" }}({each.number})").join("")
+}
+
+fn changes_between(earlier: Str, later: Str) -> List<Text> {
+  compare(Schedule.read(earlier), Schedule.read(later)).values().map(summary_of)
+}
+
+// The words are a code's own, another's heading and a third's exclusion.
+fn edition_with(words: Str) -> Text {
+  "Code     Description\n0101     {words}\n0101.10  - Young\n0106     Other"
+}
+
+fn check_rewording(was: Str, now: Str, is_change: Bool) {
+  all_three: List<Text> = ["reworded 0101", "redefined 0101.10", "redefined 0106"]
+  expect changes_between(edition_with(was), edition_with(now))
+    == if is_change { all_three } else { [] }
+}
+
+test "marks count by how many there are, and other brackets by their numbers" (
+  stem: Stem,
+  was: Brackets,
+  now: Brackets,
+) {
+  have_same_numbers = was.map(each => each.number) == now.map(each => each.number)
+  check_rewording(
+    stem.text + set_brackets(was),
+    stem.text + set_brackets(now) + each("", ":", ".", " ;", ":—"),
+    is_change: if stem.takes_marks { was.size != now.size } else { not have_same_numbers },
+  )
+}
+
+test "a number counts wherever it isn't a mark" {
+  words =
+    each("(@)", "Toys (@) of wood", "Toys (10@)", "Toys [@]", "Toys (@a)", "Toys (@", "Toys @)")
+  check_rewording(words.replace("@", "1"), words.replace("@", "2"), is_change: true)
+  check_rewording("Toys (1)", each("Toys ()", "Toys (#)", "Toys (a)", "Toys: (1)"), is_change: true)
+}
+
+test "spacing is no change, even where it decides whether a number is a mark" {
+  check_rewording("Of 80 kg (1)", "Of 80kg (1)", is_change: false)
+  check_rewording("Of 80 kg (1)", "Of 80kg (2)", is_change: true)
+}
+
+fn toys_with_marks(numbers: [Int]) -> Text {
+  var text = ""
+  for at, number in numbers { text.add("950{at}  Toys ({number})\n") }
+  text + "9509  Other"
+}
+
+test "an alternative that differs from another only by its mark still comes and goes" {
+  (one, two) = (toys_with_marks([each(1, 3)]), toys_with_marks([1, 2]))
+  expect changes_between(one, two) == ["added 9501", "redefined 9509"]
+  expect changes_between(two, one) == ["redefined 9509", "removed 9501"]
+  expect changes_between(two, toys_with_marks([each(1..=3), each(1..=3)])) == []
+}
+
+test "a page may repeat a heading with its mark renumbered" {
+  first_page = header + """
+    0101     Animals (7):
+             - Horses (8):
+    0101.21  - - Racers                  4%
+
+    """
+  rest = "0101.29  - - Other                   5%"
+  repeat = each("0101     Animals (1)", "         - Horses (1)") + each(":\n", " (continued):\n")
+  paged = first_page + "\u{c}" + header + repeat + rest
+  expect changes_between(first_page + rest, paged) == [] and flagged_lines(paged) == []
+}
+
+test "an entry's own repeat has no new words for having its mark renumbered" {
+  text = header + "0101     Horses (7)                  5%\n\u{c}" + header
+  expect flagged_lines(text + "0101     Horses (1) (continued)") == []
+}
+
+test "marks that wrap onto the next page are kept, whatever their numbers" {
+  start = header + "0101     Horses                      5%\n\u{c}" + header
+  expect changes_between(
+    start + "         (8) (9)",
+    start + "         ({each(1..=3)}) ({each(1..=3)})",
+  ) == []
 }
