@@ -1,29 +1,6 @@
 // Compares what the codes mean in two editions of a schedule.
 import ./schedule { Alternative, Meaning, Schedule, Step }
-import ./wording { key }
-
-// A meaning, without what only the printing decides. Each exclusion has the level of its Other.
-// Neither the order of the alternatives nor their codes make any difference to the goods.
-data Sense { path: List<Text>, exclusions: Set<(Int, Text)> }
-
-fn sense(meaning: Meaning) -> Sense {
-  claim result.path.size == meaning.steps.size
-  claim every level, step in meaning.steps { result.path[level] == key(step.text) }
-  claim every level, step in meaning.steps {
-    every alternative in step.excludes { result.exclusions.has((level, key(alternative.text))) }
-  }
-
-  claim every (level, words) in result.exclusions {
-    0 <= level < meaning.steps.size and excludes(meaning.steps[level], words)
-  }
-
-  var exclusions = Set<(Int, Text)>()
-  for level, step in meaning.steps {
-    for alternative in step.excludes { exclusions.add((level, key(alternative.text))) }
-  }
-
-  Sense { path: meaning.steps.map(step => key(step.text)), exclusions }
-}
+import ./wording { are_alike, key, unnumbered_key }
 
 pub type Change =
   // Its own words are the same, but they mean something else.
@@ -32,25 +9,35 @@ pub type Change =
   | added(Meaning)
   | removed(Meaning)
 
-// The rule for comparing, stated without `Sense`.
+// The rule for comparing. Neither the order of the alternatives nor their codes make any difference
+// to the goods.
 spec fn means_the_same(was: Meaning, now: Meaning) -> Bool {
   was.steps.size == now.steps.size
     and every level in 0..was.steps.size { says_the_same(was.steps[level], now.steps[level]) }
 }
 
 spec fn says_the_same(was: Step, now: Step) -> Bool {
-  key(was.text) == key(now.text)
-    and every alternative in was.excludes { excludes(now, key(alternative.text)) }
-    and every alternative in now.excludes { excludes(was, key(alternative.text)) }
+  are_alike(was.text, now.text)
+    and every alternative in was.excludes { is_shared(alternative, was.excludes, now.excludes) }
+    and every alternative in now.excludes { is_shared(alternative, now.excludes, was.excludes) }
 }
 
-spec fn excludes(step: Step, words: Str) -> Bool {
-  any alternative in step.excludes { key(alternative.text) == words }
+// Whether one of our alternatives is among theirs, as it is or with its marks renumbered. No
+// renumbering turns "Toys (1)" and "Toys (2)" into one alternative, so they need as many as we
+// have.
+spec fn is_shared(alternative: Alternative, ours: [Alternative], theirs: [Alternative]) -> Bool {
+  theirs.any(each => key(each.text) == key(alternative.text))
+    or unnumbered_key(alternative.text) is some(words)
+      and count_marked(theirs, words) >= count_marked(ours, words)
+}
+
+spec fn count_marked(alternatives: [Alternative], words: Text) -> Int {
+  alternatives.count(each => unnumbered_key(each.text) == words)
 }
 
 spec fn has_same_own_words(was: Meaning, now: Meaning) -> Bool {
   if was.steps.last() is some(before) and now.steps.last() is some(after) {
-    key(before.text) == key(after.text)
+    are_alike(before.text, after.text)
   } else {
     was.steps.is_empty() and now.steps.is_empty()
   }
@@ -72,31 +59,29 @@ spec fn is_change_between(change: Change?, was: Meaning, now: Meaning) -> Bool {
 fn change_between(was: Meaning, now: Meaning) -> Change? {
   claim is_change_between(result, was, now)
 
-  (before, after) = (sense(was), sense(now))
-  prove if before == after { means_the_same(was, now) } by {
-    prove every level in 0..was.steps.size {
-      says_the_same(was.steps[level], now.steps[level])
-    } by {
-      prove every alternative in was.steps[level].excludes {
-        excludes(now.steps[level], key(alternative.text))
-      } by {
-        prove after.exclusions.has((level, key(alternative.text)))
-      }
-
-      prove every alternative in now.steps[level].excludes {
-        excludes(was.steps[level], key(alternative.text))
-      } by {
-        prove before.exclusions.has((level, key(alternative.text)))
-      }
-    }
+  is_reworded = if was.steps.last() is some(before) and now.steps.last() is some(after) {
+    not are_alike(before.text, after.text)
+  } else {
+    was.steps.size != now.steps.size
   }
 
-  prove if means_the_same(was, now) { before == after } by {
-    prove every (level, words) in after.exclusions { before.exclusions.has((level, words)) }
+  if is_reworded { return :reworded(was, now) }
+  if was.steps.size != now.steps.size { return :redefined(was, now) }
+  for level in 0..was.steps.size {
+    invariant every done in 0..level { says_the_same(was.steps[done], now.steps[done]) }
+
+    if has_changed(was.steps[level], now.steps[level]) { return :redefined(was, now) }
   }
 
-  if before == after { return none }
-  if before.path.last() == after.path.last() { :redefined(was, now) } else { :reworded(was, now) }
+  none
+}
+
+fn has_changed(was: Step, now: Step) -> Bool {
+  claim result == not says_the_same(was, now)
+
+  not are_alike(was.text, now.text)
+    or not unshared(was.excludes, now.excludes).is_empty()
+    or not unshared(now.excludes, was.excludes).is_empty()
 }
 
 // Returns the change to each code that has one, by its digits.
@@ -137,31 +122,69 @@ pub fn compare(earlier: Schedule, later: Schedule) -> Map<List<u8>, Change> {
   changes
 }
 
-pub fn have_same_path(a: Meaning, b: Meaning) -> Bool { sense(a).path == sense(b).path }
+pub fn have_same_path(a: Meaning, b: Meaning) -> Bool {
+  a.steps.size == b.steps.size
+    and every level, step in a.steps { are_alike(step.text, b.steps[level].text) }
+}
 
 // What one meaning excludes and another with the same path doesn't.
 pub fn excluded_only_by(one: Meaning, another: Meaning) -> List<Alternative> {
   claim every level, step in one.steps {
     every alternative in step.excludes {
-      is_excluded(alternative, another, level) or result.has(alternative)
+      is_excluded(alternative, step, another, level) or result.has(alternative)
     }
   }
 
   claim every alternative in result {
     any level, step in one.steps {
-      step.excludes.has(alternative) and not is_excluded(alternative, another, level)
+      step.excludes.has(alternative) and not is_excluded(alternative, step, another, level)
     }
   }
 
-  theirs = sense(another).exclusions
   var only = List<Alternative>()
   for level, step in one.steps {
-    only.extend(step.excludes.filter(alternative => not theirs.has((level, key(alternative.text)))))
+    theirs = if another.steps.get(level) is some(beside) { beside.excludes[..] } else { [] }
+    only.extend(unshared(step.excludes, theirs))
   }
 
   only
 }
 
-spec fn is_excluded(alternative: Alternative, meaning: Meaning, level: Int) -> Bool {
-  meaning.steps.get(level) is some(step) and excludes(step, key(alternative.text))
+// Whether a meaning has one of a step's alternatives at this level.
+spec fn is_excluded(alternative: Alternative, step: Step, meaning: Meaning, level: Int) -> Bool {
+  meaning.steps.get(level) is some(beside)
+    and is_shared(alternative, step.excludes, beside.excludes)
+}
+
+fn unshared(ours: [Alternative], theirs: [Alternative]) -> List<Alternative> {
+  claim every each in ours { is_shared(each, ours, theirs) or result.has(each) }
+  claim every each in result { ours.has(each) and not is_shared(each, ours, theirs) }
+
+  if ours == theirs { return [] }  // Most are, and keys are slow to make.
+
+  their_keys = Set.of(theirs.map(each => key(each.text)))
+  (our_counts, their_counts) = (marked_counts(ours), marked_counts(theirs))
+  ours.filter(each => {
+    is_renumbered = unnumbered_key(each.text) is some(words)
+      and (their_counts.get(words) else 0) >= (our_counts.get(words) else 0)
+    not is_renumbered and not their_keys.has(key(each.text))
+  })
+}
+
+// How many of the alternatives have each unnumbered key.
+fn marked_counts(alternatives: [Alternative]) -> Map<Text, Int> {
+  claim every words: Text {
+    (result.get(words) else 0) == count_marked(alternatives, words)
+  }
+
+  var counts = Map<Text, Int>()
+  for at, alternative in alternatives {
+    invariant every words: Text {
+      (counts.get(words) else 0) == count_marked(alternatives[..at], words)
+    }
+
+    if unnumbered_key(alternative.text) is some(words) { counts.increment(words) }
+  }
+
+  counts
 }

@@ -238,8 +238,7 @@ fn Reader.find_original(self, at: Size, later: Entry, is_marked: Bool) -> Size? 
 }
 
 fn repeats(later: Entry, earlier: Entry, is_marked: Bool) -> Bool {
-  has_same_words =
-    later.depth == earlier.depth and wording.key(later.text) == wording.key(earlier.text)
+  has_same_words = later.depth == earlier.depth and wording.are_alike(later.text, earlier.text)
   if later.code is some(code) {
     return earlier.code?.digits == code.digits and (is_marked or has_same_words)
   }
@@ -251,6 +250,7 @@ fn repeats(later: Entry, earlier: Entry, is_marked: Bool) -> Bool {
 // Adds what was printed on the lines of a repeat. Beside a heading's, it may be anyone's.
 fn Draft.take_rest_from(edit self, repeat: Draft, is_same_entry: Bool) {
   is_new_text = not wording.key(@entry.text).starts_with(wording.key(repeat.entry.text))
+    and not wording.are_alike(@entry.text, repeat.entry.text)
   if is_same_entry and is_new_text {
     @entry.flags.push(Flag { line: repeat.entry.line, concern: :left_out(repeat.entry.text) })
   }

@@ -41,12 +41,13 @@ pub fn take_labels(edit blocks: List<Block>) {
   }
 }
 
-// Erases a line such as "(1)  (2)  (3)" from under a header.
+// Erases a line such as "(1)  (2)  (3)" from under a header. Wrapped footnote marks, such as
+// "(1) (2)", aren't spread over the columns.
 fn erase_column_numbers(edit block: Block) {
   for at in 0..block.lines.size {
     words = block.lines[at].words
     if block.lines[at].appears_to_open_entry() { return }
-    if words.size >= 2
+    if cells_of(words).size >= 2
         and every i in 0..words.size { words[i].text.trim_chars(ascii_set("()")) == "{i + 1}" } {
       block.erase(at)
     }

@@ -1,6 +1,6 @@
 // What the words of a description say, apart from how they were printed.
 import unicode
-import ./lines { is_dash }
+import ./lines { has_digit, is_dash }
 
 pub table Role    | is_other: Bool | is_named: Bool {
   named           | false          | true   // Horses
@@ -103,4 +103,30 @@ pub fn key(description: Str) -> Text {
   }
 
   kept
+}
+
+// The key of a description that ends in footnote marks, with their numbers set aside. It's none if
+// there are no marks. After a word with a digit, as in "Article 5(2)", a bracket is no mark.
+pub fn unnumbered_key(description: Str) -> Text? {
+  var stem = unpunctuated(description), mark_count = 0
+  while before_bracketed_number(stem) is some(before) {
+    stem = before
+    mark_count += 1
+  }
+
+  if mark_count == 0 or has_digit(try stem.words().last()) { return none }
+  key(stem + "(0)".repeat(mark_count))
+}
+
+// The text before a last bracket that holds one or two digits.
+fn before_bracketed_number(text: Str) -> Str? {
+  (before, inside) = (try text.trim_end().strip_suffix(")")).cut_last('(')
+  digits = (try inside).trim()
+  if digits.size <= 2 and digits.parse_digits(10) is not none { before } else { none }
+}
+
+// Whether two descriptions differ only in how they're set and how their marks are numbered. It
+// takes both keys, since "80 kg (1)" has a mark, and the same words set as "80kg (1)" have none.
+pub fn are_alike(a: Str, b: Str) -> Bool {
+  key(a) == key(b) or unnumbered_key(a) is some(words) and unnumbered_key(b) == words
 }
