@@ -183,6 +183,32 @@ test "a gained mark is a change, and so is any other bracket's number" with scen
   check_compare(earlier, later, CommandResult { stdout: expected })
 }
 
+test "another typeface is no change, but a lost minus sign is" with scenarios {
+  earlier = """
+    Code         Description                                      Rate of duty
+    6101         Men's or boys' overcoats:
+    6101 10 00   - Hand-made "parkas"                             12%
+    6101 20 00   - In sizes 1-5, for use at -18 °C                12%
+    6101 90 00   - Other                                          12%
+    6102 00 00   Women's overcoats for use at −18 °C              12%
+    """
+  later = """
+    Code         Description                                      Rate of duty
+    6101         Men’s or boys’ overcoats:
+    6101 10 00   - Hand–made “parkas”                             12%
+    6101 20 00   - In sizes 1–5, for use at −18 °C                12%
+    6101 90 00   - Other                                          12%
+    6102 00 00   Women’s overcoats for use at 18 °C               12%
+    """
+  expected = """
+    6102 00 00  reworded
+      was: Women's overcoats for use at −18 °C
+      now: Women’s overcoats for use at 18 °C
+
+    """
+  check_compare(earlier, later, CommandResult { stdout: expected })
+}
+
 fn refused(message: Str) -> CommandResult {
   CommandResult { exit_code: 2, stderr: "other-means: {message}\n" }
 }
