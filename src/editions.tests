@@ -160,3 +160,42 @@ test "marks that wrap onto the next page are kept, whatever their numbers" {
     start + "         ({each(1..=3)}) ({each(1..=3)})",
   ) == []
 }
+
+test "any style of quotation mark or dash is the same, wherever it stands" {
+  styles = each("'‘’", "\"“”", "-‐‑–—−").char_list()
+  words = each(
+    "Men@s",
+    "Of @silk@",
+    "Sizes 1@5",
+    "At @18 °C",
+    "Ponies @ young",
+    "Hand@made (1)",
+    "Hand@\n         made",
+    "Sizes 1@\n         5",
+  )
+  other_style = styles[each(1..styles.size)]
+  check_rewording(
+    words.replace("@", "{styles[0]}"),
+    words.replace("@", "{other_style}"),
+    is_change: false,
+  )
+}
+
+test "a dash is ignored straight after a letter, and nowhere else" {
+  dash = each("-‐‑–—−".char_list())
+  check_rewording("Hand{dash}made", "Handmade", is_change: false)
+  words = each("At @18 °C", "Sizes 1@5", "Ponies @ young")
+  check_rewording(words.replace("@", "{dash}"), words.replace("@", ""), is_change: true)
+}
+
+test "a word that starts with Other is a name, whichever dash joins it" {
+  start = "9501  Dolls\n9502  Other"
+  expect changes_between("{start}-worldly", "{start}{each("‐‑–−".char_list())}worldly") == []
+}
+
+test "a repeated heading is known with any style of apostrophe" {
+  (first_page, rest) = ("0101     Animals:\n0101.10  - Racers\n", "0101.90  - Other")
+  mark = each("(cont@d)", "cont@d").replace("@", each("'", "‘", "’"))
+  paged = "{first_page}\u{c}         - Racers {mark}\n{rest}"
+  expect changes_between(first_page + rest, paged) == []
+}
