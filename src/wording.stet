@@ -11,9 +11,24 @@ pub table Role    | is_other: Bool | is_named: Bool {
 pub fn role(description: Str) -> Role {
   lower = unicode.lower(unpunctuated(description))
   (first_word, rest) = unicode.split_prefix_where(lower, unicode.is_letter)
-  if first_word is not ("other" | "others") or rest.starts_with("-") { return :named }
+  if first_word is not ("other" | "others") or continues_a_word(rest) { return :named }
   if rest.trim_chars(ascii_set(" ,")).words().first() == "than" { return :named }
   if has_only_marks(rest) { :other } else { :qualified_other }
+}
+
+// As in "Other-worldly". An em dash parts words, so "Other—frozen" is still an Other.
+fn continues_a_word(rest: Str) -> Bool {
+  rest.chars.first() is some(char) and in_plain_style(char) == '-' and char != '—'
+}
+
+// The one character that stands for each style of a quotation mark or a dash.
+fn in_plain_style(char: Char) -> Char {
+  match char {
+    '‘' | '’' => '\''
+    '“' | '”' => '"'
+    '‐' | '‑' | '–' | '—' | '−' => '-'
+    else => char
+  }
 }
 
 // Drops all of the punctuation at the end, even an abbreviation's dot.
@@ -71,7 +86,7 @@ pub fn without_closing_mark(description: Str) -> Str {
 
 fn says_continued(word: Str) -> Bool {
   word.lower_ascii().trim_suffix(".") is ("continued" | "cont" | "con" | "contd" | "cont'd"
-    | "cont’d" | "concluded")
+    | "cont‘d" | "cont’d" | "concluded")
 }
 
 // The description without its "(continued)", or none if it has no such mark.
@@ -87,17 +102,19 @@ pub fn without_continued_mark(description: Str) -> Text? {
 pub fn before_continued_word(description: Str) -> Str? {
   (before, word) = unicode.split_suffix_where(
     description.trim_end_chars(ascii_set(" :.]")),
-    char => unicode.is_letter(char) or char is ('\'' | '’'),
+    char => unicode.is_letter(char) or in_plain_style(char) == '\'',
   )
   if says_continued(word) { unpunctuated(before.trim_suffix("[")) } else { none }
 }
 
-// What's left of a description when case, spacing, hyphens and closing punctuation are set aside.
-// Those change when a schedule is set again. A minus sign or a decimal point isn't set aside.
+// What's left of a description when case, spacing, dashes after a letter, closing punctuation and
+// the style of quotation marks and dashes are set aside. Those change when a schedule is set again.
+// A minus sign or a decimal point isn't set aside.
 pub fn key(description: Str) -> Text {
   var kept = "", follows_letter = false
-  for char in unicode.name_key(unpunctuated(description)).chars {
-    if is_hyphen(char) and follows_letter or char is '\u{ad}' { continue }
+  for printed in unicode.name_key(unpunctuated(description)).chars {
+    char = in_plain_style(printed)
+    if char == '-' and follows_letter or char is '\u{ad}' { continue }
     if char != ' ' { kept.push_char(char) }
     follows_letter = unicode.is_letter(char)
   }
