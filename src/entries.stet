@@ -8,7 +8,11 @@ import ./rates { Printed, Rate, is_text_of }
 import ./wording
 
 // The rows of one page, or of a part of one that has its own header.
-pub data Table { rate_names: List<Text>, rows: List<Row> }
+pub data Table {
+  rate_names: List<Text>,
+  rows: List<Row>,
+  column_flag: Flag?,  // for the first row that puts the whole schedule's columns in doubt
+}
 
 pub data Duty { column: Text, rate: Rate }
 
@@ -49,6 +53,10 @@ type Reader {
 }
 
 pub fn read_entries(tables: [Table]) -> List<Entry> {
+  claim if first_column_flag(tables) is some(flag) {
+    every entry in result { entry.rate_flags.has(flag) }
+  }
+
   var reader = Reader {}
   for table in tables {
     reader.follows_blank = false
@@ -66,7 +74,16 @@ pub fn read_entries(tables: [Table]) -> List<Entry> {
   }
 
   flag_missing_descriptions(edit reader.drafts)
-  settle_rates(reader.drafts)
+  var entries = settle_rates(reader.drafts)
+  if first_column_flag(tables) is some(flag) {
+    for edit entry in entries { entry.rate_flags.push(flag) }
+  }
+
+  entries
+}
+
+pub fn first_column_flag(tables: [Table]) -> Flag? {
+  (try tables.first_where(table => table.column_flag is not none)).column_flag
 }
 
 fn Reader.current(self) -> edit Draft { @drafts[@drafts.size - 1] }

@@ -22,6 +22,7 @@ pub type Concern =
   | nothing_to_exclude
   | second_other(line: Int)
   | later_alternative(line: Int)
+  | no_header
   | no_rate
   | uncertain_rate(printed: Text, Doubt)
 
@@ -44,6 +45,7 @@ pub fn Flag.message(self) -> Text {
     :nothing_to_exclude => "this Other has no named alternative before it"
     :second_other(line) => "there's another Other under the same heading, on line {line}"
     :later_alternative(line) => "this Other doesn't exclude the later alternative on line {line}"
+    :no_header => "there's no header, so the rates may be in the wrong columns"
     :no_rate => "no rate is printed beside this code"
     :uncertain_rate(printed, doubt) => "the rate \"{printed}\" {doubt.explanation}"
   }

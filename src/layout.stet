@@ -4,9 +4,10 @@ import ./code { Code, is_digit_group }
 import ./edges { Edge, find_edges }
 import ./header { Header, names_a_rate }
 import ./lines {
-  Line, Span, cells_of, code_of, is_dash, slack, starts_with_capital, starts_with_dash,
+  Line, Span, cells_of, code_of, is_dash, is_year, slack, starts_with_capital, starts_with_dash,
   starts_with_minus, text_of, wide_gap,
 }
+import ./rate_grammar { is_plainly_a_rate }
 
 // What a line has to the left of the description.
 pub type Margin =
@@ -144,6 +145,34 @@ pub fn Layout.read(self, line: Line) -> Row {
     indent: @indent_of(words[0]),
     rates,
   }
+}
+
+// Whether a row has a code, and two or more cells after its description. It goes by the gaps in the
+// line, since guessed columns may have put a rate into the description, or two rates together.
+pub fn Layout.may_have_several_rates(self, row: Row) -> Bool {
+  words = row.line.words
+  code_words = @count_code_words(row.line) else return false
+  dashes =
+    words[code_words..].find_where(word => not word.text.chars.all(is_dash)) else return false
+  cells = cells_of(words[code_words + dashes..])
+
+  // A line may have space where its description would be. The guess may then have taken its first
+  // rate for one.
+  follows_space = cells[0].start - words[code_words + dashes - 1].end >= wide_gap
+  is_rate = row.description.text.is_empty()
+    or is_plainly_a_rate(cells[0].text) and not cells[0].text.has(' ')
+  cells.size >= if follows_space and is_rate { 2 } else { 3 }
+}
+
+// How many words a line's code has, even if it doesn't fit these columns.
+fn Layout.count_code_words(self, line: Line) -> Size? {
+  (margin, count) = @margin(line)
+  if margin is :code(_) { return count }
+  if line.apparent_code() is not none { return line.digit_groups() }
+  if margin is :empty { return none }
+
+  code = try Code.read(cells_of(line.words)[0].text)
+  if is_year(code.printed) { none } else { code.printed.words().count() }
 }
 
 fn Layout.indent_of(self, description: [Span]) -> Indent {

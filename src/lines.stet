@@ -134,7 +134,7 @@ pub fn Line.apparent_code(self) -> Code? {
 }
 
 // Chapters 19 and 20 have only a few headings each, so most years aren't codes.
-fn is_year(text: Str) -> Bool {
+pub fn is_year(text: Str) -> Bool {
   text.size == 4 and text.parse_digits(10) is some(1906..=2000 | 2010..=2099)
 }
 

@@ -2,6 +2,7 @@
 import unicode
 import ./blocks { Block, split_blocks }
 import ./entries { Table }
+import ./flags { Flag }
 import ./furniture
 import ./header { Header }
 import ./labels
@@ -18,6 +19,7 @@ pub fn read_tables(text: Str) -> List<Table> {
   furniture.erase_furniture(edit blocks)
   labels.take_labels(edit blocks)
 
+  has_header = blocks.any(block => block.header is not none)
   var tables = List<Table>()
   var layout = first_layout(blocks) else return []
   for block in blocks {
@@ -39,7 +41,8 @@ pub fn read_tables(text: Str) -> List<Table> {
       if block.strays.has(number) or unaligned.has(number) { row.margin = :prose }
     }
 
-    tables.push(Table { rate_names: layout.rate_names(), rows })
+    column_flag = if has_header { none } else { flag_for_no_header(layout, rows) }
+    tables.push(Table { rate_names: layout.rate_names(), rows, column_flag })
   }
 
   tables
@@ -51,6 +54,11 @@ fn first_layout(blocks: [Block]) -> Layout? {
   }
 
   Layout(try Header.guess(blocks.flat_map(block => block.lines)), [])
+}
+
+fn flag_for_no_header(layout: Layout, rows: [Row]) -> Flag? {
+  row = try rows.first_where(each => layout.may_have_several_rates(each))
+  Flag { line: row.line.number, concern: :no_header }
 }
 
 // Drops the paragraphs at the foot of a page that ignore its columns.

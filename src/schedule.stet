@@ -1,7 +1,7 @@
 // A whole schedule, as what each of its codes means.
 import ./chapters { Chapter, end_of, is_kept, read_chapters }
 import ./code { Code }
-import ./entries { Duty, Entry, read_entries }
+import ./entries { Duty, Entry, first_column_flag, read_entries }
 import ./flags { Flag }
 import ./outline { Level }
 import ./pages { read_tables }
@@ -31,6 +31,11 @@ pub fn Schedule.read(text: Str) -> Schedule {
     if read_chapters(entries) returns chapters {
       every _, meaning in result.meanings { is_explained(meaning, entries, chapters) }
     }
+  }
+
+  // If the columns are in doubt on any page, no code is shown without the flag that says so.
+  claim if read_tables(text) returns tables and first_column_flag(tables) is some(flag) {
+    every _, meaning in result.meanings { meaning.flags.has(flag) }
   }
 
   Schedule.of(read_entries(read_tables(text)))

@@ -135,7 +135,10 @@ test "with no header, the first code that has several rates flags every code" (
   expected: List<Int> = if first is some(at) { [at + 2] } else { [] }
   text = set_bare_rows(rows)
   schedule = Schedule.read(text)
-  expect schedule.meanings.size == rows.size + 2
+
+  // Rows as ragged as these may not fit the guessed columns, and are then flagged for that.
+  misfits = schedule.flags.count(flag => flag.concern is (:left_out(_) | :unreadable_code(_)))
+  expect schedule.meanings.size + misfits == rows.size + 2
   expect lines_flagged_for_no_header(schedule.flags) == expected
   for _, meaning in schedule.meanings {
     expect lines_flagged_for_no_header(meaning.flags) == expected
@@ -158,4 +161,18 @@ test "several rates count beside a code that has no description, but not on a li
     ("\u{c}31.10.2026  EN  Official Journal  L 282/31", []),
   )
   expect lines_flagged_for_no_header(Schedule.read(start + line).flags) == expected
+}
+
+test "several rates count beside a code that doesn't fit the guessed columns" {
+  text = "0101        Live:\n\u{c}0101.21     2 year olds  6.5%    6.5%\n\u{c}0101.31     - Ponies"
+  expect lines_flagged_for_no_header(Schedule.read(text).flags) == [2]
+}
+
+test "a description that the guess puts among the rates doesn't count as one" {
+  text = """
+    0101.21     -   -   Pure-bred breeding animals      6.5%
+    0101.31     - Ponies  5% + 3 EUR/kg  Free  Free
+    0104  0104.10  Asses   6.5%   Free   7
+    """
+  expect lines_flagged_for_no_header(Schedule.read(text).flags) == [2]
 }
