@@ -260,6 +260,44 @@ test "guessed columns are flagged once beside every code, which keeps its rates"
   })
 }
 
+test "a decimal comma, a percent sign and a comparison all count" with scenarios {
+  earlier = """
+    Code         Description                                      Rate of duty
+    0406         Cheese:
+    0406 10 00   - In packings of 1,5 kg                          8%
+    0406 20 00   - Of a fat content ≤ 40 %                        8%
+    0406 30 00   - Of a water content < 47 %                      8%
+    0406 40 00   - With added salt, 2 %                           8%
+    """
+  later = """
+    Code         Description                                      Rate of duty
+    0406         Cheese:
+    0406 10 00   - In packings of 15 kg                           8%
+    0406 20 00   - Of a fat content ≥ 40 %                        8%
+    0406 30 00   - Of a water content > 47 %                      8%
+    0406 40 00   - With added salt, 2                             8%
+    """
+  expected = """
+    0406 10 00  reworded
+      was: Cheese > In packings of 1,5 kg
+      now: Cheese > In packings of 15 kg
+
+    0406 20 00  reworded
+      was: Cheese > Of a fat content ≤ 40 %
+      now: Cheese > Of a fat content ≥ 40 %
+
+    0406 30 00  reworded
+      was: Cheese > Of a water content < 47 %
+      now: Cheese > Of a water content > 47 %
+
+    0406 40 00  reworded
+      was: Cheese > With added salt, 2 %
+      now: Cheese > With added salt, 2
+
+    """
+  check_compare(earlier, later, CommandResult { stdout: expected })
+}
+
 fn refused(message: Str) -> CommandResult {
   CommandResult { exit_code: 2, stderr: "other-means: {message}\n" }
 }

@@ -87,3 +87,41 @@ test "a key changes with any word" (words: List<SetWord>, at: u8, other: Word) {
   changed[at % words.size].word = other
   expect (key(read_back(changed, "")) == key(read_back(words, ""))) == (changed == words)
 }
+
+// The digits and signs of Latin-1, and Unicode's punctuation, currencies and mathematical signs.
+fn all_signs() -> List<Char> {
+  var chars = List<Char>()
+  for (first, last) in [
+    (0x21, 0x7e),
+    (0xa1, 0xff),
+    (0x2010, 0x2027),
+    (0x2030, 0x205e),
+    (0x20a0, 0x20bf),
+    (0x2200, 0x22ff),
+  ] {
+    for number in first..=last {
+      chars.push(Char.of(u32(number)) else panic("it's a character"))
+    }
+  }
+
+  chars.filter(char => not unicode.is_letter(char) and char != '\u{ad}')
+}
+
+test "every sign counts in a key, but for styles, closing punctuation and a dash after a letter" {
+  dashes = "-‐‑–—−"
+  (words, ignored) = each(
+    ("Of 1@5 kg", ""),
+    ("Of fat @ 40", ""),
+    ("@40 kg", ""),
+    ("Of fat@milk", dashes),
+    ("With salt, 2 @", ",-.:;‐‑‒–—―−"),
+  )
+  var signs_by_key = Map<Text, Text>()
+  for sign in all_signs() {
+    signs_by_key.get_or_insert(key(words.replace("@", "{sign}")), "").push_char(sign)
+  }
+
+  expect (signs_by_key.get(key(words.replace("@", ""))) else "") == ignored
+  expect signs_by_key.values().filter(signs => signs.char_count() > 1)
+    == ["\"“”", "'‘’", if words.ends_with("@") { ignored } else { dashes }]
+}
