@@ -298,6 +298,29 @@ test "a decimal comma, a percent sign and a comparison all count" with scenarios
   check_compare(earlier, later, CommandResult { stdout: expected })
 }
 
+test "compare exits with 1 if either edition has a flag" with scenarios {
+  flagged = """
+    Code         Description                                      Rate of duty
+    0101         Live animals:
+    0101 10 00   - Horses
+    0101 90 00   - Other                                          5%
+    """
+  clean = """
+    Code         Description                                      Rate of duty
+    0101         Live animals:
+    0101 10 00   - Horses                                         Free
+    0101 90 00   - Other                                          5%
+    """
+  flag = "3: no rate is printed beside this code\n"
+  (earlier, later, expected) = each(
+    (flagged, clean, CommandResult { exit_code: 1, stderr: "old:{flag}" }),
+    (clean, flagged, CommandResult { exit_code: 1, stderr: "new:{flag}" }),
+    (flagged, flagged, CommandResult { exit_code: 1, stderr: "old:{flag}new:{flag}" }),
+    (clean, clean, CommandResult {}),
+  )
+  check_compare(earlier, later, expected)
+}
+
 fn refused(message: Str) -> CommandResult {
   CommandResult { exit_code: 2, stderr: "other-means: {message}\n" }
 }
