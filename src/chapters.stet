@@ -46,11 +46,55 @@ pub spec fn is_part_of(chapter: Chapter, entries: [Entry]) -> Bool {
     and every at, entry in chapter.entries { is_kept(entry, entries[chapter.start + at]) }
 }
 
+// Whether the entries in a range are one whole chapter: they go as far as the first heading of
+// another chapter, and no further.
+spec fn is_whole_chapter(entries: [Entry], start: Int, end: Int) -> Bool {
+  start < end
+    and (end == entries.size or leaves_chapter(entries, start, end))
+    and every at in start + 1..end { not leaves_chapter(entries, start, at) }
+}
+
+// Whether the entry at `at` has no dashes, and is numbered in another chapter than the one at
+// `start`.
+spec fn leaves_chapter(entries: [Entry], start: Int, at: Int) -> Bool {
+  0 <= start < at < entries.size
+    and entries[at].depth == 0
+    and first_digits_from(entries, at) != first_digits_from(entries, start)
+}
+
+// The first two digits of the first code at or after a position.
+spec fn first_digits_from(entries: [Entry], at: Int) -> [u8]? {
+  decreases max(entries.size - at, 0)
+
+  entry = try entries.get(at)
+  if entry.code is some(code) {
+    code.digits.first_items(2)
+  } else {
+    first_digits_from(entries, at + 1)
+  }
+}
+
+proof fn flags_move_no_chapter(now: [Entry], was: [Entry], at: Int) {
+  require now.size == was.size and every i, entry in now { entry.code == was[i].code }
+  claim first_digits_from(now, at) == first_digits_from(was, at)
+  decreases max(now.size - at, 0)
+
+  if 0 <= at < now.size { flags_move_no_chapter(now, was, at + 1) }
+}
+
 pub fn read_chapters(take entries: List<Entry>) -> List<Chapter> {
   claim are_chapters_of(result, old entries)
   claim every chapter in result { has_duplicates_flagged(chapter, old entries) }
+  claim every chapter in result {
+    is_whole_chapter(old entries, chapter.start, chapter.start + chapter.entries.size)
+  }
 
   flag_duplicates(edit entries)
+  prove every at in 0..entries.size {
+    first_digits_from(entries, at) == first_digits_from(old entries, at)
+  } by {
+    flags_move_no_chapter(entries, old entries, at)
+  }
 
   var chapters = List<Chapter>(), start = 0
   while start < entries.size {
@@ -69,18 +113,27 @@ fn chapter_end(entries: [Entry], start: Size) -> Size {
   require start < entries.size
   claim start < result <= entries.size
   claim result == entries.size or entries[result].depth == 0
+  claim is_whole_chapter(entries, start, result)
 
-  number = chapter_number(entries[start..])
+  number = chapter_number(entries, start)
   for at in start + 1..entries.size {
-    if entries[at].depth == 0 and chapter_number(entries[at..]) != number { return at }
+    if entries[at].depth == 0 and chapter_number(entries, at) != number { return at }
   }
 
   entries.size
 }
 
 // An unnumbered heading is in the chapter of the first code under it.
-fn chapter_number(entries: [Entry]) -> [u8]? {
-  entries.first_where(entry => entry.code is not none)?.code?.chapter()
+fn chapter_number(entries: [Entry], start: Size) -> [u8]? {
+  claim result == first_digits_from(entries, start)
+
+  for at in start..entries.size {
+    invariant first_digits_from(entries, at) == first_digits_from(entries, start)
+
+    if entries[at].code is some(code) { return code.chapter() }
+  }
+
+  none
 }
 
 // Whether each of a chapter's entries is flagged if its code is anywhere else in the schedule.
@@ -214,7 +267,7 @@ fn Chapter.number_concerns(self, at: Size, earlier: Map<List<u8>, Size>) -> List
   if ancestors.filter_map(ancestor => @entries[ancestor].code).first() is some(heading)
       and not heading.covers(code) {
     concerns.push(:numbered_outside(heading.printed))
-  } else if chapter_number(@entries) is some(number) and number != code.chapter() {
+  } else if chapter_number(@entries, 0) is some(number) and number != code.chapter() {
     concerns.push(:numbered_outside("chapter {number.utf8_lossy()}"))
   }
 

@@ -321,6 +321,31 @@ test "compare exits with 1 if either edition has a flag" with scenarios {
   check_compare(earlier, later, expected)
 }
 
+test "an Other heading excludes the earlier ones, however long its chapter is" with scenarios {
+  var long = "Code        Description          Rate\n8401        Engines:\n"
+  for at in 0..450 {
+    description = "- Of type {at + 1}".pad_end(21)
+    long.add("8401 {10 + at / 50} {(at % 50).zero_pad(2)}  {description}5%\n")
+  }
+
+  long.add("""
+    8402 00 00  Pumps                3%
+    8479 00 00  Other machines       2%
+    8501 00 00  Motors               1%
+    """)
+  expected = """
+    8479 00 00
+      Other machines
+          not: Engines (8401)
+          not: Pumps (8402 00 00)
+      Rate: 2%
+
+    """
+  with_tool(() => {
+    expect run_command("describe - --code 8479", input: long) == CommandResult { stdout: expected }
+  })
+}
+
 fn refused(message: Str) -> CommandResult {
   CommandResult { exit_code: 2, stderr: "other-means: {message}\n" }
 }
