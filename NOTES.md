@@ -1,19 +1,9 @@
 # Notes
 
 ## Open questions
-- **Is "10.06.2010  Rice  12%" a running head, when it starts a page?** By the ticket's words it is,
-  but rule 3 says that every code is listed. So it stays a code if it has a rate or ends in a colon.
-- **Should a footnote with no mark be flagged?** Words such as "Chapter 95", in the margin after a
-  blank line at the foot of a page, may be a note or wrapped text that slipped. Rule 8 says to flag
-  them, but then every "Source: …" would withhold a rate. So they're dropped as a footnote.
-- **Should a footnote's number count as a change?** "Toys (1)" and "Toys (2)" are reported as
-  reworded, since the note may be another one. But where notes are numbered by the page, paging
-  alone causes that, against rule 6. The alternative is to compare without footnote marks.
-- **Is a line under the first header a label, if it isn't printed again?** In an excerpt that starts
-  in the middle of an entry, "per head" may be the end of a rate. It's taken into the column's name,
-  since a first header may be fuller than the rest. The alternative is to leave it out with a flag.
-- **Should a table with no header be flagged, if it seems to have several rates?** Its columns are
-  guessed, and with blank cells "Rate 1" may not be the same column in every row. It isn't flagged.
+- **Should "Other-frozen" against "Other—frozen" be reported?** By rule 10 it shouldn't. But the
+  first is a name, like "Other-worldly", and the second is an Other, whose exclusions rule 2 needs.
+  So it's reported as changed in meaning. Any other style of dash there reads as the hyphen does.
 
 ## Rules that must always hold
 1. A code's description has every heading above it, numbered or not, and no other.
@@ -26,8 +16,16 @@
    wrapped or paged differently.
 7. Running heads, headers and the titles below never change a code's description, exclusions or
    rates, and never become a code.
-8. No code, and no part of a description or a rate, is dropped as one of those without a flag.
-9. Each rate is shown under its own column's whole name.
+8. No code, and no part of a description or a rate, is dropped as one of those without a flag. There
+   are two limits. A date that starts a page is a code if it has a rate, as "10.06.2010  Rice  12%"
+   does, or dashes or a closing colon, and is otherwise dropped as a running head. Words such as
+   "Chapter 95", in the margin after a blank line at the foot of a page, are dropped as a footnote
+   even with no mark.
+9. Each rate is shown under its own column's whole name. The limit is that a line under the first
+   header is a label, so in an excerpt that starts mid-entry, "per head" joins the column's name.
+10. Renumbered footnote marks, and another style of quotation mark or dash, never make a code count
+    as changed, and hide no other change.
+11. With no header and several rates on a code's line, no code is shown without a flag.
 
 ## Other rules
 - Other doesn't exclude a named alternative that's printed after it. A bare Other is then flagged.
@@ -90,8 +88,16 @@
   or "M." and lines up with the entry above. "C.I.F." is no numeral, and one that has no words
   beside or under it, and no blank line above it, is the end of a description, as in "of Annex II."
 - A hyphen at the end of a line is kept, so "ani-" and "mals" read "ani-mals".
-- Comparing ignores rates, case, spacing, hyphens after a letter, closing punctuation, and the order
-  and codes of the excluded alternatives. It lists changes in order of code.
+- Comparing ignores rates, case, spacing, closing punctuation, and the order and codes of the
+  excluded alternatives. It lists changes in order of code.
+- Comparing takes ' ‘ ’ as one character, " “ ” as another, and - ‐ ‑ – — − as a third, which it
+  ignores straight after a letter.
+- Comparing ignores the numbers in footnote marks, but not how many marks there are. Marks are
+  numbers of one or two digits, each in round brackets, that end a description (closing punctuation
+  aside) and follow a word with no digit in it.
+- An Other that excluded "Toys (1)", and now excludes "Toys (2)" as well, has changed in meaning.
+- A page's repeat of a heading may have its marks renumbered, or be in another typeface. The heading
+  is shown as it was first printed.
 - Words that are left out, or wrapped text that may be a heading, are flagged beside every later
   code as far as the next entry with no dashes, and beside each later Other that might exclude them.
 - A code with no description is also flagged beside the entry above, which it may be the end of.
