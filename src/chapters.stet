@@ -74,14 +74,6 @@ spec fn first_digits_from(entries: [Entry], at: Int) -> [u8]? {
   }
 }
 
-proof fn flags_move_no_chapter(now: [Entry], was: [Entry], at: Int) {
-  require now.size == was.size and every i, entry in now { entry.code == was[i].code }
-  claim first_digits_from(now, at) == first_digits_from(was, at)
-  decreases max(now.size - at, 0)
-
-  if 0 <= at < now.size { flags_move_no_chapter(now, was, at + 1) }
-}
-
 pub fn read_chapters(take entries: List<Entry>) -> List<Chapter> {
   claim are_chapters_of(result, old entries)
   claim every chapter in result { has_duplicates_flagged(chapter, old entries) }
@@ -92,8 +84,6 @@ pub fn read_chapters(take entries: List<Entry>) -> List<Chapter> {
   flag_duplicates(edit entries)
   prove every at in 0..entries.size {
     first_digits_from(entries, at) == first_digits_from(old entries, at)
-  } by {
-    flags_move_no_chapter(entries, old entries, at)
   }
 
   var chapters = List<Chapter>(), start = 0
@@ -128,8 +118,6 @@ fn chapter_number(entries: [Entry], start: Size) -> [u8]? {
   claim result == first_digits_from(entries, start)
 
   for at in start..entries.size {
-    invariant first_digits_from(entries, at) == first_digits_from(entries, start)
-
     if entries[at].code is some(code) { return code.chapter() }
   }
 

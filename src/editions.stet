@@ -68,8 +68,6 @@ fn change_between(was: Meaning, now: Meaning) -> Change? {
   if is_reworded { return :reworded(was, now) }
   if was.steps.size != now.steps.size { return :redefined(was, now) }
   for level in 0..was.steps.size {
-    invariant every done in 0..level { says_the_same(was.steps[done], now.steps[done]) }
-
     if has_changed(was.steps[level], now.steps[level]) { return :redefined(was, now) }
   }
 
