@@ -1,9 +1,10 @@
 # Notes
 
 ## Open questions
-- **Should "Other-frozen" against "Other—frozen" be reported?** By rule 10 it shouldn't. But the
-  first is a name, like "Other-worldly", and the second is an Other, whose exclusions rule 2 needs.
-  So it's reported as changed in meaning. Any other style of dash there reads as the hyphen does.
+- **Should "Other-wise" be an Other?** Any other "Other" before a dash is. But this is how
+  "Otherwise prepared" reads when it's split at the end of a line, and by rule 6 wrapping changes no
+  meaning. So it stays a name. No other word is known in this way, so "Otherworldly" becomes an
+  Other if it's split there.
 
 ## Rules that must always hold
 1. A code's description has every heading above it, numbered or not, and no other.
@@ -26,12 +27,17 @@
 10. Renumbered footnote marks, and another style of quotation mark or dash, never make a code count
     as changed, and hide no other change.
 11. With no header and several rates on a code's line, no code is shown without a flag.
+12. Every old final code is traced once, to exactly the later codes that the rules for tracing give.
+13. No code is called kept or renumbered unless its whole meaning is the same, and no uncertain rate
+    is shown as unchanged.
 
 ## Other rules
 - Other doesn't exclude a named alternative that's printed after it. A bare Other is then flagged.
 - "Other cuts with bone in" is an entry called Other, and also a named alternative that a later
   Other excludes. "Other than …" is just a name. Closing punctuation and footnote marks, as in
   "Other:" or "Other (a)", make no difference.
+- "Other" followed straight by any style of dash is an Other, even in "Other-worldly". The one
+  exception is "Other-wise".
 - The input is UTF-8 text that keeps the printed columns, and not a PDF or a scan.
 - A heading with no dashes has its chapter, the first two digits of its code, as its parent.
   A code with dashes is flagged if they put it in another chapter.
@@ -102,3 +108,13 @@
   code as far as the next entry with no dashes, and beside each later Other that might exclude them.
 - A code with no description is also flagged beside the entry above, which it may be the end of.
 - With `--code`, only the flags that bear on the chosen codes are listed or affect the exit code.
+- In tracing, the dashes say what's under a code. An unnumbered entry doesn't stop it from being
+  final, and nor does its own code printed again. Any other code does, even one that's listed
+  elsewhere.
+- In tracing, a code's chapter is its own first two digits, wherever its dashes put it. A chapter
+  that's printed in several parts is one parent.
+- Whether a step is gone or new goes by every entry under the parent, even one with no code, or with
+  a code that's listed elsewhere.
+- A trace has no line for a column in which neither code has a rate. If several of a code's rates
+  have the same column name, they're paired with the other code's in printed order.
+- `trace` is refused if any one `--code` picks no old final code.
