@@ -188,9 +188,16 @@ test "a dash is ignored straight after a letter, and nowhere else" {
   check_rewording(words.replace("@", "{dash}"), words.replace("@", ""), is_change: true)
 }
 
-test "a word that starts with Other is a name, whichever dash joins it" {
-  start = "9501  Dolls\n9502  Other"
-  expect changes_between("{start}-worldly", "{start}{each("‐‑–−".char_list())}worldly") == []
+test "an Other is the same whichever dash follows it, even at the end of a line" {
+  start = "Code  Description\n9501  Dolls\n9502  Other"
+  dash = "{each("-‐‑–—−".char_list())}{each("", "\n      ")}"
+  expect changes_between("{start}-worldly", "{start}{dash}worldly") == []
+}
+
+test "Otherwise is still a name if it's split at the end of a line" {
+  start = "Code  Description\n2001  Pickled\n2008  Other"
+  split = "{start}{each("-‐‑–—−\u{ad}".char_list())}\n      wise prepared"
+  expect changes_between("{start}wise prepared", split) == []
 }
 
 test "a repeated heading is known with any style of apostrophe" {

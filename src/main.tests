@@ -346,6 +346,36 @@ test "an Other heading excludes the earlier ones, however long its chapter is" w
   })
 }
 
+test "an Other has its exclusions with a dash straight after it" with scenarios {
+  schedule = """
+    Code         Description                   Rate
+    0201         Meat:
+    0201 10 00   - Carcases                    5%
+    0201 90 00   - Other–frozen                6%
+    0302         Fish:
+    0302 10 00   - Carp                        5%
+    0302 90 00   - Other-frozen                7%
+    """
+  expected = """
+    0201 90 00
+      Meat
+      > Other–frozen
+          not: Carcases (0201 10 00)
+      Rate: 6%
+
+    0302 90 00
+      Fish
+      > Other-frozen
+          not: Carp (0302 10 00)
+      Rate: 7%
+
+    """
+  with_tool(() => {
+    expect run_command("describe - --code 0201.90 --code 0302.90", input: schedule)
+      == CommandResult { stdout: expected }
+  })
+}
+
 fn refused(message: Str) -> CommandResult {
   CommandResult { exit_code: 2, stderr: "other-means: {message}\n" }
 }

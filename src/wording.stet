@@ -11,14 +11,16 @@ pub table Role    | is_other: Bool | is_named: Bool {
 pub fn role(description: Str) -> Role {
   lower = unicode.lower(unpunctuated(description))
   (first_word, rest) = unicode.split_prefix_where(lower, unicode.is_letter)
-  if first_word is not ("other" | "others") or continues_a_word(rest) { return :named }
+  if first_word is not ("other" | "others") or ends_otherwise(rest) { return :named }
   if rest.trim_chars(ascii_set(" ,")).words().first() == "than" { return :named }
   if has_only_marks(rest) { :other } else { :qualified_other }
 }
 
-// As in "Other-worldly". An em dash parts words, so "Other—frozen" is still an Other.
-fn continues_a_word(rest: Str) -> Bool {
-  rest.chars.first() is some(char) and in_plain_style(char) == '-' and char != '—'
+// Whether this is the rest of "Otherwise", split at the end of a line. Wrapping mustn't turn that
+// name into an Other.
+fn ends_otherwise(rest: Str) -> Bool {
+  (dashes, after) = unicode.split_prefix_where(rest, is_dash)
+  not dashes.is_empty() and unicode.split_prefix_where(after.trim(), unicode.is_letter).0 == "wise"
 }
 
 // The one character that stands for each style of a quotation mark or a dash.

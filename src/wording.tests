@@ -6,6 +6,13 @@ test "what's called Other" {
   expect role(each("", "Horses", "Otherwise prepared", "Other than raw", "Of other wood")) == :named
 }
 
+test "Other is an Other before any style of dash" {
+  start = "Other{each("-‐‑‒–—―−".char_list())}"
+  expect role(start + each("frozen", " frozen", "worldly", "than raw", "wisent"))
+    == :qualified_other
+  expect role(start) == :other
+}
+
 test "wrapped lines are joined" {
   (first, second, joined) = each(
     ("Live", "horses", "Live horses"),
