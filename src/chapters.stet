@@ -113,6 +113,9 @@ fn chapter_end(entries: [Entry], start: Size) -> Size {
   entries.size
 }
 
+// It's none if the chapter has no codes.
+pub fn Chapter.number(self) -> [u8]? { chapter_number(@entries, 0) }
+
 // An unnumbered heading is in the chapter of the first code under it.
 fn chapter_number(entries: [Entry], start: Size) -> [u8]? {
   claim result == first_digits_from(entries, start)

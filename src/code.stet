@@ -27,6 +27,7 @@ pub fn is_digit_group(word: Str) -> Bool {
 }
 
 pub fn Code.chapter(self) -> [u8] { @digits.first_items(2) }
+pub fn Code.heading(self) -> [u8] { @digits.first_items(4) }
 
 // Whether this is the code that someone typed, or a longer one, with any dots and spaces.
 pub fn Code.starts_with(self, typed: Str) -> Bool {

@@ -21,6 +21,7 @@ pub data Meaning {
 pub type Schedule {
   pub readonly meanings: Map<List<u8>, Meaning>,  // in printed order
   pub readonly flags: List<Flag>,                 // all of them, even those that bear on no code
+  pub readonly chapters: List<Chapter>,
 }
   // No code is listed twice, since each is under its own digits.
   claim every digits, meaning in @meanings { meaning.code.digits == digits }
@@ -125,7 +126,7 @@ fn Schedule.of(take entries: List<Entry>) -> Schedule {
     }
   }
 
-  Schedule { meanings, flags: in_line_order(flags) }
+  Schedule { meanings, flags: in_line_order(flags), chapters }
 }
 
 // Whether there's a step for each entry of the chain, and for no other.
@@ -175,7 +176,7 @@ spec fn bears_on(flag: Flag, chapter: Chapter, from: Int, at: Int) -> Bool {
     or is_under_its_parent and node.depth > 0 and flag.may_hide_a_heading()
 }
 
-fn meaning_of(chapter: Chapter, at: Size, code: Code) -> Meaning {
+pub fn meaning_of(chapter: Chapter, at: Size, code: Code) -> Meaning {
   require at < chapter.entries.size
   claim result.code == code and result.line == chapter.entries[at].line
   claim result.duties == chapter.entries[at].duties
