@@ -66,12 +66,20 @@ fn change_between(was: Meaning, now: Meaning) -> Change? {
   }
 
   if is_reworded { return :reworded(was, now) }
-  if was.steps.size != now.steps.size { return :redefined(was, now) }
-  for level in 0..was.steps.size {
-    if has_changed(was.steps[level], now.steps[level]) { return :redefined(was, now) }
+  if have_same_meaning(was, now) { none } else { :redefined(was, now) }
+}
+
+pub fn have_same_meaning(was: Meaning, now: Meaning) -> Bool {
+  claim result == means_the_same(was, now)
+
+  if was.steps.size != now.steps.size { return false }
+
+  // Two codes that are side by side differ in their last step, so that's tried first.
+  for level in reverse 0..was.steps.size {
+    if has_changed(was.steps[level], now.steps[level]) { return false }
   }
 
-  none
+  true
 }
 
 fn has_changed(was: Step, now: Step) -> Bool {

@@ -1,0 +1,63 @@
+import ./schedule { Schedule }
+
+// Each old code as "code verdict later-code…".
+fn traces(earlier_text: Str, later_text: Str) -> List<Text> {
+  header = "Code        Description\n"
+  earlier = Tree.of(Schedule.read(header + earlier_text))
+  later = Tree.of(Schedule.read(header + later_text))
+  earlier.finals().map(at => {
+    traced = trace_code(earlier, at, later)
+    "{traced.was.code.printed} {traced.verdict.text}"
+      + traced.to.map(now => " {now.code.printed}").join("")
+  })
+}
+
+test "a code is kept beside its twin, but isn't renumbered to either of two" {
+  twins = "0101        Horses:\n0101.20     - Racers\n0101.10     - Racers"
+  expect traces("0101        Horses:\n0101.20     - Racers", twins) == ["0101.20 kept 0101.20"]
+  expect traces("0101        Horses:\n0101.30     - Racers", twins)
+    == ["0101.30 REVIEW 0101.10 0101.20"]
+}
+
+test "a code that has become a heading goes to the codes under it" {
+  expect traces("0101        Horses", "0101        Horses:\n0101.10     - Racers")
+    == ["0101 REVIEW 0101.10"]
+}
+
+test "an entry with no code still stops a step from being gone or new" {
+  with_heading = "0101        Horses:\n            - Racers:\n0101.20     - Ponies"
+  without = "0101        Horses:\n0101.10     - Racers"
+  expect traces(without, with_heading) == ["0101.10 REVIEW"]
+  expect traces(with_heading, without) == ["0101.20 REVIEW"]
+}
+
+test "a chapter is one parent, even if it's printed in two parts" {
+  expect traces("0101        Horses\n0201        Beef\n0102        Cattle", "0103        Cattle")
+    == ["0101 REVIEW", "0102 renumbered 0103", "0201 REVIEW"]
+}
+
+test "a code stays in the chapter of its own number, wherever its dashes put it" {
+  misprinted = "0301        Beef:\n0201.10     - Fresh"
+  expect traces(misprinted, "0201        Beef:\n0201.20     - Fresh")
+    == ["0201.10 renumbered 0201.20"]
+  expect traces("0201        Beef:\n0201.10     - Fresh", misprinted) == ["0201.10 kept 0201.10"]
+  expect traces("0301        Beef:\n0301.10     - Fresh", misprinted + "\n0301.90     - Other")
+    == ["0301.10 REVIEW"]
+}
+
+test "the first four digits count only between entries with no dashes" {
+  expect traces("0101.10     - Racers\n0101.20     - Ponies", "0101.20     - Ponies")
+    == ["0101.10 REVIEW", "0101.20 kept 0101.20"]
+  expect traces("0101.10     Racers\n0101.20     Ponies", "0101.20     Ponies")
+    == ["0101.10 REVIEW 0101.20", "0101.20 kept 0101.20"]
+}
+
+test "words are the same just when comparing finds them so" {
+  (now, verdict) = each(
+    ("OF 80 KG (2):", "renumbered"),
+    ("Of 80kg (1)", "renumbered"),
+    ("Of 80kg (2)", "REVIEW"),
+    ("Of 80 kg", "REVIEW"),
+  )
+  expect traces("0101        Of 80 kg (1)", "0102        {now}") == ["0101 {verdict} 0102"]
+}
