@@ -1,0 +1,45 @@
+fn sure(column: Str, rate: Str) -> Duty { Duty { column, rate: :sure(rate) } }
+
+fn is_unchanged(was: Rate, now: Rate) -> Bool {
+  RatePair { column: "Rate", was, now }.is_unchanged()
+}
+
+test "the later code's columns come first, as it prints them" {
+  was = [sure("Special", "1%"), sure("GENERAL  RATE", "2%"), sure("Excise", "3%")]
+  now = [sure("Preferential", "4%"), sure("General rate", "5%")]
+  expect pair_rates(was, now) == [
+    RatePair { column: "Preferential", was: :absent, now: :sure("4%") },
+    RatePair { column: "General rate", was: :sure("2%"), now: :sure("5%") },
+    RatePair { column: "Special", was: :sure("1%"), now: :absent },
+    RatePair { column: "Excise", was: :sure("3%"), now: :absent },
+  ]
+}
+
+test "columns with one name are paired in printed order" {
+  expect pair_rates([sure("Rate", "1%"), sure("Rate", "2%")], [sure("Rate", "2%")]) == [
+    RatePair { column: "Rate", was: :sure("1%"), now: :sure("2%") },
+    RatePair { column: "Rate", was: :sure("2%"), now: :absent },
+  ]
+}
+
+test "case and spacing are no change to a rate or a column's name, and anything else is" {
+  (a, b, is_same) = each(
+    ("FREE", "Free", true),
+    ("12% + 3 €/kg", "12%+3 €/KG", true),
+    ("EXONÉRÉ", "Exonéré", true),
+    ("2.5%", "25%", false),
+    ("2.5%", "2,5%", false),
+    ("Free (1)", "Free (2)", false),
+    ("Free", "Free.", false),
+    ("Non-EU", "Non EU", false),
+    ("1-5%", "1–5%", false),
+  )
+  expect is_unchanged(:sure(a), :sure(b)) == is_same
+  expect pair_rates([sure(a, "5%")], [sure(b, "5%")]).size == if is_same { 1 } else { 2 }
+}
+
+test "an uncertain or missing rate matches nothing" {
+  doubtful = each(Rate.uncertain("5%", :adrift), :absent)
+  other = each(doubtful, :sure("5%"), :sure("none"), :sure("UNCERTAIN"))
+  expect not is_unchanged(doubtful, other) and not is_unchanged(other, doubtful)
+}
