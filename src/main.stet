@@ -6,11 +6,15 @@ import ./editions
 import ./flags { Flag }
 import ./report
 import ./schedule { Schedule, in_line_order }
+import ./tracing { trace_code }
+import ./tree { Tree }
 
 // Spells out what each code in a printed tariff schedule means.
 type Command =
   | describe(schedule: cli.FileOrDash, DescribeOptions)      // give every code its full description
   | compare(earlier: cli.FileOrDash, later: cli.FileOrDash)  // list the codes whose meaning changed
+  // list where each old code's goods may go
+  | trace(earlier: cli.FileOrDash, later: cli.FileOrDash)
 
 data DescribeOptions {
   codes: List<Text>,  // only this code and those that start with its digits
@@ -94,10 +98,21 @@ fn compare(earlier_file: cli.FileOrDash, later_file: cli.FileOrDash) -> Outcome 
   if earlier.flags.is_empty() and later.flags.is_empty() { :certain } else { :flagged }
 }
 
+fn trace_codes(earlier_file: cli.FileOrDash, later_file: cli.FileOrDash) -> Outcome {
+  (earlier, later) = (read_schedule(earlier_file), read_schedule(later_file))
+  (earlier_tree, later_tree) = (Tree.of(earlier), Tree.of(later))
+  traces = earlier_tree.finals().map(at => trace_code(earlier_tree, at, later_tree))
+  print(traces.map(report.describe_trace).join("\n"))
+  print_flags(earlier_file, earlier.flags)
+  print_flags(later_file, later.flags)
+  if earlier.flags.is_empty() and later.flags.is_empty() { :certain } else { :flagged }
+}
+
 fn run(command: Command) -> Outcome {
   match command {
     :describe(file, options) => describe(file, options)
     :compare(earlier, later) => compare(earlier, later)
+    :trace(earlier, later) => trace_codes(earlier, later)
   }
 }
 

@@ -376,6 +376,326 @@ test "an Other has its exclusions with a dash straight after it" with scenarios 
   })
 }
 
+fn check_trace(earlier: Str, later: Str, expected: CommandResult) {
+  with_tool(() => {
+    write_file("old", earlier)
+    write_file("new", later)
+    expect run_command("trace old new") == expected
+  })
+}
+
+test "trace gives each old code a verdict, its later codes and their rates" with scenarios {
+  earlier = """
+    Code         Description                                       Rate
+    8517         Telephone sets:
+    8517 11 00   - Cordless                                        Free
+    8517 12 00   - For cellular networks                           10%
+    8517 70 00   - Parts                                           Free
+    8518         Microphones and loudspeakers:
+    8518 10 00   - Microphones                                     2.5%
+    8518 20 00   - Loudspeakers                                    4.5%
+    """
+  later = """
+    Code         Description                                       Rate
+    8517         Telephone sets, including smartphones:
+    8517 11 00   - Cordless                                        Free
+    8517 13 00   - Smartphones                                     20%
+    8517 14 00   - Other sets for cellular networks                10%
+                 - Parts:
+    8517 71 00   - - Aerials                                       2%
+    8517 79 00   - - Other                                         Free
+    8518         Microphones and loudspeakers:
+    8518 10 00   - Microphones                                     25%
+    8518 30 00   - Loudspeakers                                    4.5%
+    """
+  expected = """
+    8517 11 00  REVIEW
+      was: Telephone sets > Cordless
+      to 8517 11 00: Telephone sets, including smartphones > Cordless
+        Rate: Free
+
+    8517 12 00  REVIEW
+      was: Telephone sets > For cellular networks
+      to 8517 13 00: Telephone sets, including smartphones > Smartphones
+        Rate: 10% -> 20%
+      to 8517 14 00: Telephone sets, including smartphones > Other sets for cellular networks [excluding: Cordless | Smartphones]
+        Rate: 10%
+
+    8517 70 00  REVIEW
+      was: Telephone sets > Parts
+      to 8517 71 00: Telephone sets, including smartphones > Parts > Aerials
+        Rate: Free -> 2%
+      to 8517 79 00: Telephone sets, including smartphones > Parts > Other [excluding: Aerials]
+        Rate: Free
+
+    8518 10 00  kept
+      to 8518 10 00: Microphones and loudspeakers > Microphones
+        Rate: 2.5% -> 25%
+
+    8518 20 00  renumbered
+      to 8518 30 00: Microphones and loudspeakers > Loudspeakers
+        Rate: 4.5%
+
+    """
+  check_trace(earlier, later, CommandResult { stdout: expected })
+}
+
+const old_equines = """
+  Code         Description                                       Rate
+  0101         Equines:
+               - Horses:
+  0101 21 00   - - Pure-bred                                     Free
+  0101 29      - - Other:
+  0101 29 10   - - - For slaughter                               Free
+  0101 29 90   - - - Other                                       11.5%
+  0101 30 00   - Asses                                           7.7%
+  0101 40 00   - Mules                                           9%
+  0101 90 00   - Other                                           10.9%
+  """
+
+const new_equines = """
+  Code         Description                                       Rate
+  0101         Equines:
+               - Horses:
+  0101 21 00   - - Pure-bred                                     Free
+  0101 22 00   - - Racehorses                                    4%
+  0101 29      - - Other:
+  0101 29 10   - - - For slaughter                               Free
+  0101 29 90   - - - Other                                       11.5%
+  0101 30 00   - Mules                                           9%
+  0101 90 00   - Other                                           10.9%
+  """
+
+test "goods are traced out of an Other, and into one" with scenarios {
+  expected = """
+    0101 21 00  kept
+      to 0101 21 00: Equines > Horses > Pure-bred
+        Rate: Free
+
+    0101 29 10  REVIEW
+      was: Equines > Horses > Other [excluding: Pure-bred] > For slaughter
+      to 0101 22 00: Equines > Horses > Racehorses
+        Rate: Free -> 4%
+      to 0101 29 10: Equines > Horses > Other [excluding: Pure-bred | Racehorses] > For slaughter
+        Rate: Free
+
+    0101 29 90  REVIEW
+      was: Equines > Horses > Other [excluding: Pure-bred] > Other [excluding: For slaughter]
+      to 0101 22 00: Equines > Horses > Racehorses
+        Rate: 11.5% -> 4%
+      to 0101 29 90: Equines > Horses > Other [excluding: Pure-bred | Racehorses] > Other [excluding: For slaughter]
+        Rate: 11.5%
+
+    0101 30 00  REVIEW
+      was: Equines > Asses
+      to 0101 90 00: Equines > Other [excluding: Horses | Mules]
+        Rate: 7.7% -> 10.9%
+
+    0101 40 00  renumbered
+      to 0101 30 00: Equines > Mules
+        Rate: 9%
+
+    0101 90 00  REVIEW
+      was: Equines > Other [excluding: Horses | Asses | Mules]
+      to 0101 90 00: Equines > Other [excluding: Horses | Mules]
+        Rate: 10.9%
+
+    """
+  check_trace(old_equines, new_equines, CommandResult { stdout: expected })
+}
+
+test "goods are traced through a reworded heading, and into a merged one" with scenarios {
+  earlier = """
+    Code         Description                                       Rate
+    0302         Fish:
+                 - Salmon:
+    0302 11 00   - - Whole                                         2%
+    0302 19 00   - - Other                                         3%
+                 - Tuna:
+    0302 31 00   - - Albacore                                      20%
+    0302 39 00   - - Other                                         22%
+    """
+  later = """
+    Code         Description                                       Rate
+    0302         Fish:
+                 - Salmon and trout:
+    0302 11 00   - - Whole                                         2%
+    0302 19 00   - - Other                                         3%
+    0302 30 00   - Tuna                                            22%
+    """
+  expected = """
+    0302 11 00  REVIEW
+      was: Fish > Salmon > Whole
+      to 0302 11 00: Fish > Salmon and trout > Whole
+        Rate: 2%
+
+    0302 19 00  REVIEW
+      was: Fish > Salmon > Other [excluding: Whole]
+      to 0302 19 00: Fish > Salmon and trout > Other [excluding: Whole]
+        Rate: 3%
+
+    0302 31 00  REVIEW
+      was: Fish > Tuna > Albacore
+      to 0302 30 00: Fish > Tuna
+        Rate: 20% -> 22%
+
+    0302 39 00  REVIEW
+      was: Fish > Tuna > Other [excluding: Albacore]
+      to 0302 30 00: Fish > Tuna
+        Rate: 22%
+
+    """
+  check_trace(earlier, later, CommandResult { stdout: expected })
+}
+
+test "a heading is known by its number too, and goods stay in their chapter" with scenarios {
+  earlier = """
+    Code         Description                                       Rate
+    0102 00 00   Cattle                                            5%
+    0103 00 00   Swine                                             6%
+    0106 00 00   Other live animals                                Free
+    0201 00 00   Beef                                              12%
+    0209 00 00   Pig fat                                           8%
+    """
+  later = """
+    Code         Description                                       Rate
+    0102 00 00   Cattle and buffalo                                5%
+    0105 00 00   Poultry                                           3%
+    0106 00 00   Other live animals                                Free
+    0201 00 00   Beef                                              12%
+    1501 00 00   Pig fat                                           8%
+    """
+  expected = """
+    0102 00 00  REVIEW
+      was: Cattle
+      to 0102 00 00: Cattle and buffalo
+        Rate: 5%
+
+    0103 00 00  REVIEW
+      was: Swine
+      to 0105 00 00: Poultry
+        Rate: 6% -> 3%
+      to 0106 00 00: Other live animals [excluding: Cattle and buffalo | Poultry]
+        Rate: 6% -> Free
+
+    0106 00 00  REVIEW
+      was: Other live animals [excluding: Cattle | Swine]
+      to 0105 00 00: Poultry
+        Rate: Free -> 3%
+      to 0106 00 00: Other live animals [excluding: Cattle and buffalo | Poultry]
+        Rate: Free
+
+    0201 00 00  kept
+      to 0201 00 00: Beef
+        Rate: 12%
+
+    0209 00 00  REVIEW
+      was: Pig fat
+      no later code was found
+
+    """
+  check_trace(earlier, later, CommandResult { stdout: expected })
+}
+
+test "no uncertain rate is traced as unchanged" with scenarios {
+  earlier = """
+    Code         Description                   Rate
+    0406         Cheese:
+    0406 10 00   - Fresh (1)                   12% + 3 €/kg
+    0406 20 00   - Grated                      FREE
+    0406 30 00   - Processed                   10% +
+    0406 40 00   - Blue-veined                 5 €/kg
+    """
+  later = """
+    Code         Description                   Rate                Preferential
+    0406         Cheese:
+    0406 10 00   - Fresh (2)                   12%+3 €/kg          Free
+    0406 20 00   - Grated                      Free                Free
+    0406 30 00   - Processed                   10% +               4%
+    0406 40 00   - Blue-veined                 5 €/kg              4%
+    """
+  expected = """
+    0406 10 00  kept
+      to 0406 10 00: Cheese > Fresh (2)
+        Rate: 12%+3 €/kg
+        Preferential: none -> Free
+
+    0406 20 00  kept
+      to 0406 20 00: Cheese > Grated
+        Rate: Free
+        Preferential: none -> Free
+
+    0406 30 00  kept
+      to 0406 30 00: Cheese > Processed
+        Rate: UNCERTAIN -> UNCERTAIN
+        Preferential: none -> 4%
+      CHECK old line 5: the rate "10% +" may go on beside the entry below, or is cut short
+      CHECK new line 5: the rate "10% +" may go on beside the entry below, or is cut short
+
+    0406 40 00  kept
+      to 0406 40 00: Cheese > Blue-veined
+        Rate: UNCERTAIN -> UNCERTAIN
+        Preferential: none -> 4%
+      CHECK old line 6: the rate "5 €/kg" may have begun beside the entry above
+      CHECK new line 6: the rate "5 €/kg" may have begun beside the entry above
+
+    """
+  flags = """
+    @:5: the rate "10% +" may go on beside the entry below, or is cut short
+    @:6: the rate "5 €/kg" may have begun beside the entry above
+
+    """
+  stderr = flags.replace("@", "old") + flags.replace("@", "new")
+  check_trace(earlier, later, CommandResult { exit_code: 1, stdout: expected, stderr })
+}
+
+// Its flags aren't in order of code, and two codes share the one on line 3.
+const flagged_horses = """
+  Code        Description        Rate
+  0101        Live horses:
+              - - Horses:
+  0101.29.00  - - - Ponies
+  0101.21.00  - - - Racers       5% +
+  0201.00.00  Beef
+  """
+
+test "a block has the old code's flags, then the later codes' once each in line order"
+    with scenarios {
+  expected = """
+    0101  REVIEW
+      was: Live horses
+      to 0101.21.00: Live horses > Horses > Racers
+        Rate: none -> UNCERTAIN
+      to 0101.29.00: Live horses > Horses > Ponies
+      CHECK old line 2: no rate is printed beside this code
+      CHECK new line 3: the dashes skip a level, so a heading may be missing
+      CHECK new line 4: no rate is printed beside this code
+      CHECK new line 5: the rate "5% +" may go on beside the entry below, or is cut short
+
+    """
+  stderr = """
+    old:2: no rate is printed beside this code
+    new:3: the dashes skip a level, so a heading may be missing
+    new:4: no rate is printed beside this code
+    new:5: the rate "5% +" may go on beside the entry below, or is cut short
+    new:6: no rate is printed beside this code
+
+    """
+  earlier = "Code        Description        Rate\n0101        Live horses"
+  check_trace(earlier, flagged_horses, CommandResult { exit_code: 1, stdout: expected, stderr })
+}
+
+test "trace has the flags, refusals and exit codes of compare" with scenarios {
+  with_tool(() => {
+    write_file("flagged", horses + "\n0201.00.00  Beef")
+    write_file("empty", "")
+    files = "{each("horses", "flagged", "empty", "x")} {each("horses", "flagged", "empty", "x")}"
+    (traced, compared) = (run_command("trace {files}"), run_command("compare {files}"))
+    expect traced.exit_code == compared.exit_code and traced.stderr == compared.stderr
+    expect traced.stdout.is_empty() == (traced.exit_code == 2)
+  })
+}
+
 fn refused(message: Str) -> CommandResult {
   CommandResult { exit_code: 2, stderr: "other-means: {message}\n" }
 }

@@ -1,9 +1,11 @@
 // Words the results for a person to read.
 import csv
 import ./editions { Change, excluded_only_by, have_same_path }
-import ./entries { Duty }
 import ./flags { Flag }
+import ./rate_changes { RatePair, pair_rates }
+import ./rates { Rate }
 import ./schedule { Alternative, Meaning }
+import ./tracing { Trace }
 
 pub fn describe(meaning: Meaning) -> Text {
   var text = "{meaning.code.printed}\n"
@@ -12,7 +14,7 @@ pub fn describe(meaning: Meaning) -> Text {
     for alternative in step.excludes { text.add("      not: {name_of(alternative)}\n") }
   }
 
-  for duty in meaning.duties { text.add("  {duty.column}: {rate_of(duty)}\n") }
+  for duty in meaning.duties { text.add("  {duty.column}: {rate_of(duty.rate)}\n") }
   for flag in meaning.flags { text.add("  CHECK {note_of(flag)}\n") }
   text
 }
@@ -34,7 +36,10 @@ pub fn to_csv(meanings: [Meaning]) -> Text {
   writer.write_row(["Code", "Line", "Description"] + columns + ["Check"])
   for meaning in meanings {
     rates = columns.map(
-      column => meaning.duties.filter(duty => duty.column == column).map(rate_of).join(" | ")
+      column => meaning.duties
+        .filter(duty => duty.column == column)
+        .map(duty => rate_of(duty.rate))
+        .join(" | ")
     )
     notes = meaning.flags.map(note_of).join(" | ")
     writer.write_row([meaning.code.printed, "{meaning.line}", one_line(meaning)] + rates + [notes])
@@ -48,8 +53,9 @@ pub fn describe_change(change: Change) -> Text {
     :redefined(was, now) =>
       "{now.code.printed}  MEANING CHANGED, though its own words didn't\n" + difference(was, now)
     :reworded(was, now) => "{now.code.printed}  reworded\n" + difference(was, now)
-    :added(now) => "{now.code.printed}  added\n  now: {one_line(now)}\n" + checks("new", now)
-    :removed(was) => "{was.code.printed}  removed\n  was: {one_line(was)}\n" + checks("old", was)
+    :added(now) => "{now.code.printed}  added\n  now: {one_line(now)}\n" + checks("new", now.flags)
+    :removed(was) =>
+      "{was.code.printed}  removed\n  was: {one_line(was)}\n" + checks("old", was.flags)
   }
 }
 
@@ -63,11 +69,28 @@ fn difference(was: Meaning, now: Meaning) -> Text {
     text.add("  was: {one_line(was)}\n  now: {one_line(now)}\n")
   }
 
-  text + checks("old", was) + checks("new", now)
+  text + checks("old", was.flags) + checks("new", now.flags)
 }
 
-fn checks(edition: Str, meaning: Meaning) -> Text {
-  meaning.flags.map(flag => "  CHECK {edition} {note_of(flag)}\n").join("")
+pub fn describe_trace(traced: Trace) -> Text {
+  var text = "{traced.was.code.printed}  {traced.verdict.text}\n"
+  if traced.verdict is :review { text.add("  was: {one_line(traced.was)}\n") }
+  if traced.to.is_empty() { text.add("  no later code was found\n") }
+  for now in traced.to {
+    text.add("  to {now.code.printed}: {one_line(now)}\n")
+    for pair in pair_rates(traced.was.duties, now.duties) { text.add("    {rate_line(pair)}\n") }
+  }
+
+  text + checks("old", traced.was.flags) + checks("new", traced.later_flags())
+}
+
+fn rate_line(pair: RatePair) -> Text {
+  if pair.is_unchanged() { return "{pair.column}: {rate_of(pair.now)}" }
+  "{pair.column}: {rate_or_none(pair.was)} -> {rate_or_none(pair.now)}"
+}
+
+fn checks(edition: Str, flags: [Flag]) -> Text {
+  flags.map(flag => "  CHECK {edition} {note_of(flag)}\n").join("")
 }
 
 fn name_of(alternative: Alternative) -> Text {
@@ -76,8 +99,12 @@ fn name_of(alternative: Alternative) -> Text {
 }
 
 // What's printed beside an uncertain rate is in its flag, where it won't be taken for the rate.
-fn rate_of(duty: Duty) -> Text {
-  if duty.rate is :sure(text) { text } else { "UNCERTAIN" }
+fn rate_of(rate: Rate) -> Text {
+  if rate is :sure(text) { text } else { "UNCERTAIN" }
+}
+
+fn rate_or_none(rate: Rate) -> Text {
+  if rate is :absent { "none" } else { rate_of(rate) }
 }
 
 fn note_of(flag: Flag) -> Text { "line {flag.line}: {flag.message()}" }

@@ -1,6 +1,7 @@
 // Finds the codes of a later edition that may hold the goods of an old one.
 import ./editions { have_same_meaning }
-import ./schedule { Meaning }
+import ./flags { Flag }
+import ./schedule { Meaning, in_line_order }
 import ./tree { Branch, Parent, Tree }
 
 pub table Verdict | text: Str {
@@ -10,6 +11,8 @@ pub table Verdict | text: Str {
 }
 
 pub data Trace { was: read Meaning, verdict: Verdict, to: List<read Meaning> }
+
+pub fn Trace.later_flags(self) -> List<Flag> { in_line_order(@to.flat_map(now => now.flags)) }
 
 // Traces the final code at a position in the earlier tree.
 pub fn trace_code(earlier: Tree, at: Size, later: Tree) -> Trace {

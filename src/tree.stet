@@ -44,7 +44,7 @@ pub fn Tree.of(schedule: Schedule) -> Tree {
       tree.add(
         names_of(entry),
         chapter.outline.nodes[at].role.is_other,
-        if parent is some(above) { :entry(chapter.start + above) } else { root },
+        if parent is some(above) { :entry(chapter.start + above) } else { copy root },
         final,
       )
     }
