@@ -14,15 +14,20 @@ type Command =
   | describe(schedule: cli.FileOrDash, DescribeOptions)      // give every code its full description
   | compare(earlier: cli.FileOrDash, later: cli.FileOrDash)  // list the codes whose meaning changed
   // list where each old code's goods may go
-  | trace(earlier: cli.FileOrDash, later: cli.FileOrDash)
+  | trace(earlier: cli.FileOrDash, later: cli.FileOrDash, TraceOptions)
 
 data DescribeOptions {
   codes: List<Text>,  // only this code and those that start with its digits
   csv: Bool,          // write a row for each code, for a spreadsheet
 }
 
+data TraceOptions {
+  codes: List<Text>,  // only this old code and those that start with its digits
+}
+
 Command is cli.Cli
 DescribeOptions is cli.Cli { codes as "-c --code CODE" }
+TraceOptions is cli.Cli { codes as "-c --code CODE" }
 
 table Outcome | exit_code: u8 {
   certain     | 0
@@ -98,21 +103,48 @@ fn compare(earlier_file: cli.FileOrDash, later_file: cli.FileOrDash) -> Outcome 
   if earlier.flags.is_empty() and later.flags.is_empty() { :certain } else { :flagged }
 }
 
-fn trace_codes(earlier_file: cli.FileOrDash, later_file: cli.FileOrDash) -> Outcome {
+fn trace_codes(
+  earlier_file: cli.FileOrDash,
+  later_file: cli.FileOrDash,
+  options: TraceOptions,
+) -> Outcome {
   (earlier, later) = (read_schedule(earlier_file), read_schedule(later_file))
   (earlier_tree, later_tree) = (Tree.of(earlier), Tree.of(later))
-  traces = earlier_tree.finals().map(at => trace_code(earlier_tree, at, later_tree))
+  finals = earlier_tree.finals()
+  for wanted in options.codes {
+    if not finals.any(at => earlier_tree.meaning(at).code.starts_with(wanted)) {
+      fail refusal(earlier_file, "no final code starts with \"{wanted}\"")
+    }
+  }
+
+  is_whole = options.codes.is_empty()
+  traces = finals
+    .filter(
+      at => is_whole
+        or options.codes.any(wanted => earlier_tree.meaning(at).code.starts_with(wanted))
+    )
+    .map(at => trace_code(earlier_tree, at, later_tree))
   print(traces.map(report.describe_trace).join("\n"))
-  print_flags(earlier_file, earlier.flags)
-  print_flags(later_file, later.flags)
-  if earlier.flags.is_empty() and later.flags.is_empty() { :certain } else { :flagged }
+
+  (old_flags, new_flags) = if is_whole {
+    (earlier.flags, later.flags)
+  } else {
+    (
+      in_line_order(traces.flat_map(traced => traced.was.flags)),
+      in_line_order(traces.flat_map(traced => traced.later_flags())),
+    )
+  }
+
+  print_flags(earlier_file, old_flags)
+  print_flags(later_file, new_flags)
+  if old_flags.is_empty() and new_flags.is_empty() { :certain } else { :flagged }
 }
 
 fn run(command: Command) -> Outcome {
   match command {
     :describe(file, options) => describe(file, options)
     :compare(earlier, later) => compare(earlier, later)
-    :trace(earlier, later) => trace_codes(earlier, later)
+    :trace(earlier, later, options) => trace_codes(earlier, later, options)
   }
 }
 

@@ -376,11 +376,11 @@ test "an Other has its exclusions with a dash straight after it" with scenarios 
   })
 }
 
-fn check_trace(earlier: Str, later: Str, expected: CommandResult) {
+fn check_trace(earlier: Str, later: Str, expected: CommandResult, options: Str = "") {
   with_tool(() => {
     write_file("old", earlier)
     write_file("new", later)
-    expect run_command("trace old new") == expected
+    expect run_command("trace old new {options}") == expected
   })
 }
 
@@ -694,6 +694,53 @@ test "trace has the flags, refusals and exit codes of compare" with scenarios {
     expect traced.exit_code == compared.exit_code and traced.stderr == compared.stderr
     expect traced.stdout.is_empty() == (traced.exit_code == 2)
   })
+}
+
+test "chosen codes are traced once each, and only the flags that are shown count" with scenarios {
+  earlier = """
+    Code        Description        Rate
+    0101        Horses
+    0102        Cattle             5%
+    0103        Swine              5%
+    """
+  later = """
+    Code        Description        Rate
+    0101        Horses             5%
+    0103        Swine              5%
+    0104        Cattle
+    """
+  flag = "no rate is printed beside this code\n"
+  kept = "0101  kept\n  to 0101: Horses\n    Rate: none -> 5%\n  CHECK old line 2: {flag}"
+  moved = "0102  renumbered\n  to 0104: Cattle\n    Rate: 5% -> none\n  CHECK new line 4: {flag}"
+  (options, expected) = each(
+    ("-c 01.03", CommandResult { stdout: "0103  kept\n  to 0103: Swine\n    Rate: 5%\n" }),
+    ("-c 0101", CommandResult { exit_code: 1, stdout: kept, stderr: "old:2: {flag}" }),
+    ("-c 0102", CommandResult { exit_code: 1, stdout: moved, stderr: "new:4: {flag}" }),
+    (
+      "-c 0102 -c 0101 -c 01.01",
+      CommandResult {
+        exit_code: 1,
+        stdout: "{kept}\n{moved}",
+        stderr: "old:2: {flag}new:4: {flag}",
+      },
+    ),
+  )
+  check_trace(earlier, later, expected, options)
+}
+
+test "a choice that picks no old final code is refused" with scenarios {
+  options = each("--code 0101.22", "--code 0101.21 --code 0101.22")
+  check_trace(
+    old_equines,
+    new_equines,
+    refused(`old: no final code starts with "0101.22"`),
+    options,
+  )
+}
+
+test "a heading isn't picked for its own digits" with scenarios {
+  padded = horses.replace("0101      ", "0101.00.00")
+  check_trace(padded, padded, refused(`old: no final code starts with "010100"`), "-c 010100")
 }
 
 fn refused(message: Str) -> CommandResult {
