@@ -23,6 +23,7 @@ data DescribeOptions {
 
 data TraceOptions {
   codes: List<Text>,  // only this old code and those that start with its digits
+  csv: Bool,          // write a row for each pair of codes, for a spreadsheet
 }
 
 Command is cli.Cli
@@ -124,7 +125,13 @@ fn trace_codes(
         or options.codes.any(wanted => earlier_tree.meaning(at).code.starts_with(wanted))
     )
     .map(at => trace_code(earlier_tree, at, later_tree))
-  print(traces.map(report.describe_trace).join("\n"))
+  print(
+    if options.csv {
+      report.traces_to_csv(traces)
+    } else {
+      traces.map(report.describe_trace).join("\n")
+    }
+  )
 
   (old_flags, new_flags) = if is_whole {
     (earlier.flags, later.flags)

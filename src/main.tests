@@ -743,6 +743,48 @@ test "a heading isn't picked for its own digits" with scenarios {
   check_trace(padded, padded, refused(`old: no final code starts with "010100"`), "-c 010100")
 }
 
+test "a trace is written as CSV, with a row for each pair" with scenarios {
+  earlier = old_equines + "\n0103 00 00   Swine                                             6%"
+  expected = """
+    \u{feff}Old code,Verdict,New code,Old description,New description,Rate changes,Check
+    "'0101 29 90","REVIEW","'0101 22 00","Equines > Horses > Other [excluding: Pure-bred] > Other [excluding: For slaughter]","Equines > Horses > Racehorses","Rate: 11.5% -> 4%",""
+    "'0101 29 90","REVIEW","'0101 29 90","Equines > Horses > Other [excluding: Pure-bred] > Other [excluding: For slaughter]","Equines > Horses > Other [excluding: Pure-bred | Racehorses] > Other [excluding: For slaughter]","",""
+    "'0101 40 00","renumbered","'0101 30 00","Equines > Mules","Equines > Mules","",""
+    "'0103 00 00","REVIEW","","Swine","","",""
+
+    """
+  options = "--csv --code 0101.29.90 --code 01014 --code 0103"
+  check_trace(earlier, new_equines, CommandResult { stdout: expected }, options)
+}
+
+test "a row has only its own flags and rate changes, and no formula" with scenarios {
+  earlier = """
+    Code        Description        Rate      Quota     Special
+    0101        Live horses        5% +      1%        Free
+    0301        =Carp
+    """
+  later = """
+    Code        Description        Rate      Quota     Special
+    0101        Live horses:
+    0101.10     - Ponies
+    0101.20     - Racers           5%        2%        FREE
+    """
+  old_flag = `old line 2: the rate ""5% +"" may go on beside the entry below, or is cut short`
+  no_rate = "line 3: no rate is printed beside this code"
+  expected = """
+    \u{feff}Old code,Verdict,New code,Old description,New description,Rate changes,Check
+    "'0101","REVIEW","'0101.10","Live horses","Live horses > Ponies","Rate: UNCERTAIN -> none | Quota: 1% -> none | Special: Free -> none","{old_flag} | new {no_rate}"
+    "'0101","REVIEW","'0101.20","Live horses","Live horses > Racers","Rate: UNCERTAIN -> 5% | Quota: 1% -> 2%","{old_flag}"
+    "'0301","REVIEW","","'=Carp","","","old {no_rate}"
+
+    """
+  with_tool(() => {
+    write_file("old", earlier)
+    traced = run_command("trace old - --csv", input: later)
+    expect traced.stdout == expected and traced.exit_code == 1
+  })
+}
+
 fn refused(message: Str) -> CommandResult {
   CommandResult { exit_code: 2, stderr: "other-means: {message}\n" }
 }

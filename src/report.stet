@@ -7,6 +7,8 @@ import ./rates { Rate }
 import ./schedule { Alternative, Meaning }
 import ./tracing { Trace }
 
+const byte_order_mark = "\u{feff}"  // It tells Excel that a file is UTF-8.
+
 pub fn describe(meaning: Meaning) -> Text {
   var text = "{meaning.code.printed}\n"
   for level, step in meaning.steps {
@@ -45,7 +47,7 @@ pub fn to_csv(meanings: [Meaning]) -> Text {
     writer.write_row([meaning.code.printed, "{meaning.line}", one_line(meaning)] + rates + [notes])
   }
 
-  "\u{feff}" + writer.take_text()  // The mark tells Excel that this is UTF-8.
+  byte_order_mark + writer.take_text()
 }
 
 pub fn describe_change(change: Change) -> Text {
@@ -82,6 +84,47 @@ pub fn describe_trace(traced: Trace) -> Text {
   }
 
   text + checks("old", traced.was.flags) + checks("new", traced.later_flags())
+}
+
+// One row for each old code and later code, or for an old code that has none.
+pub fn traces_to_csv(traces: [Trace]) -> Text {
+  var writer =
+    csv.Writer.for_people(',', [:codes, :general, :codes, :words, :words], line_ending: :lf)
+  writer.write_row([
+    "Old code", "Verdict", "New code", "Old description", "New description", "Rate changes",
+    "Check",
+  ])
+  for traced in traces {
+    was = traced.was
+    old_notes = was.flags.map(flag => "old {note_of(flag)}")
+    if traced.to.is_empty() {
+      writer.write_row([
+        was.code.printed,
+        traced.verdict.text,
+        "",
+        one_line(was),
+        "",
+        "",
+        old_notes.join(" | "),
+      ])
+    }
+
+    for now in traced.to {
+      changes = pair_rates(was.duties, now.duties).filter(pair => not pair.is_unchanged())
+      notes = copy old_notes + now.flags.map(flag => "new {note_of(flag)}")
+      writer.write_row([
+        was.code.printed,
+        traced.verdict.text,
+        now.code.printed,
+        one_line(was),
+        one_line(now),
+        changes.map(rate_line).join(" | "),
+        notes.join(" | "),
+      ])
+    }
+  }
+
+  byte_order_mark + writer.take_text()
 }
 
 fn rate_line(pair: RatePair) -> Text {
