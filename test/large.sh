@@ -1,5 +1,5 @@
 #!/bin/sh
-# Runs both commands on a schedule of 97 chapters and about 50,000 codes, which is over twice a
+# Runs each command on a schedule of 97 chapters and about 50,000 codes, which is over twice a
 # large national one.
 set -eu
 
@@ -59,3 +59,18 @@ expect_count 43456 '^  General Rate of duty: 12.8% + 176.8 EUR/100 kg$'
 "$PROGRAM" compare earlier later > out
 expect_count 194 '^[0-9]'
 expect_count 97 '^[0-9]*\.19  MEANING CHANGED'
+
+"$PROGRAM" trace earlier later > out
+expect_count 49664 '^[0-9]'
+expect_count 49567 '^[0-9.]*  kept$'
+expect_count 97 '^[0-9]*01\.19  REVIEW$'
+expect_count 97 '^  to [0-9]*01\.18: '
+
+# With no code left as it was, each has to be searched for.
+sed 's/^\([0-9]\{4\}\.[0-9]\{2\}\)  /\100/' earlier > renumbered
+"$PROGRAM" trace --csv earlier renumbered > out
+expect_count 49664 ',"*renumbered"*,'
+
+sed 's/- Group/- Class/' renumbered > reworded
+"$PROGRAM" trace earlier reworded > out
+expect_count 49664 '^[0-9.]*  REVIEW$'
