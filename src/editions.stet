@@ -11,7 +11,9 @@ pub type Change =
 
 // The rule for comparing. Neither the order of the alternatives nor their codes make any difference
 // to the goods.
-spec fn means_the_same(was: Meaning, now: Meaning) -> Bool {
+pub spec fn means_the_same(was: Meaning, now: Meaning) -> Bool {
+  opaque
+
   was.steps.size == now.steps.size
     and every level in 0..was.steps.size { says_the_same(was.steps[level], now.steps[level]) }
 }

@@ -7,8 +7,32 @@ pub data RatePair { column: Text, was: Rate, now: Rate }
 
 // A pair for each column that either code has a rate in, the later's first.
 pub fn pair_rates(was: [Duty], now: [Duty]) -> List<RatePair> {
+  // Every rate is in a pair under its own column's name, and none is made up.
+  claim result.size >= now.size
+  claim every at, duty in now {
+    result[at].column == duty.column and result[at].now == duty.rate
+  }
+
+  claim every at in now.size..result.size { result[at].now is :absent }
+  claim every duty in was {
+    any pair in result { has_old_rate(pair, duty) }
+  }
+
+  claim every pair in result {
+    pair.was is :absent or any duty in was { has_old_rate(pair, duty) }
+  }
+
   var pairs = List<RatePair>(), unpaired = copy was
   for duty in now {
+    invariant every each in was {
+      unpaired.has(each) or any pair in pairs { has_old_rate(pair, each) }
+    }
+
+    invariant every each in unpaired { was.has(each) }
+    invariant every pair in pairs {
+      pair.was is :absent or any each in was { has_old_rate(pair, each) }
+    }
+
     before = if unpaired.find_where(each => print_matches(each.column, duty.column)) is some(at) {
       unpaired.remove(at).rate
     } else {
@@ -21,8 +45,14 @@ pub fn pair_rates(was: [Duty], now: [Duty]) -> List<RatePair> {
   pairs + unpaired.map(duty => RatePair { column: duty.column, was: duty.rate, now: :absent })
 }
 
-// An uncertain rate matches nothing, not even itself.
+spec fn has_old_rate(pair: RatePair, duty: Duty) -> Bool {
+  pair.was == duty.rate and print_matches(duty.column, pair.column)
+}
+
 pub fn RatePair.is_unchanged(self) -> Bool {
+  // An uncertain or missing rate matches nothing, not even itself.
+  claim if result { @was is :sure(_) and @now is :sure(_) }
+
   @was is :sure(before) and @now is :sure(after) and print_matches(before, after)
 }
 

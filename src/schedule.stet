@@ -25,6 +25,7 @@ pub type Schedule {
 }
   // No code is listed twice, since each is under its own digits.
   claim every digits, meaning in @meanings { meaning.code.digits == digits }
+  claim every index, chapter in @chapters { chapter.start == end_of(@chapters[..index]) }
 
 pub fn Schedule.read(text: Str) -> Schedule {
   claim if read_entries(read_tables(text)) returns entries { result.is_of(entries) }
@@ -130,7 +131,7 @@ fn Schedule.of(take entries: List<Entry>) -> Schedule {
 }
 
 // Whether there's a step for each entry of the chain, and for no other.
-spec fn has_steps_of(meaning: Meaning, chapter: Chapter, at: Int) -> Bool {
+pub spec fn has_steps_of(meaning: Meaning, chapter: Chapter, at: Int) -> Bool {
   chain = chapter.outline.chain(at)
   meaning.steps.size == chain.size
     and every i in 0..chain.size { is_step_of(meaning.steps[i], chapter, chain[i]) }

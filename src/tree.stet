@@ -1,8 +1,9 @@
 // All of an edition's entries as one tree, which can be searched from the top down.
+import ./chapters { Chapter, end_of }
 import ./code { Code }
 import ./entries { Entry }
-import ./schedule { Meaning, Schedule, meaning_of }
-import ./wording { key, unnumbered_key, without_closing_mark }
+import ./schedule { Meaning, Schedule, has_steps_of, meaning_of }
+import ./wording { are_alike, key, unnumbered_key, without_closing_mark }
 
 // A chapter is known by its number, so it's one parent even if it's printed in several parts.
 pub type Parent = chapter(List<u8>?) | entry(Size)
@@ -10,8 +11,44 @@ pub type Parent = chapter(List<u8>?) | entry(Size)
 // Two entries count as having the same words if they share one of these.
 pub type Name = words(Text) | unnumbered_words(Text) | heading_number(List<u8>)
 
-pub data Branch {
+pub type Words {
+  pub readonly text: Text,
+  pub readonly heading: List<u8>?,  // the first four digits, if the entry has a code and no dashes
   names: List<Name>,
+}
+  claim every name: Name { @names.has(name) == is_name_for(name, @text, @heading) }
+
+spec fn is_name_for(name: Name, text: Text, heading: List<u8>?) -> Bool {
+  match name {
+    :words(words) => key(text) == words
+    :unnumbered_words(words) => unnumbered_key(text) == words
+    :heading_number(digits) => heading == digits
+  }
+}
+
+// The rule for whether two entries have the same words.
+pub spec fn Words.are_like(self, other: Words) -> Bool {
+  opaque
+
+  are_alike(@text, other.text) or @heading is not none and @heading == other.heading
+}
+
+proof fn alike_share_a_name(a: Words, b: Words) {
+  claim a.are_like(b) == any name in a.names { b.names.has(name) }
+
+  prove a.names.has(:words(key(a.text)))
+  prove if unnumbered_key(a.text) is some(words) { a.names.has(:unnumbered_words(words)) }
+  prove if a.heading is some(digits) { a.names.has(:heading_number(digits)) }
+  prove every name in a.names {
+    is_name_for(name, a.text, a.heading)
+      and b.names.has(name) == is_name_for(name, b.text, b.heading)
+  }
+}
+
+pub proof fn likeness_is_mutual(a: Words, b: Words) { claim a.are_like(b) == b.are_like(a) }
+
+pub data Branch {
+  words: Words,
   is_other: Bool,
   parent: Parent,
   path: List<Size>,  // the positions of its headings, outermost first, and then its own
@@ -26,88 +63,316 @@ pub type Tree {
   // Where each chapter's final codes are printed. The dashes may put one in another chapter.
   roots: Map<List<u8>, Set<Parent>> = Map(),
 }
+  claim every parent, children in @children {
+    every at in children { @branches.get(at)?.parent == parent }
+  }
+  claim every at, branch in @branches {
+    @children.get(branch.parent) is some(children) and children.has(at)
+  }
+  claim every place, children in @children_by_name {
+    every at in children {
+      @branches.get(at) is some(branch)
+        and branch.parent == place.0
+        and branch.words.names.has(place.1)
+    }
+  }
+  claim every at, branch in @branches {
+    every name in branch.words.names {
+      @children_by_name.get((branch.parent, name)) is some(children) and children.has(at)
+    }
+  }
+  claim every at in 0..@branches.size { has_its_path(@branches, at) }
+  claim every at, branch in @branches {
+    branch.path.size > 0 and every step in branch.path { step <= at }
+  }
+  claim every branch in @branches { @branches[branch.path[0]].parent is :chapter(_) }
+  claim every _, roots in @roots {
+    every root in roots { root is :chapter(_) }
+  }
+  claim every branch in @branches {
+    if branch.final is some(meaning) {
+      @roots.get(meaning.code.chapter()) is some(roots)
+        and roots.has(@branches[branch.path[0]].parent)
+    }
+  }
+  claim every branch in @branches {
+    if branch.final is some(meaning) { has_words_along(meaning, @branches, branch.path) }
+  }
+
+pub spec fn has_words_along(meaning: Meaning, branches: [Branch], path: [Size]) -> Bool {
+  meaning.steps.size == path.size
+    and every level, step in path { branches.get(step)?.words.text == meaning.steps[level].text }
+}
+
+// Whether a branch's path is its parent's and then itself.
+pub spec fn has_its_path(branches: [Branch], at: Int) -> Bool {
+  branch = branches.get(at) else return false
+  match branch.parent {
+    :entry(above) => above < at and branch.path == branches[above].path + [at]
+    :chapter(_) => branch.path == [at]
+  }
+}
 
 pub fn Tree.of(schedule: Schedule) -> Tree {
+  claim result.branches.size == end_of(schedule.chapters)
+  claim every index, chapter in schedule.chapters {
+    every at in 0..chapter.entries.size {
+      is_branch_of(result.branches[chapter.start + at], schedule.chapters[..index], chapter, at)
+    }
+  }
+
   var tree = Tree {}, seen = Set<List<u8>>()
-  for chapter in schedule.chapters {
-    root = Parent.chapter(chapter.number())
+  for index, chapter in schedule.chapters {
+    invariant tree.branches.size == end_of(schedule.chapters[..index])
+    invariant every digits: List<u8> {
+      seen.has(digits) == is_in_chapters(digits, schedule.chapters[..index])
+    }
+
+    invariant every done, each in schedule.chapters[..index] {
+      each.start + each.entries.size <= tree.branches.size and every at in 0..each.entries.size {
+        is_branch_of(tree.branches[each.start + at], schedule.chapters[..done], each, at)
+      }
+    }
+
+    spec before = schedule.chapters[..index]
+    spec added = tree.branches
     for at, entry in chapter.entries {
+      invariant tree.branches.size == chapter.start + at
+      invariant every done in 0..chapter.start { tree.branches[done] == added[done] }
+      invariant every digits: List<u8> {
+        seen.has(digits)
+          == (is_in_chapters(digits, before) or is_in_entries(digits, chapter.entries[..at]))
+      }
+
+      invariant every done in 0..at {
+        is_branch_of(tree.branches[chapter.start + done], before, chapter, done)
+      }
+
+      invariant every done in 0..at {
+        is_placed(tree.branches[chapter.start + done], chapter, done)
+      }
+
       var final: Meaning? = none
       if entry.code is some(code)
           and seen.add(code.digits)
           and is_final(chapter.entries, at, code) {
         final = meaning_of(chapter, at, code)
-        tree.roots.get_or_insert(code.chapter(), Set()).add(root)
       }
 
-      parent = chapter.outline.parents[at]
-      tree.add(
-        names_of(entry),
-        chapter.outline.nodes[at].role.is_other,
-        if parent is some(above) { :entry(chapter.start + above) } else { copy root },
-        final,
-      )
+      tree.add(chapter, at, final)
     }
   }
 
   tree
 }
 
-// Whether no other code is printed under the entry at this position.
+// Whether a branch is that of one of a chapter's entries. It has a meaning just if that's the first
+// entry with its code, and no other code is under it.
+spec fn is_branch_of(branch: Branch, before: [Chapter], chapter: Chapter, at: Int) -> Bool {
+  opaque
+
+  entry = chapter.entries.get(at) else return false
+  is_listed_as_final = entry.code is some(code)
+    and not is_in_chapters(code.digits, before)
+    and not is_in_entries(code.digits, chapter.entries[..at])
+    and not has_other_code_under(chapter.entries, at, code)
+  is_placed(branch, chapter, at)
+    and if branch.final is some(meaning) {
+      is_listed_as_final
+        and entry.code == meaning.code
+        and entry.duties == meaning.duties
+        and has_steps_of(meaning, chapter, at)
+    } else {
+      not is_listed_as_final
+    }
+}
+
+// Whether a branch has an entry's words, and its place in the chapter's outline.
+spec fn is_placed(branch: Branch, chapter: Chapter, at: Int) -> Bool {
+  entry = chapter.entries.get(at) else return false
+  chain = chapter.outline.chain(at)
+  are_words_of(branch.words, entry)
+    and branch.is_other == chapter.outline.nodes[at].role.is_other
+    and match branch.parent {
+      :entry(above) =>
+        chapter.outline.parents[at] is some(parent) and above == chapter.start + parent
+      :chapter(number) => chapter.outline.parents[at] is none and number == chapter.number()
+    }
+    and branch.path.size == chain.size
+    and every level in 0..chain.size { branch.path[level] == chapter.start + chain[level] }
+}
+
+spec fn are_words_of(words: Words, entry: Entry) -> Bool {
+  words.text == without_closing_mark(entry.text)
+    and if entry.depth == 0 and entry.code is some(code) {
+      words.heading == code.digits.first_items(4)
+    } else {
+      words.heading is none
+    }
+}
+
+spec fn is_in_entries(digits: [u8], entries: [Entry]) -> Bool {
+  any entry in entries { entry.code?.digits == digits }
+}
+
+spec fn is_in_chapters(digits: [u8], chapters: [Chapter]) -> Bool {
+  any chapter in chapters { is_in_entries(digits, chapter.entries) }
+}
+
+// An entry is under an earlier one if it, and all that's between them, has more dashes.
+spec fn has_other_code_under(entries: [Entry], at: Int, code: Code) -> Bool {
+  0 <= at and any below in at + 1..entries.size {
+    entries[below].code is some(other)
+      and other.digits != code.digits
+      and every between in at + 1..=below { entries[between].depth > entries[at].depth }
+  }
+}
+
 fn is_final(entries: [Entry], at: Size, code: Code) -> Bool {
-  for later in entries[at + 1..] {
-    if later.depth <= entries[at].depth { break }
-    if later.code is some(under) and under.digits != code.digits { return false }
+  claim result == not has_other_code_under(entries, at, code)
+
+  for below in at + 1..entries.size {
+    if entries[below].depth <= entries[at].depth { break }
+    if entries[below].code is some(other) and other.digits != code.digits { return false }
   }
 
   true
 }
 
-fn names_of(entry: Entry) -> List<Name> {
+fn Words.of(entry: Entry) -> Words {
+  claim are_words_of(result, entry)
+
   text = without_closing_mark(entry.text)
+  heading: List<u8>? = if entry.depth == 0 and entry.code is some(code) {
+    code.heading()
+  } else {
+    none
+  }
+
   var names: List<Name> = [:words(key(text))]
   if unnumbered_key(text) is some(words) { names.push(:unnumbered_words(words)) }
-  if entry.depth == 0 and entry.code is some(code) { names.push(:heading_number(code.heading())) }
-
-  names
+  if heading is some(digits) { names.push(:heading_number(digits)) }
+  Words { text, heading, names }
 }
 
-fn Tree.add(
-  edit self,
-  take names: List<Name>,
-  is_other: Bool,
+// Adds the entry at a position in a chapter, once all that come before it have been added.
+fn Tree.add(edit self, chapter: Chapter, at: Size, take final: Meaning?) {
+  proved require at < chapter.entries.size and @branches.size == chapter.start + at
+  proved require every done in 0..at { is_placed(@branches[chapter.start + done], chapter, done) }
+  proved require if final is some(meaning) { has_steps_of(meaning, chapter, at) }
+  claim @branches.size == (old @branches).size + 1
+  claim every done, branch in old @branches { @branches[done] == branch }
+  claim is_placed(@branches[chapter.start + at], chapter, at)
+    and @branches[chapter.start + at].final == old final
+
+  own = @branches.size
+  parent = if chapter.outline.parents[at] is some(above) {
+    Parent.entry(chapter.start + above)
+  } else {
+    :chapter(chapter.number())
+  }
+
+  path: List<Size> = if parent is :entry(above) { @branches[above].path + [own] } else { [own] }
+  words = Words.of(chapter.entries[at])
+  @children.get_or_insert(parent, []).push(own)
+  file_under_names(edit @children_by_name, parent, words.names, own)
+  if final is some(meaning) {
+    root = if path[0] == own { parent } else { @branches[path[0]].parent }
+    @roots.get_or_insert(meaning.code.chapter(), Set()).add(root)
+  }
+
+  @branches.push(Branch {
+    words,
+    is_other: chapter.outline.nodes[at].role.is_other,
+    parent,
+    path,
+    final,
+  })
+}
+
+fn file_under_names(
+  edit index: Map<(Parent, Name), List<Size>>,
   parent: Parent,
-  take final: Meaning?,
+  names: [Name],
+  at: Size,
 ) {
-  at = @branches.size
-  @children.get_or_insert(parent, []).push(at)
-  for name in names { @children_by_name.get_or_insert((parent, name), []).push(at) }
-  path: List<Size> = if parent is :entry(above) { @branches[above].path + [at] } else { [at] }
-  @branches.push(Branch { names, is_other, parent, path, final })
+  claim every name in names { index.get((parent, name)) is some(filed) and filed.has(at) }
+  claim every place, before in old index {
+    index.get(place) is some(filed) and every each in before { filed.has(each) }
+  }
+
+  claim every place, filed in index {
+    every each in filed {
+      (old index).get(place) is some(before) and before.has(each)
+        or each == at and place.0 == parent and names.has(place.1)
+    }
+  }
+
+  for name in names { index.get_or_insert((parent, name), []).push(at) }
 }
 
 // The parents at the top of the tree under which this code's chapter has final codes.
 pub fn Tree.roots_for(self, code: Code) -> List<Parent> {
+  claim every root in result { root is :chapter(_) }
+  claim every branch in @branches {
+    if branch.final is some(meaning) and meaning.code.chapter() == code.chapter() {
+      result.has(@branches[branch.path[0]].parent)
+    }
+  }
+
   @roots.get(code.chapter())?.keys() else []
 }
 
 pub fn Tree.under(self, parent: Parent) -> [Size] {
+  claim every at in result { at < @branches.size and @branches[at].parent == parent }
+  claim every at, branch in @branches {
+    if branch.parent == parent { result.has(at) }
+  }
+
   if @children.get(parent) is some(children) { children } else { [] }
 }
 
 // The entries directly under a parent that have a branch's words. One may come more than once.
 pub fn Tree.with_words_of(self, branch: Branch, parent: Parent) -> List<Size> {
-  branch.names.flat_map(name => @children_by_name.get((parent, name)) else [])
+  claim every at in result {
+    at < @branches.size
+      and @branches[at].parent == parent
+      and branch.words.are_like(@branches[at].words)
+  }
+
+  claim every at, each in @branches {
+    if each.parent == parent and branch.words.are_like(each.words) { result.has(at) }
+  }
+
+  prove every each in @branches {
+    branch.words.are_like(each.words)
+      == any name in branch.words.names { each.words.names.has(name) }
+  } by {
+    alike_share_a_name(branch.words, each.words)
+  }
+
+  branch.words.names.flat_map(name => @children_by_name.get((parent, name)) else [])
 }
 
 // The positions of the final codes among these entries, in order of code.
 pub fn Tree.finals_among(self, positions: [Size]) -> List<Size> {
+  claim if positions.all_distinct(at => at) { result.all_distinct(at => at) }
+  claim every at in result { positions.has(at) and @branches[at].final is not none }
+  claim every at in positions {
+    if @branches[at].final is not none { result.has(at) }
+  }
+
   positions
     .filter(at => @branches[at].final is not none)
     .sorted_by(at => @meaning(at).code.digits[..])
 }
 
-pub fn Tree.finals(self) -> List<Size> { @finals_among(List.filled_by(@branches.size, at => at)) }
+pub fn Tree.finals(self) -> List<Size> {
+  claim result.all_distinct(at => at)
+  claim every at, branch in @branches { result.has(at) == (branch.final is not none) }
+
+  @finals_among(List.filled_by(@branches.size, at => at))
+}
 
 pub fn Tree.meaning(self, at: Size) -> read Meaning {
   @branches[at].final else panic("only a final code is traced")
