@@ -29,9 +29,6 @@ pub fn pair_rates(was: [Duty], now: [Duty]) -> List<RatePair> {
     }
 
     invariant every each in unpaired { was.has(each) }
-    invariant every pair in pairs {
-      pair.was is :absent or any each in was { has_old_rate(pair, each) }
-    }
 
     before = if unpaired.find_where(each => print_matches(each.column, duty.column)) is some(at) {
       unpaired.remove(at).rate

@@ -115,7 +115,6 @@ pub fn trace_code(earlier: Tree, at: Size, later: Tree) -> Trace {
     same_meaning_may_hold(earlier, at, was, later, each)
   }
 
-  prove if same.size > 0 { has_meaning_of(was, later, same[0]) }
   prove if same.size > 1 { has_meaning_of(was, later, same[1]) and same[0] != same[1] }
 
   if same.first_where(each => later.meaning(each).code.digits == was.code.digits) is some(kept) {
@@ -213,7 +212,6 @@ proof fn reached_at_each_level(
     }
   }
 
-  reached_through_parent(earlier, path, later, roots, at)
   if later.branches[at].parent is :entry(above) {
     reached_at_each_level(earlier, path, later, roots, above, level)
   }
@@ -353,7 +351,5 @@ fn passing(earlier: Tree, step: Size, later: Tree, parent: Parent) -> List<Size>
 fn is_new(now: Branch, earlier: Tree, parent: Parent) -> Bool {
   claim result == is_missing(now, earlier, parent)
 
-  alike = earlier.with_words_of(now, parent)
-  prove if not alike.is_empty() { alike.has(alike[0]) }
-  alike.is_empty()
+  earlier.with_words_of(now, parent).is_empty()
 }

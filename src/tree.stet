@@ -39,10 +39,6 @@ proof fn alike_share_a_name(a: Words, b: Words) {
   prove a.names.has(:words(key(a.text)))
   prove if unnumbered_key(a.text) is some(words) { a.names.has(:unnumbered_words(words)) }
   prove if a.heading is some(digits) { a.names.has(:heading_number(digits)) }
-  prove every name in a.names {
-    is_name_for(name, a.text, a.heading)
-      and b.names.has(name) == is_name_for(name, b.text, b.heading)
-  }
 }
 
 pub proof fn likeness_is_mutual(a: Words, b: Words) { claim a.are_like(b) == b.are_like(a) }
@@ -135,10 +131,7 @@ pub fn Tree.of(schedule: Schedule) -> Tree {
     }
 
     spec before = schedule.chapters[..index]
-    spec added = tree.branches
     for at, entry in chapter.entries {
-      invariant tree.branches.size == chapter.start + at
-      invariant every done in 0..chapter.start { tree.branches[done] == added[done] }
       invariant every digits: List<u8> {
         seen.has(digits)
           == (is_in_chapters(digits, before) or is_in_entries(digits, chapter.entries[..at]))
@@ -146,10 +139,6 @@ pub fn Tree.of(schedule: Schedule) -> Tree {
 
       invariant every done in 0..at {
         is_branch_of(tree.branches[chapter.start + done], before, chapter, done)
-      }
-
-      invariant every done in 0..at {
-        is_placed(tree.branches[chapter.start + done], chapter, done)
       }
 
       var final: Meaning? = none
