@@ -31,7 +31,8 @@ pub fn Schedule.read(text: Str) -> Schedule {
   claim if read_entries(read_tables(text)) returns entries { result.is_of(entries) }
   claim if read_entries(read_tables(text)) returns entries {
     if read_chapters(entries) returns chapters {
-      every _, meaning in result.meanings { is_explained(meaning, entries, chapters) }
+      result.chapters == chapters
+        and every _, meaning in result.meanings { is_explained(meaning, entries, chapters) }
     }
   }
 
@@ -91,7 +92,8 @@ spec fn is_explained(meaning: Meaning, entries: [Entry], chapters: [Chapter]) ->
 fn Schedule.of(take entries: List<Entry>) -> Schedule {
   claim result.is_of(old entries)
   claim if read_chapters(old entries) returns chapters {
-    every _, meaning in result.meanings { is_explained(meaning, old entries, chapters) }
+    result.chapters == chapters
+      and every _, meaning in result.meanings { is_explained(meaning, old entries, chapters) }
   }
 
   spec read = entries
