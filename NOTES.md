@@ -5,6 +5,10 @@
   "Otherwise prepared" reads when it's split at the end of a line, and by rule 6 wrapping changes no
   meaning. So it stays a name. No other word is known in this way, so "Otherworldly" becomes an
   Other if it's split there.
+- **Should a trace show the flags of later entries that it doesn't list?** A misprint, such as a
+  code that can't be read, may keep a later code off the list. A block has only the flags of its own
+  codes, as asked, so that flag may be on standard error alone, and with `--code` it may be nowhere.
+  I've read rule 5 as being about each code's own description and rates.
 
 ## Rules that must always hold
 1. A code's description has every heading above it, numbered or not, and no other.
