@@ -115,6 +115,11 @@ pub fn compare(earlier: Schedule, later: Schedule) -> Map<List<u8>, Change> {
   for digits, now in later.meanings {
     // A code isn't reported before its turn, so one that's unchanged never is.
     invariant every done, _ in changes { not _rest.has(done) }
+    invariant every done, meaning in later.meanings {
+      if not _rest.has(done) and earlier.meanings.get(done) is some(was) {
+        is_change_between(changes.get(done), was, meaning)
+      }
+    }
 
     if earlier.meanings.get(digits) is some(was) {
       if change_between(was, now) is some(change) { changes[digits] = change }
