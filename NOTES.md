@@ -1,14 +1,13 @@
 # Notes
 
 ## Open questions
-- **Should "Other-wise" be an Other?** Any other "Other" before a dash is. But this is how
-  "Otherwise prepared" reads when it's split at the end of a line, and by rule 6 wrapping changes no
-  meaning. So it stays a name. No other word is known in this way, so "Otherworldly" becomes an
-  Other if it's split there.
-- **Should a trace show the flags of later entries that it doesn't list?** A misprint, such as a
-  code that can't be read, may keep a later code off the list. A block has only the flags of its own
-  codes, as asked, so that flag may be on standard error alone, and with `--code` it may be nowhere.
-  I've read rule 5 as being about each code's own description and rates.
+- **Should `--changed` keep a `kept` code that has a flag, but no arrow?** It does. The ticket's
+  list of what stays doesn't name it, but the clerk has a line to check, the flag may hide a change
+  (rule 14), and rule 5 wants it shown beside the code. So in a schedule that's flagged for having
+  no header, every code stays.
+- **Should a rate that moves between two columns with the same name get an arrow?** `trace` shows it
+  as unchanged, as it did before. Under `--changed` the code stays, by rule 14, though its block
+  doesn't say why.
 
 ## Rules that must always hold
 1. A code's description has every heading above it, numbered or not, and no other.
@@ -34,6 +33,11 @@
 12. Every old final code is traced once, to exactly the later codes that the rules for tracing give.
 13. No code is called kept or renumbered unless its whole meaning is the same, and no uncertain rate
     is shown as unchanged.
+14. `--changed` never leaves out a code whose number, meaning or rate changed, and never alters
+    what's shown for a code.
+15. No later entry is kept off a `REVIEW` list by an unreadable or repeated code without a flag in
+    that block. The limit is an entry with no dashes that would pass only by its true first four
+    digits, where the print doesn't show them.
 
 ## Other rules
 - Other doesn't exclude a named alternative that's printed after it. A bare Other is then flagged.
@@ -122,3 +126,12 @@
 - A trace has no line for a column in which neither code has a rate. If several of a code's rates
   have the same column name, they're paired with the other code's in printed order.
 - `trace` is refused if any one `--code` picks no old final code.
+- With `--changed`, a code stays if it's renumbered or for `REVIEW`, or has an arrow or a flag. So
+  the flags that are listed, and the exit code, are the same as without it.
+- A `REVIEW` block has the one flag for each later entry in its chapter that passes the third rule,
+  but whose code can't be read or is a repeat, even if that entry is a heading. Such an entry is in
+  the chapter where it's printed, and also in the one that its code seems to start with, as
+  "O101" and "ex 0101" do with 01.
+- If such an entry has no dashes, its number can't be trusted, so it also counts if it would pass
+  with the first four digits that it seems to have, or, for a repeat, with none. One that starts a
+  chapter, and seems to have none, may also be the last of the chapter before.
