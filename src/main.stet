@@ -24,6 +24,7 @@ data DescribeOptions {
 data TraceOptions {
   codes: List<Text>,  // only this old code and those that start with its digits
   csv: Bool,          // write a row for each pair of codes, for a spreadsheet
+  changed: Bool,      // leave out the codes that are kept at the same rates, with no flag
 }
 
 Command is cli.Cli
@@ -125,6 +126,7 @@ fn trace_codes(
         or options.codes.any(wanted => earlier_tree.meaning(at).code.starts_with(wanted))
     )
     .map(at => trace_code(earlier_tree, at, later_tree))
+    .filter(traced => not options.changed or traced.needs_work())
   print(
     if options.csv {
       report.traces_to_csv(traces)

@@ -53,6 +53,10 @@ pub fn RatePair.is_unchanged(self) -> Bool {
   @was is :sure(before) and @now is :sure(after) and print_matches(before, after)
 }
 
+pub fn have_same_rates(was: [Duty], now: [Duty]) -> Bool {
+  pair_rates(was, now).all(pair => pair.is_unchanged())
+}
+
 // Only case and spacing are set aside. A dash or a closing mark counts here, unlike in a
 // description.
 fn print_matches(a: Str, b: Str) -> Bool {

@@ -1,6 +1,7 @@
 // Finds the codes of a later edition that may hold the goods of an old one.
 import ./editions { have_same_meaning, means_the_same }
 import ./flags { Flag }
+import ./rate_changes { have_same_rates }
 import ./schedule { Meaning, in_line_order }
 import ./tree { Branch, Parent, Tree, likeness_is_mutual }
 
@@ -13,6 +14,13 @@ pub table Verdict | text: Str {
 pub data Trace { was: read Meaning, verdict: Verdict, to: List<read Meaning> }
 
 pub fn Trace.later_flags(self) -> List<Flag> { in_line_order(@to.flat_map(now => now.flags)) }
+
+// Whether the clerk has anything to do. A flag is work too, since it may hide a change.
+pub fn Trace.needs_work(self) -> Bool {
+  @verdict is not :kept
+    or not @was.flags.is_empty()
+    or @to.any(now => not now.flags.is_empty() or not have_same_rates(@was.duties, now.duties))
+}
 
 // Whether no entry directly under a parent has a step's words.
 spec fn is_missing(step: Branch, tree: Tree, parent: Parent) -> Bool {

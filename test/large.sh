@@ -66,6 +66,15 @@ expect_count 49567 '^[0-9.]*  kept$'
 expect_count 97 '^[0-9]*01\.19  REVIEW$'
 expect_count 97 '^  to [0-9]*01\.18: '
 
+"$PROGRAM" trace --changed earlier earlier > out
+[ ! -s out ] || { echo "an edition has changes from itself"; exit 1; }
+
+# Without the upper label, the editions' rates are under the same name.
+sed '/^ *General$/d' later > relabeled
+"$PROGRAM" trace --changed earlier relabeled > out
+expect_count 97 '^[0-9]'
+expect_count 97 '^[0-9]*01\.19  REVIEW$'
+
 # With no code left as it was, each has to be searched for.
 sed 's/^\([0-9]\{4\}\.[0-9]\{2\}\)  /\100/' earlier > renumbered
 "$PROGRAM" trace --csv earlier renumbered > out

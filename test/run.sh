@@ -28,6 +28,9 @@ expect_text err 'no such file or folder'
 expect_exit 0 "$PROGRAM" --help
 expect_text out usage
 
+expect_exit 0 "$PROGRAM" trace --help
+expect_text out --changed
+
 expect_exit 2 "$PROGRAM" describe --no-such-option in
 
 if [ -w /dev/full ]; then
