@@ -4,6 +4,7 @@ import ./code { Code }
 import ./flags { Flag }
 import ./layout { Indent, Row }
 import ./lines { slack, starts_in_lower_case, starts_with_capital, starts_with_minus, wide_gap }
+import ./rate_changes { print_matches }
 import ./rates { Printed, Rate, is_text_of }
 import ./wording
 
@@ -14,7 +15,11 @@ pub data Table {
   column_flag: Flag?,  // for the first row that puts the whole schedule's columns in doubt
 }
 
-pub data Duty { column: Text, rate: Rate }
+pub data Duty {
+  column: Text,
+  rate: Rate,
+  twins_before: Size = 0,  // how many columns to its left have the same name
+}
 
 pub data Entry {
   line: Int,
@@ -427,7 +432,11 @@ fn with_rates(drafts: [Draft], at: Size, own: [Rate]) -> Entry {
       rate_flags.push(Flag { line, concern: :uncertain_rate(text, doubt) })
     }
 
-    if rate is not :absent { duties.push(Duty { column: draft.rate_names[column], rate }) }
+    if rate is not :absent {
+      name = draft.rate_names[column]
+      twins_before = draft.rate_names[..column].count(each => print_matches(each, name))
+      duties.push(Duty { column: name, rate, twins_before })
+    }
   }
 
   if duties.is_empty() and not own.is_empty() and not is_heading(drafts, at) {

@@ -899,6 +899,23 @@ test "--changed keeps a code that has a flag in either edition" with scenarios {
   check_trace(earlier, later, expected, each("--changed", "--changed --code 01"))
 }
 
+test "--changed keeps a rate that moves to another column with the same name" with scenarios {
+  earlier = """
+    Code        Description        Rate      Rate      Special
+    0101        Horses             5%
+    0102        Cattle                       6%        1%
+    0103        Swine              5%        6%        1%
+    """
+  later = """
+    Code        Description        Special   Rate      RATE
+    0101        Horses                                 5%
+    0102        Cattle             1%                  6%
+    0103        Swine              1%        5%        6%
+    """
+  expected = "0101  kept\n  to 0101: Horses\n    RATE: 5%\n"
+  check_trace(earlier, later, CommandResult { stdout: expected }, "--changed")
+}
+
 test "--changed only takes out whole blocks that have nothing in them to do" with scenarios {
   editions = [old_livestock, new_livestock, old_equines, new_equines, horses, flagged_horses]
   with_tool(() => {

@@ -53,12 +53,17 @@ pub fn RatePair.is_unchanged(self) -> Bool {
   @was is :sure(before) and @now is :sure(after) and print_matches(before, after)
 }
 
+// A rate that moves between two columns with one name has changed, though its pair looks the same.
 pub fn have_same_rates(was: [Duty], now: [Duty]) -> Bool {
-  pair_rates(was, now).all(pair => pair.is_unchanged())
+  pair_rates(was, now).all(pair => pair.is_unchanged()) and was.all(before => {
+    now.any(after => {
+      before.twins_before == after.twins_before and print_matches(before.column, after.column)
+    })
+  })
 }
 
 // Only case and spacing are set aside. A dash or a closing mark counts here, unlike in a
 // description.
-fn print_matches(a: Str, b: Str) -> Bool {
+pub fn print_matches(a: Str, b: Str) -> Bool {
   a == b or unicode.name_key(a).replace(" ", "") == unicode.name_key(b).replace(" ", "")
 }
