@@ -932,6 +932,132 @@ test "--changed only takes out whole blocks that have nothing in them to do" wit
   })
 }
 
+test "a REVIEW block has the flag of a later entry whose code can't be read" with scenarios {
+  earlier = """
+    Code         Description                       Rate
+    0101         Equines:
+    0101 20 00   - Horses                          5%
+    0101 30 00   - Asses                           7%
+    0102         Cattle:
+    0102 10 00   - Calves                          4%
+    0102 20 00   - Cows                            6%
+    """
+  later = """
+    Code         Description                       Rate
+    0101         Equines:
+    0101 20 00   - Horses                          5%
+    O101 30 00   - Asses                           7%
+    0102         Cattle and buffalo:
+    0102 10 00   - Calves                          4%
+    0102 20 00   - Cows                            6%
+    """
+  expected = """
+    0101 30 00  REVIEW
+      was: Equines > Asses
+      no later code was found
+      CHECK new line 4: "O101 30 00" isn't a code, so its entry is taken as unnumbered
+
+    0102 20 00  REVIEW
+      was: Cattle > Cows
+      to 0102 20 00: Cattle and buffalo > Cows
+        Rate: 6%
+
+    """
+  stderr = "new:4: \"O101 30 00\" isn't a code, so its entry is taken as unnumbered\n"
+  options = "--code 0101.30 --code 0102.20"
+  check_trace(earlier, later, CommandResult { exit_code: 1, stdout: expected, stderr }, options)
+}
+
+test "a REVIEW block has the flag of a later entry whose code is a repeat" with scenarios {
+  earlier = """
+    Code         Description                       Rate
+    0101         Equines:
+    0101 20 00   - Horses                          5%
+    0101 30 00   - Asses                           7%
+    0101 40 00   - Mules                           9%
+    """
+  later = """
+    Code         Description                       Rate
+    0101         Equines:
+    0101 20 00   - Horses                          5%
+    0101 30 00   - Asses                           7%
+    0101 30 00   - Mules                           9%
+    """
+  expected = """
+    0101 40 00  REVIEW
+      was: Equines > Mules
+      no later code was found
+      CHECK new line 5: 0101 30 00 is also on line 4, and only the first is listed
+
+    """
+  stderr = "new:5: 0101 30 00 is also on line 4, and only the first is listed\n"
+  options = "--code 0101.40"
+  check_trace(earlier, later, CommandResult { exit_code: 1, stdout: expected, stderr }, options)
+}
+
+test "a misprint's flag is on each of the old code's rows" with scenarios {
+  earlier = """
+    Code         Description                       Rate
+    0101         Equines:
+    0101 20 00   - Horses                          5%
+    0101 30 00   - Asses and mules                 7%
+    """
+  later = """
+    Code         Description                       Rate
+    0101         Equines:
+    0101 20 00   - Horses                          5%
+    0101 30 00   - Asses                           7%
+    0101 40 00   - Mules                           9%
+    0101 40 00   - Hinnies                         9%
+    """
+  expected = """
+    \u{feff}Old code,Verdict,New code,Old description,New description,Rate changes,Check
+    "'0101 30 00","REVIEW","'0101 30 00","Equines > Asses and mules","Equines > Asses","","new line 6: 0101 40 00 is also on line 5, and only the first is listed"
+    "'0101 30 00","REVIEW","'0101 40 00","Equines > Asses and mules","Equines > Mules","Rate: 7% -> 9%","new line 5: 0101 40 00 is also on line 6, and only the first is listed | new line 6: 0101 40 00 is also on line 5, and only the first is listed"
+
+    """
+  stderr = """
+    new:5: 0101 40 00 is also on line 6, and only the first is listed
+    new:6: 0101 40 00 is also on line 5, and only the first is listed
+
+    """
+  options = "--csv --code 0101.30"
+  check_trace(earlier, later, CommandResult { exit_code: 1, stdout: expected, stderr }, options)
+}
+
+test "a misprint's flag is shown once in line order, even with no later code" with scenarios {
+  earlier = """
+    Code        Description
+    0101        Horses:
+    0101.10     - Ponies
+    0102        Cattle:
+    0102.10     - Calves
+    0102.20     - Cows
+    """
+  later = """
+    Code        Description
+    0101        Horses:
+    0101.20     - Racers
+    0101.20     - Cobs
+    0101.90     - Other
+    0102        Cattle:
+    O102.10     - Calves
+    0102.20     - Cows
+    """
+  first = "new line 3: 0101.20 is also on line 4, and only the first is listed"
+  repeat = "new line 4: 0101.20 is also on line 3, and only the first is listed"
+  unreadable = `new line 7: ""O102.10"" isn't a code, so its entry is taken as unnumbered`
+  with_tool(() => {
+    write_file("old", earlier)
+    write_file("new", later)
+    block = run_command("trace old new --code 0101").stdout.lines()
+    expect block.filter(line => line.contains("CHECK")) == ["  CHECK {first}", "  CHECK {repeat}"]
+    rows = run_command("trace old new --csv -c 0101 -c 0102.10").stdout.lines()
+    expect rows.size == 4 and rows[1..3].all(row => row.ends_with(",\"{first} | {repeat}\""))
+    expect rows[3] == `"'0102.10","REVIEW","","Cattle > Calves","","",` + "\"{unreadable}\""
+  })
+}
+
 fn refused(message: Str) -> CommandResult {
   CommandResult { exit_code: 2, stderr: "other-means: {message}\n" }
 }

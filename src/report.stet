@@ -4,7 +4,7 @@ import ./editions { Change, excluded_only_by, have_same_path }
 import ./flags { Flag }
 import ./rate_changes { RatePair, pair_rates }
 import ./rates { Rate }
-import ./schedule { Alternative, Meaning }
+import ./schedule { Alternative, Meaning, in_line_order }
 import ./tracing { Trace }
 
 const byte_order_mark = "\u{feff}"  // It tells Excel that a file is UTF-8.
@@ -96,7 +96,6 @@ pub fn traces_to_csv(traces: [Trace]) -> Text {
   ])
   for traced in traces {
     was = traced.was
-    old_notes = was.flags.map(flag => "old {note_of(flag)}")
     if traced.to.is_empty() {
       writer.write_row([
         was.code.printed,
@@ -105,13 +104,12 @@ pub fn traces_to_csv(traces: [Trace]) -> Text {
         one_line(was),
         "",
         "",
-        old_notes.join(" | "),
+        row_checks(traced, []),
       ])
     }
 
     for now in traced.to {
       changes = pair_rates(was.duties, now.duties).filter(pair => not pair.is_unchanged())
-      notes = copy old_notes + now.flags.map(flag => "new {note_of(flag)}")
       writer.write_row([
         was.code.printed,
         traced.verdict.text,
@@ -119,12 +117,19 @@ pub fn traces_to_csv(traces: [Trace]) -> Text {
         one_line(was),
         one_line(now),
         changes.map(rate_line).join(" | "),
-        notes.join(" | "),
+        row_checks(traced, now.flags),
       ])
     }
   }
 
   byte_order_mark + writer.take_text()
+}
+
+// A row has the flags of its two codes, and of the misprints that may have cost the old one a row.
+fn row_checks(traced: Trace, later_flags: [Flag]) -> Text {
+  old_notes = traced.was.flags.map(flag => "old {note_of(flag)}")
+  new_notes = in_line_order(later_flags + traced.misprints).map(flag => "new {note_of(flag)}")
+  (old_notes + new_notes).join(" | ")
 }
 
 fn rate_line(pair: RatePair) -> Text {

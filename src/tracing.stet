@@ -11,9 +11,16 @@ pub table Verdict | text: Str {
   review          | "REVIEW"
 }
 
-pub data Trace { was: read Meaning, verdict: Verdict, to: List<read Meaning> }
+pub data Trace {
+  was: read Meaning,
+  verdict: Verdict,
+  to: List<read Meaning>,
+  misprints: List<Flag> = [],  // for the later entries that a bad code may have kept off the list
+}
 
-pub fn Trace.later_flags(self) -> List<Flag> { in_line_order(@to.flat_map(now => now.flags)) }
+pub fn Trace.later_flags(self) -> List<Flag> {
+  in_line_order(@to.flat_map(now => now.flags) + @misprints)
+}
 
 // Whether the clerk has anything to do. A flag is work too, since it may hide a change.
 pub fn Trace.needs_work(self) -> Bool {
@@ -115,7 +122,7 @@ pub fn trace_code(earlier: Tree, at: Size, later: Tree) -> Trace {
   }
 
   was = earlier.meaning(at)
-  candidates = find_candidates(earlier, earlier.branches[at].path, was, later)
+  (candidates, misprints) = find_candidates(earlier, earlier.branches[at].path, was, later)
   same = with_meaning_of(was, later, candidates)
   prove every each in 0..later.branches.size {
     same.has(each) == has_meaning_of(was, later, each)
@@ -133,7 +140,7 @@ pub fn trace_code(earlier: Tree, at: Size, later: Tree) -> Trace {
     return Trace { was, verdict: :renumbered, to: [later.meaning(only)] }
   }
 
-  Trace { was, verdict: :review, to: candidates.map(each => later.meaning(each)) }
+  Trace { was, verdict: :review, to: candidates.map(each => later.meaning(each)), misprints }
 }
 
 fn with_meaning_of(was: Meaning, later: Tree, candidates: [Size]) -> List<Size> {
@@ -164,17 +171,35 @@ proof fn same_meaning_may_hold(earlier: Tree, at: Size, was: Meaning, later: Tre
   }
 }
 
-// The positions of the later codes that meet the third rule, in order of code.
-fn find_candidates(earlier: Tree, path: [Size], was: Meaning, later: Tree) -> List<Size> {
+// The positions of the later codes that meet the third rule, in order of code, and the flags of the
+// misprints that meet it.
+fn find_candidates(
+  earlier: Tree,
+  path: [Size],
+  was: Meaning,
+  later: Tree,
+) -> (List<Size>, List<Flag>) {
   proved require every step in path { step < earlier.branches.size }
-  claim result.all_distinct(at => at)
-  claim every at in result { may_hold(earlier, path, was, later, at) }
+  claim result.0.all_distinct(at => at)
+  claim every at in result.0 { may_hold(earlier, path, was, later, at) }
   claim every at in 0..later.branches.size {
-    if may_hold(earlier, path, was, later, at) { result.has(at) }
+    if may_hold(earlier, path, was, later, at) { result.0.has(at) }
   }
 
   reached = reach(earlier, path, later, later.roots_for(was.code))
-  later.finals_among(reached).filter(at => later.meaning(at).code.chapter() == was.code.chapter())
+  (
+    later.finals_among(reached)
+      .filter(at => later.meaning(at).code.chapter() == was.code.chapter()),
+    reached.filter_map(at => misprint_in(later.branches[at], was.code.chapter())),
+  )
+}
+
+fn misprint_in(branch: Branch, chapter: [u8]) -> Flag? {
+  if branch.misprint is some(misprint) and misprint.chapters.has(chapter) {
+    misprint.flag
+  } else {
+    none
+  }
 }
 
 spec fn is_reached(earlier: Tree, path: [Size], later: Tree, roots: [Parent], at: Int) -> Bool {

@@ -61,3 +61,35 @@ test "words are the same just when comparing finds them so" {
   )
   expect traces("0101        Of 80 kg (1)", "0102        {now}") == ["0101 {verdict} 0102"]
 }
+
+// The lines of the misprints that an old edition's first final code is given.
+fn misprinted_lines(earlier_text: Str, later_text: Str) -> List<Int> {
+  header = "Code        Description\n"
+  earlier = Tree.of(Schedule.read(header + earlier_text))
+  later = Tree.of(Schedule.read(header + later_text))
+  in_line_order(trace_code(earlier, earlier.finals()[0], later).misprints).map(flag => flag.line)
+}
+
+test "a code that's kept or renumbered is given no misprint" {
+  later = "0101        Horses:\n{each("0101.10", "0101.20")}     - Racers\nO101.30     - Racers"
+  expect misprinted_lines("0101        Horses:\n0101.10     - Racers", later) == []
+}
+
+test "a misprint counts even if it's a heading, or is under the old code's words" {
+  earlier = "0101        Horses:\n0101.10     - Racers"
+  later = "0101        Horses:\nO101.10     - Racers:\n0101.11     - - Young\n0101.11     - - Old"
+  expect misprinted_lines(earlier, later) == [3, 5]
+}
+
+test "a repeat is in the chapter where it's printed, and in that of its code" {
+  later = "0101        Meat:\n0101.20     - Fresh\n0201        Meat:\n0101.20     - Frozen"
+  expect misprinted_lines("{each("0101", "0201")}        Meat", later) == [5]
+  expect misprinted_lines("0301        Meat", later) == []
+}
+
+test "the entry under a page's repeat of a heading isn't taken for that heading's misprint" {
+  later = "0101        Horses:\n0101.10     - Racers\n\u{c}O101        Horses (continued):\n"
+    + "            - Ponies:\n0101.21     - - Young"
+  expect Schedule.read("Code        Description\n" + later).flags.map(flag => flag.line) == [4]
+  expect misprinted_lines("0101        Horses", later) == []
+}

@@ -3,6 +3,7 @@ import ./chapters { Chapter, end_of }
 import ./code { Code }
 import ./entries { Entry }
 import ./schedule { Meaning, Schedule, has_steps_of, meaning_of }
+import ./unlisted { Misprint }
 import ./wording { are_alike, key, unnumbered_key, without_closing_mark }
 
 // A chapter is known by its number, so it's one parent even if it's printed in several parts.
@@ -49,6 +50,7 @@ pub data Branch {
   parent: Parent,
   path: List<Size>,  // the positions of its headings, outermost first, and then its own
   final: Meaning?,   // if it's the entry that a final code is listed for
+  misprint: Misprint?,
 }
 
 pub type Tree {
@@ -56,7 +58,7 @@ pub type Tree {
   children: Map<Parent, List<Size>> = Map(),
   children_by_name: Map<(Parent, Name), List<Size>> = Map(),
 
-  // Where each chapter's final codes are printed. The dashes may put one in another chapter.
+  // Where each chapter's final codes and misprints are. The dashes may put one in another chapter.
   roots: Map<List<u8>, Set<Parent>> = Map(),
 }
   claim every parent, children in @children {
@@ -142,13 +144,12 @@ pub fn Tree.of(schedule: Schedule) -> Tree {
       }
 
       var final: Meaning? = none
-      if entry.code is some(code)
-          and seen.add(code.digits)
-          and is_final(chapter.entries, at, code) {
+      is_repeat = entry.code is some(code) and not seen.add(code.digits)
+      if entry.code is some(code) and not is_repeat and is_final(chapter.entries, at, code) {
         final = meaning_of(chapter, at, code)
       }
 
-      tree.add(chapter, at, final)
+      tree.add(chapter, at, final, Misprint.of(chapter, at, is_repeat))
     }
   }
 
@@ -245,7 +246,7 @@ fn Words.of(entry: Entry) -> Words {
 }
 
 // Adds the entry at a position in a chapter, once all that come before it have been added.
-fn Tree.add(edit self, chapter: Chapter, at: Size, take final: Meaning?) {
+fn Tree.add(edit self, chapter: Chapter, at: Size, take final: Meaning?, take misprint: Misprint?) {
   proved require at < chapter.entries.size and @branches.size == chapter.start + at
   proved require every done in 0..at { is_placed(@branches[chapter.start + done], chapter, done) }
   proved require if final is some(meaning) { has_steps_of(meaning, chapter, at) }
@@ -265,9 +266,13 @@ fn Tree.add(edit self, chapter: Chapter, at: Size, take final: Meaning?) {
   words = Words.of(chapter.entries[at])
   @children.get_or_insert(parent, []).push(own)
   file_under_names(edit @children_by_name, parent, words.names, own)
+  root = if path[0] == own { parent } else { @branches[path[0]].parent }
   if final is some(meaning) {
-    root = if path[0] == own { parent } else { @branches[path[0]].parent }
     @roots.get_or_insert(meaning.code.chapter(), Set()).add(root)
+  }
+
+  if misprint is some(found) {
+    for number in found.chapters { @roots.get_or_insert(number, Set()).add(root) }
   }
 
   @branches.push(Branch {
@@ -276,6 +281,7 @@ fn Tree.add(edit self, chapter: Chapter, at: Size, take final: Meaning?) {
     parent,
     path,
     final,
+    misprint,
   })
 }
 
@@ -300,7 +306,7 @@ fn file_under_names(
   for name in names { index.get_or_insert((parent, name), []).push(at) }
 }
 
-// The parents at the top of the tree under which this code's chapter has final codes.
+// The parents at the top of the tree under which this code's chapter has final codes or misprints.
 pub fn Tree.roots_for(self, code: Code) -> List<Parent> {
   claim every root in result { root is :chapter(_) }
   claim every branch in @branches {
