@@ -26,6 +26,25 @@ pub fn is_digit_group(word: Str) -> Bool {
   word.split('.').all(part => not part.is_empty() and part.bytes.all(byte => byte.is_digit()))
 }
 
+// The digit that a scanner may have taken for this letter.
+pub table digit_like(char: Char) -> Char? {
+  'O' or 'o' => '0'
+  'I' or 'l' => '1'
+  'Z'        => '2'
+  'S'        => '5'
+  'B'        => '8'
+  else       => none
+}
+
+// The first four digits that an unreadable code seems to have, as "O1.01" and "ex 0101" do. It's
+// none unless those of the chapter can be made out.
+pub fn apparent_heading(text: Str) -> List<u8>? {
+  (first_group, _) = text.trim_prefix("ex").trim_chars(ascii_set(" ([*")).cut(' ')
+  mended = first_group.replace(".", "").chars.map(char => "{digit_like(char) else char}").join("")
+  heading = try mended.bytes.slice(0, min_digits)
+  if heading[..2].all(byte => byte.is_digit()) { heading } else { none }
+}
+
 pub fn Code.chapter(self) -> [u8] { @digits.first_items(2) }
 pub fn Code.heading(self) -> [u8] { @digits.first_items(4) }
 

@@ -16,3 +16,9 @@ test "a code covers its subdivisions" {
   expect code(each("01.01", "0101.00.00", "0101.20", "0101 21")).covers(code("0101.21.10"))
   expect not code(each("0102", "0101.29", "0101.30.00", "0100")).covers(code("0101.21.10"))
 }
+
+test "an unreadable code has the first four digits that it seems to, if its chapter is clear" {
+  expect apparent_heading(each("Ol5B", "ex 01.58", "ex0158 10", "[0158]", "o1S8.1x"))
+    == "0158".bytes
+  expect apparent_heading(each("", "10", "158 00 00", "?158", "é158", "Note 1")) is none
+}

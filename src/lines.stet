@@ -1,6 +1,6 @@
 // Printed lines, as words at known columns.
 import unicode
-import ./code { Code, is_digit_group }
+import ./code { Code, digit_like, is_digit_group }
 import ./rate_grammar { has_rate_cell }
 
 // Some text, and the columns that it takes up.
@@ -159,8 +159,9 @@ pub fn Line.may_have_code(self) -> Bool {
   var mended = Line { number: @number, words }
   for edit word in mended.words {
     if not has_digit(word.text) { break }
-    word.text =
-      word.text.chars.map(char => if is_like_a_digit(char) { "0" } else { "{char}" }).join("")
+    word.text = word.text.chars
+      .map(char => if digit_like(char) is not none { "0" } else { "{char}" })
+      .join("")
   }
 
   mended.apparent_code() is not none
@@ -174,9 +175,6 @@ pub fn Line.after_code(self) -> [Span] {
     @words.find_where(word => word.text != "ex" and not has_digit(word.text)) else @words.size..
   ]
 }
-
-// A scanner takes these letters for digits.
-fn is_like_a_digit(char: Char) -> Bool { char is 'O' | 'o' | 'I' | 'l' | 'S' | 'B' | 'Z' }
 
 // Whether the text starts with a number such as -18, as a wrapped line may.
 pub fn starts_with_minus(text: Str) -> Bool {

@@ -140,7 +140,30 @@ pub fn trace_code(earlier: Tree, at: Size, later: Tree) -> Trace {
     return Trace { was, verdict: :renumbered, to: [later.meaning(only)] }
   }
 
-  Trace { was, verdict: :review, to: candidates.map(each => later.meaning(each)), misprints }
+  top = earlier.branches[earlier.branches[at].path[0]]
+  guessed = later.mended_for(was.code)
+    .filter_map(mended => if would_pass(earlier, top, later, mended.branch) {
+      mended.flag
+    } else {
+      none
+    })
+
+  Trace {
+    was,
+    verdict: :review,
+    to: candidates.map(each => later.meaning(each)),
+    misprints: in_line_order(misprints + guessed),
+  }
+}
+
+// The rule for one pair of steps, where the later one needn't be in its tree.
+fn would_pass(earlier: Tree, was: Branch, later: Tree, now: Branch) -> Bool {
+  claim result == passes(earlier, was, later, now)
+
+  is_gone = later.with_words_of(was, now.parent).is_empty()
+  was.words.have_name_of(now.words)
+    or is_gone and now.is_other
+    or (is_gone or was.is_other) and is_new(now, earlier, was.parent)
 }
 
 fn with_meaning_of(was: Meaning, later: Tree, candidates: [Size]) -> List<Size> {

@@ -67,7 +67,7 @@ fn misprinted_lines(earlier_text: Str, later_text: Str) -> List<Int> {
   header = "Code        Description\n"
   earlier = Tree.of(Schedule.read(header + earlier_text))
   later = Tree.of(Schedule.read(header + later_text))
-  in_line_order(trace_code(earlier, earlier.finals()[0], later).misprints).map(flag => flag.line)
+  trace_code(earlier, earlier.finals()[0], later).misprints.map(flag => flag.line)
 }
 
 test "a code that's kept or renumbered is given no misprint" {
@@ -92,4 +92,39 @@ test "the entry under a page's repeat of a heading isn't taken for that heading'
     + "            - Ponies:\n0101.21     - - Young"
   expect Schedule.read("Code        Description\n" + later).flags.map(flag => flag.line) == [4]
   expect misprinted_lines("0101        Horses", later) == []
+}
+
+test "an unreadable code at the end of a chapter counts in that chapter" {
+  code = each("O103", "ex 0103", "(01.03)", "0103a", "01?3", "?103", "103 00")
+  later = "0102        Cattle\n{code.pad_end(12)}Swine\n{each("", "0201        Beef")}"
+  expect misprinted_lines("0103        Swine", later) == [3]
+}
+
+test "an unreadable code counts in the chapter that it seems to have, and not in the one before" {
+  later = "0102        Cattle\nO201        Beef\n{each("", "0202        Pork", "0301        Fish")}"
+  expect misprinted_lines("0201        Beef", later) == [3]
+  expect misprinted_lines("0103        Swine", later) == []
+}
+
+test "an unreadable code is judged beside the entries of the chapter that it seems to have" {
+  later = "0102        Cattle:\n0102.10     - Cows\nO106        Other\n0201        Swine"
+  expect misprinted_lines("0102        Cattle:\n0102.20     - Calves", later) == []
+  expect misprinted_lines("0103        Swine", later) == [4]
+}
+
+test "unreadable codes under an unnumbered heading count in the chapter that they seem to have" {
+  later = "            Swine:\nO103.10     - Boars\n0201        Beef"
+  expect misprinted_lines("0103        Swine:\n0103.10     - Boars", later) == [3]
+}
+
+test "a misprint doesn't hide a heading that's known by its number" {
+  earlier = "0102        Cattle:\n0102.10     - Calves\n0103        Swine"
+  expect misprinted_lines(earlier, "O102        Swine:\n0102.10     - Calves") == [2]
+  expect misprinted_lines(earlier, "O103        Swine:\n0103.10     - Calves") == []
+}
+
+test "a repeat's number doesn't stop its heading from being new" {
+  earlier = "0103        Swine\n0104        Sheep"
+  expect misprinted_lines(earlier, "0104        Sheep\n0104        Swine and boars") == [3]
+  expect misprinted_lines(earlier, "0104        Goats\n0104        Sheep") == []
 }

@@ -2,6 +2,7 @@
 import ./chapters { Chapter, end_of }
 import ./code { Code }
 import ./entries { Entry }
+import ./flags { Flag }
 import ./schedule { Meaning, Schedule, has_steps_of, meaning_of }
 import ./unlisted { Misprint }
 import ./wording { are_alike, key, unnumbered_key, without_closing_mark }
@@ -53,6 +54,9 @@ pub data Branch {
   misprint: Misprint?,
 }
 
+// A misprinted entry with no dashes, as it would stand if the guess at its code were right.
+pub data Mended { branch: Branch, flag: Flag }
+
 pub type Tree {
   pub readonly branches: List<Branch> = [],  // one for each entry, in printed order
   children: Map<Parent, List<Size>> = Map(),
@@ -60,6 +64,7 @@ pub type Tree {
 
   // Where each chapter's final codes and misprints are. The dashes may put one in another chapter.
   roots: Map<List<u8>, Set<Parent>> = Map(),
+  mended: Map<List<u8>, List<Mended>> = Map(),  // by the chapter that's guessed
 }
   claim every parent, children in @children {
     every at in children { @branches.get(at)?.parent == parent }
@@ -149,7 +154,7 @@ pub fn Tree.of(schedule: Schedule) -> Tree {
         final = meaning_of(chapter, at, code)
       }
 
-      tree.add(chapter, at, final, Misprint.of(chapter, at, is_repeat))
+      tree.add(chapter, at, final, Misprint.of(schedule.chapters[..index], chapter, at, is_repeat))
     }
   }
 
@@ -232,17 +237,27 @@ fn is_final(entries: [Entry], at: Size, code: Code) -> Bool {
 fn Words.of(entry: Entry) -> Words {
   claim are_words_of(result, entry)
 
-  text = without_closing_mark(entry.text)
   heading: List<u8>? = if entry.depth == 0 and entry.code is some(code) {
     code.heading()
   } else {
     none
   }
 
+  Words(without_closing_mark(entry.text), heading)
+}
+
+fn Words.new(take text: Text, take heading: List<u8>?) -> Words {
   var names: List<Name> = [:words(key(text))]
   if unnumbered_key(text) is some(words) { names.push(:unnumbered_words(words)) }
   if heading is some(digits) { names.push(:heading_number(digits)) }
   Words { text, heading, names }
+}
+
+pub fn Words.have_name_of(self, other: Words) -> Bool {
+  claim result == @are_like(other)
+
+  proof alike_share_a_name(self, other)
+  @names.any(name => other.names.has(name))
 }
 
 // Adds the entry at a position in a chapter, once all that come before it have been added.
@@ -275,14 +290,21 @@ fn Tree.add(edit self, chapter: Chapter, at: Size, take final: Meaning?, take mi
     for number in found.chapters { @roots.get_or_insert(number, Set()).add(root) }
   }
 
-  @branches.push(Branch {
-    words,
-    is_other: chapter.outline.nodes[at].role.is_other,
-    parent,
-    path,
-    final,
-    misprint,
-  })
+  is_other = chapter.outline.nodes[at].role.is_other
+  if misprint is some(found) and found.guess is some(guess) {
+    branch = Branch {
+      words: Words(words.text, guess.heading),
+      is_other,
+      parent: :chapter(guess.chapter),
+      path,
+      final: none,
+      misprint: none,
+    }
+
+    @mended.get_or_insert(guess.chapter, []).push(Mended { branch, flag: found.flag })
+  }
+
+  @branches.push(Branch { words, is_other, parent, path, final, misprint })
 }
 
 fn file_under_names(
@@ -316,6 +338,10 @@ pub fn Tree.roots_for(self, code: Code) -> List<Parent> {
   }
 
   @roots.get(code.chapter())?.keys() else []
+}
+
+pub fn Tree.mended_for(self, code: Code) -> [Mended] {
+  if @mended.get(code.chapter()) is some(mended) { mended } else { [] }
 }
 
 pub fn Tree.under(self, parent: Parent) -> [Size] {
