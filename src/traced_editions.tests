@@ -24,7 +24,8 @@ data Row {
   code: Text?,
   depth: Int,
   wording: Wording,
-  steps: List<Int>,  // the rows above it, and then itself
+  steps: List<Int>,        // the rows above it, and then itself
+  misprint: Text? = none,  // what's printed for its code, if that's unreadable or a repeat
 }
 
 fn draw_item(edit rng: random.Rng) -> Item {
@@ -78,16 +79,20 @@ fn grow(items: [Item]) -> List<Row> {
 fn code_for(top: Item, suffix: Int) -> Text { "0{top.chapter}0{top.heading}.{suffix.zero_pad(3)}" }
 
 fn printed(rows: [Row]) -> Text {
-  lines =
-    rows.map(row => "{(row.code else "").pad_end(12)}{"- ".repeat(row.depth)}{row.wording.text}\n")
+  lines = rows.map(
+    row => "{(row.misprint else row.code else "").pad_end(12)}{"- ".repeat(row.depth)}{row.wording.text}\n"
+  )
   "Code        Description\n" + lines.join("")
 }
 
 fn finals(rows: [Row]) -> List<Row> {
   rows
     .filter(row => {
-      row.code is not none and not rows.any(under => {
-        under.code is not none and under.depth > row.depth and under.steps.starts_with(row.steps)
+      row.code is not none and row.misprint is none and not rows.any(under => {
+        under.code is not none
+          and under.code != row.code
+          and under.depth > row.depth
+          and under.steps.starts_with(row.steps)
       })
     })
     .sorted_by(row => row.code else "")
@@ -147,6 +152,12 @@ fn passes(earlier: [Row], was: Row, later: [Row], now: Row) -> Bool {
     or was.wording.is_other and is_new
 }
 
+fn lines_up(earlier: [Row], was: Row, later: [Row], now: Row) -> Bool {
+  every level in 0..min(was.steps.size, now.steps.size) {
+    passes(earlier, earlier[was.steps[level]], later, later[now.steps[level]])
+  }
+}
+
 fn expected_trace(earlier: [Row], was: Row, later: [Row]) -> (Text, Text, List<Text>) {
   code = was.code else ""
   in_chapter = finals(later).filter(now => now.chapter == was.chapter)
@@ -156,28 +167,90 @@ fn expected_trace(earlier: [Row], was: Row, later: [Row]) -> (Text, Text, List<T
     return (code, "renumbered", same.filter_map(now => now.code))
   }
 
-  listed = in_chapter.filter(now => {
-    every level in 0..min(was.steps.size, now.steps.size) {
-      passes(earlier, earlier[was.steps[level]], later, later[now.steps[level]])
-    }
-  })
-
+  listed = in_chapter.filter(now => lines_up(earlier, was, later, now))
   (code, "REVIEW", listed.filter_map(now => now.code))
 }
+
+fn draw_editions(edit rng: random.Rng) -> (List<Row>, List<Row>) {
+  var items = List<Item>()
+  for _ in 0..=rng.below(16) { items.push(draw_item(edit rng)) }
+  (grow(items), grow(edited(items, edit rng)))
+}
+
+fn tree_of(rows: [Row]) -> Tree { Tree.of(Schedule.read(printed(rows))) }
 
 test "each old final code is traced to just the codes that the rules give" (seed: u64) {
   var rng = random.new(seed)
   for _ in 0..5 {
-    var items = List<Item>()
-    for _ in 0..=rng.below(16) { items.push(draw_item(edit rng)) }
-    (old_rows, new_rows) = (grow(items), grow(edited(items, edit rng)))
-    earlier = Tree.of(Schedule.read(printed(old_rows)))
-    later = Tree.of(Schedule.read(printed(new_rows)))
+    (old_rows, new_rows) = draw_editions(edit rng)
+    (earlier, later) = (tree_of(old_rows), tree_of(new_rows))
     traces = earlier.finals().map(at => {
       traced = trace_code(earlier, at, later)
       (traced.was.code.printed, Text(traced.verdict.text), traced.to.map(now => now.code.printed))
     })
 
     expect traces == finals(old_rows).map(was => expected_trace(old_rows, was, new_rows))
+  }
+}
+
+// Makes a row's code unreadable, or if it has dashes, perhaps a repeat of one above in its chapter.
+fn spoil(edit rows: List<Row>, at: Int, edit rng: random.Rng) {
+  code = copy rows[at].code else return
+  above = rows[rng.below(at + 1)]
+  if rows[at].depth > 0
+      and above.chapter == rows[at].chapter
+      and above.code is some(other)
+      and other != code {
+    rows[at] = Row { ..rows[at], code: other, misprint: other }
+  } else {
+    rows[at] = Row { ..rows[at], code: none, misprint: "O{code[1..]}" }
+  }
+}
+
+test "a REVIEW is given just the misprints with dashes that pass the third rule" (seed: u64) {
+  var rng = random.new(seed)
+  for _ in 0..5 {
+    (old_rows, clean_rows) = draw_editions(edit rng)
+    var new_rows = clean_rows
+    for at in 0..new_rows.size {
+      if new_rows[at].depth > 0 and rng.below(3) == 0 { spoil(edit new_rows, at, edit rng) }
+    }
+
+    (earlier, later, old_finals) = (tree_of(old_rows), tree_of(new_rows), finals(old_rows))
+    for index, at in earlier.finals() {
+      (was, traced) = (old_finals[index], trace_code(earlier, at, later))
+      (_, verdict, listed) = expected_trace(old_rows, was, new_rows)
+      expect traced.verdict.text == verdict and traced.to.map(now => now.code.printed) == listed
+
+      misprinted = new_rows.filter(now => {
+        verdict == "REVIEW"
+          and now.misprint is not none
+          and now.chapter == was.chapter
+          and lines_up(old_rows, was, new_rows, now)
+      })
+
+      expect traced.misprints.map(flag => flag.line)
+        == misprinted.map(now => now.steps[now.depth] + 2)
+    }
+  }
+}
+
+// This knows nothing of the rules. It sets an edition with one bad code beside the same without.
+test "no later code is lost from a REVIEW by a bad code without a flag" (seed: u64) {
+  var rng = random.new(seed)
+  for _ in 0..10 {
+    (old_rows, clean_rows) = draw_editions(edit rng)
+    var new_rows = copy clean_rows
+    spoiled = rng.below(new_rows.size)
+    spoil(edit new_rows, spoiled, edit rng)
+    (earlier, clean, later) = (tree_of(old_rows), tree_of(clean_rows), tree_of(new_rows))
+    for at in earlier.finals() {
+      traced = trace_code(earlier, at, later)
+      is_any_lost =
+        trace_code(earlier, at, clean).to.any(due => not traced.to.any(now => now.line == due.line))
+      if traced.verdict is :review and is_any_lost {
+        expect traced.misprints.map(flag => flag.line) == [spoiled + 2]
+      }
+    }
   }
 }
