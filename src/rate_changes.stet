@@ -53,8 +53,29 @@ pub fn RatePair.is_unchanged(self) -> Bool {
   @was is :sure(before) and @now is :sure(after) and print_matches(before, after)
 }
 
+// Whether no rate is lost, gained, changed or uncertain.
+pub spec fn keeps_every_rate(was: [Duty], now: [Duty]) -> Bool {
+  opaque
+
+  every before in was {
+    any after in now { is_same_duty(before, after) }
+  }
+    and every after in now {
+      any before in was { is_same_duty(before, after) }
+    }
+}
+
+spec fn is_same_duty(was: Duty, now: Duty) -> Bool {
+  print_matches(was.column, now.column)
+    and was.rate is :sure(before)
+    and now.rate is :sure(after)
+    and print_matches(before, after)
+}
+
 // A rate that moves between two columns with one name has changed, though its pair looks the same.
 pub fn have_same_rates(was: [Duty], now: [Duty]) -> Bool {
+  claim if result { keeps_every_rate(was, now) }
+
   pair_rates(was, now).all(pair => pair.is_unchanged()) and was.all(before => {
     now.any(after => {
       before.twins_before == after.twins_before and print_matches(before.column, after.column)

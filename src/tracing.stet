@@ -1,7 +1,7 @@
 // Finds the codes of a later edition that may hold the goods of an old one.
 import ./editions { have_same_meaning, means_the_same }
 import ./flags { Flag }
-import ./rate_changes { have_same_rates }
+import ./rate_changes { have_same_rates, keeps_every_rate }
 import ./schedule { Meaning, in_line_order }
 import ./tree { Branch, Parent, Tree, likeness_is_mutual }
 
@@ -19,11 +19,19 @@ pub data Trace {
 }
 
 pub fn Trace.later_flags(self) -> List<Flag> {
+  claim every flag in @misprints { result.has(flag) }
+
   in_line_order(@to.flat_map(now => now.flags) + @misprints)
 }
 
 // Whether the clerk has anything to do. A flag is work too, since it may hide a change.
 pub fn Trace.needs_work(self) -> Bool {
+  claim if not result {
+    @verdict is :kept and @was.flags.is_empty() and every now in @to {
+      now.flags.is_empty() and keeps_every_rate(@was.duties, now.duties)
+    }
+  }
+
   @verdict is not :kept
     or not @was.flags.is_empty()
     or @to.any(now => not now.flags.is_empty() or not have_same_rates(@was.duties, now.duties))
@@ -81,6 +89,16 @@ spec fn may_hold(earlier: Tree, path: [Size], was: Meaning, later: Tree, at: Int
   is_in_chapter_of(was, later, at) and lines_up(earlier, path, later, later.branches[at])
 }
 
+// Whether an entry has a bad code, but is in an old code's chapter and meets the third rule.
+spec fn is_kept_off(earlier: Tree, path: [Size], was: Meaning, later: Tree, at: Int) -> Bool {
+  opaque
+
+  later.branches.get(at) is some(now)
+    and now.misprint is some(misprint)
+    and misprint.chapters.has(was.code.chapter())
+    and lines_up(earlier, path, later, now)
+}
+
 // Traces the final code at a position in the earlier tree.
 pub fn trace_code(earlier: Tree, at: Size, later: Tree) -> Trace {
   require at < earlier.branches.size
@@ -117,6 +135,16 @@ pub fn trace_code(earlier: Tree, at: Size, later: Tree) -> Trace {
     every each, branch in later.branches {
       if may_hold(earlier, earlier.branches[at].path, result.was, later, each) {
         any now in result.to { branch.final == now }
+      }
+    }
+  }
+
+  // For review, no entry that meets the third rule is kept off by a bad code without its flag.
+  claim if result.verdict is :review {
+    every each, branch in later.branches {
+      if branch.misprint is some(misprint)
+          and is_kept_off(earlier, earlier.branches[at].path, result.was, later, each) {
+        result.misprints.has(misprint.flag)
       }
     }
   }
@@ -207,6 +235,12 @@ fn find_candidates(
   claim every at in result.0 { may_hold(earlier, path, was, later, at) }
   claim every at in 0..later.branches.size {
     if may_hold(earlier, path, was, later, at) { result.0.has(at) }
+  }
+
+  claim every at, now in later.branches {
+    if now.misprint is some(misprint) and is_kept_off(earlier, path, was, later, at) {
+      result.1.has(misprint.flag)
+    }
   }
 
   reached = reach(earlier, path, later, later.roots_for(was.code))

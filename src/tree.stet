@@ -4,7 +4,7 @@ import ./code { Code }
 import ./entries { Entry }
 import ./flags { Flag }
 import ./schedule { Meaning, Schedule, has_steps_of, meaning_of }
-import ./unlisted { Misprint }
+import ./unlisted { Misprint, is_misprint_of }
 import ./wording { are_alike, key, unnumbered_key, without_closing_mark }
 
 // A chapter is known by its number, so it's one parent even if it's printed in several parts.
@@ -99,6 +99,13 @@ pub type Tree {
     }
   }
   claim every branch in @branches {
+    if branch.misprint is some(misprint) {
+      every number in misprint.chapters {
+        @roots.get(number) is some(roots) and roots.has(@branches[branch.path[0]].parent)
+      }
+    }
+  }
+  claim every branch in @branches {
     if branch.final is some(meaning) { has_words_along(meaning, @branches, branch.path) }
   }
 
@@ -171,7 +178,10 @@ spec fn is_branch_of(branch: Branch, before: [Chapter], chapter: Chapter, at: In
     and not is_in_chapters(code.digits, before)
     and not is_in_entries(code.digits, chapter.entries[..at])
     and not has_other_code_under(chapter.entries, at, code)
+  is_repeat = entry.code is some(code)
+    and (is_in_chapters(code.digits, before) or is_in_entries(code.digits, chapter.entries[..at]))
   is_placed(branch, chapter, at)
+    and is_misprint_of(branch.misprint, chapter, at, is_repeat)
     and if branch.final is some(meaning) {
       is_listed_as_final
         and entry.code == meaning.code
@@ -269,6 +279,7 @@ fn Tree.add(edit self, chapter: Chapter, at: Size, take final: Meaning?, take mi
   claim every done, branch in old @branches { @branches[done] == branch }
   claim is_placed(@branches[chapter.start + at], chapter, at)
     and @branches[chapter.start + at].final == old final
+    and @branches[chapter.start + at].misprint == old misprint
 
   own = @branches.size
   parent = if chapter.outline.parents[at] is some(above) {
@@ -286,25 +297,39 @@ fn Tree.add(edit self, chapter: Chapter, at: Size, take final: Meaning?, take mi
     @roots.get_or_insert(meaning.code.chapter(), Set()).add(root)
   }
 
-  if misprint is some(found) {
-    for number in found.chapters { @roots.get_or_insert(number, Set()).add(root) }
-  }
+  if misprint is some(found) { file_root(edit @roots, found.chapters, root) }
 
   is_other = chapter.outline.nodes[at].role.is_other
-  if misprint is some(found) and found.guess is some(guess) {
-    branch = Branch {
-      words: Words(words.text, guess.heading),
-      is_other,
-      parent: :chapter(guess.chapter),
-      path,
-      final: none,
-      misprint: none,
-    }
+  branch = Branch { words, is_other, parent, path, final, misprint }
+  file_as_mended(edit @mended, branch)
+  @branches.push(branch)
+}
 
-    @mended.get_or_insert(guess.chapter, []).push(Mended { branch, flag: found.flag })
+fn file_root(edit index: Map<List<u8>, Set<Parent>>, chapters: [List<u8>], root: Parent) {
+  claim every number in chapters { index.get(number) is some(roots) and roots.has(root) }
+  claim every number, before in old index {
+    index.get(number) is some(roots) and every each in before { roots.has(each) }
   }
 
-  @branches.push(Branch { words, is_other, parent, path, final, misprint })
+  claim every number, roots in index {
+    every each in roots {
+      each == root or (old index).get(number) is some(before) and before.has(each)
+    }
+  }
+
+  for number in chapters { index.get_or_insert(number, Set()).add(root) }
+}
+
+fn file_as_mended(edit index: Map<List<u8>, List<Mended>>, printed: Branch) {
+  misprint = printed.misprint else return
+  guess = misprint.guess else return
+  branch = Branch {
+    ..printed,
+    words: Words(printed.words.text, guess.heading),
+    parent: :chapter(guess.chapter),
+  }
+
+  index.get_or_insert(guess.chapter, []).push(Mended { branch, flag: misprint.flag })
 }
 
 fn file_under_names(
@@ -333,6 +358,12 @@ pub fn Tree.roots_for(self, code: Code) -> List<Parent> {
   claim every root in result { root is :chapter(_) }
   claim every branch in @branches {
     if branch.final is some(meaning) and meaning.code.chapter() == code.chapter() {
+      result.has(@branches[branch.path[0]].parent)
+    }
+  }
+
+  claim every branch in @branches {
+    if branch.misprint is some(misprint) and misprint.chapters.has(code.chapter()) {
       result.has(@branches[branch.path[0]].parent)
     }
   }

@@ -13,9 +13,33 @@ pub data Misprint {
 // What's left to go on of a bad code: the chapter, and perhaps the first four digits.
 pub data Guess { chapter: List<u8>, heading: List<u8>? = none }
 
+// Whether an entry has a misprint just if it's flagged for a bad code of its own. It then has that
+// flag, and counts in the chapter where it's printed.
+pub spec fn is_misprint_of(
+  misprint: Misprint?,
+  chapter: Chapter,
+  at: Int,
+  is_repeat: Bool,
+) -> Bool {
+  opaque
+
+  entry = chapter.entries.get(at) else return false
+  found = misprint
+    else return not any flag in entry.flags { tells_of_bad_code(flag, entry, is_repeat) }
+  entry.flags.has(found.flag)
+    and tells_of_bad_code(found.flag, entry, is_repeat)
+    and if chapter.number() is some(number) { found.chapters.has(number) }
+}
+
+spec fn tells_of_bad_code(flag: Flag, entry: Entry, is_repeat: Bool) -> Bool {
+  flag.concern is :unreadable_code(_) and flag.line == entry.line
+    or flag.concern is :duplicate(_, _) and is_repeat
+}
+
 // `before` has the chapters that are printed before this one.
 pub fn Misprint.of(before: [Chapter], chapter: Chapter, at: Size, is_repeat: Bool) -> Misprint? {
   require at < chapter.entries.size
+  claim is_misprint_of(result, chapter, at, is_repeat)
 
   entry = chapter.entries[at]
   flag = try entry.flags.first_where(each => is_about_code(each, entry, is_repeat))
