@@ -83,3 +83,11 @@ expect_count 49664 ',"*renumbered"*,'
 sed 's/- Group/- Class/' renumbered > reworded
 "$PROGRAM" trace earlier reworded > out
 expect_count 49664 '^[0-9.]*  REVIEW$'
+
+# With no final code left that can be read, each block has the flag of its own entry.
+sed 's/^\([0-9]\{4\}\.[0-9]\{2\}\)   /ex \1/' earlier > misprinted
+code=0
+"$PROGRAM" trace --changed earlier misprinted > out 2> err || code=$?
+[ "$code" = 1 ] || { echo "expected exit code 1, but got $code"; exit 1; }
+expect_count 49664 '^[0-9.]*  REVIEW$'
+expect_count 49664 "^  CHECK new line [0-9]*: \"ex [0-9.]*\" isn't a code"
