@@ -424,6 +424,8 @@ fn passing(earlier: Tree, step: Size, later: Tree, parent: Parent) -> List<Size>
   is_gone = alike.is_empty()
   prove if not is_gone { alike.has(alike[0]) }
   prove is_gone == is_missing(was, later, parent)
+
+  // `is_new` compares the two steps' words the other way round.
   prove every now in later.branches {
     was.words.are_like(now.words) == now.words.are_like(was.words)
   } by {

@@ -134,6 +134,8 @@ pub fn Tree.of(schedule: Schedule) -> Tree {
   var tree = Tree {}, seen = Set<List<u8>>()
   for index, chapter in schedule.chapters {
     invariant tree.branches.size == end_of(schedule.chapters[..index])
+
+    // A code is a repeat even if it was first printed in another chapter.
     invariant every digits: List<u8> {
       seen.has(digits) == is_in_chapters(digits, schedule.chapters[..index])
     }
