@@ -8,6 +8,9 @@
 - **Should a rate that moves between two columns with the same name get an arrow?** `trace` shows it
   as unchanged, as it did before. Under `--changed` the code stays, by rule 14, though its block
   doesn't say why.
+- **Is the limit in rule 15 acceptable?** An entry with no dashes may pass the third rule by its
+  number alone. If a repeat or a blot hides that number, the only way to be sure is to show its flag
+  in every `REVIEW` block nearby. I've gone by what the print still shows, as the last rules say.
 
 ## Rules that must always hold
 1. A code's description has every heading above it, numbered or not, and no other.
