@@ -107,3 +107,131 @@ README.md or NOTES.md names each of these. I tried them, and they could hurt a c
 - **In an excerpt that starts mid-entry,** a rate's `per head` renames the column `Rate per head`.
 
 One that's not named: `All other` is taken as a plain name, and so excludes nothing.
+
+## 2027-01-09, of 7f0fc37
+A second review of the same code, so the six bugs above are still open, and aren't repeated here. I
+ran the built program on about 80 hand-made inputs: marked codes, the first and last rows of a
+chapter or a page, stacked and tightly set labels, rows that resemble headers, pages with no form
+feed, odd characters and line endings, spreadsheet formulas, and refused files and lost output. I
+also set 16,000 generated schedules, with real tariff phrases, both on one wide page and wrapped
+across pages, and compared the two readings. Nothing crashed. Annexes and front matter of 40,000
+lines, and 50,000 codes with no header, took under 3 s.
+
+I found seven more bugs, worst first. As above, `<FF>` is a form feed, the rules are those of
+NOTES.md, and each run exits with 0 and shows no flag, unless I say otherwise.
+
+### 7. A whole code is lost at the start of a chapter or a table, or at the foot of a page
+    Code          Description                      Rate
+    2853 00 00 00 Phosphides                       1%
+
+                      CHAPTER 29
+
+    2901 00 00 00 n-Butane                         5%
+    2902 00 00 00 Benzene                          2%
+    2942 00 00 00 Other compounds                  3%
+
+- **Right:** 2901 00 00 00 is listed, and the Other excludes it, as happens with no chapter title
+  (rules 2, 3 and 8). NOTES.md says that a chapter's notes end at its first code.
+- **Got:** no 2901 00 00 00, and the Other excludes only Benzene. With `9%` for `5%` in a later
+  edition, `trace --changed` prints nothing (rule 14).
+- A marked code is lost in the same way, though NOTES.md says that it's taken as unnumbered and
+  flagged. After `CHAPTER 2`, I saw that with `0201 00 00*`, `*0201 00 00`, `0201 00 (1)`, `Ex 0201`
+  and `ex0201`, each with two or more spaces before `Beef   5%`.
+- As the first row under the first header, `*0101 00 00  Horses   Free` is lost, and the column is
+  renamed `Rate Free`. So is `Ex 0101`. After a blank line at the foot of a page,
+  `*0102 00 00 Cattle   2%` is lost.
+
+### 8. A column of rates is dropped if its label is one space from "Unit"
+    Code         Description            Unit MFN     Preferential
+    0101 00 00   Horses                 kg   5%      Free
+
+The later edition is the same, with `9%`.
+- **Right:** `MFN: 5% -> 9%`, as with two spaces between the labels, or a flag (rules 5, 8 and 14).
+  The row has three cells, and each starts exactly under its label.
+- **Got:** `trace` shows only `Preferential: Free`, and `trace --changed` prints nothing. Under
+  `Supplementary unit Conventional`, or where the rates after a column of units have no label, the
+  code is shown with no rate at all. Unlike in bug 1, no rate column's own name mentions units.
+
+### 9. With no form feeds, a dated running head becomes a code, and takes the next page's text
+    Code         Description                       Rate
+    5603 11 00   Nonwovens, for use in civil       6%
+
+    31.10.2026   Official Journal                  2
+
+    Code         Description                       Rate
+                 aircraft
+
+- **Right:** one code, `Nonwovens, for use in civil aircraft`, as with a form feed before the date,
+  or a flag (rules 5 to 7). README.md says that a repeated header starts a page too, and the head is
+  dropped if the file starts with one like it.
+- **Got:** `Nonwovens, for use in civil`, and a code `31.10.2026`, which is `Official Journal
+  aircraft` at a rate of 2. The same happens if page 1 has the head with its date last, as facing
+  pages do. With `ships` for `aircraft` in a later edition, `trace --code 5603` says `kept` (rule
+  13). If the head ends in `L 282/2`, the false code is flagged, but the real one often isn't.
+
+### 10. Wrapped text is lost under a running head that names the next chapter
+    Code         Description                       Rate
+    0106 00 00   Live animals, except those        1%
+    <FF>                  CHAPTER 2
+
+    Code         Description                       Rate
+                 for slaughter
+    0201 00 00   Beef                              2%
+
+- **Right:** `Live animals, except those for slaughter`, or a flag (rules 7 and 8). A page's head
+  may well name the chapter that starts on it. Rule 9's limit is only for the first header.
+- **Got:** `Live animals, except those`. With `breeding` for `slaughter` in a later edition,
+  `compare` and `trace --changed` print nothing. With `CHAPTER 1` as the head, the words are kept,
+  though the head is flagged and the rate is withheld.
+
+### 11. Columns such as "Year 1" and "Year 2" lose their numbers
+    Code         Description         Base rate    Year    Year    Year
+                                                  1       2       3
+    0102 00 00   Cattle              9%                   4%      2%
+
+The later edition is the same, with `6%` under Year 1.
+- **Right:** `Year 1: none -> 6%`, `Year 2: 4%` and `Year 3: 2%` (rule 9). The numbers are under
+  only three of the six columns, so they don't count the columns. `I`, `II` and `III` are kept.
+- **Got:** `Year: 4% -> 6%`, `Year: 2% -> 4%` and `Year: none -> 2%`, so two rates seem to rise that
+  didn't change. `describe` doesn't say which year a rate is for, and its CSV has one Year column.
+
+### 12. A wrapped row is taken for a header if it has words such as "heading" and "article"
+    Code         Description                       Rate
+    8301 00 00   PADLOCKS, AND PARTS OF GOODS OF   10 CENTS
+                 THIS HEADING                      PER ARTICLE
+
+- **Right:** the whole description and `10 CENTS PER ARTICLE`, as `PER PIECE` gives (rule 8). The
+  line has nothing in the code's column, and lines up with its entry.
+- **Got:** `PADLOCKS, AND PARTS OF GOODS OF`, at a certain `10 CENTS`. If `8302 00 00   HINGES   2%`
+  follows, it isn't listed. That's flagged as no code, but 8301 00 00 still has no flag. It also
+  happens in ordinary case, with `heading` as the description's last line and `Goods of Peru` as the
+  rate's.
+
+### 13. Wrapped text that starts a page is lost if it matches a line of the header
+    Code         Description                       Rate    Supplementary
+                                                           unit
+    8471 50 00   Machines with a processing        2%      p/st
+    <FF>Code         Description                       Rate    Supplementary
+                                                           unit
+                 unit
+
+- **Right:** `Machines with a processing unit` (rules 6 and 8). The header has had its own `unit`,
+  and this one is in the description's column.
+- **Got:** `Machines with a processing`. Against the same text on one page, `compare` says
+  `reworded`.
+
+### More gaps, for the owner to decide
+README.md or NOTES.md allows each of these. I tried them, and none is flagged.
+- **`compare` and `--changed` hide a change from `75 MW` to `75 mW`,** since case is ignored, and
+  from `Note 2 (b) (1)` to `Note 2 (b) (3)`, since that's taken for a footnote mark.
+- **A description's last line is dropped if it's `Page 2`,** even in mid-page, when the pages have
+  feet like that. **So is the `II.` of `Annex II.`,** if it starts a page after a blank line.
+- **In `describe`, two columns with one name can't be told apart** when a code has only one rate.
+
+These aren't named:
+- `*Other`, `(b) Other`, and Other after a zero-width space are plain names, and exclude nothing.
+- If a code is too long for its column, and one space from a description in lower case, its last
+  group joins the words. `0103 00 00 00 n-Butanol` is listed as 0103 00 00, `00 n-Butanol`.
+- `trace` slows with the square of the number of codes that have no dashes and share their first
+  four digits, as a list of suspensions under 9902 does. Against itself, such a list of 2,000 took
+  6 s, and one of 5,000 took 38 s, where `compare` took 0.3 s.
