@@ -1080,3 +1080,31 @@ test "a reader that goes away ends the tool with 141" with scenarios {
     expect process.wait_for_exit(1m) == 141
   })
 }
+
+test "a column is one of rates, though its name ends in units or a note" with scenarios {
+  earlier = """
+    Code         Description     Unit    MFN tariff (see note)    Duties per unit    Notes
+    2203 00 00   Beer            l       5%                       12 EUR/hl          A
+    2204 00 00   Wine            l       6%                       20 EUR/hl          B
+    2205 00 00   Vermouth        l       7%                       30 EUR/hl          Q
+    """
+  later = """
+    Code         Description     Unit    MFN tariff (see note)    Duties per unit    Notes
+    2203 00 00   Beer            l       5%                       45 EUR/hl          A
+    2204 00 00   Wine            l       8%                       20 EUR/hl          B
+    2205 00 00   Vermouth        l       7%                       30 EUR/hl          R
+    """
+  expected = """
+    2203 00 00  kept
+      to 2203 00 00: Beer
+        MFN tariff (see note): 5%
+        Duties per unit: 12 EUR/hl -> 45 EUR/hl
+
+    2204 00 00  kept
+      to 2204 00 00: Wine
+        MFN tariff (see note): 6% -> 8%
+        Duties per unit: 20 EUR/hl
+
+    """
+  check_trace(earlier, later, CommandResult { stdout: expected }, "--changed")
+}
