@@ -116,3 +116,37 @@ test "each rate has its own column's whole name, on every page" (page: Page) {
     }) == expected
   }
 }
+
+// What a column holds, and words that only say more about it.
+table Subject | text: Str            | is_rate: Bool {
+  duties      | "Duties"             | true
+  excise      | "Excise"             | true
+  tariff      | "MFN tariff"         | true
+  unit        | "Unit"               | false
+  quantity    | "Net quantity"       | false
+  notes       | "Notes"              | false
+  bracketed   | "(Statistical unit)" | false
+  numbered    | "(a) (Units)"        | false
+}
+
+table Qualifier | text: Str {
+  per_unit      | "per unit"
+  per_quantity  | "PER UNIT OF QUANTITY"
+  see_note      | "(see note)"
+  square        | "[Remarks]"
+  nested        | "(see (a) in notes)"
+  both          | "(EUR per unit)"
+}
+
+test "a column is kept or left out for what it holds, whatever else its name says" (
+  subject: Subject,
+  drawn: List<Qualifier>,
+  is_stacked: Bool,
+) {
+  parts = [subject.text] + drawn.first_items(2).map(qualifier => qualifier.text)
+  name = parts.join(" ")
+  label = if is_stacked { parts.join("\n" + " ".repeat(39)) } else { name }
+  text = set_row("Code", "Description", [label]) + set_row("0101", "Horses", ["A"])
+  expect Schedule.read(text).meanings.values()[0].duties.map(duty => duty.column)
+    == if subject.is_rate { [name] } else { [] }
+}
