@@ -77,7 +77,7 @@
 - If the table starts before its first header, a line under that header is a label only if another
   header has it too. Otherwise it may be wrapped text, and is left out with a flag.
 - Columns of units, quantities, notes or remarks are left out. Any other right of the description
-  is a rate. The whole name decides.
+  is a rate. The whole name decides, apart from words after "per" or in brackets after a name.
 - Titles, chapter notes, footnotes, page numbers and headings that a page repeats are dropped with
   no flag. What a note excludes isn't part of a description. Footnote marks stay in the text.
 - A footnote is a paragraph that ignores the columns, after a blank line at the foot of a page. It's

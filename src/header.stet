@@ -42,7 +42,28 @@ pub fn is_left_label_word(text: Str) -> Bool {
 }
 
 pub fn names_a_rate(label: Str) -> Bool {
-  mentions(label, ["rate", "duty"]) or not mentions(label, labels_of_no_rate)
+  mentions(label, ["rate", "duty"]) or not mentions(subject_of(label), labels_of_no_rate)
+}
+
+// The words that say what a column holds. Those after "per", or in brackets after a name, only say
+// more about it.
+fn subject_of(label: Str) -> Text {
+  var subject = "", rest = label, depth = 0, has_name = false
+  while not rest.is_empty() {
+    (signs, from_word) = unicode.split_prefix_where(rest, char => not unicode.is_letter(char))
+    (word, after) = unicode.split_prefix_where(from_word, unicode.is_letter)
+    if word.equals_no_case_ascii("per") { break }
+    depth += brackets_left_open(signs)
+    if depth <= 0 { has_name = true }
+    if depth <= 0 or not has_name { subject.add(" {word}") }
+    rest = after
+  }
+
+  subject
+}
+
+fn brackets_left_open(text: Str) -> Int {
+  text.count("(") + text.count("[") - text.count(")") - text.count("]")
 }
 
 // Reads the line that has the description's label. The labels may go on `below` it and `above` it.
