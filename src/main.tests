@@ -1108,3 +1108,24 @@ test "a column is one of rates, though its name ends in units or a note" with sc
     """
   check_trace(earlier, later, CommandResult { stdout: expected }, "--changed")
 }
+
+test "a rate's label may be one space from the label of the units" with scenarios {
+  earlier = """
+    Code         Description            Unit MFN     Preferential
+    0101 00 00   Horses                 kg   5%      Free
+    0102 00 00   Cattle                 kg   7%      2%
+    """
+  later = """
+    Code         Description            Unit MFN     Preferential
+    0101 00 00   Horses                 kg   9%      Free
+    0102 00 00   Cattle                 kg   7%      2%
+    """
+  expected = """
+    0101 00 00  kept
+      to 0101 00 00: Horses
+        MFN: 5% -> 9%
+        Preferential: Free
+
+    """
+  check_trace(earlier, later, CommandResult { stdout: expected }, "--changed")
+}
