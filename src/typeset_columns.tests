@@ -1,6 +1,7 @@
 // Prints made-up tables whose labels and text are aligned in different ways, and checks that no
 // text changes column without a flag. What's expected comes from the cells that were printed.
 import ./flags { Flag }
+import ./rates { Rate }
 import ./schedule { Schedule }
 
 type Alignment = left | centered | right
@@ -175,4 +176,65 @@ test "a description that the guess puts among the rates doesn't count as one" {
     0104  0104.10  Asses   6.5%   Free   7
     """
   expect lines_flagged_for_no_header(Schedule.read(text).flags) == [2]
+}
+
+table RateLabel | text: Str {
+  acronym       | "MFN"
+  one_word      | "Conventional"
+  two_words     | "General Rate"
+  three_words   | "Rate of duty"
+  qualified     | "Excise per unit"
+}
+
+table UnitLabel | text: Str {
+  short         | "Unit"
+  two_words     | "Supplementary unit"
+  three_words   | "UNIT OF QUANTITY"
+  notes         | "Notes"
+}
+
+table ShortRate | text: Str {
+  percent       | "5%"
+  free          | "Free"
+  figure        | "12"
+  decimal       | "7.7"
+}
+
+data TightColumn { label: RateLabel, rate: ShortRate }
+
+// A row whose cells each start just under their label, with one space between the labels.
+fn set_tight_row(start: Str, labels: [Text], cells: [Text]) -> Text {
+  columns = List.filled_by(cells.size, at => cells[at].pad_end(labels[at].size))
+  "{start.pad_end(30)}{columns.join(" ")}\n"
+}
+
+test "each rate is under its own label, even one that's one space from the units" (
+  first: TightColumn,
+  second: TightColumn?,
+  unit_label: UnitLabel,
+  unit_at: Count,
+  is_unit_long: Bool,
+) {
+  columns = [first] + [second].filter_map(column => column)
+  var labels = columns.map(column => Text(column.label.text))
+  var cells = columns.map(column => Text(column.rate.text))
+  at = min(unit_at - 1, columns.size)
+  labels.insert(at, unit_label.text)
+  cells.insert(at, if is_unit_long { "p/st" } else { "kg" })
+
+  // A longer rate would push the next cell from under its label.
+  if any i in 0..cells.size - 1 { cells[i].size > labels[i].size } { return }
+
+  // Nothing on the first page shows its columns.
+  header = set_tight_row("Code     Description", labels, labels)
+  schedule = Schedule.read(
+    "{header}0101     Live:\n0101.21  - Ponies\n\u{c}{header}"
+      + set_tight_row("           for racing", labels, cells)
+      + set_tight_row("0101.22  - Asses", labels, cells)
+  )
+  expect schedule.flags == []
+  for meaning in schedule.meanings.values()[1..] {
+    expect meaning.duties.map(duty => (duty.column, duty.rate))
+      == columns.map(column => (Text(column.label.text), Rate.sure(column.rate.text)))
+  }
 }
