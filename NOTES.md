@@ -66,6 +66,8 @@
 - A column's name is its whole label from top to bottom, with the lines straight above the one that
   says Description. A title isn't a label. Where a header comes again, those lines are part of no
   entry, and wrapped text above them still belongs to its own.
+- A label of units or notes may be one space from a rate's. They're parted where a row has a rate
+  under the one, and a cell that starts exactly under the second, and then on every page.
 - Text that lies between two labels, and fits either column, is flagged.
 - A line with dashes and no code is a heading. It's flagged as perhaps wrapped text if it stands
   under the words of an entry that's at least as deep, or lacks the capital that that entry has.

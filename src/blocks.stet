@@ -7,6 +7,7 @@ pub data Block {
   header: Line? = none,
   upper_labels: List<Line> = [],  // the lines of the header that are above that one
   labels: List<Line> = [],        // the lines that the header wraps onto
+  label_starts: List<Int> = [],   // for the labels that are only one space from another
   lines: List<Line> = [],
   opens_chapter: Bool = false,
   strays: Set<Int> = Set(),  // the numbers of lines that may or may not be part of the table
@@ -29,7 +30,10 @@ pub fn split_blocks(text: Str) -> List<Block> {
   blocks
 }
 
-pub fn Block.read_header(self) -> Header? { Header.read(try @header, @labels, @upper_labels) }
+pub fn Block.read_header(self) -> Header? {
+  Header.read(try @header, @labels, @upper_labels, @label_starts)
+}
+
 pub fn Block.first_printed(self) -> Size? { @lines.find_where(line => not line.is_blank()) }
 pub fn Block.last_printed(self) -> Size? { @lines.find_last_where(line => not line.is_blank()) }
 pub fn Block.has_space_above(self, at: Size) -> Bool { at == 0 or @lines[at - 1].is_blank() }

@@ -42,8 +42,10 @@ pub fn is_left_label_word(text: Str) -> Bool {
 }
 
 pub fn names_a_rate(label: Str) -> Bool {
-  mentions(label, ["rate", "duty"]) or not mentions(subject_of(label), labels_of_no_rate)
+  mentions(label, ["rate", "duty"]) or not mentions_no_rate(subject_of(label))
 }
+
+pub fn mentions_no_rate(label: Str) -> Bool { mentions(label, labels_of_no_rate) }
 
 // The words that say what a column holds. Those after "per", or in brackets after a name, only say
 // more about it.
@@ -67,7 +69,13 @@ fn brackets_left_open(text: Str) -> Int {
 }
 
 // Reads the line that has the description's label. The labels may go on `below` it and `above` it.
-pub fn Header.read(line: Line, below: [Line] = [], above: [Line] = []) -> Header? {
+// One also starts at each of `starts`, however near the one before it is.
+pub fn Header.read(
+  line: Line,
+  below: [Line] = [],
+  above: [Line] = [],
+  starts: [Int] = [],
+) -> Header? {
   cells = cells_of(line.words)
   if not is_label(try cells.first(), code_labels) { return none }
   at = 1 + try cells[1..].find_where(is_description_label)
@@ -75,7 +83,7 @@ pub fn Header.read(line: Line, below: [Line] = [], above: [Line] = []) -> Header
   // This works upward, so that a label which spans several columns goes before each of theirs.
   var columns = List<Column>()
   for labels in reverse above + [line] + below {
-    for label in cells_of(labels.words) {
+    for label in cells_of(labels.words, starts) {
       if label.start >= cells[at].end { add_label(edit columns, label) }
     }
   }
@@ -102,6 +110,11 @@ fn add_label(edit columns: List<Column>, label: Span) {
 }
 
 pub fn overlap(a: Span, b: Span) -> Bool { a.start < b.end and b.start < a.end }
+
+// Where each label starts that's only one space from the one before it.
+pub fn Header.tight_starts(self) -> List<Int> {
+  @others.map(label => label.start).filter(start => @others.any(label => label.end == start - 1))
+}
 
 // A coded line's own cells lie over the columns just as labels do.
 fn sample(line: Line) -> Header? {

@@ -7,7 +7,7 @@ import ./lines {
   Line, Span, cells_of, code_of, is_dash, is_year, slack, starts_with_capital, starts_with_dash,
   starts_with_minus, text_of, wide_gap,
 }
-import ./rate_grammar { is_plainly_a_rate }
+import ./rate_grammar { is_plainly_a_rate, tight_cells_of }
 
 // What a line has to the left of the description.
 pub type Margin =
@@ -108,7 +108,7 @@ fn Layout.margin(self, line: Line) -> (Margin, Size) {
 pub fn Layout.read(self, line: Line) -> Row {
   (margin, margin_words) = @margin(line)
   rest = line.words[margin_words..]
-  cells = cells_of(rest)
+  cells = tight_cells_of(rest, @header.tight_starts())
 
   // Each word goes to the column that it starts in. The description's is the first.
   var words = List.filled(@columns.size + 1, List<Span>())

@@ -68,11 +68,13 @@ pub fn is_dash(char: Char) -> Bool { char is '-' | '‐'..='―' | '−' }
 
 pub fn text_of(words: [Span]) -> Text { words.map(word => word.text).join(" ") }
 
-// Joins the words that are only one space apart.
-pub fn cells_of(words: [Span]) -> List<Span> {
+// Joins the words that are only one space apart, unless the second is at one of `starts`.
+pub fn cells_of(words: [Span], starts: [Int] = []) -> List<Span> {
   var cells = List<Span>()
   for word in words {
-    if edit cells.last() is some(cell) and word.start - cell.end < 2 {
+    if edit cells.last() is some(cell)
+        and word.start - cell.end < 2
+        and not starts.has(word.start) {
       cell.text.add(" {word.text}")
       cell.end = word.end
     } else {

@@ -10,6 +10,7 @@ import ./layout { Layout, Row }
 import ./lines { Line, has_digit, starts_in_lower_case }
 import ./rate_grammar { has_rate_cell }
 import ./running_heads { erase_running_heads }
+import ./units { part_labels }
 import ./upper_labels { take_upper_labels }
 
 pub fn read_tables(text: Str) -> List<Table> {
@@ -18,6 +19,7 @@ pub fn read_tables(text: Str) -> List<Table> {
   take_upper_labels(edit blocks)
   furniture.erase_furniture(edit blocks)
   labels.take_labels(edit blocks)
+  part_labels(edit blocks)
 
   has_header = blocks.any(block => block.header is not none)
   var tables = List<Table>()

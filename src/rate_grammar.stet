@@ -1,7 +1,7 @@
 // Whether some text is a whole duty rate, or only the start or the end of one.
 import unicode
 import ./code { is_digit_group }
-import ./lines { Line, cells_of, has_digit, starts_in_lower_case }
+import ./lines { Line, Span, cells_of, has_digit, starts_in_lower_case }
 
 // These can neither start a rate nor end one.
 const connectors: List<Text> = [
@@ -14,10 +14,11 @@ const joining_words: List<Text> = [
   "or", "plus", "less", "minus", "min", "max", "least", "exceeding", "over", "than",
 ]
 
+const words_for_no_duty: List<Text> = ["free", "nil", "zero", "exempt"]
+
 // These start a rate even in lower case.
-const opening_words: List<Text> = [
-  "free", "nil", "zero", "none", "exempt", "prohibited", "suspended", "see", "n/a",
-]
+const opening_words: List<Text> =
+  words_for_no_duty + ["none", "prohibited", "suspended", "see", "n/a"]
 
 const units: List<Text> = [
   "kg", "kgm", "g", "t", "tonne", "l", "hl", "litre", "liter", "m", "net", "each",
@@ -85,13 +86,58 @@ pub fn is_decimal(text: Str) -> Bool { is_number(text) and text.count(".") + tex
 
 // Whether the text is a rate, and can't be a title or a whole number of any other kind.
 pub fn is_plainly_a_rate(text: Str) -> Bool {
-  has_currency = unicode
-    .split_where(text, char => char.is_digit() or char is ' ' | '/')
-    .any(word => is_one_of(word, currencies))
   is_one_of(text, opening_words)
     or text.has('%')
-    or has_currency and has_digit(text)
+    or has_currency(text) and has_digit(text)
     or is_decimal(text)
+}
+
+fn has_currency(text: Str) -> Bool {
+  unicode
+    .split_where(text, char => char.is_digit() or char is ' ' | '/')
+    .any(word => is_one_of(word, currencies))
+}
+
+// Whether the text is a percentage, a sum of money or a word such as "Free". A unit such as
+// "100% vol" isn't one, and nor is a remark such as "Free zones".
+pub fn is_rate_by_itself(text: Str) -> Bool {
+  if starts_with_amount(text) and has_currency(text) { return true }
+
+  (word, after_word) = unicode.split_prefix_where(text, unicode.is_letter)
+  (figure, after_sign) = text.cut('%')
+  is_percentage = starts_with_digit(figure) and not figure.chars.any(unicode.is_letter)
+  rest = if is_one_of(word, words_for_no_duty) {
+    after_word
+  } else if is_percentage and after_sign is some(after) {
+    after
+  } else {
+    return false
+  }
+
+  next = rest.words().first() else return true
+  not starts_in_lower_case(next) or is_one_of(next, connectors)
+}
+
+// A number that could be a rate, unlike a year, a date or the unit "1,000".
+pub fn is_figure(text: Str) -> Bool {
+  is_decimal(text) and not text.ends_with("000") or is_number(text) and text.size <= 3
+}
+
+pub fn is_amount(text: Str) -> Bool { is_rate_by_itself(text) or is_figure(text) }
+
+// The cells of a row whose labels at `starts` are only one space from the ones before. Its text may
+// be as near, so it's parted there too if a rate plainly starts or ends.
+pub fn tight_cells_of(words: [Span], starts: [Int]) -> List<Span> {
+  cells_of(words, starts.filter(start => {
+    at = words.find_where(word => word.start == start) else return false
+    (before, word) = (words.get(at - 1)?.text else "", words[at].text)
+    if is_unfinished(before) { return false }
+    is_amount(word)
+      or (is_rate_by_itself(before) or is_decimal(before))
+        and word.chars.any(unicode.is_letter)
+        and not is_unfinished(word)
+        and not has_currency(word)
+  }))
 }
 
 // A decimal doesn't count, since a page may be numbered like 28.1.

@@ -194,5 +194,10 @@ fn Stack.widened(self, cell: Span) -> Span {
 }
 
 fn Stack.with_spans_widened(self, line: Line) -> Line {
-  Line { ..line, words: cells_of(line.words).map(cell => @widened(cell)) }
+  words = cells_of(line.words).flat_map(cell => {
+    wide = @widened(cell)
+    if wide == cell { line.words.filter(word => overlap(word, cell)) } else { [wide] }
+  })
+
+  Line { ..line, words }
 }

@@ -1,0 +1,84 @@
+// Keeps rates from being left out with a column of units or notes.
+import unicode
+import ./blocks { Block }
+import ./header { Header, mentions_no_rate, names_a_rate, overlap }
+import ./lines { Line, Span, starts_in_lower_case }
+import ./rate_grammar { continues_a_rate, is_amount, is_unfinished, tight_cells_of }
+
+// Two labels may be only one space apart, as in "Unit MFN", and then only the rows can show it.
+// What one page shows goes for the same words on every page.
+pub fn part_labels(edit blocks: List<Block>) {
+  var parted = Set<Text>()
+  for block in blocks {
+    starts = shown_label_starts(block)
+    for joint in joints_of(block) {
+      if starts.has(joint.start) { parted.add(joint.words) }
+    }
+  }
+
+  for edit block in blocks {
+    block.label_starts =
+      joints_of(block).filter(joint => parted.has(joint.words)).map(joint => joint.start)
+  }
+}
+
+// Two words of a header that are one space apart, and where the second starts.
+type Joint { words: Text, start: Int }
+
+fn joints_of(block: Block) -> List<Joint> {
+  header = block.header else return []
+  var joints = List<Joint>()
+  for line in block.upper_labels + [header] + block.labels {
+    for at in 1..line.words.size {
+      (left, right) = (line.words[at - 1], line.words[at])
+      if right.start - left.end < 2 {
+        joints.push(Joint { words: "{left.text} {right.text}", start: right.start })
+      }
+    }
+  }
+
+  joints
+}
+
+// Where a block's own rows show that a label starts, in what reads as one with units or notes.
+fn shown_label_starts(block: Block) -> List<Int> {
+  line = block.header else return []
+  whole = try_header(block, line, [])
+  suspects = whole.others.filter(label => mentions_no_rate(label.text))
+  possible = joints_of(block)
+    .filter(joint => suspects.any(label => label.text.contains(joint.words)))
+    .map(joint => joint.start)
+  if possible.is_empty() { return [] }
+
+  first_row = block.lines.find_where(row => row.may_open_entry()) else block.lines.size
+  rows = block.lines[first_row..].map(row => tight_cells_of(row.words, possible))
+  starts = possible.filter(start => rows.any(cells => cells.any(cell => cell.start == start)))
+  parts = try_header(block, line, starts)
+  starts.filter(start => {
+    at = parts.others.find_where(label => label.end > start) else return false
+    left = parts.others.get(at - 1) else return false
+    right = parts.others[at]
+    not reads_on(left.text, right.text, whole)
+      and rows.any(cells => has_two_columns(cells, left, right, start))
+  })
+}
+
+fn try_header(block: Block, line: Line, starts: [Int]) -> Header {
+  Header.read(line, block.labels, block.upper_labels, starts)
+    else panic("a block's header reads as one")
+}
+
+// A name goes on just as a rate does: after "of", with "per", in brackets or in lower case.
+fn reads_on(left: Str, right: Str, header: Header) -> Bool {
+  has_capitals = not starts_in_lower_case(header.description.text)
+  is_unfinished(left) or continues_a_rate(if has_capitals { right } else { unicode.upper(right) })
+}
+
+// Whether a row has a cell that starts just at `start`, and a rate under each label that names one.
+fn has_two_columns(cells: [Span], left: Span, right: Span, start: Int) -> Bool {
+  own = cells.first_where(cell => cell.start == start) else return false
+  beside = cells.last_where(cell => cell.end < start and overlap(cell, left))
+  is_rate = is_amount(own.text) or beside is not none and not continues_a_rate(own.text)
+  if not names_a_rate(left.text) { return names_a_rate(right.text) and is_rate }
+  beside is some(cell) and is_amount(cell.text) and (is_rate or not names_a_rate(right.text))
+}
