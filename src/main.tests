@@ -1129,3 +1129,20 @@ test "a rate's label may be one space from the label of the units" with scenario
     """
   check_trace(earlier, later, CommandResult { stdout: expected }, "--changed")
 }
+
+test "a code is flagged if a rate after its units has no label" with scenarios {
+  earlier = """
+    Code        Description        Unit
+    0101        Horses             kg     5%
+    0102        Cattle             kg
+    """
+  flag = `"@" may be a rate, but was left out with the units or notes` + "\n"
+  (was, now) = (flag.replace("@", "5%"), flag.replace("@", "Free"))
+  expected = CommandResult {
+    exit_code: 1,
+    stdout: "0101  kept\n  to 0101: Horses\n  CHECK old line 2: {was}  CHECK new line 2: {now}",
+    stderr: "old:2: {was}new:2: {now}",
+  }
+
+  check_trace(earlier, earlier.replace("5%", "Free"), expected, "--changed")
+}
