@@ -238,3 +238,53 @@ test "each rate is under its own label, even one that's one space from the units
       == columns.map(column => (Text(column.label.text), Rate.sure(column.rate.text)))
   }
 }
+
+type Offset = Int where 0 <= it <= 40
+
+table Unit | text: Str {
+  no_unit  | ""
+  mass     | "kg"
+  pieces   | "1 000 p/st"
+  alcohol  | "l alc. 100%"
+}
+
+// A rate that's known for one wherever it stands.
+table PlainRate | text: Str {
+  percent       | "6.5%"
+  spaced        | "12 %"
+  free          | "Free"
+  marked        | "FREE (1)"
+  specific      | "$2/kg"
+}
+
+test "a rate is shown or flagged, wherever it stands among the labels" (
+  rate_label: RateLabel?,
+  unit_label: UnitLabel,
+  are_units_first: Bool,
+  label_gap: Count,
+  unit: Unit,
+  rate: PlainRate,
+  offset: Offset,
+) {
+  var labels: List<Text> = [rate_label?.text else "", unit_label.text]
+  if are_units_first { labels.reverse() }
+  gap = " ".repeat(label_gap)
+  unit_start = if are_units_first { 0 } else { labels[0].size + label_gap }
+  units = " ".repeat(unit_start) + unit.text
+  cells = if offset + rate.text.size + 2 <= unit_start {
+    (" ".repeat(offset) + rate.text).pad_end(unit_start) + unit.text
+  } else {
+    "{units}  ".pad_end(offset) + rate.text
+  }
+
+  // What's printed first under the word Notes is a note, whatever it says.
+  rate_start = cells.cut_text(rate.text).0.size
+  is_under_label = unit_start - rate.text.size < rate_start < unit_start + unit_label.text.size
+  if unit_label is :notes and is_under_label { return }
+
+  text = set_row("Code", "Description", [labels.join(gap)], 0, :left)
+    + set_row("0101", "Horses", [cells], 0, :left)
+  meaning = Schedule.read(text).meanings.values()[0]
+  expect meaning.duties.any(duty => duty.rate is :sure(shown) and shown.contains(rate.text))
+    or meaning.flags.any(flag => flag.concern is not :no_rate)
+}
