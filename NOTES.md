@@ -41,6 +41,8 @@
 15. No later entry is kept off a `REVIEW` list by an unreadable or repeated code without a flag in
     that block. The limit is an entry with no dashes that would pass only by its true first four
     digits, where the print doesn't show them.
+16. No rate is dropped with the units without a flag, within the limits that README.md gives, and
+    each is shown and compared under its own column.
 
 ## Other rules
 - Other doesn't exclude a named alternative that's printed after it. A bare Other is then flagged.
@@ -68,6 +70,8 @@
   entry, and wrapped text above them still belongs to its own.
 - A label of units or notes may be one space from a rate's. They're parted where a row has a rate
   under the one, and a cell that starts exactly under the second, and then on every page.
+- What may be a rate among the units or notes is left out with a flag, which withholds no other
+  rate. Beside a heading, it's also flagged on the next entry.
 - Text that lies between two labels, and fits either column, is flagged.
 - A line with dashes and no code is a heading. It's flagged as perhaps wrapped text if it stands
   under the words of an entry that's at least as deep, or lacks the capital that that entry has.

@@ -79,6 +79,7 @@ pub fn read_entries(tables: [Table]) -> List<Entry> {
   }
 
   flag_missing_descriptions(edit reader.drafts)
+  pass_down_rate_flags(edit reader.drafts)
   var entries = settle_rates(reader.drafts)
   if first_column_flag(tables) is some(flag) {
     for edit entry in entries { entry.rate_flags.push(flag) }
@@ -277,6 +278,7 @@ fn Draft.take_rest_from(edit self, repeat: Draft, is_same_entry: Bool) {
     @entry.flags.push(Flag { line: repeat.entry.line, concern: :left_out(repeat.entry.text) })
   }
 
+  @entry.rate_flags.extend(repeat.entry.rate_flags)
   have_columns_changed = @open_columns(repeat.rate_names)
   for at, printed in repeat.columns {
     if printed.pieces.is_empty() { continue }
@@ -320,6 +322,10 @@ fn Draft.add(edit self, row: Row, rate_names: [Text]) {
 }
 
 fn Draft.add_rates(edit self, row: Row, rate_names: [Text]) {
+  for text in row.misplaced_rates {
+    @entry.rate_flags.push(Flag { line: row.line.number, concern: :misplaced_rate(text) })
+  }
+
   have_columns_changed = @open_columns(rate_names)
   for at, cell in row.rates {
     edit column = @columns[at]
@@ -345,6 +351,14 @@ fn flag_missing_descriptions(edit drafts: List<Draft>) {
     flag = Flag { line: drafts[at].entry.line, concern: :no_description }
     drafts[at].entry.flags.push(flag)
     if drafts[at].entry.code is not none { drafts[at - 1].entry.flags.push(flag) }
+  }
+}
+
+// A heading has no rate, so what may be one beside it may be the next entry's.
+fn pass_down_rate_flags(edit drafts: List<Draft>) {
+  for at in reverse 1..drafts.size {
+    flags = copy drafts[at - 1].entry.rate_flags
+    if is_heading(drafts, at - 1) { drafts[at].entry.rate_flags.extend(flags) }
   }
 }
 
@@ -387,11 +401,12 @@ fn column_of(drafts: [Draft], column: Size) -> List<Printed> {
 }
 
 // Whether an entry is its draft, with a duty for each column that has text beside it and no other.
-// One that's uncertain has a flag which quotes it.
+// One that's uncertain has a flag which quotes it, and none of the draft's flags is lost.
 spec fn is_settled(entry: Entry, drafts: [Draft], at: Int) -> Bool {
   draft = drafts.get(at) else return false
   Entry { ..entry, duties: [], rate_flags: [] }
       == Entry { ..draft.entry, duties: [], rate_flags: [] }
+    and every flag in draft.entry.rate_flags { entry.rate_flags.has(flag) }
     and every duty in entry.duties {
       any column in 0..draft.columns.size { is_duty_of(duty, drafts, at, column) }
     }
@@ -426,7 +441,7 @@ fn with_rates(drafts: [Draft], at: Size, own: [Rate]) -> Entry {
 
   draft = drafts[at]
   line = draft.entry.line
-  var duties = List<Duty>(), rate_flags = List<Flag>()
+  var duties = List<Duty>(), rate_flags = copy draft.entry.rate_flags
   for column, rate in own {
     if rate is :uncertain(text, doubt) {
       rate_flags.push(Flag { line, concern: :uncertain_rate(text, doubt) })

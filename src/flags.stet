@@ -24,6 +24,7 @@ pub type Concern =
   | later_alternative(line: Int)
   | no_header
   | no_rate
+  | misplaced_rate(Text)
   | uncertain_rate(printed: Text, Doubt)
 
 pub fn Flag.message(self) -> Text {
@@ -47,6 +48,7 @@ pub fn Flag.message(self) -> Text {
     :later_alternative(line) => "this Other doesn't exclude the later alternative on line {line}"
     :no_header => "there's no header, so the rates may be in the wrong columns"
     :no_rate => "no rate is printed beside this code"
+    :misplaced_rate(text) => "\"{text}\" may be a rate, but was left out with the units or notes"
     :uncertain_rate(printed, doubt) => "the rate \"{printed}\" {doubt.explanation}"
   }
 }

@@ -13,9 +13,9 @@ const description_labels: List<Text> = [
   "description", "article", "articles", "goods", "commodity", "product", "products",
 ]
 
-const labels_of_no_rate: List<Text> = [
-  "unit", "units", "quantity", "uom", "note", "notes", "remarks",
-]
+pub const unit_labels: List<Text> = ["unit", "units", "quantity", "uom"]
+
+const labels_of_no_rate: List<Text> = unit_labels + ["note", "notes", "remarks"]
 
 pub fn mentions(label: Str, words: [Text]) -> Bool {
   unicode

@@ -8,6 +8,7 @@ import ./lines {
   starts_with_minus, text_of, wide_gap,
 }
 import ./rate_grammar { is_plainly_a_rate, tight_cells_of }
+import ./units { misplaced_rate }
 
 // What a line has to the left of the description.
 pub type Margin =
@@ -29,6 +30,7 @@ pub data Row {
   description: Cell,  // without its dashes
   indent: Indent,
   rates: List<Cell>,
+  misplaced_rates: List<Text>,  // what's left out with the units or notes, but may be a rate
 }
 
 data Column { name: Text, edge: Edge }
@@ -129,10 +131,14 @@ pub fn Layout.read(self, line: Line) -> Row {
     }
   }
 
-  var rates = List<Cell>()
+  var rates = List<Cell>(), misplaced_rates = List<Text>()
   for at, column in @columns {
     if names_a_rate(column.name) {
       rates.push(Cell { text: text_of(words[at + 1]), is_crowded: is_crowded[at + 1] })
+    } else {
+      // Text that runs in from the column before is already flagged there.
+      own = cells_of(words[at + 1]).filter(part => cells.any(cell => cell.start == part.start))
+      if misplaced_rate(@header.others[at], own) is some(text) { misplaced_rates.push(text) }
     }
   }
 
@@ -144,6 +150,7 @@ pub fn Layout.read(self, line: Line) -> Row {
     description: Cell { text: description, is_crowded: is_crowded[0] },
     indent: @indent_of(words[0]),
     rates,
+    misplaced_rates,
   }
 }
 

@@ -1,9 +1,12 @@
 // Keeps rates from being left out with a column of units or notes.
 import unicode
 import ./blocks { Block }
-import ./header { Header, mentions_no_rate, names_a_rate, overlap }
-import ./lines { Line, Span, starts_in_lower_case }
-import ./rate_grammar { continues_a_rate, is_amount, is_unfinished, tight_cells_of }
+import ./header { Header, mentions, mentions_no_rate, names_a_rate, overlap, unit_labels }
+import ./lines { Line, Span, has_digit, starts_in_lower_case, starts_with_capital }
+import ./rate_grammar {
+  continues_a_rate, is_amount, is_decimal, is_figure, is_rate_by_itself, is_unfinished,
+  tight_cells_of,
+}
 
 // Two labels may be only one space apart, as in "Unit MFN", and then only the rows can show it.
 // What one page shows goes for the same words on every page.
@@ -81,4 +84,27 @@ fn has_two_columns(cells: [Span], left: Span, right: Span, start: Int) -> Bool {
   is_rate = is_amount(own.text) or beside is not none and not continues_a_rate(own.text)
   if not names_a_rate(left.text) { return names_a_rate(right.text) and is_rate }
   beside is some(cell) and is_amount(cell.text) and (is_rate or not names_a_rate(right.text))
+}
+
+// The first of a line's cells under a label of units or notes that may be a rate after all.
+pub fn misplaced_rate(label: Span, cells: [Span]) -> Text? {
+  has_units = mentions(label.text, unit_labels)
+  for at, cell in cells {
+    is_note = not has_units and not label.text.has(' ') and overlap(cell, label)
+    if is_rate_by_itself(cell.text) and not is_note { return cell.text }
+    if has_units and is_unlike_a_unit(cell, label, follows_unit: at > 0) { return cell.text }
+  }
+
+  none
+}
+
+// A whole number under the label may be a quantity, and "l alc. 100%" is a unit.
+fn is_unlike_a_unit(cell: Span, label: Span, follows_unit: Bool) -> Bool {
+  text = cell.text
+  (_, last_word) = text.cut_last(' ')
+  is_figure(text) and (is_decimal(text) or cell.start >= label.end)
+    or follows_unit
+      and not continues_a_rate(text)
+      and (has_digit(text) or starts_with_capital(text))
+    or last_word is some(word) and word != "100%" and is_rate_by_itself(word)
 }

@@ -1,5 +1,6 @@
 import ./helpers { flagged_lines, summaries }
 import ./pages { read_tables }
+import ./schedule { Schedule }
 
 // The labels and the rows may each have several lines, with a | between them.
 fn beside_horses(labels: Str, rows: Str) -> Text {
@@ -44,4 +45,54 @@ test "a rate that runs on under the next label isn't cut short" {
   rate = each("10% + 3 EUR", "7.7 €/kg", "10% max")
   text = beside_horses("MFN Unit", rate) + "0102     Cattle         5%  kg"
   expect summaries(text)[0] == "0101|0|Horses|?"
+}
+
+fn misplaced(text: Str) -> List<Text> {
+  meaning = Schedule.read(text).meanings.values().last() else panic("there's a code")
+  meaning.flags.filter_map(flag => if flag.concern is :misplaced_rate(rate) { rate } else { none })
+}
+
+test "what may be a rate is flagged among the units or notes" {
+  (label, row, rate) = each(
+    ("Unit", "kg   12", "12"),
+    ("Unit", "      12", "12"),
+    ("Unit", "7.7", "7.7"),
+    ("Unit", "kg   As in Annex II", "As in Annex II"),
+    ("Unit", "kg 5%", "kg 5%"),
+    ("Unit", "kg|5% ad valorem", "5% ad valorem"),
+    ("Unit MFN", "kg    5%", "5%"),
+    ("Duties/unit", "12 EUR/hl", "12 EUR/hl"),
+    ("MFN Notes", "Free", "Free"),
+    ("Notes", "A       Free", "Free"),
+  )
+  expect misplaced(beside_horses(label, row)) == [rate]
+}
+
+test "a unit or a note isn't flagged for having a rate's signs" {
+  (label, row) = each(
+    ("Unit", "l alc. 100%"),
+    ("Unit", "l alc. 100 %"),
+    ("Unit", "kg 90% sdt"),
+    ("Unit", "kg|90% sdt"),
+    ("Unit", "% vol"),
+    ("Unit", "1,000"),
+    ("Unit", "N/A"),
+    ("Unit", "m2  kg"),
+    ("Quantity", "500"),
+    ("Notes", "Free"),
+    ("Legal notes", "1.2"),
+    ("Legal notes", "Free zones  See 5% quota"),
+  )
+  expect flagged_lines(beside_horses(label, row)) == []
+}
+
+test "the flag reaches a code from beside its heading, or from a repeat of its own line" {
+  header = "Code     Description              Unit\n"
+  (rate, ponies) = (" ".repeat(34) + "5%\n", "0101.21  - - Ponies\n")
+  text = each(
+    header + rate + ponies,
+    header + "         - Horses:" + rate[18..] + ponies,
+    header + ponies + "\u{c}" + header + "0101.21  (continued)" + rate[20..],
+  )
+  expect misplaced(text) == ["5%"]
 }
