@@ -1146,3 +1146,32 @@ test "a code is flagged if a rate after its units has no label" with scenarios {
 
   check_trace(earlier, earlier.replace("5%", "Free"), expected, "--changed")
 }
+
+test "each year's rate is traced under its own number" with scenarios {
+  earlier = """
+    Code         Description         Base rate    Year    Year    Year
+                                                  1       2       3
+    0101 00 00   Horses              8%           5%      3%      Free
+    \u{c}Code         Description         Base rate    Year    Year    Year
+                                                  1       2       3
+    0102 00 00   Cattle              9%                   4%      2%
+    """
+  later = """
+    Code         Description         Base rate    Year    Year    Year
+                                                  1       2       3
+    0101 00 00   Horses              8%           5%      3%      Free
+    \u{c}Code         Description         Base rate    Year    Year    Year
+                                                  1       2       3
+    0102 00 00   Cattle              9%           6%      4%      2%
+    """
+  expected = """
+    0102 00 00  kept
+      to 0102 00 00: Cattle
+        Base rate: 9%
+        Year 1: none -> 6%
+        Year 2: 4%
+        Year 3: 2%
+
+    """
+  check_trace(earlier, later, CommandResult { stdout: expected }, "--changed")
+}
