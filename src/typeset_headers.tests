@@ -150,3 +150,53 @@ test "a column is kept or left out for what it holds, whatever else its name say
   expect Schedule.read(text).meanings.values()[0].duties.map(duty => duty.column)
     == if subject.is_rate { [name] } else { [] }
 }
+
+type Year = Int where 1 <= it <= 30
+
+// Which column a line of numbers starts under.
+type Numbered = from_code | from_description | rates_only
+
+data Staging {
+  first_years: [Year; 2],  // on each page
+  extra_years: Few,
+  numbered: Numbered,
+  has_brackets: Bool,
+  alignment: Alignment,
+  page_break: Break,
+}
+
+test "numbers are part of the rates' names, unless they number the other columns too" (
+  staging: Staging,
+) {
+  count = 1 + staging.extra_years
+  var text = "", expected = List<List<Text>>()
+  for page in 0..2 {
+    // Other numbers on a later page are known from wrapped text by counting up.
+    first = staging.first_years[if count > 1 and not staging.has_brackets { page } else { 0 }]
+    numbers = List.filled_by(count + 2, at => if staging.has_brackets {
+      "({first + at})"
+    } else {
+      "{first + at}"
+    })
+
+    (code, description, years) = match staging.numbered {
+      :from_code => (numbers[0], numbers[1], copy numbers[2..])
+      :from_description => ("", numbers[0], copy numbers[1..count + 1])
+      :rates_only => ("", "", copy numbers[..count])
+    }
+
+    text.add(set_row("Code", "Description", years.map(_ => align("Year", staging.alignment))))
+    text.add(set_row(code, description, years.map(year => align(year, staging.alignment))))
+    text.add(set_row("010{page + 1}", "Horses", years.map(_ => align("5%", staging.alignment))))
+    text.add(staging.page_break.text)
+    expected.push(years.map(year => if staging.numbered is :rates_only {
+      "Year {year}"
+    } else {
+      "Year"
+    }))
+  }
+
+  schedule = Schedule.read(text)
+  expect schedule.meanings.values().map(each => each.duties.map(duty => duty.column)) == expected
+  expect schedule.flags == []
+}
