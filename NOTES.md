@@ -68,6 +68,8 @@
 - A column's name is its whole label from top to bottom, with the lines straight above the one that
   says Description. A title isn't a label. Where a header comes again, those lines are part of no
   entry, and wrapped text above them still belongs to its own.
+- Only one line of whole numbers under a header is part of the rates' names. Another is the end of
+  an entry's rates, unless it numbers the columns.
 - A label of units or notes may be one space from a rate's. They're parted where a row has a rate
   under the one, and a cell that starts exactly under the second, and then on every page.
 - What may be a rate among the units or notes is left out with a flag, which withholds no other

@@ -1,12 +1,12 @@
 // Finds the lines that a header wraps onto. They stand just where the end of an entry from the page
 // before would, and mustn't be joined to it.
 import ./blocks { Block }
-import ./header { Header }
+import ./header { Header, names_a_rate, overlap }
 import ./lines { Line, cells_of, starts_with_capital }
 import ./rate_grammar { starts_with_amount }
 
 pub fn take_labels(edit blocks: List<Block>) {
-  var known = Set<Text>(), known_headers = Set<Text>()
+  var known = Set<Text>(), known_headers = Set<Text>(), numbered_headers = Set<Text>()
   var times_printed = Map<Text, Int>(), has_table_above = false
   for edit block in blocks {
     if block.header is not none { erase_column_numbers(edit block) }
@@ -28,9 +28,14 @@ pub fn take_labels(edit blocks: List<Block>) {
       known.extend(labels)
     }
 
+    // A header's numbers may go on counting from page to page, as the years of a staging do.
+    may_have_numbers = numbered_headers.has(header) or not known_headers.has(header)
     for at in positions {
-      if known.has(block.lines[at].text()) {
-        block.labels.push(block.lines[at])
+      line = block.lines[at]
+      if known.has(line.text()) or may_have_numbers and counts_up(line) {
+        numbering = numbering_of(block, at)
+        if numbering is :rates { numbered_headers.add(header) }
+        if numbering is not :columns { block.labels.push(line) }
         block.erase(at)
       } else if known_headers.has(header) {
         break
@@ -44,22 +49,78 @@ pub fn take_labels(edit blocks: List<Block>) {
 // Erases a line such as "(1)  (2)  (3)" from under a header. Wrapped footnote marks, such as
 // "(1) (2)", aren't spread over the columns.
 fn erase_column_numbers(edit block: Block) {
+  var lines_left = 2  // The rates' own numbers may be above it or below it.
   for at in 0..block.lines.size {
-    words = block.lines[at].words
-    if block.lines[at].appears_to_open_entry() { return }
-    if cells_of(words).size >= 2
-        and every i in 0..words.size { words[i].text.trim_chars(ascii_set("()")) == "{i + 1}" } {
-      block.erase(at)
+    line = block.lines[at]
+    if line.appears_to_open_entry() or lines_left == 0 { return }
+    numbers = numbers_on(line) else continue
+    cell_count = cells_of(line.words).size
+    if cell_count < 2 { continue }
+
+    lines_left -= 1
+    counts_from_one = every i, number in numbers { number == i + 1 }
+    is_count_of_columns = match numbering_of(block, at) {
+      some(:rates) => false
+      some(:columns) => counts_from_one or cell_count >= 3 and counts_up(line)
+      none => counts_from_one
     }
+
+    if is_count_of_columns { block.erase(at) }
   }
+}
+
+// It's none unless the line has only numbers, each too short to be a code or a year.
+fn numbers_on(line: Line) -> List<Int>? {
+  if line.is_blank() { return none }
+  var numbers = List<Int>()
+  for word in line.words {
+    digits = word.text.trim_chars(ascii_set("()"))
+    if digits.size > 3 { return none }
+    numbers.push(try digits.parse_digits(10))
+  }
+
+  numbers
+}
+
+// Numbers in brackets may well be footnote marks that end an entry's rates.
+fn counts_up(line: Line) -> Bool {
+  numbers = numbers_on(line) else return false
+  cells_of(line.words).size >= 2
+    and not line.text().has('(')
+    and every at in 1..numbers.size { numbers[at - 1] < numbers[at] }
+}
+
+// What a line of numbers under a header may be: part of the rates' names, or a count of the columns
+// that takes in the code's or the description's.
+type Numbering = rates | columns
+
+fn numbering_of(block: Block, at: Size) -> Numbering? {
+  line = block.lines[at]
+  if numbers_on(line) is none { return none }
+
+  below = block.labels + block.lines[..at]
+  header = try Header.read(try block.header, below, block.upper_labels, block.label_starts)
+  rates = header.others.filter(label => names_a_rate(label.text))
+  if line.words.all(number => rates.any(label => overlap(label, number))) { return :rates }
+
+  [first, _, ..] = cells_of(line.words)[..] else return none
+  edge = (header.description.end + (try header.others.first()).start) / 2
+  if first.start < edge { :columns } else { none }
 }
 
 fn possible_labels(block: Block) -> List<Size> {
   header = block.read_header() else return []
-  var positions = List<Size>()
+  var positions = List<Size>(), has_numbers = false
   for at, line in block.lines {
     if line.is_blank() { continue }
-    if is_table_text(line, header) { break }
+
+    // A second line of numbers is the end of an entry's rates.
+    if not has_numbers and numbering_of(block, at) is not none {
+      has_numbers = true
+    } else if is_table_text(line, header) {
+      break
+    }
+
     positions.push(at)
   }
 

@@ -45,3 +45,52 @@ test "if the table starts before its first header, only what comes again is a la
   expect flagged_lines(text).has(5)
   expect read_tables(text).all(table => table.rate_names == ["Conventional rate of duty (%)"])
 }
+
+const years = """
+  Code     Description      Year     Year
+                            5        6
+
+  """
+
+test "numbers that end an entry's rates aren't labels, whether or not the header has its own" {
+  header = each(Text(years), years.lines()[0] + "\n")
+  text = header
+    + "0101     Horses           18 MIN   19 MIN\n\u{c}"
+    + header
+    + "                          5        6\n"
+  expect summaries(text) == ["0101|0|Horses|18 MIN 5|19 MIN 6"]
+}
+
+test "numbers are judged by the whole of each label above them" {
+  (labels, names) = each(
+    ("Year     Year\n@of duty  of duty", "Year of duty 1|Year of duty 2"),
+    ("Rate     Supplementary\n@         unit", "Rate"),
+  )
+  text = "Code     Description      {labels}\n@1        2\n0101     Horses           5%"
+  expect read_tables(text.replace("@", " ".repeat(26)))[1].rate_names.join("|") == names
+}
+
+test "a numbered label may be one space from the units" {
+  expect read_tables("""
+    Code     Description      Unit Year    Year
+                                   1       2
+    0101     Horses           kg   5%      4%
+    """)[1].rate_names
+    == ["Year 1", "Year 2"]
+}
+
+test "a lone number under a new header may be either, so it's left out" {
+  text = years + "0101     Horses           9%\n" + """
+    Code     Description      Stage
+                              7
+    """
+  expect flagged_lines(text).has(5)
+}
+
+test "the columns may be numbered above or below the years" {
+  [labels, numbers] = years.lines() else panic("it has two lines")
+  columns = "1        2                3        4"
+  lines = each([labels, numbers, columns], [labels, columns, numbers])
+  text = lines.join("\n") + "\n0101     Horses           5%       4%"
+  expect read_tables(text)[1].rate_names == ["Year 5", "Year 6"] and flagged_lines(text) == []
+}

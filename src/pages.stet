@@ -18,6 +18,9 @@ pub fn read_tables(text: Str) -> List<Table> {
   erase_running_heads(edit blocks)
   take_upper_labels(edit blocks)
   furniture.erase_furniture(edit blocks)
+
+  // A header's lower lines are known by the columns that they're under, and may add to those.
+  part_labels(edit blocks)
   labels.take_labels(edit blocks)
   part_labels(edit blocks)
 
