@@ -1,4 +1,7 @@
+import ./flags { Flag }
 import ./helpers { flagged_lines, header, summaries }
+import ./pages { read_tables }
+import ./schedule { Schedule }
 
 const first_page = """
   0101     Live horses and             5% +
@@ -249,4 +252,20 @@ test "the end of an entry isn't dropped for coming between a title and a header"
     """
   expect flagged_lines(text.replace("for circuses", each("for circuses", " ".repeat(12))) + header)
     .has(5)
+}
+
+test "a marked code is flagged after a chapter's title, under the header and at a page's foot" {
+  code = each("*0201 00 00", "0201 00 00*", "0201 00 (1)", "Ex 0201", "ex0201")
+  wide_header = "Code           Description           Rate\n"
+  horses = "0101 00 00     Horses                5%\n"
+  before = each(
+    wide_header + horses + "\n          CHAPTER 2\n\n",
+    wide_header,
+    wide_header + horses + "\n",
+  )
+  text = before
+    + "{code.pad_end(15)}Beef                  Free\n\u{c}0202 00 00     Veal                  6%"
+  flags = Schedule.read(text).flags
+  expect flags.has(Flag { line: before.count("\n") + 1, concern: :unreadable_code(code) })
+  expect read_tables(text).all(table => table.rate_names == ["Rate"])
 }

@@ -224,3 +224,36 @@ test "a sub-chapter's title isn't part of any entry" {
 
     """
 }
+
+test "a chapter's first code may be one space from a description in lower case" {
+  text = """
+    Code          Description                      Rate
+    2853 00 00 00 Phosphides                       1%
+
+                      CHAPTER 29
+
+    2901 00 00 00 n-Butane                         5%
+    2902 00 00 00 Benzene                          2%
+    2942 00 00 00 Other compounds                  3%
+    """
+  expect described(text) == """
+    2853 00 00 00
+      Phosphides
+      Rate: 1%
+
+    2901 00 00 00
+      n-Butane
+      Rate: 5%
+
+    2902 00 00 00
+      Benzene
+      Rate: 2%
+
+    2942 00 00 00
+      Other compounds
+          not: n-Butane (2901 00 00 00)
+          not: Benzene (2902 00 00 00)
+      Rate: 3%
+
+    """
+}
