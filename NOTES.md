@@ -43,6 +43,8 @@
     digits, where the print doesn't show them.
 16. No rate is dropped with the units without a flag, within the limits that README.md gives, and
     each is shown and compared under its own column.
+17. An entry that's listed or flagged in mid-page is also listed or flagged as the first or last row
+    of a table, chapter or page, within README.md's limits on running heads and notes.
 
 ## Other rules
 - Other doesn't exclude a named alternative that's printed after it. A bare Other is then flagged.
@@ -59,10 +61,10 @@
 - Codes with the same digits are the same code. Of two, the first is listed and both are flagged.
 - A code starts with a group of at least four digits. An entry with anything else there, such as
   "ex 0101" or a statistical suffix alone, is taken as unnumbered and flagged.
-- A line that starts with such a code, after "ex" or with a letter like O or l for a digit, is never
-  dropped with titles, notes or labels. Nor is a code that's alone on its line, unless it may be a
-  year or a page's number. A line that starts with a year may be a title, unless it has dashes, a
-  closing colon or a rate.
+- A line that starts with such a code, with a mark such as "Ex", * or "(1)", or with a letter like O
+  or l for a digit, is never dropped with titles, notes or labels. Nor is a code that's alone on its
+  line, unless it may be a year or a page's number. A line that starts with a year may be a title,
+  unless it has dashes, a closing colon or a rate.
 - A rate starts beside a line of its own description. Text is never moved to another entry, even
   when it's clear where it belongs. It's uncertain if its entry began under other columns' names.
 - A column's name is its whole label from top to bottom, with the lines straight above the one that

@@ -67,4 +67,6 @@ pub fn Block.lines_up_with_entry(self, at: Size) -> Bool {
   cells_of(@lines[at].words).all(cell => starts.has(cell.start))
 }
 
-pub fn Block.erase(edit self, at: Size) { @lines[at].words.clear() }
+pub fn Block.erase(edit self, at: Size) {
+  @lines[at] = Line { number: @lines[at].number, words: [] }
+}

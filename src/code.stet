@@ -1,4 +1,5 @@
 // Tariff codes. They're text and never numbers, so that they keep their leading zeros.
+import unicode
 
 // A heading, such as 0101 or 01.01, is the shortest code.
 const min_digits = 4
@@ -36,10 +37,21 @@ pub table digit_like(char: Char) -> Char? {
   else       => none
 }
 
+// The text without an "ex" before it, or signs such as * at either end.
+pub fn without_marks(text: Str) -> Str {
+  bare = unicode.trim_where(text, is_mark)
+  if not bare.first_bytes(2).equals_no_case_ascii("ex") { return bare }
+  unicode.trim_where(bare[2..].trim_prefix("."), is_mark)
+}
+
+fn is_mark(char: Char) -> Bool {
+  char is (' ' | '*' | '†' | '‡' | '#' | '¹' | '²' | '³' | '⁴'..='⁹')
+}
+
 // The first four digits that an unreadable code seems to have, as "O1.01" and "ex 0101" do. It's
 // none unless those of the chapter can be made out.
 pub fn apparent_heading(text: Str) -> List<u8>? {
-  (first_group, _) = text.trim_prefix("ex").trim_chars(ascii_set(" ([*")).cut(' ')
+  (first_group, _) = without_marks(text).trim_chars(ascii_set(" ([*")).cut(' ')
   mended = first_group.replace(".", "").chars.map(char => "{digit_like(char) else char}").join("")
   heading = try mended.bytes.slice(0, min_digits)
   if heading[..2].all(byte => byte.is_digit()) { heading } else { none }

@@ -18,7 +18,8 @@ test "a code covers its subdivisions" {
 }
 
 test "an unreadable code has the first four digits that it seems to, if its chapter is clear" {
-  expect apparent_heading(each("Ol5B", "ex 01.58", "ex0158 10", "[0158]", "o1S8.1x"))
-    == "0158".bytes
+  expect apparent_heading(
+    each("Ol5B", "ex 01.58", "EX 0158", "†Ex. 0158", "ex0158 10", "[0158]", "o1S8.1x")
+  ) == "0158".bytes
   expect apparent_heading(each("", "10", "158 00 00", "?158", "é158", "Note 1")) is none
 }

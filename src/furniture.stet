@@ -225,15 +225,13 @@ fn chapter_title(line: Line) -> List<u8>? {
 // Erases a chapter's title and notes, up to its header or its first entry. A wrapped line may read
 // "Chapter 3" too, so a title has to name the chapter of the next code.
 fn erase_chapter_openings(edit blocks: List<Block>) {
-  chapters = blocks
-    .flat_map(block => block.lines.filter_map(line => line.apparent_code()))
-    .map(code => copy code.chapter())
+  chapters = blocks.flat_map(block => block.lines.filter_map(line => line.apparent_chapter()))
   headings = headings_above_codes(blocks)
   var codes_passed = 0, is_in_opening = false
   for edit block in blocks {
     if block.header is not none { block.opens_chapter = replace(edit is_in_opening, false) }
     for at in 0..block.lines.size {
-      if block.lines[at].apparent_code() is not none {
+      if block.lines[at].apparent_chapter() is not none {
         codes_passed += 1
         is_in_opening = false
       } else if is_in_opening {

@@ -269,3 +269,33 @@ test "a marked code is flagged after a chapter's title, under the header and at 
   expect flags.has(Flag { line: before.count("\n") + 1, concern: :unreadable_code(code) })
   expect read_tables(text).all(table => table.rate_names == ["Rate"])
 }
+
+test "a chapter's note isn't taken for a row because it has a code, a dash or a rate" {
+  note = each(
+    "Note. This doesn't cover subheading\n0301.10 (live fish) or its parts",
+    "Note. This doesn't cover 0301.10,\n0301.20 n.e.s. and the like",
+    "0301.10 and 0301.20 take their fish",
+    "0301.10 covers live fish.",
+    "1.       This chapter covers meat",
+    "1.       Fat                         5%",
+    "Notes. - This chapter covers meat",
+    "         - 5% or more of fat",
+    "2026-27  Edition",
+    "L 282/31 Official Journal",
+  )
+  text = header + "0101     Horses                      5%\n\nCHAPTER 2\n\n{note}\n\n0201     Beef"
+  expect summaries(text) == ["0101|0|Horses|5%", "0201|0|Beef|"]
+  expect flagged_lines(text) == [text.lines().size]
+}
+
+test "a chapter's title is known by a first code that has a mark" {
+  text = header + "0101     Horses                      5%\n\nCHAPTER 2\n\nEx 0201  Beef"
+  expect summaries(text) == ["0101|0|Horses|5%", "|0|Beef|"]
+  expect Set.of(flagged_lines(text)) == Set.of([6])
+}
+
+test "an unnumbered row with a rate isn't dropped with a chapter's notes" {
+  text =
+    "CHAPTER 2\n\n         - Game                      5%\n0201     Beef                        6%"
+  expect summaries(header + text) == ["|1|Game|?", "0201|0|Beef|?"]
+}

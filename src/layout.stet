@@ -60,7 +60,7 @@ pub fn Layout.new(header: Header, lines: [Line]) -> Layout {
 }
 
 // A dash with no code, which is under the codes, belongs to a note and not to an entry.
-fn find_description_start(header: Header, lines: [Line]) -> Int {
+pub fn find_description_start(header: Header, lines: [Line]) -> Int {
   codes_end = lines
       .filter(line => line.apparent_code() is not none and line.words[0].start < header.code_end)
       .map(line => line.words[line.digit_groups() - 1].end)
@@ -73,7 +73,7 @@ fn find_description_start(header: Header, lines: [Line]) -> Int {
   min(starts.min() else header.description.start, header.description.start)
 }
 
-fn description_start_of(line: Line) -> Int? {
+pub fn description_start_of(line: Line) -> Int? {
   if line.appears_to_open_entry() { line.words[line.digit_groups()].start } else { none }
 }
 

@@ -1,12 +1,18 @@
 // Printed lines, as words at known columns.
 import unicode
-import ./code { Code, digit_like, is_digit_group }
+import ./code { Code, apparent_heading, digit_like, is_digit_group, without_marks }
 import ./rate_grammar { has_rate_cell }
 
 // Some text, and the columns that it takes up.
 pub data Span { start: Int, end: Int, text: Text }
 
-pub data Line { number: Int, words: List<Span> }
+pub data Line {
+  number: Int,
+  words: List<Span>,
+
+  // If only the columns show that this is a row, how many of its words are left of the description.
+  margin_size: Size? = none,
+}
 
 // Text that's taken from a PDF may be this many columns out of line.
 pub const slack = 2
@@ -153,29 +159,48 @@ pub fn Line.appears_to_open_entry(self) -> Bool {
 pub fn Line.may_open_entry(self) -> Bool { @appears_to_open_entry() or @may_have_code() }
 
 pub fn Line.may_have_code(self) -> Bool {
-  if @apparent_code() is not none { return true }
+  if @margin_size is not none or @apparent_code() is not none { return true }
 
-  words = if @words.first()?.text == "ex" { @words[1..] } else { @words[..] }
-  if not has_digit(words.first()?.text else "") { return false }
+  size = @code_like_words()
+  if size == 0 { return false }
 
-  var mended = Line { number: @number, words }
-  for edit word in mended.words {
-    if not has_digit(word.text) { break }
-    word.text = word.text.chars
+  var words = List<Span>()
+  for word in @words[..size] {
+    digits = without_marks(word.text)
+      .cut('(').0.chars
       .map(char => if digit_like(char) is not none { "0" } else { "{char}" })
       .join("")
+    if not digits.is_empty() {
+      words.push(Span { ..word, text: digits })
+    } else if edit words.last() is some(last) {
+      last.end = word.end
+    } else if word.text.starts_with("(") {
+      return false  // A footnote starts so.
+    }
   }
 
+  mended = Line { number: @number, words: words + @words[size..] }
   mended.apparent_code() is not none
     or code_of(mended.words) is some(code) and not is_year(code.printed)
+}
+
+// How many of the first words could be parts of a code, or its marks.
+fn Line.code_like_words(self) -> Size {
+  @words.find_where(word => not has_digit(word.text) and not without_marks(word.text).is_empty())
+    else @words.size
 }
 
 // The words after any code, even one that can't be read.
 pub fn Line.after_code(self) -> [Span] {
   if not @may_have_code() { return @words[..] }
-  @words[
-    @words.find_where(word => word.text != "ex" and not has_digit(word.text)) else @words.size..
-  ]
+  @words[@margin_size else @code_like_words()..]
+}
+
+// The chapter of the code that the line has before its description, even one that can't be read.
+pub fn Line.apparent_chapter(self) -> List<u8>? {
+  if @apparent_code() is some(code) { return code.chapter() }
+  if not @may_have_code() or @after_code().is_empty() { return none }
+  (try apparent_heading(@text())).first_items(2)
 }
 
 // Whether the text starts with a number such as -18, as a wrapped line may.

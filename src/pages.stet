@@ -8,6 +8,7 @@ import ./header { Header }
 import ./labels
 import ./layout { Layout, Row }
 import ./lines { Line, has_digit, starts_in_lower_case }
+import ./margins { find_margins }
 import ./rate_grammar { has_rate_cell }
 import ./running_heads { erase_running_heads }
 import ./units { part_labels }
@@ -16,6 +17,7 @@ import ./upper_labels { take_upper_labels }
 pub fn read_tables(text: Str) -> List<Table> {
   var blocks = split_blocks(text)
   erase_running_heads(edit blocks)
+  find_margins(edit blocks)
   take_upper_labels(edit blocks)
   furniture.erase_furniture(edit blocks)
 

@@ -32,6 +32,8 @@ fn is_one_of(word: Str, list: [Text]) -> Bool {
   list.has(unicode.lower(word.trim_chars(ascii_set(".,"))))
 }
 
+pub fn is_connector(word: Str) -> Bool { is_one_of(word, connectors) }
+
 fn is_number(word: Str) -> Bool { is_digit_group(word.replace(",", ".")) }
 
 // Whether the text can only be the rest of a rate that began earlier.
@@ -115,7 +117,7 @@ pub fn is_rate_by_itself(text: Str) -> Bool {
   }
 
   next = rest.words().first() else return true
-  not starts_in_lower_case(next) or is_one_of(next, connectors)
+  not starts_in_lower_case(next) or is_connector(next)
 }
 
 // A number that could be a rate, unlike a year, a date or the unit "1,000".

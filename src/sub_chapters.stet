@@ -63,6 +63,7 @@ fn title_size(lines: [Line]) -> Size {
     if not is_in_capitals(line.text())
         or starts_with_dash(line.text())
         or line.starts_with_code()
+        or line.may_have_code()
         or cells.size > 1 and has_digit(cells[0].text)  // This may be a code that can't be read.
         or numeral_of(line) is not none
         or has_text_beside(cells, end) {

@@ -1,0 +1,85 @@
+// Finds the rows that are known only by how they stand in the columns, so that nothing takes them
+// for titles, notes or labels.
+import unicode
+import ./blocks { Block }
+import ./code { apparent_heading, digit_like }
+import ./layout { description_start_of, find_description_start }
+import ./lines {
+  Line, Span, cells_of, has_digit, is_dash, is_year, slack, starts_in_lower_case, starts_with_dash,
+  text_of,
+}
+import ./rate_grammar { is_connector, is_figure, is_rate_by_itself }
+
+// In a sentence, a code comes after one of these or a connector.
+const words_before_codes: List<Text> = [
+  "heading", "headings", "subheading", "subheadings", "code", "codes", "item", "items", "no.",
+  "nos.", "under", "within", "see",
+]
+
+pub fn find_margins(edit blocks: List<Block>) {
+  starts = blocks.map(description_start_in)
+  var start = starts.filter_map(each => each).first() else return
+  for index, edit block in blocks {
+    start = starts[index] else start
+    for at in 0..block.lines.size {
+      if block.lines[at].is_blank() or block.lines[at].may_have_code() { continue }
+      above = block.lines.get(at - 1)?.words.last()?.text else ""
+      block.lines[at].margin_size = margin_of_row(block.lines[at], start, above)
+    }
+  }
+}
+
+fn description_start_in(block: Block) -> Int? {
+  if block.read_header() is some(header) { return find_description_start(header, block.lines) }
+  block.lines.filter(line => line.digit_groups() > 0).filter_map(description_start_of).min()
+}
+
+// How many words a line has left of its description. It's none unless the line is surely a row.
+fn margin_of_row(line: Line, description_start: Int, word_above: Str) -> Size? {
+  size = try line.words.find_where(word => word.start >= description_start - slack)
+  first = line.words[size]
+  is_in_column = first.start <= description_start + slack
+  has_dash = is_in_column and starts_with_dash(first.text)
+  if size == 0 and not has_dash { return none }
+
+  margin = text_of(line.words[..size])
+  dashes = try line.words[size..].find_where(word => not word.text.chars.all(is_dash))
+  cells = cells_of(line.words[size + dashes..])
+  has_rate = cells[1..].any(cell => is_rate_by_itself(cell.text))
+  is_row = if size == 0 {
+    has_rate
+  } else if seems_to_be_code(margin) {
+    has_rate
+      or is_in_column
+        and (cells[1..].any(cell => is_figure(cell.text))
+          or not is_in_sentence(line, first, word_above))
+  } else {
+    is_apart = first.start - line.words[size - 1].end > 1
+    may_be_blotted_code(margin) and (has_dash or has_rate and is_in_column and is_apart)
+  }
+
+  if is_row { size } else { none }
+}
+
+fn seems_to_be_code(text: Str) -> Bool {
+  apparent_heading(text) is some(heading)
+    and heading.all(byte => byte.is_digit())
+    and not is_year(heading.utf8_lossy())
+}
+
+// Such as "10" or "???? ??", but not a word, a footnote's mark or the number of a note.
+fn may_be_blotted_code(text: Str) -> Bool {
+  is_note_number = text.size <= 5 and (text.ends_with(".") or text.ends_with(")"))
+  letters = text.chars.filter(char => unicode.is_letter(char) and digit_like(char) is none).size
+  (has_digit(text) or text.size >= 4) and not is_note_number and letters <= 2
+}
+
+// A note may wrap just before a code that it names. `next` is the word after that code.
+fn is_in_sentence(line: Line, next: Span, word_above: Str) -> Bool {
+  is_plain_word = starts_in_lower_case(next.text) and next.text.chars.all(unicode.is_letter)
+  word_above.ends_with(",")
+    or starts_in_lower_case(word_above) and is_connector(word_above)
+    or words_before_codes.has(unicode.lower(word_above))
+    or is_plain_word
+      and (is_connector(next.text) or line.text().ends_with(".") or line.text().ends_with(";"))
+}
