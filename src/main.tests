@@ -1175,3 +1175,29 @@ test "each year's rate is traced under its own number" with scenarios {
     """
   check_trace(earlier, later, CommandResult { stdout: expected }, "--changed")
 }
+
+test "goods are traced out of an entry called All other" with scenarios {
+  earlier = """
+    Code         Description                       Rate
+    0101         Equines:
+    0101 20 00   - Horses                          5%
+    0101 90 00   - All other                       9%
+    """
+  later = """
+    Code         Description                       Rate
+    0101         Equines:
+    0101 20 00   - Horses                          5%
+    0101 40 00   - Mules                           2%
+    0101 90 00   - All other                       9%
+    """
+  expected = """
+    0101 90 00  REVIEW
+      was: Equines > All other [excluding: Horses]
+      to 0101 40 00: Equines > Mules
+        Rate: 9% -> 2%
+      to 0101 90 00: Equines > All other [excluding: Horses | Mules]
+        Rate: 9%
+
+    """
+  check_trace(earlier, later, CommandResult { stdout: expected }, "--changed")
+}
