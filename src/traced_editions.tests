@@ -6,15 +6,17 @@ import ./tracing { trace_code }
 import ./tree { Tree }
 
 // Those with the same sense are the same words.
-table Wording  | text: Str        | sense: Int | is_other: Bool | is_named: Bool {
-  horses       | "Horses"         | 0          | false          | true
-  in_capitals  | "HORSES"         | 0          | false          | true
-  asses        | "Asses"          | 1          | false          | true
-  marked       | "Mules (1)"      | 2          | false          | true
-  remarked     | "Mules (2)"      | 2          | false          | true
-  other_than   | "Other than raw" | 3          | false          | true
-  other        | "Other"          | 4          | true           | false
-  other_cheese | "Other cheese"   | 5          | true           | true
+table Wording  | text: Str         | sense: Int | is_other: Bool | is_named: Bool {
+  horses       | "Horses"          | 0          | false          | true
+  in_capitals  | "HORSES"          | 0          | false          | true
+  asses        | "Asses"           | 1          | false          | true
+  marked       | "Mules (1)"       | 2          | false          | true
+  remarked     | "Mules (2)"       | 2          | false          | true
+  other_than   | "Other than raw"  | 3          | false          | true
+  other        | "Other"           | 4          | true           | false
+  other_cheese | "Other cheese"    | 5          | true           | true
+  all_other    | "All other"       | 6          | true           | false
+  all_others   | "All others, raw" | 7          | true           | true
 }
 
 data Item { chapter: Int, heading: Int, suffix: Int, depth: Int, wording: Wording, has_code: Bool }

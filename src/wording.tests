@@ -13,6 +13,14 @@ test "Other is an Other before any style of dash" {
   expect role(start) == :other
 }
 
+test "All other is an Other just where Other is, whatever follows" (rest: Text) {
+  word = each("other", "others", "OTHER")
+  ending =
+    each("", ":", " (1)", ", frozen", " cuts", " than raw", "wise", "-wise", "—frozen") + rest
+  expect role("{each("All", "ALL", "all")} {word}{ending}") == role(word + ending)
+  expect role(each("All", "Allother", "All wool", "Small other", "All all other")) == :named
+}
+
 test "wrapped lines are joined" {
   (first, second, joined) = each(
     ("Live", "horses", "Live horses"),
