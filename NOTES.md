@@ -45,6 +45,7 @@
     each is shown and compared under its own column.
 17. An entry that's listed or flagged in mid-page is also listed or flagged as the first or last row
     of a table, chapter or page, within README.md's limits on running heads and notes.
+18. "All other" excludes exactly what "Other" would in its place.
 
 ## Other rules
 - Other doesn't exclude a named alternative that's printed after it. A bare Other is then flagged.

@@ -10,7 +10,7 @@ pub table Role    | is_other: Bool | is_named: Bool {
 
 pub fn role(description: Str) -> Role {
   lower = unicode.lower(unpunctuated(description))
-  (first_word, rest) = unicode.split_prefix_where(lower, unicode.is_letter)
+  (first_word, rest) = unicode.split_prefix_where(lower.trim_prefix("all "), unicode.is_letter)
   if first_word is not ("other" | "others") or ends_otherwise(rest) { return :named }
   if rest.trim_chars(ascii_set(" ,")).words().first() == "than" { return :named }
   if has_only_marks(rest) { :other } else { :qualified_other }
