@@ -1201,3 +1201,24 @@ test "goods are traced out of an entry called All other" with scenarios {
     """
   check_trace(earlier, later, CommandResult { stdout: expected }, "--changed")
 }
+
+test "a rate that moves between two columns with one name has arrows" with scenarios {
+  earlier = """
+    Code         Description                       Rate    Rate
+    0101 00 00   Horses                            5%
+    0102 00 00   Cattle                            7%      2%
+    """
+  later = """
+    Code         Description                       Rate    Rate
+    0101 00 00   Horses                                    5%
+    0102 00 00   Cattle                            7%      2%
+    """
+  expected = """
+    0101 00 00  kept
+      to 0101 00 00: Horses
+        Rate: none -> 5%
+        Rate: 5% -> none
+
+    """
+  check_trace(earlier, later, CommandResult { stdout: expected }, "--changed")
+}
