@@ -22,6 +22,12 @@ pub fn pair_rates(was: [Duty], now: [Duty]) -> List<RatePair> {
     pair.was is :absent or any duty in was { has_old_rate(pair, duty) }
   }
 
+  // A later rate is set beside the old one of its own column, and no other.
+  claim every at, duty in now {
+    result[at].was is :absent
+      or any before in was { share_a_column(before, duty) and result[at].was == before.rate }
+  }
+
   var pairs = List<RatePair>(), unpaired = copy was
   for duty in now {
     invariant every each in was {
@@ -40,6 +46,11 @@ pub fn pair_rates(was: [Duty], now: [Duty]) -> List<RatePair> {
   }
 
   pairs + unpaired.map(duty => RatePair { column: duty.column, was: duty.rate, now: :absent })
+}
+
+// Columns with one name are told apart by their order, whether or not they're empty.
+fn share_a_column(was: Duty, now: Duty) -> Bool {
+  was.twins_before == now.twins_before and print_matches(was.column, now.column)
 }
 
 spec fn has_old_rate(pair: RatePair, duty: Duty) -> Bool {
@@ -66,7 +77,7 @@ pub spec fn keeps_every_rate(was: [Duty], now: [Duty]) -> Bool {
 }
 
 spec fn is_same_duty(was: Duty, now: Duty) -> Bool {
-  print_matches(was.column, now.column)
+  share_a_column(was, now)
     and was.rate is :sure(before)
     and now.rate is :sure(after)
     and print_matches(before, after)
