@@ -1,17 +1,5 @@
 # Notes
 
-## Open questions
-- **Should `--changed` keep a `kept` code that has a flag, but no arrow?** It does. The ticket's
-  list of what stays doesn't name it, but the clerk has a line to check, the flag may hide a change
-  (rule 14), and rule 5 wants it shown beside the code. So in a schedule that's flagged for having
-  no header, every code stays.
-- **Should a rate that moves between two columns with the same name get an arrow?** `trace` shows it
-  as unchanged, as it did before. Under `--changed` the code stays, by rule 14, though its block
-  doesn't say why.
-- **Is the limit in rule 15 acceptable?** An entry with no dashes may pass the third rule by its
-  number alone. If a repeat or a blot hides that number, the only way to be sure is to show its flag
-  in every `REVIEW` block nearby. I've gone by what the print still shows, as the last rules say.
-
 ## Rules that must always hold
 1. A code's description has every heading above it, numbered or not, and no other.
 2. Other excludes the earlier named alternatives under its own parent, and what the Others above it
@@ -137,8 +125,8 @@
   that's printed in several parts is one parent.
 - Whether a step is gone or new goes by every entry under the parent, even one with no code, or with
   a code that's listed elsewhere.
-- A trace has no line for a column in which neither code has a rate. If several of a code's rates
-  have the same column name, they're paired with the other code's in printed order.
+- A trace has no line for a column in which neither code has a rate. Columns with one name are
+  paired with the other edition's in printed order, empty or not.
 - `trace` is refused if any one `--code` picks no old final code.
 - With `--changed`, a code stays if it's renumbered or for `REVIEW`, or has an arrow or a flag. So
   the flags that are listed, and the exit code, are the same as without it.

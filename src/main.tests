@@ -912,7 +912,7 @@ test "--changed keeps a rate that moves to another column with the same name" wi
     0102        Cattle             1%                  6%
     0103        Swine              1%        5%        6%
     """
-  expected = "0101  kept\n  to 0101: Horses\n    RATE: 5%\n"
+  expected = "0101  kept\n  to 0101: Horses\n    RATE: none -> 5%\n    Rate: 5% -> none\n"
   check_trace(earlier, later, CommandResult { stdout: expected }, "--changed")
 }
 

@@ -15,7 +15,7 @@ pub fn pair_rates(was: [Duty], now: [Duty]) -> List<RatePair> {
 
   claim every at in now.size..result.size { result[at].now is :absent }
   claim every duty in was {
-    any pair in result { has_old_rate(pair, duty) }
+    any at, pair in result { has_old_rate(pair, duty) and is_in_column_of(duty, now, at) }
   }
 
   claim every pair in result {
@@ -24,19 +24,25 @@ pub fn pair_rates(was: [Duty], now: [Duty]) -> List<RatePair> {
 
   // A later rate is set beside the old one of its own column, and no other.
   claim every at, duty in now {
-    result[at].was is :absent
-      or any before in was { share_a_column(before, duty) and result[at].was == before.rate }
+    result[at].was is :absent or any before in was {
+      share_a_column(before, duty) and result[at].was == before.rate
+    }
   }
 
   var pairs = List<RatePair>(), unpaired = copy was
   for duty in now {
     invariant every each in was {
-      unpaired.has(each) or any pair in pairs { has_old_rate(pair, each) }
+      unpaired.has(each)
+        or any at, pair in pairs { has_old_rate(pair, each) and is_in_column_of(each, now, at) }
     }
 
     invariant every each in unpaired { was.has(each) }
+    invariant every at, pair in pairs {
+      pair.was is :absent
+        or any each in was { share_a_column(each, now[at]) and pair.was == each.rate }
+    }
 
-    before = if unpaired.find_where(each => print_matches(each.column, duty.column)) is some(at) {
+    before = if unpaired.find_where(each => share_a_column(each, duty)) is some(at) {
       unpaired.remove(at).rate
     } else {
       Rate.absent
@@ -51,6 +57,11 @@ pub fn pair_rates(was: [Duty], now: [Duty]) -> List<RatePair> {
 // Columns with one name are told apart by their order, whether or not they're empty.
 fn share_a_column(was: Duty, now: Duty) -> Bool {
   was.twins_before == now.twins_before and print_matches(was.column, now.column)
+}
+
+// Whether the pair at a position may have an old duty: it has no later one, or that of its column.
+spec fn is_in_column_of(was: Duty, now: [Duty], at: Int) -> Bool {
+  if now.get(at) is some(duty) { share_a_column(was, duty) }
 }
 
 spec fn has_old_rate(pair: RatePair, duty: Duty) -> Bool {
@@ -83,15 +94,10 @@ spec fn is_same_duty(was: Duty, now: Duty) -> Bool {
     and print_matches(before, after)
 }
 
-// A rate that moves between two columns with one name has changed, though its pair looks the same.
 pub fn have_same_rates(was: [Duty], now: [Duty]) -> Bool {
   claim if result { keeps_every_rate(was, now) }
 
-  pair_rates(was, now).all(pair => pair.is_unchanged()) and was.all(before => {
-    now.any(after => {
-      before.twins_before == after.twins_before and print_matches(before.column, after.column)
-    })
-  })
+  pair_rates(was, now).all(pair => pair.is_unchanged())
 }
 
 // Only case and spacing are set aside. A dash or a closing mark counts here, unlike in a

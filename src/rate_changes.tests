@@ -15,10 +15,16 @@ test "the later code's columns come first, as it prints them" {
   ]
 }
 
-test "columns with one name are paired in printed order" {
-  expect pair_rates([sure("Rate", "1%"), sure("Rate", "2%")], [sure("Rate", "2%")]) == [
+test "columns with one name are paired in printed order, empty or not" {
+  second = Duty { ..sure("Rate", "2%"), twins_before: 1 }
+  was = [sure("Rate", "1%"), second]
+  expect pair_rates(was, [sure("Rate", "2%")]) == [
     RatePair { column: "Rate", was: :sure("1%"), now: :sure("2%") },
     RatePair { column: "Rate", was: :sure("2%"), now: :absent },
+  ]
+  expect pair_rates(was, [second]) == [
+    RatePair { column: "Rate", was: :sure("2%"), now: :sure("2%") },
+    RatePair { column: "Rate", was: :sure("1%"), now: :absent },
   ]
 }
 
