@@ -257,3 +257,11 @@ test "a chapter's first code may be one space from a description in lower case" 
 
     """
 }
+
+test "a check digit isn't part of its code" {
+  text = """
+    Code         CD   Description                  Rate
+    0201.10      1    Carcasses                    40%
+    """
+  expect described(text) == "0201.10\n  Carcasses\n  Rate: 40%\n"
+}
