@@ -1,9 +1,16 @@
 // The labels above a table, which name its columns and say roughly where they are.
 import unicode
+import ./check_digits { CheckColumn, starts_around_check_words }
 import ./lines { Line, Span, cells_of, is_dash, starts_with_capital }
 
 // `others` are the columns to the right of the description, in order.
-pub data Header { code_start: Int, code_end: Int, description: Span, others: List<Span> }
+pub data Header {
+  code_start: Int,
+  code_end: Int,
+  description: Span,
+  others: List<Span>,
+  check_digits: CheckColumn? = none,
+}
 
 const code_labels: List<Text> = [
   "code", "heading", "subheading", "item", "no", "number", "hs", "cn", "tariff",
@@ -36,9 +43,9 @@ fn is_description_label(cell: Span) -> Bool {
     and not mentions(cell.text, ["code"])
 }
 
-// Whether the text is one word from the label of a code or a description.
+// Whether the text is one word from the label of a code, a check digit or a description.
 pub fn is_left_label_word(text: Str) -> Bool {
-  not text.has(' ') and (mentions(text, code_labels) or mentions(text, description_labels))
+  not text.has(' ') and mentions(text, code_labels + description_labels + ["check", "cd"])
 }
 
 pub fn names_a_rate(label: Str) -> Bool {
@@ -76,20 +83,28 @@ pub fn Header.read(
   above: [Line] = [],
   starts: [Int] = [],
 ) -> Header? {
-  cells = cells_of(line.words)
-  if not is_label(try cells.first(), code_labels) { return none }
+  if not is_label(try cells_of(line.words).first(), code_labels) { return none }
+
+  cells = cells_of(line.words, starts_around_check_words(line))
   at = 1 + try cells[1..].find_where(is_description_label)
 
   // This works upward, so that a label which spans several columns goes before each of theirs.
+  lines = above + [line] + below
   var columns = List<Column>()
-  for labels in reverse above + [line] + below {
+  for labels in reverse lines {
     for label in cells_of(labels.words, starts) {
       if label.start >= cells[at].end { add_label(edit columns, label) }
     }
   }
 
   others = columns.map(column => column.label).sorted_by(label => label.start)
-  Header { code_start: cells[0].start, code_end: cells[at - 1].end, description: cells[at], others }
+  Header {
+    code_start: cells[0].start,
+    code_end: cells[at - 1].end,
+    description: cells[at],
+    others,
+    check_digits: CheckColumn.find(lines, cells[..at + 1]),
+  }
 }
 
 // `label` stands where its last line does, and `reach` covers the lines that are this column's
@@ -153,10 +168,11 @@ pub fn Header.shifted(self, by: Int) -> Header {
     code_end: @code_end + by,
     description: shift(@description, by),
     others: @others.map(label => shift(label, by)),
+    check_digits: @check_digits.map(column => column.shifted(by)),
   }
 }
 
-fn shift(label: Span, by: Int) -> Span {
+pub fn shift(label: Span, by: Int) -> Span {
   Span { ..label, start: label.start + by, end: label.end + by }
 }
 

@@ -84,19 +84,28 @@ pub fn Layout.rate_names(self) -> List<Text> {
 // Returns the margin, and how many words it has.
 fn Layout.margin(self, line: Line) -> (Margin, Size) {
   words = line.words
-  count = words.find_where(word => word.start >= @description_start - slack) else words.size
-  if count == 0 { return (:empty, 0) }
+  var count = words.find_where(word => word.start >= @description_start - slack) else words.size
+  if words.get(count) is some(word)
+      and word.end < @description_start
+      and @ends_in_check_digit(words[..count + 1]) {
+    count += 1
+  }
+
+  text = text_of(@without_check_digit(words[..count]))
+  if text.is_empty() { return (:empty, count) }
 
   // A long code may push its description to the right.
   groups = line.digit_groups()
   is_pushed = groups > count
+    and not (@ends_in_check_digit(words[..count]) and words[count - 1].text.size == 1)
     and words.get(groups) is some(next)
     and (starts_with_dash(next.text)
       or starts_with_capital(next.text) and cells_of(words[count - 1..groups]).size == 1)
   code_words = if is_pushed { groups } else { count }
-  if code_of(words[..code_words]) is some(code) { return (:code(code), code_words) }
+  if code_of(@without_check_digit(words[..code_words])) is some(code) {
+    return (:code(code), code_words)
+  }
 
-  text = text_of(words[..count])
   is_beside_description = words.get(count) is some(next)
     and (starts_with_dash(next.text)
       or next.start - words[count - 1].end > 1 and next.start <= @description_start + slack)
@@ -105,6 +114,14 @@ fn Layout.margin(self, line: Line) -> (Margin, Size) {
   } else {
     (:prose, count)
   }
+}
+
+fn Layout.ends_in_check_digit(self, words: [Span]) -> Bool {
+  @header.check_digits is some(column) and column.holds_last_of(words)
+}
+
+fn Layout.without_check_digit(self, words: [Span]) -> List<Span> {
+  if @header.check_digits is some(column) { column.take_from(words) } else { words }
 }
 
 pub fn Layout.read(self, line: Line) -> Row {
@@ -210,7 +227,10 @@ pub fn Layout.carried_to(self, lines: [Line]) -> Layout? {
   shift = start - @description_start
   var headers: List<Header> = [@header.shifted(shift), @header]
   if @header.moved_to(lines) is some(moved) {
-    headers.insert(if shift == 0 { 2 } else { 0 }, moved)
+    headers.insert(if shift == 0 { 2 } else { 0 }, Header {
+      ..moved,
+      check_digits: headers[0].check_digits,
+    })
   }
 
   headers.map(header => Layout(header, lines)).min_by(layout => lines.count(line => {
