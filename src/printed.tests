@@ -265,3 +265,33 @@ test "a check digit isn't part of its code" {
     """
   expect described(text) == "0201.10\n  Carcasses\n  Rate: 40%\n"
 }
+
+test "a running head that starts with its page's number isn't a code" {
+  text = """
+    1022              Customs Tariff               Chapter 2
+
+    Code         CD   Description                  Rate
+    0201              Beef:
+    0201.10      1    - Carcasses                  40%
+    \u{c}1023              Customs Tariff               Chapter 2
+
+    Code         CD   Description                  Rate
+    0201.90      4    - Other                      20%
+    """
+  expect described(text) == """
+    0201
+      Beef
+
+    0201.10
+      Beef
+      > Carcasses
+      Rate: 40%
+
+    0201.90
+      Beef
+      > Other
+          not: Carcasses (0201.10)
+      Rate: 20%
+
+    """
+}
