@@ -1,6 +1,6 @@
 // Prints made-up headers as a typesetter would, and checks that each rate is read under its own
 // column's whole name. What's expected comes from the columns that were printed.
-import ./helpers { summaries }
+import ./helpers { flagged_lines, summaries }
 import ./schedule { Schedule }
 
 // A label wraps at each |.
@@ -255,4 +255,39 @@ test "a column of check digits changes nothing, however it's set" (column: Check
   later = (if column.repeats_header { header } else { "" }) + rows[3..].join("")
   shifted = later.lines().map(line => " ".repeat(column.later_margin) + line).join("\n")
   expect summaries(header + rows[..3].join("") + "\u{c}" + shifted) == summaries(plain)
+}
+
+type PageNumber = Int where 1000 <= it <= 9990
+
+// What a running head has after its page's number.
+table HeadWords | text: Str {
+  just_number   | ""
+  spread        | "              Customs Tariff               Chapter 2"
+  close         | " Customs Tariff"
+  lower_case    | "  customs tariff"
+  with_year     | "    2027 Edition"
+  with_date     | "    Gazette - Part 2                       1.1.2027"
+}
+
+test "a running head that starts with four digits changes nothing" (
+  page: Page,
+  first_number: PageNumber,
+  words: HeadWords,
+  has_space_under: Bool,
+) {
+  // With no form feed, a head is known by being like the last, which takes some words.
+  if page.page_break is not :form_feed and words is :just_number { return }
+
+  header = set_header([page.first], page)
+  tables = [
+    header + set_row("0101", "Live horses:", []) + set_row("0101.21", "- Shetland", ["5%"]),
+    header + set_row("", "  ponies", []) + set_row("0101.29", "- Other", ["6%"]),
+    header + set_row("0102", "Cattle", ["7%"]),
+  ]
+
+  space = if has_space_under { "\n\n" } else { "\n" }
+  pages = List.filled_by(tables.size, at => "{first_number + at}{words.text}{space}{tables[at]}")
+  (plain, headed) = (tables.join(page.page_break.text), pages.join(page.page_break.text))
+  expect summaries(headed) == summaries(plain)
+  expect flagged_lines(headed).size == flagged_lines(plain).size
 }
