@@ -327,7 +327,7 @@ fn reads_as_title(line: Line) -> Bool {
 }
 
 // Whether a line starts under the dashes, the first word or a rate of these blocks' last entry.
-fn may_resume_entry(blocks: [Block], line: Line) -> Bool {
+pub fn may_resume_entry(blocks: [Block], line: Line) -> Bool {
   start = line.words[0].start
   for block in reverse blocks {
     first = block.lines.last_where(

@@ -99,6 +99,14 @@ fn Sample.may_pass_for_a_note(self, at: Position) -> Bool {
     and (@damage(at + 1).misprint is not :intact or @damage(at + 1).gap is :footnote)
 }
 
+// The first row has four digits, and no dash, colon or rate. So if it's all that a page has above
+// its header, it's dropped as a running head.
+fn Sample.has_row_like_a_head(self) -> Bool {
+  @damage(0).gap is (:form_feed | :footnote)
+    and @damage(0).misprint is (:intact | :into_margin | :nudged)
+    and @damage(1).gap is :header
+}
+
 data Row { text: Text, may_pass_for_a_note: Bool }
 
 // `rows` has each line of the table itself, by its number.
@@ -236,10 +244,12 @@ test "no row is lost for having a code that can't be read" {
 }
 
 test "each word of the table is kept or flagged, however much is misprinted" (sample: Sample) {
+  if sample.has_row_like_a_head() { return }
   expect lost_rows(sample) == []
 }
 
 test "each code that changes is flagged, however much is misprinted" (sample: Sample) {
+  if sample.has_row_like_a_head() { return }
   if any at in 0..rows.size { sample.may_pass_for_a_note(at) } { return }
   expect silently_changed(sample) == []
 }
@@ -261,4 +271,14 @@ test "a row isn't lost between an unknown title and a header" {
   text = print(Sample {}).text
   moved = text.replace("{row}\n", "{title}{row}\n{each(Gap.header, :new_page).text}")
   expect changed_with_no_flag(text, moved) == []
+}
+
+test "if the first row is dropped as a running head, the codes under it are flagged" {
+  text = print(Sample {
+    damages: [Damage { at: 0, gap: :form_feed }, Damage { at: 1, gap: :header }],
+  }).text
+
+  under = Schedule.read(text).meanings.values().filter(each => each.code.starts_with("0101"))
+  expect under.size == 6
+    and under.all(each => each.flags.any(flag => flag.concern is :skipped_level))
 }

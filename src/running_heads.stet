@@ -1,9 +1,13 @@
-// Erases the running heads that have a date. They go before anything else is read, since a date
-// looks just like a code.
+// Erases the running heads that have a date, or start with a page's number. They go before anything
+// else is read, since both look just like codes.
 import unicode
 import ./blocks { Block }
-import ./lines { Line, cells_of, has_digit, starts_with_capital, starts_with_dash }
-import ./rate_grammar { is_decimal, is_plainly_a_rate }
+import ./furniture { may_resume_entry }
+import ./lines { Line, cells_of, has_digit, is_year, slack, starts_with_capital, starts_with_dash }
+import ./rate_grammar {
+  continues_a_rate, is_decimal, is_figure, is_plainly_a_rate, is_rate_by_itself,
+}
+import ./upper_labels { are_upper_labels }
 
 // The same for two lines that differ only in their numbers and in the order of their words.
 type Wording { words: List<Text>, has_decimal: Bool }
@@ -12,6 +16,7 @@ type Wording { words: List<Text>, has_decimal: Bool }
 type Heads { wordings: Set<Wording> = Set(), dates: Set<Text> = Set() }
 
 pub fn erase_running_heads(edit blocks: List<Block>) {
+  erase_numbered_heads(edit blocks)
   heads = erase_dated_heads(edit blocks)
   if heads.wordings.is_empty() { return }
 
@@ -26,6 +31,60 @@ pub fn erase_running_heads(edit blocks: List<Block>) {
     has_header_next = blocks.get(index + 1)?.header is not none
     heads.erase_repeats(edit blocks[index], has_header_next)
   }
+}
+
+// Such a head starts a page and has the header next. Where no form feed shows that a page starts,
+// it has to have an earlier head's words, and a number that follows on from that one's.
+fn erase_numbered_heads(edit blocks: List<Block>) {
+  var last_numbers = Map<Wording, Int>(), has_header_above = false
+  for index in 0..blocks.size - 1 {
+    block = blocks[index]
+    if block.header is not none { has_header_above = true }
+    if blocks[index + 1].header is none { continue }
+    at = block.lines.find_last_where(each => leading_number(each) is not none) else continue
+    line = block.lines[at]
+    number = leading_number(line) else continue
+    wording = wording_of(line)
+    is_in_place = block.header is none and at == block.first_printed()
+      or not wording.words.is_empty()
+        and last_numbers.get(wording) is some(last)
+        and number - last is (1 | 2)
+    if not is_in_place or not is_numbered_head(blocks[..index], line, blocks[index + 1]) {
+      continue
+    }
+
+    if not are_upper_labels(block.lines[at + 1..], blocks[index + 1]) { continue }
+
+    last_numbers[wording] = number
+
+    // A year above the first table may start a title, which is dropped wherever it comes again.
+    if has_header_above or not is_year(line.words[0].text) { blocks[index].erase(at) }
+  }
+}
+
+// The number that starts a line, if that's just four digits.
+fn leading_number(line: Line) -> Int? {
+  first = (try line.words.first()).text
+  goes_on =
+    line.digit_groups() > 1 and not is_year(line.words[1].text) and not is_date(line.words[1].text)
+  if first.size != 4 or goes_on { none } else { first.parse_digits(10) }
+}
+
+// Whether a line is neither a row of the table below it, nor the end of an entry from `before`.
+fn is_numbered_head(before: [Block], line: Line, below: Block) -> Bool {
+  cells = cells_of(line.words)
+  may_end_entry = (cells.size == 1 or cells[0].text.has(' ')) and may_resume_entry(before, line)
+  rates_start = below.read_header()?.others.first()?.start
+  has_rate = cells[1..].any(cell => {
+    (figure, rest) = cell.text.cut(' ')
+    is_rate_by_itself(cell.text)
+      or rates_start is some(start)
+        and cell.end > start - slack
+        and is_figure(figure)
+        and if rest is some(unit) { continues_a_rate(unit) } else { true }
+  })
+
+  not (is_row(line) or has_rate or may_end_entry)
 }
 
 fn erase_dated_heads(edit blocks: List<Block>) -> Heads {

@@ -67,3 +67,33 @@ test "a row stays a code, even if it's numbered like a year" {
   )
   expect summaries(rice + row + "\n" + header)[1].starts_with("2010|0|Olives")
 }
+
+test "a page's first row stays a code, unless it has just what a numbered head has" {
+  row = each(
+    "1006 10      Oats",
+    "10.06        Oats",
+    "1006         - Oats",
+    "1006         Oats:",
+    "1006         Oats                        Free",
+    "1006         Oats                        12",
+    "1006         Oats                        7.7",
+    "1006         Oats                        3 cents/kg",
+    "1006         Oats\n                                         Free",
+    "1006         Oats and\n             rye",
+    "1006         Oats\n\u{c}",
+    "1.1.2027  Gazette\n1006         Oats",
+    "Page 2\n1006         Oats",
+  )
+  entries = summaries("{rice}\u{c}{row}\n{header}")
+  expect entries.size == 2 and entries[1].contains("|Oats")
+}
+
+test "a page's last row isn't taken for a numbered head that has its words" {
+  expect summaries("1001  Oats\n{rice}1006         Oats\n{header}")[1] == "1006|0|Oats|"
+}
+
+test "wrapped text that starts a page isn't taken for a numbered head" {
+  wrapped = each("1999", "1200 BC")
+  expect summaries("{rice}\u{c}             {wrapped}\n{header}")[0].contains(wrapped)
+    or flagged_lines("{rice}\u{c}             {wrapped}\n{header}").has(3)
+}

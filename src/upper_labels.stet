@@ -4,7 +4,7 @@ import unicode
 import ./blocks { Block }
 import ./header { Header, is_left_label_word, mentions, overlap }
 import ./lines { Line, Span, cells_of, is_in_capitals, slack, starts_in_lower_case }
-import ./rate_grammar { continues_a_rate, is_plainly_a_rate }
+import ./rate_grammar { continues_a_rate, is_amount, is_plainly_a_rate }
 import ./sub_chapters
 
 const duty_words: List<Text> = ["rate", "rates", "duty", "duties"]
@@ -34,6 +34,15 @@ pub fn take_upper_labels(edit blocks: List<Block>) {
     known.push_unique(labels.reversed().map(line => line.text()))
     blocks[index].upper_labels = labels.map(line => stack.with_spans_widened(line))
   }
+}
+
+// Whether these lines, after any blank ones, could be nothing but the top of a block's header.
+pub fn are_upper_labels(lines: [Line], block: Block) -> Bool {
+  header = block.header else return false
+  printed = lines[lines.find_where(line => not line.is_blank()) else lines.size..]
+  var stack = Stack(header, block.lines)
+  stack.count_labels(Block { lines: printed }, [], has_table_above: false) == printed.size
+    and not printed.any(line => cells_of(line.words).any(cell => is_amount(cell.text)))
 }
 
 // A header, with as many of the lines above it as have been taken for labels.
