@@ -1222,3 +1222,28 @@ test "a rate that moves between two columns with one name has arrows" with scena
     """
   check_trace(earlier, later, CommandResult { stdout: expected }, "--changed")
 }
+
+test "what may be a title or the end of an entry in capitals is flagged" with scenarios {
+  text = """
+    Code         Description                       Rate
+    2936         VITAMINS:
+    2936 10 00   - VITAMINS OF ANNEX               1%
+                   II. AND THEIR DERIVATIVES
+    """
+  expected = """
+    2936
+      VITAMINS
+
+    2936 10 00
+      VITAMINS
+      > VITAMINS OF ANNEX
+      Rate: UNCERTAIN
+      CHECK line 3: the rate "1%" is mixed up with other text
+      CHECK line 4: the text that starts "II. AND THEIR DERIVATIVES" fits no entry, and was left out
+
+    """
+  with_tool(() => {
+    result = run_command("describe -", input: text)
+    expect result.stdout == expected and result.exit_code == 1
+  })
+}

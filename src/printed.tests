@@ -295,3 +295,14 @@ test "a running head that starts with its page's number isn't a code" {
 
     """
 }
+
+test "a sub-chapter's title is dropped whole, even with a page break in it" {
+  text = wide_header
+    + "2805 00 00   Alkali metals                            3%\n"
+    + "             II. INORGANIC ACIDS OF\n\u{c}"
+    + wide_header
+    + "             NON-METALS\n"
+    + "2807 00 00   Oleum                                    4%\n"
+  expect described(text)
+    == "2805 00 00\n  Alkali metals\n  Rate of duty: 3%\n\n2807 00 00\n  Oleum\n  Rate of duty: 4%\n"
+}
