@@ -52,3 +52,55 @@ test "a title that may have a part of an entry in it is flagged" {
   expect summaries(text)[0] == "2805|0|Metals of Annex|?"
   expect flagged_lines(text).has(3)
 }
+
+// An entry in capitals, as far as the line before its last, and where its words start.
+table Entry  | text: Str                                   | indent: Int {
+  undashed   | "2936     VITAMINS OF ANNEX           Free" | 9
+  dashed     | "2936.10  - - VITAMINS OF ANNEX       5%"   | 13
+  wrapped    | "2936.10  - VITAMINS OF               5%\n           ANNEX" | 11
+  long_rate  | "2936     VITAMINS OF ANNEX           $1\n{" ".repeat(37)}per kg" | 9
+  unnumbered | "         - VITAMINS OF ANNEX"              | 11
+  plain      | "\n         VITAMINS OF ANNEX"              | 9
+}
+
+type Letter = i | v | x | l | c | d | m
+
+test "the last line of an entry in capitals is kept or flagged, whatever it starts with" (
+  entry: Entry,
+  first: Letter,
+  rest: List<Letter>,
+) {
+  numeral = ([first] + rest.first_items(3)).map(letter => letter.name.upper_ascii()).join("")
+  above = header + "2935     Drugs                       1%\n{entry.text}\n"
+  text = above + " ".repeat(entry.indent) + "{numeral}. AND THEIR DERIVATIVES\n" + acids
+  expect summaries(text).any(each => each.contains("DERIVATIVES"))
+    or flagged_lines(text).has(above.count("\n") + 1)
+}
+
+// What's printed between two pages' rows.
+table Break     | text: Str {
+  form_feed     | "\u{c}"
+  header_alone  | "{header}"
+  new_page      | "\u{c}{header}"
+  page_number   | "\n                    7\n\u{c}{header}\n"
+  footnote      | "\n(1) Subject to a license.\n\u{c}{header}"
+  running_head  | "\u{c}1.1.2027   Gazette\n\n{header}"
+  numbered_head | "\u{c}1022   Gazette\n\n{header} 1        2                           3\n"
+  empty_page    | "\u{c}\u{c}{header}"
+}
+
+type Indent = Int where 0 <= it <= 40
+
+test "a title changes nothing, wherever the pages break in it" (
+  breaks: [Break?; 2],
+  indent: Indent,
+  has_space_above: Bool,
+) {
+  margin = " ".repeat(indent)
+  [first, second] = breaks.map(each => each?.text else "") else panic("there are two")
+  title =
+    "{margin}II. INORGANIC ACIDS OF\n{first}{margin}NON-METALS AND\n{second}{margin}THEIR SALTS"
+  text = between("5%", if has_space_above { "\n{title}" } else { title })
+  expect summaries(text) == ["2805|0|Metals of Annex|5%", "2807|0|Acids|4%"]
+  expect flagged_lines(text) == []
+}
