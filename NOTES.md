@@ -102,9 +102,10 @@
 - A line in capitals with no code, which starts with a Roman numeral and a full stop, is a
   sub-chapter's title. So are the lines in capitals straight under it, with no code or leading dash.
   It's dropped with no flag, and headings keep their chapter as their parent.
-- Such a line is left out with a flag if a rate may be beside it, or if it starts "L.", "C.", "D."
-  or "M." and lines up with the entry above. "C.I.F." is no numeral, and one that has no words
-  beside or under it, and no blank line above it, is the end of a description, as in "of Annex II."
+- Such a line is left out with a flag if a rate may be beside it. It's also flagged if it lines up
+  with an entry straight above it, and either starts "L.", "C.", "D." or "M.", or that entry's
+  description is all in capitals. "C.I.F." is no numeral, and one that has no words beside or under
+  it, and no blank line above it, is the end of a description, as in "of Annex II."
 - A hyphen at the end of a line is kept, so "ani-" and "mals" read "ani-mals".
 - Comparing ignores rates, case, spacing, closing punctuation, and the order and codes of the
   excluded alternatives. It lists changes in order of code.

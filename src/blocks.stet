@@ -9,6 +9,7 @@ pub data Block {
   labels: List<Line> = [],        // the lines that the header wraps onto
   label_starts: List<Int> = [],   // for the labels that are only one space from another
   lines: List<Line> = [],
+  description_start: Int? = none,
   opens_chapter: Bool = false,
   strays: Set<Int> = Set(),  // the numbers of lines that may or may not be part of the table
 }

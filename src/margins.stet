@@ -21,6 +21,7 @@ pub fn find_margins(edit blocks: List<Block>) {
   var start = starts.filter_map(each => each).first() else return
   for index, edit block in blocks {
     start = starts[index] else start
+    block.description_start = start
     for at in 0..block.lines.size {
       if block.lines[at].is_blank() or block.lines[at].may_have_code() { continue }
       above = block.lines.get(at - 1)?.words.last()?.text else ""

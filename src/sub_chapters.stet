@@ -1,7 +1,10 @@
 // Erases the titles of sub-chapters, such as "II. INORGANIC ACIDS", from anywhere in a table.
 import unicode
 import ./blocks { Block }
-import ./lines { Line, Span, cells_of, has_digit, is_in_capitals, starts_with_dash, wide_gap }
+import ./lines {
+  Line, Span, cells_of, has_digit, is_dash, is_in_capitals, slack, starts_with_dash, text_of,
+  wide_gap,
+}
 import ./rate_grammar { is_plainly_a_rate }
 
 pub fn erase_sub_chapter_titles(edit block: Block) {
@@ -17,14 +20,36 @@ pub fn erase_sub_chapter_titles(edit block: Block) {
     if not has_words and size == 1 and (at == 0 or not block.has_space_above(at)) { continue }
 
     // "C. MULES" is more likely the third of a list, or wrapped, than the hundredth sub-chapter.
-    may_be_letter = numeral is ("L" | "C" | "D" | "M") and block.lines_up_with_entry(at)
+    // Under an entry that's in capitals itself, any numeral may be.
+    may_be_wrapped = block.lines_up_with_entry(at)
+      and (numeral is ("L" | "C" | "D" | "M") or is_under_capitals(block, at))
     words_end = cells[if is_numeral_apart and has_words { 1 } else { 0 }].end
-    if may_be_letter or has_text_beside(cells, words_end) {
+    if may_be_wrapped or has_text_beside(cells, words_end) {
       block.strays.add(line.number)
     } else {
       for part in at..at + size { block.erase(part) }
     }
   }
+}
+
+// Whether the description that a line is straight under is all in capitals. Its rates needn't be.
+fn is_under_capitals(block: Block, at: Size) -> Bool {
+  above = block.lines[..at]
+  paragraph = above[(above.find_last_where(line => line.is_blank()) else -1) + 1..]
+  opening = paragraph.find_last_where(line => line.may_open_entry())
+  parts = paragraph[opening else 0..].filter_map(description_of)
+  first = parts.first() else return false
+
+  // With no code or dash, an entry is known from a title by its column.
+  is_entry = opening is not none
+    or block.description_start is some(start) and (first.start - start).abs() <= slack
+  is_entry and is_in_capitals(text_of(parts.filter(part => part.start < first.start + wide_gap)))
+}
+
+// A line's first cell after any code and dashes.
+fn description_of(line: Line) -> Span? {
+  words = line.after_code()
+  cells_of(words[try words.find_where(word => not word.text.chars.all(is_dash))..]).first()
 }
 
 // The Roman numeral that starts a line in capitals. An abbreviation such as "C.I.F." isn't one.

@@ -104,3 +104,13 @@ test "a title changes nothing, wherever the pages break in it" (
   expect summaries(text) == ["2805|0|Metals of Annex|5%", "2807|0|Acids|4%"]
   expect flagged_lines(text) == []
 }
+
+test "a title is dropped unless it's straight under an entry that's all in capitals, and in line" {
+  above = each(
+    "2936     VITAMINS OF ANNEX           1%\n\n",
+    "2936     VITAMINS OF ANNEX           1%\n      ",
+    "2936     Vitamins of                 1%\n         ANNEX\n",
+    "2936     VITAMINS OF                 1%\n         the ANNEX\n",
+  )
+  expect flagged_lines(header + above + "         II. ACIDS\n" + acids) == []
+}
