@@ -100,8 +100,8 @@
   wrapped text or lines up with the entry before. From the first paragraph that doesn't, it's
   titles, but a line among them that lines up with that entry is flagged unless it's in capitals.
 - A line in capitals with no code, which starts with a Roman numeral and a full stop, is a
-  sub-chapter's title. So are the lines in capitals straight under it, with no code or leading dash.
-  It's dropped with no flag, and headings keep their chapter as their parent.
+  sub-chapter's title. So are the lines in capitals straight under it, with no code or leading dash,
+  even on the next page. It's dropped with no flag, and headings keep their chapter as their parent.
 - Such a line is left out with a flag if a rate may be beside it. It's also flagged if it lines up
   with an entry straight above it, and either starts "L.", "C.", "D." or "M.", or that entry's
   description is all in capitals. "C.I.F." is no numeral, and one that has no words beside or under

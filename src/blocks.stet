@@ -11,8 +11,12 @@ pub data Block {
   lines: List<Line> = [],
   description_start: Int? = none,
   opens_chapter: Bool = false,
+  last_title: Title? = none,
   strays: Set<Int> = Set(),  // the numbers of lines that may or may not be part of the table
 }
+
+// Where a sub-chapter's title was, which may go on after a page break.
+pub data Title { line: Int, right_edge: Int }
 
 pub fn split_blocks(text: Str) -> List<Block> {
   var blocks: List<Block> = [Block {}]

@@ -1,6 +1,6 @@
 // Turns a schedule's text into tables, each with its own columns.
 import unicode
-import ./blocks { Block, split_blocks }
+import ./blocks { Block, Title, split_blocks }
 import ./entries { Table }
 import ./flags { Flag }
 import ./furniture
@@ -11,6 +11,7 @@ import ./lines { Line, has_digit, starts_in_lower_case }
 import ./margins { find_margins }
 import ./rate_grammar { has_rate_cell }
 import ./running_heads { erase_running_heads }
+import ./sub_chapters { erase_rest_of_title }
 import ./units { part_labels }
 import ./upper_labels { take_upper_labels }
 
@@ -29,7 +30,11 @@ pub fn read_tables(text: Str) -> List<Table> {
   has_header = blocks.any(block => block.header is not none)
   var tables = List<Table>()
   var layout = first_layout(blocks) else return []
-  for block in blocks {
+  var open_title: Title? = none
+  for index in 0..blocks.size {
+    if open_title is some(title) { erase_rest_of_title(edit blocks[index], title) }
+    block = blocks[index]
+
     // The space at the top of a page doesn't part an entry from its end.
     lines = block.lines[block.first_printed() else block.lines.size..]
     var unaligned = Set<Int>()
@@ -42,17 +47,33 @@ pub fn read_tables(text: Str) -> List<Table> {
     }
 
     var rows = lines.map(line => layout.read(line))
-    drop_footnotes(edit rows, block.strays)
+    drop_footnotes(edit rows, block)
     for edit row in rows {
       number = row.line.number
       if block.strays.has(number) or unaligned.has(number) { row.margin = :prose }
     }
 
+    open_title = title_left_open(open_title, block, rows, blocks.get(index + 1))
     column_flag = if has_header { none } else { flag_for_no_header(layout, rows) }
     tables.push(Table { rate_names: layout.rate_names(), rows, column_flag })
   }
 
   tables
+}
+
+// The sub-chapter's title that no row of the table has followed yet, by the end of a block.
+fn title_left_open(before: Title?, block: Block, rows: [Row], next: read Block?) -> Title? {
+  last_row = rows.last_where(is_in_table)
+  title = block.last_title else return if last_row is none { before } else { none }
+  if last_row is some(row) and row.line.number > title.line { return none }
+
+  // A title that starts a page or a chapter is above that page's header, so no break is in it.
+  starts_page = before is none and block.header is none and last_row is none
+  if next is some(below) and below.header is not none and (starts_page or below.opens_chapter) {
+    none
+  } else {
+    title
+  }
 }
 
 fn first_layout(blocks: [Block]) -> Layout? {
@@ -69,18 +90,25 @@ fn flag_for_no_header(layout: Layout, rows: [Row]) -> Flag? {
 }
 
 // Drops the paragraphs at the foot of a page that ignore its columns.
-fn drop_footnotes(edit rows: List<Row>, strays: Set<Int>) {
-  last =
-    rows.find_last_where(row => not row.line.is_blank() and row.margin is not :prose) else return
-  gap = rows[last..].find_where(row => row.line.is_blank()) else return
-  if are_footnotes(rows[last + gap..], strays) { rows.truncate(last + gap) }
+fn drop_footnotes(edit rows: List<Row>, block: Block) {
+  foot = if rows.find_last_where(is_in_table) is some(last) {
+    last + (rows[last..].find_where(row => row.line.is_blank()) else return)
+  } else if block.last_title is some(title) and rows.all(row => row.line.number > title.line) {
+    0
+  } else {
+    return
+  }
+
+  if are_footnotes(rows[foot..], block.strays) { rows.truncate(foot) }
 }
+
+fn is_in_table(row: Row) -> Bool { not row.line.is_blank() and row.margin is not :prose }
 
 // A footnote may have dashes or rates in it, but it doesn't start as a part of an entry does.
 fn are_footnotes(rows: [Row], strays: Set<Int>) -> Bool {
   every at, row in rows {
     line = row.line
-    starts_paragraph = at > 0 and rows[at - 1].line.is_blank() and not line.is_blank()
+    starts_paragraph = (at == 0 or rows[at - 1].line.is_blank()) and not line.is_blank()
     not line.starts_with_code()
       and not line.may_have_code()
       and not (starts_paragraph and may_be_table_text(line, strays))

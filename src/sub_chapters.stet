@@ -1,6 +1,6 @@
 // Erases the titles of sub-chapters, such as "II. INORGANIC ACIDS", from anywhere in a table.
 import unicode
-import ./blocks { Block }
+import ./blocks { Block, Title }
 import ./lines {
   Line, Span, cells_of, has_digit, is_dash, is_in_capitals, slack, starts_with_dash, text_of,
   wide_gap,
@@ -14,7 +14,7 @@ pub fn erase_sub_chapter_titles(edit block: Block) {
     cells = cells_of(line.words)
     is_numeral_apart = not cells[0].text[numeral.size..].chars.any(unicode.is_letter)
     has_words = not is_numeral_apart or cells.get(1) is some(next) and not is_figure(next)
-    size = title_size(block.lines[at..])
+    size = 1 + count_title_lines(block.lines[at + 1..], right_edge([line]))
 
     // A description may end with a numeral, as in "of Annex II."
     if not has_words and size == 1 and (at == 0 or not block.has_space_above(at)) { continue }
@@ -27,7 +27,25 @@ pub fn erase_sub_chapter_titles(edit block: Block) {
     if may_be_wrapped or has_text_beside(cells, words_end) {
       block.strays.add(line.number)
     } else {
+      block.last_title = Title {
+        line: line.number,
+        right_edge: right_edge(block.lines[at..at + size]),
+      }
+
       for part in at..at + size { block.erase(part) }
+    }
+  }
+}
+
+// Erases the lines at the top of a block that go on with a title from the page before. Any space
+// under the title was lost in the break, so a closing colon has to show where a heading starts.
+pub fn erase_rest_of_title(edit block: Block, title: Title) {
+  first = block.first_printed() else return
+  for at in first..first + count_title_lines(block.lines[first..], title.right_edge) {
+    if block.lines[at].text().ends_with(":") { break }
+    block.erase(at)
+    if block.last_title is none {
+      block.last_title = Title { ..title, line: block.lines[at].number }
     }
   }
 }
@@ -79,11 +97,14 @@ fn is_roman(word: Str) -> Bool {
   rest.is_empty() and not word.is_empty()
 }
 
-// How many lines the title has that starts with the first of these.
-fn title_size(lines: [Line]) -> Size {
-  var end = lines[0].words[lines[0].words.size - 1].end
-  for at in 1..lines.size {
-    line = lines[at]
+fn right_edge(lines: [Line]) -> Int {
+  lines.filter_map(line => line.words.last()?.end).max() else 0
+}
+
+// How many of these lines go on with a title that reaches as far as `title_end`.
+fn count_title_lines(lines: [Line], title_end: Int) -> Size {
+  var end = title_end
+  for at, line in lines {
     cells = cells_of(line.words)
     if not is_in_capitals(line.text())
         or starts_with_dash(line.text())

@@ -114,3 +114,20 @@ test "a title is dropped unless it's straight under an entry that's all in capit
   )
   expect flagged_lines(header + above + "         II. ACIDS\n" + acids) == []
 }
+
+test "a title doesn't go on past a row, a header on its own page or a closing colon" {
+  (title, salts) = ("              II. ACIDS\n", "2806.10  - Iodides                   6%\n")
+  (before, heading) = each(
+    (title + header, "SALTS"),
+    (header + acids + title + "\u{c}" + header, "SALTS:"),
+    (header + title + "2805     METALS AND                  5%\n\u{c}" + header, "SALTS"),
+  )
+  expect summaries(before + "         {heading}\n" + salts).any(each => each.contains(heading))
+}
+
+test "a footnote is dropped from a page that has only a part of a title" {
+  foot = "\n(1) Subject to a license.\n\u{c}" + header
+  text =
+    between("5%", "II. ACIDS OF\n{foot}NON-METALS AND\n{foot.replace("license", "quota")}SALTS")
+  expect summaries(text)[0] == "2805|0|Metals of Annex|5%" and flagged_lines(text) == []
+}
