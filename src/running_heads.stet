@@ -57,8 +57,8 @@ fn erase_numbered_heads(edit blocks: List<Block>) {
 
     last_numbers[wording] = number
 
-    // A year above the first table may start a title, which is dropped wherever it comes again.
-    if has_header_above or not is_year(line.words[0].text) { blocks[index].erase(at) }
+    // Above the first table, one such as "2027 Edition" is left to be learned as a title.
+    if has_header_above or line.may_have_code() { blocks[index].erase(at) }
   }
 }
 

@@ -97,3 +97,7 @@ test "wrapped text that starts a page isn't taken for a numbered head" {
   expect summaries("{rice}\u{c}             {wrapped}\n{header}")[0].contains(wrapped)
     or flagged_lines("{rice}\u{c}             {wrapped}\n{header}").has(3)
 }
+
+test "the first page's number may be a year, with another year after it" {
+  expect summaries("1906    2027 Edition\n" + rice) == ["10.05|0|Rice sown before|5%"]
+}
