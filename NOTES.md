@@ -53,7 +53,8 @@
 - A line that starts with such a code, with a mark such as "Ex", * or "(1)", or with a letter like O
   or l for a digit, is never dropped with titles, notes or labels. Nor is a code that's alone on its
   line, unless it may be a year or a page's number. A line that starts with a year may be a title,
-  unless it has dashes, a closing colon or a rate.
+  unless it has dashes, a closing colon or a rate, or stands in the columns after its own chapter's
+  title.
 - A rate starts beside a line of its own description. Text is never moved to another entry, even
   when it's clear where it belongs. It's uncertain if its entry began under other columns' names.
 - A column's name is its whole label from top to bottom, with the lines straight above the one that

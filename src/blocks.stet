@@ -67,6 +67,7 @@ pub fn Block.lines_up_with_entry(self, at: Size) -> Bool {
     }
 
     starts.extend(cells_of(line.words).map(cell => cell.start))
+    if line.description() is some(cell) { starts.add(cell.start) }
   }
 
   cells_of(@lines[at].words).all(cell => starts.has(cell.start))

@@ -216,7 +216,7 @@ fn foot_of(block: Block) -> (Size, Text)? {
 }
 
 // The digits that start the codes of the chapter which this line is the title of.
-fn chapter_title(line: Line) -> List<u8>? {
+pub fn chapter_title(line: Line) -> List<u8>? {
   [word, number, ..] = line.words[..] else return none
   if word.text is not ("Chapter" | "CHAPTER") { return none }
   (try number.text.trim_end_chars(ascii_set(".:")).parse_digits(10)).zero_pad(2).into_bytes()

@@ -299,3 +299,14 @@ test "an unnumbered row with a rate isn't dropped with a chapter's notes" {
     "CHAPTER 2\n\n         - Game                      5%\n0201     Beef                        6%"
   expect summaries(header + text) == ["|1|Game|?", "0201|0|Beef|?"]
 }
+
+test "a chapter's first code may be numbered like a year, and a first row may have no code" {
+  (title, row) = each(
+    ("CHAPTER 20\n\n", "2010     Olives                      12"),
+    ("CHAPTER 20\n\n", "2010     Olives"),
+    ("CHAPTER 20\n\n", "         Olives                      5%"),
+    ("", "         Olives                      Free"),
+  )
+  text = header + title + row + "\n2011     Figs                        6%"
+  expect summaries(text)[0].contains("|0|Olives|")
+}

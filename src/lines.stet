@@ -196,10 +196,16 @@ pub fn Line.after_code(self) -> [Span] {
   @words[@margin_size else @code_like_words()..]
 }
 
+// The first cell after any such code and any dashes.
+pub fn Line.description(self) -> Span? {
+  words = @after_code()
+  cells_of(words[try words.find_where(word => not word.text.chars.all(is_dash))..]).first()
+}
+
 // The chapter of the code that the line has before its description, even one that can't be read.
 pub fn Line.apparent_chapter(self) -> List<u8>? {
   if @apparent_code() is some(code) { return code.chapter() }
-  if not @may_have_code() or @after_code().is_empty() { return none }
+  if not @may_have_code() or @margin_size == 0 or @after_code().is_empty() { return none }
   (try apparent_heading(@text())).first_items(2)
 }
 

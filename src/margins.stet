@@ -3,10 +3,11 @@
 import unicode
 import ./blocks { Block }
 import ./code { apparent_heading, digit_like }
+import ./furniture { chapter_title }
 import ./layout { description_start_of, find_description_start }
 import ./lines {
-  Line, Span, cells_of, has_digit, is_dash, is_year, slack, starts_in_lower_case, starts_with_dash,
-  text_of,
+  Line, Span, cells_of, has_digit, is_dash, is_year, slack, starts_in_lower_case,
+  starts_with_capital, starts_with_dash, text_of,
 }
 import ./rate_grammar { is_connector, is_figure, is_rate_by_itself }
 
@@ -16,16 +17,38 @@ const words_before_codes: List<Text> = [
   "nos.", "under", "within", "see",
 ]
 
+// What a line is judged by, apart from its own words.
+type Setting {
+  description_start: Int,
+  opened_chapter: [u8]?,   // if its title has come since the last code
+  word_above: Text,        // the last on the line above
+  starts_paragraph: Bool,  // after a blank line or a header
+}
+
 pub fn find_margins(edit blocks: List<Block>) {
   starts = blocks.map(description_start_in)
-  var start = starts.filter_map(each => each).first() else return
+  var description_start = starts.filter_map(each => each).first() else return
+  var opened_chapter: List<u8>? = none
   for index, edit block in blocks {
-    start = starts[index] else start
-    block.description_start = start
+    description_start = starts[index] else description_start
+    block.description_start = description_start
     for at in 0..block.lines.size {
-      if block.lines[at].is_blank() or block.lines[at].may_have_code() { continue }
-      above = block.lines.get(at - 1)?.words.last()?.text else ""
-      block.lines[at].margin_size = margin_of_row(block.lines[at], start, above)
+      line = block.lines[at]
+      if line.is_blank() { continue }
+      if line.may_have_code() {
+        opened_chapter = none
+      } else if chapter_title(line) is some(chapter) {
+        opened_chapter = chapter
+      } else {
+        setting = Setting {
+          description_start,
+          opened_chapter,
+          word_above: block.lines.get(at - 1)?.words.last()?.text else "",
+          starts_paragraph: block.has_space_above(at) and (at > 0 or block.header is not none),
+        }
+
+        block.lines[at].margin_size = margin_of_row(line, setting)
+      }
     }
   }
 }
@@ -36,12 +59,13 @@ fn description_start_in(block: Block) -> Int? {
 }
 
 // How many words a line has left of its description. It's none unless the line is surely a row.
-fn margin_of_row(line: Line, description_start: Int, word_above: Str) -> Size? {
-  size = try line.words.find_where(word => word.start >= description_start - slack)
+fn margin_of_row(line: Line, setting: Setting) -> Size? {
+  size = try line.words.find_where(word => word.start >= setting.description_start - slack)
   first = line.words[size]
-  is_in_column = first.start <= description_start + slack
+  is_in_column = first.start <= setting.description_start + slack
   has_dash = is_in_column and starts_with_dash(first.text)
-  if size == 0 and not has_dash { return none }
+  may_be_heading = is_in_column and setting.starts_paragraph and starts_with_capital(first.text)
+  if size == 0 and not has_dash and not may_be_heading { return none }
 
   margin = text_of(line.words[..size])
   dashes = try line.words[size..].find_where(word => not word.text.chars.all(is_dash))
@@ -49,11 +73,9 @@ fn margin_of_row(line: Line, description_start: Int, word_above: Str) -> Size? {
   has_rate = cells[1..].any(cell => is_rate_by_itself(cell.text))
   is_row = if size == 0 {
     has_rate
-  } else if seems_to_be_code(margin) {
-    has_rate
-      or is_in_column
-        and (cells[1..].any(cell => is_figure(cell.text))
-          or not is_in_sentence(line, first, word_above))
+  } else if seems_to_be_code(margin, setting.opened_chapter) {
+    has_figure = cells[1..].any(cell => is_figure(cell.text))
+    has_rate or is_in_column and (has_figure or not is_in_sentence(line, first, setting.word_above))
   } else {
     is_apart = first.start - line.words[size - 1].end > 1
     may_be_blotted_code(margin) and (has_dash or has_rate and is_in_column and is_apart)
@@ -62,10 +84,12 @@ fn margin_of_row(line: Line, description_start: Int, word_above: Str) -> Size? {
   if is_row { size } else { none }
 }
 
-fn seems_to_be_code(text: Str) -> Bool {
+// A year is a code only under the title of the chapter that it would be in.
+fn seems_to_be_code(text: Str, opened_chapter: [u8]?) -> Bool {
   apparent_heading(text) is some(heading)
     and heading.all(byte => byte.is_digit())
-    and not is_year(heading.utf8_lossy())
+    and (not is_year(heading.utf8_lossy())
+      or opened_chapter is some(chapter) and heading.starts_with(chapter))
 }
 
 // Such as "10" or "???? ??", but not a word, a footnote's mark or the number of a note.

@@ -2,8 +2,7 @@
 import unicode
 import ./blocks { Block, Title }
 import ./lines {
-  Line, Span, cells_of, has_digit, is_dash, is_in_capitals, slack, starts_with_dash, text_of,
-  wide_gap,
+  Line, Span, cells_of, has_digit, is_in_capitals, slack, starts_with_dash, text_of, wide_gap,
 }
 import ./rate_grammar { is_plainly_a_rate }
 
@@ -55,19 +54,13 @@ fn is_under_capitals(block: Block, at: Size) -> Bool {
   above = block.lines[..at]
   paragraph = above[(above.find_last_where(line => line.is_blank()) else -1) + 1..]
   opening = paragraph.find_last_where(line => line.may_open_entry())
-  parts = paragraph[opening else 0..].filter_map(description_of)
+  parts = paragraph[opening else 0..].filter_map(line => line.description())
   first = parts.first() else return false
 
   // With no code or dash, an entry is known from a title by its column.
   is_entry = opening is not none
     or block.description_start is some(start) and (first.start - start).abs() <= slack
   is_entry and is_in_capitals(text_of(parts.filter(part => part.start < first.start + wide_gap)))
-}
-
-// A line's first cell after any code and dashes.
-fn description_of(line: Line) -> Span? {
-  words = line.after_code()
-  cells_of(words[try words.find_where(word => not word.text.chars.all(is_dash))..]).first()
 }
 
 // The Roman numeral that starts a line in capitals. An abbreviation such as "C.I.F." isn't one.

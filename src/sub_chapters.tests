@@ -59,6 +59,7 @@ table Entry  | text: Str                                   | indent: Int {
   dashed     | "2936.10  - - VITAMINS OF ANNEX       5%"   | 13
   wrapped    | "2936.10  - VITAMINS OF               5%\n           ANNEX" | 11
   long_rate  | "2936     VITAMINS OF ANNEX           $1\n{" ".repeat(37)}per kg" | 9
+  marked     | "*2936    - - VITAMINS OF ANNEX       5%"   | 13
   unnumbered | "         - VITAMINS OF ANNEX"              | 11
   plain      | "\n         VITAMINS OF ANNEX"              | 9
 }
