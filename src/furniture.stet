@@ -160,6 +160,7 @@ fn is_page_label(line: Line) -> Bool {
 
 // Reads "3" or "- 3 -".
 fn page_number(line: Line) -> Int? {
+  if line.words.size > 3 { return none }
   [word] = line.words.filter(each => not each.text.chars.all(is_dash)) else return none
   digits = unicode.trim_where(word.text, is_dash)
   is_balanced = line.text().chars.filter(is_dash).size is (0 | 2)

@@ -61,14 +61,17 @@ pub fn Layout.new(header: Header, lines: [Line]) -> Layout {
 
 // A dash with no code, which is under the codes, belongs to a note and not to an entry.
 pub fn find_description_start(header: Header, lines: [Line]) -> Int {
-  codes_end = lines
-      .filter(line => line.apparent_code() is not none and line.words[0].start < header.code_end)
-      .map(line => line.words[line.digit_groups() - 1].end)
-      .max()
-    else header.code_end
+  code_ends = lines.filter_map(line => {
+    is_coded = line.apparent_code() is not none and line.words[0].start < header.code_end
+    if is_coded { line.words[line.digit_groups() - 1].end } else { none }
+  })
+
+  codes_end = code_ends.max() else header.code_end
   starts = lines
-    .filter(line => line.digit_groups() > 0 or line.words.all(word => word.start >= codes_end))
-    .filter_map(description_start_of)
+    .filter_map(line => {
+      is_clear = line.digit_groups() > 0 or line.words.all(word => word.start >= codes_end)
+      if is_clear { description_start_of(line) } else { none }
+    })
     .filter(start => start >= header.code_end)
   min(starts.min() else header.description.start, header.description.start)
 }

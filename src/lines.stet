@@ -113,6 +113,7 @@ pub fn Line.starts_with_code(self) -> Bool {
 // Reads the code that some words make. A heading may be printed before its only subheading, as in
 // "02.05  0205.00", and then the code is the subheading.
 pub fn code_of(words: [Span]) -> Code? {
+  if words is [only] { return Code.read(only.text) }
   if cells_of(words) is [first, second]
       and Code.read(first.text) is some(heading)
       and Code.read(second.text) is some(subheading)
@@ -127,6 +128,7 @@ pub fn code_of(words: [Span]) -> Code? {
 // "2027 Edition" nor "03.01 or 03.02", as the text around a table may have those.
 pub fn Line.apparent_code(self) -> Code? {
   groups = @digit_groups()
+  if groups == 0 { return none }
   code = try code_of(@words[..groups])
   next = try @words.get(groups)
   if starts_with_dash(next.text) { return code }
