@@ -12,10 +12,10 @@
 7. Running heads, headers and the titles below never change a code's description, exclusions or
    rates, and never become a code.
 8. No code, and no part of a description or a rate, is dropped as one of those without a flag. There
-   are three limits. A date that starts a page is a code if it has a rate, as "10.06.2010  Rice  12%"
-   does, or dashes or a closing colon, and is otherwise dropped as a running head. So is a code of
-   four digits that starts a page, if the header comes next. Words such as "Chapter 95", in the
-   margin after a blank line at the foot of a page, are dropped as a footnote even with no mark.
+   are three limits. A date that starts a page is dropped as a running head unless it has dashes, a
+   closing colon or a rate, as "10.06.2010  Rice  12%" does. So is a code of four digits that starts
+   a page, if the header comes next. Words such as "Chapter 95", in the margin after a blank line at
+   the foot of a page, are dropped as a footnote even with no mark.
 9. Each rate is shown under its own column's whole name. The limit is that a line under the first
    header is a label, so in an excerpt that starts mid-entry, "per head" joins the column's name.
 10. Renumbered footnote marks, and another style of quotation mark or dash, never make a code count
@@ -93,8 +93,8 @@
   code.
 - An indented date that starts a page with no header, alone or before words in lower case, may be
   wrapped text. It's left out with a flag, unless another page shows it to be a running head.
-- Four digits that start a page, above its header, aren't dropped as a running head if they stand as
-  the wrapped text of the entry before would.
+- Four digits that start a page, above its header, are wrapped text and no running head if they line
+  up with the entry before, and stand alone or one space from the next word.
 - A title from above the first table is dropped with no flag wherever it comes again above a header.
   A line with its words is wrapped text if it lines up with its entry and isn't where the title was.
 - Text between the top of a page and its header is left out with a flag if it has a rate, reads as

@@ -1,4 +1,6 @@
 # Reviews
+Bugs 1, 7, 8 and 11 have since been fixed. So have two of the gaps: `All other` is an Other, and a
+rate that moves between two columns with one name has arrows. The rest are still open.
 
 ## 2027-01-09, of 83952a8
 I ran the built program on about 80 hand-made schedules and pairs of editions: ordinary text that
