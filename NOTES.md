@@ -34,6 +34,8 @@
 17. An entry that's listed or flagged in mid-page is also listed or flagged as the first or last row
     of a table, chapter or page, within README.md's limits on running heads and notes.
 18. "All other" excludes exactly what "Other" would in its place.
+19. A table whose columns are named by years or dates reads just as it would with words for them,
+    and no such line of labels becomes a code or part of a rate. README.md says which lines count.
 
 ## Other rules
 - Other doesn't exclude a named alternative that's printed after it. A bare Other is then flagged.
@@ -62,6 +64,9 @@
   entry, and wrapped text above them still belongs to its own.
 - Only one line of whole numbers under a header is part of the rates' names. Another is the end of
   an entry's rates, unless it numbers the columns.
+- A header that comes again may have other years or dates than it had. Any further line of them, or
+  one beside a header that had none, is the end of the last code's rates if one of those could go on
+  with a date, as "5% until" could. If they all end in an amount, or a chapter starts, it's labels.
 - A label of units or notes may be one space from a rate's. They're parted where a row has a rate
   under the one, and a cell that starts exactly under the second, and then on every page.
 - What may be a rate among the units or notes is left out with a flag, which withholds no other

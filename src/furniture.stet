@@ -323,7 +323,7 @@ fn resumed_after_titles(before: [Block], lines: [Line]) -> Line? {
   none
 }
 
-fn reads_as_title(line: Line) -> Bool {
+pub fn reads_as_title(line: Line) -> Bool {
   (running_text(line) is not none or page_number(line) is not none) and not has_rate_cell(line)
 }
 

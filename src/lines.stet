@@ -12,6 +12,9 @@ pub data Line {
 
   // If only the columns show that this is a row, how many of its words are left of the description.
   margin_size: Size? = none,
+
+  // Whether it's only years or dates, and stands where a line of a header's labels would.
+  is_dated_label: Bool = false,
 }
 
 // Text that's taken from a PDF may be this many columns out of line.
@@ -148,6 +151,17 @@ pub fn is_year(text: Str) -> Bool {
   text.size == 4 and text.parse_digits(10) is some(1906..=2000 | 2010..=2099)
 }
 
+// Such as 31.10.2026 or 1.1.2027.
+pub fn is_date(word: Str) -> Bool {
+  [day, month, year] = word.trim_end_chars(ascii_set(",:")).split('.').list() else return false
+  day.size <= 2
+    and day.parse_digits(10) is some(1..=31)
+    and month.size <= 2
+    and month.parse_digits(10) is some(1..=12)
+    and year.size == 4
+    and year.parse_digits(10) is some(1000..=9999)
+}
+
 // Whether the line looks like the first of an entry, judged without knowing the columns.
 pub fn Line.appears_to_open_entry(self) -> Bool {
   @apparent_code() is not none
@@ -161,6 +175,7 @@ pub fn Line.appears_to_open_entry(self) -> Bool {
 pub fn Line.may_open_entry(self) -> Bool { @appears_to_open_entry() or @may_have_code() }
 
 pub fn Line.may_have_code(self) -> Bool {
+  if @is_dated_label { return false }
   if @margin_size is not none or @apparent_code() is not none { return true }
 
   size = @code_like_words()

@@ -31,3 +31,13 @@ test "a line may have a code that can't be read" {
   expect not Line.read(1, each("OILS  Free", "0301.", "2027", "15.01 or 15.02", "ex", "(10)  Toys"))
     .may_have_code()
 }
+
+test is_date {
+  "31.10.2026"    => true
+  "1.1.2027,"     => true
+  "31.10.26"      => false
+  "32.10.2026"    => false
+  "10.13.2026"    => false
+  "02.05.0000"    => false
+  "10.06.2010.00" => false
+}

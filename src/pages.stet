@@ -1,6 +1,7 @@
 // Turns a schedule's text into tables, each with its own columns.
 import unicode
 import ./blocks { Block, Title, split_blocks }
+import ./dated_labels { find_dated_labels }
 import ./entries { Table }
 import ./flags { Flag }
 import ./furniture
@@ -17,6 +18,7 @@ import ./upper_labels { take_upper_labels }
 
 pub fn read_tables(text: Str) -> List<Table> {
   var blocks = split_blocks(text)
+  find_dated_labels(edit blocks)
   erase_running_heads(edit blocks)
   find_margins(edit blocks)
   take_upper_labels(edit blocks)

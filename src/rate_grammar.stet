@@ -77,6 +77,18 @@ pub fn is_unfinished(text: Str) -> Bool {
     or is_number(last) and (before_last.ends_with("/") or is_one_of(before_last, ["+", "per"]))
 }
 
+// Whether the text ends as an amount does, so that no year or date could be the rest of it.
+pub fn ends_in_amount(text: Str) -> Bool {
+  words = text.words().list()
+  last = words.last() else return false
+  is_amount(last)
+    or last.bytes[last.size - 1] is '+' | ')'
+    or last.has('/') and not last.ends_with("/")
+    or is_one_of(last, units)
+    or is_one_of(last, currencies)
+    or words.get(words.size - 2) == "per"
+}
+
 // Whether the text starts as a rate with a figure does, and not as a label or a year does.
 pub fn starts_with_amount(text: Str) -> Bool {
   if text.size == 4 and text.bytes.all(byte => byte.is_digit()) { return false }

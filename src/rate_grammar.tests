@@ -53,3 +53,18 @@ test "a whole rate may end in a word or a bare figure" {
   )
   check_every_break(rate)
 }
+
+test ends_in_amount {
+  "5%"             => true
+  "5% +"           => true
+  "Free (1)"       => true
+  "3 EUR"          => true
+  "3 EUR/kg"       => true
+  "3 EUR/100 kg"   => true
+  "2 EUR per head" => true
+  "5% until"       => false
+  "5% to 1 May"    => false
+  "5% to May 1,"   => false
+  "5% to 31.12."   => false
+  "5% to 31/12/"   => false
+}

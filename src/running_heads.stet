@@ -3,7 +3,9 @@
 import unicode
 import ./blocks { Block }
 import ./furniture { may_resume_entry }
-import ./lines { Line, cells_of, has_digit, is_year, slack, starts_with_capital, starts_with_dash }
+import ./lines {
+  Line, cells_of, has_digit, is_date, is_year, slack, starts_with_capital, starts_with_dash,
+}
 import ./rate_grammar {
   continues_a_rate, is_decimal, is_figure, is_plainly_a_rate, is_rate_by_itself,
 }
@@ -64,6 +66,7 @@ fn erase_numbered_heads(edit blocks: List<Block>) {
 
 // The number that starts a line, if that's just four digits.
 fn leading_number(line: Line) -> Int? {
+  if line.is_dated_label { return none }
   first = (try line.words.first()).text
   goes_on =
     line.digit_groups() > 1 and not is_year(line.words[1].text) and not is_date(line.words[1].text)
@@ -94,7 +97,8 @@ fn erase_dated_heads(edit blocks: List<Block>) -> Heads {
     edit block = blocks[index]
     at = block.first_printed() else continue
     line = block.lines[at]
-    if block.header is not none or not is_date(line.words[0].text) or is_row(line) { continue }
+    if block.header is not none or line.is_dated_label { continue }
+    if not is_date(line.words[0].text) or is_row(line) { continue }
 
     // A figure such as 28.1 is a page's number above a header, but in a table it may be a rate.
     if has_decimal(line) and not (has_header_next and block.last_code() == at) { continue }
@@ -131,7 +135,7 @@ fn Heads.erase_repeats(self, edit block: Block, has_header_next: Bool) {
 
 fn Heads.match_words(self, line: Line) -> Bool {
   wording = wording_of(line)
-  if not @wordings.has(wording) or is_row(line) { return false }
+  if not @wordings.has(wording) or is_row(line) or line.is_dated_label { return false }
   has_date(line)
     or not (wording.words.is_empty() or line.appears_to_open_entry() or line.starts_with_code())
 }
@@ -165,14 +169,3 @@ fn may_be_wrapped(line: Line) -> Bool {
 }
 
 fn has_date(line: Line) -> Bool { line.words.any(word => is_date(word.text)) }
-
-// Such as 31.10.2026 or 1.1.2027.
-fn is_date(word: Str) -> Bool {
-  [day, month, year] = word.trim_end_chars(ascii_set(",:")).split('.').list() else return false
-  day.size <= 2
-    and day.parse_digits(10) is some(1..=31)
-    and month.size <= 2
-    and month.parse_digits(10) is some(1..=12)
-    and year.size == 4
-    and year.parse_digits(10) is some(1000..=9999)
-}

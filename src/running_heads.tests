@@ -3,16 +3,6 @@ import ./helpers { flagged_lines, summaries }
 const header = "Code         Description                 Rate\n"
 const rice = header + "10.05        Rice sown before            5%\n"
 
-test is_date {
-  "31.10.2026"    => true
-  "1.1.2027,"     => true
-  "31.10.26"      => false
-  "32.10.2026"    => false
-  "10.13.2026"    => false
-  "02.05.0000"    => false
-  "10.06.2010.00" => false
-}
-
 test "a head is known on a page that comes before the one that starts with its date" {
   first = each("1032   Gazette   1.1.2027", "- 2 -   Gazette   1.1.2027", "Gazette   2")
   text = "{first}\n{rice}\u{c}1.1.2027   Gazette   3\n10.06        Oats                        6%"

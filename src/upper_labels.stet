@@ -2,6 +2,7 @@
 // title would, or the end of the entry before.
 import unicode
 import ./blocks { Block }
+import ./dated_labels { may_await_date }
 import ./header { Header, is_left_label_word, mentions, overlap }
 import ./lines { Line, Span, cells_of, is_in_capitals, slack, starts_in_lower_case }
 import ./rate_grammar { continues_a_rate, is_amount, is_plainly_a_rate }
@@ -16,24 +17,50 @@ const title_words: List<Text> = [
   "schedule", "section", "chapter", "annex", "part", "page", "edition", "nomenclature",
 ]
 
-// The text of some upper labels' lines, from the bottom up.
-type Top = List<Text>
+// The text of some upper labels' lines, from the bottom up. It's none for years or dates, which may
+// be others on each page.
+type Top = List<Text?>
+
+fn top_text(line: Line) -> Text? {
+  if line.is_dated_label { none } else { line.text() }
+}
 
 pub fn take_upper_labels(edit blocks: List<Block>) {
   var tops_by_header = Map<Text, List<Top>>(), has_table_above = false
   for index in 1..blocks.size {
-    before = blocks[index - 1]
-    if before.header is not none or before.has_code() { has_table_above = true }
+    if blocks[index - 1].header is not none or blocks[index - 1].has_code() {
+      has_table_above = true
+    }
+
     header = blocks[index].header else continue
     edit known = tops_by_header.get_or_insert(header.text(), [])
+    leave_dates_to_rates(edit blocks[..index], known)
     var stack = Stack(header, blocks[index].lines)
-    count = stack.count_labels(before, known, has_table_above)
+    before = blocks[index - 1]
+    count = max(stack.count_labels(before, known, has_table_above), lines_from_dates(before.lines))
 
     edit above = blocks[index - 1].lines
     labels = above.split_off(above.size - count)
-    known.push_unique(labels.reversed().map(line => line.text()))
+    known.push_unique(labels.reversed().map(top_text))
     blocks[index].upper_labels = labels.map(line => stack.with_spans_widened(line))
   }
+}
+
+// Years or dates that a header didn't have before aren't its labels if they may end the rates
+// above. A new header keeps them if they're clear of the entry, as it would words.
+fn leave_dates_to_rates(edit before: [Block], known: [Top]) {
+  above = before[before.size - 1]
+  repeated = most_lines_repeated(known, above.lines) else 0
+  if lines_from_dates(above.lines) <= repeated { return }
+  if known.is_empty() and not ends_in_entry(above) or not may_await_date(before) { return }
+
+  edit lines = before[before.size - 1].lines
+  for at in 0..lines.size - repeated { lines[at].is_dated_label = false }
+}
+
+// How many of these lines there are from the first dated label on.
+fn lines_from_dates(lines: [Line]) -> Size {
+  lines.size - (lines.find_where(line => line.is_dated_label) else lines.size)
 }
 
 // Whether these lines, after any blank ones, could be nothing but the top of a block's header.
@@ -70,7 +97,7 @@ fn Stack.count_labels(edit self, above: Block, known: [Top], has_table_above: Bo
   for at, line in above.lines.reversed() {
     cells = cells_of(line.words)
     if line.may_open_entry() or sub_chapters.numeral_of(line) is not none { break }
-    if not @is_line_of_labels(cells) { break }
+    if not line.is_dated_label and not @is_line_of_labels(cells) { break }
     if has_table_above and cells.any(cell => is_plainly_a_rate(cell.text)) { break }
 
     // Such a line may be the middle of a label, but at the top it's the end of a title or a rate.
@@ -87,16 +114,25 @@ fn Stack.count_labels(edit self, above: Block, known: [Top], has_table_above: Bo
   }
 
   is_clear = not has_table_above or not ends_in_entry(above)
-  match known.filter_map(top => lines_repeated(top, above.lines)).max() {
-    some(repeated) => if is_clear { max(repeated, sure) } else { repeated }
-    none => if is_clear { possible } else { sure }
+  dated = lines_from_dates(above.lines)  // A repeat with more of them is a new header.
+  match most_lines_repeated(known, above.lines) {
+    some(repeated) if repeated >= dated => if is_clear { max(repeated, sure) } else { repeated }
+    else => if is_clear { possible } else { sure }
   }
+}
+
+fn most_lines_repeated(known: [Top], lines: [Line]) -> Size? {
+  known.filter_map(top => lines_repeated(top, lines)).max()
 }
 
 // How many lines of `top` these lines end with. It's none if they don't repeat it at all.
 fn lines_repeated(top: Top, lines: [Line]) -> Size? {
   var count = 0
-  while count < top.size and lines.get(lines.size - 1 - count)?.text() == top[count] { count += 1 }
+  while count < min(top.size, lines.size)
+      and top_text(lines[lines.size - 1 - count]) == top[count] {
+    count += 1
+  }
+
   if count > 0 or top.is_empty() { count } else { none }
 }
 

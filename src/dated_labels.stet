@@ -1,0 +1,65 @@
+// Finds the lines of a header that have only years or dates. That's done before anything else is
+// read, since they look just like codes and running heads.
+import ./blocks { Block }
+import ./furniture { chapter_title, reads_as_title }
+import ./header { Header }
+import ./lines { Line, cells_of, is_date }
+import ./rate_grammar { ends_in_amount }
+import ./upper_labels { are_upper_labels }
+
+pub fn find_dated_labels(edit blocks: List<Block>) {
+  for index in 1..blocks.size {
+    header = blocks[index].read_header() else continue
+    blocks.edit_two(index - 1, index, (above, block) => mark_above(edit above.lines, header, block))
+  }
+}
+
+fn mark_above(edit lines: [Line], header: Header, block: Block) {
+  for at in reverse 0..lines.size {
+    if has_only_dates(lines[at], header) {
+      lines[at].is_dated_label = true
+      if not are_upper_labels(lines[at..], block) { lines[at].is_dated_label = false }
+    }
+
+    if lines[at].is_blank() or lines[at].may_open_entry() { return }
+  }
+}
+
+// Whether a line has several years or several dates, right of the description, and nothing else.
+fn has_only_dates(line: Line, header: Header) -> Bool {
+  line.words.size >= 2
+    and line.words[0].start >= header.description.end
+    and (line.words.all(word => may_be_year(word.text))
+      or line.words.all(word => is_date(word.text)))
+}
+
+// Unlike `lines.is_year`, this takes those that are also codes, such as 2005.
+fn may_be_year(word: Str) -> Bool {
+  word.size == 4 and word.parse_digits(10) is some(1900..=2099)
+}
+
+// Whether a year or a date could go on with a rate of these blocks' last code, as in "5% until".
+pub fn may_await_date(blocks: [Block]) -> Bool {
+  index = blocks.find_last_where(block => block.lines.any(is_coded_row)) else return false
+  first = blocks[index].lines.find_last_where(is_coded_row) else panic("this block has one")
+  row = blocks[index].lines[first]
+  edge = (row.description() else panic("a coded row has one")).end
+  var may_await = false, is_parted = false
+  for offset, block in blocks[index..] {
+    for line in block.lines[if offset == 0 { first } else { 0 }..] {
+      if line.is_dated_label { break }
+      if line.is_blank() or offset > 0 { is_parted = true }
+      if is_parted {
+        if chapter_title(line) is some(other) and row.apparent_chapter() != other { return false }
+        if reads_as_title(line) { continue }
+      }
+
+      cells = cells_of(line.words)
+      if cells.any(cell => cell.start > edge and not ends_in_amount(cell.text)) { may_await = true }
+    }
+  }
+
+  may_await
+}
+
+fn is_coded_row(line: Line) -> Bool { line.may_have_code() and line.description() is not none }
