@@ -1347,3 +1347,98 @@ test "years that end a rate above a header's repeat stay in that rate" with scen
     expect run_command("describe -", input: text) == CommandResult { stdout: expected }
   })
 }
+
+test "years under the header name their columns on every page" with scenarios {
+  text = """
+    Code         Description             Base rate    Year         Year         Year
+                                                      2027         2028         2029
+    0101 00 00   Horses                  8%           5%           3%           Free
+    \u{c}Code         Description             Base rate    Year         Year         Year
+                                                      2027         2028         2029
+    0102 00 00   Cattle                  9%                        4%           2%
+    """
+  expected = """
+    0101 00 00
+      Horses
+      Base rate: 8%
+      Year 2027: 5%
+      Year 2028: 3%
+      Year 2029: Free
+
+    0102 00 00
+      Cattle
+      Base rate: 9%
+      Year 2028: 4%
+      Year 2029: 2%
+
+    """
+  with_tool(() => {
+    expect run_command("describe -", input: text) == CommandResult { stdout: expected }
+  })
+}
+
+test "years may be under one label that spans them" with scenarios {
+  text = """
+    Code         Description             Rate of customs duty
+                                         2027    2028    2029
+    0101 00 00   Horses                  5%      3%      Free
+    """
+  expected = """
+    0101 00 00
+      Horses
+      Rate of customs duty 2027: 5%
+      Rate of customs duty 2028: 3%
+      Rate of customs duty 2029: Free
+
+    """
+  with_tool(() => {
+    expect run_command("describe -", input: text) == CommandResult { stdout: expected }
+  })
+}
+
+test "dates under the header name their columns" with scenarios {
+  text = """
+    Code         Description             Rate         Rate
+                                         1.1.2027     1.7.2027
+    0101 00 00   Horses                  5%           Free
+    """
+  expected = """
+    0101 00 00
+      Horses
+      Rate 1.1.2027: 5%
+      Rate 1.7.2027: Free
+
+    """
+  with_tool(() => {
+    expect run_command("describe -", input: text) == CommandResult { stdout: expected }
+  })
+}
+
+test "years that end a rate under a header's repeat stay in that rate" with scenarios {
+  text = """
+    2025         2027 Edition
+
+    Code         Description             General      Special
+    0101 00 00   Horses                  5% until     2% until
+    \u{c}2026         2027 Edition
+
+    Code         Description             General      Special
+                                         2027         2028
+    0102 00 00   Cattle                  7%           Free
+    """
+  expected = """
+    0101 00 00
+      Horses
+      General: 5% until 2027
+      Special: 2% until 2028
+
+    0102 00 00
+      Cattle
+      General: 7%
+      Special: Free
+
+    """
+  with_tool(() => {
+    expect run_command("describe -", input: text) == CommandResult { stdout: expected }
+  })
+}
