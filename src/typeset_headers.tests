@@ -299,6 +299,12 @@ table DatedLabel | lines: Str {
   under_a_word   | "Year|#|@Rate"
   over_a_word    | "#|General|@rate"
   two_above      | "#|#|@Rate"
+  below          | "@Rate|#"
+  alone_below    | "@|#"
+  after_words    | "@Rate|of duty|#"
+  before_words   | "@Year|#|rate"
+  two_below      | "@Rate|#|#"
+  on_both_sides  | "#|@to|#"
 }
 
 table Calendar | prefix: Str {
