@@ -10,15 +10,24 @@ import ./upper_labels { are_upper_labels }
 pub fn find_dated_labels(edit blocks: List<Block>) {
   for index in 1..blocks.size {
     header = blocks[index].read_header() else continue
+    mark_below(edit blocks[index].lines, header)
     blocks.edit_two(index - 1, index, (above, block) => mark_above(edit above.lines, header, block))
+  }
+}
+
+// Whether the lines between are labels too is left to labels.stet.
+fn mark_below(edit lines: [Line], header: Header) {
+  for edit line in lines {
+    if has_only_dates(line, header) { line.dated_label = :below }
+    if line.is_blank() or line.may_open_entry() { return }
   }
 }
 
 fn mark_above(edit lines: [Line], header: Header, block: Block) {
   for at in reverse 0..lines.size {
-    if has_only_dates(lines[at], header) {
-      lines[at].is_dated_label = true
-      if not are_upper_labels(lines[at..], block) { lines[at].is_dated_label = false }
+    if lines[at].dated_label is none and has_only_dates(lines[at], header) {
+      lines[at].dated_label = :above
+      if not are_upper_labels(lines[at..], block) { lines[at].dated_label = none }
     }
 
     if lines[at].is_blank() or lines[at].may_open_entry() { return }
@@ -47,7 +56,7 @@ pub fn may_await_date(blocks: [Block]) -> Bool {
   var may_await = false, is_parted = false
   for offset, block in blocks[index..] {
     for line in block.lines[if offset == 0 { first } else { 0 }..] {
-      if line.is_dated_label { break }
+      if line.dated_label is :above { break }
       if line.is_blank() or offset > 0 { is_parted = true }
       if is_parted {
         if chapter_title(line) is some(other) and row.apparent_chapter() != other { return false }

@@ -24,23 +24,60 @@ test "a line isn't labels unless it has several years or dates alone, right of t
   expect last_names(above + plain + horses) == ["Rate", "Rate"]
 }
 
+test "years aren't labels after a blank line, but may be after the columns' numbers" {
+  (between, names) = each(
+    ("\n", "Rate|Rate"),
+    ("(1)      (2)              (3)         (4)\n", "Rate 2027|Rate 2028"),
+  )
+  expect last_names(plain + between + years + horses).join("|") == names
+}
+
+test "a table that starts before its first header keeps the years that come again" {
+  rates = "0101     Horses           Prohibited  Prohibited\n"
+  text = rates + plain + years + cattle + plain + years
+  expect summaries(text) == ["0101|0|Horses|Prohibited|Prohibited", "0102|0|Cattle|7%|2%"]
+  expect last_names(text) == ["Rate 2027", "Rate 2028"]
+}
+
+test "years that end a rate aren't labels for being the same as another header's" {
+  other = plain.replace("Rate", "Duty")
+  text = plain
+    + years
+    + horses
+    + other
+    + "0102     Cattle           5% until    2% until\n\u{c}"
+    + other
+    + years
+  expect summaries(text)[1] == "0102|0|Cattle|5% until 2027|2% until 2028"
+}
+
+test "years that end a rate are kept with it when it's gone on for a whole page" {
+  top = "\u{c}" + plain + years
+  text = top
+    + "0101     Horses           5% +        2% +\n"
+    + top
+    + "                          $3 until    $1 until\n"
+    + each(years + top, top + years)
+  expect summaries(text) == ["0101|0|Horses|5% + $3 until 2027|2% + $1 until 2028"]
+}
+
 test "wrapped text isn't taken for a label for being between some years and a header" {
   expect summaries(plain + horses + years + "         and asses\n" + plain)
     == ["0101|0|Horses and asses|?|?"]
 }
 
-test "the rates before don't take the years above a new chapter's header" {
+test "the rates before don't take the years of a new chapter's header" {
+  (labels, first_name) = each((years + plain, "2027 Rate"), (plain + years, "Rate 2027"))
   text = plain
     + "0101     Horses           Prohibited  Prohibited\n\n         CHAPTER 2\n\n"
-    + years
-    + plain
+    + labels
     + "0201     Beef             7%          2%\n"
-  expect last_names(text) == ["2027 Rate", "2028 Rate"] and flagged_lines(text) == []
+  expect last_names(text)[0] == first_name and flagged_lines(text) == []
 }
 
 test "years that may end a rate aren't dropped from it without a flag" {
   rates = "0101     Horses           5% to May   2% to June\n"
-  between = each(years + plain, "\u{c}" + years + plain)
+  between = each(years + plain, "\u{c}" + years + plain, plain + years)
   expect flagged_lines(plain + rates + between + cattle).has(2)
 }
 

@@ -1,19 +1,25 @@
 // Finds the lines that a header wraps onto. They stand just where the end of an entry from the page
 // before would, and mustn't be joined to it.
 import ./blocks { Block }
+import ./dated_labels { may_await_date }
 import ./header { Header, names_a_rate, overlap }
 import ./lines { Line, cells_of, starts_with_capital }
 import ./rate_grammar { starts_with_amount }
 
 pub fn take_labels(edit blocks: List<Block>) {
   var known = Set<Text>(), known_headers = Set<Text>(), numbered_headers = Set<Text>()
+  var dated_lines_by_header = Map<Text, Int>()
   var times_printed = Map<Text, Int>(), has_table_above = false
   for edit block in blocks {
     if block.header is not none { erase_column_numbers(edit block) }
     for at in possible_labels(block) { times_printed.increment(block.lines[at].text()) }
   }
 
-  for edit block in blocks {
+  for index in 0..blocks.size {
+    may_end_rates = blocks[index].lines.any(line => line.dated_label is :below)
+      and not blocks[index].opens_chapter
+      and may_await_date(blocks[..index])
+    edit block = blocks[index]
     may_be_wrapped = has_table_above and not block.opens_chapter
     if block.has_code() { has_table_above = true }
     header = block.header?.text() else continue
@@ -30,9 +36,18 @@ pub fn take_labels(edit blocks: List<Block>) {
 
     // A header's numbers may go on counting from page to page, as the years of a staging do.
     may_have_numbers = numbered_headers.has(header) or not known_headers.has(header)
+    var dated_lines = 0
     for at in positions {
       line = block.lines[at]
-      if known.has(line.text()) or may_have_numbers and counts_up(line) {
+      if line.dated_label is :below {
+        // So may its dates, but any more lines of them than it had may be the end of a rate.
+        had = dated_lines_by_header.get(header)
+        is_repeat = if had is some(count) { dated_lines < count } else { known.has(line.text()) }
+        if may_end_rates and not is_repeat { break }
+        dated_lines += 1
+        block.labels.push(line)
+        block.erase(at)
+      } else if known.has(line.text()) or may_have_numbers and counts_up(line) {
         numbering = numbering_of(block, at)
         if numbering is :rates { numbered_headers.add(header) }
         if numbering is not :columns { block.labels.push(line) }
@@ -43,6 +58,8 @@ pub fn take_labels(edit blocks: List<Block>) {
         block.strays.add(block.lines[at].number)
       }
     }
+
+    dated_lines_by_header[header] = dated_lines
   }
 }
 
@@ -117,7 +134,7 @@ fn possible_labels(block: Block) -> List<Size> {
     // A second line of numbers is the end of an entry's rates.
     if not has_numbers and numbering_of(block, at) is not none {
       has_numbers = true
-    } else if is_table_text(line, header) {
+    } else if line.dated_label is not :below and is_table_text(line, header) {
       break
     }
 

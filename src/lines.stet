@@ -13,9 +13,11 @@ pub data Line {
   // If only the columns show that this is a row, how many of its words are left of the description.
   margin_size: Size? = none,
 
-  // Whether it's only years or dates, and stands where a line of a header's labels would.
-  is_dated_label: Bool = false,
+  // If it's only years or dates, and stands where a header's labels would, which side it's on.
+  dated_label: Side? = none,
 }
+
+pub type Side = above | below
 
 // Text that's taken from a PDF may be this many columns out of line.
 pub const slack = 2
@@ -175,7 +177,7 @@ pub fn Line.appears_to_open_entry(self) -> Bool {
 pub fn Line.may_open_entry(self) -> Bool { @appears_to_open_entry() or @may_have_code() }
 
 pub fn Line.may_have_code(self) -> Bool {
-  if @is_dated_label { return false }
+  if @dated_label is not none { return false }
   if @margin_size is not none or @apparent_code() is not none { return true }
 
   size = @code_like_words()

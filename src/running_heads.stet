@@ -66,7 +66,7 @@ fn erase_numbered_heads(edit blocks: List<Block>) {
 
 // The number that starts a line, if that's just four digits.
 fn leading_number(line: Line) -> Int? {
-  if line.is_dated_label { return none }
+  if line.dated_label is not none { return none }
   first = (try line.words.first()).text
   goes_on =
     line.digit_groups() > 1 and not is_year(line.words[1].text) and not is_date(line.words[1].text)
@@ -97,7 +97,7 @@ fn erase_dated_heads(edit blocks: List<Block>) -> Heads {
     edit block = blocks[index]
     at = block.first_printed() else continue
     line = block.lines[at]
-    if block.header is not none or line.is_dated_label { continue }
+    if block.header is not none or line.dated_label is not none { continue }
     if not is_date(line.words[0].text) or is_row(line) { continue }
 
     // A figure such as 28.1 is a page's number above a header, but in a table it may be a rate.
@@ -135,7 +135,7 @@ fn Heads.erase_repeats(self, edit block: Block, has_header_next: Bool) {
 
 fn Heads.match_words(self, line: Line) -> Bool {
   wording = wording_of(line)
-  if not @wordings.has(wording) or is_row(line) or line.is_dated_label { return false }
+  if not @wordings.has(wording) or is_row(line) or line.dated_label is not none { return false }
   has_date(line)
     or not (wording.words.is_empty() or line.appears_to_open_entry() or line.starts_with_code())
 }

@@ -410,9 +410,10 @@ test "a later table may have years of its own" (
   rate: WholeRate,
   page_break: Break,
 ) {
-  // Straight under an entry, "Year" is taken for a label only if the header has had it before.
-  is_new = earlier is not :with_other_years
-  if is_new and phasing.label is :under_a_word and page_break is :unmarked { return }
+  // Words that a header hasn't had before may be wrapped text, below it or straight under an entry.
+  has_doubtful_words = phasing.label is (:after_words | :before_words)
+    or phasing.label is :under_a_word and page_break is :unmarked
+  if has_doubtful_words and earlier is not :with_other_years { return }
 
   header = match earlier {
     :with_other_years => phasing.header(phasing.dates())

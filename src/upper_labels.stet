@@ -22,7 +22,7 @@ const title_words: List<Text> = [
 type Top = List<Text?>
 
 fn top_text(line: Line) -> Text? {
-  if line.is_dated_label { none } else { line.text() }
+  if line.dated_label is not none { none } else { line.text() }
 }
 
 pub fn take_upper_labels(edit blocks: List<Block>) {
@@ -51,16 +51,17 @@ pub fn take_upper_labels(edit blocks: List<Block>) {
 fn leave_dates_to_rates(edit before: [Block], known: [Top]) {
   above = before[before.size - 1]
   repeated = most_lines_repeated(known, above.lines) else 0
-  if lines_from_dates(above.lines) <= repeated { return }
+  dated = lines_from_dates(above.lines)
+  if dated <= repeated { return }
   if known.is_empty() and not ends_in_entry(above) or not may_await_date(before) { return }
 
   edit lines = before[before.size - 1].lines
-  for at in 0..lines.size - repeated { lines[at].is_dated_label = false }
+  for at in lines.size - dated..lines.size - repeated { lines[at].dated_label = none }
 }
 
-// How many of these lines there are from the first dated label on.
+// How many of these lines there are from the first of the next header's dated labels on.
 fn lines_from_dates(lines: [Line]) -> Size {
-  lines.size - (lines.find_where(line => line.is_dated_label) else lines.size)
+  lines.size - (lines.find_where(line => line.dated_label is :above) else lines.size)
 }
 
 // Whether these lines, after any blank ones, could be nothing but the top of a block's header.
@@ -97,7 +98,7 @@ fn Stack.count_labels(edit self, above: Block, known: [Top], has_table_above: Bo
   for at, line in above.lines.reversed() {
     cells = cells_of(line.words)
     if line.may_open_entry() or sub_chapters.numeral_of(line) is not none { break }
-    if not line.is_dated_label and not @is_line_of_labels(cells) { break }
+    if line.dated_label is not :above and not @is_line_of_labels(cells) { break }
     if has_table_above and cells.any(cell => is_plainly_a_rate(cell.text)) { break }
 
     // Such a line may be the middle of a label, but at the top it's the end of a title or a rate.
