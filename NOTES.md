@@ -65,8 +65,10 @@
 - Only one line of whole numbers under a header is part of the rates' names. Another is the end of
   an entry's rates, unless it numbers the columns.
 - A header that comes again may have other years or dates than it had. Any further line of them, or
-  one beside a header that had none, is the end of the last code's rates if one of those could go on
-  with a date, as "5% until" could. If they all end in an amount, or a chapter starts, it's labels.
+  one beside a header that had none, is the end of the last code's rates if enough of those could go
+  on, as "5% until" could. It's labels if too many end in an amount, or if a chapter starts there.
+- A header that's new in mid-table keeps its years or dates, and a rate such as "5% until" above it
+  is flagged as cut short. They're left to rates such as "5% to May", which wouldn't be flagged so.
 - A label of units or notes may be one space from a rate's. They're parted where a row has a rate
   under the one, and a cell that starts exactly under the second, and then on every page.
 - What may be a rate among the units or notes is left out with a flag, which withholds no other

@@ -4,7 +4,7 @@ import ./blocks { Block }
 import ./furniture { chapter_title, reads_as_title }
 import ./header { Header }
 import ./lines { Line, cells_of, is_date }
-import ./rate_grammar { ends_in_amount }
+import ./rate_grammar { ends_in_amount, leads_to_date }
 import ./upper_labels { are_upper_labels }
 
 pub fn find_dated_labels(edit blocks: List<Block>) {
@@ -47,28 +47,37 @@ fn may_be_year(word: Str) -> Bool {
   word.size == 4 and word.parse_digits(10) is some(1900..=2099)
 }
 
-// Whether a year or a date could go on with a rate of these blocks' last code, as in "5% until".
-pub fn may_await_date(blocks: [Block]) -> Bool {
-  index = blocks.find_last_where(block => block.lines.any(is_coded_row)) else return false
+// Whether a line of dates is to be left to the rates of the last code `before` it. A new header
+// gives it up only if they'd otherwise be cut short with no flag.
+pub fn ends_rates(dates: Line, before: [Block], is_new_header: Bool) -> Bool {
+  rates = open_rates(before)
+  rates.size >= cells_of(dates.words).size
+    and (not is_new_header or rates.any(rate => leads_to_date(rate)))
+}
+
+// The pieces of the last code's rates that a date could follow, such as "5% until" or "5% to May".
+fn open_rates(blocks: [Block]) -> List<Text> {
+  index = blocks.find_last_where(block => block.lines.any(is_coded_row)) else return []
   first = blocks[index].lines.find_last_where(is_coded_row) else panic("this block has one")
   row = blocks[index].lines[first]
   edge = (row.description() else panic("a coded row has one")).end
-  var may_await = false, is_parted = false
+  var rates = List<Text>(), is_parted = false
   for offset, block in blocks[index..] {
     for line in block.lines[if offset == 0 { first } else { 0 }..] {
       if line.dated_label is :above { break }
       if line.is_blank() or offset > 0 { is_parted = true }
       if is_parted {
-        if chapter_title(line) is some(other) and row.apparent_chapter() != other { return false }
+        if chapter_title(line) is some(other) and row.apparent_chapter() != other { return [] }
         if reads_as_title(line) { continue }
       }
 
-      cells = cells_of(line.words)
-      if cells.any(cell => cell.start > edge and not ends_in_amount(cell.text)) { may_await = true }
+      for cell in cells_of(line.words) {
+        if cell.start > edge and not ends_in_amount(cell.text) { rates.push(cell.text) }
+      }
     }
   }
 
-  may_await
+  rates
 }
 
 fn is_coded_row(line: Line) -> Bool { line.may_have_code() and line.description() is not none }

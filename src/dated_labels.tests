@@ -32,7 +32,7 @@ test "years aren't labels after a blank line, but may be after the columns' numb
   expect last_names(plain + between + years + horses).join("|") == names
 }
 
-test "a table that starts before its first header keeps the years that come again" {
+test "a table that starts before its first header has that header's years" {
   rates = "0101     Horses           Prohibited  Prohibited\n"
   text = rates + plain + years + cattle + plain + years
   expect summaries(text) == ["0101|0|Horses|Prohibited|Prohibited", "0102|0|Cattle|7%|2%"]
@@ -77,14 +77,20 @@ test "the rates before don't take the years of a new chapter's header" {
 
 test "years that may end a rate aren't dropped from it without a flag" {
   rates = "0101     Horses           5% to May   2% to June\n"
-  between = each(years + plain, "\u{c}" + years + plain, plain + years)
+  next = each(Text(plain), plain.replace("Rate", "Duty"))
+  between = each("", "\u{c}") + each(years + next, next + years)
   expect flagged_lines(plain + rates + between + cattle).has(2)
 }
 
-test "years straight under an unfinished rate end it, even above a new header" {
-  text = plain
-    + "0101     Horses           5% until    2% until\n"
-    + years
-    + plain.replace("Rate", "Duty")
-  expect summaries(text) == ["0101|0|Horses|5% until 2027|2% until 2028"]
+test "a new header keeps its years, and any rate that they might have ended is flagged" {
+  other = plain.replace("Rate", "Duty")
+  (labels, first_name) = each((years + other, "2027 Duty"), (other + years, "Duty 2027"))
+  text = plain + "0101     Horses           5% until    2% until\n" + labels + cattle
+  expect last_names(text)[0] == first_name and summaries(text)[0] == "0101|0|Horses|?|?"
+}
+
+test "years aren't left to the rates before unless enough of those could go on" {
+  (labels, first_name) = each((years + plain, "2027 Rate"), (plain + years, "Rate 2027"))
+  text = plain + "0101     Horses           Prohibited  5%\n" + labels + cattle
+  expect last_names(text)[0] == first_name and flagged_lines(text) == []
 }

@@ -1,7 +1,7 @@
 // Finds the lines that a header wraps onto. They stand just where the end of an entry from the page
 // before would, and mustn't be joined to it.
 import ./blocks { Block }
-import ./dated_labels { may_await_date }
+import ./dated_labels { ends_rates }
 import ./header { Header, names_a_rate, overlap }
 import ./lines { Line, cells_of, starts_with_capital }
 import ./rate_grammar { starts_with_amount }
@@ -16,13 +16,17 @@ pub fn take_labels(edit blocks: List<Block>) {
   }
 
   for index in 0..blocks.size {
-    may_end_rates = blocks[index].lines.any(line => line.dated_label is :below)
-      and not blocks[index].opens_chapter
-      and may_await_date(blocks[..index])
+    may_be_wrapped = has_table_above and not blocks[index].opens_chapter
+    if blocks[index].has_code() { has_table_above = true }
+    header = blocks[index].header?.text() else continue
+    had_dated = dated_lines_by_header.get(header)
+    dates_of_rates = if may_be_wrapped {
+      find_dates_of_rates(blocks[..index + 1], had_dated)
+    } else {
+      none
+    }
+
     edit block = blocks[index]
-    may_be_wrapped = has_table_above and not block.opens_chapter
-    if block.has_code() { has_table_above = true }
-    header = block.header?.text() else continue
     positions = possible_labels(block)
 
     // Labels are learned where no entry can be wrapping. If the table starts before its first
@@ -39,11 +43,8 @@ pub fn take_labels(edit blocks: List<Block>) {
     var dated_lines = 0
     for at in positions {
       line = block.lines[at]
+      if at == dates_of_rates { break }
       if line.dated_label is :below {
-        // So may its dates, but any more lines of them than it had may be the end of a rate.
-        had = dated_lines_by_header.get(header)
-        is_repeat = if had is some(count) { dated_lines < count } else { known.has(line.text()) }
-        if may_end_rates and not is_repeat { break }
         dated_lines += 1
         block.labels.push(line)
         block.erase(at)
@@ -61,6 +62,21 @@ pub fn take_labels(edit blocks: List<Block>) {
 
     dated_lines_by_header[header] = dated_lines
   }
+}
+
+// The first line of dates under the last block's header that ends the rates before it. The header
+// keeps as many such lines as it `had` last time, even if their dates are others.
+fn find_dates_of_rates(blocks: [Block], had: Int?) -> Size? {
+  lines = blocks[blocks.size - 1].lines
+  var dated_lines = 0
+  for at, line in lines {
+    if line.dated_label is not :below { continue }
+    dated_lines += 1
+    if dated_lines <= (had else 0) { continue }
+    if ends_rates(line, blocks[..blocks.size - 1], is_new_header: had is none) { return at }
+  }
+
+  none
 }
 
 // Erases a line such as "(1)  (2)  (3)" from under a header. Wrapped footnote marks, such as

@@ -14,6 +14,13 @@ const joining_words: List<Text> = [
   "or", "plus", "less", "minus", "min", "max", "least", "exceeding", "over", "than",
 ]
 
+// A year or a date may come after these, though a rate that ends in one isn't taken as unfinished.
+const words_before_dates: List<Text> = [
+  "till", "before", "after", "through", "during", "since", "by", "end", "year", "january",
+  "february", "march", "april", "may", "june", "july", "august", "september", "october", "november",
+  "december", "jan", "feb", "mar", "apr", "jun", "jul", "aug", "sep", "sept", "oct", "nov", "dec",
+]
+
 const words_for_no_duty: List<Text> = ["free", "nil", "zero", "exempt"]
 
 // These start a rate even in lower case.
@@ -87,6 +94,12 @@ pub fn ends_in_amount(text: Str) -> Bool {
     or is_one_of(last, units)
     or is_one_of(last, currencies)
     or words.get(words.size - 2) == "per"
+}
+
+// Whether the text ends as "5% to May" or "5% to 31.12." does.
+pub fn leads_to_date(text: Str) -> Bool {
+  last = text.words().last() else return false
+  is_one_of(last, words_before_dates) or last.strip_suffix(".") is some(day) and is_decimal(day)
 }
 
 // Whether the text starts as a rate with a figure does, and not as a label or a year does.

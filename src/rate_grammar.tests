@@ -68,3 +68,12 @@ test ends_in_amount {
   "5% to 31.12."   => false
   "5% to 31/12/"   => false
 }
+
+test leads_to_date {
+  "5% to 1 May"  => true
+  "5% to Dec."   => true
+  "5% TILL"      => true
+  "5% to 31.12." => true
+  "5% ad val."   => false
+  "See note 3."  => false
+}

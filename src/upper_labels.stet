@@ -2,7 +2,7 @@
 // title would, or the end of the entry before.
 import unicode
 import ./blocks { Block }
-import ./dated_labels { may_await_date }
+import ./dated_labels { ends_rates }
 import ./header { Header, is_left_label_word, mentions, overlap }
 import ./lines { Line, Span, cells_of, is_in_capitals, slack, starts_in_lower_case }
 import ./rate_grammar { continues_a_rate, is_amount, is_plainly_a_rate }
@@ -46,17 +46,16 @@ pub fn take_upper_labels(edit blocks: List<Block>) {
   }
 }
 
-// Years or dates that a header didn't have before aren't its labels if they may end the rates
-// above. A new header keeps them if they're clear of the entry, as it would words.
+// Any more lines of dates than a header has had before may be the end of the rates above.
 fn leave_dates_to_rates(edit before: [Block], known: [Top]) {
   above = before[before.size - 1]
   repeated = most_lines_repeated(known, above.lines) else 0
   dated = lines_from_dates(above.lines)
   if dated <= repeated { return }
-  if known.is_empty() and not ends_in_entry(above) or not may_await_date(before) { return }
 
-  edit lines = before[before.size - 1].lines
-  for at in lines.size - dated..lines.size - repeated { lines[at].dated_label = none }
+  (first, end) = (above.lines.size - dated, above.lines.size - repeated)
+  if not ends_rates(above.lines[first], before, is_new_header: known.is_empty()) { return }
+  for at in first..end { before[before.size - 1].lines[at].dated_label = none }
 }
 
 // How many of these lines there are from the first of the next header's dated labels on.
