@@ -75,6 +75,19 @@ sed '/^ *General$/d' later > relabeled
 expect_count 97 '^[0-9]'
 expect_count 97 '^[0-9]*01\.19  REVIEW$'
 
+# With a column for each of two years, a cut that's put off changes the rates of every final code.
+name_by_years() {
+  awk -v year="$1" '
+    sub(/^\f/, "") { printf "\f" }
+    { printf "%-78s%s\n", $0, substr($0, 59) }
+    /^Code/ { printf "%58s%-20d%d\n", "", year, year + 1 }' earlier
+}
+
+name_by_years 2027 > phased
+name_by_years 2028 > postponed
+"$PROGRAM" trace --changed phased postponed > out
+expect_count 49664 '^    Rate of duty 2029: none -> '
+
 # With no code left as it was, each has to be searched for.
 sed 's/^\([0-9]\{4\}\.[0-9]\{2\}\)  /\100/' earlier > renumbered
 "$PROGRAM" trace --csv earlier renumbered > out
