@@ -1,5 +1,10 @@
 # Notes
 
+## Open questions
+- Should years name their columns when another column's word is on their line, as in "2027  2028
+  Net"? The rule is for lines with only years, so today they don't, and above the header they may be
+  lost with no flag. Such a line looks much like the running head "2026  2027 Edition".
+
 ## Rules that must always hold
 1. A code's description has every heading above it, numbered or not, and no other.
 2. Other excludes the earlier named alternatives under its own parent, and what the Others above it
@@ -95,9 +100,9 @@
 - A line such as "Page 3 of 9" is left out with a flag if it has a rate, or if it lines up with the
   entry above and no two pages have it at an edge. "Page 3 of the list" is ordinary text.
 - The first printed line of a page is a running head if it starts with a date, as 31.10.2026, that
-  no dash follows. It's dropped with no flag on every page, whatever its numbers and the order of
-  its words. Anywhere else, with dashes after it, or if it's no real day, month and year, that's a
-  code.
+  no dash follows, and isn't a line of labels. It's dropped with no flag on every page, whatever its
+  numbers and the order of its words. Anywhere else, with dashes after it, or if it's no real day,
+  month and year, that's a code.
 - An indented date that starts a page with no header, alone or before words in lower case, may be
   wrapped text. It's left out with a flag, unless another page shows it to be a running head.
 - Four digits that start a page, above its header, are wrapped text and no running head if they line
