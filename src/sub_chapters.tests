@@ -132,3 +132,9 @@ test "a footnote is dropped from a page that has only a part of a title" {
     between("5%", "II. ACIDS OF\n{foot}NON-METALS AND\n{foot.replace("license", "quota")}SALTS")
   expect summaries(text)[0] == "2805|0|Metals of Annex|5%" and flagged_lines(text) == []
 }
+
+test "a rate's figure on a line of its own isn't an entry that a title may be the end of" {
+  margin = " ".repeat(37)
+  text = between("12.8% +", "{margin}176.8\n{margin}EUR/KG\n{margin}IX.\n{margin}ORES")
+  expect flagged_lines(text) == []
+}
