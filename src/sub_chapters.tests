@@ -138,3 +138,22 @@ test "a rate's figure on a line of its own isn't an entry that a title may be th
   text = between("12.8% +", "{margin}176.8\n{margin}EUR/KG\n{margin}IX.\n{margin}ORES")
   expect flagged_lines(text) == []
 }
+
+table RateLine | text: Str {
+  figure       | "176.8"
+  thousands    | "1000"
+  in_capitals  | "EUR/KG"
+  lower_case   | "kg net"
+}
+
+test "a title under an entry is flagged for that entry's capitals, whatever its rate has" (
+  rate: List<RateLine>,
+  has_capitals: Bool,
+  is_under_rate: Bool,
+) {
+  description = if has_capitals { "METALS" } else { "Metals" }
+  wrapped = rate.first_items(4).map(line => " ".repeat(37) + line.text + "\n")
+  title = " ".repeat(if is_under_rate { 37 } else { 9 }) + "IX. ORES\n"
+  text = header + "2805     {description.pad_end(28)}5% +\n" + wrapped.join("") + title + acids
+  expect flagged_lines(text).has(3 + wrapped.size) == has_capitals
+}
