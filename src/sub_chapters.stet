@@ -53,7 +53,8 @@ pub fn erase_rest_of_title(edit block: Block, title: Title) {
 fn is_under_capitals(block: Block, at: Size) -> Bool {
   above = block.lines[..at]
   paragraph = above[(above.find_last_where(line => line.is_blank()) else -1) + 1..]
-  opening = paragraph.find_last_where(line => line.may_open_entry())
+  opening =
+    paragraph.find_last_where(line => line.may_open_entry() and not is_wrapped_number(block, line))
   parts = paragraph[opening else 0..].filter_map(line => line.description())
   first = parts.first() else return false
 
@@ -61,6 +62,13 @@ fn is_under_capitals(block: Block, at: Size) -> Bool {
   is_entry = opening is not none
     or block.description_start is some(start) and (first.start - start).abs() <= slack
   is_entry and is_in_capitals(text_of(parts.filter(part => part.start < first.start + wide_gap)))
+}
+
+// A line that starts with a number such as 176.8 or 0103 reads as a row, wherever it stands.
+fn is_wrapped_number(block: Block, line: Line) -> Bool {
+  line.digit_groups() > 0
+    and block.description_start is some(start)
+    and line.words[0].start >= start
 }
 
 // The Roman numeral that starts a line in capitals. An abbreviation such as "C.I.F." isn't one.

@@ -157,3 +157,9 @@ test "a title under an entry is flagged for that entry's capitals, whatever its 
   text = header + "2805     {description.pad_end(28)}5% +\n" + wrapped.join("") + title + acids
   expect flagged_lines(text).has(3 + wrapped.size) == has_capitals
 }
+
+test "a number that ends a description isn't an entry in capitals for having MAX beside it" {
+  margin = " ".repeat(37)
+  rest = "\u{c}{header}         0103                        MAX 24%\n{margin}IX.\n{margin}ORES"
+  expect flagged_lines(between("18% MIN 9%", rest)) == []
+}
