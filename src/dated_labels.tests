@@ -1,3 +1,5 @@
+import server/scenarios { CommandResult, run_command }
+import ./command_helpers { check_trace, with_tool }
 import ./helpers { flagged_lines, summaries }
 import ./pages { read_tables }
 
@@ -93,4 +95,199 @@ test "years aren't left to the rates before unless enough of those could go on" 
   (labels, first_name) = each((years + plain, "2027 Rate"), (plain + years, "Rate 2027"))
   text = plain + "0101     Horses           Prohibited  5%\n" + labels + cattle
   expect last_names(text)[0] == first_name and flagged_lines(text) == []
+}
+
+test "a cut that's put off by a year is a change of rate" with scenarios {
+  earlier = """
+                                         2027         2028
+    Code         Description             Rate         Rate
+    0102 00 00   Cattle                  7%           2%
+    """
+  later = """
+                                         2028         2029
+    Code         Description             Rate         Rate
+    0102 00 00   Cattle                  7%           2%
+    """
+  expected = """
+    0102 00 00  kept
+      to 0102 00 00: Cattle
+        2028 Rate: 2% -> 7%
+        2029 Rate: none -> 2%
+        2027 Rate: 7% -> none
+
+    """
+  check_trace(earlier, later, CommandResult { stdout: expected }, "--changed")
+}
+
+test "years between a title and the header aren't part of a wrapped rate" with scenarios {
+  text = """
+                 CUSTOMS TARIFF
+
+                                         2027         2028
+    Code         Description             Rate         Rate
+    0101         Equines:
+    0101 20 00   - Horses, whether or    5% +         Free
+    \u{c}             CUSTOMS TARIFF
+
+                                         2027         2028
+    Code         Description             Rate         Rate
+                   not pure-bred         3 EUR/kg
+    0101 90 00   - Other                 6%           3%
+    """
+  expected = """
+    \u{feff}Code,Line,Description,2027 Rate,2028 Rate,Check
+    "'0101","5","Equines","","",""
+    "'0101 20 00","6","Equines > Horses, whether or not pure-bred","5% + 3 EUR/kg","Free",""
+    "'0101 90 00","12","Equines > Other [excluding: Horses, whether or not pure-bred]","6%","3%",""
+
+    """
+  with_tool(() => {
+    expect run_command("describe - --csv", input: text) == CommandResult { stdout: expected }
+  })
+}
+
+test "dates above the header name their columns on every page" with scenarios {
+  text = """
+                                         1.1.2027     1.7.2027
+    Code         Description             Rate         Rate
+    0101 00 00   Horses                  5%           Free
+    \u{c}                                     1.1.2027     1.7.2027
+    Code         Description             Rate         Rate
+    0102 00 00   Cattle                  7%           2%
+    """
+  expected = """
+    0101 00 00
+      Horses
+      1.1.2027 Rate: 5%
+      1.7.2027 Rate: Free
+
+    0102 00 00
+      Cattle
+      1.1.2027 Rate: 7%
+      1.7.2027 Rate: 2%
+
+    """
+  with_tool(() => {
+    expect run_command("describe -", input: text) == CommandResult { stdout: expected }
+  })
+}
+
+test "years that end a rate above a header's repeat stay in that rate" with scenarios {
+  text = """
+    Code         Description             General      Special
+    0101 00 00   Horses                  5% until     2% until
+                                         2027         2028
+    Code         Description             General      Special
+    0102 00 00   Cattle                  7%           Free
+    """
+  expected = """
+    0101 00 00
+      Horses
+      General: 5% until 2027
+      Special: 2% until 2028
+
+    0102 00 00
+      Cattle
+      General: 7%
+      Special: Free
+
+    """
+  with_tool(() => {
+    expect run_command("describe -", input: text) == CommandResult { stdout: expected }
+  })
+}
+
+test "years under the header name their columns on every page" with scenarios {
+  text = """
+    Code         Description             Base rate    Year         Year         Year
+                                                      2027         2028         2029
+    0101 00 00   Horses                  8%           5%           3%           Free
+    \u{c}Code         Description             Base rate    Year         Year         Year
+                                                      2027         2028         2029
+    0102 00 00   Cattle                  9%                        4%           2%
+    """
+  expected = """
+    0101 00 00
+      Horses
+      Base rate: 8%
+      Year 2027: 5%
+      Year 2028: 3%
+      Year 2029: Free
+
+    0102 00 00
+      Cattle
+      Base rate: 9%
+      Year 2028: 4%
+      Year 2029: 2%
+
+    """
+  with_tool(() => {
+    expect run_command("describe -", input: text) == CommandResult { stdout: expected }
+  })
+}
+
+test "years may be under one label that spans them" with scenarios {
+  text = """
+    Code         Description             Rate of customs duty
+                                         2027    2028    2029
+    0101 00 00   Horses                  5%      3%      Free
+    """
+  expected = """
+    0101 00 00
+      Horses
+      Rate of customs duty 2027: 5%
+      Rate of customs duty 2028: 3%
+      Rate of customs duty 2029: Free
+
+    """
+  with_tool(() => {
+    expect run_command("describe -", input: text) == CommandResult { stdout: expected }
+  })
+}
+
+test "dates under the header name their columns" with scenarios {
+  text = """
+    Code         Description             Rate         Rate
+                                         1.1.2027     1.7.2027
+    0101 00 00   Horses                  5%           Free
+    """
+  expected = """
+    0101 00 00
+      Horses
+      Rate 1.1.2027: 5%
+      Rate 1.7.2027: Free
+
+    """
+  with_tool(() => {
+    expect run_command("describe -", input: text) == CommandResult { stdout: expected }
+  })
+}
+
+test "years that end a rate under a header's repeat stay in that rate" with scenarios {
+  text = """
+    2025         2027 Edition
+
+    Code         Description             General      Special
+    0101 00 00   Horses                  5% until     2% until
+    \u{c}2026         2027 Edition
+
+    Code         Description             General      Special
+                                         2027         2028
+    0102 00 00   Cattle                  7%           Free
+    """
+  expected = """
+    0101 00 00
+      Horses
+      General: 5% until 2027
+      Special: 2% until 2028
+
+    0102 00 00
+      Cattle
+      General: 7%
+      Special: Free
+
+    """
+  with_tool(() => {
+    expect run_command("describe -", input: text) == CommandResult { stdout: expected }
+  })
 }

@@ -1,3 +1,5 @@
+import server/scenarios { CommandResult, run_command }
+import ./command_helpers { check_compare, horses, with_tool }
 import ./helpers { flagged_lines, header, summary_of }
 
 const first_edition = """
@@ -205,4 +207,165 @@ test "a repeated heading is known with any style of apostrophe" {
   mark = each("(cont@d)", "cont@d").replace("@", each("'", "‘", "’"))
   paged = "{first_page}\u{c}         - Racers {mark}\n{rest}"
   expect changes_between(first_page + rest, paged) == []
+}
+
+test "compare says how each meaning changed" with scenarios {
+  later = horses
+    .replace("0101.21.00  - - Pure-bred", "0101.22.00  - - Racing   ")
+    .replace("- Other            6%", "- Asses            6%")
+  expected = """
+    0101.21.00  removed
+      was: Live horses > Horses > Pure-bred
+
+    0101.22.00  added
+      now: Live horses > Horses > Racing
+
+    0101.29.00  MEANING CHANGED, though its own words didn't
+      Live horses > Horses > Other
+      now excludes: Racing (0101.22.00)
+      no longer excludes: Pure-bred (0101.21.00)
+
+    0101.90.00  reworded
+      was: Live horses > Other [excluding: Horses]
+      now: Live horses > Asses
+
+    """
+  with_tool(() => {
+    expect run_command("compare horses -", input: later) == CommandResult { stdout: expected }
+    expect run_command("compare horses horses") == CommandResult {}
+  })
+}
+
+test "a renumbered footnote mark is no change, and is shown as printed" with scenarios {
+  earlier = """
+    Code         Description                                      Rate of duty
+    6101         Overcoats (9):
+    6101 20      - Of cotton (2):
+    6101 20 10   - - Anoraks (2) (3)                              12%
+    6101 20 90   - - Other (4)                                    12%
+    6101 90 00   - Other                                          12%
+    """
+  later = """
+    Code         Description                                      Rate of duty
+    6101         Overcoats (10):
+    6101 20      - Of cotton (1):
+    6101 20 10   - - Anoraks (1)(2)                               12%
+    6101 20 90   - - Other (1)                                    12%
+    6101 30 00   - Of wool                                        12%
+    6101 90 00   - Other                                          12%
+    """
+  expected = """
+    6101 30 00  added
+      now: Overcoats (10) > Of wool
+
+    6101 90 00  MEANING CHANGED, though its own words didn't
+      Overcoats (10) > Other
+      now excludes: Of wool (6101 30 00)
+
+    """
+  check_compare(earlier, later, CommandResult { stdout: expected })
+}
+
+test "a gained mark is a change, and so is any other bracket's number" with scenarios {
+  earlier = """
+    Code         Description                                      Rate of duty
+    8708         Parts:
+    8708 10 00   - For the uses in Article 5(2)                   3%
+    8708 20 00   - As defined in Note 4 (1)                       3%
+    8708 30 00   - Brakes                                         3%
+    8708 40 00   - Gear boxes (a)                                 3%
+    8708 50 00   - Axles (1)                                      3%
+    """
+  later = """
+    Code         Description                                      Rate of duty
+    8708         Parts:
+    8708 10 00   - For the uses in Article 5(3)                   3%
+    8708 20 00   - As defined in Note 4 (2)                       3%
+    8708 30 00   - Brakes (1)                                     3%
+    8708 40 00   - Gear boxes (b)                                 3%
+    8708 50 00   - Axles (2)                                      3%
+    """
+  expected = """
+    8708 10 00  reworded
+      was: Parts > For the uses in Article 5(2)
+      now: Parts > For the uses in Article 5(3)
+
+    8708 20 00  reworded
+      was: Parts > As defined in Note 4 (1)
+      now: Parts > As defined in Note 4 (2)
+
+    8708 30 00  reworded
+      was: Parts > Brakes
+      now: Parts > Brakes (1)
+
+    8708 40 00  reworded
+      was: Parts > Gear boxes (a)
+      now: Parts > Gear boxes (b)
+
+    """
+  check_compare(earlier, later, CommandResult { stdout: expected })
+}
+
+test "another typeface is no change, but a lost minus sign is" with scenarios {
+  earlier = """
+    Code         Description                                      Rate of duty
+    6101         Men's or boys' overcoats:
+    6101 10 00   - Hand-made "parkas"                             12%
+    6101 20 00   - In sizes 1-5, for use at -18 °C                12%
+    6101 90 00   - Other                                          12%
+    6102 00 00   Women's overcoats for use at −18 °C              12%
+    """
+  later = """
+    Code         Description                                      Rate of duty
+    6101         Men’s or boys’ overcoats:
+    6101 10 00   - Hand–made “parkas”                             12%
+    6101 20 00   - In sizes 1–5, for use at −18 °C                12%
+    6101 90 00   - Other                                          12%
+    6102 00 00   Women’s overcoats for use at 18 °C               12%
+    """
+  expected = """
+    6102 00 00  reworded
+      was: Women's overcoats for use at −18 °C
+      now: Women’s overcoats for use at 18 °C
+
+    """
+  check_compare(earlier, later, CommandResult { stdout: expected })
+}
+
+test "a decimal comma, a percent sign and a comparison all count" with scenarios {
+  earlier = """
+    Code         Description                                      Rate of duty
+    0406         Cheese:
+    0406 10 00   - In packings of 1,5 kg                          8%
+    0406 20 00   - Of a fat content ≤ 40 %                        8%
+    0406 30 00   - Of a water content < 47 %                      8%
+    0406 40 00   - With added salt, 2 %                           8%
+    """
+  later = """
+    Code         Description                                      Rate of duty
+    0406         Cheese:
+    0406 10 00   - In packings of 15 kg                           8%
+    0406 20 00   - Of a fat content ≥ 40 %                        8%
+    0406 30 00   - Of a water content > 47 %                      8%
+    0406 40 00   - With added salt, 2                             8%
+    """
+  expected = """
+    0406 10 00  reworded
+      was: Cheese > In packings of 1,5 kg
+      now: Cheese > In packings of 15 kg
+
+    0406 20 00  reworded
+      was: Cheese > Of a fat content ≤ 40 %
+      now: Cheese > Of a fat content ≥ 40 %
+
+    0406 30 00  reworded
+      was: Cheese > Of a water content < 47 %
+      now: Cheese > Of a water content > 47 %
+
+    0406 40 00  reworded
+      was: Cheese > With added salt, 2 %
+      now: Cheese > With added salt, 2
+
+    """
+  check_compare(earlier, later, CommandResult { stdout: expected })
 }

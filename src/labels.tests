@@ -1,3 +1,5 @@
+import server/scenarios { CommandResult }
+import ./command_helpers { check_trace }
 import ./helpers { flagged_lines, summaries }
 import ./pages { read_tables }
 
@@ -93,4 +95,33 @@ test "the columns may be numbered above or below the years" {
   lines = each([labels, numbers, columns], [labels, columns, numbers])
   text = lines.join("\n") + "\n0101     Horses           5%       4%"
   expect read_tables(text)[1].rate_names == ["Year 5", "Year 6"] and flagged_lines(text) == []
+}
+
+test "each year's rate is traced under its own number" with scenarios {
+  earlier = """
+    Code         Description         Base rate    Year    Year    Year
+                                                  1       2       3
+    0101 00 00   Horses              8%           5%      3%      Free
+    \u{c}Code         Description         Base rate    Year    Year    Year
+                                                  1       2       3
+    0102 00 00   Cattle              9%                   4%      2%
+    """
+  later = """
+    Code         Description         Base rate    Year    Year    Year
+                                                  1       2       3
+    0101 00 00   Horses              8%           5%      3%      Free
+    \u{c}Code         Description         Base rate    Year    Year    Year
+                                                  1       2       3
+    0102 00 00   Cattle              9%           6%      4%      2%
+    """
+  expected = """
+    0102 00 00  kept
+      to 0102 00 00: Cattle
+        Base rate: 9%
+        Year 1: none -> 6%
+        Year 2: 4%
+        Year 3: 2%
+
+    """
+  check_trace(earlier, later, CommandResult { stdout: expected }, "--changed")
 }

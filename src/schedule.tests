@@ -1,3 +1,6 @@
+import server/scenarios { CommandResult, run_command }
+import ./command_helpers { with_tool }
+
 fn meaning(text: Str, digits: Str) -> Meaning {
   Schedule.read(text).meanings.get(digits.bytes) else panic("the code is there")
 }
@@ -126,4 +129,59 @@ test "codes aren't put under another chapter's heading with no flag, when theirs
     0201.10  - Beef        5%
     """
   expect steps(text, "020110") == ["Meat", "Beef"] or meaning(text, "020110").flags != []
+}
+
+test "an Other heading excludes the earlier ones, however long its chapter is" with scenarios {
+  var long = "Code        Description          Rate\n8401        Engines:\n"
+  for at in 0..450 {
+    description = "- Of type {at + 1}".pad_end(21)
+    long.add("8401 {10 + at / 50} {(at % 50).zero_pad(2)}  {description}5%\n")
+  }
+
+  long.add("""
+    8402 00 00  Pumps                3%
+    8479 00 00  Other machines       2%
+    8501 00 00  Motors               1%
+    """)
+  expected = """
+    8479 00 00
+      Other machines
+          not: Engines (8401)
+          not: Pumps (8402 00 00)
+      Rate: 2%
+
+    """
+  with_tool(() => {
+    expect run_command("describe - --code 8479", input: long) == CommandResult { stdout: expected }
+  })
+}
+
+test "an Other has its exclusions with a dash straight after it" with scenarios {
+  schedule = """
+    Code         Description                   Rate
+    0201         Meat:
+    0201 10 00   - Carcases                    5%
+    0201 90 00   - Other–frozen                6%
+    0302         Fish:
+    0302 10 00   - Carp                        5%
+    0302 90 00   - Other-frozen                7%
+    """
+  expected = """
+    0201 90 00
+      Meat
+      > Other–frozen
+          not: Carcases (0201 10 00)
+      Rate: 6%
+
+    0302 90 00
+      Fish
+      > Other-frozen
+          not: Carp (0302 10 00)
+      Rate: 7%
+
+    """
+  with_tool(() => {
+    expect run_command("describe - --code 0201.90 --code 0302.90", input: schedule)
+      == CommandResult { stdout: expected }
+  })
 }

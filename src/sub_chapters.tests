@@ -1,3 +1,5 @@
+import server/scenarios { run_command }
+import ./command_helpers { with_tool }
 import ./helpers { flagged_lines, header, summaries }
 
 const acids = "2807     Acids                       4%\n"
@@ -162,4 +164,29 @@ test "a number that ends a description isn't an entry in capitals for having MAX
   margin = " ".repeat(37)
   rest = "\u{c}{header}         0103                        MAX 24%\n{margin}IX.\n{margin}ORES"
   expect flagged_lines(between("18% MIN 9%", rest)) == []
+}
+
+test "what may be a title or the end of an entry in capitals is flagged" with scenarios {
+  text = """
+    Code         Description                       Rate
+    2936         VITAMINS:
+    2936 10 00   - VITAMINS OF ANNEX               1%
+                   II. AND THEIR DERIVATIVES
+    """
+  expected = """
+    2936
+      VITAMINS
+
+    2936 10 00
+      VITAMINS
+      > VITAMINS OF ANNEX
+      Rate: UNCERTAIN
+      CHECK line 3: the rate "1%" is mixed up with other text
+      CHECK line 4: the text that starts "II. AND THEIR DERIVATIVES" fits no entry, and was left out
+
+    """
+  with_tool(() => {
+    result = run_command("describe -", input: text)
+    expect result.stdout == expected and result.exit_code == 1
+  })
 }

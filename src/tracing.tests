@@ -1,3 +1,5 @@
+import server/scenarios { CommandResult }
+import ./command_helpers { check_trace, new_equines, old_equines }
 import ./schedule { Schedule }
 
 // Each old code as "code verdict later-code…".
@@ -62,69 +64,215 @@ test "words are the same just when comparing finds them so" {
   expect traces("0101        Of 80 kg (1)", "0102        {now}") == ["0101 {verdict} 0102"]
 }
 
-// The lines of the misprints that an old edition's first final code is given.
-fn misprinted_lines(earlier_text: Str, later_text: Str) -> List<Int> {
-  header = "Code        Description\n"
-  earlier = Tree.of(Schedule.read(header + earlier_text))
-  later = Tree.of(Schedule.read(header + later_text))
-  trace_code(earlier, earlier.finals()[0], later).misprints.map(flag => flag.line)
+test "trace gives each old code a verdict, its later codes and their rates" with scenarios {
+  earlier = """
+    Code         Description                                       Rate
+    8517         Telephone sets:
+    8517 11 00   - Cordless                                        Free
+    8517 12 00   - For cellular networks                           10%
+    8517 70 00   - Parts                                           Free
+    8518         Microphones and loudspeakers:
+    8518 10 00   - Microphones                                     2.5%
+    8518 20 00   - Loudspeakers                                    4.5%
+    """
+  later = """
+    Code         Description                                       Rate
+    8517         Telephone sets, including smartphones:
+    8517 11 00   - Cordless                                        Free
+    8517 13 00   - Smartphones                                     20%
+    8517 14 00   - Other sets for cellular networks                10%
+                 - Parts:
+    8517 71 00   - - Aerials                                       2%
+    8517 79 00   - - Other                                         Free
+    8518         Microphones and loudspeakers:
+    8518 10 00   - Microphones                                     25%
+    8518 30 00   - Loudspeakers                                    4.5%
+    """
+  expected = """
+    8517 11 00  REVIEW
+      was: Telephone sets > Cordless
+      to 8517 11 00: Telephone sets, including smartphones > Cordless
+        Rate: Free
+
+    8517 12 00  REVIEW
+      was: Telephone sets > For cellular networks
+      to 8517 13 00: Telephone sets, including smartphones > Smartphones
+        Rate: 10% -> 20%
+      to 8517 14 00: Telephone sets, including smartphones > Other sets for cellular networks [excluding: Cordless | Smartphones]
+        Rate: 10%
+
+    8517 70 00  REVIEW
+      was: Telephone sets > Parts
+      to 8517 71 00: Telephone sets, including smartphones > Parts > Aerials
+        Rate: Free -> 2%
+      to 8517 79 00: Telephone sets, including smartphones > Parts > Other [excluding: Aerials]
+        Rate: Free
+
+    8518 10 00  kept
+      to 8518 10 00: Microphones and loudspeakers > Microphones
+        Rate: 2.5% -> 25%
+
+    8518 20 00  renumbered
+      to 8518 30 00: Microphones and loudspeakers > Loudspeakers
+        Rate: 4.5%
+
+    """
+  check_trace(earlier, later, CommandResult { stdout: expected })
 }
 
-test "a code that's kept or renumbered is given no misprint" {
-  later = "0101        Horses:\n{each("0101.10", "0101.20")}     - Racers\nO101.30     - Racers"
-  expect misprinted_lines("0101        Horses:\n0101.10     - Racers", later) == []
+test "goods are traced out of an Other, and into one" with scenarios {
+  expected = """
+    0101 21 00  kept
+      to 0101 21 00: Equines > Horses > Pure-bred
+        Rate: Free
+
+    0101 29 10  REVIEW
+      was: Equines > Horses > Other [excluding: Pure-bred] > For slaughter
+      to 0101 22 00: Equines > Horses > Racehorses
+        Rate: Free -> 4%
+      to 0101 29 10: Equines > Horses > Other [excluding: Pure-bred | Racehorses] > For slaughter
+        Rate: Free
+
+    0101 29 90  REVIEW
+      was: Equines > Horses > Other [excluding: Pure-bred] > Other [excluding: For slaughter]
+      to 0101 22 00: Equines > Horses > Racehorses
+        Rate: 11.5% -> 4%
+      to 0101 29 90: Equines > Horses > Other [excluding: Pure-bred | Racehorses] > Other [excluding: For slaughter]
+        Rate: 11.5%
+
+    0101 30 00  REVIEW
+      was: Equines > Asses
+      to 0101 90 00: Equines > Other [excluding: Horses | Mules]
+        Rate: 7.7% -> 10.9%
+
+    0101 40 00  renumbered
+      to 0101 30 00: Equines > Mules
+        Rate: 9%
+
+    0101 90 00  REVIEW
+      was: Equines > Other [excluding: Horses | Asses | Mules]
+      to 0101 90 00: Equines > Other [excluding: Horses | Mules]
+        Rate: 10.9%
+
+    """
+  check_trace(old_equines, new_equines, CommandResult { stdout: expected })
 }
 
-test "a misprint counts even if it's a heading, or is under the old code's words" {
-  earlier = "0101        Horses:\n0101.10     - Racers"
-  later = "0101        Horses:\nO101.10     - Racers:\n0101.11     - - Young\n0101.11     - - Old"
-  expect misprinted_lines(earlier, later) == [3, 5]
+test "goods are traced out of an entry called All other" with scenarios {
+  earlier = """
+    Code         Description                       Rate
+    0101         Equines:
+    0101 20 00   - Horses                          5%
+    0101 90 00   - All other                       9%
+    """
+  later = """
+    Code         Description                       Rate
+    0101         Equines:
+    0101 20 00   - Horses                          5%
+    0101 40 00   - Mules                           2%
+    0101 90 00   - All other                       9%
+    """
+  expected = """
+    0101 90 00  REVIEW
+      was: Equines > All other [excluding: Horses]
+      to 0101 40 00: Equines > Mules
+        Rate: 9% -> 2%
+      to 0101 90 00: Equines > All other [excluding: Horses | Mules]
+        Rate: 9%
+
+    """
+  check_trace(earlier, later, CommandResult { stdout: expected }, "--changed")
 }
 
-test "a repeat is in the chapter where it's printed, and in that of its code" {
-  later = "0101        Meat:\n0101.20     - Fresh\n0201        Meat:\n0101.20     - Frozen"
-  expect misprinted_lines("{each("0101", "0201")}        Meat", later) == [5]
-  expect misprinted_lines("0301        Meat", later) == []
+test "goods are traced through a reworded heading, and into a merged one" with scenarios {
+  earlier = """
+    Code         Description                                       Rate
+    0302         Fish:
+                 - Salmon:
+    0302 11 00   - - Whole                                         2%
+    0302 19 00   - - Other                                         3%
+                 - Tuna:
+    0302 31 00   - - Albacore                                      20%
+    0302 39 00   - - Other                                         22%
+    """
+  later = """
+    Code         Description                                       Rate
+    0302         Fish:
+                 - Salmon and trout:
+    0302 11 00   - - Whole                                         2%
+    0302 19 00   - - Other                                         3%
+    0302 30 00   - Tuna                                            22%
+    """
+  expected = """
+    0302 11 00  REVIEW
+      was: Fish > Salmon > Whole
+      to 0302 11 00: Fish > Salmon and trout > Whole
+        Rate: 2%
+
+    0302 19 00  REVIEW
+      was: Fish > Salmon > Other [excluding: Whole]
+      to 0302 19 00: Fish > Salmon and trout > Other [excluding: Whole]
+        Rate: 3%
+
+    0302 31 00  REVIEW
+      was: Fish > Tuna > Albacore
+      to 0302 30 00: Fish > Tuna
+        Rate: 20% -> 22%
+
+    0302 39 00  REVIEW
+      was: Fish > Tuna > Other [excluding: Albacore]
+      to 0302 30 00: Fish > Tuna
+        Rate: 22%
+
+    """
+  check_trace(earlier, later, CommandResult { stdout: expected })
 }
 
-test "the entry under a page's repeat of a heading isn't taken for that heading's misprint" {
-  later = "0101        Horses:\n0101.10     - Racers\n\u{c}O101        Horses (continued):\n"
-    + "            - Ponies:\n0101.21     - - Young"
-  expect Schedule.read("Code        Description\n" + later).flags.map(flag => flag.line) == [4]
-  expect misprinted_lines("0101        Horses", later) == []
-}
+test "a heading is known by its number too, and goods stay in their chapter" with scenarios {
+  earlier = """
+    Code         Description                                       Rate
+    0102 00 00   Cattle                                            5%
+    0103 00 00   Swine                                             6%
+    0106 00 00   Other live animals                                Free
+    0201 00 00   Beef                                              12%
+    0209 00 00   Pig fat                                           8%
+    """
+  later = """
+    Code         Description                                       Rate
+    0102 00 00   Cattle and buffalo                                5%
+    0105 00 00   Poultry                                           3%
+    0106 00 00   Other live animals                                Free
+    0201 00 00   Beef                                              12%
+    1501 00 00   Pig fat                                           8%
+    """
+  expected = """
+    0102 00 00  REVIEW
+      was: Cattle
+      to 0102 00 00: Cattle and buffalo
+        Rate: 5%
 
-test "an unreadable code at the end of a chapter counts in that chapter" {
-  code = each("O103", "ex 0103", "(01.03)", "0103a", "01?3", "?103", "103 00")
-  later = "0102        Cattle\n{code.pad_end(12)}Swine\n{each("", "0201        Beef")}"
-  expect misprinted_lines("0103        Swine", later) == [3]
-}
+    0103 00 00  REVIEW
+      was: Swine
+      to 0105 00 00: Poultry
+        Rate: 6% -> 3%
+      to 0106 00 00: Other live animals [excluding: Cattle and buffalo | Poultry]
+        Rate: 6% -> Free
 
-test "an unreadable code counts in the chapter that it seems to have, and not in the one before" {
-  later = "0102        Cattle\nO201        Beef\n{each("", "0202        Pork", "0301        Fish")}"
-  expect misprinted_lines("0201        Beef", later) == [3]
-  expect misprinted_lines("0103        Swine", later) == []
-}
+    0106 00 00  REVIEW
+      was: Other live animals [excluding: Cattle | Swine]
+      to 0105 00 00: Poultry
+        Rate: Free -> 3%
+      to 0106 00 00: Other live animals [excluding: Cattle and buffalo | Poultry]
+        Rate: Free
 
-test "an unreadable code is judged beside the entries of the chapter that it seems to have" {
-  later = "0102        Cattle:\n0102.10     - Cows\nO106        Other\n0201        Swine"
-  expect misprinted_lines("0102        Cattle:\n0102.20     - Calves", later) == []
-  expect misprinted_lines("0103        Swine", later) == [4]
-}
+    0201 00 00  kept
+      to 0201 00 00: Beef
+        Rate: 12%
 
-test "unreadable codes under an unnumbered heading count in the chapter that they seem to have" {
-  later = "            Swine:\nO103.10     - Boars\n0201        Beef"
-  expect misprinted_lines("0103        Swine:\n0103.10     - Boars", later) == [3]
-}
+    0209 00 00  REVIEW
+      was: Pig fat
+      no later code was found
 
-test "a misprint doesn't hide a heading that's known by its number" {
-  earlier = "0102        Cattle:\n0102.10     - Calves\n0103        Swine"
-  expect misprinted_lines(earlier, "O102        Swine:\n0102.10     - Calves") == [2]
-  expect misprinted_lines(earlier, "O103        Swine:\n0103.10     - Calves") == []
-}
-
-test "a repeat's number doesn't stop its heading from being new" {
-  earlier = "0103        Swine\n0104        Sheep"
-  expect misprinted_lines(earlier, "0104        Sheep\n0104        Swine and boars") == [3]
-  expect misprinted_lines(earlier, "0104        Goats\n0104        Sheep") == []
+    """
+  check_trace(earlier, later, CommandResult { stdout: expected })
 }

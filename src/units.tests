@@ -1,3 +1,5 @@
+import server/scenarios { CommandResult }
+import ./command_helpers { check_trace }
 import ./helpers { flagged_lines, summaries }
 import ./pages { read_tables }
 import ./schedule { Schedule }
@@ -95,4 +97,70 @@ test "the flag reaches a code from beside its heading, or from a repeat of its o
     header + ponies + "\u{c}" + header + "0101.21  (continued)" + rate[20..],
   )
   expect misplaced(text) == ["5%"]
+}
+
+test "a column is one of rates, though its name ends in units or a note" with scenarios {
+  earlier = """
+    Code         Description     Unit    MFN tariff (see note)    Duties per unit    Notes
+    2203 00 00   Beer            l       5%                       12 EUR/hl          A
+    2204 00 00   Wine            l       6%                       20 EUR/hl          B
+    2205 00 00   Vermouth        l       7%                       30 EUR/hl          Q
+    """
+  later = """
+    Code         Description     Unit    MFN tariff (see note)    Duties per unit    Notes
+    2203 00 00   Beer            l       5%                       45 EUR/hl          A
+    2204 00 00   Wine            l       8%                       20 EUR/hl          B
+    2205 00 00   Vermouth        l       7%                       30 EUR/hl          R
+    """
+  expected = """
+    2203 00 00  kept
+      to 2203 00 00: Beer
+        MFN tariff (see note): 5%
+        Duties per unit: 12 EUR/hl -> 45 EUR/hl
+
+    2204 00 00  kept
+      to 2204 00 00: Wine
+        MFN tariff (see note): 6% -> 8%
+        Duties per unit: 20 EUR/hl
+
+    """
+  check_trace(earlier, later, CommandResult { stdout: expected }, "--changed")
+}
+
+test "a rate's label may be one space from the label of the units" with scenarios {
+  earlier = """
+    Code         Description            Unit MFN     Preferential
+    0101 00 00   Horses                 kg   5%      Free
+    0102 00 00   Cattle                 kg   7%      2%
+    """
+  later = """
+    Code         Description            Unit MFN     Preferential
+    0101 00 00   Horses                 kg   9%      Free
+    0102 00 00   Cattle                 kg   7%      2%
+    """
+  expected = """
+    0101 00 00  kept
+      to 0101 00 00: Horses
+        MFN: 5% -> 9%
+        Preferential: Free
+
+    """
+  check_trace(earlier, later, CommandResult { stdout: expected }, "--changed")
+}
+
+test "a code is flagged if a rate after its units has no label" with scenarios {
+  earlier = """
+    Code        Description        Unit
+    0101        Horses             kg     5%
+    0102        Cattle             kg
+    """
+  flag = `"@" may be a rate, but was left out with the units or notes` + "\n"
+  (was, now) = (flag.replace("@", "5%"), flag.replace("@", "Free"))
+  expected = CommandResult {
+    exit_code: 1,
+    stdout: "0101  kept\n  to 0101: Horses\n  CHECK old line 2: {was}  CHECK new line 2: {now}",
+    stderr: "old:2: {was}new:2: {now}",
+  }
+
+  check_trace(earlier, earlier.replace("5%", "Free"), expected, "--changed")
 }
