@@ -1,4 +1,4 @@
-import ./helpers { summaries }
+import ./helpers { described, summaries }
 
 fn code_under(labels: Str, start: Str) -> Text {
   entries = summaries("{labels.pad_end(22)}Description   Rate\n{start.pad_end(22)}Beef          5%")
@@ -22,4 +22,12 @@ test code_under {
 
 test "a column that's labeled CD is one of rates if it's right of the description" {
   expect summaries("Code     Description   CD\n0201 1   Beef          5") == ["0201 1|0|Beef|5"]
+}
+
+test "a check digit isn't part of its code" {
+  text = """
+    Code         CD   Description                  Rate
+    0201.10      1    Carcasses                    40%
+    """
+  expect described(text) == "0201.10\n  Carcasses\n  Rate: 40%\n"
 }

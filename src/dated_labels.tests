@@ -291,3 +291,29 @@ test "years that end a rate under a header's repeat stay in that rate" with scen
     expect run_command("describe -", input: text) == CommandResult { stdout: expected }
   })
 }
+
+test "each page may have its own years above the header" with scenarios {
+  text = """
+                                                 2027            2028
+    Code         Description                     Rate            Rate
+    0101 00 00   Horses                          5%              Free
+    \u{c}                                             2029            2030
+    Code         Description                     Rate            Rate
+    0102 00 00   Cattle                          7%              2%
+    """
+  expected = """
+    0101 00 00
+      Horses
+      2027 Rate: 5%
+      2028 Rate: Free
+
+    0102 00 00
+      Cattle
+      2029 Rate: 7%
+      2030 Rate: 2%
+
+    """
+  with_tool(() => {
+    expect run_command("describe -", input: text) == CommandResult { stdout: expected }
+  })
+}

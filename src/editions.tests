@@ -369,3 +369,29 @@ test "a decimal comma, a percent sign and a comparison all count" with scenarios
     """
   check_compare(earlier, later, CommandResult { stdout: expected })
 }
+
+test "a removed code redefines its Other, and a new rate is no change" with scenarios {
+  earlier = """
+    Code         Description                     Rate
+    0101         Equines:
+    0101 20 00   - Horses                        5%
+    0101 30 00   - Asses                         7%
+    0101 90 00   - Other                         9%
+    """
+  later = """
+    Code         Description                     Rate
+    0101         Equines:
+    0101 20 00   - Horses                        6%
+    0101 90 00   - Other                         9%
+    """
+  expected = """
+    0101 30 00  removed
+      was: Equines > Asses
+
+    0101 90 00  MEANING CHANGED, though its own words didn't
+      Equines > Other
+      no longer excludes: Asses (0101 30 00)
+
+    """
+  check_compare(earlier, later, CommandResult { stdout: expected })
+}

@@ -1,3 +1,5 @@
+import server/scenarios { CommandResult, run_command }
+import ./command_helpers { with_tool }
 import ./flags { Concern }
 import ./helpers { header, summaries }
 import ./pages { read_tables }
@@ -211,4 +213,48 @@ test "a repeat changes nothing, however its mark is worded and set off" {
 test "a description keeps such a word if it repeats nothing" {
   text = header + "0101     Steel, cont.\n         cast, for continued\n         use"
   expect summaries(text) == ["0101|0|Steel, cont. cast, for continued use|"]
+}
+
+test "a page may repeat several headings, after notes and page labels" with scenarios {
+  text = """
+                     CHAPTER 1
+                     LIVE ANIMALS
+
+    Note
+    1. This chapter does not cover fish of heading 0301.
+
+    Code         Description                     Rate
+    0101         Live horses and asses:
+                 - Horses:
+    0101 21 00   - - Pure-bred ................  Free
+
+                     Page 1 of 2
+    \u{c}Code         Description                     Rate
+    0101         Live horses and asses (con.):
+                 - Horses (con.):
+    0101 29 00   - - Other ....................  5%
+
+                     Page 2 of 2
+    """
+  expected = """
+    0101
+      Live horses and asses
+
+    0101 21 00
+      Live horses and asses
+      > Horses
+      > Pure-bred
+      Rate: Free
+
+    0101 29 00
+      Live horses and asses
+      > Horses
+      > Other
+          not: Pure-bred (0101 21 00)
+      Rate: 5%
+
+    """
+  with_tool(() => {
+    expect run_command("describe -", input: text) == CommandResult { stdout: expected }
+  })
 }

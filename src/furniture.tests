@@ -1,5 +1,5 @@
 import ./flags { Flag }
-import ./helpers { flagged_lines, header, summaries }
+import ./helpers { described, flagged_lines, header, summaries, wide_header }
 import ./pages { read_tables }
 import ./schedule { Schedule }
 
@@ -256,13 +256,9 @@ test "the end of an entry isn't dropped for coming between a title and a header"
 
 test "a marked code is flagged after a chapter's title, under the header and at a page's foot" {
   code = each("*0201 00 00", "0201 00 00*", "0201 00 (1)", "Ex 0201", "ex0201")
-  wide_header = "Code           Description           Rate\n"
+  labels = "Code           Description           Rate\n"
   horses = "0101 00 00     Horses                5%\n"
-  before = each(
-    wide_header + horses + "\n          CHAPTER 2\n\n",
-    wide_header,
-    wide_header + horses + "\n",
-  )
+  before = each(labels + horses + "\n          CHAPTER 2\n\n", labels, labels + horses + "\n")
   text = before
     + "{code.pad_end(15)}Beef                  Free\n\u{c}0202 00 00     Veal                  6%"
   flags = Schedule.read(text).flags
@@ -309,4 +305,62 @@ test "a chapter's first code may be numbered like a year, and a first row may ha
   )
   text = header + title + row + "\n2011     Figs                        6%"
   expect summaries(text)[0].contains("|0|Olives|")
+}
+
+test "a title that comes again straight under a row isn't part of it" {
+  top = "                CUSTOMS TARIFF\n\n" + wide_header
+  text = top
+    + "0101         Live horses:\n"
+    + "0101 21 00   - Racers                                 Free\n"
+    + top
+    + "0101 29 00   - Other                                  5%\n"
+  expect described(text) == """
+    0101
+      Live horses
+
+    0101 21 00
+      Live horses
+      > Racers
+      Rate of duty: Free
+
+    0101 29 00
+      Live horses
+      > Other
+          not: Racers (0101 21 00)
+      Rate of duty: 5%
+
+    """
+}
+
+test "a chapter's first code may be one space from a description in lower case" {
+  text = """
+    Code          Description                      Rate
+    2853 00 00 00 Phosphides                       1%
+
+                      CHAPTER 29
+
+    2901 00 00 00 n-Butane                         5%
+    2902 00 00 00 Benzene                          2%
+    2942 00 00 00 Other compounds                  3%
+    """
+  expect described(text) == """
+    2853 00 00 00
+      Phosphides
+      Rate: 1%
+
+    2901 00 00 00
+      n-Butane
+      Rate: 5%
+
+    2902 00 00 00
+      Benzene
+      Rate: 2%
+
+    2942 00 00 00
+      Other compounds
+          not: n-Butane (2901 00 00 00)
+          not: Benzene (2902 00 00 00)
+      Rate: 3%
+
+    """
 }

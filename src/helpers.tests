@@ -2,9 +2,11 @@
 import ./editions { Change }
 import ./entries { read_entries }
 import ./pages { read_tables }
+import ./report
 import ./schedule { Schedule }
 
 pub const header = "Code     Description                 Rate\n"
+pub const wide_header = "Code         Description                              Rate of duty\n"
 
 // Each entry as "code|depth|text|rate", with a ? for a rate that's withheld.
 pub fn summaries(text: Str) -> List<Text> {
@@ -15,6 +17,13 @@ pub fn summaries(text: Str) -> List<Text> {
 }
 
 pub fn flagged_lines(text: Str) -> List<Int> { Schedule.read(text).flags.map(flag => flag.line) }
+
+// What `describe` prints for a schedule in which nothing may be flagged.
+pub fn described(text: Str) -> Text {
+  schedule = Schedule.read(text)
+  expect schedule.flags == []
+  schedule.meanings.values().map(report.describe).join("\n")
+}
 
 pub fn summary_of(change: Change) -> Text {
   match change {

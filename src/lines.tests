@@ -1,3 +1,6 @@
+import server/scenarios { CommandResult, run_command }
+import ./command_helpers { with_tool }
+
 fn cells(text: Str) -> List<(Int, Text)> {
   cells_of(Line.read(1, text).words).map(cell => (cell.start, cell.text))
 }
@@ -40,4 +43,30 @@ test is_date {
   "10.13.2026"    => false
   "02.05.0000"    => false
   "10.06.2010.00" => false
+}
+
+test "a table may be ruled into boxes" with scenarios {
+  text = """
+    +------------+--------------------------+--------------+
+    | Code       | Description              | Rate         |
+    +------------+--------------------------+--------------+
+    | 0102       | Live bovine animals:     |              |
+    | 0102 21 00 | – Pure-bred breeding     | Free         |
+    |            |   animals                |              |
+    | 0102 90 00 | – Other                  | 10% + 93 EUR |
+    |            |                          | per head     |
+    +------------+--------------------------+--------------+
+    """
+  expected = """
+    0102 90 00
+      Live bovine animals
+      > Other
+          not: Pure-bred breeding animals (0102 21 00)
+      Rate: 10% + 93 EUR per head
+
+    """
+  with_tool(() => {
+    expect run_command("describe - --code 0102.90", input: text)
+      == CommandResult { stdout: expected }
+  })
 }

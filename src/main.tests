@@ -61,6 +61,32 @@ test "chosen codes are written as CSV, and only their flags count" with scenario
   })
 }
 
+test "a repeated code's flag counts only if that code is chosen" with scenarios {
+  text = """
+    Code         Description                     Rate
+    0101 00 00   Horses                          5%
+    0102 00 00   Cattle                          7%
+    0102 00 00   Swine                           9%
+    """
+  flag = "3: 0102 00 00 is also on line 4, and only the first is listed\n"
+  (options, expected) = each(
+    ("--code 0101", CommandResult { stdout: "0101 00 00\n  Horses\n  Rate: 5%\n" }),
+    (
+      "--code 0102",
+      CommandResult {
+        exit_code: 1,
+        stdout: "0102 00 00\n  Cattle\n  Rate: 7%\n  CHECK line {flag}",
+        stderr: "s.txt:{flag}",
+      },
+    ),
+    ("--code 0101 --code 0103", refused(`s.txt: no code starts with "0103"`)),
+  )
+  with_tool(() => {
+    write_file("s.txt", text)
+    expect run_command("describe s.txt {options}") == expected
+  })
+}
+
 test "compare lists a flag even where it sees no change" with scenarios {
   with_tool(() => {
     expect run_command("compare horses -", input: horses.replace("6%", ""))
@@ -158,6 +184,18 @@ test "input that isn't a schedule is refused" with scenarios {
     expect run_command("describe -", input: "%PDF-1.7")
       == refused("-: this is a PDF, so convert it to text with its layout first")
   })
+}
+
+test "a later edition that's a PDF is refused before anything is traced" with scenarios {
+  earlier = """
+    Code         Description                     Rate
+    0101         Equines:
+    0101 20 00   - Horses                        5%
+    0101 30 00   - Asses                         7%
+    0101 90 00   - Other                         9%
+    """
+  refusal = refused("new: this is a PDF, so convert it to text with its layout first")
+  check_trace(earlier, "%PDF-1.7\n", refusal)
 }
 
 test "a reader that goes away ends the tool with 141" with scenarios {

@@ -1,4 +1,7 @@
-import ./helpers { flagged_lines, summaries }
+import ./editions
+import ./helpers { described, flagged_lines, summaries, wide_header }
+import ./report
+import ./schedule { Schedule }
 
 const header = "Code         Description                 Rate\n"
 const rice = header + "10.05        Rice sown before            5%\n"
@@ -90,4 +93,130 @@ test "wrapped text that starts a page isn't taken for a numbered head" {
 
 test "the first page's number may be a year, with another year after it" {
   expect summaries("1906    2027 Edition\n" + rice) == ["10.05|0|Rice sown before|5%"]
+}
+
+test "a dated running head isn't a code, on either of two facing pages" {
+  text = "31.10.2026    EN    Official Journal    L 282/31\n\n"
+    + wide_header
+    + "0101         Live horses:\n"
+    + "0101 21 00   - Racers                                 Free\n"
+    + "\u{c}L 282/32    EN    Official Journal    31.10.2026\n\n"
+    + wide_header
+    + "0101 22 00   - Ponies                                 2%\n"
+    + "\u{c}31.10.2026    EN    Official Journal    L 282/33\n\n"
+    + wide_header
+    + "0101 29 00   - Other                                  5%\n"
+  expect described(text) == """
+    0101
+      Live horses
+
+    0101 21 00
+      Live horses
+      > Racers
+      Rate of duty: Free
+
+    0101 22 00
+      Live horses
+      > Ponies
+      Rate of duty: 2%
+
+    0101 29 00
+      Live horses
+      > Other
+          not: Racers (0101 21 00)
+          not: Ponies (0101 22 00)
+      Rate of duty: 5%
+
+    """
+}
+
+test "a code that's shaped like a date may start a page" {
+  text = "1.1.2027    Customs Tariff\n\n" + wide_header + """
+    10.06        Rice:
+                 - Husked rice:
+    \u{c}10.06.2010   - - For feed                             12%
+    10.06.2090   - - Other                                Free
+    """
+  expect described(text) == """
+    10.06
+      Rice
+
+    10.06.2010
+      Rice
+      > Husked rice
+      > For feed
+      Rate of duty: 12%
+
+    10.06.2090
+      Rice
+      > Husked rice
+      > Other
+          not: For feed (10.06.2010)
+      Rate of duty: Free
+
+    """
+}
+
+test "editions don't differ by their running heads" {
+  earlier = Schedule.read(
+    "31.10.2026    EN    Official Journal    L 282/31\n\n"
+      + wide_header
+      + "0101         Live horses:\n"
+      + "0101 21 00   - Racers                                 Free\n"
+      + "\u{c}L 282/32    EN    Official Journal    31.10.2026\n\n"
+      + wide_header
+      + "0101 29 00   - Other                                  5%\n"
+  )
+  later = Schedule.read(
+    "30.10.2027    EN    Official Journal    L 282/41\n\n"
+      + wide_header
+      + "0101         Live horses:\n"
+      + "\u{c}L 282/42    EN    Official Journal    30.10.2027\n\n"
+      + wide_header
+      + "0101 21 00   - Racers                                 Free\n"
+      + "0101 22 00   - Ponies                                 2%\n"
+      + "\u{c}30.10.2027    EN    Official Journal    L 282/43\n\n"
+      + wide_header
+      + "0101 29 00   - Other                                  5%\n"
+  )
+  expect earlier.flags == [] and later.flags == []
+  expect editions.compare(earlier, later).values().map(report.describe_change).join("\n") == """
+    0101 22 00  added
+      now: Live horses > Ponies
+
+    0101 29 00  MEANING CHANGED, though its own words didn't
+      Live horses > Other
+      now excludes: Ponies (0101 22 00)
+
+    """
+}
+
+test "a running head that starts with its page's number isn't a code" {
+  text = """
+    1022              Customs Tariff               Chapter 2
+
+    Code         CD   Description                  Rate
+    0201              Beef:
+    0201.10      1    - Carcasses                  40%
+    \u{c}1023              Customs Tariff               Chapter 2
+
+    Code         CD   Description                  Rate
+    0201.90      4    - Other                      20%
+    """
+  expect described(text) == """
+    0201
+      Beef
+
+    0201.10
+      Beef
+      > Carcasses
+      Rate: 40%
+
+    0201.90
+      Beef
+      > Other
+          not: Carcasses (0201.10)
+      Rate: 20%
+
+    """
 }

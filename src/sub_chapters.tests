@@ -1,6 +1,6 @@
 import server/scenarios { run_command }
 import ./command_helpers { with_tool }
-import ./helpers { flagged_lines, header, summaries }
+import ./helpers { described, flagged_lines, header, summaries, wide_header }
 
 const acids = "2807     Acids                       4%\n"
 
@@ -189,4 +189,57 @@ test "what may be a title or the end of an entry in capitals is flagged" with sc
     result = run_command("describe -", input: text)
     expect result.stdout == expected and result.exit_code == 1
   })
+}
+
+test "a sub-chapter's title isn't part of any entry" {
+  text = wide_header + """
+                          I. CHEMICAL ELEMENTS
+    2805         Alkali metals; mercury:
+    2805 40 00   - Mercury                                3%
+    2805 90 00   - Other                                  5%
+                          II. INORGANIC ACIDS
+    2807 00 00   Sulphuric acid; oleum                    4%
+
+                          VI.- MISCELLANEOUS
+                          INORGANIC PRODUCTS
+
+    2853 00 00   Other inorganic compounds                2.7%
+    """
+  expect described(text) == """
+    2805
+      Alkali metals; mercury
+
+    2805 40 00
+      Alkali metals; mercury
+      > Mercury
+      Rate of duty: 3%
+
+    2805 90 00
+      Alkali metals; mercury
+      > Other
+          not: Mercury (2805 40 00)
+      Rate of duty: 5%
+
+    2807 00 00
+      Sulphuric acid; oleum
+      Rate of duty: 4%
+
+    2853 00 00
+      Other inorganic compounds
+          not: Alkali metals; mercury (2805)
+          not: Sulphuric acid; oleum (2807 00 00)
+      Rate of duty: 2.7%
+
+    """
+}
+
+test "a sub-chapter's title is dropped whole, even with a page break in it" {
+  text = wide_header
+    + "2805 00 00   Alkali metals                            3%\n"
+    + "             II. INORGANIC ACIDS OF\n\u{c}"
+    + wide_header
+    + "             NON-METALS\n"
+    + "2807 00 00   Oleum                                    4%\n"
+  expect described(text)
+    == "2805 00 00\n  Alkali metals\n  Rate of duty: 3%\n\n2807 00 00\n  Oleum\n  Rate of duty: 4%\n"
 }

@@ -1,5 +1,7 @@
-import ./helpers { flagged_lines, summaries }
+import ./helpers { described, flagged_lines, summaries }
 import ./pages { read_tables }
+import ./report
+import ./schedule { Schedule }
 
 fn last_names(text: Str) -> List<Text> {
   (read_tables(text).last() else panic("there's a table")).rate_names
@@ -114,4 +116,55 @@ test "a row whose code can't be read isn't a label" {
   text = "O100     Live asses       Free              Free\n" + two_rates
   expect last_names(text) == ["General", "Special"]
   expect flagged_lines(text).has(1)
+}
+
+const tall_header = """
+                                             Unit of   General       Preferential
+  Code         Description                   measure   rate          rate
+
+  """
+
+test "a column's name starts above the line that says Description" {
+  text = tall_header + """
+    0101         Live horses:
+    0101 21 00   - Racers                      head      10%           Free
+    0101 29 00   - Other                       head      12%           4%
+    """
+  expect described(text) == """
+    0101
+      Live horses
+
+    0101 21 00
+      Live horses
+      > Racers
+      General rate: 10%
+      Preferential rate: Free
+
+    0101 29 00
+      Live horses
+      > Other
+          not: Racers (0101 21 00)
+      General rate: 12%
+      Preferential rate: 4%
+
+    """
+}
+
+test "the top of a repeated header isn't part of the entry that wraps above it" {
+  schedule = Schedule.read(
+    tall_header
+      + "0101         Live horses:\n"
+      + "0101 21 00   - Racers, whether or not      head      10.2 + 93.1   Free\n"
+      + "               pure-bred                             €/100 kg\n"
+      + tall_header
+      + "0101 29 00   - Other                       head      12%           4%\n"
+  )
+  expect schedule.flags == []
+  expect report.to_csv(schedule.meanings.values()) == """
+    \u{feff}Code,Line,Description,General rate,Preferential rate,Check
+    "'0101","3","Live horses","","",""
+    "'0101 21 00","4","Live horses > Racers, whether or not pure-bred","10.2 + 93.1 €/100 kg","Free",""
+    "'0101 29 00","8","Live horses > Other [excluding: Racers, whether or not pure-bred]","12%","4%",""
+
+    """
 }
