@@ -1,10 +1,9 @@
 // Prints made-up tables whose labels and text are aligned in different ways, and checks that no
 // text changes column without a flag. What's expected comes from the cells that were printed.
 import ./flags { Flag }
+import ./grid { Alignment, Grid }
 import ./rates { Rate }
 import ./schedule { Schedule }
-
-type Alignment = left | centered | right
 
 table Duty | text: Str {
   blank    | ""
@@ -37,15 +36,7 @@ data Page {
 
 const rate_names: List<Text> = ["General", "Special", "MFN"]
 
-fn set_row(code: Str, description: Str, cells: [Text], width: Int, alignment: Alignment) -> Text {
-  columns = cells.map(cell => match alignment {
-    :left => cell.pad_end(width)
-    :centered => (" ".repeat((width - cell.size) / 2) + cell).pad_end(width)
-    :right => cell.pad_start(width)
-  })
-
-  "{code.pad_end(9)}{description.pad_end(28)}{columns.join("  ")}\n"
-}
+const narrow = Grid { code_width: 9, description_width: 28, gap: 2 }
 
 fn with_unit(rates: [Text], unit: Str, units: Units) -> List<Text> {
   var cells = copy rates
@@ -60,14 +51,14 @@ fn with_unit(rates: [Text], unit: Str, units: Units) -> List<Text> {
 
 fn set_page(page: Page, items: [Item]) -> Text {
   labels = with_unit(rate_names[..page.rate_count], "Unit", page.units)
-  label_alignment: Alignment = if page.are_labels_centered { :centered } else { :left }
-  var text =
-    set_row("Code", "Description", labels, page.width, label_alignment) + "0101     Live:\n"
+  rows = Grid { ..narrow, cell_width: page.width, alignment: page.text_alignment }
+  header = Grid { ..rows, alignment: if page.are_labels_centered { :centered } else { :left } }
+  var text = header.row("Code", "Description", labels) + "0101     Live:\n"
   for at, item in items {
     rates = item.duties[..page.rate_count].map(duty => Text(duty.text))
     cells = with_unit(rates, if item.has_unit { "kg" } else { "" }, page.units)
     description = "- {item.wording.first_line}"
-    text.add(set_row("0101.{at + 1}1", description, cells, page.width, page.text_alignment))
+    text.add(rows.row("0101.{at + 1}1", description, cells))
     if item.wording is not :short { text.add("           {item.wording.second_line}\n") }
   }
 
@@ -282,8 +273,8 @@ test "a rate is shown or flagged, wherever it stands among the labels" (
   is_under_label = unit_start - rate.text.size < rate_start < unit_start + unit_label.text.size
   if unit_label is :notes and is_under_label { return }
 
-  text = set_row("Code", "Description", [labels.join(gap)], 0, :left)
-    + set_row("0101", "Horses", [cells], 0, :left)
+  text =
+    narrow.row("Code", "Description", [labels.join(gap)]) + narrow.row("0101", "Horses", [cells])
   meaning = Schedule.read(text).meanings.values()[0]
   expect meaning.duties.any(duty => duty.rate is :sure(shown) and shown.contains(rate.text))
     or meaning.flags.any(flag => flag.concern is not :no_rate)

@@ -1,5 +1,6 @@
 // Prints made-up headers as a typesetter would, and checks that each rate is read under its own
 // column's whole name. What's expected comes from the columns that were printed.
+import ./grid { Alignment, Grid }
 import ./helpers { flagged_lines, summaries }
 import ./schedule { Schedule }
 
@@ -14,8 +15,6 @@ table Label    | text: Str                   | is_rate: Bool {
   unit         | "Unit of|measure"           | false
   quantity     | "Quantity|declared"         | false
 }
-
-type Alignment = left | centered | right
 
 // What comes between a page's last row and the next page's header.
 table Break  | text: Str {
@@ -57,33 +56,21 @@ data Page {
   page_break: Break,
 }
 
-const column_width = 14
-
-fn set_row(code: Str, description: Str, cells: [Text]) -> Text {
-  row = code.pad_end(13) + description.pad_end(26) + cells.map(cell => cell.pad_end(17)).join("")
-  if row.is_blank() { "" } else { row + "\n" }
-}
-
-fn align(text: Str, alignment: Alignment) -> Text {
-  match alignment {
-    :left => text
-    :centered => " ".repeat((column_width - text.size) / 2) + text
-    :right => text.pad_start(column_width)
-  }
-}
+const on_left = Grid {}
 
 fn set_header(columns: [Column], page: Page) -> Text {
+  aligned = Grid { alignment: page.alignment }
   var text = ""
   for level in -2..=2 {
     cells = columns.map(column => {
       lines = column.label.text.split('|').list()
       above = max(lines.size - 1 - column.below, 0)
-      align(lines.get(above + level) else "", page.alignment)
+      Text(lines.get(above + level) else "")
     })
 
     is_code_top = level == -1 and page.is_code_label_tall
     code = if level == 0 { "Code" } else if is_code_top { "Tariff" } else { "" }
-    text.add(set_row(code, if level == 0 { "Description" } else { "" }, cells))
+    text.add(aligned.row(code, if level == 0 { "Description" } else { "" }, cells))
   }
 
   text
@@ -97,9 +84,9 @@ test "each rate has its own column's whole name, on every page" (page: Page) {
   wrapped = if page.is_description_wrapped { "ponies" } else { "" }
   pages = ["0101.21", "0101.22"].map(code => {
     header
-      + (if code == "0101.21" { set_row("0101", "Live horses:", []) } else { "" })
-      + set_row(code, "- Shetland", starts)
-      + set_row("", "  {wrapped}", ends)
+      + (if code == "0101.21" { on_left.row("0101", "Live horses:", []) } else { "" })
+      + on_left.row(code, "- Shetland", starts)
+      + on_left.row("", "  {wrapped}", ends)
   })
 
   title = if page.title is :untitled { "" } else { " ".repeat(page.title_indent) + page.title.text }
@@ -147,7 +134,7 @@ test "a column is kept or left out for what it holds, whatever else its name say
   parts = [subject.text] + drawn.first_items(2).map(qualifier => qualifier.text)
   name = parts.join(" ")
   label = if is_stacked { parts.join("\n" + " ".repeat(39)) } else { name }
-  text = set_row("Code", "Description", [label]) + set_row("0101", "Horses", ["A"])
+  text = on_left.row("Code", "Description", [label]) + on_left.row("0101", "Horses", ["A"])
   expect Schedule.read(text).meanings.values()[0].duties.map(duty => duty.column)
     == if subject.is_rate { [name] } else { [] }
 }
@@ -170,6 +157,7 @@ test "numbers are part of the rates' names, unless they number the other columns
   staging: Staging,
 ) {
   count = 1 + staging.extra_years
+  aligned = Grid { alignment: staging.alignment }
   var text = "", expected = List<List<Text>>()
   for page in 0..2 {
     // Other numbers on a later page are known from wrapped text by counting up.
@@ -186,9 +174,9 @@ test "numbers are part of the rates' names, unless they number the other columns
       :rates_only => ("", "", copy numbers[..count])
     }
 
-    text.add(set_row("Code", "Description", years.map(_ => align("Year", staging.alignment))))
-    text.add(set_row(code, description, years.map(year => align(year, staging.alignment))))
-    text.add(set_row("010{page + 1}", "Horses", years.map(_ => align("5%", staging.alignment))))
+    text.add(aligned.row("Code", "Description", years.map(_ => Text("Year"))))
+    text.add(aligned.row(code, description, years))
+    text.add(aligned.row("010{page + 1}", "Horses", years.map(_ => Text("5%"))))
     text.add(staging.page_break.text)
     expected.push(years.map(year => if staging.numbered is :rates_only {
       "Year {year}"
@@ -280,9 +268,9 @@ test "a running head that starts with four digits changes nothing" (
 
   header = set_header([page.first], page)
   tables = [
-    header + set_row("0101", "Live horses:", []) + set_row("0101.21", "- Shetland", ["5%"]),
-    header + set_row("", "  ponies", []) + set_row("0101.29", "- Other", ["6%"]),
-    header + set_row("0102", "Cattle", ["7%"]),
+    header + on_left.row("0101", "Live horses:", []) + on_left.row("0101.21", "- Shetland", ["5%"]),
+    header + on_left.row("", "  ponies", []) + on_left.row("0101.29", "- Other", ["6%"]),
+    header + on_left.row("0102", "Cattle", ["7%"]),
   ]
 
   space = if has_space_under { "\n\n" } else { "\n" }
@@ -327,18 +315,20 @@ fn Phasing.dates(self) -> List<Text> {
   List.filled_by(2 + @extra_years, at => "{@calendar.prefix}{@first_year + at}")
 }
 
+fn Phasing.grid(self) -> Grid { Grid { alignment: @alignment } }
+
 fn Phasing.row(self, code: Str, description: Str, rate: Str) -> Text {
-  set_row(code, description, @dates().map(_ => align(rate, @alignment)))
+  @grid().row(code, description, @dates().map(_ => Text(rate)))
 }
 
 // `cells` go where the years do.
 fn Phasing.header(self, cells: [Text], code_label: Str = "Code") -> Text {
   lines = @label.lines.split('|').map(line => {
-    labels = cells.map(cell => align(line.trim_prefix("@").replace("#", cell), @alignment))
+    labels = cells.map(cell => line.trim_prefix("@").replace("#", cell))
     if line.starts_with("@") {
-      set_row(code_label, "Description", labels)
+      @grid().row(code_label, "Description", labels)
     } else {
-      set_row("", "", labels)
+      @grid().row("", "", labels)
     }
   })
 
@@ -450,7 +440,7 @@ test "years that end an entry's rates stay in them, whatever the header has" (
     (phasing.row("Code", "Description", "Rate"), phasing.dates().map(_ => Text("Rate: ")))
   }
 
-  years = set_row("", "", phasing.dates().map(date => align(date, phasing.alignment)))
+  years = phasing.grid().row("", "", phasing.dates())
   around = match place {
     :at_foot => years + page_break.text + header
     :at_top => "\u{c}" + years + header
