@@ -1,4 +1,4 @@
-// Sets rows in columns, for the tests that print made-up tables.
+// For the tests that print made-up tables: how their rows are set, and what several of them draw.
 
 pub type Alignment = left | centered | right
 
@@ -25,3 +25,29 @@ fn Grid.align(self, cell: Str) -> Text {
     :right => cell.pad_start(@cell_width)
   }
 }
+
+pub table Duty | text: Str {
+  blank        | ""
+  figure       | "7"
+  percent      | "6.5%"
+  free         | "Free"
+  compound     | "5% + 3 EUR/kg"
+}
+
+// What comes between a page's last row and the next page's header.
+pub table Break | text: Str {
+  unmarked      | ""
+  blank_line    | "\n"
+  form_feed     | "\u{c}"
+}
+
+// The two lines of a rate. Its end is the last thing on its page.
+pub table WrappedRate | start: Str | end: Str {
+  one_line            | "5%"       | ""
+  compound            | "5% +"     | "3 EUR/kg"
+  by_name             | "As in"    | "Annex II"
+  per_head            | "2 EUR"    | "per head"
+}
+
+// Such as how many more columns a table has.
+pub type Few = Int where 0 <= it <= 2

@@ -1,17 +1,8 @@
 // Prints made-up tables whose labels and text are aligned in different ways, and checks that no
 // text changes column without a flag. What's expected comes from the cells that were printed.
-import ./flags { Flag }
-import ./grid { Alignment, Grid }
+import ./grid { Alignment, Duty, Grid }
 import ./rates { Rate }
 import ./schedule { Schedule }
-
-table Duty | text: Str {
-  blank    | ""
-  figure   | "7"
-  percent  | "6.5%"
-  free     | "Free"
-  compound | "5% + 3 EUR/kg"
-}
 
 // A justified line may end in a word that stands by itself.
 table Wording | first_line: Str            | second_line: Str {
@@ -90,83 +81,6 @@ test "each word is in its own column or flagged, however the columns are aligned
   })
 
   if is_plain and not items.is_empty() { expect schedule.flags == [] }
-}
-
-// How a line with a code starts, as far as the end of its description.
-table Opening | text: Str {
-  dashed      | "0101.@1     - Ponies"
-  spread      | "0101.@1     -   -   Pure-bred breeding animals"
-  figure      | "0101.@1     2 year olds"
-  two_codes   | "010@  010@.10  Asses"
-}
-
-type Gap = Int where 2 <= it <= 12
-data BareRow { opening: Opening, duties: [Duty; 3], gap: Gap, starts_page: Bool }
-
-fn set_bare_rows(rows: [BareRow]) -> Text {
-  var text = "0101        Live:\n"
-  for at, row in rows {
-    if row.starts_page { text.add("\u{c}") }
-    text.add(row.opening.text.replace("@", "{at + 2}"))
-    for duty in row.duties { text.add(" ".repeat(row.gap) + duty.text) }
-    text.add("\n")
-  }
-
-  text + "0201        Beef\n"
-}
-
-fn lines_flagged_for_no_header(flags: [Flag]) -> List<Int> {
-  flags.filter(flag => flag.message().starts_with("there's no header")).map(flag => flag.line)
-}
-
-test "with no header, the first code that has several rates flags every code" (
-  drawn: List<BareRow>,
-) {
-  rows = drawn.first_items(6)
-  first = rows.find_where(row => row.duties.count(duty => duty is not :blank) >= 2)
-  expected: List<Int> = if first is some(at) { [at + 2] } else { [] }
-  text = set_bare_rows(rows)
-  schedule = Schedule.read(text)
-
-  // Rows as ragged as these may not fit the guessed columns, and are then flagged for that.
-  misfits = schedule.flags.count(flag => flag.concern is (:left_out(_) | :unreadable_code(_)))
-  expect schedule.meanings.size + misfits == rows.size + 2
-  expect lines_flagged_for_no_header(schedule.flags) == expected
-  for _, meaning in schedule.meanings {
-    expect lines_flagged_for_no_header(meaning.flags) == expected
-  }
-
-  header = "Code        Description    General    Special\n"
-  for with_header in [header + text, text + header] {
-    expect lines_flagged_for_no_header(Schedule.read(with_header).flags) == []
-  }
-}
-
-test "several rates count beside a code that has no description, but not on a line with no code" {
-  start = "0101.10  - Horses        5%\n"
-  (line, expected): (Str, List<Int>) = each(
-    ("0101.20                  6%    2%", [2]),
-    ("0101.20  -               6%    2%", [2]),
-    ("0101.20                  6%", []),
-    ("         - Asses         6%    2%", []),
-    ("           and asses     6%    2%", []),
-    ("\u{c}31.10.2026  EN  Official Journal  L 282/31", []),
-  )
-  expect lines_flagged_for_no_header(Schedule.read(start + line).flags) == expected
-}
-
-test "several rates count beside a code that doesn't fit the guessed columns" {
-  text = "0101        Live:\n\u{c}0101.21     2 year olds  6.5%    6.5%\n\u{c}0101.31     - Ponies"
-  expect lines_flagged_for_no_header(Schedule.read(text).flags) == [2]
-}
-
-test "a description that the guess puts among the rates doesn't count as one" {
-  text = """
-    0101.21     -   -   Pure-bred breeding animals      6.5%
-    0101.31     - Ponies  5% + 3 EUR/kg  Free  Free
-    0104  0104.10  Asses   6.5%   Free   7
-    """
-  expect lines_flagged_for_no_header(Schedule.read(text).flags) == [2]
 }
 
 table RateLabel | text: Str {
