@@ -1,6 +1,7 @@
 // Divides a schedule's text at its page breaks and headers.
 import ./header { Header }
-import ./lines { Line, cells_of }
+import ./lines { Line }
+import ./spans { cells_of }
 
 // The lines from the top of a page, or from a header, to the next of either.
 pub data Block {

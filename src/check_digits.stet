@@ -1,7 +1,8 @@
 // A column between the code and the description that's labeled "CD" or "Check digit".
 import unicode
-import ./header { overlap, shift }
-import ./lines { Line, Span, has_digit }
+import ./characters { has_digit }
+import ./lines { Line }
+import ./spans { Span, overlap, shift }
 
 // The column lies between the labels on either side of its own. It has no `end` if the next is the
 // description's, since a long code may push its check digit that far.

@@ -1,10 +1,12 @@
 // Finds the lines of a header that have only years or dates. That's done before anything else is
 // read, since they look just like codes and running heads.
 import ./blocks { Block }
+import ./dates { is_date, may_be_year }
 import ./furniture { chapter_title, reads_as_title }
 import ./header { Header }
-import ./lines { Line, cells_of, is_date }
+import ./lines { Line }
 import ./rate_grammar { ends_in_amount, leads_to_date }
+import ./spans { cells_of }
 import ./upper_labels { are_upper_labels }
 
 pub fn find_dated_labels(edit blocks: List<Block>) {
@@ -40,11 +42,6 @@ fn has_only_dates(line: Line, header: Header) -> Bool {
     and line.words[0].start >= header.description.end
     and (line.words.all(word => may_be_year(word.text))
       or line.words.all(word => is_date(word.text)))
-}
-
-// Unlike `lines.is_year`, this takes those that are also codes, such as 2005.
-fn may_be_year(word: Str) -> Bool {
-  word.size == 4 and word.parse_digits(10) is some(1900..=2099)
 }
 
 // Whether a line of dates is to be left to the rates of the last code `before` it. A new header

@@ -1,7 +1,7 @@
 // Finds where each column right of the description starts. A label may be centered and its text
 // ranged either way, so a whole column of text may lie between two labels.
 import ./header { Header }
-import ./lines { Span, wide_gap }
+import ./spans { Span, wide_gap }
 
 // The print may be read with the edge at `alternative` instead.
 pub data Edge { at: Int, alternative: Int }

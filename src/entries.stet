@@ -1,11 +1,11 @@
 // Gathers rows into entries. An entry has every row from its first to the next entry's first, on
 // whichever pages they are.
+import ./characters { starts_in_lower_case, starts_with_capital, starts_with_minus }
 import ./code { Code }
 import ./flags { Flag }
 import ./layout { Indent, Row }
-import ./lines { slack, starts_in_lower_case, starts_with_capital, starts_with_minus, wide_gap }
-import ./rate_changes { print_matches }
 import ./rates { Printed, Rate, is_text_of }
+import ./spans { slack, wide_gap }
 import ./wording
 
 // The rows of one page, or of a part of one that has its own header.
@@ -449,7 +449,7 @@ fn with_rates(drafts: [Draft], at: Size, own: [Rate]) -> Entry {
 
     if rate is not :absent {
       name = draft.rate_names[column]
-      twins_before = draft.rate_names[..column].count(each => print_matches(each, name))
+      twins_before = draft.rate_names[..column].count(each => wording.print_matches(each, name))
       duties.push(Duty { column: name, rate, twins_before })
     }
   }

@@ -2,11 +2,12 @@
 // recognized is erased. Anything else stays, to be flagged if it fits no entry.
 import unicode
 import ./blocks { Block }
-import ./lines {
-  Line, cells_of, is_dash, is_in_capitals, slack, starts_in_lower_case, starts_with_capital,
-  starts_with_dash,
+import ./characters {
+  is_dash, is_in_capitals, starts_in_lower_case, starts_with_capital, starts_with_dash,
 }
-import ./rate_grammar { continues_a_rate, has_rate_cell }
+import ./lines { Line, has_rate_cell }
+import ./rate_grammar { continues_a_rate }
+import ./spans { cells_of, slack }
 import ./sub_chapters { erase_sub_chapter_titles }
 
 pub fn erase_furniture(edit blocks: List<Block>) {

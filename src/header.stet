@@ -1,7 +1,9 @@
 // The labels above a table, which name its columns and say roughly where they are.
 import unicode
+import ./characters { is_dash, starts_with_capital }
 import ./check_digits { CheckColumn, starts_around_check_words }
-import ./lines { Line, Span, cells_of, is_dash, starts_with_capital }
+import ./lines { Line }
+import ./spans { Span, cells_of, overlap, shift }
 
 // `others` are the columns to the right of the description, in order.
 pub data Header {
@@ -124,8 +126,6 @@ fn add_label(edit columns: List<Column>, label: Span) {
   }
 }
 
-pub fn overlap(a: Span, b: Span) -> Bool { a.start < b.end and b.start < a.end }
-
 // Where each label starts that's only one space from the one before it.
 pub fn Header.tight_starts(self) -> List<Int> {
   @others.map(label => label.start).filter(start => @others.any(label => label.end == start - 1))
@@ -170,10 +170,6 @@ pub fn Header.shifted(self, by: Int) -> Header {
     others: @others.map(label => shift(label, by)),
     check_digits: @check_digits.map(column => column.shifted(by)),
   }
-}
-
-pub fn shift(label: Span, by: Int) -> Span {
-  Span { ..label, start: label.start + by, end: label.end + by }
 }
 
 // The same columns, where these lines seem to have them. A page that doesn't repeat the header may

@@ -1,10 +1,12 @@
 // Finds the lines that a header wraps onto. They stand just where the end of an entry from the page
 // before would, and mustn't be joined to it.
 import ./blocks { Block }
+import ./characters { starts_with_capital }
 import ./dated_labels { ends_rates }
-import ./header { Header, names_a_rate, overlap }
-import ./lines { Line, cells_of, starts_with_capital }
+import ./header { Header, names_a_rate }
+import ./lines { Line }
 import ./rate_grammar { starts_with_amount }
+import ./spans { cells_of, overlap }
 
 pub fn take_labels(edit blocks: List<Block>) {
   var known = Set<Text>(), known_headers = Set<Text>(), numbered_headers = Set<Text>()

@@ -1,14 +1,14 @@
 // Where a page's columns are, and what each line has in them.
 import unicode
+import ./characters { is_dash, starts_with_capital, starts_with_dash, starts_with_minus }
 import ./code { Code, is_digit_group }
+import ./dates { is_year }
 import ./edges { Edge, find_edges }
 import ./header { Header, names_a_rate }
-import ./lines {
-  Line, Span, cells_of, code_of, is_dash, is_year, slack, starts_with_capital, starts_with_dash,
-  starts_with_minus, text_of, wide_gap,
-}
-import ./rate_grammar { is_plainly_a_rate, tight_cells_of }
-import ./units { misplaced_rate }
+import ./lines { Line, code_of }
+import ./rate_grammar { is_plainly_a_rate }
+import ./spans { Span, cells_of, slack, text_of, wide_gap }
+import ./units { misplaced_rate, tight_cells_of }
 
 // What a line has to the left of the description.
 pub type Margin =

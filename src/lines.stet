@@ -1,10 +1,10 @@
 // Printed lines, as words at known columns.
 import unicode
+import ./characters { has_digit, is_dash, starts_with_capital, starts_with_dash, starts_with_minus }
 import ./code { Code, apparent_heading, digit_like, is_digit_group, without_marks }
-import ./rate_grammar { has_rate_cell }
-
-// Some text, and the columns that it takes up.
-pub data Span { start: Int, end: Int, text: Text }
+import ./dates { is_year }
+import ./rate_grammar { is_decimal, is_plainly_a_rate }
+import ./spans { Span, cells_of, text_of }
 
 pub data Line {
   number: Int,
@@ -18,12 +18,6 @@ pub data Line {
 }
 
 pub type Side = above | below
-
-// Text that's taken from a PDF may be this many columns out of line.
-pub const slack = 2
-
-// Justified text has narrower gaps than this. A wider one may be the edge of another column.
-pub const wide_gap = 5
 
 const tab_width = 8
 
@@ -75,29 +69,9 @@ fn is_rule(words: [Span]) -> Bool {
     )
 }
 
-pub fn is_dash(char: Char) -> Bool { char is '-' | '‐'..='―' | '−' }
-
-pub fn text_of(words: [Span]) -> Text { words.map(word => word.text).join(" ") }
-
-// Joins the words that are only one space apart, unless the second is at one of `starts`.
-pub fn cells_of(words: [Span], starts: [Int] = []) -> List<Span> {
-  var cells = List<Span>()
-  for word in words {
-    if edit cells.last() is some(cell)
-        and word.start - cell.end < 2
-        and not starts.has(word.start) {
-      cell.text.add(" {word.text}")
-      cell.end = word.end
-    } else {
-      cells.push(word)
-    }
-  }
-
-  cells
-}
-
 pub fn Line.is_blank(self) -> Bool { @words.is_empty() }
 pub fn Line.text(self) -> Text { text_of(@words) }
+
 pub fn Line.ends_in_dash(self) -> Bool { @text().chars.last() is some(char) and is_dash(char) }
 
 // How many of the first words are groups of digits.
@@ -146,22 +120,6 @@ pub fn Line.apparent_code(self) -> Code? {
   }
 
   if is_code { code } else { none }
-}
-
-// Chapters 19 and 20 have only a few headings each, so most years aren't codes.
-pub fn is_year(text: Str) -> Bool {
-  text.size == 4 and text.parse_digits(10) is some(1906..=2000 | 2010..=2099)
-}
-
-// Such as 31.10.2026 or 1.1.2027.
-pub fn is_date(word: Str) -> Bool {
-  [day, month, year] = word.trim_end_chars(ascii_set(",:")).split('.').list() else return false
-  day.size <= 2
-    and day.parse_digits(10) is some(1..=31)
-    and month.size <= 2
-    and month.parse_digits(10) is some(1..=12)
-    and year.size == 4
-    and year.parse_digits(10) is some(1000..=9999)
 }
 
 // Whether the line looks like the first of an entry, judged without knowing the columns.
@@ -228,23 +186,7 @@ pub fn Line.apparent_chapter(self) -> List<u8>? {
   (try apparent_heading(@text())).first_items(2)
 }
 
-// Whether the text starts with a number such as -18, as a wrapped line may.
-pub fn starts_with_minus(text: Str) -> Bool {
-  text.first_chars(2).char_list() is [sign, digit] and is_dash(sign) and digit.is_digit()
-}
-
-pub fn has_digit(text: Str) -> Bool { text.bytes.any(byte => byte.is_digit()) }
-
-pub fn starts_with_dash(text: Str) -> Bool { text.chars.first() is some(char) and is_dash(char) }
-
-pub fn starts_with_capital(text: Str) -> Bool {
-  text.chars.first() is some(char) and unicode.is_upper(char)
-}
-
-pub fn is_in_capitals(text: Str) -> Bool {
-  text.chars.any(unicode.is_upper) and not text.chars.any(unicode.is_lower)
-}
-
-pub fn starts_in_lower_case(text: Str) -> Bool {
-  text.chars.first() is some(char) and unicode.is_lower(char)
+// A decimal doesn't count, since a page may be numbered like 28.1.
+pub fn has_rate_cell(line: Line) -> Bool {
+  cells_of(line.words).any(cell => is_plainly_a_rate(cell.text) and not is_decimal(cell.text))
 }

@@ -35,16 +35,6 @@ test "a line may have a code that can't be read" {
     .may_have_code()
 }
 
-test is_date {
-  "31.10.2026"    => true
-  "1.1.2027,"     => true
-  "31.10.26"      => false
-  "32.10.2026"    => false
-  "10.13.2026"    => false
-  "02.05.0000"    => false
-  "10.06.2010.00" => false
-}
-
 test "a table may be ruled into boxes" with scenarios {
   text = """
     +------------+--------------------------+--------------+

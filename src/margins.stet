@@ -2,14 +2,16 @@
 // for titles, notes or labels.
 import unicode
 import ./blocks { Block }
+import ./characters {
+  has_digit, is_dash, starts_in_lower_case, starts_with_capital, starts_with_dash,
+}
 import ./code { apparent_heading, digit_like }
+import ./dates { is_year }
 import ./furniture { chapter_title }
 import ./layout { description_start_of, find_description_start }
-import ./lines {
-  Line, Span, cells_of, has_digit, is_dash, is_year, slack, starts_in_lower_case,
-  starts_with_capital, starts_with_dash, text_of,
-}
+import ./lines { Line }
 import ./rate_grammar { is_connector, is_figure, is_rate_by_itself }
+import ./spans { Span, cells_of, slack, text_of }
 
 // In a sentence, a code comes after one of these or a connector.
 const words_before_codes: List<Text> = [

@@ -1,6 +1,7 @@
 // Turns a schedule's text into tables, each with its own columns.
 import unicode
 import ./blocks { Block, Title, split_blocks }
+import ./characters { has_digit, starts_in_lower_case }
 import ./dated_labels { find_dated_labels }
 import ./entries { Table }
 import ./flags { Flag }
@@ -8,9 +9,8 @@ import ./furniture
 import ./header { Header }
 import ./labels
 import ./layout { Layout, Row }
-import ./lines { Line, has_digit, starts_in_lower_case }
+import ./lines { Line, has_rate_cell }
 import ./margins { find_margins }
-import ./rate_grammar { has_rate_cell }
 import ./running_heads { erase_running_heads }
 import ./sub_chapters { erase_rest_of_title }
 import ./units { part_labels }

@@ -1,7 +1,7 @@
 // Sets an old code's rates beside a later code's, column by column.
-import unicode
 import ./entries { Duty }
 import ./rates { Rate }
+import ./wording { print_matches }
 
 pub data RatePair { column: Text, was: Rate, now: Rate }
 
@@ -98,10 +98,4 @@ pub fn have_same_rates(was: [Duty], now: [Duty]) -> Bool {
   claim if result { keeps_every_rate(was, now) }
 
   pair_rates(was, now).all(pair => pair.is_unchanged())
-}
-
-// Only case and spacing are set aside. A dash or a closing mark counts here, unlike in a
-// description.
-pub fn print_matches(a: Str, b: Str) -> Bool {
-  a == b or unicode.name_key(a).replace(" ", "") == unicode.name_key(b).replace(" ", "")
 }

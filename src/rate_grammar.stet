@@ -1,7 +1,7 @@
 // Whether some text is a whole duty rate, or only the start or the end of one.
 import unicode
+import ./characters { has_digit, starts_in_lower_case }
 import ./code { is_digit_group }
-import ./lines { Line, Span, cells_of, has_digit, starts_in_lower_case }
 
 // These can neither start a rate nor end one.
 const connectors: List<Text> = [
@@ -119,7 +119,7 @@ pub fn is_plainly_a_rate(text: Str) -> Bool {
     or is_decimal(text)
 }
 
-fn has_currency(text: Str) -> Bool {
+pub fn has_currency(text: Str) -> Bool {
   unicode
     .split_where(text, char => char.is_digit() or char is ' ' | '/')
     .any(word => is_one_of(word, currencies))
@@ -151,25 +151,5 @@ pub fn is_figure(text: Str) -> Bool {
 }
 
 pub fn is_amount(text: Str) -> Bool { is_rate_by_itself(text) or is_figure(text) }
-
-// The cells of a row whose labels at `starts` are only one space from the ones before. Its text may
-// be as near, so it's parted there too if a rate plainly starts or ends.
-pub fn tight_cells_of(words: [Span], starts: [Int]) -> List<Span> {
-  cells_of(words, starts.filter(start => {
-    at = words.find_where(word => word.start == start) else return false
-    (before, word) = (words.get(at - 1)?.text else "", words[at].text)
-    if is_unfinished(before) { return false }
-    is_amount(word)
-      or (is_rate_by_itself(before) or is_decimal(before))
-        and word.chars.any(unicode.is_letter)
-        and not is_unfinished(word)
-        and not has_currency(word)
-  }))
-}
-
-// A decimal doesn't count, since a page may be numbered like 28.1.
-pub fn has_rate_cell(line: Line) -> Bool {
-  cells_of(line.words).any(cell => is_plainly_a_rate(cell.text) and not is_decimal(cell.text))
-}
 
 fn starts_with_digit(text: Str) -> Bool { text.get(0) is some(byte) and byte.is_digit() }

@@ -2,13 +2,14 @@
 // else is read, since both look just like codes.
 import unicode
 import ./blocks { Block }
+import ./characters { has_digit, starts_with_capital, starts_with_dash }
+import ./dates { is_date, is_year }
 import ./furniture { may_resume_entry }
-import ./lines {
-  Line, cells_of, has_digit, is_date, is_year, slack, starts_with_capital, starts_with_dash,
-}
+import ./lines { Line }
 import ./rate_grammar {
   continues_a_rate, is_decimal, is_figure, is_plainly_a_rate, is_rate_by_itself,
 }
+import ./spans { cells_of, slack }
 import ./upper_labels { are_upper_labels }
 
 // The same for two lines that differ only in their numbers and in the order of their words.

@@ -1,10 +1,10 @@
 // Erases the titles of sub-chapters, such as "II. INORGANIC ACIDS", from anywhere in a table.
 import unicode
 import ./blocks { Block, Title }
-import ./lines {
-  Line, Span, cells_of, has_digit, is_in_capitals, slack, starts_with_dash, text_of, wide_gap,
-}
+import ./characters { has_digit, is_in_capitals, starts_with_dash }
+import ./lines { Line }
 import ./rate_grammar { is_plainly_a_rate }
+import ./spans { Span, cells_of, slack, text_of, wide_gap }
 
 pub fn erase_sub_chapter_titles(edit block: Block) {
   for at in 0..block.lines.size {

@@ -1,12 +1,14 @@
 // Keeps rates from being left out with a column of units or notes.
 import unicode
 import ./blocks { Block }
-import ./header { Header, mentions, mentions_no_rate, names_a_rate, overlap, unit_labels }
-import ./lines { Line, Span, has_digit, starts_in_lower_case, starts_with_capital }
+import ./characters { has_digit, starts_in_lower_case, starts_with_capital }
+import ./header { Header, mentions, mentions_no_rate, names_a_rate, unit_labels }
+import ./lines { Line }
 import ./rate_grammar {
-  continues_a_rate, is_amount, is_decimal, is_figure, is_rate_by_itself, is_unfinished,
-  tight_cells_of,
+  continues_a_rate, has_currency, is_amount, is_decimal, is_figure, is_rate_by_itself,
+  is_unfinished,
 }
+import ./spans { Span, cells_of, overlap }
 
 // Two labels may be only one space apart, as in "Unit MFN", and then only the rows can show it.
 // What one page shows goes for the same words on every page.
@@ -107,4 +109,19 @@ fn is_unlike_a_unit(cell: Span, label: Span, follows_unit: Bool) -> Bool {
       and not continues_a_rate(text)
       and (has_digit(text) or starts_with_capital(text))
     or last_word is some(word) and word != "100%" and is_rate_by_itself(word)
+}
+
+// The cells of a row whose labels at `starts` are only one space from the ones before. Its text may
+// be as near, so it's parted there too if a rate plainly starts or ends.
+pub fn tight_cells_of(words: [Span], starts: [Int]) -> List<Span> {
+  cells_of(words, starts.filter(start => {
+    at = words.find_where(word => word.start == start) else return false
+    (before, word) = (words.get(at - 1)?.text else "", words[at].text)
+    if is_unfinished(before) { return false }
+    is_amount(word)
+      or (is_rate_by_itself(before) or is_decimal(before))
+        and word.chars.any(unicode.is_letter)
+        and not is_unfinished(word)
+        and not has_currency(word)
+  }))
 }

@@ -2,10 +2,12 @@
 // title would, or the end of the entry before.
 import unicode
 import ./blocks { Block }
+import ./characters { is_in_capitals, starts_in_lower_case }
 import ./dated_labels { ends_rates }
-import ./header { Header, is_left_label_word, mentions, overlap }
-import ./lines { Line, Span, cells_of, is_in_capitals, slack, starts_in_lower_case }
+import ./header { Header, is_left_label_word, mentions }
+import ./lines { Line }
 import ./rate_grammar { continues_a_rate, is_amount, is_plainly_a_rate }
+import ./spans { Span, cells_of, overlap, slack }
 import ./sub_chapters
 
 const duty_words: List<Text> = ["rate", "rates", "duty", "duties"]

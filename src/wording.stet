@@ -1,6 +1,6 @@
 // What the words of a description say, apart from how they were printed.
 import unicode
-import ./lines { has_digit, is_dash }
+import ./characters { has_digit, is_dash }
 
 pub table Role    | is_other: Bool | is_named: Bool {
   named           | false          | true   // Horses
@@ -148,4 +148,10 @@ fn before_bracketed_number(text: Str) -> Str? {
 // takes both keys, since "80 kg (1)" has a mark, and the same words set as "80kg (1)" have none.
 pub fn are_alike(a: Str, b: Str) -> Bool {
   key(a) == key(b) or unnumbered_key(a) is some(words) and unnumbered_key(b) == words
+}
+
+// Whether two rates, or two columns' names, differ only in case and spacing. A dash or a closing
+// mark counts here, unlike in a description.
+pub fn print_matches(a: Str, b: Str) -> Bool {
+  a == b or unicode.name_key(a).replace(" ", "") == unicode.name_key(b).replace(" ", "")
 }
