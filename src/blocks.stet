@@ -1,7 +1,7 @@
 // Divides a schedule's text at its page breaks and headers.
 import ./header { Header }
 import ./lines { Line }
-import ./spans { cells_of }
+import ./spans { cells_of, past_dashes }
 
 // The lines from the top of a page, or from a header, to the next of either.
 pub data Block {
@@ -50,9 +50,7 @@ pub fn Block.has_space_below(self, at: Size) -> Bool {
 
 pub fn Block.has_code(self) -> Bool { @lines.any(line => line.may_have_code()) }
 
-pub fn Block.last_code(self) -> Size? {
-  @lines.find_last_where(line => line.apparent_code() is not none)
-}
+pub fn Block.last_code(self) -> Size? { @lines.find_last_where(line => line.opening is :code(_)) }
 
 // Whether a line stands as wrapped text does: straight under an entry, with each of its cells
 // starting where some of that entry's text does.
@@ -61,9 +59,9 @@ pub fn Block.lines_up_with_entry(self, at: Size) -> Bool {
   var starts = Set<Int>()
   for line in reverse @lines[..at] {
     if line.is_blank() { break }
-    starts.extend(cells_of(line.after_dashes()).map(cell => cell.start))
-    if line.appears_to_open_entry() {
-      starts.add(line.words[line.digit_groups()].start)
+    starts.extend(cells_of(past_dashes(line.after_digits())).map(cell => cell.start))
+    if line.plainly_opens_entry() {
+      starts.add(line.after_digits()[0].start)
       break
     }
 
@@ -74,6 +72,4 @@ pub fn Block.lines_up_with_entry(self, at: Size) -> Bool {
   cells_of(@lines[at].words).all(cell => starts.has(cell.start))
 }
 
-pub fn Block.erase(edit self, at: Size) {
-  @lines[at] = Line { number: @lines[at].number, words: [] }
-}
+pub fn Block.erase(edit self, at: Size) { @lines[at] = Line(@lines[at].number, []) }

@@ -199,7 +199,7 @@ fn Reader.flag_both(edit self, edit next: Entry, flag: Flag) {
 
 fn Reader.leave_out(edit self, row: Row) {
   // Titles above the first entry need no flag, but a code that's left out always does.
-  may_be_entry = row.line.may_open_entry() or row.line.starts_with_code()
+  may_be_entry = row.line.may_open_entry() or row.line.opening is :number
   if may_be_entry or @has_begun() and not @is_in_aside {
     flag = Flag { line: row.line.number, concern: :left_out(row.line.text()) }
     @current().entry.flags.push(flag)

@@ -7,7 +7,7 @@ import ./characters {
 }
 import ./lines { Line, has_rate_cell }
 import ./rate_grammar { continues_a_rate }
-import ./spans { cells_of, slack }
+import ./spans { cells_of, past_dashes, slack }
 import ./sub_chapters { erase_sub_chapter_titles }
 
 pub fn erase_furniture(edit blocks: List<Block>) {
@@ -69,7 +69,7 @@ fn place_of(line: Line, header: Line?) -> (Int, Int?) {
 }
 
 fn Titles.add(edit self, line: Line, header_below: Line?) {
-  if line.appears_to_open_entry() and not line.ends_in_dash() { return }
+  if line.plainly_opens_entry() and not line.ends_in_dash() { return }
   @places[title_key(line)] = place_of(line, header_below)
 }
 
@@ -103,8 +103,8 @@ fn Titles.come_again(self, blocks: [Block], at: Size, header_below: Line?) -> Bo
 fn resumes_entry(blocks: [Block]) -> Bool {
   top = blocks[blocks.size - 1].lines[0]
   for block in reverse blocks[..blocks.size - 1] {
-    first = block.lines.last_where(line => line.appears_to_open_entry()) else continue
-    return cells_of(first.after_dashes()).any(cell => cell.start == top.words[0].start)
+    first = block.lines.last_where(line => line.plainly_opens_entry()) else continue
+    return cells_of(past_dashes(first.after_digits())).any(cell => cell.start == top.words[0].start)
   }
 
   false
@@ -124,7 +124,7 @@ fn erase_page_labels(edit blocks: List<Block>) {
       line = blocks[index].lines[at]
       if not is_page_label(line) { continue }
 
-      is_running = times_at_edge.get(title_key(line)) is some(2..) and not has_rate_cell(line)
+      is_running = times_at_edge.get(title_key(line)) is some(2..) and not has_rate_cell(line.words)
       if not is_running and may_be_wrapped(blocks[..index + 1], at) {
         blocks[index].strays.add(line.number)
       } else {
@@ -137,7 +137,7 @@ fn erase_page_labels(edit blocks: List<Block>) {
 // Whether a line of the last of these blocks has a rate, or stands as the rest of an entry would.
 fn may_be_wrapped(blocks: [Block], at: Size) -> Bool {
   block = blocks[blocks.size - 1]
-  has_rate_cell(block.lines[at])
+  has_rate_cell(block.lines[at].words)
     or block.lines_up_with_entry(at)
     or at == 0 and may_resume_entry(blocks[..blocks.size - 1], block.lines[at])
 }
@@ -325,7 +325,8 @@ fn resumed_after_titles(before: [Block], lines: [Line]) -> Line? {
 }
 
 pub fn reads_as_title(line: Line) -> Bool {
-  (running_text(line) is not none or page_number(line) is not none) and not has_rate_cell(line)
+  (running_text(line) is not none or page_number(line) is not none)
+    and not has_rate_cell(line.words)
 }
 
 // Whether a line starts under the dashes, the first word or a rate of these blocks' last entry.
@@ -336,7 +337,7 @@ pub fn may_resume_entry(blocks: [Block], line: Line) -> Bool {
       each => each.may_open_entry() and not each.after_code().is_empty()
     ) else continue
     words = first.after_code()
-    text = words.first_where(word => not word.text.chars.all(is_dash)) else words[0]
+    text = past_dashes(words).first() else words[0]
     return words[0].start <= start <= text.start + slack
       or cells_of(words).any(cell => cell.start == start)
   }

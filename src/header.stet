@@ -1,9 +1,9 @@
 // The labels above a table, which name its columns and say roughly where they are.
 import unicode
-import ./characters { is_dash, starts_with_capital }
+import ./characters { starts_with_capital }
 import ./check_digits { CheckColumn, starts_around_check_words }
 import ./lines { Line }
-import ./spans { Span, cells_of, overlap, shift }
+import ./spans { Span, cells_of, overlap, past_dashes, shift }
 
 // `others` are the columns to the right of the description, in order.
 pub data Header {
@@ -133,14 +133,12 @@ pub fn Header.tight_starts(self) -> List<Int> {
 
 // A coded line's own cells lie over the columns just as labels do.
 fn sample(line: Line) -> Header? {
-  _ = try line.apparent_code()
-  groups = line.digit_groups()
-  dashes = try line.words[groups..].find_where(word => not word.text.chars.all(is_dash))
-  cells = cells_of(line.words[groups + dashes..])
+  if line.opening is not :code(_) { return none }
+  cells = cells_of(past_dashes(line.after_digits()))
   Header {
     code_start: line.words[0].start,
-    code_end: line.words[groups - 1].end,
-    description: cells[0],
+    code_end: line.words[line.digit_groups - 1].end,
+    description: try cells.first(),
     others: cells[1..],
   }
 }

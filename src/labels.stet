@@ -87,7 +87,7 @@ fn erase_column_numbers(edit block: Block) {
   var lines_left = 2  // The rates' own numbers may be above it or below it.
   for at in 0..block.lines.size {
     line = block.lines[at]
-    if line.appears_to_open_entry() or lines_left == 0 { return }
+    if line.plainly_opens_entry() or lines_left == 0 { return }
     numbers = numbers_on(line) else continue
     cell_count = cells_of(line.words).size
     if cell_count < 2 { continue }
@@ -169,7 +169,7 @@ fn is_table_text(line: Line, header: Header) -> Bool {
     and starts_with_capital(only.text)
   has_amount = cells.any(cell => starts_with_amount(cell.text))
   line.may_open_entry()
-    or line.digit_groups() > 0 and cells[0].start < header.code_end
+    or line.digit_groups > 0 and cells[0].start < header.code_end
     or is_heading
     or has_amount
 }

@@ -7,7 +7,7 @@ import ./edges { Edge, find_edges }
 import ./header { Header, names_a_rate }
 import ./lines { Line, code_of }
 import ./rate_grammar { is_plainly_a_rate }
-import ./spans { Span, cells_of, slack, text_of, wide_gap }
+import ./spans { Span, cells_of, past_dashes, slack, text_of, wide_gap }
 import ./units { misplaced_rate, tight_cells_of }
 
 // What a line has to the left of the description.
@@ -62,14 +62,14 @@ pub fn Layout.new(header: Header, lines: [Line]) -> Layout {
 // A dash with no code, which is under the codes, belongs to a note and not to an entry.
 pub fn find_description_start(header: Header, lines: [Line]) -> Int {
   code_ends = lines.filter_map(line => {
-    is_coded = line.apparent_code() is not none and line.words[0].start < header.code_end
-    if is_coded { line.words[line.digit_groups() - 1].end } else { none }
+    is_coded = line.opening is :code(_) and line.words[0].start < header.code_end
+    if is_coded { line.words[line.digit_groups - 1].end } else { none }
   })
 
   codes_end = code_ends.max() else header.code_end
   starts = lines
     .filter_map(line => {
-      is_clear = line.digit_groups() > 0 or line.words.all(word => word.start >= codes_end)
+      is_clear = line.digit_groups > 0 or line.words.all(word => word.start >= codes_end)
       if is_clear { description_start_of(line) } else { none }
     })
     .filter(start => start >= header.code_end)
@@ -77,7 +77,7 @@ pub fn find_description_start(header: Header, lines: [Line]) -> Int {
 }
 
 pub fn description_start_of(line: Line) -> Int? {
-  if line.appears_to_open_entry() { line.words[line.digit_groups()].start } else { none }
+  if line.plainly_opens_entry() { line.after_digits()[0].start } else { none }
 }
 
 pub fn Layout.rate_names(self) -> List<Text> {
@@ -98,7 +98,7 @@ fn Layout.margin(self, line: Line) -> (Margin, Size) {
   if text.is_empty() { return (:empty, count) }
 
   // A long code may push its description to the right.
-  groups = line.digit_groups()
+  groups = line.digit_groups
   is_pushed = groups > count
     and not (@ends_in_check_digit(words[..count]) and words[count - 1].text.size == 1)
     and words.get(groups) is some(next)
@@ -179,13 +179,13 @@ pub fn Layout.read(self, line: Line) -> Row {
 pub fn Layout.may_have_several_rates(self, row: Row) -> Bool {
   words = row.line.words
   code_words = @count_code_words(row.line) else return false
-  dashes =
-    words[code_words..].find_where(word => not word.text.chars.all(is_dash)) else return false
-  cells = cells_of(words[code_words + dashes..])
+  rest = past_dashes(words[code_words..])
+  if rest.is_empty() { return false }
+  cells = cells_of(rest)
 
   // A line may have space where its description would be. The guess may then have taken its first
   // rate for one.
-  follows_space = cells[0].start - words[code_words + dashes - 1].end >= wide_gap
+  follows_space = cells[0].start - words[words.size - rest.size - 1].end >= wide_gap
   is_rate = row.description.text.is_empty()
     or is_plainly_a_rate(cells[0].text) and not cells[0].text.has(' ')
   cells.size >= if follows_space and is_rate { 2 } else { 3 }
@@ -195,7 +195,7 @@ pub fn Layout.may_have_several_rates(self, row: Row) -> Bool {
 fn Layout.count_code_words(self, line: Line) -> Size? {
   (margin, count) = @margin(line)
   if margin is :code(_) { return count }
-  if line.apparent_code() is not none { return line.digit_groups() }
+  if line.opening is :code(_) { return line.digit_groups }
   if margin is :empty { return none }
 
   code = try Code.read(cells_of(line.words)[0].text)
@@ -204,13 +204,12 @@ fn Layout.count_code_words(self, line: Line) -> Size? {
 
 fn Layout.indent_of(self, description: [Span]) -> Indent {
   first = description.first() else return Indent {}
-  word = description.first_where(each => not each.text.chars.all(is_dash)) else first
+  word = past_dashes(description).first() else first
   Indent { dashes: first.start - @description_start, words: word.start - @description_start }
 }
 
 fn has_wide_gap(words: [Span]) -> Bool {
-  first = words.find_where(word => not word.text.chars.all(is_dash)) else return false
-  cells = cells_of(words[first..])
+  cells = cells_of(past_dashes(words))
   any at in 1..cells.size { cells[at].start - cells[at - 1].end >= wide_gap }
 }
 
@@ -239,7 +238,7 @@ pub fn Layout.carried_to(self, lines: [Line]) -> Layout? {
   headers.map(header => Layout(header, lines)).min_by(layout => lines.count(line => {
     layout.is_misfit(line)
       or @is_first_of_entry(line)
-        and line.digit_groups() > 0
+        and line.digit_groups > 0
         and layout.margin(line).0 is not :code(_)
   }))
 }
@@ -274,10 +273,7 @@ fn text_starts(header: Header, lines: [Line]) -> Set<Int> {
   var starts = Set.of(([header.description] + header.others).map(label => label.start))
   for line in lines {
     starts.extend(cells_of(line.words).map(cell => cell.start))
-    if line.words[line.digit_groups()..].first_where(word => not word.text.chars.all(is_dash))
-        is some(word) {
-      starts.add(word.start)
-    }
+    if past_dashes(line.after_digits()).first() is some(word) { starts.add(word.start) }
   }
 
   starts

@@ -1,21 +1,37 @@
-// Printed lines, as words at known columns.
+// Printed lines, as words at known columns. Each is taken apart once, as it's read.
+//
+// The columns aren't known yet, so there are two ways to ask whether a line starts an entry:
+// - To measure the columns or the entry from it, go by what it plainly is. That's `opening`,
+//   `plainly_opens_entry` and `after_digits`, which pass over a misprinted row.
+// - Before dropping it with titles, notes or labels, go by what it may be. That's `may_have_code`,
+//   `may_open_entry` and `after_code`, which take a misprinted row for a row.
 import unicode
 import ./characters { has_digit, is_dash, starts_with_capital, starts_with_dash, starts_with_minus }
 import ./code { Code, apparent_heading, digit_like, is_digit_group, without_marks }
 import ./dates { is_year }
 import ./rate_grammar { is_decimal, is_plainly_a_rate }
-import ./spans { Span, cells_of, text_of }
+import ./spans { Span, cells_of, past_dashes, text_of }
 
-pub data Line {
-  number: Int,
-  words: List<Span>,
+pub type Line {
+  pub readonly number: Int,
+  pub readonly words: List<Span>,
+  pub readonly opening: Opening,
+  pub readonly digit_groups: Size,  // how many of the first words are just digits and dots
 
-  // If only the columns show that this is a row, how many of its words are left of the description.
-  margin_size: Size? = none,
+  // If it may have a code, even one that can't be read, how many words come before its dashes.
+  code_size: Size?,
 
   // If it's only years or dates, and stands where a header's labels would, which side it's on.
-  dated_label: Side? = none,
+  pub dated_label: Side? = none,
 }
+
+// What a line plainly starts with.
+pub type Opening =
+  | code(Code)
+  // It could be read as a code, but may be text, as "2027 Edition" or "03.01 or 03.02" is.
+  | number
+  | dash  // A minus sign isn't one.
+  | text
 
 pub type Side = above | below
 
@@ -40,7 +56,14 @@ pub fn Line.read(number: Int, text: Str) -> Line {
   }
 
   words.retain(word => word.text != ".")  // These are left by a leader such as ". . . ."
-  Line { number, words: if is_rule(words) { [] } else { words } }
+  if is_rule(words) { words.clear() }
+  Line(number, words)
+}
+
+pub fn Line.new(number: Int, take words: List<Span>) -> Line {
+  opening = opening_of(words)
+  (digit_groups, code_size) = (count_digit_groups(words), possible_code_size(words, opening))
+  Line { number, words, opening, digit_groups, code_size }
 }
 
 fn is_spacing(char: Char) -> Bool {
@@ -74,19 +97,97 @@ pub fn Line.text(self) -> Text { text_of(@words) }
 
 pub fn Line.ends_in_dash(self) -> Bool { @text().chars.last() is some(char) and is_dash(char) }
 
-// How many of the first words are groups of digits.
-pub fn Line.digit_groups(self) -> Size {
-  @words.find_where(word => not is_digit_group(word.text)) else @words.size
+pub fn Line.plainly_opens_entry(self) -> Bool { @opening is (:code(_) | :dash) }
+
+// The words after the groups of digits, which are the whole of a plain code.
+pub fn Line.after_digits(self) -> [Span] { @words[@digit_groups..] }
+
+// Whether the line may have a code, even one that can't be read or stands alone.
+pub fn Line.may_have_code(self) -> Bool { @code_size is not none and @dated_label is none }
+
+pub fn Line.may_open_entry(self) -> Bool { @plainly_opens_entry() or @may_have_code() }
+
+// The words after all that may be part of a code. That takes in its marks, and so also a first word
+// such as "3rd".
+pub fn Line.after_code(self) -> [Span] {
+  if @may_have_code() and @code_size is some(size) { @words[size..] } else { @words[..] }
 }
 
-// The words after any code and dashes.
-pub fn Line.after_dashes(self) -> [Span] {
-  rest = @words[@digit_groups()..]
-  rest[rest.find_where(word => not word.text.chars.all(is_dash)) else rest.size..]
+// The first cell after any such code and any dashes.
+pub fn Line.description(self) -> Span? { cells_of(past_dashes(@after_code())).first() }
+
+// The chapter of the code that the line has before its description, even one that can't be read.
+pub fn Line.apparent_chapter(self) -> List<u8>? {
+  if @opening is :code(code) { return code.chapter() }
+  if not @may_have_code() or @code_size == 0 or @after_code().is_empty() { return none }
+  (try apparent_heading(@text())).first_items(2)
 }
 
-pub fn Line.starts_with_code(self) -> Bool {
-  @words.first() is some(word) and Code.read(word.text) is not none
+// For a row that only the columns show to be one, with this many words where its code would be.
+pub fn Line.take_as_row(edit self, code_size: Size) { @code_size = code_size }
+
+fn opening_of(words: [Span]) -> Opening {
+  if plain_code(words) is some(code) { return :code(code) }
+  first = (words.first() else return :text).text
+  if starts_with_dash(first) and not starts_with_minus(first) { return :dash }
+  if Code.read(first) is none { :text } else { :number }
+}
+
+fn count_digit_groups(words: [Span]) -> Size {
+  words.find_where(word => not is_digit_group(word.text)) else words.size
+}
+
+// A code is plain if what follows it is set as a description is, and not as a sentence goes on.
+fn plain_code(words: [Span]) -> Code? {
+  groups = count_digit_groups(words)
+  if groups == 0 { return none }
+  code = try code_of(words[..groups])
+  next = try words.get(groups)
+  if starts_with_dash(next.text) { return code }
+
+  is_apart = next.start - words[groups - 1].end > 1
+  is_code = if is_year(code.printed) {
+    is_apart and (words[words.size - 1].text.ends_with(":") or has_rate_cell(words))
+  } else {
+    is_apart or starts_with_capital(next.text)
+  }
+
+  if is_code { code } else { none }
+}
+
+// How many of the first words are a code and its marks, if they'd be one with its misprints mended.
+fn possible_code_size(words: [Span], opening: Opening) -> Size? {
+  size = words.find_where(word => not is_code_like(word.text)) else words.size
+  if opening is :code(_) { return size }
+  if size == 0 { return none }
+
+  mended = (try mend_code(words[..size])) + words[size..]
+  is_code =
+    plain_code(mended) is not none or code_of(mended) is some(code) and not is_year(code.printed)
+  if is_code { size } else { none }
+}
+
+fn is_code_like(word: Str) -> Bool { has_digit(word) or without_marks(word).is_empty() }
+
+// The words with no marks, and with a digit for each letter that may be one. It's none if they
+// start with a bracket, as a footnote does.
+fn mend_code(words: [Span]) -> List<Span>? {
+  var mended = List<Span>()
+  for word in words {
+    digits = without_marks(word.text)
+      .cut('(').0.chars
+      .map(char => if digit_like(char) is not none { "0" } else { "{char}" })
+      .join("")
+    if not digits.is_empty() {
+      mended.push(Span { ..word, text: digits })
+    } else if edit mended.last() is some(last) {
+      last.end = word.end
+    } else if word.text.starts_with("(") {
+      return none
+    }
+  }
+
+  mended
 }
 
 // Reads the code that some words make. A heading may be printed before its only subheading, as in
@@ -103,90 +204,7 @@ pub fn code_of(words: [Span]) -> Code? {
   Code.read(text_of(words))
 }
 
-// The code that the line starts with, judged without knowing the columns. So it takes neither
-// "2027 Edition" nor "03.01 or 03.02", as the text around a table may have those.
-pub fn Line.apparent_code(self) -> Code? {
-  groups = @digit_groups()
-  if groups == 0 { return none }
-  code = try code_of(@words[..groups])
-  next = try @words.get(groups)
-  if starts_with_dash(next.text) { return code }
-
-  is_apart = next.start - @words[groups - 1].end > 1
-  is_code = if is_year(code.printed) {
-    is_apart and (@text().ends_with(":") or has_rate_cell(self))
-  } else {
-    is_apart or starts_with_capital(next.text)
-  }
-
-  if is_code { code } else { none }
-}
-
-// Whether the line looks like the first of an entry, judged without knowing the columns.
-pub fn Line.appears_to_open_entry(self) -> Bool {
-  @apparent_code() is not none
-    or @words.first() is some(word)
-      and starts_with_dash(word.text)
-      and not starts_with_minus(word.text)
-}
-
-// Whether the line may be the first of an entry, even if its code can't be read or stands alone.
-// Such a line mustn't be dropped with whatever is around it.
-pub fn Line.may_open_entry(self) -> Bool { @appears_to_open_entry() or @may_have_code() }
-
-pub fn Line.may_have_code(self) -> Bool {
-  if @dated_label is not none { return false }
-  if @margin_size is not none or @apparent_code() is not none { return true }
-
-  size = @code_like_words()
-  if size == 0 { return false }
-
-  var words = List<Span>()
-  for word in @words[..size] {
-    digits = without_marks(word.text)
-      .cut('(').0.chars
-      .map(char => if digit_like(char) is not none { "0" } else { "{char}" })
-      .join("")
-    if not digits.is_empty() {
-      words.push(Span { ..word, text: digits })
-    } else if edit words.last() is some(last) {
-      last.end = word.end
-    } else if word.text.starts_with("(") {
-      return false  // A footnote starts so.
-    }
-  }
-
-  mended = Line { number: @number, words: words + @words[size..] }
-  mended.apparent_code() is not none
-    or code_of(mended.words) is some(code) and not is_year(code.printed)
-}
-
-// How many of the first words could be parts of a code, or its marks.
-fn Line.code_like_words(self) -> Size {
-  @words.find_where(word => not has_digit(word.text) and not without_marks(word.text).is_empty())
-    else @words.size
-}
-
-// The words after any code, even one that can't be read.
-pub fn Line.after_code(self) -> [Span] {
-  if not @may_have_code() { return @words[..] }
-  @words[@margin_size else @code_like_words()..]
-}
-
-// The first cell after any such code and any dashes.
-pub fn Line.description(self) -> Span? {
-  words = @after_code()
-  cells_of(words[try words.find_where(word => not word.text.chars.all(is_dash))..]).first()
-}
-
-// The chapter of the code that the line has before its description, even one that can't be read.
-pub fn Line.apparent_chapter(self) -> List<u8>? {
-  if @apparent_code() is some(code) { return code.chapter() }
-  if not @may_have_code() or @margin_size == 0 or @after_code().is_empty() { return none }
-  (try apparent_heading(@text())).first_items(2)
-}
-
 // A decimal doesn't count, since a page may be numbered like 28.1.
-pub fn has_rate_cell(line: Line) -> Bool {
-  cells_of(line.words).any(cell => is_plainly_a_rate(cell.text) and not is_decimal(cell.text))
+pub fn has_rate_cell(words: [Span]) -> Bool {
+  cells_of(words).any(cell => is_plainly_a_rate(cell.text) and not is_decimal(cell.text))
 }

@@ -19,13 +19,13 @@ test "borders and leaders are space" {
   expect not Line.read(1, "- - -").is_blank()
 }
 
-test "a line's apparent code" {
-  expect Line.read(1, each("0205.00 Meat", "02.05  0205.00  Meat", "0205.00 - meat"))
-      .apparent_code()
-    == Code.read("0205.00")
-  expect Line.read(1, each("2027 Edition", "03.01 or 03.02", "0101", "12  Meat", ""))
-      .apparent_code()
-    is none
+test "a code is plain only if a description seems to follow it" {
+  code = Code.read("0205.00") else panic("that's a code")
+  expect Line.read(1, each("0205.00 Meat", "02.05  0205.00  Meat", "0205.00 - meat")).opening
+    == :code(code)
+  expect Line.read(1, each("2027 Edition", "03.01 or 03.02", "0101")).opening is :number
+  expect Line.read(1, each("12  Meat", "", "-18 °C", "ex 0101  Horses")).opening is :text
+  expect Line.read(1, each("- Meat", "--Meat")).opening is :dash
 }
 
 test "a line may have a code that can't be read" {
@@ -33,6 +33,18 @@ test "a line may have a code that can't be read" {
     .may_have_code()
   expect not Line.read(1, each("OILS  Free", "0301.", "2027", "15.01 or 15.02", "ex", "(10)  Toys"))
     .may_have_code()
+}
+
+test "what may be a code goes further than its digits" {
+  (text, after_digits, after_code) = each(
+    ("0101 21  - Horses", "- Horses", "- Horses"),
+    ("0101 (1)  Horses", "(1) Horses", "Horses"),
+    ("0101  3rd grade", "3rd grade", "grade"),
+    ("ex 0101  Horses", "ex 0101 Horses", "Horses"),
+    ("80 kg", "kg", "80 kg"),
+  )
+  line = Line.read(1, text)
+  expect text_of(line.after_digits()) == after_digits and text_of(line.after_code()) == after_code
 }
 
 test "a table may be ruled into boxes" with scenarios {

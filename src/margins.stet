@@ -2,16 +2,14 @@
 // for titles, notes or labels.
 import unicode
 import ./blocks { Block }
-import ./characters {
-  has_digit, is_dash, starts_in_lower_case, starts_with_capital, starts_with_dash,
-}
+import ./characters { has_digit, starts_in_lower_case, starts_with_capital, starts_with_dash }
 import ./code { apparent_heading, digit_like }
 import ./dates { is_year }
 import ./furniture { chapter_title }
 import ./layout { description_start_of, find_description_start }
 import ./lines { Line }
 import ./rate_grammar { is_connector, is_figure, is_rate_by_itself }
-import ./spans { Span, cells_of, slack, text_of }
+import ./spans { Span, cells_of, past_dashes, slack, text_of }
 
 // In a sentence, a code comes after one of these or a connector.
 const words_before_codes: List<Text> = [
@@ -49,7 +47,7 @@ pub fn find_margins(edit blocks: List<Block>) {
           starts_paragraph: block.has_space_above(at) and (at > 0 or block.header is not none),
         }
 
-        block.lines[at].margin_size = margin_of_row(line, setting)
+        if margin_of_row(line, setting) is some(size) { block.lines[at].take_as_row(size) }
       }
     }
   }
@@ -57,7 +55,7 @@ pub fn find_margins(edit blocks: List<Block>) {
 
 fn description_start_in(block: Block) -> Int? {
   if block.read_header() is some(header) { return find_description_start(header, block.lines) }
-  block.lines.filter(line => line.digit_groups() > 0).filter_map(description_start_of).min()
+  block.lines.filter(line => line.digit_groups > 0).filter_map(description_start_of).min()
 }
 
 // How many words a line has left of its description. It's none unless the line is surely a row.
@@ -70,8 +68,8 @@ fn margin_of_row(line: Line, setting: Setting) -> Size? {
   if size == 0 and not has_dash and not may_be_heading { return none }
 
   margin = text_of(line.words[..size])
-  dashes = try line.words[size..].find_where(word => not word.text.chars.all(is_dash))
-  cells = cells_of(line.words[size + dashes..])
+  cells = cells_of(past_dashes(line.words[size..]))
+  if cells.is_empty() { return none }
   has_rate = cells[1..].any(cell => is_rate_by_itself(cell.text))
   is_row = if size == 0 {
     has_rate

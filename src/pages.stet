@@ -111,7 +111,7 @@ fn are_footnotes(rows: [Row], strays: Set<Int>) -> Bool {
   every at, row in rows {
     line = row.line
     starts_paragraph = (at == 0 or rows[at - 1].line.is_blank()) and not line.is_blank()
-    not line.starts_with_code()
+    line.opening is not (:code(_) | :number)
       and not line.may_have_code()
       and not (starts_paragraph and may_be_table_text(line, strays))
   }
@@ -123,6 +123,6 @@ fn may_be_table_text(line: Line, strays: Set<Int>) -> Bool {
   is_page_label =
     first == "page" and line.words.all(word => word.text is ("page" | "of") or has_digit(word.text))
   strays.has(line.number)
-    or line.appears_to_open_entry() and not line.ends_in_dash()
-    or is_word and (starts_in_lower_case(first) and not is_page_label or has_rate_cell(line))
+    or line.plainly_opens_entry() and not line.ends_in_dash()
+    or is_word and (starts_in_lower_case(first) and not is_page_label or has_rate_cell(line.words))
 }

@@ -5,10 +5,8 @@ import ./blocks { Block }
 import ./characters { has_digit, starts_with_capital, starts_with_dash }
 import ./dates { is_date, is_year }
 import ./furniture { may_resume_entry }
-import ./lines { Line }
-import ./rate_grammar {
-  continues_a_rate, is_decimal, is_figure, is_plainly_a_rate, is_rate_by_itself,
-}
+import ./lines { Line, has_rate_cell }
+import ./rate_grammar { continues_a_rate, is_decimal, is_figure, is_rate_by_itself }
 import ./spans { cells_of, slack }
 import ./upper_labels { are_upper_labels }
 
@@ -70,7 +68,7 @@ fn leading_number(line: Line) -> Int? {
   if line.dated_label is not none { return none }
   first = (try line.words.first()).text
   goes_on =
-    line.digit_groups() > 1 and not is_year(line.words[1].text) and not is_date(line.words[1].text)
+    line.digit_groups > 1 and not is_year(line.words[1].text) and not is_date(line.words[1].text)
   if first.size != 4 or goes_on { none } else { first.parse_digits(10) }
 }
 
@@ -137,8 +135,7 @@ fn Heads.erase_repeats(self, edit block: Block, has_header_next: Bool) {
 fn Heads.match_words(self, line: Line) -> Bool {
   wording = wording_of(line)
   if not @wordings.has(wording) or is_row(line) or line.dated_label is not none { return false }
-  has_date(line)
-    or not (wording.words.is_empty() or line.appears_to_open_entry() or line.starts_with_code())
+  has_date(line) or not wording.words.is_empty() and line.opening is :text
 }
 
 fn wording_of(line: Line) -> Wording {
@@ -156,11 +153,10 @@ fn letter_words(line: Line) -> List<Text> {
 
 // Whether a line has what only a row of the table does, even if its code is shaped like a date.
 fn is_row(line: Line) -> Bool {
-  groups = line.digit_groups()
-  groups > 0 and line.words.get(groups) is some(next) and starts_with_dash(next.text)
+  rest = line.after_digits()
+  line.digit_groups > 0 and rest.first() is some(next) and starts_with_dash(next.text)
     or line.text().ends_with(":")
-    or cells_of(line.words[groups..])
-      .any(cell => is_plainly_a_rate(cell.text) and not is_decimal(cell.text))
+    or has_rate_cell(rest)
 }
 
 // A description may wrap just before a date. It's then indented, and goes on in lower case.

@@ -1,4 +1,5 @@
 // Words and cells, at the columns where they're printed.
+import ./characters { is_dash }
 
 // Some text, and the columns that it takes up.
 pub data Span { start: Int, end: Int, text: Text }
@@ -10,6 +11,11 @@ pub const slack = 2
 pub const wide_gap = 5
 
 pub fn text_of(words: [Span]) -> Text { words.map(word => word.text).join(" ") }
+
+// The words from the first that's more than dashes.
+pub fn past_dashes(words: [Span]) -> [Span] {
+  words[words.find_where(word => not word.text.chars.all(is_dash)) else words.size..]
+}
 
 // Joins the words that are only one space apart, unless the second is at one of `starts`.
 pub fn cells_of(words: [Span], starts: [Int] = []) -> List<Span> {

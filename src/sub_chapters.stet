@@ -66,9 +66,7 @@ fn is_under_capitals(block: Block, at: Size) -> Bool {
 
 // A line that starts with a number such as 176.8 or 0103 reads as a row, wherever it stands.
 fn is_wrapped_number(block: Block, line: Line) -> Bool {
-  line.digit_groups() > 0
-    and block.description_start is some(start)
-    and line.words[0].start >= start
+  line.digit_groups > 0 and block.description_start is some(start) and line.words[0].start >= start
 }
 
 // The Roman numeral that starts a line in capitals. An abbreviation such as "C.I.F." isn't one.
@@ -109,7 +107,7 @@ fn count_title_lines(lines: [Line], title_end: Int) -> Size {
     cells = cells_of(line.words)
     if not is_in_capitals(line.text())
         or starts_with_dash(line.text())
-        or line.starts_with_code()
+        or line.opening is (:code(_) | :number)
         or line.may_have_code()
         or cells.size > 1 and has_digit(cells[0].text)  // This may be a code that can't be read.
         or numeral_of(line) is not none

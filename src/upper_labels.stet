@@ -7,7 +7,7 @@ import ./dated_labels { ends_rates }
 import ./header { Header, is_left_label_word, mentions }
 import ./lines { Line }
 import ./rate_grammar { continues_a_rate, is_amount, is_plainly_a_rate }
-import ./spans { Span, cells_of, overlap, slack }
+import ./spans { Span, cells_of, overlap, past_dashes, slack }
 import ./sub_chapters
 
 const duty_words: List<Text> = ["rate", "rates", "duty", "duties"]
@@ -84,8 +84,8 @@ type Stack {
 fn Stack.new(line: Line, table: [Line]) -> Stack {
   header = Header.read(line) else panic("a block's header reads as one")
   unlabeled = table
-    .filter(row => row.apparent_code() is not none)
-    .map(row => cells_of(row.after_dashes()))
+    .filter(row => row.opening is :code(_))
+    .map(row => cells_of(past_dashes(row.after_digits())))
     .filter(cells => cells.size > 1 + header.others.size)
     .flat_map(cells => copy cells[1..])
     .filter(cell => not header.others.any(label => overlap(label, cell)))
@@ -246,5 +246,5 @@ fn Stack.with_spans_widened(self, line: Line) -> Line {
     if wide == cell { line.words.filter(word => overlap(word, cell)) } else { [wide] }
   })
 
-  Line { ..line, words }
+  Line(line.number, words)
 }
