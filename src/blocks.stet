@@ -1,14 +1,11 @@
 // Divides a schedule's text at its page breaks and headers.
-import ./header { Header }
+import ./header { PrintedHeader }
 import ./lines { Line }
 import ./spans { cells_of, past_dashes }
 
 // The lines from the top of a page, or from a header, to the next of either.
 pub data Block {
-  header: Line? = none,
-  upper_labels: List<Line> = [],  // the lines of the header that are above that one
-  labels: List<Line> = [],        // the lines that the header wraps onto
-  label_starts: List<Int> = [],   // for the labels that are only one space from another
+  header: PrintedHeader? = none,
   lines: List<Line> = [],
   description_start: Int? = none,
   opens_chapter: Bool = false,
@@ -25,19 +22,15 @@ pub fn split_blocks(text: Str) -> List<Block> {
     for form_feeds, part in printed.split('\u{c}').list() {
       if form_feeds > 0 { blocks.push(Block {}) }
       line = Line.read(index + 1, part)
-      if Header.read(line) is none {
-        blocks[blocks.size - 1].lines.push(line)
+      if PrintedHeader.on(line) is some(header) {
+        blocks.push(Block { header })
       } else {
-        blocks.push(Block { header: line })
+        blocks[blocks.size - 1].lines.push(line)
       }
     }
   }
 
   blocks
-}
-
-pub fn Block.read_header(self) -> Header? {
-  Header.read(try @header, @labels, @upper_labels, @label_starts)
 }
 
 pub fn Block.first_printed(self) -> Size? { @lines.find_where(line => not line.is_blank()) }

@@ -11,7 +11,7 @@ import ./upper_labels { are_upper_labels }
 
 pub fn find_dated_labels(edit blocks: List<Block>) {
   for index in 1..blocks.size {
-    header = blocks[index].read_header() else continue
+    header = blocks[index].header?.read() else continue
     mark_below(edit blocks[index].lines, header)
     blocks.edit_two(index - 1, index, (above, block) => mark_above(edit above.lines, header, block))
   }

@@ -42,7 +42,7 @@ fn erase_running_titles(edit blocks: List<Block>) {
   var titles = Titles {}, is_front_matter = true
   for index in 0..blocks.size {
     if blocks[index].header is not none { is_front_matter = false }
-    next_header = blocks.get(index + 1)?.header
+    next_header = blocks.get(index + 1)?.header?.line
     last_code = blocks[index].last_code() else 0
     for at in 0..blocks[index].lines.size {
       line = blocks[index].lines[at]

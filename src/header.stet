@@ -5,7 +5,16 @@ import ./check_digits { CheckColumn, starts_around_check_words }
 import ./lines { Line }
 import ./spans { Span, cells_of, overlap, past_dashes, shift }
 
-// `others` are the columns to the right of the description, in order.
+// A header as it's printed. Only `line` is known at first, and later passes add the rest.
+pub data PrintedHeader {
+  line: Line,                    // the one that says Description
+  left_labels: List<Span>,       // its cells, from the code's label to the description's
+  above: List<Line> = [],        // the lines that its labels start on
+  below: List<Line> = [],        // the lines that they wrap onto
+  label_starts: List<Int> = [],  // for the labels that are only one space from another
+}
+
+// The columns that a header gives. `others` are those to the right of the description, in order.
 pub data Header {
   code_start: Int,
   code_end: Int,
@@ -77,35 +86,35 @@ fn brackets_left_open(text: Str) -> Int {
   text.count("(") + text.count("[") - text.count(")") - text.count("]")
 }
 
-// Reads the line that has the description's label. The labels may go on `below` it and `above` it.
-// One also starts at each of `starts`, however near the one before it is.
-pub fn Header.read(
-  line: Line,
-  below: [Line] = [],
-  above: [Line] = [],
-  starts: [Int] = [],
-) -> Header? {
+// It's none unless the line has the code's label and the description's.
+pub fn PrintedHeader.on(line: Line) -> PrintedHeader? {
   if not is_label(try cells_of(line.words).first(), code_labels) { return none }
 
   cells = cells_of(line.words, starts_around_check_words(line))
-  at = 1 + try cells[1..].find_where(is_description_label)
+  description_at = 1 + try cells[1..].find_where(is_description_label)
+  PrintedHeader { line, left_labels: cells[..description_at + 1] }
+}
+
+pub fn PrintedHeader.lines(self) -> List<Line> { @above + [@line] + @below }
+
+pub fn PrintedHeader.read(self) -> Header {
+  (lines, at) = (@lines(), @left_labels.size - 1)
+  description = @left_labels[at]
 
   // This works upward, so that a label which spans several columns goes before each of theirs.
-  lines = above + [line] + below
   var columns = List<Column>()
   for labels in reverse lines {
-    for label in cells_of(labels.words, starts) {
-      if label.start >= cells[at].end { add_label(edit columns, label) }
+    for label in cells_of(labels.words, @label_starts) {
+      if label.start >= description.end { add_label(edit columns, label) }
     }
   }
 
-  others = columns.map(column => column.label).sorted_by(label => label.start)
   Header {
-    code_start: cells[0].start,
-    code_end: cells[at - 1].end,
-    description: cells[at],
-    others,
-    check_digits: CheckColumn.find(lines, cells[..at + 1]),
+    code_start: @left_labels[0].start,
+    code_end: @left_labels[at - 1].end,
+    description,
+    others: columns.map(column => column.label).sorted_by(label => label.start),
+    check_digits: CheckColumn.find(lines, @left_labels),
   }
 }
 

@@ -9,7 +9,8 @@ test "labels wrap, and span several columns" {
     Commodity code  Description of goods  Unit of      Rates of duty
                                           quantity  General   Special
     """)
-  expect columns(Header.read(lines[0], lines[1..]))
+  header = PrintedHeader.on(lines[0]) else panic("there's a header")
+  expect columns(PrintedHeader { ..header, below: lines[1..] }.read())
     == [(38, "Unit of quantity"), (48, "Rates of duty General"), (58, "Rates of duty Special")]
   expect not names_a_rate("Unit of quantity") and names_a_rate("Duty per unit")
 }
@@ -21,7 +22,7 @@ test "a row isn't a header" {
     "Description",
     "Tariff  Page 2",
   )
-  expect Header.read(Line.read(1, row)) is none
+  expect PrintedHeader.on(Line.read(1, row)) is none
 }
 
 test "a missing header is guessed from the rows" {
@@ -36,7 +37,7 @@ test "a missing header is guessed from the rows" {
 
 test "a header names its description, or gives it a capital" {
   (code, description) = (each(code_labels), each(description_labels))
-  is_header = Header.read(Line.read(1, "{code}   {description}")) is not none
+  is_header = PrintedHeader.on(Line.read(1, "{code}   {description}")) is not none
   expect is_header == (description == "description")
-  expect Header.read(Line.read(1, "{code}   {description.upper_ascii()}")) is not none
+  expect PrintedHeader.on(Line.read(1, "{code}   {description.upper_ascii()}")) is not none
 }

@@ -3,7 +3,7 @@
 import ./blocks { Block }
 import ./characters { starts_with_capital }
 import ./dated_labels { ends_rates }
-import ./header { Header, names_a_rate }
+import ./header { Header, PrintedHeader, names_a_rate }
 import ./lines { Line }
 import ./rate_grammar { starts_with_amount }
 import ./spans { cells_of, overlap }
@@ -20,7 +20,7 @@ pub fn take_labels(edit blocks: List<Block>) {
   for index in 0..blocks.size {
     may_be_wrapped = has_table_above and not blocks[index].opens_chapter
     if blocks[index].has_code() { has_table_above = true }
-    header = blocks[index].header?.text() else continue
+    header = blocks[index].header?.line.text() else continue
     had_dated = dated_lines_by_header.get(header)
     dates_of_rates = if may_be_wrapped {
       find_dates_of_rates(blocks[..index + 1], had_dated)
@@ -48,13 +48,11 @@ pub fn take_labels(edit blocks: List<Block>) {
       if at == dates_of_rates { break }
       if line.dated_label is :below {
         dated_lines += 1
-        block.labels.push(line)
-        block.erase(at)
+        take_as_label(edit block, at)
       } else if known.has(line.text()) or may_have_numbers and counts_up(line) {
         numbering = numbering_of(block, at)
         if numbering is :rates { numbered_headers.add(header) }
-        if numbering is not :columns { block.labels.push(line) }
-        block.erase(at)
+        if numbering is :columns { block.erase(at) } else { take_as_label(edit block, at) }
       } else if known_headers.has(header) {
         break
       } else {
@@ -64,6 +62,11 @@ pub fn take_labels(edit blocks: List<Block>) {
 
     dated_lines_by_header[header] = dated_lines
   }
+}
+
+fn take_as_label(edit block: Block, at: Size) {
+  if edit block.header is some(header) { header.below.push(block.lines[at]) }
+  block.erase(at)
 }
 
 // The first line of dates under the last block's header that ends the rates before it. The header
@@ -133,8 +136,8 @@ fn numbering_of(block: Block, at: Size) -> Numbering? {
   line = block.lines[at]
   if numbers_on(line) is none { return none }
 
-  below = block.labels + block.lines[..at]
-  header = try Header.read(try block.header, below, block.upper_labels, block.label_starts)
+  printed = try block.header
+  header = PrintedHeader { ..printed, below: printed.below + block.lines[..at] }.read()
   rates = header.others.filter(label => names_a_rate(label.text))
   if line.words.all(number => rates.any(label => overlap(label, number))) { return :rates }
 
@@ -144,7 +147,7 @@ fn numbering_of(block: Block, at: Size) -> Numbering? {
 }
 
 fn possible_labels(block: Block) -> List<Size> {
-  header = block.read_header() else return []
+  header = block.header?.read() else return []
   var positions = List<Size>(), has_numbers = false
   for at, line in block.lines {
     if line.is_blank() { continue }

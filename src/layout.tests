@@ -1,7 +1,9 @@
 // Each row below the header, as "margin|depth|description|rate|…", with a ! if it's crowded.
+import ./header { PrintedHeader }
+
 fn rows(text: Str) -> List<Text> {
   lines = text.lines().map(line => Line.read(1, line))
-  layout = Layout(Header.read(lines[0]) else panic("there's a header"), lines[1..])
+  layout = Layout(PrintedHeader.on(lines[0])?.read() else panic("there's a header"), lines[1..])
   lines[1..].map(line => {
     row = layout.read(line)
     margin = match row.margin {

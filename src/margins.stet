@@ -54,7 +54,7 @@ pub fn find_margins(edit blocks: List<Block>) {
 }
 
 fn description_start_in(block: Block) -> Int? {
-  if block.read_header() is some(header) { return find_description_start(header, block.lines) }
+  if block.header is some(header) { return find_description_start(header.read(), block.lines) }
   block.lines.filter(line => line.digit_groups > 0).filter_map(description_start_of).min()
 }
 

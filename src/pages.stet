@@ -40,8 +40,8 @@ pub fn read_tables(text: Str) -> List<Table> {
     // The space at the top of a page doesn't part an entry from its end.
     lines = block.lines[block.first_printed() else block.lines.size..]
     var unaligned = Set<Int>()
-    if block.read_header() is some(header) {
-      layout = Layout(header, lines)
+    if block.header is some(header) {
+      layout = Layout(header.read(), lines)
     } else if layout.carried_to(lines) is some(carried) {
       layout = carried
     } else {
@@ -79,8 +79,8 @@ fn title_left_open(before: Title?, block: Block, rows: [Row], next: read Block?)
 }
 
 fn first_layout(blocks: [Block]) -> Layout? {
-  if blocks.first_where(each => each.header is not none) is some(block) {
-    return Layout(try block.read_header(), block.lines)
+  for block in blocks {
+    if block.header is some(header) { return Layout(header.read(), block.lines) }
   }
 
   Layout(try Header.guess(blocks.flat_map(block => block.lines)), [])

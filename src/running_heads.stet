@@ -23,7 +23,7 @@ pub fn erase_running_heads(edit blocks: List<Block>) {
 
   // A head such as "Customs Tariff  Animal products  1.1.2027" passes for a header.
   for edit block in blocks {
-    if block.header is some(line) and has_date(line) and heads.match_words(line) {
+    if block.header is some(header) and has_date(header.line) and heads.match_words(header.line) {
       block.header = none
     }
   }
@@ -76,7 +76,7 @@ fn leading_number(line: Line) -> Int? {
 fn is_numbered_head(before: [Block], line: Line, below: Block) -> Bool {
   cells = cells_of(line.words)
   may_end_entry = (cells.size == 1 or cells[0].text.has(' ')) and may_resume_entry(before, line)
-  rates_start = below.read_header()?.others.first()?.start
+  rates_start = below.header?.read().others.first()?.start
   has_rate = cells[1..].any(cell => {
     (figure, rest) = cell.text.cut(' ')
     is_rate_by_itself(cell.text)

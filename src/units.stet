@@ -2,7 +2,7 @@
 import unicode
 import ./blocks { Block }
 import ./characters { has_digit, starts_in_lower_case, starts_with_capital }
-import ./header { Header, mentions, mentions_no_rate, names_a_rate, unit_labels }
+import ./header { Header, PrintedHeader, mentions, mentions_no_rate, names_a_rate, unit_labels }
 import ./lines { Line }
 import ./rate_grammar {
   continues_a_rate, has_currency, is_amount, is_decimal, is_figure, is_rate_by_itself,
@@ -15,25 +15,26 @@ import ./spans { Span, cells_of, overlap }
 pub fn part_labels(edit blocks: List<Block>) {
   var parted = Set<Text>()
   for block in blocks {
-    starts = shown_label_starts(block)
-    for joint in joints_of(block) {
+    header = block.header else continue
+    starts = shown_label_starts(header, block.lines)
+    for joint in joints_of(header) {
       if starts.has(joint.start) { parted.add(joint.words) }
     }
   }
 
   for edit block in blocks {
-    block.label_starts =
-      joints_of(block).filter(joint => parted.has(joint.words)).map(joint => joint.start)
+    edit header = block.header else continue
+    header.label_starts =
+      joints_of(header).filter(joint => parted.has(joint.words)).map(joint => joint.start)
   }
 }
 
 // Two words of a header that are one space apart, and where the second starts.
 type Joint { words: Text, start: Int }
 
-fn joints_of(block: Block) -> List<Joint> {
-  header = block.header else return []
+fn joints_of(header: PrintedHeader) -> List<Joint> {
   var joints = List<Joint>()
-  for line in block.upper_labels + [header] + block.labels {
+  for line in header.lines() {
     for at in 1..line.words.size {
       (left, right) = (line.words[at - 1], line.words[at])
       if right.start - left.end < 2 {
@@ -45,20 +46,19 @@ fn joints_of(block: Block) -> List<Joint> {
   joints
 }
 
-// Where a block's own rows show that a label starts, in what reads as one with units or notes.
-fn shown_label_starts(block: Block) -> List<Int> {
-  line = block.header else return []
-  whole = try_header(block, line, [])
+// Where a header's own rows show that a label starts, in what reads as one with units or notes.
+fn shown_label_starts(header: PrintedHeader, table: [Line]) -> List<Int> {
+  whole = PrintedHeader { ..header, label_starts: [] }.read()
   suspects = whole.others.filter(label => mentions_no_rate(label.text))
-  possible = joints_of(block)
+  possible = joints_of(header)
     .filter(joint => suspects.any(label => label.text.contains(joint.words)))
     .map(joint => joint.start)
   if possible.is_empty() { return [] }
 
-  first_row = block.lines.find_where(row => row.may_open_entry()) else block.lines.size
-  rows = block.lines[first_row..].map(row => tight_cells_of(row.words, possible))
+  first_row = table.find_where(row => row.may_open_entry()) else table.size
+  rows = table[first_row..].map(row => tight_cells_of(row.words, possible))
   starts = possible.filter(start => rows.any(cells => cells.any(cell => cell.start == start)))
-  parts = try_header(block, line, starts)
+  parts = PrintedHeader { ..header, label_starts: starts }.read()
   starts.filter(start => {
     at = parts.others.find_where(label => label.end > start) else return false
     left = parts.others.get(at - 1) else return false
@@ -66,11 +66,6 @@ fn shown_label_starts(block: Block) -> List<Int> {
     not reads_on(left.text, right.text, whole)
       and rows.any(cells => has_two_columns(cells, left, right, start))
   })
-}
-
-fn try_header(block: Block, line: Line, starts: [Int]) -> Header {
-  Header.read(line, block.labels, block.upper_labels, starts)
-    else panic("a block's header reads as one")
 }
 
 // A name goes on just as a rate does: after "of", with "per", in brackets or in lower case.

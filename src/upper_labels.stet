@@ -4,7 +4,7 @@ import unicode
 import ./blocks { Block }
 import ./characters { is_in_capitals, starts_in_lower_case }
 import ./dated_labels { ends_rates }
-import ./header { Header, is_left_label_word, mentions }
+import ./header { Header, PrintedHeader, is_left_label_word, mentions }
 import ./lines { Line }
 import ./rate_grammar { continues_a_rate, is_amount, is_plainly_a_rate }
 import ./spans { Span, cells_of, overlap, past_dashes, slack }
@@ -35,16 +35,19 @@ pub fn take_upper_labels(edit blocks: List<Block>) {
     }
 
     header = blocks[index].header else continue
-    edit known = tops_by_header.get_or_insert(header.text(), [])
+    edit known = tops_by_header.get_or_insert(header.line.text(), [])
     leave_dates_to_rates(edit blocks[..index], known)
-    var stack = Stack(header, blocks[index].lines)
+    var stack = Stack(header.read(), blocks[index].lines)
     before = blocks[index - 1]
     count = max(stack.count_labels(before, known, has_table_above), lines_from_dates(before.lines))
 
     edit above = blocks[index - 1].lines
     labels = above.split_off(above.size - count)
     known.push_unique(labels.reversed().map(top_text))
-    blocks[index].upper_labels = labels.map(line => stack.with_spans_widened(line))
+    blocks[index].header = PrintedHeader {
+      ..header,
+      above: labels.map(line => stack.with_spans_widened(line)),
+    }
   }
 }
 
@@ -69,7 +72,7 @@ fn lines_from_dates(lines: [Line]) -> Size {
 pub fn are_upper_labels(lines: [Line], block: Block) -> Bool {
   header = block.header else return false
   printed = lines[lines.find_where(line => not line.is_blank()) else lines.size..]
-  var stack = Stack(header, block.lines)
+  var stack = Stack(header.read(), block.lines)
   stack.count_labels(Block { lines: printed }, [], has_table_above: false) == printed.size
     and not printed.any(line => cells_of(line.words).any(cell => is_amount(cell.text)))
 }
@@ -81,8 +84,7 @@ type Stack {
   unlabeled: List<Span>,  // the cells that rows have to spare, under none of the header's own line
 }
 
-fn Stack.new(line: Line, table: [Line]) -> Stack {
-  header = Header.read(line) else panic("a block's header reads as one")
+fn Stack.new(take header: Header, table: [Line]) -> Stack {
   unlabeled = table
     .filter(row => row.opening is :code(_))
     .map(row => cells_of(past_dashes(row.after_digits())))
