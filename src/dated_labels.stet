@@ -1,13 +1,15 @@
-// Finds the lines of a header that have only years or dates. That's done before anything else is
-// read, since they look just like codes and running heads.
+// Lines of only years or dates, which may name a header's columns or end the rates before it. All
+// that stand where labels would are marked first, so that no pass takes them for codes or running
+// heads. Which are the rates' is settled later, as each header's labels are taken. Only this module
+// sets or clears the mark.
 import ./blocks { Block }
 import ./dates { is_date, may_be_year }
 import ./furniture { chapter_title, reads_as_title }
 import ./header { Header }
+import ./label_stack { are_upper_labels }
 import ./lines { Line }
 import ./rate_grammar { ends_in_amount, leads_to_date }
 import ./spans { cells_of }
-import ./upper_labels { are_upper_labels }
 
 pub fn find_dated_labels(edit blocks: List<Block>) {
   for index in 1..blocks.size {
@@ -44,12 +46,32 @@ fn has_only_dates(line: Line, header: Header) -> Bool {
       or line.words.all(word => is_date(word.text)))
 }
 
-// Whether a line of dates is to be left to the rates of the last code `before` it. A new header
-// gives it up only if they'd otherwise be cut short with no flag.
-pub fn ends_rates(dates: Line, before: [Block], is_new_header: Bool) -> Bool {
+// Whether a line of dates, on either side of a header, is the end of the last code's rates `before`
+// it. `place` counts from 1, outward from the header. A header keeps as many lines as it `had` on
+// that side, even if their dates are others. That's none for a new header, which gives up a line
+// only if the rates would otherwise be cut short with no flag.
+pub fn ends_rates(dates: Line, place: Int, had: Size?, before: [Block]) -> Bool {
+  if place <= (had else 0) { return false }
   rates = open_rates(before)
   rates.size >= cells_of(dates.words).size
-    and (not is_new_header or rates.any(rate => leads_to_date(rate)))
+    and (had is not none or rates.any(rate => leads_to_date(rate)))
+}
+
+// Gives the rates any of their dates that end the blocks `before` a header. Returns how many lines
+// are left to the header, from its highest line of dates down.
+pub fn settle_dates_above(edit before: [Block], had: Size?) -> Size {
+  last = before.size - 1
+  height = height_of_dates(before[last].lines)
+  top = before[last].lines.size - height
+  if height == 0 or not ends_rates(before[last].lines[top], height, had, before) { return height }
+
+  edit lines = before[last].lines
+  for at in top..lines.size - (had else 0) { lines[at].dated_label = none }
+  height_of_dates(lines)
+}
+
+fn height_of_dates(lines: [Line]) -> Size {
+  lines.size - (lines.find_where(line => line.dated_label is :above) else lines.size)
 }
 
 // The pieces of the last code's rates that a date could follow, such as "5% until" or "5% to May".

@@ -22,14 +22,18 @@ pub fn take_labels(edit blocks: List<Block>) {
     if blocks[index].has_code() { has_table_above = true }
     header = blocks[index].header?.line.text() else continue
     had_dated = dated_lines_by_header.get(header)
-    dates_of_rates = if may_be_wrapped {
-      find_dates_of_rates(blocks[..index + 1], had_dated)
-    } else {
-      none
+    positions = possible_labels(blocks[index])
+    dates = positions.filter(at => blocks[index].lines[at].dated_label is :below)
+    var dates_of_rates: Size? = none
+    for done, at in dates {
+      if may_be_wrapped
+          and ends_rates(blocks[index].lines[at], done + 1, had_dated, blocks[..index]) {
+        dates_of_rates = at
+        break
+      }
     }
 
     edit block = blocks[index]
-    positions = possible_labels(block)
 
     // Labels are learned where no entry can be wrapping. If the table starts before its first
     // header, they have to come again.
@@ -67,21 +71,6 @@ pub fn take_labels(edit blocks: List<Block>) {
 fn take_as_label(edit block: Block, at: Size) {
   if edit block.header is some(header) { header.below.push(block.lines[at]) }
   block.erase(at)
-}
-
-// The first line of dates under the last block's header that ends the rates before it. The header
-// keeps as many such lines as it `had` last time, even if their dates are others.
-fn find_dates_of_rates(blocks: [Block], had: Int?) -> Size? {
-  lines = blocks[blocks.size - 1].lines
-  var dated_lines = 0
-  for at, line in lines {
-    if line.dated_label is not :below { continue }
-    dated_lines += 1
-    if dated_lines <= (had else 0) { continue }
-    if ends_rates(line, blocks[..blocks.size - 1], is_new_header: had is none) { return at }
-  }
-
-  none
 }
 
 // Erases a line such as "(1)  (2)  (3)" from under a header. Wrapped footnote marks, such as

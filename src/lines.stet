@@ -22,6 +22,7 @@ pub type Line {
   code_size: Size?,
 
   // If it's only years or dates, and stands where a header's labels would, which side it's on.
+  // See dated_labels.stet.
   pub dated_label: Side? = none,
 }
 

@@ -5,10 +5,10 @@ import ./blocks { Block }
 import ./characters { has_digit, starts_with_capital, starts_with_dash }
 import ./dates { is_date, is_year }
 import ./furniture { may_resume_entry }
+import ./label_stack { are_upper_labels }
 import ./lines { Line, has_rate_cell }
 import ./rate_grammar { continues_a_rate, is_decimal, is_figure, is_rate_by_itself }
 import ./spans { cells_of, slack }
-import ./upper_labels { are_upper_labels }
 
 // The same for two lines that differ only in their numbers and in the order of their words.
 type Wording { words: List<Text>, has_decimal: Bool }
@@ -86,7 +86,7 @@ fn is_numbered_head(before: [Block], line: Line, below: Block) -> Bool {
         and if rest is some(unit) { continues_a_rate(unit) } else { true }
   })
 
-  not (is_row(line) or has_rate or may_end_entry)
+  not (is_part_of_table(line) or has_rate or may_end_entry)
 }
 
 fn erase_dated_heads(edit blocks: List<Block>) -> Heads {
@@ -96,8 +96,9 @@ fn erase_dated_heads(edit blocks: List<Block>) -> Heads {
     edit block = blocks[index]
     at = block.first_printed() else continue
     line = block.lines[at]
-    if block.header is not none or line.dated_label is not none { continue }
-    if not is_date(line.words[0].text) or is_row(line) { continue }
+    if block.header is not none or not is_date(line.words[0].text) or is_part_of_table(line) {
+      continue
+    }
 
     // A figure such as 28.1 is a page's number above a header, but in a table it may be a rate.
     if has_decimal(line) and not (has_header_next and block.last_code() == at) { continue }
@@ -134,7 +135,7 @@ fn Heads.erase_repeats(self, edit block: Block, has_header_next: Bool) {
 
 fn Heads.match_words(self, line: Line) -> Bool {
   wording = wording_of(line)
-  if not @wordings.has(wording) or is_row(line) or line.dated_label is not none { return false }
+  if not @wordings.has(wording) or is_part_of_table(line) { return false }
   has_date(line) or not wording.words.is_empty() and line.opening is :text
 }
 
@@ -151,10 +152,12 @@ fn letter_words(line: Line) -> List<Text> {
     .map(word => Text(word))
 }
 
-// Whether a line has what only a row of the table does, even if its code is shaped like a date.
-fn is_row(line: Line) -> Bool {
+// Whether a line is a header's, or has what only a row does, even if its code is shaped like a
+// date.
+fn is_part_of_table(line: Line) -> Bool {
   rest = line.after_digits()
-  line.digit_groups > 0 and rest.first() is some(next) and starts_with_dash(next.text)
+  line.dated_label is not none
+    or line.digit_groups > 0 and rest.first() is some(next) and starts_with_dash(next.text)
     or line.text().ends_with(":")
     or has_rate_cell(rest)
 }
