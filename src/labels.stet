@@ -8,64 +8,91 @@ import ./lines { Line }
 import ./rate_grammar { starts_with_amount }
 import ./spans { cells_of, overlap }
 
+// What one header, which is known by the words of its own line, has had under it so far.
+type History {
+  are_labels_known: Bool = false,  // so that any other words under it are an entry's
+  has_numbers: Bool = false,       // in the names of its rates
+  dated_lines: Size? = none,       // how many it had last time
+}
+
+// The lines that are known to be labels, under whichever header they come.
+type KnownLabels {
+  texts: Set<Text> = Set(),
+  times_printed: Map<Text, Int> = Map(),  // of each line that may be one
+  has_whole_header: Bool = false,         // whether all of some header's have been learned
+}
+
 pub fn take_labels(edit blocks: List<Block>) {
-  var known = Set<Text>(), known_headers = Set<Text>(), numbered_headers = Set<Text>()
-  var dated_lines_by_header = Map<Text, Int>()
-  var times_printed = Map<Text, Int>(), has_table_above = false
+  var known = KnownLabels {}
   for edit block in blocks {
     if block.header is not none { erase_column_numbers(edit block) }
-    for at in possible_labels(block) { times_printed.increment(block.lines[at].text()) }
+    for at in possible_labels(block) { known.times_printed.increment(block.lines[at].text()) }
   }
 
+  var histories = Map<Text, History>(), has_table_above = false
   for index in 0..blocks.size {
-    may_be_wrapped = has_table_above and not blocks[index].opens_chapter
+    follows_entry = has_table_above and not blocks[index].opens_chapter
     if blocks[index].has_code() { has_table_above = true }
-    header = blocks[index].header?.line.text() else continue
-    had_dated = dated_lines_by_header.get(header)
+    words = blocks[index].header?.line.text() else continue
+    edit history = histories.get_or_insert(words, History {})
     positions = possible_labels(blocks[index])
-    dates = positions.filter(at => blocks[index].lines[at].dated_label is :below)
-    var dates_of_rates: Size? = none
-    for done, at in dates {
-      if may_be_wrapped
-          and ends_rates(blocks[index].lines[at], done + 1, had_dated, blocks[..index]) {
-        dates_of_rates = at
-        break
-      }
-    }
+    if known.learn(blocks[index], positions, follows_entry) { history.are_labels_known = true }
 
-    edit block = blocks[index]
-
-    // Labels are learned where no entry can be wrapping. If the table starts before its first
-    // header, they have to come again.
-    if known_headers.is_empty() or block.opens_chapter {
-      texts = positions.map(at => block.lines[at].text())
-      labels = texts.filter(text => not may_be_wrapped or times_printed.get(text) != 1)
-      if labels.size == texts.size { known_headers.add(header) }
-      known.extend(labels)
-    }
-
-    // A header's numbers may go on counting from page to page, as the years of a staging do.
-    may_have_numbers = numbered_headers.has(header) or not known_headers.has(header)
-    var dated_lines = 0
-    for at in positions {
-      line = block.lines[at]
-      if at == dates_of_rates { break }
-      if line.dated_label is :below {
-        dated_lines += 1
-        take_as_label(edit block, at)
-      } else if known.has(line.text()) or may_have_numbers and counts_up(line) {
-        numbering = numbering_of(block, at)
-        if numbering is :rates { numbered_headers.add(header) }
-        if numbering is :columns { block.erase(at) } else { take_as_label(edit block, at) }
-      } else if known_headers.has(header) {
-        break
-      } else {
-        block.strays.add(block.lines[at].number)
-      }
-    }
-
-    dated_lines_by_header[header] = dated_lines
+    first = if follows_entry { 0 } else { index }
+    take_labels_of_last(edit blocks[first..index + 1], positions, known, edit history)
   }
+}
+
+// Labels are learned from the first header, and where a chapter opens, since no entry can be
+// wrapping there. If the table starts before its first header, they have to come again. Returns
+// whether all of these were learned.
+fn KnownLabels.learn(edit self, block: Block, positions: [Size], follows_entry: Bool) -> Bool {
+  if @has_whole_header and not block.opens_chapter { return false }
+
+  labels = positions
+    .map(at => block.lines[at].text())
+    .filter(text => not follows_entry or @times_printed.get(text) != 1)
+  @texts.extend(labels)
+  if labels.size < positions.size { return false }
+
+  @has_whole_header = true
+  true
+}
+
+// Takes the labels from among these positions in the last block. The blocks before it are those
+// whose last entry may go on there.
+fn take_labels_of_last(
+  edit blocks: [Block],
+  positions: [Size],
+  known: KnownLabels,
+  edit history: History,
+) {
+  // A header's numbers may go on counting from page to page, as the years of a staging do.
+  may_have_numbers = history.has_numbers or not history.are_labels_known
+  last = blocks.size - 1
+  var dated_lines = 0
+  for at in positions {
+    line = blocks[last].lines[at]
+    if line.dated_label is :below {
+      if ends_rates(line, dated_lines + 1, history.dated_lines, blocks[..last]) { break }
+      dated_lines += 1
+      take_as_label(edit blocks[last], at)
+    } else if known.texts.has(line.text()) or may_have_numbers and counts_up(line) {
+      numbering = numbering_of(blocks[last], at)
+      if numbering is :rates { history.has_numbers = true }
+      if numbering is :columns {
+        blocks[last].erase(at)
+      } else {
+        take_as_label(edit blocks[last], at)
+      }
+    } else if history.are_labels_known {
+      break
+    } else {
+      blocks[last].strays.add(line.number)
+    }
+  }
+
+  history.dated_lines = dated_lines
 }
 
 fn take_as_label(edit block: Block, at: Size) {
