@@ -1,7 +1,6 @@
 // Divides a schedule's text at its page breaks and headers.
 import ./header { PrintedHeader }
 import ./lines { Line }
-import ./spans { cells_of, past_dashes }
 
 // The lines from the top of a page, or from a header, to the next of either.
 pub data Block {
@@ -44,25 +43,5 @@ pub fn Block.has_space_below(self, at: Size) -> Bool {
 pub fn Block.has_code(self) -> Bool { @lines.any(line => line.may_have_code()) }
 
 pub fn Block.last_code(self) -> Size? { @lines.find_last_where(line => line.opening is :code(_)) }
-
-// Whether a line stands as wrapped text does: straight under an entry, with each of its cells
-// starting where some of that entry's text does.
-pub fn Block.lines_up_with_entry(self, at: Size) -> Bool {
-  if @has_space_above(at) { return false }
-  var starts = Set<Int>()
-  for line in reverse @lines[..at] {
-    if line.is_blank() { break }
-    starts.extend(cells_of(past_dashes(line.after_digits())).map(cell => cell.start))
-    if line.plainly_opens_entry() {
-      starts.add(line.after_digits()[0].start)
-      break
-    }
-
-    starts.extend(cells_of(line.words).map(cell => cell.start))
-    if line.description() is some(cell) { starts.add(cell.start) }
-  }
-
-  cells_of(@lines[at].words).all(cell => starts.has(cell.start))
-}
 
 pub fn Block.erase(edit self, at: Size) { @lines[at] = Line(@lines[at].number, []) }

@@ -154,7 +154,7 @@ fn Reader.depth_as_heading(self, row: Row) -> Size? {
 }
 
 // Whether a row with no code, which opens an entry, may be the rest of the one above after all.
-fn Reader.may_be_wrapped(self, row: Row) -> Bool {
+fn Reader.may_be_false_heading(self, row: Row) -> Bool {
   if row.depth == 0 { return not @is_plain_heading(row) }
 
   // One that's deeper than the entry above is flagged later, if it has nothing under it.
@@ -183,7 +183,7 @@ fn Reader.open(edit self, row: Row) {
   match row.margin {
     :code(code) => entry.code = code
     :unreadable_code(text) => entry.flags.push(Flag { line, concern: :unreadable_code(text) })
-    :empty | :prose => if @may_be_wrapped(row) {
+    :empty | :prose => if @may_be_false_heading(row) {
       @flag_both(edit entry, Flag { line, concern: :taken_as_heading(row.description.text) })
     }
   }

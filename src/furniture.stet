@@ -7,8 +7,9 @@ import ./characters {
 }
 import ./lines { Line, has_rate_cell }
 import ./rate_grammar { continues_a_rate }
-import ./spans { cells_of, past_dashes, slack }
+import ./spans { cells_of, slack }
 import ./sub_chapters { erase_sub_chapter_titles }
+import ./wrapping { is_straight_under_entry, starts_exactly_at_last_entry, starts_near_last_entry }
 
 pub fn erase_furniture(edit blocks: List<Block>) {
   for edit block in blocks { erase_sub_chapter_titles(edit block) }
@@ -84,7 +85,12 @@ fn Titles.come_again(self, blocks: [Block], at: Size, header_below: Line?) -> Bo
   now = place_of(line, header_below)
   is_in_place = now.0 == was.0 or now.1 is not none and now.1 == was.1
   may_resume = at == 0 and (block.header is not none or header_below is none)
-  if may_resume and not is_in_place and resumes_entry(blocks) { return false }
+  if may_resume
+      and not is_in_place
+      and starts_exactly_at_last_entry(line, blocks[..blocks.size - 1]) {
+    return false
+  }
+
   if header_below is none { return running_text(line) is not none }
 
   // A chapter's title may have notes under it, which go with it.
@@ -92,22 +98,11 @@ fn Titles.come_again(self, blocks: [Block], at: Size, header_below: Line?) -> Bo
 
   is_title_like = line.text().chars.first_where(unicode.is_letter) is some(letter)
     and not unicode.is_lower(letter)
-  if block.lines_up_with_entry(at) {
+  if is_straight_under_entry(block, at) {
     is_in_place and is_title_like
   } else {
     is_in_place or is_title_like
   }
-}
-
-// Whether the first line of the last block starts just where text of the entry before it does.
-fn resumes_entry(blocks: [Block]) -> Bool {
-  top = blocks[blocks.size - 1].lines[0]
-  for block in reverse blocks[..blocks.size - 1] {
-    first = block.lines.last_where(line => line.plainly_opens_entry()) else continue
-    return cells_of(past_dashes(first.after_digits())).any(cell => cell.start == top.words[0].start)
-  }
-
-  false
 }
 
 // Wrapped text may read as a page's label, but hardly at the edges of two pages.
@@ -125,7 +120,7 @@ fn erase_page_labels(edit blocks: List<Block>) {
       if not is_page_label(line) { continue }
 
       is_running = times_at_edge.get(title_key(line)) is some(2..) and not has_rate_cell(line.words)
-      if not is_running and may_be_wrapped(blocks[..index + 1], at) {
+      if not is_running and may_be_part_of_entry(blocks[..index + 1], at) {
         blocks[index].strays.add(line.number)
       } else {
         blocks[index].erase(at)
@@ -135,11 +130,11 @@ fn erase_page_labels(edit blocks: List<Block>) {
 }
 
 // Whether a line of the last of these blocks has a rate, or stands as the rest of an entry would.
-fn may_be_wrapped(blocks: [Block], at: Size) -> Bool {
+fn may_be_part_of_entry(blocks: [Block], at: Size) -> Bool {
   block = blocks[blocks.size - 1]
   has_rate_cell(block.lines[at].words)
-    or block.lines_up_with_entry(at)
-    or at == 0 and may_resume_entry(blocks[..blocks.size - 1], block.lines[at])
+    or is_straight_under_entry(block, at)
+    or at == 0 and starts_near_last_entry(block.lines[at], blocks[..blocks.size - 1])
 }
 
 // Such as "Customs Tariff   Page 3 of 9" or "Continued on next page", but not "Page 3 of the list".
@@ -307,7 +302,7 @@ fn erase_above_headers(edit blocks: List<Block>) {
 fn first_title(before: [Block], block: Block) -> Size? {
   for at, line in block.lines {
     if line.is_blank() or not block.has_space_above(at) { continue }
-    if reads_as_title(line) and not may_resume_entry(before, line) { return at }
+    if reads_as_title(line) and not starts_near_last_entry(line, before) { return at }
   }
 
   none
@@ -317,7 +312,7 @@ fn first_title(before: [Block], block: Block) -> Size? {
 fn resumed_after_titles(before: [Block], lines: [Line]) -> Line? {
   for line in lines {
     if line.is_blank() or reads_as_title(line) and is_in_capitals(line.text()) { continue }
-    if may_resume_entry(before, line) { return line }
+    if starts_near_last_entry(line, before) { return line }
     if not reads_as_title(line) { break }
   }
 
@@ -327,22 +322,6 @@ fn resumed_after_titles(before: [Block], lines: [Line]) -> Line? {
 pub fn reads_as_title(line: Line) -> Bool {
   (running_text(line) is not none or page_number(line) is not none)
     and not has_rate_cell(line.words)
-}
-
-// Whether a line starts under the dashes, the first word or a rate of these blocks' last entry.
-pub fn may_resume_entry(blocks: [Block], line: Line) -> Bool {
-  start = line.words[0].start
-  for block in reverse blocks {
-    first = block.lines.last_where(
-      each => each.may_open_entry() and not each.after_code().is_empty()
-    ) else continue
-    words = first.after_code()
-    text = past_dashes(words).first() else words[0]
-    return words[0].start <= start <= text.start + slack
-      or cells_of(words).any(cell => cell.start == start)
-  }
-
-  false
 }
 
 // A line by itself at the top of a page may be a running head, or the end of a description.

@@ -4,11 +4,11 @@ import unicode
 import ./blocks { Block }
 import ./characters { has_digit, starts_with_capital, starts_with_dash }
 import ./dates { is_date, is_year }
-import ./furniture { may_resume_entry }
 import ./label_stack { are_upper_labels }
 import ./lines { Line, has_rate_cell }
 import ./rate_grammar { continues_a_rate, is_decimal, is_figure, is_rate_by_itself }
 import ./spans { cells_of, slack }
+import ./wrapping { is_straight_under_entry, starts_near_last_entry }
 
 // The same for two lines that differ only in their numbers and in the order of their words.
 type Wording { words: List<Text>, has_decimal: Bool }
@@ -75,7 +75,8 @@ fn leading_number(line: Line) -> Int? {
 // Whether a line is neither a row of the table below it, nor the end of an entry from `before`.
 fn is_numbered_head(before: [Block], line: Line, below: Block) -> Bool {
   cells = cells_of(line.words)
-  may_end_entry = (cells.size == 1 or cells[0].text.has(' ')) and may_resume_entry(before, line)
+  may_end_entry =
+    (cells.size == 1 or cells[0].text.has(' ')) and starts_near_last_entry(line, before)
   rates_start = below.header?.read().others.first()?.start
   has_rate = cells[1..].any(cell => {
     (figure, rest) = cell.text.cut(' ')
@@ -103,7 +104,7 @@ fn erase_dated_heads(edit blocks: List<Block>) -> Heads {
     // A figure such as 28.1 is a page's number above a header, but in a table it may be a rate.
     if has_decimal(line) and not (has_header_next and block.last_code() == at) { continue }
 
-    if index > 0 and not has_header_next and may_be_wrapped(line) {
+    if index > 0 and not has_header_next and may_be_wrapped_date(line) {
       block.strays.add(line.number)
     } else {
       heads.wordings.add(wording_of(line))
@@ -125,9 +126,9 @@ fn Heads.erase_repeats(self, edit block: Block, has_header_next: Bool) {
     if not @match_words(line) { continue }
 
     is_in_place = at == top and has_digit(line.text())
-      or has_header_next and at >= last_code and not block.lines_up_with_entry(at)
+      or has_header_next and at >= last_code and not is_straight_under_entry(block, at)
       or block.has_space_above(at)
-        and not may_be_wrapped(line)
+        and not may_be_wrapped_date(line)
         and line.words.any(word => @dates.has(word.text))
     if is_in_place { block.erase(at) }
   }
@@ -163,7 +164,7 @@ fn is_part_of_table(line: Line) -> Bool {
 }
 
 // A description may wrap just before a date. It's then indented, and goes on in lower case.
-fn may_be_wrapped(line: Line) -> Bool {
+fn may_be_wrapped_date(line: Line) -> Bool {
   line.words.first()?.start != 0
     and not (letter_words(line).first() is some(word) and starts_with_capital(word))
 }

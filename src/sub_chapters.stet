@@ -5,6 +5,7 @@ import ./characters { has_digit, is_in_capitals, starts_with_dash }
 import ./lines { Line }
 import ./rate_grammar { is_plainly_a_rate }
 import ./spans { Span, cells_of, slack, text_of, wide_gap }
+import ./wrapping { is_straight_under_entry }
 
 pub fn erase_sub_chapter_titles(edit block: Block) {
   for at in 0..block.lines.size {
@@ -12,7 +13,7 @@ pub fn erase_sub_chapter_titles(edit block: Block) {
     numeral = numeral_of(line) else continue
     cells = cells_of(line.words)
     is_numeral_apart = not cells[0].text[numeral.size..].chars.any(unicode.is_letter)
-    has_words = not is_numeral_apart or cells.get(1) is some(next) and not is_figure(next)
+    has_words = not is_numeral_apart or cells.get(1) is some(next) and not may_be_rate(next)
     size = 1 + count_title_lines(block.lines[at + 1..], right_edge([line]))
 
     // A description may end with a numeral, as in "of Annex II."
@@ -20,10 +21,10 @@ pub fn erase_sub_chapter_titles(edit block: Block) {
 
     // "C. MULES" is more likely the third of a list, or wrapped, than the hundredth sub-chapter.
     // Under an entry that's in capitals itself, any numeral may be.
-    may_be_wrapped = block.lines_up_with_entry(at)
+    may_end_entry = is_straight_under_entry(block, at)
       and (numeral is ("L" | "C" | "D" | "M") or is_under_capitals(block, at))
     words_end = cells[if is_numeral_apart and has_words { 1 } else { 0 }].end
-    if may_be_wrapped or has_text_beside(cells, words_end) {
+    if may_end_entry or has_text_beside(cells, words_end) {
       block.strays.add(line.number)
     } else {
       block.last_title = Title {
@@ -125,11 +126,11 @@ fn count_title_lines(lines: [Line], title_end: Int) -> Size {
 fn has_text_beside(cells: [Span], title_end: Int) -> Bool {
   var end = title_end
   for cell in cells {
-    if cell.start - end >= wide_gap or cell.start > end and is_figure(cell) { return true }
+    if cell.start - end >= wide_gap or cell.start > end and may_be_rate(cell) { return true }
     end = max(end, cell.end)
   }
 
   false
 }
 
-fn is_figure(cell: Span) -> Bool { has_digit(cell.text) or is_plainly_a_rate(cell.text) }
+fn may_be_rate(cell: Span) -> Bool { has_digit(cell.text) or is_plainly_a_rate(cell.text) }
