@@ -70,27 +70,51 @@ fn print_flags(file: cli.FileOrDash, flags: [Flag]) {
   }
 }
 
-fn describe(file: cli.FileOrDash, options: DescribeOptions) -> Outcome {
-  schedule = read_schedule(file)
-  for wanted in options.codes {
-    if not schedule.meanings.any((_, meaning) => meaning.code.starts_with(wanted)) {
-      fail refusal(file, "no code starts with \"{wanted}\"")
+// The codes that were typed after `--code`. With none, every code is chosen.
+type Choice { typed: List<Text> }
+
+// Returns the items whose codes are chosen. The choice is refused if any part of it picks none.
+fn Choice.pick<T: Copy>(
+  self,
+  items: [T],
+  starts_with: fn(T, Str) -> Bool,
+  file: cli.FileOrDash,
+  noun: Str,
+) -> List<T> {
+  for wanted in @typed {
+    if not items.any(item => starts_with(item, wanted)) {
+      fail refusal(file, "no {noun} starts with \"{wanted}\"")
     }
   }
 
-  is_whole = options.codes.is_empty()
-  meanings = schedule.meanings.values()
-    .filter(meaning => is_whole or options.codes.any(wanted => meaning.code.starts_with(wanted)))
+  items.filter(item => @typed.is_empty() or @typed.any(wanted => starts_with(item, wanted)))
+}
+
+// A run on chosen codes lists only the flags that it shows. A whole run lists all of the
+// schedule's, even those that bear on no code.
+fn Choice.flags_to_list<T>(
+  self,
+  schedule: Schedule,
+  items: [T],
+  flags_of: fn(T) -> List<Flag>,
+) -> List<Flag> {
+  if @typed.is_empty() { schedule.flags } else { in_line_order(items.flat_map(flags_of)) }
+}
+
+fn describe(file: cli.FileOrDash, options: DescribeOptions) -> Outcome {
+  schedule = read_schedule(file)
+  choice = Choice { typed: options.codes }
+  meanings = choice.pick(
+    schedule.meanings.values(),
+    (each, typed) => each.code.starts_with(typed),
+    file,
+    "code",
+  )
   print(
     if options.csv { report.to_csv(meanings) } else { meanings.map(report.describe).join("\n") }
   )
 
-  flags = if is_whole {
-    schedule.flags
-  } else {
-    in_line_order(meanings.flat_map(meaning => meaning.flags))
-  }
-
+  flags = choice.flags_to_list(schedule, meanings, meaning => meaning.flags)
   print_flags(file, flags)
   if flags.is_empty() { :certain } else { :flagged }
 }
@@ -112,19 +136,14 @@ fn trace_codes(
 ) -> Outcome {
   (earlier, later) = (read_schedule(earlier_file), read_schedule(later_file))
   (earlier_tree, later_tree) = (Tree.of(earlier), Tree.of(later))
-  finals = earlier_tree.finals()
-  for wanted in options.codes {
-    if not finals.any(at => earlier_tree.meaning(at).code.starts_with(wanted)) {
-      fail refusal(earlier_file, "no final code starts with \"{wanted}\"")
-    }
-  }
-
-  is_whole = options.codes.is_empty()
+  choice = Choice { typed: options.codes }
+  finals = choice.pick(
+    earlier_tree.finals(),
+    (at, typed) => earlier_tree.meaning(at).code.starts_with(typed),
+    earlier_file,
+    "final code",
+  )
   traces = finals
-    .filter(
-      at => is_whole
-        or options.codes.any(wanted => earlier_tree.meaning(at).code.starts_with(wanted))
-    )
     .map(at => trace_code(earlier_tree, at, later_tree))
     .filter(traced => not options.changed or traced.needs_work())
   print(
@@ -135,15 +154,8 @@ fn trace_codes(
     }
   )
 
-  (old_flags, new_flags) = if is_whole {
-    (earlier.flags, later.flags)
-  } else {
-    (
-      in_line_order(traces.flat_map(traced => traced.was.flags)),
-      in_line_order(traces.flat_map(traced => traced.later_flags())),
-    )
-  }
-
+  old_flags = choice.flags_to_list(earlier, traces, traced => traced.was.flags)
+  new_flags = choice.flags_to_list(later, traces, traced => traced.later_flags())
   print_flags(earlier_file, old_flags)
   print_flags(later_file, new_flags)
   if old_flags.is_empty() and new_flags.is_empty() { :certain } else { :flagged }
