@@ -8,6 +8,23 @@ import ./schedule { Schedule }
 pub const header = "Code     Description                 Rate\n"
 pub const wide_header = "Code         Description                              Rate of duty\n"
 
+// An entry that wraps from one page to the next, and what should be read from them.
+pub const first_page = """
+  0101     Live horses and             5% +
+
+  """
+
+pub const second_page = """
+           asses                       3 EUR/kg
+  0102     Cattle                      Free
+
+  """
+
+pub const both_entries: List<Text> = [
+  "0101|0|Live horses and asses|5% + 3 EUR/kg",
+  "0102|0|Cattle|Free",
+]
+
 // Each entry as "code|depth|text|rate", with a ? for a rate that's withheld.
 pub fn summaries(text: Str) -> List<Text> {
   read_entries(read_tables(text)).map(entry => {

@@ -2,11 +2,11 @@
 import unicode
 import ./blocks { Block }
 import ./characters { is_in_capitals, starts_in_lower_case }
+import ./furniture { numeral_of }
 import ./header { Header, is_left_label_word, mentions }
 import ./lines { Line }
 import ./rate_grammar { continues_a_rate, is_amount, is_plainly_a_rate }
 import ./spans { Span, cells_of, overlap, past_dashes, slack }
-import ./sub_chapters
 
 const duty_words: List<Text> = ["rate", "rates", "duty", "duties"]
 
@@ -51,7 +51,7 @@ pub fn Stack.climb(edit self, lines: [Line], has_table_above: Bool) -> Height {
   var height = Height { possible: 0, sure: 0 }
   for at, line in reverse lines {
     cells = cells_of(line.words)
-    if line.may_open_entry() or sub_chapters.numeral_of(line) is not none { break }
+    if line.may_open_entry() or numeral_of(line) is not none { break }
     if line.dated_label is not :above and not @is_line_of_labels(cells) { break }
     if has_table_above and cells.any(cell => is_plainly_a_rate(cell.text)) { break }
 

@@ -33,6 +33,8 @@ pub data Row {
   misplaced_rates: List<Text>,  // what's left out with the units or notes, but may be a rate
 }
 
+pub fn Row.is_in_table(self) -> Bool { not @line.is_blank() and @margin is not :prose }
+
 data Column { name: Text, edge: Edge }
 
 pub type Layout {

@@ -1,18 +1,19 @@
 // Turns a schedule's text into tables, each with its own columns.
-import unicode
 import ./blocks { Block, Title, split_blocks }
-import ./characters { has_digit, starts_in_lower_case }
+import ./chapter_openings { erase_chapter_openings }
 import ./dated_labels { find_dated_labels }
 import ./entries { Table }
 import ./flags { Flag }
-import ./furniture
+import ./footnotes { drop_footnotes }
 import ./header { Header }
-import ./labels
+import ./labels { take_labels }
 import ./layout { Layout, Row }
-import ./lines { Line, has_rate_cell }
 import ./margins { find_margins }
+import ./page_marks { erase_page_labels, erase_page_numbers, erase_running_feet }
+import ./page_tops { erase_above_headers, mark_unknown_head }
 import ./running_heads { erase_running_heads }
-import ./sub_chapters { erase_rest_of_title }
+import ./running_titles { erase_running_titles }
+import ./sub_chapters { erase_rest_of_title, erase_sub_chapter_titles }
 import ./units { part_labels }
 import ./upper_labels { take_upper_labels }
 
@@ -22,11 +23,18 @@ pub fn read_tables(text: Str) -> List<Table> {
   erase_running_heads(edit blocks)
   find_margins(edit blocks)
   take_upper_labels(edit blocks)
-  furniture.erase_furniture(edit blocks)
+  for edit block in blocks { erase_sub_chapter_titles(edit block) }
+  erase_page_labels(edit blocks)
+  erase_running_titles(edit blocks)
+  erase_page_numbers(edit blocks)
+  erase_running_feet(edit blocks)
+  erase_chapter_openings(edit blocks)
+  erase_above_headers(edit blocks)
+  for edit block in blocks { mark_unknown_head(edit block) }
 
   // A header's lower lines are known by the columns that they're under, and may add to those.
   part_labels(edit blocks)
-  labels.take_labels(edit blocks)
+  take_labels(edit blocks)
   part_labels(edit blocks)
 
   has_header = blocks.any(block => block.header is not none)
@@ -65,7 +73,7 @@ pub fn read_tables(text: Str) -> List<Table> {
 
 // The sub-chapter's title that no row of the table has followed yet, by the end of a block.
 fn title_left_open(before: Title?, block: Block, rows: [Row], next: read Block?) -> Title? {
-  last_row = rows.last_where(is_in_table)
+  last_row = rows.last_where(row => row.is_in_table())
   title = block.last_title else return if last_row is none { before } else { none }
   if last_row is some(row) and row.line.number > title.line { return none }
 
@@ -89,40 +97,4 @@ fn first_layout(blocks: [Block]) -> Layout? {
 fn flag_for_no_header(layout: Layout, rows: [Row]) -> Flag? {
   row = try rows.first_where(each => layout.may_have_several_rates(each))
   Flag { line: row.line.number, concern: :no_header }
-}
-
-// Drops the paragraphs at the foot of a page that ignore its columns.
-fn drop_footnotes(edit rows: List<Row>, block: Block) {
-  foot = if rows.find_last_where(is_in_table) is some(last) {
-    last + (rows[last..].find_where(row => row.line.is_blank()) else return)
-  } else if block.last_title is some(title) and rows.all(row => row.line.number > title.line) {
-    0
-  } else {
-    return
-  }
-
-  if are_footnotes(rows[foot..], block.strays) { rows.truncate(foot) }
-}
-
-fn is_in_table(row: Row) -> Bool { not row.line.is_blank() and row.margin is not :prose }
-
-// A footnote may have dashes or rates in it, but it doesn't start as a part of an entry does.
-fn are_footnotes(rows: [Row], strays: Set<Int>) -> Bool {
-  every at, row in rows {
-    line = row.line
-    starts_paragraph = (at == 0 or rows[at - 1].line.is_blank()) and not line.is_blank()
-    line.opening is not (:code(_) | :number)
-      and not line.may_have_code()
-      and not (starts_paragraph and may_be_table_text(line, strays))
-  }
-}
-
-fn may_be_table_text(line: Line, strays: Set<Int>) -> Bool {
-  first = line.words[0].text
-  is_word = first.size > 1 and first.chars.all(unicode.is_letter)  // and not a mark, such as "a/"
-  is_page_label =
-    first == "page" and line.words.all(word => word.text is ("page" | "of") or has_digit(word.text))
-  strays.has(line.number)
-    or line.plainly_opens_entry() and not line.ends_in_dash()
-    or is_word and (starts_in_lower_case(first) and not is_page_label or has_rate_cell(line.words))
 }

@@ -2,6 +2,7 @@
 import unicode
 import ./blocks { Block, Title }
 import ./characters { has_digit, is_in_capitals, starts_with_dash }
+import ./furniture { numeral_of }
 import ./lines { Line }
 import ./rate_grammar { is_plainly_a_rate }
 import ./spans { Span, cells_of, slack, text_of, wide_gap }
@@ -68,33 +69,6 @@ fn is_under_capitals(block: Block, at: Size) -> Bool {
 // A line that starts with a number such as 176.8 or 0103 reads as a row, wherever it stands.
 fn is_wrapped_number(block: Block, line: Line) -> Bool {
   line.digit_groups > 0 and block.description_start is some(start) and line.words[0].start >= start
-}
-
-// The Roman numeral that starts a line in capitals. An abbreviation such as "C.I.F." isn't one.
-pub fn numeral_of(line: Line) -> Text? {
-  (numeral, some(rest)) = (try line.words.first()).text.cut('.') else return none
-  is_set_off = rest.is_empty()
-    or starts_with_dash(rest)
-    or unicode.split_prefix_where(rest, unicode.is_letter).0.size >= 3
-  if is_set_off and is_roman(numeral) and is_in_capitals(line.text()) { numeral } else { none }
-}
-
-const roman_digits: List<List<Text>> = [
-  ["MMM", "MM", "M"],
-  ["CM", "DCCC", "DCC", "DC", "D", "CD", "CCC", "CC", "C"],
-  ["XC", "LXXX", "LXX", "LX", "L", "XL", "XXX", "XX", "X"],
-  ["IX", "VIII", "VII", "VI", "V", "IV", "III", "II", "I"],
-]
-
-fn is_roman(word: Str) -> Bool {
-  var rest = word
-  for place in roman_digits {
-    if place.first_where(digit => rest.starts_with(digit)) is some(digit) {
-      rest = rest[digit.size..]
-    }
-  }
-
-  rest.is_empty() and not word.is_empty()
 }
 
 fn right_edge(lines: [Line]) -> Int {

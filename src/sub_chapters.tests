@@ -8,14 +8,6 @@ fn between(rate: Str, lines: Str) -> Text {
   header + "2805     Metals of Annex             {rate}\n{lines}\n" + acids
 }
 
-test is_roman {
-  "I"     => true
-  "XLIX"  => true
-  "IIII"  => false
-  "CIVIL" => false
-  ""      => false
-}
-
 test "a title may be spelled and spaced in several ways" {
   text = between(
     "5%",
