@@ -6,8 +6,9 @@ import ./lines { Line }
 pub data Block {
   header: PrintedHeader? = none,
   lines: List<Line> = [],
-  description_start: Int? = none,
-  opens_chapter: Bool = false,
+  description_start: Int? = none,  // roughly, as margins.stet finds it
+  opens_chapter: Bool = false,     // if a chapter's title and notes end at its header
+  carried_title: Title? = none,    // from the blocks before, if no row has followed it
   last_title: Title? = none,
   strays: Set<Int> = Set(),  // the numbers of lines that may or may not be part of the table
 }

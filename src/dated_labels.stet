@@ -1,5 +1,5 @@
 // Lines of only years or dates, which may name a header's columns or end the rates before it. All
-// that stand where labels would are marked first, so that no pass takes them for codes or running
+// that stand where labels would are marked, so that no pass takes them for codes or running
 // heads. Which are the rates' is settled later, as each header's labels are taken. Only this module
 // sets or clears the mark.
 import ./blocks { Block }

@@ -1,5 +1,5 @@
-// Erases the running heads that have a date, or start with a page's number. They go before anything
-// else is read, since both look just like codes.
+// Erases the running heads that have a date, or start with a page's number. Both look just like
+// codes.
 import unicode
 import ./blocks { Block }
 import ./characters { has_digit, starts_with_capital, starts_with_dash }

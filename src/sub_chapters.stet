@@ -3,6 +3,7 @@ import unicode
 import ./blocks { Block, Title }
 import ./characters { has_digit, is_in_capitals, starts_with_dash }
 import ./furniture { numeral_of }
+import ./layout { Row }
 import ./lines { Line }
 import ./rate_grammar { is_plainly_a_rate }
 import ./spans { Span, cells_of, slack, text_of, wide_gap }
@@ -38,9 +39,26 @@ pub fn erase_sub_chapter_titles(edit block: Block) {
   }
 }
 
+// Erases the rest of a title from the next block, if none of this block's rows has followed it.
+pub fn carry_title_over(block: Block, rows: [Row], edit next: Block) {
+  title = title_left_open(block, rows, next) else return
+  next.carried_title = title
+  erase_rest_of_title(edit next, title)
+}
+
+fn title_left_open(block: Block, rows: [Row], next: Block) -> Title? {
+  last_row = rows.last_where(row => row.is_in_table())
+  title = block.last_title else return if last_row is none { block.carried_title } else { none }
+  if last_row is some(row) and row.line.number > title.line { return none }
+
+  // A title that starts a page or a chapter is above that page's header, so no break is in it.
+  starts_page = block.carried_title is none and block.header is none and last_row is none
+  if next.header is not none and (starts_page or next.opens_chapter) { none } else { title }
+}
+
 // Erases the lines at the top of a block that go on with a title from the page before. Any space
 // under the title was lost in the break, so a closing colon has to show where a heading starts.
-pub fn erase_rest_of_title(edit block: Block, title: Title) {
+fn erase_rest_of_title(edit block: Block, title: Title) {
   first = block.first_printed() else return
   for at in first..first + count_title_lines(block.lines[first..], title.right_edge) {
     if block.lines[at].text().ends_with(":") { break }

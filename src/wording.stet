@@ -45,11 +45,11 @@ fn unpunctuated(description: Str) -> Str {
 fn has_only_marks(text: Str) -> Bool {
   text.split('(').all(part => {
     after_letter = if part.get(1) == ')' { part[1..] } else { part }
-    after_letter.chars.all(is_mark)
+    after_letter.chars.all(is_part_of_a_mark)
   })
 }
 
-fn is_mark(char: Char) -> Bool {
+fn is_part_of_a_mark(char: Char) -> Bool {
   char is ('0'..='9' | '⁰'..='⁹' | '¹' | '²' | '³' | '*' | '†' | '‡')
     or char is (')' | '[' | ']' | '/' | ':' | ' ')
 }

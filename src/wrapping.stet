@@ -17,7 +17,7 @@ pub fn is_straight_under_entry(block: Block, at: Size) -> Bool {
   var starts = Set<Int>()
   for line in reverse block.lines[..at] {
     if line.is_blank() { break }
-    starts.extend(text_starts(line))
+    starts.extend(cell_starts_past_dashes(line))
     if line.plainly_opens_entry() {
       starts.add(line.after_digits()[0].start)
       break
@@ -45,7 +45,7 @@ pub fn starts_near_last_entry(line: Line, before: [Block]) -> Bool {
 // Whether a line starts just where the words or a rate of the last plain entry `before` it do.
 pub fn starts_exactly_at_last_entry(line: Line, before: [Block]) -> Bool {
   first = last_line_where(before, each => each.plainly_opens_entry()) else return false
-  text_starts(first).has(line.words[0].start)
+  cell_starts_past_dashes(first).has(line.words[0].start)
 }
 
 fn last_line_where(blocks: [Block], is_wanted: fn(Line) -> Bool) -> read Line? {
@@ -56,6 +56,6 @@ fn last_line_where(blocks: [Block], is_wanted: fn(Line) -> Bool) -> read Line? {
   none
 }
 
-fn text_starts(line: Line) -> List<Int> {
+fn cell_starts_past_dashes(line: Line) -> List<Int> {
   cells_of(past_dashes(line.after_digits())).map(cell => cell.start)
 }
