@@ -41,7 +41,14 @@ pub fn Schedule.read(text: Str) -> Schedule {
     every _, meaning in result.meanings { meaning.flags.has(flag) }
   }
 
-  Schedule.of(read_entries(read_tables(text)))
+  schedule = Schedule.of(read_entries(read_tables(text)))
+  prove if read_tables(text) returns tables and first_column_flag(tables) is some(flag) {
+    every chapter in schedule.chapters {
+      every entry in chapter.entries { entry.rate_flags.has(flag) }
+    }
+  }
+
+  schedule
 }
 
 // Whether this lists the codes of these entries and no others, and has all of their flags.
