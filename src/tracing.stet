@@ -429,7 +429,7 @@ fn passing(earlier: Tree, step: Size, later: Tree, parent: Parent) -> List<Size>
   prove every now in later.branches {
     was.words.are_like(now.words) == now.words.are_like(was.words)
   } by {
-    likeness_is_mutual(was.words, now.words)
+    likeness_is_mutual(was.words, now.words)  // Neither way of being alike depends on the order.
   }
 
   if not is_gone and not was.is_other { return alike }
